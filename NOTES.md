@@ -1,0 +1,16 @@
+# Notes
+
+## Open questions about the spec
+- **How long is "never"?** A remark waits 30 seconds from its arrival, which `--wait` changes. Then whatever it's still missing is marked as a gap.
+- **What if the missing remark turns up after its marker?** It's delivered, once. So a reader may get a question after its reply, but only if the marker came first.
+- **Does order pass through a group that the reader doesn't follow?** No. If C names B and B names A, a reader who doesn't follow B's group may get C before A, unless C names A too. Waiting to learn what B names would be waiting for B.
+- **Does a student's remark 2 depend on their remark 1?** Only if it says so. Otherwise one lost packet would stall all of that student's conversations.
+- **Who may take part?** The spec doesn't say. The teacher gives each student a token, so that nobody can post under another's name or use up their numbers. Any student may post to and follow any group.
+
+## Rules that must always hold
+1. I'm never sent a reply before its question, or a marker for that question, if I follow the question's group.
+2. A stalled conversation never delays one that's unrelated to it.
+3. I never get a remark twice, however often its packet is repeated, and it never changes.
+4. I get every remark in the groups that I follow, at the latest when its wait is over, and none from other groups.
+5. A remark is only marked as a gap once the wait is over, and only if it hasn't turned up or is part of a loop of remarks that name each other.
+6. Once the broker has said that my remark is saved, or has sent me a line, a crash or a power cut doesn't lose or change it.

@@ -1,0 +1,3 @@
+# Questions Before Answers
+
+A UDP broker for classroom discussions. SPEC.md says what it's for.

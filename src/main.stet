@@ -1,0 +1,55 @@
+// TOKENS=NAME:TOKEN,… broker --listen HOST:PORT [--data DIR]
+//
+// A UDP broker for classroom discussions. README.md describes its protocol.
+import cli
+import error
+import net
+import serving
+import system
+import tasks
+import server/config
+import server/saved_state
+import server/saved_state_disk
+import ./remarks { Name }
+import ./state { database }
+import ./talk
+
+data Options is cli.Cli {
+  listen: net.Address,  // where the laptops send their packets
+  data: cli.File?,      // the folder that holds the discussions (data by default)
+}
+
+fn read_tokens() -> config.Tokens {
+  tokens = config.tokens_from_env("TOKENS")
+  if tokens.names().any(name => Name.of(name) is none) {
+    fail config.exit_error(2, "a name in TOKENS must have 1 to 32 of a-z, 0-9, - and _")
+  }
+
+  tokens
+}
+
+fn run_broker(options: Options, tokens: config.Tokens) {
+  _serving = serving.begin()
+  socket = net.listen_udp(options.listen.host, options.listen.port)
+  Console.line("ready")
+  was_told_to_stop = tasks.cancel_when(
+    () => {
+      talk.serve(socket, tokens)
+      tasks.is_canceled()
+    },
+    () => { _ = Signal.wait_for_term() },
+  )
+  if not was_told_to_stop { fail error.other("the socket failed") }
+}
+
+// The exit code is 2 for a bad setting, 3 if the data is in use, 4 if it's damaged, and 1 for any
+// other failure.
+fn main() {
+  system.private_file_modes()  // so that this machine's other users can't read what it saves
+  options = cli.read<Options>("broker")
+  tokens = read_tokens()
+  data: Path = options.data?.path() else "data"
+  with saved_state.Store = saved_state_disk.open_in(database, data) {
+    database.upkeep().run(() => run_broker(options, tokens))
+  }
+}

@@ -1,0 +1,84 @@
+// These tests run the real main on a simulated network, disk and clock.
+import tasks
+import server/scenarios {
+  checkpoint, power_loss, send_sigterm, set_disk_fault, start, udp_connect_to, write_bytes,
+}
+
+with scenarios
+
+const students: List<Text> = ["ann", "bob", "cat"]
+
+fn token_of(student: Str) -> Text { "{student}-0123456789abcdef" }
+
+fn with_broker(scenario: fn()) {
+  tokens = students.map(student => "{student}:{token_of(student)}").join(",")
+  scenarios.run(main, settings: ["TOKENS={tokens}", "--listen", "127.0.0.1:8090"], scenario)
+}
+
+// Sends one datagram from the named socket, and returns the reply, which is empty if none came.
+fn exchange(socket: Str, datagram: Str) -> Text {
+  udp_connect_to(socket, 8090)
+  write_bytes(socket, datagram, 5s).bytes().utf8_lossy().trim_end()
+}
+
+fn with_token(student: Str, request: Str) -> Text {
+  (verb, arguments) = request.cut(' ')
+  "{verb} {token_of(student)} {arguments else ""}"
+}
+
+fn ask(student: Str, request: Str) -> Text { exchange(student, with_token(student, request)) }
+
+test "a repeated post is confirmed again, but its number can't be used for another remark" {
+  with_broker(() => {
+    for _ in 0..2 {
+      expect ask("ann", "POST maths 1 :Why?") == "SAVED maths/ann/1"
+    }
+
+    expect ask("ann", "POST maths 1 :How?") == "TAKEN maths/ann/1"
+    expect ask("ann", "POST maths 1 maths/bob/1 :Why?") == "TAKEN maths/ann/1"
+    expect ask("ann", "POST art 1 :How?") == "SAVED art/ann/1"
+    expect ask("bob", "POST maths 1 :How?") == "SAVED maths/bob/1"
+  })
+}
+
+test "of several remarks that claim one number at once, just one is saved" {
+  with_broker(() => {
+    replies = simulate(only: [], () => {
+      tasks.map_index(3, i => exchange("socket-{i}", with_token("ann", "POST maths 1 :Try {i}")))
+    })
+
+    expect replies.sorted() == ["SAVED maths/ann/1", "TAKEN maths/ann/1", "TAKEN maths/ann/1"]
+  })
+}
+
+test "a wrong token or a bad request is refused, and anything else gets no reply" {
+  with_broker(() => {
+    expect ask("eve", "POST maths 1 :Why?") == "DENIED"
+    expect ask("ann", "POST maths one :Why?") == "BAD"
+    for datagram in ["BAD\n", "SAVED maths/ann/1\n", "GET / HTTP/1.1\r\n"] {
+      expect exchange("stranger", datagram) == ""
+    }
+  })
+}
+
+test "a remark is only confirmed once it's on disk" {
+  with_broker(() => {
+    set_disk_fault(:full)
+    expect ask("ann", "POST maths 1 :Lost") == "BUSY"
+    set_disk_fault(:ok)
+    expect ask("ann", "POST maths 1 :Kept") == "SAVED maths/ann/1"
+
+    power_loss()
+    start([])
+    expect ask("ann", "POST maths 1 :Lost") == "TAKEN maths/ann/1"
+  })
+}
+
+test "SIGTERM stops the broker at once" {
+  with_broker(() => {
+    expect ask("ann", "POST maths 1 :Why?") == "SAVED maths/ann/1"
+    since = checkpoint()
+    send_sigterm()
+    expect since.exit_codes() == [0] and checkpoint().at - since.at < 1000
+  })
+}

@@ -1,0 +1,72 @@
+// The text of requests and replies. README.md describes them.
+import ./remarks { Dependencies, Name, Number, Remark, RemarkId, RemarkText }
+
+// This has room for the largest remark.
+pub const max_datagram_size = 4_096
+
+pub table Verb | word: Str {
+  post         | "POST"
+}
+
+// A datagram whose token and arguments haven't been checked yet.
+pub data Envelope { verb: Verb, token: Str, arguments: Str }
+
+pub type Request = post(RemarkId, Remark)
+
+pub type Reply = saved(RemarkId) | taken(RemarkId) | over_quota(RemarkId) | denied | bad | busy
+
+// Returns none for a datagram that isn't meant for a broker.
+pub fn open_envelope(datagram: [u8]) -> Envelope? {
+  line = (try datagram.utf8()).trim_suffix("\n").trim_suffix("\r")
+  (word, rest) = line.cut(' ')
+  verb = try Verb.all.first_where(each => each.word == word)
+  (token, arguments) = (try rest).cut(' ')
+  Envelope { verb, token, arguments: arguments else "" }
+}
+
+// `student` is the owner of the envelope's token.
+pub fn parse_request(envelope: Envelope, student: Name) -> Request? {
+  match envelope.verb {
+    :post => parse_post(envelope.arguments, student)
+  }
+}
+
+fn parse_post(arguments: Str, author: Name) -> Request? {
+  (head, text) = arguments.cut_text(" :")
+  words = head.words().list()
+  [group, number, ..] = words else return none
+  id = try make_id(group, author, number)
+
+  var dependencies = List<RemarkId>()
+  for word in words[2..] { dependencies.push_unique(try parse_id(word)) }
+  if dependencies.has(id) { return none }
+
+  :post(id, Remark {
+    dependencies: try Dependencies.of(dependencies),
+    text: try RemarkText.of(try text),
+  })
+}
+
+pub fn parse_id(word: Str) -> RemarkId? {
+  [group, author, number] = word.split('/').list() else return none
+  make_id(group, author, number)
+}
+
+fn make_id(group: Str, author: Str, number: Str) -> RemarkId? {
+  RemarkId {
+    author: try Name.of(author),
+    group: try Name.of(group),
+    number: try Number.of(try number.parse_digits(10)),
+  }
+}
+
+pub fn format_reply(reply: Reply) -> Text {
+  match reply {
+    :saved(id) => "SAVED {id}\n"
+    :taken(id) => "TAKEN {id}\n"
+    :over_quota(id) => "FULL {id}\n"
+    :denied => "DENIED\n"
+    :bad => "BAD\n"
+    :busy => "BUSY\n"
+  }
+}

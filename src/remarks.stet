@@ -1,0 +1,56 @@
+// Remarks, and the board that keeps each one that has been posted.
+import server/store
+
+// The spec gives no limits, so these are generous ones for a classroom.
+const max_name_size = 32
+const max_number = 999_999_999
+const max_text_size = 1_000
+const max_dependencies = 32
+pub const max_remarks_per_student = 20_000
+
+const name_letters = ascii_set("abcdefghijklmnopqrstuvwxyz0123456789-_")
+
+// The name of a student or a group.
+pub type Name = Text where 1 <= it.size <= max_name_size and it.skip(0, name_letters) == it.size
+
+pub type Number = Int where 1 <= it <= max_number
+
+// A text has no line breaks or control codes, so it can't pose as another line of a feed.
+pub type RemarkText = Text
+  where 1 <= it.size <= max_text_size and not it.chars.any(c => c.is_unsafe_to_print())
+
+// An id includes the group, so that a dependency can be skipped without waiting for it to arrive.
+pub data RemarkId { author: Name, group: Name, number: Number }
+
+pub RemarkId is Ordered, store.Row
+
+pub RemarkId is Shown {
+  fn text(self) -> Text { "{@group}/{@author}/{@number}" }
+}
+
+pub type Dependencies = List<RemarkId> where it.size <= max_dependencies
+
+pub data Remark { dependencies: Dependencies, text: RemarkText }
+
+pub type PostOutcome = added | repeated | taken | over_quota
+
+pub type Board {
+  pub readonly remarks: store.Table<RemarkId, Remark, store.OnDisk> = store.Table(),
+  counts_by_author: store.Table<Name, Size> = store.Table(),
+}
+
+pub Board is store.Tables
+
+pub fn Board.new() -> Board { Board {} }
+
+pub fn Board.post(edit self, id: RemarkId, remark: Remark) -> PostOutcome {
+  if @remarks.get(id) is some(first) {
+    return if first == remark { :repeated } else { :taken }
+  }
+
+  count = @counts_by_author.get(id.author) else 0
+  if count >= max_remarks_per_student { return :over_quota }
+  @counts_by_author.put(id.author, count + 1)
+  @remarks.insert(id, remark)
+  :added
+}

@@ -1,0 +1,18 @@
+// The saved data, and the rules that every change to it has to follow.
+import server/saved_state
+import server/store
+import ./remarks { Board }
+
+pub type State { pub board: Board = Board.new() }
+
+pub State is store.Tables
+
+pub const database = saved_state.Database<State>.new()
+
+pub State is saved_state.Stored {
+  // This runs after every change, and nothing is saved if a rule is broken.
+  fn rules(before: State, after: State, edit tx: saved_state.Tx) {
+    remarks_are_fixed = after.board.remarks.all_old_rows(before.board.remarks, _ => false)
+    tx.guard_rule("a remark is never changed or removed", remarks_are_fixed)
+  }
+}

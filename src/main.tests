@@ -51,6 +51,19 @@ test "of several remarks that claim one number at once, just one is saved" {
   })
 }
 
+test "a late or repeated FOLLOW doesn't bring back an older list of groups" {
+  with_broker(() => {
+    expect ask("ann", "FOLLOW 0") == "FOLLOWING 0"
+    expect ask("ann", "FOLLOW 2 maths art maths") == "FOLLOWING 2 maths art"
+    for request in ["FOLLOW 0", "FOLLOW 1 law", "FOLLOW 2 law"] {
+      expect ask("ann", request) == "FOLLOWING 2 maths art"
+    }
+
+    expect ask("bob", "FOLLOW 1 law") == "FOLLOWING 1 law"
+    expect ask("ann", "FOLLOW 3") == "FOLLOWING 3"
+  })
+}
+
 test "a wrong token or a bad request is refused, and anything else gets no reply" {
   with_broker(() => {
     expect ask("eve", "POST maths 1 :Why?") == "DENIED"

@@ -1,4 +1,5 @@
 // The text of requests and replies. README.md describes them.
+import ./readers { Groups, Subscription, Version }
 import ./remarks { Dependencies, Name, Number, Remark, RemarkId, RemarkText }
 
 // This has room for the largest remark.
@@ -6,14 +7,22 @@ pub const max_datagram_size = 4_096
 
 pub table Verb | word: Str {
   post         | "POST"
+  follow       | "FOLLOW"
 }
 
 // A datagram whose token and arguments haven't been checked yet.
 pub data Envelope { verb: Verb, token: Str, arguments: Str }
 
-pub type Request = post(RemarkId, Remark)
+pub type Request = post(RemarkId, Remark) | follow(Subscription)
 
-pub type Reply = saved(RemarkId) | taken(RemarkId) | over_quota(RemarkId) | denied | bad | busy
+pub type Reply =
+  | saved(RemarkId)
+  | taken(RemarkId)
+  | over_quota(RemarkId)
+  | following(Subscription)
+  | denied
+  | bad
+  | busy
 
 // Returns none for a datagram that isn't meant for a broker.
 pub fn open_envelope(datagram: [u8]) -> Envelope? {
@@ -28,6 +37,7 @@ pub fn open_envelope(datagram: [u8]) -> Envelope? {
 pub fn parse_request(envelope: Envelope, student: Name) -> Request? {
   match envelope.verb {
     :post => parse_post(envelope.arguments, student)
+    :follow => :follow(try parse_subscription(envelope.arguments))
   }
 }
 
@@ -47,7 +57,16 @@ fn parse_post(arguments: Str, author: Name) -> Request? {
   })
 }
 
-pub fn parse_id(word: Str) -> RemarkId? {
+fn parse_subscription(arguments: Str) -> Subscription? {
+  words = arguments.words().list()
+  version = try Version.of(try (try words.first()).parse_digits(10))
+  var groups = List<Name>()
+  for word in words[1..] { groups.push_unique(try Name.of(word)) }
+
+  Subscription { version, groups: try Groups.of(groups) }
+}
+
+fn parse_id(word: Str) -> RemarkId? {
   [group, author, number] = word.split('/').list() else return none
   make_id(group, author, number)
 }
@@ -65,6 +84,8 @@ pub fn format_reply(reply: Reply) -> Text {
     :saved(id) => "SAVED {id}\n"
     :taken(id) => "TAKEN {id}\n"
     :over_quota(id) => "FULL {id}\n"
+    :following(Subscription { version, groups }) =>
+      "FOLLOWING {version}{groups.map(group => " {group}").join("")}\n"
     :denied => "DENIED\n"
     :bad => "BAD\n"
     :busy => "BUSY\n"

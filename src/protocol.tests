@@ -39,3 +39,10 @@ test "the largest post fits in a datagram, and one more of anything is refused" 
 }
 
 test "an id reads back as it was written" (id: RemarkId) { expect parse_id("{id}") == id }
+
+test "a subscription has a version, and up to 64 groups" {
+  groups = List.filled_by(64, i => "{i}".pad_start(32, 'g')).join(" ")
+  largest = "FOLLOW token 999999999 {groups}"
+  expect largest.size <= max_datagram_size and parse(largest) is not none
+  expect parse("FOLLOW token {each("", "maths", "-1 maths", "1 a/b", "1 art {groups}")}") is none
+}

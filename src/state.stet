@@ -1,9 +1,10 @@
 // The saved data, and the rules that every change to it has to follow.
 import server/saved_state
 import server/store
+import ./readers { Readers }
 import ./remarks { Board }
 
-pub type State { pub board: Board = Board.new() }
+pub type State { pub board: Board = Board.new(), pub readers: Readers = Readers.new() }
 
 pub State is store.Tables
 

@@ -5,6 +5,7 @@ import server/auth
 import server/config
 import server/rules
 import ./protocol { Envelope, Reply }
+import ./readers { Subscription }
 import ./remarks { Name, Remark, RemarkId }
 import ./state { database }
 
@@ -46,6 +47,7 @@ fn respond(tokens: config.Tokens, envelope: Envelope) -> Reply {
   request = protocol.parse_request(envelope, student) else return :bad
   match request {
     :post(id, remark) => post(id, remark)
+    :follow(wanted) => follow(student, wanted)
   }
 }
 
@@ -55,4 +57,11 @@ fn post(id: RemarkId, remark: Remark) -> Reply {
     :taken => :taken(id)
     :over_quota => :over_quota(id)
   }
+}
+
+fn follow(reader: Name, wanted: Subscription) -> Reply {
+  database.change(rules.no_caller(), (state, _) => {
+    state.readers.follow(reader, wanted)
+    Reply.following(state.readers.subscription(reader))
+  })
 }

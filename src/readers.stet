@@ -1,6 +1,11 @@
-// What each reader follows.
+// Decides what goes into each reader's feed, and when.
+//
+// Posting a remark does nothing here. A feed is extended when its reader asks for more, by small
+// steps that each move one of the reader's cursors. So one path serves live remarks and a long
+// backlog, and a held remark costs nothing until what it's waiting for goes out.
 import server/store
-import ./remarks { Name }
+import ./feeds { Feeds, Position }
+import ./remarks { Arrival, Board, Name, RemarkId }
 
 const max_groups = 64
 const max_version = 999_999_999
@@ -11,11 +16,31 @@ pub type Version = Int where 0 <= it <= max_version
 // A laptop numbers each list of groups, so that a late packet can't bring back an older list.
 pub data Subscription { version: Version = 0, groups: Groups = [] }
 
-pub type Readers { subscriptions: store.Table<Name, Subscription> = store.Table() }
+data Cursors {
+  offered: Arrival = 0,  // Each remark before this has been released, held or passed over.
+  woken: Position = 0,   // No remark is still held for an entry before this.
+}
+
+// A held remark waits for one dependency at a time, which is its blocker.
+data Hold { blocker: RemarkId }
+data HoldIndexes { blocker: store.Index<(Name, RemarkId)> }
+
+HoldIndexes is store.Indexes<(Name, Arrival), Hold> {
+  fn add_keys(edit self, key: (Name, Arrival), hold: Hold) { @blocker.add((key.0, hold.blocker)) }
+}
+
+pub type Readers {
+  pub readonly feeds: Feeds = Feeds.new(),
+  subscriptions: store.Table<Name, Subscription> = store.Table(),
+  cursors: store.Table<Name, Cursors> = store.Table(),
+  holds: store.Table<(Name, Arrival), Hold, store.InMemory, HoldIndexes> = store.Table(),
+}
 
 pub Readers is store.Tables
 
 pub fn Readers.new() -> Readers { Readers {} }
+
+// ## Subscriptions
 
 pub fn Readers.subscription(self, reader: Name) -> Subscription {
   @subscriptions.get(reader) else Subscription {}
@@ -25,4 +50,68 @@ pub fn Readers.subscription(self, reader: Name) -> Subscription {
 pub fn Readers.follow(edit self, reader: Name, wanted: Subscription) {
   if wanted.version <= @subscription(reader).version { return }
   @subscriptions.put(reader, wanted)
+
+  // What was held or passed over depended on the old groups, so go through the board again.
+  _ = @holds.remove_range(:under(reader))
+  @cursors.put(reader, Cursors { woken: @feeds.size(reader) })
+}
+
+// ## Releasing
+
+fn Readers.cursors_of(self, reader: Name) -> Cursors { @cursors.get(reader) else Cursors {} }
+
+// Whether the feed has all that can go out for now. This doesn't read the disk.
+pub fn Readers.is_caught_up(self, board: Board, reader: Name) -> Bool {
+  cursors = @cursors_of(reader)
+  cursors.woken >= @feeds.size(reader) and cursors.offered >= board.size
+}
+
+// Extends the reader's feed. `max_steps` keeps a long backlog from holding up other changes.
+pub fn Readers.advance(edit self, board: Board, reader: Name, max_steps: Size) {
+  groups = @subscription(reader).groups
+  for _ in 0..max_steps {
+    if @is_caught_up(board, reader) { return }
+    @step(board, reader, groups)
+  }
+}
+
+fn Readers.step(edit self, board: Board, reader: Name, groups: Groups) {
+  var cursors = @cursors_of(reader)
+  if cursors.woken < @feeds.size(reader) {
+    match @first_held_for(reader, @feeds.entry(reader, cursors.woken).id()) {
+      some(arrival) => @offer(board, reader, groups, arrival)
+      none => cursors.woken += 1
+    }
+  } else {
+    @offer(board, reader, groups, cursors.offered)
+    cursors.offered += 1
+  }
+
+  @cursors.put(reader, cursors)
+}
+
+fn Readers.first_held_for(self, reader: Name, blocker: RemarkId) -> Arrival? {
+  keys = @holds.all_with_key(it => it.blocker, (reader, blocker)).limit(1).keys()
+  (_, arrival) = try keys.first()
+  arrival
+}
+
+// Releases a remark if the reader is ready for it, and otherwise holds it.
+fn Readers.offer(edit self, board: Board, reader: Name, groups: Groups, arrival: Arrival) {
+  @holds.remove((reader, arrival))
+  id = board.id_at(arrival)
+  if not groups.has(id.group) or @feeds.has_remark(reader, id) { return }
+  match first_blocker(@feeds, reader, groups, board.remark(id).dependencies) {
+    some(blocker) => @holds.put((reader, arrival), Hold { blocker })
+    none => @feeds.append(reader, :remark(id))
+  }
+}
+
+// Returns a dependency that has to go out first. Those in other groups are skipped.
+fn first_blocker(all: Feeds, reader: Name, groups: Groups, dependencies: [RemarkId]) -> RemarkId? {
+  for id in dependencies {
+    if groups.has(id.group) and not all.has_remark_or_gap(reader, id) { return id }
+  }
+
+  none
 }

@@ -32,10 +32,15 @@ pub type Dependencies = List<RemarkId> where it.size <= max_dependencies
 
 pub data Remark { dependencies: Dependencies, text: RemarkText }
 
+// How many remarks reached the board before this one.
+pub type Arrival = Size
+
 pub type PostOutcome = added | repeated | taken | over_quota
 
 pub type Board {
+  pub readonly size: Size = 0,
   pub readonly remarks: store.Table<RemarkId, Remark, store.OnDisk> = store.Table(),
+  pub readonly arrivals: store.Table<Arrival, RemarkId, store.OnDisk> = store.Table(),
   counts_by_author: store.Table<Name, Size> = store.Table(),
 }
 
@@ -52,5 +57,15 @@ pub fn Board.post(edit self, id: RemarkId, remark: Remark) -> PostOutcome {
   if count >= max_remarks_per_student { return :over_quota }
   @counts_by_author.put(id.author, count + 1)
   @remarks.insert(id, remark)
+  @arrivals.insert(@size, id)
+  @size += 1
   :added
+}
+
+pub fn Board.id_at(self, arrival: Arrival) -> RemarkId {
+  @arrivals.get(arrival) else panic("each arrival below the board's size has an id")
+}
+
+pub fn Board.remark(self, id: RemarkId) -> Remark {
+  @remarks.get(id) else panic("this is only asked about a remark that has arrived")
 }

@@ -1,0 +1,111 @@
+import ./remarks { Remark }
+
+// Ann writes every remark here, and its id is written short: "m1" is remark 1 in the group "m".
+type Class { board: Board = Board.new(), readers: Readers = Readers.new(), read: Size = 0 }
+
+fn id_of(word: Str) -> RemarkId {
+  RemarkId { author: "ann", group: word[..1], number: word[1..].to_int() else panic("bad id") }
+}
+
+fn class_following(groups: Str) -> Class {
+  var class = Class {}
+  class.follow(groups)
+  class
+}
+
+fn Class.follow(edit self, groups: Str) {
+  version = @readers.subscription("bob").version + 1
+  @readers.follow("bob", Subscription { version, groups: groups.words().map(word => Name(word)) })
+}
+
+fn Class.post(edit self, id: Str, after: Str = "") {
+  _ = @board.post(id_of(id), Remark { dependencies: after.words().map(id_of), text: "Text" })
+}
+
+// Returns the entries that Bob hasn't read yet.
+fn Class.news(edit self) -> Text {
+  while not @readers.is_caught_up(@board, "bob") { @readers.advance(@board, "bob", max_steps: 3) }
+
+  var words = List<Text>()
+  for position in @read..@readers.feeds.size("bob") {
+    words.push(match @readers.feeds.entry("bob", position) {
+      :remark(id) => "{id.group}{id.number}"
+      :gap(id) => "gap-{id.group}{id.number}"
+    })
+  }
+
+  @read += words.size
+  words.join(" ")
+}
+
+test "a reply is held until all that it depends on has gone out" {
+  var class = class_following("m")
+  class.post("m4", after: "m3")
+  class.post("m3", after: "m1 m2")
+  expect class.news() == ""
+  class.post("m1")
+  expect class.news() == "m1"
+  class.post("m2")
+  expect class.news() == "m2 m3 m4"
+  expect class.readers.holds.size() == 0
+}
+
+test "replies to one question go out in the order that they arrived" {
+  var class = class_following("m")
+  for reply in ["m3", "m9", "m2"] { class.post(reply, after: "m1") }
+  class.post("m1")
+  expect class.news() == "m1 m3 m9 m2"
+}
+
+test "a stalled conversation doesn't delay another, even from the same student and group" {
+  var class = class_following("m")
+  class.post("m2", after: "m1")
+  class.post("m4", after: "m3")
+  class.post("m3")
+  expect class.news() == "m3 m4"
+}
+
+test "a dependency in another group counts only if the reader follows that group" {
+  var class = class_following("m a")
+  class.post("m1", after: "x1")
+  class.post("x2")
+  class.post("m2", after: "x2")
+  class.post("m3", after: "a1")
+  expect class.news() == "m1 m2"
+  class.post("a1")
+  expect class.news() == "a1 m3"
+}
+
+test "joining a group brings its earlier remarks, and rejoining doesn't repeat them" {
+  var class = class_following("m")
+  class.post("a2", after: "a1")
+  class.post("a1")
+  class.post("m1")
+  expect class.news() == "m1"
+  class.follow("m a")
+  expect class.news() == "a1 a2"
+  class.follow("m")
+  class.post("a3")
+  expect class.news() == ""
+  class.follow("m a")
+  expect class.news() == "a3"
+}
+
+test "leaving a group frees what was waiting for it, and drops what was held in it" {
+  var class = class_following("m a")
+  class.post("m1", after: "a1")
+  class.post("a2", after: "m2")
+  expect class.news() == ""
+  class.follow("m")
+  class.post("m2")
+  expect class.news() == "m1 m2"
+}
+
+test "a repeated post goes out once" {
+  var class = class_following("m")
+  for _ in 0..2 { class.post("m2", after: "m1") }
+  for _ in 0..2 { class.post("m1") }
+  expect class.news() == "m1 m2"
+  class.post("m1")
+  expect class.news() == ""
+}

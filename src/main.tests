@@ -1,7 +1,7 @@
 // These tests run the real main on a simulated network, disk and clock.
 import tasks
 import server/scenarios {
-  checkpoint, power_loss, send_sigterm, set_disk_fault, start, udp_connect_to, write_bytes,
+  checkpoint, power_loss, send_sigterm, set_disk_fault, start, udp_connect_to, wait, write_bytes,
 }
 
 with scenarios
@@ -61,6 +61,47 @@ test "a late or repeated FOLLOW doesn't bring back an older list of groups" {
 
     expect ask("bob", "FOLLOW 1 law") == "FOLLOWING 1 law"
     expect ask("ann", "FOLLOW 3") == "FOLLOWING 3"
+  })
+}
+
+test "a reader gets a question before its reply, and can ask for the same lines again" {
+  with_broker(() => {
+    expect ask("cat", "FOLLOW 1 maths") == "FOLLOWING 1 maths"
+    expect ask("ann", "POST maths 2 maths/ann/1 art/bob/4 :Because.") == "SAVED maths/ann/2"
+    expect ask("cat", "READ 0") == "FEED 0"
+    for _ in 0..2 {
+      expect ask("ann", "POST maths 1 :Why?") == "SAVED maths/ann/1"
+    }
+
+    reply = "2 REMARK maths/ann/2 maths/ann/1 art/bob/4 :Because."
+    for _ in 0..2 {
+      expect ask("cat", "READ 0") == "FEED 0\n1 REMARK maths/ann/1 :Why?\n{reply}"
+    }
+
+    expect ask("cat", "READ 1") == "FEED 1\n{reply}"
+    expect ask("cat", "READ 2") == "FEED 2"
+    expect ask("cat", "READ 3") == "AHEAD 2"
+    expect ask("bob", "READ 0") == "FEED 0"
+  })
+}
+
+test "READs that are waiting all get a new remark at once, under the same number" {
+  with_broker(() => {
+    expect ask("cat", "FOLLOW 1 maths") == "FOLLOWING 1 maths"
+    since = checkpoint()
+    (pages, _) = simulate(
+      only: [],
+      () => tasks.all(
+        () => tasks.map_index(3, i => exchange("socket-{i}", with_token("cat", "READ 0"))),
+        () => {
+          wait(200ms)
+          expect ask("ann", "POST maths 1 :Why?") == "SAVED maths/ann/1"
+        },
+      ),
+    )
+    expect pages.all(page => page == "FEED 0\n1 REMARK maths/ann/1 :Why?")
+    expect checkpoint().at - since.at < 900
+    expect ask("cat", "READ 1") == "FEED 1"
   })
 }
 

@@ -4,10 +4,18 @@ import tasks
 import server/auth
 import server/config
 import server/rules
+import server/store
+import ./feeds { Position }
 import ./protocol { Envelope, Reply }
 import ./readers { Subscription }
 import ./remarks { Name, Remark, RemarkId }
-import ./state { database }
+import ./state { database, State }
+
+// How long a READ waits for news, before it's answered with an empty page.
+const read_wait = 1s
+
+const max_lines_per_page = 32
+const max_steps_per_change = 500
 
 data Datagram { sender: net.Peer, bytes: List<u8> }
 
@@ -48,6 +56,7 @@ fn respond(tokens: config.Tokens, envelope: Envelope) -> Reply {
   match request {
     :post(id, remark) => post(id, remark)
     :follow(wanted) => follow(student, wanted)
+    :read(start) => read(student, start)
   }
 }
 
@@ -64,4 +73,43 @@ fn follow(reader: Name, wanted: Subscription) -> Reply {
     state.readers.follow(reader, wanted)
     Reply.following(state.readers.subscription(reader))
   })
+}
+
+// A page always starts just after the lines that the laptop says it has. So whichever packets are
+// lost or reordered, none can bring a reply to a laptop ahead of its question.
+fn read(reader: Name, start: Position) -> Reply {
+  feed_size = database.state().readers.feeds.size(reader)
+  if start > feed_size { return :ahead(feed_size) }
+
+  wait_for_line(reader, start)
+  lines =
+    store.read_state(database.state(), state => state.lines(reader, start, max_lines_per_page))
+  :page(start, lines)
+}
+
+// Extends the feed until it has a line at `position`, or `read_wait` has passed.
+fn wait_for_line(reader: Name, position: Position) {
+  deadline = Clock.monotonic() + read_wait
+  while not has_line(database.state(), reader, position) and Clock.monotonic() < deadline {
+    if not is_caught_up(database.state(), reader) {
+      database.change(rules.no_caller(), (state, _) => {
+        state.readers.advance(state.board, reader, max_steps_per_change)
+      })
+
+      continue
+    }
+
+    // Another READ from the same student may be the one that extends the feed.
+    news =
+      database.watch(state => has_line(state, reader, position) or not is_caught_up(state, reader))
+    if not news.key.wait_until(deadline - Clock.monotonic(), () => news.is_due()) { return }
+  }
+}
+
+fn has_line(state: State, reader: Name, position: Position) -> Bool {
+  position < state.readers.feeds.size(reader)
+}
+
+fn is_caught_up(state: State, reader: Name) -> Bool {
+  state.readers.is_caught_up(state.board, reader)
 }

@@ -1,4 +1,4 @@
-// TOKENS=NAME:TOKEN,… broker --listen HOST:PORT [--data DIR]
+// TOKENS=NAME:TOKEN,… broker --listen HOST:PORT [--data DIR] [--wait 30s]
 //
 // A UDP broker for classroom discussions. README.md describes its protocol.
 import cli
@@ -13,10 +13,12 @@ import server/saved_state_disk
 import ./remarks { Name }
 import ./state { database }
 import ./talk
+import ./timer
 
 data Options is cli.Cli {
-  listen: net.Address,  // where the laptops send their packets
-  data: cli.File?,      // the folder that holds the discussions (data by default)
+  listen: net.Address,   // where the laptops send their packets
+  data: cli.File?,       // the folder that holds the discussions (data by default)
+  wait: Duration = 30s,  // how long a remark waits for a missing one
 }
 
 fn read_tokens() -> config.Tokens {
@@ -34,7 +36,7 @@ fn run_broker(options: Options, tokens: config.Tokens) {
   Console.line("ready")
   was_told_to_stop = tasks.cancel_when(
     () => {
-      talk.serve(socket, tokens)
+      tasks.cancel_when(() => talk.serve(socket, tokens), () => timer.run(options.wait))
       tasks.is_canceled()
     },
     () => { _ = Signal.wait_for_term() },

@@ -1,7 +1,8 @@
 // These tests run the real main on a simulated network, disk and clock.
 import tasks
 import server/scenarios {
-  checkpoint, power_loss, send_sigterm, set_disk_fault, start, udp_connect_to, wait, write_bytes,
+  checkpoint, move_clock, power_loss, send_sigterm, set_disk_fault, start, udp_connect_to, wait,
+  write_bytes,
 }
 
 with scenarios
@@ -102,6 +103,44 @@ test "READs that are waiting all get a new remark at once, under the same number
     expect pages.all(page => page == "FEED 0\n1 REMARK maths/ann/1 :Why?")
     expect checkpoint().at - since.at < 900
     expect ask("cat", "READ 1") == "FEED 1"
+  })
+}
+
+test "a gap is marked after 30 seconds, whatever happens to the date" {
+  with_broker(() => {
+    expect ask("cat", "FOLLOW 1 maths") == "FOLLOWING 1 maths"
+    expect ask("ann", "POST maths 2 maths/ann/1 :Because.") == "SAVED maths/ann/2"
+    move_clock(each(-24h, 24h))
+    wait(20s)
+
+    // Neither a repeat nor a later remark puts the deadline off.
+    expect ask("ann", "POST maths 2 maths/ann/1 :Because.") == "SAVED maths/ann/2"
+    expect ask("bob", "POST maths 2 maths/bob/1 :Yes.") == "SAVED maths/bob/2"
+    wait(8500ms)
+    expect ask("cat", "READ 0") == "FEED 0"
+    expect ask("cat", "READ 0")
+      == "FEED 0\n1 GAP maths/ann/1\n2 REMARK maths/ann/2 maths/ann/1 :Because."
+    expect ask("cat", "READ 2") == "FEED 2"
+  })
+}
+
+test "the time that the broker is down doesn't count toward a wait" {
+  with_broker(() => {
+    expect ask("cat", "FOLLOW 1 maths") == "FOLLOWING 1 maths"
+    for number in [2, 4] {
+      _ = ask("ann", "POST maths {number} maths/ann/{number - 1} :Because.")
+    }
+
+    expect ask("cat", "READ 0") == "FEED 0"
+    power_loss()
+    wait(1m)
+    start([])
+    expect ask("cat", "READ 0") == "FEED 0"
+    expect ask("ann", "POST maths 1 :Why?") == "SAVED maths/ann/1"
+    expect ask("cat", "READ 0")
+      == "FEED 0\n1 REMARK maths/ann/1 :Why?\n2 REMARK maths/ann/2 maths/ann/1 :Because."
+    wait(30s)
+    expect ask("cat", "READ 2").starts_with("FEED 2\n3 GAP maths/ann/3\n")
   })
 }
 

@@ -9,6 +9,7 @@ import ./remarks { Arrival, Board, Name, RemarkId }
 
 const max_groups = 64
 const max_version = 999_999_999
+const max_entries_per_step = 500
 
 pub type Groups = List<Name> where it.size <= max_groups
 pub type Version = Int where 0 <= it <= max_version
@@ -18,6 +19,7 @@ pub data Subscription { version: Version = 0, groups: Groups = [] }
 
 data Cursors {
   offered: Arrival = 0,  // Each remark before this has been released, held or passed over.
+  settled: Arrival = 0,  // Each remark before this has been released or passed over.
   woken: Position = 0,   // No remark is still held for an entry before this.
 }
 
@@ -63,7 +65,9 @@ fn Readers.cursors_of(self, reader: Name) -> Cursors { @cursors.get(reader) else
 // Whether the feed has all that can go out for now. This doesn't read the disk.
 pub fn Readers.is_caught_up(self, board: Board, reader: Name) -> Bool {
   cursors = @cursors_of(reader)
-  cursors.woken >= @feeds.size(reader) and cursors.offered >= board.size
+  cursors.woken >= @feeds.size(reader)
+    and cursors.settled >= board.overdue
+    and cursors.offered >= board.size
 }
 
 // Extends the reader's feed. `max_steps` keeps a long backlog from holding up other changes.
@@ -81,6 +85,14 @@ fn Readers.step(edit self, board: Board, reader: Name, groups: Groups) {
     match @first_held_for(reader, @feeds.entry(reader, cursors.woken).id()) {
       some(arrival) => @offer(board, reader, groups, arrival)
       none => cursors.woken += 1
+    }
+  } else if cursors.settled < board.overdue {
+    id = board.id_at(cursors.settled)
+    if is_owed(@feeds, reader, groups, id) {
+      force(edit @feeds, board, reader, groups, id)
+    } else {
+      cursors.settled += 1
+      cursors.offered = max(cursors.offered, cursors.settled)
     }
   } else {
     @offer(board, reader, groups, cursors.offered)
@@ -100,11 +112,39 @@ fn Readers.first_held_for(self, reader: Name, blocker: RemarkId) -> Arrival? {
 fn Readers.offer(edit self, board: Board, reader: Name, groups: Groups, arrival: Arrival) {
   @holds.remove((reader, arrival))
   id = board.id_at(arrival)
-  if not groups.has(id.group) or @feeds.has_remark(reader, id) { return }
+  if not is_owed(@feeds, reader, groups, id) { return }
   match first_blocker(@feeds, reader, groups, board.remark(id).dependencies) {
     some(blocker) => @holds.put((reader, arrival), Hold { blocker })
     none => @feeds.append(reader, :remark(id))
   }
+}
+
+// Releases a remark whose wait is over, after all that it depends on, directly or not. Those that
+// have arrived go out themselves, and those that haven't get markers. If they form a loop, no order
+// would do, so one of them gets a marker too. A long chain may take several calls.
+fn force(edit all: Feeds, board: Board, reader: Name, groups: Groups, overdue: RemarkId) {
+  end = all.size(reader) + max_entries_per_step
+
+  // Each remark on the path depends on the next. The set is only there to search it quickly.
+  var path: List<RemarkId> = [overdue], on_path = Set.of([overdue])
+  while path.last() is some(id) and all.size(reader) < end {
+    match first_blocker(all, reader, groups, board.remark(id).dependencies) {
+      some(blocker) if board.remarks.has(blocker) and not on_path.has(blocker) => {
+        on_path.add(blocker)
+        path.push(blocker)
+      }
+      some(blocker) => all.append(reader, :gap(blocker))
+      none => {
+        all.append(reader, :remark(id))
+        on_path.swap_remove(id)
+        _ = path.pop()
+      }
+    }
+  }
+}
+
+fn is_owed(all: Feeds, reader: Name, groups: Groups, id: RemarkId) -> Bool {
+  groups.has(id.group) and not all.has_remark(reader, id)
 }
 
 // Returns a dependency that has to go out first. Those in other groups are skipped.

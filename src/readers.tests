@@ -22,6 +22,8 @@ fn Class.post(edit self, id: Str, after: Str = "") {
   _ = @board.post(id_of(id), Remark { dependencies: after.words().map(id_of), text: "Text" })
 }
 
+fn Class.end_waits(edit self) { @board.end_waits_before(@board.size) }
+
 // Returns the entries that Bob hasn't read yet.
 fn Class.news(edit self) -> Text {
   while not @readers.is_caught_up(@board, "bob") { @readers.advance(@board, "bob", max_steps: 3) }
@@ -108,4 +110,58 @@ test "a repeated post goes out once" {
   expect class.news() == "m1 m2"
   class.post("m1")
   expect class.news() == ""
+}
+
+test "a question that never turns up gets one marker, which frees all of its replies" {
+  var class = class_following("m")
+  class.post("m2", after: "m1 x1")
+  class.post("m3", after: "m1")
+  class.end_waits()
+  class.post("m4", after: "m1")
+  class.post("m6", after: "m5")
+  expect class.news() == "gap-m1 m2 m3 m4"
+}
+
+test "a question that turns up after its marker still goes out, once" {
+  var class = class_following("m")
+  class.post("m2", after: "m1")
+  class.end_waits()
+  expect class.news() == "gap-m1 m2"
+  class.post("m1")
+  expect class.news() == "m1"
+  class.end_waits()
+  expect class.news() == ""
+}
+
+test "a reader who was away gets no marker for a question that has turned up since" {
+  var class = class_following("m")
+  class.post("m2", after: "m1")
+  class.end_waits()
+  class.post("m1")
+  expect class.news() == "m1 m2"
+}
+
+test "the marker is for the remark that's missing, and not for one that's held behind it" {
+  var class = class_following("m")
+  class.post("m3", after: "m2")
+  class.end_waits()
+  class.post("m2", after: "m1")
+  expect class.news() == "gap-m1 m2 m3"
+}
+
+test "remarks that name each other wait, and then a marker breaks the loop" {
+  var class = class_following("m")
+  class.post("m1", after: "m2")
+  class.post("m2", after: "m1")
+  expect class.news() == ""
+  class.end_waits()
+  expect class.news() == "gap-m1 m2 m1"
+  expect class.readers.holds.size() == 0
+}
+
+test "a chain that's too long for one step still goes out in order" {
+  var class = class_following("m")
+  for number in reverse 2..=1_200 { class.post("m{number}", after: "m{number - 1}") }
+  class.end_waits()
+  expect class.news() == "gap-{List.filled_by(1_200, i => "m{i + 1}").join(" ")}"
 }

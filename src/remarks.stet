@@ -39,6 +39,7 @@ pub type PostOutcome = added | repeated | taken | over_quota
 
 pub type Board {
   pub readonly size: Size = 0,
+  pub readonly overdue: Arrival = 0,  // The wait is over for each remark before this.
   pub readonly remarks: store.Table<RemarkId, Remark, store.OnDisk> = store.Table(),
   pub readonly arrivals: store.Table<Arrival, RemarkId, store.OnDisk> = store.Table(),
   counts_by_author: store.Table<Name, Size> = store.Table(),
@@ -60,6 +61,12 @@ pub fn Board.post(edit self, id: RemarkId, remark: Remark) -> PostOutcome {
   @arrivals.insert(@size, id)
   @size += 1
   :added
+}
+
+pub fn Board.end_waits_before(edit self, arrival: Arrival) {
+  require arrival <= @size
+
+  @overdue = max(@overdue, arrival)
 }
 
 pub fn Board.id_at(self, arrival: Arrival) -> RemarkId {

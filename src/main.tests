@@ -144,6 +144,18 @@ test "the time that the broker is down doesn't count toward a wait" {
   })
 }
 
+test "a laptop that floods the broker is told to wait, and the others aren't" {
+  with_broker(() => {
+    replies =
+      tasks.map_index(230, i => exchange("socket-{i}", with_token("ann", "POST m {i + 1} :Hi")))
+    expect replies.count(reply => reply.starts_with("SAVED")) == 200
+    expect replies.count(reply => reply == "BUSY") == 30
+    expect ask("bob", "POST m 1 :Hi") == "SAVED m/bob/1"
+    expect ask("ann", "READ 0") == "FEED 0"
+    expect ask("ann", "POST m 231 :Hi") == "SAVED m/ann/231"
+  })
+}
+
 test "a wrong token or a bad request is refused, and anything else gets no reply" {
   with_broker(() => {
     expect ask("eve", "POST maths 1 :Why?") == "DENIED"

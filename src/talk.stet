@@ -3,6 +3,7 @@ import net
 import tasks
 import server/auth
 import server/config
+import server/rate
 import server/rules
 import server/store
 import ./feeds { Position }
@@ -16,6 +17,10 @@ const read_wait = 1s
 
 const max_lines_per_page = 32
 const max_steps_per_change = 500
+
+// Each student's allowance, so that a laptop that's stuck in a loop can't crowd out the others.
+const writes = rate.Rate { name: "writes", n: 20, per: 1s, burst: 200 }
+const reads = rate.Rate { name: "reads", n: 500, per: 1s, burst: 500 }
 
 data Datagram { sender: net.Peer, bytes: List<u8> }
 
@@ -53,6 +58,7 @@ fn respond(tokens: config.Tokens, envelope: Envelope) -> Reply {
   owner = auth.verify_token_text(envelope.token, tokens) else return :denied
   student = Name.of(owner.subject) else panic("the names are checked at startup")
   request = protocol.parse_request(envelope, student) else return :bad
+  if not rate.spend(if request is :read(_) { reads } else { writes }, student, 1) { return :busy }
   match request {
     :post(id, remark) => post(id, remark)
     :follow(wanted) => follow(student, wanted)

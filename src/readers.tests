@@ -159,6 +159,15 @@ test "remarks that name each other wait, and then a marker breaks the loop" {
   expect class.readers.holds.size() == 0
 }
 
+test "two loops that overlap each get a marker" {
+  var class = class_following("m")
+  class.post("m1", after: "m2")
+  class.post("m2", after: "m3")
+  class.post("m3", after: "m2 m1")
+  class.end_waits()
+  expect class.news() == "gap-m2 gap-m1 m3 m2 m1"
+}
+
 test "a chain that's too long for one step still goes out in order" {
   var class = class_following("m")
   for number in reverse 2..=1_200 { class.post("m{number}", after: "m{number - 1}") }

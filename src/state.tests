@@ -1,0 +1,128 @@
+import ./feeds { Entry }
+import ./readers { Subscription }
+
+// ## The rules in NOTES.md, on generated lessons
+//
+// With few remarks, random steps often repeat one, reply to one or make a loop.
+
+type Group = art | law
+type Student = bob | cat
+type Small = Int where 1 <= it <= 4
+data Label { group: Group, number: Small }
+
+type Step =
+  | post(Label, after: (Label?, Label?))
+  | follow(Student, version: Small, groups: (Bool, Bool))
+  | end_one_wait
+  | advance(Student, steps: Small)
+  | catch_up(Student)
+
+fn id_of(label: Label) -> RemarkId {
+  RemarkId { author: "ann", group: label.group.name, number: label.number }
+}
+
+// What one reader has asked for and been sent.
+type Desk { version: Int = 0, groups: List<Name> = ["art", "law"], feed: List<Entry> = [] }
+
+// A plain record of the lesson, which judges each line without calling the broker's code.
+type Lesson {
+  posts: Map<RemarkId, List<RemarkId>> = Map(),  // in the order that they arrived
+  overdue: Size = 0,
+  desks: [Desk; 2] = [Desk {}, Desk {}],
+}
+
+fn Desk.lacks(self, id: RemarkId) -> Bool { @groups.has(id.group) and not @feed.has(:remark(id)) }
+
+fn Desk.awaits(self, id: RemarkId) -> Bool { @lacks(id) and not @feed.has(:gap(id)) }
+
+// Returns the unsent remarks that these depend on, directly or not.
+fn Lesson.needed_by(self, desk: Desk, ids: [RemarkId]) -> Set<RemarkId> {
+  var needed = Set<RemarkId>(), todo = copy ids
+  while todo.pop() is some(id) {
+    for dependency in @posts.get(id) else [] {
+      if desk.lacks(dependency) and needed.add(dependency) { todo.push(dependency) }
+    }
+  }
+
+  needed
+}
+
+fn Lesson.unsent(self, desk: Desk, first: Size) -> List<RemarkId> {
+  @posts.keys()[..first].filter(id => desk.lacks(id))
+}
+
+fn Lesson.receive(edit self, student: Student, line: Line) {
+  desk = @desks[Int(student)]
+  entry: Entry = match line {
+    :remark(id, remark) => {
+      expect @posts.get(id) == remark.dependencies
+      expect not remark.dependencies.any(dependency => desk.awaits(dependency))
+      :remark(id)
+    }
+    :gap(id) => {
+      expect desk.awaits(id) and @needed_by(desk, @unsent(desk, @overdue)).has(id)
+      expect not @posts.has(id) or @needed_by(desk, [id]).has(id)
+      :gap(id)
+    }
+  }
+
+  expect desk.groups.has(entry.id().group) and not desk.feed.has(entry)
+  @desks[Int(student)].feed.push(entry)
+}
+
+fn Lesson.expect_nothing_due(self, student: Student) {
+  desk = @desks[Int(student)]
+  expect @unsent(desk, @overdue).is_empty()
+  for id in @unsent(desk, @posts.size) {
+    expect @posts[id].any(dependency => desk.awaits(dependency))
+  }
+}
+
+fn take_step(edit state: State, edit lesson: Lesson, step: Step) {
+  match step {
+    :post(label, (first, second)) => {
+      dependencies = [first, second].filter_map(each => each.map(id_of))
+      _ = state.board.post(id_of(label), Remark { dependencies, text: "Text" })
+      _ = lesson.posts.get_or_insert(id_of(label), dependencies)
+    }
+    :follow(student, version, (has_art, has_law)) => {
+      var groups = List<Name>()
+      if has_art { groups.push("art") }
+      if has_law { groups.push("law") }
+      state.readers.follow(student.name, Subscription { version: version + 1, groups })
+      edit desk = lesson.desks[Int(student)]
+      if version > desk.version { desk = Desk { ..desk, version, groups } }
+    }
+    :end_one_wait => {
+      lesson.overdue = min(lesson.overdue + 1, lesson.posts.size)
+      state.board.end_waits_before(lesson.overdue)
+    }
+    :advance(student, steps) => advance(edit state, edit lesson, student, steps)
+    :catch_up(student) => {
+      advance(edit state, edit lesson, student, 100)
+      expect state.readers.is_caught_up(state.board, student.name)
+      lesson.expect_nothing_due(student)
+    }
+  }
+}
+
+fn advance(edit state: State, edit lesson: Lesson, student: Student, steps: Size) {
+  state.readers.advance(state.board, student.name, steps)
+  for line in state.lines(student.name, lesson.desks[Int(student)].feed.size, 100) {
+    lesson.receive(student, line)
+  }
+}
+
+test "in any lesson, each line is in order and nothing is held without a reason" (steps: [Step]) {
+  var state = State {}, lesson = Lesson {}
+  for student in Student.all {
+    state.readers.follow(student.name, Subscription { version: 1, groups: ["art", "law"] })
+  }
+
+  for step in steps { take_step(edit state, edit lesson, step) }
+
+  // Bob catches up before the last waits end, and Cat only afterward.
+  take_step(edit state, edit lesson, :catch_up(:bob))
+  for _ in 0..lesson.posts.size { take_step(edit state, edit lesson, :end_one_wait) }
+  for student in Student.all { take_step(edit state, edit lesson, :catch_up(student)) }
+}

@@ -1,8 +1,8 @@
 // These tests run the real main on a simulated network, disk and clock.
 import tasks
 import server/scenarios {
-  checkpoint, move_clock, power_loss, send_sigterm, set_disk_fault, start, udp_connect_to, wait,
-  write_bytes,
+  checkpoint, move_clock, power_loss, run_command, send_sigterm, set_disk_fault, start,
+  udp_connect_to, wait, write_bytes,
 }
 
 with scenarios
@@ -185,5 +185,54 @@ test "SIGTERM stops the broker at once" {
     since = checkpoint()
     send_sigterm()
     expect since.exit_codes() == [0] and checkpoint().at - since.at < 1000
+  })
+}
+
+// The next two run many times, each with a different fault inside `simulate`: a crash, a power
+// loss, a full disk or a failed sync, at each write and sync in turn.
+test "whatever fails, a confirmed remark is kept, even if it was a repeat that was confirmed" {
+  set_time_limit(120s)
+  with_broker(() => {
+    expect ask("cat", "FOLLOW 1 maths") == "FOLLOWING 1 maths"
+    post = with_token("ann", "POST maths 1 :Why?")
+    replies = simulate(() => tasks.map_index(2, i => exchange("socket-{i}", post)))
+
+    power_loss()
+    start([])
+    page = ask("cat", "READ 0")
+    was_dropped = page == "FEED 0" and not replies.has("SAVED maths/ann/1")
+    expect page == "FEED 0\n1 REMARK maths/ann/1 :Why?" or was_dropped
+  })
+}
+
+test "whatever fails, a line that has been sent keeps its place" {
+  set_time_limit(120s)
+  with_broker(() => {
+    start(["--listen", "127.0.0.1:8090", "--wait", "1s"])
+    expect ask("cat", "FOLLOW 1 maths") == "FOLLOWING 1 maths"
+    expect ask("ann", "POST maths 2 maths/ann/1 :Because.") == "SAVED maths/ann/2"
+    sent = simulate(() => {
+      wait(1s)
+      ask("cat", "READ 0")
+    })
+
+    // If the feed had been lost, it would now be rebuilt without the marker.
+    power_loss()
+    start([])
+    expect ask("ann", "POST maths 1 :Why?") == "SAVED maths/ann/1"
+    _ = ask("cat", "READ 2")
+    question = "REMARK maths/ann/1 :Why?"
+    reply = "REMARK maths/ann/2 maths/ann/1 :Because."
+    with_marker = "FEED 0\n1 GAP maths/ann/1\n2 {reply}\n3 {question}"
+    without_marker = "FEED 0\n1 {question}\n2 {reply}"
+    page = ask("cat", "READ 0")
+    expect page == with_marker or (page == without_marker and not sent.contains("GAP"))
+  })
+}
+
+test "a bad setting stops the broker from starting" {
+  scenarios.run(main, autostart: false, () => {
+    tokens = each("", "TOKENS=Ann/Smith:0123456789abcdef")
+    expect run_command("{tokens} --listen 127.0.0.1:8090").exit_code == 2
   })
 }

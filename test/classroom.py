@@ -1,0 +1,169 @@
+#!/usr/bin/env python3
+"""Runs the built broker on real sockets. The test runner sets PROGRAM and PORT."""
+import asyncio
+import os
+import random
+import subprocess
+import tempfile
+import time
+
+PORT = int(os.environ["PORT"])
+STUDENTS = [f"s{i}" for i in range(100)] + ["n" * 32]
+
+
+def token_of(student):
+    return f"{student}-0123456789abcdef"
+
+
+class Broker:
+    def __init__(self, wait):
+        self.wait = wait
+        self.data = tempfile.mkdtemp(dir=".")
+
+    def __enter__(self):
+        tokens = ",".join(f"{student}:{token_of(student)}" for student in STUDENTS)
+        self.process = subprocess.Popen(
+            [os.environ["PROGRAM"], "--listen", f"127.0.0.1:{PORT}"]
+            + ["--data", self.data, "--wait", self.wait],
+            env={**os.environ, "TOKENS": tokens},
+            stdout=subprocess.PIPE,
+        )
+        assert self.process.stdout.readline() == b"ready\n"
+        return self
+
+    def __exit__(self, failure, *_):
+        self.process.terminate()
+        assert self.process.wait(30) == 0 or failure, "it didn't stop cleanly"
+
+    def crash_and_restart(self):
+        self.process.kill()
+        self.process.wait()
+        self.__enter__()
+
+
+class Laptop(asyncio.DatagramProtocol):
+    """Asks until it's answered. A patchy one loses, repeats and delays packets both ways."""
+
+    @classmethod
+    async def of(cls, student, groups=(), is_patchy=False):
+        self = cls()
+        self.student, self.groups, self.is_patchy = student, groups, is_patchy
+        self.feed, self.answers = [], {}
+        self.socket, _ = await asyncio.get_running_loop().create_datagram_endpoint(
+            lambda: self, remote_addr=("127.0.0.1", PORT)
+        )
+        await self.ask("FOLLOW", " ".join(["1", *groups]), " ".join(["FOLLOWING 1", *groups]))
+        return self
+
+    def carry(self, deliver, packet):
+        if not self.is_patchy:
+            return deliver(packet)
+        for _ in range(random.choice([0, 1, 1, 1, 2])):
+            asyncio.get_running_loop().call_later(random.random() / 20, deliver, packet)
+
+    def datagram_received(self, packet, _):
+        self.carry(self.take_answer, packet)
+
+    def take_answer(self, packet):
+        heading, *lines = packet.decode().splitlines()
+        if answer := self.answers.pop(heading, None):
+            answer.set_result(lines)
+
+    async def ask(self, verb, arguments, heading):
+        answer = self.answers[heading] = asyncio.get_running_loop().create_future()
+        request = f"{verb} {token_of(self.student)} {arguments}".encode()
+        while not answer.done():
+            self.carry(self.socket.sendto, request)
+            await asyncio.wait([answer], timeout=0.2 if self.is_patchy else 1.2)
+        return answer.result()
+
+    async def post(self, group, number, dependencies=(), text="Hello"):
+        arguments = " ".join([group, str(number), *dependencies, f":{text}"])
+        await self.ask("POST", arguments, f"SAVED {group}/{self.student}/{number}")
+
+    async def read_until(self, size):
+        while len(self.feed) < size:
+            for line in await self.ask("READ", len(self.feed), f"FEED {len(self.feed)}"):
+                number, entry = line.split(" ", 1)
+                assert int(number) == len(self.feed) + 1
+                self.feed.append(entry)
+
+    def heads(self):
+        return [entry.split(" :")[0].split() for entry in self.feed]
+
+    def check_feed(self, remarks, gaps):
+        heads, gone_out = self.heads(), set()
+        for _, id, *dependencies in heads:
+            assert all(d in gone_out for d in dependencies if d.split("/")[0] in self.groups), id
+            gone_out.add(id)
+        assert sorted(id for kind, id, *_ in heads if kind == "REMARK") == sorted(remarks)
+        assert sorted(id for kind, id, *_ in heads if kind == "GAP") == sorted(gaps)
+
+
+async def patchy_lesson():
+    """Thirty students talk over a bad network, and the broker is killed partway through."""
+    students, groups, rounds = STUDENTS[:30], ["art", "law", "maths"], 12
+    group_of = lambda number: groups[number % 3]
+    ids = [f"{group_of(n)}/{student}/{n}" for student in students for n in range(1, rounds + 1)]
+
+    async def attend(student):
+        laptop = await Laptop.of(student, random.sample(groups, 2), is_patchy=True)
+        expected = [id for id in ids if id.split("/")[0] in laptop.groups]
+        jobs = [asyncio.create_task(laptop.read_until(len(expected)))]
+        for number in range(1, rounds + 1):
+            seen = [id for _, id, *_ in laptop.heads()[-3:]]
+            written = [f"{group_of(number - 1)}/{student}/{number - 1}"] if number > 1 else []
+            jobs.append(asyncio.create_task(laptop.post(group_of(number), number, seen + written)))
+            await asyncio.sleep(random.random() / 4)
+        await asyncio.gather(*jobs)
+        laptop.check_feed(expected, gaps=[])
+
+    async def pull_the_plug():
+        await asyncio.sleep(1)
+        broker.crash_and_restart()
+
+    with Broker(wait="1h") as broker:
+        await asyncio.gather(pull_the_plug(), *map(attend, students))
+
+
+async def largest_remark():
+    """Its 32 dependencies never turn up."""
+    name = STUDENTS[-1]
+    missing = [f"{name}/{name}/{999_999_998 - i}" for i in range(32)]
+    with Broker(wait="1s"):
+        laptop = await Laptop.of(name, [str(i).rjust(32, "g") for i in range(63)] + [name])
+        await laptop.post(name, 999_999_999, missing, "é" * 500)
+        await laptop.read_until(33)
+        laptop.check_feed([f"{name}/{name}/999999999"], gaps=missing)
+        assert laptop.feed[-1].endswith(" :" + "é" * 500)
+
+
+async def long_stall():
+    """Nearly 20,000 remarks are held in one chain, while another conversation goes on."""
+    writers, each = STUDENTS[2:100], 199
+    chain = [f"maths/{student}/{n}" for student in writers for n in range(1, each + 1)]
+    question_of = dict(zip(chain, ["maths/s0/1"] + chain))
+
+    async def write(student):
+        laptop = await Laptop.of(student)
+        for number in range(each, 0, -1):
+            await laptop.post("maths", number, [question_of[f"maths/{student}/{number}"]])
+
+    with Broker(wait="1h"):
+        await asyncio.gather(*map(write, writers))
+        laptop = await Laptop.of("s0", ["maths"])
+        unrelated = [f"maths/s0/{number}" for number in range(2, 52)]
+        for number in range(2, 52):
+            await laptop.post("maths", number)
+            await laptop.read_until(number - 1)
+        laptop.check_feed(unrelated, gaps=[])
+
+        await laptop.post("maths", 1)
+        await laptop.read_until(len(unrelated) + 1 + len(chain))
+        laptop.check_feed(unrelated + ["maths/s0/1"] + chain, gaps=[])
+
+
+for scene in [patchy_lesson, largest_remark, long_stall]:
+    start = time.monotonic()
+    asyncio.run(asyncio.wait_for(scene(), 120))
+    print(f"{scene.__name__}: {time.monotonic() - start:.1f} s")

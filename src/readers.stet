@@ -9,7 +9,9 @@ import ./remarks { Arrival, Board, Name, RemarkId }
 
 const max_groups = 64
 const max_version = 999_999_999
-const max_entries_per_step = 500
+
+// Each step walks a chain from its start, so a much smaller limit would make a long one slow.
+const max_entries_per_step = 5_000
 
 pub type Groups = List<Name> where it.size <= max_groups
 pub type Version = Int where 0 <= it <= max_version

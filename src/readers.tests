@@ -170,7 +170,7 @@ test "two loops that overlap each get a marker" {
 
 test "a chain that's too long for one step still goes out in order" {
   var class = class_following("m")
-  for number in reverse 2..=1_200 { class.post("m{number}", after: "m{number - 1}") }
+  for number in reverse 2..=6_000 { class.post("m{number}", after: "m{number - 1}") }
   class.end_waits()
-  expect class.news() == "gap-{List.filled_by(1_200, i => "m{i + 1}").join(" ")}"
+  expect class.news() == "gap-{List.filled_by(6_000, i => "m{i + 1}").join(" ")}"
 }

@@ -40,6 +40,16 @@ pub fn Feeds.has_remark_or_gap(self, reader: Name, id: RemarkId) -> Bool {
 }
 
 pub fn Feeds.append(edit self, reader: Name, entry: Entry) {
+  proved require @position_of(reader, entry) is none
+  claim if (old self).is_valid() { @is_valid() }
+  claim @extends(old self, reader)
+  claim @entries.row((reader, old @size(reader))) == entry
+  claim @entries.differs_only_at(old @entries, (reader, old @size(reader)))
+  claim every id: RemarkId {
+    entry == :remark(id)
+      or @position_of(reader, :remark(id)) == old @position_of(reader, :remark(id))
+  }
+
   position = @size(reader)
   @sizes.put(reader, position + 1)
   @entries.insert((reader, position), entry)
@@ -47,4 +57,66 @@ pub fn Feeds.append(edit self, reader: Name, entry: Entry) {
     :remark(id) => @remark_positions.insert((reader, id), position)
     :gap(id) => @gap_positions.insert((reader, id), position)
   }
+}
+
+// ## Terms for claims
+
+pub spec fn Feeds.position_of(self, reader: Name, entry: Entry) -> Position? {
+  match entry {
+    :remark(id) => @remark_positions.row((reader, id))
+    :gap(id) => @gap_positions.row((reader, id))
+  }
+}
+
+pub spec fn Feeds.has_gone_out(self, reader: Name, id: RemarkId) -> Bool {
+  @remark_positions.row((reader, id)) is not none or @gap_positions.row((reader, id)) is not none
+}
+
+// Whether the remark or its marker is among the first `count` entries.
+pub spec fn Feeds.has_among_first(self, reader: Name, id: RemarkId, count: Int) -> Bool {
+  (@remark_positions.row((reader, id)) is some(position) and position < count)
+    or (@gap_positions.row((reader, id)) is some(position) and position < count)
+}
+
+// The tables agree with each other.
+pub spec fn Feeds.is_valid(self) -> Bool {
+  (every reader: Name, position: Position {
+    if @entries.row((reader, position)) is some(entry) {
+      position < @size(reader) and @position_of(reader, entry) == position
+    }
+  })
+    and (every reader: Name, id: RemarkId {
+      if @remark_positions.row((reader, id)) is some(position) {
+        @entries.row((reader, position)) == :remark(id)
+      }
+    })
+    and (every reader: Name, id: RemarkId {
+      if @gap_positions.row((reader, id)) is some(position) {
+        @entries.row((reader, position)) == :gap(id)
+      }
+    })
+}
+
+// Whether this is `was` with entries added to the end of one reader's feed.
+pub spec fn Feeds.extends(self, was: Feeds, reader: Name) -> Bool {
+  @size(reader) >= was.size(reader)
+    and (every other: Name { other == reader or @size(other) == was.size(other) })
+    and (every owner: Name, position: Position {
+      @entries.row((owner, position)) == was.entries.row((owner, position))
+        or (owner == reader and was.entries.row((owner, position)) is none)
+    })
+    and (every owner: Name, id: RemarkId {
+      @remark_positions.row((owner, id)) == was.remark_positions.row((owner, id))
+        or (owner == reader
+          and was.remark_positions.row((owner, id)) is none
+          and @remark_positions.row((owner, id)) is some(position)
+          and position >= was.size(reader))
+    })
+    and (every owner: Name, id: RemarkId {
+      @gap_positions.row((owner, id)) == was.gap_positions.row((owner, id))
+        or (owner == reader
+          and was.gap_positions.row((owner, id)) is none
+          and @gap_positions.row((owner, id)) is some(position)
+          and position >= was.size(reader))
+    })
 }

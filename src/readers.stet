@@ -5,6 +5,7 @@
 // backlog, and a held remark costs nothing until what it's waiting for goes out.
 import server/store
 import ./feeds { Feeds, Position }
+import ./order { grew_in_order }
 import ./remarks { Arrival, Board, Name, RemarkId }
 
 const max_groups = 64
@@ -50,6 +51,8 @@ pub fn Readers.subscription(self, reader: Name) -> Subscription {
   @subscriptions.get(reader) else Subscription {}
 }
 
+pub fn Readers.groups(self, reader: Name) -> Groups { @subscription(reader).groups }
+
 // Does nothing unless `wanted` is newer than the reader's subscription.
 pub fn Readers.follow(edit self, reader: Name, wanted: Subscription) {
   if wanted.version <= @subscription(reader).version { return }
@@ -74,14 +77,29 @@ pub fn Readers.is_caught_up(self, board: Board, reader: Name) -> Bool {
 
 // Extends the reader's feed. `max_steps` keeps a long backlog from holding up other changes.
 pub fn Readers.advance(edit self, board: Board, reader: Name, max_steps: Size) {
-  groups = @subscription(reader).groups
+  claim identical(@subscriptions, old @subscriptions)
+  claim if old @feeds.is_valid() {
+    @feeds.is_valid() and grew_in_order(old @feeds, @feeds, board, reader, @groups(reader))
+  }
+
   for _ in 0..max_steps {
+    invariant identical(@subscriptions, old @subscriptions)
+    invariant if old @feeds.is_valid() {
+      @feeds.is_valid() and grew_in_order(old @feeds, @feeds, board, reader, @groups(reader))
+    }
+
     if @is_caught_up(board, reader) { return }
-    @step(board, reader, groups)
+    @step(board, reader)
   }
 }
 
-fn Readers.step(edit self, board: Board, reader: Name, groups: Groups) {
+fn Readers.step(edit self, board: Board, reader: Name) {
+  claim identical(@subscriptions, old @subscriptions)
+  claim if old @feeds.is_valid() {
+    @feeds.is_valid() and grew_in_order(old @feeds, @feeds, board, reader, @groups(reader))
+  }
+
+  groups = @groups(reader)
   var cursors = @cursors_of(reader)
   if cursors.woken < @feeds.size(reader) {
     match @first_held_for(reader, @feeds.entry(reader, cursors.woken).id()) {
@@ -112,6 +130,10 @@ fn Readers.first_held_for(self, reader: Name, blocker: RemarkId) -> Arrival? {
 
 // Releases a remark if the reader is ready for it, and otherwise holds it.
 fn Readers.offer(edit self, board: Board, reader: Name, groups: Groups, arrival: Arrival) {
+  claim if old @feeds.is_valid() {
+    @feeds.is_valid() and grew_in_order(old @feeds, @feeds, board, reader, groups)
+  }
+
   @holds.remove((reader, arrival))
   id = board.id_at(arrival)
   if not is_owed(@feeds, reader, groups, id) { return }
@@ -125,23 +147,57 @@ fn Readers.offer(edit self, board: Board, reader: Name, groups: Groups, arrival:
 // have arrived go out themselves, and those that haven't get markers. If they form a loop, no order
 // would do, so one of them gets a marker too. A long chain may take several calls.
 fn force(edit all: Feeds, board: Board, reader: Name, groups: Groups, overdue: RemarkId) {
+  proved require groups.has(overdue.group) and all.position_of(reader, :remark(overdue)) is none
+  claim if (old all).is_valid() {
+    all.is_valid() and grew_in_order(old all, all, board, reader, groups)
+  }
+
   end = all.size(reader) + max_entries_per_step
 
   // Each remark on the path depends on the next. The set is only there to search it quickly.
   var path: List<RemarkId> = [overdue], on_path = Set.of([overdue])
   while path.last() is some(id) and all.size(reader) < end {
+    invariant every each in path {
+      on_path.has(each)
+        and groups.has(each.group)
+        and all.position_of(reader, :remark(each)) is none
+    }
+
+    invariant every i in 0..path.size {
+      every j in 0..i { path[j] != path[i] }
+    }
+
+    invariant if (old all).is_valid() {
+      all.is_valid() and grew_in_order(old all, all, board, reader, groups)
+    }
+
+    spec was = all
     match first_blocker(all, reader, groups, board.remark(id).dependencies) {
       some(blocker) if board.remarks.has(blocker) and not on_path.has(blocker) => {
+        prove all.position_of(reader, :remark(blocker)) is none
         on_path.add(blocker)
         path.push(blocker)
       }
       some(blocker) => all.append(reader, :gap(blocker))
       none => {
+        prove if was.is_valid() {
+          order.fits(all, board, reader, groups, :remark(id), all.size(reader))
+        }
+
         all.append(reader, :remark(id))
+        prove if was.is_valid() {
+          order.fits(all, board, reader, groups, :remark(id), was.size(reader))
+        }
+
         on_path.swap_remove(id)
+        prove every i in 0..path.size - 1 { path[i] != id }
+        prove every i in 0..path.size - 1 { all.position_of(reader, :remark(path[i])) is none }
         _ = path.pop()
       }
     }
+
+    prove if was.is_valid() { grew_in_order(was, all, board, reader, groups) }
+    proof order.growth_adds_up(old all, was, all, board, reader, groups)
   }
 }
 
@@ -151,6 +207,13 @@ fn is_owed(all: Feeds, reader: Name, groups: Groups, id: RemarkId) -> Bool {
 
 // Returns a dependency that has to go out first. Those in other groups are skipped.
 fn first_blocker(all: Feeds, reader: Name, groups: Groups, dependencies: [RemarkId]) -> RemarkId? {
+  claim match result {
+    some(id) => dependencies.has(id) and groups.has(id.group) and not all.has_gone_out(reader, id)
+    none => every id in dependencies {
+      if groups.has(id.group) { all.has_gone_out(reader, id) }
+    }
+  }
+
   for id in dependencies {
     if groups.has(id.group) and not all.has_remark_or_gap(reader, id) { return id }
   }

@@ -49,12 +49,30 @@ pub Board is store.Tables
 
 pub fn Board.new() -> Board { Board {} }
 
+fn Board.count_by(self, author: Name) -> Size { @counts_by_author.get(author) else 0 }
+
 pub fn Board.post(edit self, id: RemarkId, remark: Remark) -> PostOutcome {
+  // A new remark is put on the board, as the latest to arrive, unless its author has no quota left.
+  claim if old @remarks.row(id) is none {
+    result == if old @count_by(id.author) < max_remarks_per_student { :added } else { :over_quota }
+  }
+
+  claim if result is :added {
+    @remarks.row(id) == remark and @arrivals.row(old @size) == id
+  }
+
+  // A repeated packet is recognized, and changes nothing.
+  claim if old @remarks.row(id) is some(first) {
+    result == if first == remark { :repeated } else { :taken }
+  }
+
+  claim if result is not :added { identical(self, old self) }
+
   if @remarks.get(id) is some(first) {
     return if first == remark { :repeated } else { :taken }
   }
 
-  count = @counts_by_author.get(id.author) else 0
+  count = @count_by(id.author)
   if count >= max_remarks_per_student { return :over_quota }
   @counts_by_author.put(id.author, count + 1)
   @remarks.insert(id, remark)

@@ -2,6 +2,7 @@
 import server/saved_state
 import server/store
 import ./feeds { Position }
+import ./order
 import ./readers { Readers }
 import ./remarks { Board, Name, Remark, RemarkId }
 
@@ -15,15 +16,54 @@ pub State is saved_state.Stored {
   // This runs after every change, and nothing is saved if a rule is broken.
   fn rules(before: State, after: State, edit tx: saved_state.Tx) {
     remarks_are_fixed = after.board.remarks.all_old_rows(before.board.remarks, _ => false)
-    tx.guard_rule("a remark is never changed or removed", remarks_are_fixed)
+    kept_remarks = tx.keeps_rule("a remark is never changed or removed", remarks_are_fixed)
+    proved require kept_remarks
+
+    entries_are_fixed =
+      after.readers.feeds.entries.all_old_rows(before.readers.feeds.entries, _ => false)
+    tx.guard_rule("a line of a feed is never changed or removed", entries_are_fixed)
+
+    if not tx.skips_proof {
+      proved require if before.is_valid() { after.is_valid() }
+      proved require if before.is_valid() { entries_are_fixed }
+      proved require if before.is_valid() { after.new_entries_fit(before) }
+    }
   }
 }
+
+// ## What's proved of every change
+
+spec fn State.is_valid(self) -> Bool { @readers.feeds.is_valid() }
+
+pub proof fn a_new_state_is_valid() { claim State {}.is_valid() }
+
+// **Order.** Each new line is from a group that its reader follows, and comes after each of its
+// dependencies in those groups, or a marker for it.
+spec fn State.new_entries_fit(self, before: State) -> Bool {
+  every reader: Name, position: Position {
+    if before.readers.feeds.entries.row((reader, position)) is none
+        and @readers.feeds.entries.row((reader, position)) is some(entry) {
+      order.fits(@readers.feeds, @board, reader, @readers.groups(reader), entry, position)
+    }
+  }
+}
+
+// ## Reading
 
 // An entry of a feed, with all that its reader is sent.
 pub type Line = remark(RemarkId, Remark) | gap(RemarkId)
 
 // Returns the lines of a feed from `start` on.
 pub fn State.lines(self, reader: Name, start: Position, max_lines: Size) -> List<Line> {
+  // They're the feed's next entries, with none left out, and each remark is as it was posted.
+  claim result.size == min(max(@readers.feeds.size(reader) - start, 0), max_lines)
+  claim every index, line in result {
+    @readers.feeds.entries.row((reader, start + index)) is some(entry) and match line {
+      :remark(id, remark) => entry == :remark(id) and @board.remarks.row(id) == remark
+      :gap(id) => entry == :gap(id)
+    }
+  }
+
   var lines = List<Line>()
   for position in start..min(start + max_lines, @readers.feeds.size(reader)) {
     lines.push(match @readers.feeds.entry(reader, position) {

@@ -126,3 +126,29 @@ test "in any lesson, each line is in order and nothing is held without a reason"
   for _ in 0..lesson.posts.size { take_step(edit state, edit lesson, :end_one_wait) }
   for student in Student.all { take_step(edit state, edit lesson, :catch_up(student)) }
 }
+
+// ## The store's own checks
+
+fn is_allowed(before: State, after: State) -> Bool {
+  var tx = saved_state.fake_tx("", Moment.epoch())
+  saved_state.run_rules(before, after, edit tx)
+  tx.broken_rule is none
+}
+
+test "the store refuses a change that takes back a remark or a line" {
+  var empty = State {}
+  empty.readers.follow("bob", Subscription { version: 1, groups: ["art"] })
+  var full = copy empty
+  _ = full.board.post(id_of(Label { group: :art, number: 1 }), Remark {
+    dependencies: [],
+    text: "Hi",
+  })
+
+  full.readers.advance(full.board, "bob", 10)
+
+  expect is_allowed(empty, full)
+  without_remark = State { board: copy empty.board, readers: copy full.readers }
+  without_line = State { board: copy full.board, readers: copy empty.readers }
+  expect not is_allowed(full, without_remark)
+  expect not is_allowed(full, without_line)
+}

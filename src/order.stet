@@ -1,0 +1,78 @@
+// What it means for a feed to be in order. Only claims use this.
+import ./feeds { Entry, Feeds, Position }
+import ./remarks { Board, Name, RemarkId }
+
+// Whether an entry belongs at this position, for a reader who follows `groups`.
+pub spec fn fits(
+  all: Feeds,
+  board: Board,
+  reader: Name,
+  groups: [Name],
+  entry: Entry,
+  position: Int,
+) -> Bool {
+  match entry {
+    :gap(id) => groups.has(id.group)
+    :remark(id) => groups.has(id.group)
+      and board.remarks.row(id) is some(remark)
+      and every question in remark.dependencies {
+        if groups.has(question.group) { all.has_among_first(reader, question, position) }
+      }
+  }
+}
+
+// Whether `now` is `was` with entries that fit added to this reader's feed.
+pub spec fn grew_in_order(
+  was: Feeds,
+  now: Feeds,
+  board: Board,
+  reader: Name,
+  groups: [Name],
+) -> Bool {
+  now.extends(was, reader) and every position: Position {
+    if was.entries.row((reader, position)) is none
+        and now.entries.row((reader, position)) is some(entry) {
+      fits(now, board, reader, groups, entry, position)
+    }
+  }
+}
+
+pub proof fn growth_adds_up(
+  first: Feeds,
+  second: Feeds,
+  third: Feeds,
+  board: Board,
+  reader: Name,
+  groups: [Name],
+) {
+  claim if grew_in_order(first, second, board, reader, groups)
+      and grew_in_order(second, third, board, reader, groups) {
+    grew_in_order(first, third, board, reader, groups)
+  }
+}
+
+// **No repeats.** No remark or marker is in a feed twice.
+pub proof fn nothing_is_repeated(all: Feeds, reader: Name, first: Position, second: Position) {
+  claim if all.is_valid() and first != second and all.entries.row((reader, first)) is some(entry) {
+    all.entries.row((reader, second)) != entry
+  }
+}
+
+// This says what `fits` means for the lines that a reader is sent, without the tables of positions.
+pub proof fn a_question_comes_first(
+  all: Feeds,
+  board: Board,
+  reader: Name,
+  groups: [Name],
+  reply: RemarkId,
+  position: Position,
+) {
+  require all.is_valid() and fits(all, board, reader, groups, :remark(reply), position)
+  claim board.remarks.row(reply) is some(remark) and every question in remark.dependencies {
+    not groups.has(question.group) or any earlier: Position {
+      earlier < position
+        and all.entries.row((reader, earlier)) is some(entry)
+        and (entry == :remark(question) or entry == :gap(question))
+    }
+  }
+}

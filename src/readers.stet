@@ -3,6 +3,8 @@
 // Posting a remark does nothing here. A feed is extended when its reader asks for more, by small
 // steps that each move one of the reader's cursors. So one path serves live remarks and a long
 // backlog, and a held remark costs nothing until what it's waiting for goes out.
+part progress
+
 import server/store
 import ./feeds { Feeds, Position }
 import ./order { grew_in_order }
@@ -55,6 +57,10 @@ pub fn Readers.groups(self, reader: Name) -> Groups { @subscription(reader).grou
 
 // Does nothing unless `wanted` is newer than the reader's subscription.
 pub fn Readers.follow(edit self, reader: Name, wanted: Subscription) {
+  spec is_newer = wanted.version > (old @subscription(reader)).version
+  claim if is_newer { @groups(reader) == wanted.groups } else { identical(self, old self) }
+  claim @subscriptions.differs_only_at(old @subscriptions, reader)
+
   if wanted.version <= @subscription(reader).version { return }
   @subscriptions.put(reader, wanted)
 
@@ -77,12 +83,14 @@ pub fn Readers.is_caught_up(self, board: Board, reader: Name) -> Bool {
 
 // Extends the reader's feed. `max_steps` keeps a long backlog from holding up other changes.
 pub fn Readers.advance(edit self, board: Board, reader: Name, max_steps: Size) {
+  claim if board.is_valid() and (old self).is_valid(board) { @is_valid(board) }
   claim identical(@subscriptions, old @subscriptions)
   claim if old @feeds.is_valid() {
     @feeds.is_valid() and grew_in_order(old @feeds, @feeds, board, reader, @groups(reader))
   }
 
   for _ in 0..max_steps {
+    invariant if board.is_valid() and (old self).is_valid(board) { @is_valid(board) }
     invariant identical(@subscriptions, old @subscriptions)
     invariant if old @feeds.is_valid() {
       @feeds.is_valid() and grew_in_order(old @feeds, @feeds, board, reader, @groups(reader))
@@ -94,6 +102,7 @@ pub fn Readers.advance(edit self, board: Board, reader: Name, max_steps: Size) {
 }
 
 fn Readers.step(edit self, board: Board, reader: Name) {
+  claim if board.is_valid() and (old self).is_valid(board) { @is_valid(board) }
   claim identical(@subscriptions, old @subscriptions)
   claim if old @feeds.is_valid() {
     @feeds.is_valid() and grew_in_order(old @feeds, @feeds, board, reader, @groups(reader))
@@ -123,6 +132,10 @@ fn Readers.step(edit self, board: Board, reader: Name) {
 }
 
 fn Readers.first_held_for(self, reader: Name, blocker: RemarkId) -> Arrival? {
+  claim if result is none {
+    every arrival: Arrival { @holds.row((reader, arrival))?.blocker != blocker }
+  }
+
   keys = @holds.all_with_key(it => it.blocker, (reader, blocker)).limit(1).keys()
   (_, arrival) = try keys.first()
   arrival
@@ -130,6 +143,11 @@ fn Readers.first_held_for(self, reader: Name, blocker: RemarkId) -> Arrival? {
 
 // Releases a remark if the reader is ready for it, and otherwise holds it.
 fn Readers.offer(edit self, board: Board, reader: Name, groups: Groups, arrival: Arrival) {
+  proved require groups == @groups(reader)
+  claim identical(self, Readers { ..old self, feeds: @feeds, holds: @holds })
+  claim @holds.differs_only_at(old @holds, (reader, arrival))
+  claim board.arrivals.row(arrival) is some(id)
+    and (not @owes(reader, id) or @will_wake(board, reader, arrival, old @feeds.size(reader)))
   claim if old @feeds.is_valid() {
     @feeds.is_valid() and grew_in_order(old @feeds, @feeds, board, reader, groups)
   }

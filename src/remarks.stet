@@ -94,3 +94,17 @@ pub fn Board.id_at(self, arrival: Arrival) -> RemarkId {
 pub fn Board.remark(self, id: RemarkId) -> Remark {
   @remarks.get(id) else panic("this is only asked about a remark that has arrived")
 }
+
+// ## Terms for claims
+
+// Each remark has an arrival, and the next one is free.
+pub spec fn Board.is_valid(self) -> Bool {
+  (every arrival: Arrival {
+    if @arrivals.row(arrival) is not none { arrival < @size }
+  })
+    and (every id: RemarkId {
+      if @remarks.row(id) is not none {
+        any arrival: Arrival { @arrivals.row(arrival) == id }
+      }
+    })
+}

@@ -33,7 +33,7 @@ pub State is saved_state.Stored {
 
 // ## What's proved of every change
 
-spec fn State.is_valid(self) -> Bool { @readers.feeds.is_valid() }
+spec fn State.is_valid(self) -> Bool { @board.is_valid() and @readers.is_valid(@board) }
 
 pub proof fn a_new_state_is_valid() { claim State {}.is_valid() }
 

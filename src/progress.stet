@@ -1,0 +1,57 @@
+// Why a reader's cursors and holds never lose a remark. Only claims use this.
+part of readers
+
+// Whether the reader follows this remark's group, and hasn't been given it.
+pub spec fn Readers.owes(self, reader: Name, id: RemarkId) -> Bool {
+  @groups(reader).has(id.group) and @feeds.position_of(reader, :remark(id)) is none
+}
+
+// Whether a remark is held for one of its own dependencies, whose entry is still to wake it.
+spec fn Readers.will_wake(
+  self,
+  board: Board,
+  reader: Name,
+  arrival: Arrival,
+  woken: Position,
+) -> Bool {
+  @holds.row((reader, arrival)) is some(hold)
+    and board.arrivals.row(arrival) is some(id)
+    and board.remarks.row(id) is some(remark)
+    and remark.dependencies.has(hold.blocker)
+    and @groups(reader).has(hold.blocker.group)
+    and not @feeds.has_among_first(reader, hold.blocker, woken)
+}
+
+// Whether some later step will look at each remark that the reader is owed.
+spec fn Readers.keeps_track(self, board: Board, reader: Name, cursors: Cursors) -> Bool {
+  cursors.woken <= @feeds.size(reader)
+    and cursors.settled <= cursors.offered <= board.size
+    and every arrival: Arrival {
+      if board.arrivals.row(arrival) is some(id) and @owes(reader, id) {
+        arrival >= cursors.settled
+          and (arrival >= cursors.offered or @will_wake(board, reader, arrival, cursors.woken))
+      }
+    }
+}
+
+pub spec fn Readers.is_valid(self, board: Board) -> Bool {
+  @feeds.is_valid() and every reader: Name { @keeps_track(board, reader, @cursors_of(reader)) }
+}
+
+// **Nothing is held without a reason.** Once a reader is caught up, they have each remark in their
+// groups, unless its wait isn't over and they lack one of its own dependencies in those groups.
+pub proof fn nothing_is_held_without_a_reason(
+  readers: Readers,
+  board: Board,
+  reader: Name,
+  id: RemarkId,
+) {
+  require board.is_valid() and readers.is_valid(board) and readers.is_caught_up(board, reader)
+  claim if board.remarks.row(id) is some(remark) and readers.owes(reader, id) {
+    (every arrival in 0..board.overdue { board.arrivals.row(arrival) != id })
+      and any question in remark.dependencies {
+        readers.groups(reader).has(question.group)
+          and not readers.feeds.has_gone_out(reader, question)
+      }
+  }
+}

@@ -90,8 +90,6 @@ pub fn Readers.advance(edit self, board: Board, reader: Name, max_steps: Size) {
   }
 
   for _ in 0..max_steps {
-    invariant if board.is_valid() and (old self).is_valid(board) { @is_valid(board) }
-    invariant identical(@subscriptions, old @subscriptions)
     invariant if old @feeds.is_valid() {
       @feeds.is_valid() and grew_in_order(old @feeds, @feeds, board, reader, @groups(reader))
     }

@@ -13,9 +13,6 @@ import ./remarks { Arrival, Board, Name, RemarkId }
 const max_groups = 64
 const max_version = 999_999_999
 
-// Each step walks a chain from its start, so a much smaller limit would make a long one slow.
-const max_entries_per_step = 5_000
-
 pub type Groups = List<Name> where it.size <= max_groups
 pub type Version = Int where 0 <= it <= max_version
 
@@ -23,10 +20,15 @@ pub type Version = Int where 0 <= it <= max_version
 pub data Subscription { version: Version = 0, groups: Groups = [] }
 
 data Cursors {
-  offered: Arrival = 0,  // Each remark before this has been released, held or passed over.
-  settled: Arrival = 0,  // Each remark before this has been released or passed over.
-  woken: Position = 0,   // No remark is still held for an entry before this.
+  offered: Arrival = 0,       // Each remark before this has been released, held or passed over.
+  settled: Arrival = 0,       // Each remark before this has been released or passed over.
+  woken: Position = 0,        // No remark is still held for an entry before this.
+  chasing: RemarkId? = none,  // the end of the reader's trail
 }
+
+// A trail leads from a remark whose wait is over to one that it depends on, and so on. It's saved
+// between steps, so that a long chain doesn't hold up other readers.
+data Link { needed_by: RemarkId? }
 
 // A held remark waits for one dependency at a time, which is its blocker.
 data Hold { blocker: RemarkId }
@@ -41,6 +43,7 @@ pub type Readers {
   subscriptions: store.Table<Name, Subscription> = store.Table(),
   cursors: store.Table<Name, Cursors> = store.Table(),
   holds: store.Table<(Name, Arrival), Hold, store.InMemory, HoldIndexes> = store.Table(),
+  trails: store.Table<(Name, RemarkId), Link, store.OnDisk> = store.Table(),
 }
 
 pub Readers is store.Tables
@@ -66,6 +69,7 @@ pub fn Readers.follow(edit self, reader: Name, wanted: Subscription) {
 
   // What was held or passed over depended on the old groups, so go through the board again.
   _ = @holds.remove_range(:under(reader))
+  _ = @trails.remove_range(:under(reader))
   @cursors.put(reader, Cursors { woken: @feeds.size(reader) })
 }
 
@@ -106,24 +110,42 @@ fn Readers.step(edit self, board: Board, reader: Name) {
     @feeds.is_valid() and grew_in_order(old @feeds, @feeds, board, reader, @groups(reader))
   }
 
+  spec was_valid = board.is_valid() and @is_valid(board)
   groups = @groups(reader)
   var cursors = @cursors_of(reader)
-  if cursors.woken < @feeds.size(reader) {
+  prove if was_valid { @keeps_track(board, reader, cursors) }
+  if cursors.chasing is some(id) {
+    cursors.chasing = @chase(board, reader, groups, id)
+    prove if was_valid { @keeps_track(board, reader, cursors) }
+  } else if cursors.woken < @feeds.size(reader) {
     match @first_held_for(reader, @feeds.entry(reader, cursors.woken).id()) {
       some(arrival) => @offer(board, reader, groups, arrival)
       none => cursors.woken += 1
     }
+
+    prove if was_valid { @keeps_track(board, reader, cursors) }
   } else if cursors.settled < board.overdue {
     id = board.id_at(cursors.settled)
     if is_owed(@feeds, reader, groups, id) {
-      force(edit @feeds, board, reader, groups, id)
+      @trails.put((reader, id), Link { needed_by: none })
+      cursors.chasing = id
     } else {
       cursors.settled += 1
       cursors.offered = max(cursors.offered, cursors.settled)
     }
+
+    prove if was_valid { @keeps_track(board, reader, cursors) }
   } else {
     @offer(board, reader, groups, cursors.offered)
     cursors.offered += 1
+    prove if was_valid { @keeps_track(board, reader, cursors) }
+  }
+
+  prove if was_valid { @keeps_track(board, reader, cursors) }
+  prove if was_valid {
+    every other: Name {
+      other == reader or @keeps_track(board, other, @cursors_of(other))
+    }
   }
 
   @cursors.put(reader, cursors)
@@ -159,62 +181,33 @@ fn Readers.offer(edit self, board: Board, reader: Name, groups: Groups, arrival:
   }
 }
 
-// Releases a remark whose wait is over, after all that it depends on, directly or not. Those that
+// A remark whose wait is over goes out after all that it depends on, directly or not. Those that
 // have arrived go out themselves, and those that haven't get markers. If they form a loop, no order
-// would do, so one of them gets a marker too. A long chain may take several calls.
-fn force(edit all: Feeds, board: Board, reader: Name, groups: Groups, overdue: RemarkId) {
-  proved require groups.has(overdue.group) and all.position_of(reader, :remark(overdue)) is none
-  claim if (old all).is_valid() {
-    all.is_valid() and grew_in_order(old all, all, board, reader, groups)
+// would do, so one of them gets a marker too.
+//
+// This is one step of that search, at `id`. It returns where the next step is, or none at the end.
+fn Readers.chase(edit self, board: Board, reader: Name, groups: Groups, id: RemarkId) -> RemarkId? {
+  claim identical(self, Readers { ..old self, feeds: @feeds, trails: @trails })
+  claim if old @feeds.is_valid() {
+    @feeds.is_valid() and grew_in_order(old @feeds, @feeds, board, reader, groups)
   }
 
-  end = all.size(reader) + max_entries_per_step
-
-  // Each remark on the path depends on the next. The set is only there to search it quickly.
-  var path: List<RemarkId> = [overdue], on_path = Set.of([overdue])
-  while path.last() is some(id) and all.size(reader) < end {
-    invariant every each in path {
-      on_path.has(each)
-        and groups.has(each.group)
-        and all.position_of(reader, :remark(each)) is none
-    }
-
-    invariant every i in 0..path.size {
-      every j in 0..i { path[j] != path[i] }
-    }
-
-    invariant if (old all).is_valid() {
-      all.is_valid() and grew_in_order(old all, all, board, reader, groups)
-    }
-
-    spec was = all
-    match first_blocker(all, reader, groups, board.remark(id).dependencies) {
-      some(blocker) if board.remarks.has(blocker) and not on_path.has(blocker) => {
-        prove all.position_of(reader, :remark(blocker)) is none
-        on_path.add(blocker)
-        path.push(blocker)
-      }
-      some(blocker) => all.append(reader, :gap(blocker))
-      none => {
-        prove if was.is_valid() {
-          order.fits(all, board, reader, groups, :remark(id), all.size(reader))
-        }
-
-        all.append(reader, :remark(id))
-        prove if was.is_valid() {
-          order.fits(all, board, reader, groups, :remark(id), was.size(reader))
-        }
-
-        on_path.swap_remove(id)
-        prove every i in 0..path.size - 1 { path[i] != id }
-        prove every i in 0..path.size - 1 { all.position_of(reader, :remark(path[i])) is none }
-        _ = path.pop()
-      }
-    }
-
-    prove if was.is_valid() { grew_in_order(was, all, board, reader, groups) }
-    proof order.growth_adds_up(old all, was, all, board, reader, groups)
+  if not is_owed(@feeds, reader, groups, id) {
+    link = @trails.get((reader, id)) else panic("the remark that's being chased is on the trail")
+    @trails.remove((reader, id))
+    return link.needed_by
   }
+
+  match first_blocker(@feeds, reader, groups, board.remark(id).dependencies) {
+    some(blocker) if board.remarks.has(blocker) and not @trails.has((reader, blocker)) => {
+      @trails.put((reader, blocker), Link { needed_by: id })
+      return blocker
+    }
+    some(blocker) => @feeds.append(reader, :gap(blocker))
+    none => @feeds.append(reader, :remark(id))
+  }
+
+  id
 }
 
 fn is_owed(all: Feeds, reader: Name, groups: Groups, id: RemarkId) -> Bool {

@@ -174,3 +174,18 @@ test "a chain that's too long for one step still goes out in order" {
   class.end_waits()
   expect class.news() == "gap-{List.filled_by(6_000, i => "m{i + 1}").join(" ")}"
 }
+
+test "a long chain is followed a step at a time, and a change of groups starts it again" {
+  var class = class_following("m")
+  for number in reverse 1..=10 {
+    class.post("m{number}", after: "m{number - 1}".replace("m0", "a1"))
+  }
+
+  class.end_waits()
+  class.readers.advance(class.board, "bob", max_steps: 5)
+  expect class.readers.trails.size() == 5
+
+  class.follow("m a")
+  expect class.news() == "gap-a1 m1 m2 m3 m4 m5 m6 m7 m8 m9 m10"
+  expect class.readers.trails.size() == 0
+}

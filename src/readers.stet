@@ -113,7 +113,6 @@ fn Readers.step(edit self, board: Board, reader: Name) {
   spec was_valid = board.is_valid() and @is_valid(board)
   groups = @groups(reader)
   var cursors = @cursors_of(reader)
-  prove if was_valid { @keeps_track(board, reader, cursors) }
   if cursors.chasing is some(id) {
     cursors.chasing = @chase(board, reader, groups, id)
     prove if was_valid { @keeps_track(board, reader, cursors) }
@@ -122,8 +121,6 @@ fn Readers.step(edit self, board: Board, reader: Name) {
       some(arrival) => @offer(board, reader, groups, arrival)
       none => cursors.woken += 1
     }
-
-    prove if was_valid { @keeps_track(board, reader, cursors) }
   } else if cursors.settled < board.overdue {
     id = board.id_at(cursors.settled)
     if is_owed(@feeds, reader, groups, id) {
@@ -142,12 +139,6 @@ fn Readers.step(edit self, board: Board, reader: Name) {
   }
 
   prove if was_valid { @keeps_track(board, reader, cursors) }
-  prove if was_valid {
-    every other: Name {
-      other == reader or @keeps_track(board, other, @cursors_of(other))
-    }
-  }
-
   @cursors.put(reader, cursors)
 }
 

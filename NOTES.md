@@ -12,5 +12,18 @@
 2. A stalled conversation never delays one that's unrelated to it.
 3. I never get a remark twice, however often its packet is repeated, and it never changes.
 4. I get every remark in the groups that I follow, at the latest when its wait is over, and none from other groups.
-5. A remark is only marked as a gap once the wait is over, and only if it hasn't turned up or is part of a loop of remarks that name each other.
+5. A remark is only marked as a gap once a remark that needs it has had its wait, and only if it hasn't turned up or is part of a loop of remarks that name each other.
 6. Once the broker has said that my remark is saved, or has sent me a line, a crash or a power cut doesn't lose or change it.
+
+## Other rules
+- When a remark's wait is over, so is the wait of everything that it depends on, directly or not.
+- A marker is for the remark that's missing, and not for one that has arrived and is held behind it.
+- A remark can't name itself. Remarks that name each other wait, and then one gets a marker and still goes out. Loops that overlap may each get a marker.
+- A wait goes by the steady clock, and may last half a second longer than `--wait`. After a restart, the waits that weren't over begin again.
+- A feed is filled as its reader asks for it, so one who was away gets no marker for a question that has turned up since.
+- Replies that were held for the same question go out in the order that they arrived, unless their waits are over.
+- Joining a group brings its earlier remarks, so its questions may come after replies that went out while it wasn't followed.
+- Leaving a group frees what was waiting for it. Its lines that are already in the feed stay there, and rejoining doesn't repeat them.
+- A student's own remarks are in their feed too, if they follow the group.
+- Nothing is ever deleted. To start a new term, use a new data folder, and have the laptops read from 0.
+- Packets aren't encrypted, so anyone who can watch the network can read remarks and copy tokens.

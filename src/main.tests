@@ -4,6 +4,8 @@ import server/scenarios {
   checkpoint, move_clock, power_loss, run_command, send_sigterm, set_disk_fault, start,
   udp_connect_to, wait, write_bytes,
 }
+import server/rules
+import ./remarks { Remark, RemarkId }
 
 with scenarios
 
@@ -11,10 +13,12 @@ const students: List<Text> = ["ann", "bob", "cat"]
 
 fn token_of(student: Str) -> Text { "{student}-0123456789abcdef" }
 
-fn with_broker(scenario: fn()) {
+fn broker_settings() -> List<Text> {
   tokens = students.map(student => "{student}:{token_of(student)}").join(",")
-  scenarios.run(main, settings: ["TOKENS={tokens}", "--listen", "127.0.0.1:8090"], scenario)
+  ["TOKENS={tokens}", "--listen", "127.0.0.1:8090"]
 }
+
+fn with_broker(scenario: fn()) { scenarios.run(main, settings: broker_settings(), scenario) }
 
 // Sends one datagram from the named socket, and returns the reply, which is empty if none came.
 fn exchange(socket: Str, datagram: Str) -> Text {
@@ -153,6 +157,37 @@ test "a laptop that floods the broker is told to wait, and the others aren't" {
     expect ask("bob", "POST m 1 :Hi") == "SAVED m/bob/1"
     expect ask("ann", "READ 0") == "FEED 0"
     expect ask("ann", "POST m 231 :Hi") == "SAVED m/ann/231"
+  })
+}
+
+// At 20 a second, posting these would take over a quarter of an hour.
+fn main_with_remarks_by_ann(count: Size) -> u8 {
+  with saved_state.Store = saved_state_disk.open_in(database, "data") {
+    database.change(rules.no_caller(), (state, _) => {
+      for number in 1..=count {
+        id = RemarkId { author: "ann", group: "old", number }
+        _ = state.board.post(id, Remark { dependencies: [], text: "Hi" })
+      }
+    })
+
+    database.close()
+  }
+
+  main()
+}
+
+test "a student's remark after their 20,000th gets FULL, and goes to nobody" {
+  set_time_limit(120s)
+  scenarios.run(() => main_with_remarks_by_ann(19_999), settings: broker_settings(), () => {
+    expect ask("ann", "POST maths 1 :Last") == "SAVED maths/ann/1"
+    expect ask("ann", "POST maths 2 :One more") == "FULL maths/ann/2"
+    expect ask("ann", "POST maths 1 :Last") == "SAVED maths/ann/1"
+    expect ask("ann", "POST maths 1 :Other") == "TAKEN maths/ann/1"
+
+    expect ask("ann", "FOLLOW 1 maths") == "FOLLOWING 1 maths"
+    expect ask("ann", "READ 0") == "FEED 0\n1 REMARK maths/ann/1 :Last"
+    expect ask("bob", "POST maths 1 :First") == "SAVED maths/bob/1"
+    expect ask("ann", "READ 1") == "FEED 1\n2 REMARK maths/bob/1 :First"
   })
 }
 

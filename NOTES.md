@@ -5,6 +5,7 @@
 - **What if the missing remark turns up after its marker?** It's delivered, once. So a reader may get a question after its reply, but only if the marker came first.
 - **Does order pass through a group that the reader doesn't follow?** No. If C names B and B names A, a reader who doesn't follow B's group may get C before A, unless C names A too. Waiting to learn what B names would be waiting for B.
 - **Does a student's remark 2 depend on their remark 1?** Only if it says so. Otherwise one lost packet would stall all of that student's conversations.
+- **What if a page is lost just before its reader joins a group?** It's sent again as it was, since the laptop may have it already. So the order in rule 1 goes by the groups that were followed when a line was first sent. The broker is never more than one page ahead of a laptop.
 - **Who may take part?** The spec doesn't say. The teacher gives each student a token, so that nobody can post under another's name or use up their numbers. Any student may post to and follow any group.
 
 ## Rules that must always hold
@@ -20,10 +21,10 @@
 - A marker is for the remark that's missing, and not for one that has arrived and is held behind it.
 - A remark can't name itself. Remarks that name each other wait, and then one gets a marker and still goes out. Loops that overlap may each get a marker.
 - A wait goes by the steady clock, and may last half a second longer than `--wait`. After a restart, the waits that weren't over begin again.
-- A feed is filled as its reader asks for it, so one who was away gets no marker for a question that has turned up since.
+- A feed is filled a page at a time, as its reader asks for it, so one who was away gets no marker for a question that has turned up since.
 - Replies that were held for the same question go out in the order that they arrived, unless their waits are over.
-- Joining a group brings its earlier remarks, so its questions may come after replies that went out while it wasn't followed.
-- Leaving a group frees what was waiting for it. Its lines that are already in the feed stay there, and rejoining doesn't repeat them.
+- Joining a group brings its earlier remarks, so its questions may come after replies that were sent while it wasn't followed.
+- Leaving a group frees what was waiting for it. Its lines that have been sent stay in the feed, and rejoining doesn't repeat them.
 - A student's own remarks are in their feed too, if they follow the group.
 - Nothing is ever deleted. To start a new term, use a new data folder, and have the laptops read from 0.
 - Packets aren't encrypted, so anyone who can watch the network can read remarks and copy tokens.

@@ -42,7 +42,7 @@ pub fn Feeds.has_remark_or_gap(self, reader: Name, id: RemarkId) -> Bool {
 pub fn Feeds.append(edit self, reader: Name, entry: Entry) {
   proved require @position_of(reader, entry) is none
   claim if (old self).is_valid() { @is_valid() }
-  claim @extends(old self, reader)
+  claim @extends(old self, reader) and @size(reader) == old @size(reader) + 1
   claim @entries.row((reader, old @size(reader))) == entry
   claim @entries.differs_only_at(old @entries, (reader, old @size(reader)))
   claim every id: RemarkId {

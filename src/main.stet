@@ -10,10 +10,17 @@ import tasks
 import server/config
 import server/saved_state
 import server/saved_state_disk
+import ./feeds
+import ./readers
 import ./remarks { Name }
 import ./state { database }
 import ./talk
 import ./timer
+
+// A feed only grows by a page that a READ is about to send.
+claim never uses feeds.Feeds.append except [readers.Readers.advance]
+claim never uses readers.Readers.advance except [state.State.new_page]
+claim never uses state.State.new_page except [talk.read]
 
 data Options is cli.Cli {
   listen: net.Address,   // where the laptops send their packets

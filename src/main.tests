@@ -33,6 +33,14 @@ fn with_token(student: Str, request: Str) -> Text {
 
 fn ask(student: Str, request: Str) -> Text { exchange(student, with_token(student, request)) }
 
+// Returns the id on each line of the page that follows the first `count` lines.
+fn read_ids(student: Str, count: Size) -> List<Text> {
+  page = ask(student, "READ {count}")
+  lines = page.lines()
+  expect lines[0] == "FEED {count}"
+  lines[1..].map(line => "{line.words().list()[2]}")
+}
+
 test "a repeated post is confirmed again, but its number can't be used for another remark" {
   with_broker(() => {
     for _ in 0..2 {
@@ -87,6 +95,44 @@ test "a reader gets a question before its reply, and can ask for the same lines 
     expect ask("cat", "READ 2") == "FEED 2"
     expect ask("cat", "READ 3") == "AHEAD 2"
     expect ask("bob", "READ 0") == "FEED 0"
+  })
+}
+
+// A short text fills a page with its 32 lines, and a long one fills it with its bytes.
+test "a reader who joins a group between pages gets its question before the reply" {
+  with_broker(() => {
+    text = each("Hi", "Hi".repeat(300))
+    expect ask("bob", "FOLLOW 1 maths") == "FOLLOWING 1 maths"
+    _ = tasks.map_index(
+      40,
+      i => exchange("socket-{i}", with_token("ann", "POST maths {i + 1} :{text}")),
+    )
+    expect ask("ann", "POST art 1 :Why?") == "SAVED art/ann/1"
+    expect ask("ann", "POST maths 41 art/ann/1 :Because.") == "SAVED maths/ann/41"
+
+    var ids = read_ids("bob", 0)
+    expect ids.size == if text == "Hi" { 32 } else { 2 }
+    expect ask("bob", "FOLLOW 2 maths art") == "FOLLOWING 2 maths art"
+    while ids.size < 42 {
+      page = read_ids("bob", ids.size)
+      expect not page.is_empty()
+      ids += page
+    }
+
+    expect ids[40..] == ["art/ann/1", "maths/ann/41"]
+  })
+}
+
+test "a reader who leaves a group between pages gets no more of it" {
+  with_broker(() => {
+    expect ask("bob", "FOLLOW 1 maths") == "FOLLOWING 1 maths"
+    for number in 1..=3 { _ = ask("ann", "POST maths {number} :{"Hi".repeat(300)}") }
+    expect read_ids("bob", 0) == ["maths/ann/1", "maths/ann/2"]
+    expect ask("bob", "FOLLOW 2") == "FOLLOWING 2"
+    expect ask("bob", "READ 2") == "FEED 2"
+
+    // The laptop may have the first page already, so that can't change.
+    expect read_ids("bob", 0) == ["maths/ann/1", "maths/ann/2"]
   })
 }
 

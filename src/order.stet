@@ -21,6 +21,18 @@ pub spec fn fits(
   }
 }
 
+// Whether an entry can be the next in the feed.
+pub spec fn may_go_out(
+  all: Feeds,
+  board: Board,
+  reader: Name,
+  groups: [Name],
+  entry: Entry,
+) -> Bool {
+  all.position_of(reader, entry) is none
+    and (not all.is_valid() or fits(all, board, reader, groups, entry, all.size(reader)))
+}
+
 // Whether `now` is `was` with entries that fit added to this reader's feed.
 pub spec fn grew_in_order(
   was: Feeds,

@@ -1,14 +1,11 @@
 // The text of requests and replies. README.md describes them.
 import ./feeds { Position }
+import ./pages { Page, spaced }
 import ./readers { Groups, Subscription, Version }
 import ./remarks { Dependencies, Name, Number, Remark, RemarkId, RemarkText }
-import ./state { Line }
 
 // This has room for the largest remark.
 pub const max_datagram_size = 4_096
-
-// A page of a feed stays within one Ethernet frame, unless its first line is too long for that.
-const max_page_size = 1_400
 
 pub table Verb | word: Str {
   post         | "POST"
@@ -26,7 +23,7 @@ pub type Reply =
   | taken(RemarkId)
   | over_quota(RemarkId)
   | following(Subscription)
-  | page(start: Position, lines: List<Line>)
+  | page(Page)
   | ahead(feed_size: Size)
   | denied
   | bad
@@ -94,32 +91,10 @@ pub fn format_reply(reply: Reply) -> Text {
     :taken(id) => "TAKEN {id}\n"
     :over_quota(id) => "FULL {id}\n"
     :following(Subscription { version, groups }) => "FOLLOWING {version}{spaced(groups)}\n"
-    :page(start, lines) => format_page(start, lines)
+    :page(page) => page.text
     :ahead(feed_size) => "AHEAD {feed_size}\n"
     :denied => "DENIED\n"
     :bad => "BAD\n"
     :busy => "BUSY\n"
   }
 }
-
-// Lines that don't fit are left for the next READ.
-fn format_page(start: Position, lines: [Line]) -> Text {
-  var page = "FEED {start}\n"
-  for index, line in lines {
-    text = "{start + index + 1} {format_line(line)}\n"
-    if index > 0 and page.size + text.size > max_page_size { break }
-    page.add(text)
-  }
-
-  page
-}
-
-fn format_line(line: Line) -> Text {
-  match line {
-    :remark(id, remark) => "REMARK {id}{spaced(remark.dependencies)} :{remark.text}"
-    :gap(id) => "GAP {id}"
-  }
-}
-
-// Puts a space before each item.
-fn spaced<T: Shown>(items: [T]) -> Text { items.map(item => " {item}").join("") }

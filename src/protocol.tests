@@ -51,20 +51,3 @@ test "a READ has one number, which fits a position" {
   expect parse("READ token 17\n") == :read(17)
   expect parse("READ token {each("", "-1", "1 2", "9223372036854775807")}") is none
 }
-
-fn line_of_size(text_size: Size) -> Line {
-  id = RemarkId { author: "ann", group: "maths", number: 1 }
-  :remark(id, Remark { dependencies: [], text: "t".repeat(text_size) })
-}
-
-test "a page ends before the first line that doesn't fit, even if a later one would" {
-  page = format_page(7, [line_of_size(600), line_of_size(600), line_of_size(600), line_of_size(1)])
-  expect page.lines().map(line => line.first_bytes(6)) == ["FEED 7", "8 REMA", "9 REMA"]
-}
-
-test "the largest remark gets a page to itself" {
-  id = RemarkId { author: "a".repeat(32), group: "g".repeat(32), number: 999_999_999 }
-  largest = Line.remark(id, Remark { dependencies: List.filled(32, id), text: "t".repeat(1_000) })
-  page = format_page(0, [largest, line_of_size(1)])
-  expect page.lines().size == 2 and page.size <= max_datagram_size
-}

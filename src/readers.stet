@@ -6,8 +6,9 @@
 part progress
 
 import server/store
-import ./feeds { Feeds, Position }
-import ./order { grew_in_order }
+import ./feeds { Entry, Feeds, Position }
+import ./order { grew_in_order, may_go_out }
+import ./pages { Line, Page }
 import ./remarks { Arrival, Board, Name, RemarkId }
 
 const max_groups = 64
@@ -85,45 +86,58 @@ pub fn Readers.is_caught_up(self, board: Board, reader: Name) -> Bool {
     and cursors.offered >= board.size
 }
 
-// Extends the reader's feed. `max_steps` keeps a long backlog from holding up other changes.
-pub fn Readers.advance(edit self, board: Board, reader: Name, max_steps: Size) {
+// Extends the reader's feed by a page, which is for sending at once. A line that was saved for a
+// later page could be out of order by then, since the reader may have joined its question's group.
+//
+// `max_steps` keeps a long backlog from holding up other changes.
+pub fn Readers.advance(edit self, board: Board, reader: Name, max_steps: Size) -> Page {
   claim if board.is_valid() and (old self).is_valid(board) { @is_valid(board) }
   claim identical(@subscriptions, old @subscriptions)
   claim if old @feeds.is_valid() {
     @feeds.is_valid() and grew_in_order(old @feeds, @feeds, board, reader, @groups(reader))
   }
 
+  claim result.start == old @feeds.size(reader)
+  claim @feeds.size(reader) == result.start + result.lines.size
+  claim result.shows(@feeds, board, reader)
+
+  var page = Page.new(@feeds.size(reader))
   for _ in 0..max_steps {
+    invariant page.start == old @feeds.size(reader)
+    invariant @feeds.size(reader) == page.start + page.lines.size
+    invariant page.shows(@feeds, board, reader)
     invariant if old @feeds.is_valid() {
       @feeds.is_valid() and grew_in_order(old @feeds, @feeds, board, reader, @groups(reader))
     }
 
-    if @is_caught_up(board, reader) { return }
-    @step(board, reader)
+    if @is_caught_up(board, reader) { break }
+    entry = @step(board, reader) else continue
+    if not page.add(Line.of(entry, board)) { break }
+    @feeds.append(reader, entry)
   }
+
+  page
 }
 
-fn Readers.step(edit self, board: Board, reader: Name) {
+// Moves a cursor or a hold, or else returns an entry that has to go out before one can move.
+fn Readers.step(edit self, board: Board, reader: Name) -> Entry? {
   claim if board.is_valid() and (old self).is_valid(board) { @is_valid(board) }
-  claim identical(@subscriptions, old @subscriptions)
-  claim if old @feeds.is_valid() {
-    @feeds.is_valid() and grew_in_order(old @feeds, @feeds, board, reader, @groups(reader))
-  }
+  claim identical(@subscriptions, old @subscriptions) and identical(@feeds, old @feeds)
+  claim if result is some(entry) { may_go_out(@feeds, board, reader, @groups(reader), entry) }
 
   spec was_valid = board.is_valid() and @is_valid(board)
-  groups = @groups(reader)
   var cursors = @cursors_of(reader)
   if cursors.chasing is some(id) {
-    cursors.chasing = @chase(board, reader, groups, id)
+    if @chase(board, reader, id, edit cursors) is some(entry) { return entry }
     prove if was_valid { @keeps_track(board, reader, cursors) }
   } else if cursors.woken < @feeds.size(reader) {
     match @first_held_for(reader, @feeds.entry(reader, cursors.woken).id()) {
-      some(arrival) => @offer(board, reader, groups, arrival)
+      some(arrival) => return @offer(board, reader, arrival)
       none => cursors.woken += 1
     }
   } else if cursors.settled < board.overdue {
     id = board.id_at(cursors.settled)
-    if is_owed(@feeds, reader, groups, id) {
+    if is_owed(@feeds, reader, @groups(reader), id) {
       @trails.put((reader, id), Link { needed_by: none })
       cursors.chasing = id
     } else {
@@ -133,13 +147,14 @@ fn Readers.step(edit self, board: Board, reader: Name) {
 
     prove if was_valid { @keeps_track(board, reader, cursors) }
   } else {
-    @offer(board, reader, groups, cursors.offered)
+    if @offer(board, reader, cursors.offered) is some(entry) { return entry }
     cursors.offered += 1
     prove if was_valid { @keeps_track(board, reader, cursors) }
   }
 
   prove if was_valid { @keeps_track(board, reader, cursors) }
   @cursors.put(reader, cursors)
+  none
 }
 
 fn Readers.first_held_for(self, reader: Name, blocker: RemarkId) -> Arrival? {
@@ -152,53 +167,60 @@ fn Readers.first_held_for(self, reader: Name, blocker: RemarkId) -> Arrival? {
   arrival
 }
 
-// Releases a remark if the reader is ready for it, and otherwise holds it.
-fn Readers.offer(edit self, board: Board, reader: Name, groups: Groups, arrival: Arrival) {
-  proved require groups == @groups(reader)
-  claim identical(self, Readers { ..old self, feeds: @feeds, holds: @holds })
+// Returns a remark's entry if the reader is ready for it. If they aren't, it's held.
+fn Readers.offer(edit self, board: Board, reader: Name, arrival: Arrival) -> Entry? {
+  claim identical(self, Readers { ..old self, holds: @holds })
   claim @holds.differs_only_at(old @holds, (reader, arrival))
-  claim board.arrivals.row(arrival) is some(id)
-    and (not @owes(reader, id) or @will_wake(board, reader, arrival, old @feeds.size(reader)))
-  claim if old @feeds.is_valid() {
-    @feeds.is_valid() and grew_in_order(old @feeds, @feeds, board, reader, groups)
+  claim match result {
+    some(entry) =>
+      identical(self, old self) and may_go_out(@feeds, board, reader, @groups(reader), entry)
+    none => board.arrivals.row(arrival) is some(id)
+      and (not @owes(reader, id) or @will_wake(board, reader, arrival, @feeds.size(reader)))
   }
 
-  @holds.remove((reader, arrival))
+  groups = @groups(reader)
   id = board.id_at(arrival)
-  if not is_owed(@feeds, reader, groups, id) { return }
-  match first_blocker(@feeds, reader, groups, board.remark(id).dependencies) {
-    some(blocker) => @holds.put((reader, arrival), Hold { blocker })
-    none => @feeds.append(reader, :remark(id))
+  if is_owed(@feeds, reader, groups, id) {
+    blocker =
+      first_blocker(@feeds, reader, groups, board.remark(id).dependencies) else return :remark(id)
+    @holds.put((reader, arrival), Hold { blocker })
+  } else {
+    @holds.remove((reader, arrival))
   }
+
+  none
 }
 
 // A remark whose wait is over goes out after all that it depends on, directly or not. Those that
 // have arrived go out themselves, and those that haven't get markers. If they form a loop, no order
 // would do, so one of them gets a marker too.
 //
-// This is one step of that search, at `id`. It returns where the next step is, or none at the end.
-fn Readers.chase(edit self, board: Board, reader: Name, groups: Groups, id: RemarkId) -> RemarkId? {
-  claim identical(self, Readers { ..old self, feeds: @feeds, trails: @trails })
-  claim if old @feeds.is_valid() {
-    @feeds.is_valid() and grew_in_order(old @feeds, @feeds, board, reader, groups)
-  }
+// This is one step of that search, at `id`, which is the end of the trail.
+fn Readers.chase(
+  edit self,
+  board: Board,
+  reader: Name,
+  id: RemarkId,
+  edit cursors: Cursors,
+) -> Entry? {
+  claim identical(self, Readers { ..old self, trails: @trails })
+  claim cursors == Cursors { ..old cursors, chasing: cursors.chasing }
+  claim if result is some(entry) { may_go_out(@feeds, board, reader, @groups(reader), entry) }
 
+  groups = @groups(reader)
   if not is_owed(@feeds, reader, groups, id) {
     link = @trails.get((reader, id)) else panic("the remark that's being chased is on the trail")
     @trails.remove((reader, id))
-    return link.needed_by
+    cursors.chasing = link.needed_by
+    return none
   }
 
-  match first_blocker(@feeds, reader, groups, board.remark(id).dependencies) {
-    some(blocker) if board.remarks.has(blocker) and not @trails.has((reader, blocker)) => {
-      @trails.put((reader, blocker), Link { needed_by: id })
-      return blocker
-    }
-    some(blocker) => @feeds.append(reader, :gap(blocker))
-    none => @feeds.append(reader, :remark(id))
-  }
-
-  id
+  blocker =
+    first_blocker(@feeds, reader, groups, board.remark(id).dependencies) else return :remark(id)
+  if not board.remarks.has(blocker) or @trails.has((reader, blocker)) { return :gap(blocker) }
+  @trails.put((reader, blocker), Link { needed_by: id })
+  cursors.chasing = blocker
+  none
 }
 
 fn is_owed(all: Feeds, reader: Name, groups: Groups, id: RemarkId) -> Bool {

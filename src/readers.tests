@@ -26,7 +26,9 @@ fn Class.end_waits(edit self) { @board.end_waits_before(@board.size) }
 
 // Returns the entries that Bob hasn't read yet.
 fn Class.news(edit self) -> Text {
-  while not @readers.is_caught_up(@board, "bob") { @readers.advance(@board, "bob", max_steps: 3) }
+  while not @readers.is_caught_up(@board, "bob") {
+    _ = @readers.advance(@board, "bob", max_steps: 3)
+  }
 
   var words = List<Text>()
   for position in @read..@readers.feeds.size("bob") {
@@ -182,7 +184,7 @@ test "a long chain is followed a step at a time, and a change of groups starts i
   }
 
   class.end_waits()
-  class.readers.advance(class.board, "bob", max_steps: 5)
+  _ = class.readers.advance(class.board, "bob", max_steps: 5)
   expect class.readers.trails.size() == 5
 
   class.follow("m a")

@@ -3,8 +3,9 @@ import server/saved_state
 import server/store
 import ./feeds { Position }
 import ./order
+import ./pages { Line, Page }
 import ./readers { Readers }
-import ./remarks { Board, Name, Remark, RemarkId }
+import ./remarks { Board, Name }
 
 pub type State { pub board: Board = Board.new(), pub readers: Readers = Readers.new() }
 
@@ -50,26 +51,32 @@ spec fn State.new_entries_fit(self, before: State) -> Bool {
 
 // ## Reading
 
-// An entry of a feed, with all that its reader is sent.
-pub type Line = remark(RemarkId, Remark) | gap(RemarkId)
+// Returns a new page for a laptop that has the whole feed, and otherwise an empty one.
+pub fn State.new_page(edit self, reader: Name, start: Position, max_steps: Size) -> Page {
+  // **The feed doesn't run ahead.** The lines that go into it are just those on this page, so the
+  // groups that they had to fit are the ones that the reader follows as they're first sent.
+  claim if (old self).is_valid() {
+    result.start == start
+      and @readers.feeds.size(reader) == old @readers.feeds.size(reader) + result.lines.size
+      and (start == old @readers.feeds.size(reader) or result.lines.is_empty())
+      and result.shows(@readers.feeds, @board, reader)
+  }
+
+  if start != @readers.feeds.size(reader) { return Page.new(start) }
+  @readers.advance(@board, reader, max_steps)
+}
 
 // Returns the lines of a feed from `start` on.
 pub fn State.lines(self, reader: Name, start: Position, max_lines: Size) -> List<Line> {
   // They're the feed's next entries, with none left out, and each remark is as it was posted.
   claim result.size == min(max(@readers.feeds.size(reader) - start, 0), max_lines)
   claim every index, line in result {
-    @readers.feeds.entries.row((reader, start + index)) is some(entry) and match line {
-      :remark(id, remark) => entry == :remark(id) and @board.remarks.row(id) == remark
-      :gap(id) => entry == :gap(id)
-    }
+    @readers.feeds.entries.row((reader, start + index)) is some(entry) and line.shows(entry, @board)
   }
 
   var lines = List<Line>()
   for position in start..min(start + max_lines, @readers.feeds.size(reader)) {
-    lines.push(match @readers.feeds.entry(reader, position) {
-      :remark(id) => :remark(id, @board.remark(id))
-      :gap(id) => :gap(id)
-    })
+    lines.push(Line.of(@readers.feeds.entry(reader, position), @board))
   }
 
   lines

@@ -1,5 +1,6 @@
 import ./feeds { Entry }
 import ./readers { Subscription }
+import ./remarks { Remark, RemarkId }
 
 // ## The rules in NOTES.md, on generated lessons
 //
@@ -19,6 +20,11 @@ type Step =
 
 fn id_of(label: Label) -> RemarkId {
   RemarkId { author: "ann", group: label.group.name, number: label.number }
+}
+
+// No two long ones fit on a page, so a reader often changes groups partway through a backlog.
+fn text_of(label: Label) -> Text {
+  if label.number % 2 == 0 { "Text" } else { "Text".repeat(200) }
 }
 
 // What one reader has asked for and been sent.
@@ -82,7 +88,7 @@ fn take_step(edit state: State, edit lesson: Lesson, step: Step) {
   match step {
     :post(label, (first, second)) => {
       dependencies = [first, second].filter_map(each => each.map(id_of))
-      _ = state.board.post(id_of(label), Remark { dependencies, text: "Text" })
+      _ = state.board.post(id_of(label), Remark { dependencies, text: text_of(label) })
       _ = lesson.posts.get_or_insert(id_of(label), dependencies)
     }
     :follow(student, version, (has_art, has_law)) => {
@@ -97,20 +103,29 @@ fn take_step(edit state: State, edit lesson: Lesson, step: Step) {
       lesson.overdue = min(lesson.overdue + 1, lesson.posts.size)
       state.board.end_waits_before(lesson.overdue)
     }
-    :advance(student, steps) => advance(edit state, edit lesson, student, steps)
+    :advance(student, steps) => { _ = advance(edit state, edit lesson, student, steps) }
     :catch_up(student) => {
-      advance(edit state, edit lesson, student, 100)
+      while advance(edit state, edit lesson, student, 100) > 0 {}
       expect state.readers.is_caught_up(state.board, student.name)
       lesson.expect_nothing_due(student)
     }
   }
 }
 
-fn advance(edit state: State, edit lesson: Lesson, student: Student, steps: Size) {
-  state.readers.advance(state.board, student.name, steps)
-  for line in state.lines(student.name, lesson.desks[Int(student)].feed.size, 100) {
-    lesson.receive(student, line)
+// Returns how many lines were sent. Each is judged by the groups that the student follows then.
+fn advance(edit state: State, edit lesson: Lesson, student: Student, steps: Size) -> Size {
+  start = lesson.desks[Int(student)].feed.size
+  page = state.new_page(student.name, start, steps)
+  for line in page.lines { lesson.receive(student, line) }
+
+  // A repeat of the READ gets the same page, and the feed has nothing beyond it.
+  if not page.lines.is_empty() {
+    expect state.new_page(student.name, start, steps).lines.is_empty()
   }
+
+  expect state.lines(student.name, start, 100) == page.lines
+  expect Page.of(start, page.lines).text == page.text
+  page.lines.size
 }
 
 test "in any lesson, each line is in order and nothing is held without a reason" (steps: [Step]) {
@@ -144,7 +159,7 @@ test "the store refuses a change that takes back a remark or a line" {
     text: "Hi",
   })
 
-  full.readers.advance(full.board, "bob", 10)
+  _ = full.readers.advance(full.board, "bob", 10)
 
   expect is_allowed(empty, full)
   without_remark = State { board: copy empty.board, readers: copy full.readers }

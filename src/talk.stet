@@ -5,8 +5,10 @@ import server/auth
 import server/config
 import server/rate
 import server/rules
+import server/saved_state
 import server/store
 import ./feeds { Position }
+import ./pages { max_lines_per_page, Page }
 import ./protocol { Envelope, Reply }
 import ./readers { Subscription }
 import ./remarks { Name, Remark, RemarkId }
@@ -15,7 +17,6 @@ import ./state { database, State }
 // How long a READ waits for news, before it's answered with an empty page.
 const read_wait = 1s
 
-const max_lines_per_page = 32
 const max_steps_per_change = 500
 
 // Each student's allowance, so that a laptop that's stuck in a loop can't crowd out the others.
@@ -84,32 +85,39 @@ fn follow(reader: Name, wanted: Subscription) -> Reply {
 // A page always starts just after the lines that the laptop says it has. So whichever packets are
 // lost or reordered, none can bring a reply to a laptop ahead of its question.
 fn read(reader: Name, start: Position) -> Reply {
+  // A page that has gone into the feed is the one that's sent.
+  claim if succeeds {
+    every saved_state.Database<State>.change<Page>(_, _, _) returned page {
+      page.lines.is_empty() or result == :page(page)
+    }
+  }
+
   feed_size = database.state().readers.feeds.size(reader)
   if start > feed_size { return :ahead(feed_size) }
 
-  wait_for_line(reader, start)
-  lines =
-    store.read_state(database.state(), state => state.lines(reader, start, max_lines_per_page))
-  :page(start, lines)
-}
-
-// Extends the feed until it has a line at `position`, or `read_wait` has passed.
-fn wait_for_line(reader: Name, position: Position) {
   deadline = Clock.monotonic() + read_wait
-  while not has_line(database.state(), reader, position) and Clock.monotonic() < deadline {
+  while not has_line(database.state(), reader, start) and Clock.monotonic() < deadline {
     if not is_caught_up(database.state(), reader) {
-      database.change(rules.no_caller(), (state, _) => {
-        state.readers.advance(state.board, reader, max_steps_per_change)
+      page = database.change(rules.no_caller(), (state, _) => {
+        state.new_page(reader, start, max_steps_per_change)
       })
 
-      continue
+      if not page.lines.is_empty() { return :page(page) }
+    } else if not wait_for_news(reader, start, deadline) {
+      break
     }
-
-    // Another READ from the same student may be the one that extends the feed.
-    news =
-      database.watch(state => has_line(state, reader, position) or not is_caught_up(state, reader))
-    if not news.key.wait_until(deadline - Clock.monotonic(), () => news.is_due()) { return }
   }
+
+  lines =
+    store.read_state(database.state(), state => state.lines(reader, start, max_lines_per_page))
+  :page(Page.of(start, lines))
+}
+
+// Returns false if there's none by the deadline.
+fn wait_for_news(reader: Name, start: Position, deadline: MonotonicTime) -> Bool {
+  // Another READ from the same student may be the one that extends the feed.
+  news = database.watch(state => has_line(state, reader, start) or not is_caught_up(state, reader))
+  news.key.wait_until(deadline - Clock.monotonic(), () => news.is_due())
 }
 
 fn has_line(state: State, reader: Name, position: Position) -> Bool {

@@ -6,6 +6,10 @@ pub spec fn Readers.owes(self, reader: Name, id: RemarkId) -> Bool {
   @groups(reader).has(id.group) and @feeds.position_of(reader, :remark(id)) is none
 }
 
+spec fn Readers.is_on_trail(self, reader: Name, id: RemarkId) -> Bool {
+  @trails.row((reader, id)) is not none
+}
+
 // Whether a remark is held for one of its own dependencies, whose entry is still to wake it.
 spec fn Readers.will_wake(
   self,

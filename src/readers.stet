@@ -14,6 +14,9 @@ import ./remarks { Arrival, Board, Name, RemarkId }
 const max_groups = 64
 const max_version = 999_999_999
 
+// How many steps of work on older remarks may go ahead of the next new one.
+const max_steps_ahead = 8
+
 pub type Groups = List<Name> where it.size <= max_groups
 pub type Version = Int where 0 <= it <= max_version
 
@@ -25,6 +28,7 @@ data Cursors {
   settled: Arrival = 0,       // Each remark before this has been released or passed over.
   woken: Position = 0,        // No remark is still held for an entry before this.
   chasing: RemarkId? = none,  // the end of the reader's trail
+  steps_ahead: Size = 0,      // how many steps the remark at `offered` has let go first
 }
 
 // A trail leads from a remark whose wait is over to one that it depends on, and so on. It's saved
@@ -120,40 +124,66 @@ pub fn Readers.advance(edit self, board: Board, reader: Name, max_steps: Size) -
 }
 
 // Moves a cursor or a hold, or else returns an entry that has to go out before one can move.
+//
+// Older remarks mostly come first, which keeps a backlog in order. But new ones get regular turns,
+// so that they don't have to wait while a long stall is cleared.
 fn Readers.step(edit self, board: Board, reader: Name) -> Entry? {
   claim if board.is_valid() and (old self).is_valid(board) { @is_valid(board) }
   claim identical(@subscriptions, old @subscriptions) and identical(@feeds, old @feeds)
   claim if result is some(entry) { may_go_out(@feeds, board, reader, @groups(reader), entry) }
 
-  spec was_valid = board.is_valid() and @is_valid(board)
   var cursors = @cursors_of(reader)
-  if cursors.chasing is some(id) {
-    if @chase(board, reader, id, edit cursors) is some(entry) { return entry }
-    prove if was_valid { @keeps_track(board, reader, cursors) }
-  } else if cursors.woken < @feeds.size(reader) {
-    match @first_held_for(reader, @feeds.entry(reader, cursors.woken).id()) {
-      some(arrival) => return @offer(board, reader, arrival)
-      none => cursors.woken += 1
-    }
-  } else if cursors.settled < board.overdue {
-    id = board.id_at(cursors.settled)
-    if is_owed(@feeds, reader, @groups(reader), id) {
-      @trails.put((reader, id), Link { needed_by: none })
-      cursors.chasing = id
-    } else {
-      cursors.settled += 1
-      cursors.offered = max(cursors.offered, cursors.settled)
-    }
-
-    prove if was_valid { @keeps_track(board, reader, cursors) }
+  has_news = cursors.offered < board.size
+  has_older_work = cursors.woken < @feeds.size(reader) or cursors.settled < board.overdue
+  entry = if has_news and (cursors.steps_ahead >= max_steps_ahead or not has_older_work) {
+    @offer_next(board, reader, edit cursors)
   } else {
-    if @offer(board, reader, cursors.offered) is some(entry) { return entry }
-    cursors.offered += 1
-    prove if was_valid { @keeps_track(board, reader, cursors) }
+    if has_news { cursors.steps_ahead += 1 }
+    if cursors.woken < @feeds.size(reader) {
+      @wake(board, reader, edit cursors)
+    } else {
+      @settle(board, reader, edit cursors)
+    }
   }
 
-  prove if was_valid { @keeps_track(board, reader, cursors) }
   @cursors.put(reader, cursors)
+  entry
+}
+
+// Looks at the earliest remark that hasn't been looked at.
+fn Readers.offer_next(edit self, board: Board, reader: Name, edit cursors: Cursors) -> Entry? {
+  if @offer(board, reader, cursors.offered, cursors.chasing) is some(entry) { return entry }
+  cursors.offered += 1
+  cursors.steps_ahead = 0
+  none
+}
+
+// Looks again at a remark that was held for something that has now gone out.
+fn Readers.wake(edit self, board: Board, reader: Name, edit cursors: Cursors) -> Entry? {
+  blocker = @feeds.entry(reader, cursors.woken).id()
+  if @first_held_for(reader, blocker) is some(arrival) {
+    return @offer(board, reader, arrival, cursors.chasing)
+  }
+
+  cursors.woken += 1
+  none
+}
+
+// Works on the earliest remark whose wait is over, until it has gone out.
+fn Readers.settle(edit self, board: Board, reader: Name, edit cursors: Cursors) -> Entry? {
+  if cursors.chasing is some(id) { return @chase(board, reader, id, edit cursors) }
+  id = board.id_at(cursors.settled)
+  groups = @groups(reader)
+  if is_owed(@feeds, reader, groups, id) {
+    dependencies = board.remark(id).dependencies
+    if first_blocker(@feeds, reader, groups, dependencies) is none { return :remark(id) }
+    @trails.put((reader, id), Link { needed_by: none })
+    cursors.chasing = id
+  } else {
+    cursors.settled += 1
+    cursors.offered = max(cursors.offered, cursors.settled)
+  }
+
   none
 }
 
@@ -167,20 +197,30 @@ fn Readers.first_held_for(self, reader: Name, blocker: RemarkId) -> Arrival? {
   arrival
 }
 
-// Returns a remark's entry if the reader is ready for it. If they aren't, it's held.
-fn Readers.offer(edit self, board: Board, reader: Name, arrival: Arrival) -> Entry? {
+// Returns a remark's entry if the reader is ready for it. If they aren't, it's held. One that's
+// partway along the trail is left to `chase`, which would otherwise mark gaps for it after it's
+// gone.
+fn Readers.offer(
+  edit self,
+  board: Board,
+  reader: Name,
+  arrival: Arrival,
+  chasing: RemarkId?,
+) -> Entry? {
   claim identical(self, Readers { ..old self, holds: @holds })
   claim @holds.differs_only_at(old @holds, (reader, arrival))
   claim match result {
     some(entry) =>
       identical(self, old self) and may_go_out(@feeds, board, reader, @groups(reader), entry)
     none => board.arrivals.row(arrival) is some(id)
-      and (not @owes(reader, id) or @will_wake(board, reader, arrival, @feeds.size(reader)))
+      and (not @owes(reader, id)
+        or @is_on_trail(reader, id)
+        or @will_wake(board, reader, arrival, @feeds.size(reader)))
   }
 
   groups = @groups(reader)
   id = board.id_at(arrival)
-  if is_owed(@feeds, reader, groups, id) {
+  if is_owed(@feeds, reader, groups, id) and (id == chasing or not @trails.has((reader, id))) {
     blocker =
       first_blocker(@feeds, reader, groups, board.remark(id).dependencies) else return :remark(id)
     @holds.put((reader, arrival), Hold { blocker })

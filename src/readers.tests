@@ -30,6 +30,15 @@ fn Class.news(edit self) -> Text {
     _ = @readers.advance(@board, "bob", max_steps: 3)
   }
 
+  @unread()
+}
+
+fn Class.next_page(edit self, max_steps: Size) -> Text {
+  _ = @readers.advance(@board, "bob", max_steps)
+  @unread()
+}
+
+fn Class.unread(edit self) -> Text {
   var words = List<Text>()
   for position in @read..@readers.feeds.size("bob") {
     words.push(match @readers.feeds.entry("bob", position) {
@@ -190,4 +199,48 @@ test "a long chain is followed a step at a time, and a change of groups starts i
   class.follow("m a")
   expect class.news() == "gap-a1 m1 m2 m3 m4 m5 m6 m7 m8 m9 m10"
   expect class.readers.trails.size() == 0
+}
+
+// Bob is up to date, and is waiting for m1, on which the other 299 depend.
+fn class_with_long_stall(shape: Str) -> Class {
+  var class = class_following("m a")
+  for number in 2..=300 {
+    match shape {
+      "chain" => class.post("m{number}", after: "m{number - 1}")
+      "backward chain" => class.post("m{302 - number}", after: "m{301 - number}")
+      else => class.post("m{number}", after: "m1")
+    }
+  }
+
+  expect class.news() == ""
+  class
+}
+
+test "an unrelated remark doesn't wait for a long stall that's being cleared" {
+  var class = class_with_long_stall(each("chain", "backward chain", "many replies"))
+  question_turns_up = each(false, true)
+  if question_turns_up { class.post("m1") } else { class.end_waits() }
+
+  // The backward chain is followed for 300 steps before any of it goes out.
+  var sent = ""
+  for _ in 0..each(0, 1, 10, 20) { sent.add(" {class.next_page(max_steps: 20)}") }
+  class.post("a1")
+  new_remarks = class.board.size - class.readers.cursors_of("bob").offered
+  expect new_remarks <= 2
+  page = class.next_page(max_steps: 10 * new_remarks)
+  expect page.words().has("a1")
+
+  stalled = "{sent} {page} {class.news()}".words().filter(word => word != "a1").join(" ")
+  in_order = List.filled_by(300, i => "m{i + 1}").join(" ")
+  expect stalled == if question_turns_up { in_order } else { "gap-{in_order}" }
+}
+
+test "an unrelated reply that's ahead of its question doesn't wait for a long chain either" {
+  var class = class_with_long_stall(each("chain", "backward chain"))
+  class.end_waits()
+  _ = class.next_page(max_steps: 20)
+  class.post("a2", after: "a1")
+  class.post("a1")
+  expect class.next_page(max_steps: 30).words().filter(word => word.starts_with("a"))
+    == ["a1", "a2"]
 }

@@ -138,8 +138,8 @@ async def largest_remark():
         assert laptop.feed[-1].endswith(" :" + "é" * 500)
 
 
-async def long_stall():
-    """Nearly 20,000 remarks are held in one chain, while another conversation goes on."""
+async def post_chain():
+    """Nearly 20,000 remarks each name the one before, back to maths/s0/1, which is missing."""
     writers, each = STUDENTS[2:100], 199
     chain = [f"maths/{student}/{n}" for student in writers for n in range(1, each + 1)]
     question_of = dict(zip(chain, ["maths/s0/1"] + chain))
@@ -149,8 +149,16 @@ async def long_stall():
         for number in range(each, 0, -1):
             await laptop.post("maths", number, [question_of[f"maths/{student}/{number}"]])
 
+    # The last remark arrives first, so that its wait is the first to end.
+    await write(writers[-1])
+    await asyncio.gather(*map(write, writers[:-1]))
+    return chain
+
+
+async def long_stall():
+    """The chain is held, while another conversation goes on."""
     with Broker(wait="1h"):
-        await asyncio.gather(*map(write, writers))
+        chain = await post_chain()
         laptop = await Laptop.of("s0", ["maths"])
         unrelated = [f"maths/s0/{number}" for number in range(2, 52)]
         for number in range(2, 52):
@@ -163,7 +171,31 @@ async def long_stall():
         laptop.check_feed(unrelated + ["maths/s0/1"] + chain, gaps=[])
 
 
-for scene in [patchy_lesson, largest_remark, long_stall]:
+async def long_overdue_chain():
+    """The chain's wait ends, and unrelated remarks arrive as it's followed and as it goes out."""
+    with Broker(wait="1h") as broker:
+        chain = await post_chain()
+        laptop = await Laptop.of("s0", ["maths"])
+        await laptop.post("maths", 2)
+        await laptop.read_until(1)
+
+        broker.wait = "1s"
+        broker.crash_and_restart()
+        await asyncio.sleep(2)
+        for number in range(3, 23):
+            await laptop.post("maths", number)
+            start = len(laptop.feed)
+            await laptop.read_until(start + 1)
+            assert f"REMARK maths/s0/{number} :Hello" in laptop.feed[start:], "it was delayed"
+            if number >= 13:
+                await laptop.read_until(len(laptop.feed) + 500)
+
+        unrelated = [f"maths/s0/{number}" for number in range(2, 23)]
+        await laptop.read_until(len(unrelated) + 1 + len(chain))
+        laptop.check_feed(unrelated + chain, gaps=["maths/s0/1"])
+
+
+for scene in [patchy_lesson, largest_remark, long_stall, long_overdue_chain]:
     start = time.monotonic()
     asyncio.run(asyncio.wait_for(scene(), 120))
     print(f"{scene.__name__}: {time.monotonic() - start:.1f} s")

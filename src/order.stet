@@ -2,6 +2,20 @@
 import ./feeds { Entry, Feeds, Position }
 import ./remarks { Board, Name, RemarkId }
 
+// Whether `reply` has arrived, and depends directly on `question`.
+pub spec fn names(board: Board, reply: RemarkId, question: RemarkId) -> Bool {
+  board.remarks.row(reply) is some(remark) and remark.dependencies.has(question)
+}
+
+// Whether these remarks have all arrived and are in `groups`, and each one names the next.
+pub spec fn is_chain(board: Board, groups: [Name], ids: [RemarkId]) -> Bool {
+  (every id in ids { groups.has(id.group) and board.remarks.row(id) is not none })
+    and every i in 1..ids.size { names(board, ids[i - 1], ids[i]) }
+}
+
+// Unlike a list that code holds, this can be any length.
+pub spec data Chain { ids: List<RemarkId> }
+
 // Whether an entry belongs at this position, for a reader who follows `groups`.
 pub spec fn fits(
   all: Feeds,

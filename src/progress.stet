@@ -33,13 +33,40 @@ spec fn Readers.keeps_track(self, board: Board, reader: Name, cursors: Cursors) 
     and every arrival: Arrival {
       if board.arrivals.row(arrival) is some(id) and @owes(reader, id) {
         arrival >= cursors.settled
-          and (arrival >= cursors.offered or @will_wake(board, reader, arrival, cursors.woken))
+          and (arrival >= cursors.offered
+            or @is_on_trail(reader, id)
+            or @will_wake(board, reader, arrival, cursors.woken))
       }
     }
 }
 
+spec fn Readers.is_on_course(self, board: Board, reader: Name, cursors: Cursors) -> Bool {
+  @keeps_track(board, reader, cursors) and @search(board, reader, cursors).is_valid()
+}
+
 pub spec fn Readers.is_valid(self, board: Board) -> Bool {
-  @feeds.is_valid() and every reader: Name { @keeps_track(board, reader, @cursors_of(reader)) }
+  @feeds.is_valid() and every reader: Name { @is_on_course(board, reader, @cursors_of(reader)) }
+}
+
+// Whether this is `was` with at most one reader's holds and trail changed.
+spec fn Readers.differs_only_for(self, was: Readers, reader: Name) -> Bool {
+  identical(self, Readers { ..was, holds: @holds, trails: @trails })
+    and (every other: Name, arrival: Arrival {
+      other == reader or @holds.row((other, arrival)) == was.holds.row((other, arrival))
+    })
+    and every other: Name, id: RemarkId {
+      other == reader or @trails.row((other, id)) == was.trails.row((other, id))
+    }
+}
+
+pub proof fn new_readers_are_valid() {
+  claim Readers.new().is_valid(Board.new())
+
+  prove every reader: Name {
+    Readers.new().search(Board.new(), reader, Cursors {}).is_valid()
+  } by {
+    an_idle_trail(Readers.new().search(Board.new(), reader, Cursors {}))
+  }
 }
 
 // **Nothing is held without a reason.** Once a reader is caught up, they have each remark in their
@@ -58,4 +85,8 @@ pub proof fn nothing_is_held_without_a_reason(
           and not readers.feeds.has_gone_out(reader, question)
       }
   }
+
+  search = readers.search(board, reader, readers.cursors_of(reader))
+  a_busy_trail(search)
+  an_idle_trail(search)
 }

@@ -3,11 +3,11 @@
 // Posting a remark does nothing here. A feed is extended when its reader asks for more, by small
 // steps that each move one of the reader's cursors. So one path serves live remarks and a long
 // backlog, and a held remark costs nothing until what it's waiting for goes out.
-part progress
+part progress, trail
 
 import server/store
 import ./feeds { Entry, Feeds, Position }
-import ./order { grew_in_order, may_go_out }
+import ./order { Chain, grew_in_order, is_chain, may_go_out, names }
 import ./pages { Line, Page }
 import ./remarks { Arrival, Board, Name, RemarkId }
 
@@ -68,6 +68,9 @@ pub fn Readers.follow(edit self, reader: Name, wanted: Subscription) {
   spec is_newer = wanted.version > (old @subscription(reader)).version
   claim if is_newer { @groups(reader) == wanted.groups } else { identical(self, old self) }
   claim @subscriptions.differs_only_at(old @subscriptions, reader)
+  claim every board: Board {
+    if (old self).is_valid(board) { @is_valid(board) }
+  }
 
   if wanted.version <= @subscription(reader).version { return }
   @subscriptions.put(reader, wanted)
@@ -76,6 +79,12 @@ pub fn Readers.follow(edit self, reader: Name, wanted: Subscription) {
   _ = @holds.remove_range(:under(reader))
   _ = @trails.remove_range(:under(reader))
   @cursors.put(reader, Cursors { woken: @feeds.size(reader) })
+  prove every board: Board {
+    if (old self).is_valid(board) { @is_valid(board) }
+  } by {
+    other_trails_last(old self, self, board, reader)
+    an_idle_trail(@search(board, reader, @cursors_of(reader)))
+  }
 }
 
 // ## Releasing
@@ -128,6 +137,7 @@ pub fn Readers.advance(edit self, board: Board, reader: Name, max_steps: Size) -
 // Older remarks mostly come first, which keeps a backlog in order. But new ones get regular turns,
 // so that they don't have to wait while a long stall is cleared.
 fn Readers.step(edit self, board: Board, reader: Name) -> Entry? {
+  proved require not @is_caught_up(board, reader)
   claim if board.is_valid() and (old self).is_valid(board) { @is_valid(board) }
   claim identical(@subscriptions, old @subscriptions) and identical(@feeds, old @feeds)
   claim if result is some(entry) { may_go_out(@feeds, board, reader, @groups(reader), entry) }
@@ -147,11 +157,20 @@ fn Readers.step(edit self, board: Board, reader: Name) -> Entry? {
   }
 
   @cursors.put(reader, cursors)
+  proof other_trails_last(old self, self, board, reader)
   entry
 }
 
 // Looks at the earliest remark that hasn't been looked at.
 fn Readers.offer_next(edit self, board: Board, reader: Name, edit cursors: Cursors) -> Entry? {
+  proved require cursors.offered < board.size
+  claim @differs_only_for(old self, reader)
+  claim if (old self).is_on_course(board, reader, old cursors) {
+    @is_on_course(board, reader, cursors)
+  }
+
+  claim if result is some(entry) { may_go_out(@feeds, board, reader, @groups(reader), entry) }
+
   if @offer(board, reader, cursors.offered, cursors.chasing) is some(entry) { return entry }
   cursors.offered += 1
   cursors.steps_ahead = 0
@@ -160,6 +179,14 @@ fn Readers.offer_next(edit self, board: Board, reader: Name, edit cursors: Curso
 
 // Looks again at a remark that was held for something that has now gone out.
 fn Readers.wake(edit self, board: Board, reader: Name, edit cursors: Cursors) -> Entry? {
+  proved require cursors.woken < @feeds.size(reader)
+  claim @differs_only_for(old self, reader)
+  claim if @feeds.is_valid() and (old self).is_on_course(board, reader, old cursors) {
+    @is_on_course(board, reader, cursors)
+  }
+
+  claim if result is some(entry) { may_go_out(@feeds, board, reader, @groups(reader), entry) }
+
   blocker = @feeds.entry(reader, cursors.woken).id()
   if @first_held_for(reader, blocker) is some(arrival) {
     return @offer(board, reader, arrival, cursors.chasing)
@@ -171,7 +198,17 @@ fn Readers.wake(edit self, board: Board, reader: Name, edit cursors: Cursors) ->
 
 // Works on the earliest remark whose wait is over, until it has gone out.
 fn Readers.settle(edit self, board: Board, reader: Name, edit cursors: Cursors) -> Entry? {
+  proved require cursors.settled < board.overdue
+  claim @differs_only_for(old self, reader)
+  claim if board.is_valid() and (old self).is_on_course(board, reader, old cursors) {
+    @is_on_course(board, reader, cursors)
+  }
+
+  claim if result is some(entry) { may_go_out(@feeds, board, reader, @groups(reader), entry) }
+
   if cursors.chasing is some(id) { return @chase(board, reader, id, edit cursors) }
+  spec was = @search(board, reader, cursors)
+  proof an_idle_trail(was)
   id = board.id_at(cursors.settled)
   groups = @groups(reader)
   if is_owed(@feeds, reader, groups, id) {
@@ -179,9 +216,11 @@ fn Readers.settle(edit self, board: Board, reader: Name, edit cursors: Cursors) 
     if first_blocker(@feeds, reader, groups, dependencies) is none { return :remark(id) }
     @trails.put((reader, id), Link { needed_by: none })
     cursors.chasing = id
+    proof a_trail_grows(was, @search(board, reader, cursors))
   } else {
     cursors.settled += 1
     cursors.offered = max(cursors.offered, cursors.settled)
+    proof an_idle_trail(@search(board, reader, cursors))
   }
 
   none
@@ -243,15 +282,21 @@ fn Readers.chase(
   id: RemarkId,
   edit cursors: Cursors,
 ) -> Entry? {
-  claim identical(self, Readers { ..old self, trails: @trails })
-  claim cursors == Cursors { ..old cursors, chasing: cursors.chasing }
+  proved require cursors.chasing == id
+  claim @differs_only_for(old self, reader)
+  claim if (old self).is_on_course(board, reader, old cursors) {
+    @is_on_course(board, reader, cursors)
+  }
+
   claim if result is some(entry) { may_go_out(@feeds, board, reader, @groups(reader), entry) }
 
+  spec was = @search(board, reader, cursors)
   groups = @groups(reader)
   if not is_owed(@feeds, reader, groups, id) {
     link = @trails.get((reader, id)) else panic("the remark that's being chased is on the trail")
     @trails.remove((reader, id))
     cursors.chasing = link.needed_by
+    proof a_trail_shrinks(was, @search(board, reader, cursors), id)
     return none
   }
 
@@ -260,6 +305,7 @@ fn Readers.chase(
   if not board.remarks.has(blocker) or @trails.has((reader, blocker)) { return :gap(blocker) }
   @trails.put((reader, blocker), Link { needed_by: id })
   cursors.chasing = blocker
+  proof a_trail_grows(was, @search(board, reader, cursors))
   none
 }
 

@@ -99,12 +99,25 @@ pub fn Board.remark(self, id: RemarkId) -> Remark {
 
 // Each remark has an arrival, and the next one is free.
 pub spec fn Board.is_valid(self) -> Bool {
-  (every arrival: Arrival {
-    if @arrivals.row(arrival) is not none { arrival < @size }
-  })
+  @overdue <= @size
+    and (every arrival: Arrival {
+      if @arrivals.row(arrival) is not none { arrival < @size }
+    })
     and (every id: RemarkId {
       if @remarks.row(id) is not none {
         any arrival: Arrival { @arrivals.row(arrival) == id }
       }
     })
+}
+
+// Whether this is `was` after more remarks have arrived, or more waits have ended.
+pub spec fn Board.extends(self, was: Board) -> Bool {
+  @size >= was.size
+    and @overdue >= was.overdue
+    and (every id: RemarkId {
+      was.remarks.row(id) is none or @remarks.row(id) == was.remarks.row(id)
+    })
+    and every arrival: Arrival {
+      was.arrivals.row(arrival) is none or @arrivals.row(arrival) == was.arrivals.row(arrival)
+    }
 }

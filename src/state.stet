@@ -25,6 +25,7 @@ pub State is saved_state.Stored {
     tx.guard_rule("a line of a feed is never changed or removed", entries_are_fixed)
 
     if not tx.skips_proof {
+      proof readers.trails_last_as_the_board_grows(before.readers, before.board, after.board)
       proved require if before.is_valid() { after.is_valid() }
       proved require if before.is_valid() { entries_are_fixed }
       proved require if before.is_valid() { after.new_entries_fit(before) }
@@ -36,7 +37,11 @@ pub State is saved_state.Stored {
 
 spec fn State.is_valid(self) -> Bool { @board.is_valid() and @readers.is_valid(@board) }
 
-pub proof fn a_new_state_is_valid() { claim State {}.is_valid() }
+pub proof fn a_new_state_is_valid() {
+  claim State {}.is_valid()
+
+  readers.new_readers_are_valid()
+}
 
 // **Order.** Each new line is from a group that its reader follows, and comes after each of its
 // dependencies in those groups, or a marker for it.

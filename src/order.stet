@@ -16,6 +16,37 @@ pub spec fn is_chain(board: Board, groups: [Name], ids: [RemarkId]) -> Bool {
 // Unlike a list that code holds, this can be any length.
 pub spec data Chain { ids: List<RemarkId> }
 
+// Whether the chain leads to `id` from a remark whose wait is over, and `id` either hasn't arrived
+// or is in the chain too, which makes a loop.
+pub spec fn calls_for_marker(board: Board, groups: [Name], ids: [RemarkId], id: RemarkId) -> Bool {
+  not ids.is_empty()
+    and (any arrival in 0..board.overdue { board.arrivals.row(arrival) == ids[0] })
+    and is_chain(board, groups, ids)
+    and names(board, ids[ids.size - 1], id)
+    and (board.remarks.row(id) is none or ids.has(id))
+}
+
+pub spec fn is_marker_due(board: Board, groups: [Name], id: RemarkId) -> Bool {
+  opaque
+  any chain: Chain { calls_for_marker(board, groups, chain.ids, id) }
+}
+
+// Whether each marker that's in `now` and not in `was` is due, and isn't after its remark.
+pub spec fn new_markers_are_due(
+  was: Feeds,
+  now: Feeds,
+  board: Board,
+  reader: Name,
+  groups: [Name],
+) -> Bool {
+  every position: Position {
+    if was.entries.row((reader, position)) is none
+        and now.entries.row((reader, position)) is some(:gap(id)) {
+      is_marker_due(board, groups, id) and not now.has_among_first(reader, id, position)
+    }
+  }
+}
+
 // Whether an entry belongs at this position, for a reader who follows `groups`.
 pub spec fn fits(
   all: Feeds,
@@ -44,6 +75,7 @@ pub spec fn may_go_out(
   entry: Entry,
 ) -> Bool {
   all.position_of(reader, entry) is none
+    and all.position_of(reader, :remark(entry.id())) is none
     and (not all.is_valid() or fits(all, board, reader, groups, entry, all.size(reader)))
 }
 

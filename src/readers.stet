@@ -7,7 +7,10 @@ part progress, trail
 
 import server/store
 import ./feeds { Entry, Feeds, Position }
-import ./order { Chain, grew_in_order, is_chain, may_go_out, names }
+import ./order {
+  Chain, grew_in_order, calls_for_marker, is_chain, is_marker_due, may_go_out, names,
+  new_markers_are_due,
+}
 import ./pages { Line, Page }
 import ./remarks { Arrival, Board, Name, RemarkId }
 
@@ -110,6 +113,10 @@ pub fn Readers.advance(edit self, board: Board, reader: Name, max_steps: Size) -
     @feeds.is_valid() and grew_in_order(old @feeds, @feeds, board, reader, @groups(reader))
   }
 
+  claim if board.is_valid() and (old self).is_valid(board) {
+    new_markers_are_due(old @feeds, @feeds, board, reader, @groups(reader))
+  }
+
   claim result.start == old @feeds.size(reader)
   claim @feeds.size(reader) == result.start + result.lines.size
   claim result.shows(@feeds, board, reader)
@@ -119,6 +126,10 @@ pub fn Readers.advance(edit self, board: Board, reader: Name, max_steps: Size) -
     invariant page.start == old @feeds.size(reader)
     invariant @feeds.size(reader) == page.start + page.lines.size
     invariant page.shows(@feeds, board, reader)
+    invariant if board.is_valid() and (old self).is_valid(board) {
+      new_markers_are_due(old @feeds, @feeds, board, reader, @groups(reader))
+    }
+
     invariant if old @feeds.is_valid() {
       @feeds.is_valid() and grew_in_order(old @feeds, @feeds, board, reader, @groups(reader))
     }
@@ -141,6 +152,9 @@ fn Readers.step(edit self, board: Board, reader: Name) -> Entry? {
   claim if board.is_valid() and (old self).is_valid(board) { @is_valid(board) }
   claim identical(@subscriptions, old @subscriptions) and identical(@feeds, old @feeds)
   claim if result is some(entry) { may_go_out(@feeds, board, reader, @groups(reader), entry) }
+  claim if (old self).is_valid(board) and result is some(:gap(id)) {
+    is_marker_due(board, @groups(reader), id)
+  }
 
   var cursors = @cursors_of(reader)
   has_news = cursors.offered < board.size
@@ -170,6 +184,7 @@ fn Readers.offer_next(edit self, board: Board, reader: Name, edit cursors: Curso
   }
 
   claim if result is some(entry) { may_go_out(@feeds, board, reader, @groups(reader), entry) }
+  claim result is not some(:gap(_))
 
   if @offer(board, reader, cursors.offered, cursors.chasing) is some(entry) { return entry }
   cursors.offered += 1
@@ -186,6 +201,7 @@ fn Readers.wake(edit self, board: Board, reader: Name, edit cursors: Cursors) ->
   }
 
   claim if result is some(entry) { may_go_out(@feeds, board, reader, @groups(reader), entry) }
+  claim result is not some(:gap(_))
 
   blocker = @feeds.entry(reader, cursors.woken).id()
   if @first_held_for(reader, blocker) is some(arrival) {
@@ -205,6 +221,9 @@ fn Readers.settle(edit self, board: Board, reader: Name, edit cursors: Cursors) 
   }
 
   claim if result is some(entry) { may_go_out(@feeds, board, reader, @groups(reader), entry) }
+  claim if (old self).is_on_course(board, reader, old cursors) and result is some(:gap(id)) {
+    is_marker_due(board, @groups(reader), id)
+  }
 
   if cursors.chasing is some(id) { return @chase(board, reader, id, edit cursors) }
   spec was = @search(board, reader, cursors)
@@ -249,8 +268,9 @@ fn Readers.offer(
   claim identical(self, Readers { ..old self, holds: @holds })
   claim @holds.differs_only_at(old @holds, (reader, arrival))
   claim match result {
-    some(entry) =>
-      identical(self, old self) and may_go_out(@feeds, board, reader, @groups(reader), entry)
+    some(entry) => entry is :remark(_)
+      and identical(self, old self)
+      and may_go_out(@feeds, board, reader, @groups(reader), entry)
     none => board.arrivals.row(arrival) is some(id)
       and (not @owes(reader, id)
         or @is_on_trail(reader, id)
@@ -289,6 +309,9 @@ fn Readers.chase(
   }
 
   claim if result is some(entry) { may_go_out(@feeds, board, reader, @groups(reader), entry) }
+  claim if (old self).is_on_course(board, reader, old cursors) and result is some(:gap(missing)) {
+    is_marker_due(board, @groups(reader), missing)
+  }
 
   spec was = @search(board, reader, cursors)
   groups = @groups(reader)
@@ -302,6 +325,7 @@ fn Readers.chase(
 
   blocker =
     first_blocker(@feeds, reader, groups, board.remark(id).dependencies) else return :remark(id)
+  proof a_trail_calls_for_a_marker(was, blocker)
   if not board.remarks.has(blocker) or @trails.has((reader, blocker)) { return :gap(blocker) }
   @trails.put((reader, blocker), Link { needed_by: id })
   cursors.chasing = blocker

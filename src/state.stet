@@ -29,6 +29,7 @@ pub State is saved_state.Stored {
       proved require if before.is_valid() { after.is_valid() }
       proved require if before.is_valid() { entries_are_fixed }
       proved require if before.is_valid() { after.new_entries_fit(before) }
+      proved require if before.is_valid() { after.new_markers_are_due(before) }
     }
   }
 }
@@ -51,6 +52,20 @@ spec fn State.new_entries_fit(self, before: State) -> Bool {
         and @readers.feeds.entries.row((reader, position)) is some(entry) {
       order.fits(@readers.feeds, @board, reader, @readers.groups(reader), entry, position)
     }
+  }
+}
+
+// **Markers.** Each new one is for a remark that an overdue one depends on, directly or not, and
+// that either hasn't arrived or is part of a loop. It never comes after that remark.
+spec fn State.new_markers_are_due(self, before: State) -> Bool {
+  every reader: Name {
+    order.new_markers_are_due(
+      before.readers.feeds,
+      @readers.feeds,
+      @board,
+      reader,
+      @readers.groups(reader),
+    )
   }
 }
 

@@ -117,6 +117,21 @@ proof fn a_trail_shrinks(was: Search, now: Search, id: RemarkId) {
   }
 }
 
+proof fn a_trail_calls_for_a_marker(search: Search, id: RemarkId) {
+  require search.chasing is some(last) and names(search.board, last, id)
+  claim if search.is_valid()
+      and (search.board.remarks.row(id) is none or search.link(id) is not none) {
+    is_marker_due(search.board, search.groups, id)
+  }
+
+  prove every chain: Chain {
+    if search.follows(chain.ids)
+        and (search.board.remarks.row(id) is none or search.link(id) is not none) {
+      calls_for_marker(search.board, search.groups, chain.ids, id)
+    }
+  }
+}
+
 spec fn Readers.has_valid_trail(self, board: Board, reader: Name) -> Bool {
   @search(board, reader, @cursors_of(reader)).is_valid()
 }

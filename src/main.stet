@@ -22,6 +22,10 @@ claim never uses feeds.Feeds.append except [readers.Readers.advance]
 claim never uses readers.Readers.advance except [state.State.new_page]
 claim never uses state.State.new_page except [talk.read]
 
+// Only the timer ends a wait.
+claim never uses remarks.Board.end_waits_before except [timer.end_waits]
+claim never uses timer.end_waits except [timer.run]
+
 data Options is cli.Cli {
   listen: net.Address,   // where the laptops send their packets
   data: cli.File?,       // the folder that holds the discussions (data by default)

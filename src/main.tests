@@ -174,6 +174,33 @@ test "a gap is marked after 30 seconds, whatever happens to the date" {
   })
 }
 
+test "a wait is as long as --wait says, and at most half a second longer" {
+  with_broker(() => {
+    start(["--listen", "127.0.0.1:8090", "--wait", "5s"])
+    expect ask("cat", "FOLLOW 1 maths") == "FOLLOWING 1 maths"
+    wait(50ms * each(0..5))  // The remark can arrive at any point between two ticks.
+    expect ask("ann", "POST maths 2 maths/ann/1 :Because.") == "SAVED maths/ann/2"
+
+    // Each exchange ends 100 ms after its reply, so those two delays cancel out.
+    posted = checkpoint()
+    wait(4600ms)
+    expect ask("cat", "READ 0").starts_with("FEED 0\n1 GAP maths/ann/1\n")
+    expect 5000 <= checkpoint().at - posted.at <= 5500
+  })
+}
+
+test "a wait that can't be ended while the disk is full is ended afterward" {
+  with_broker(() => {
+    expect ask("cat", "FOLLOW 1 maths") == "FOLLOWING 1 maths"
+    expect ask("ann", "POST maths 2 maths/ann/1 :Because.") == "SAVED maths/ann/2"
+    set_disk_fault(:full)
+    wait(31s)
+    set_disk_fault(:ok)
+    wait(5s)  // The store refuses writes until it has set its reserve of space aside again.
+    expect ask("cat", "READ 0").starts_with("FEED 0\n1 GAP maths/ann/1\n")
+  })
+}
+
 test "the time that the broker is down doesn't count toward a wait" {
   with_broker(() => {
     expect ask("cat", "FOLLOW 1 maths") == "FOLLOWING 1 maths"

@@ -68,6 +68,9 @@ pub fn Board.post(edit self, id: RemarkId, remark: Remark) -> PostOutcome {
 
   claim if result is not :added { identical(self, old self) }
 
+  // Posting ends nobody's wait.
+  claim @overdue == old @overdue
+
   if @remarks.get(id) is some(first) {
     return if first == remark { :repeated } else { :taken }
   }
@@ -83,6 +86,7 @@ pub fn Board.post(edit self, id: RemarkId, remark: Remark) -> PostOutcome {
 
 pub fn Board.end_waits_before(edit self, arrival: Arrival) {
   require arrival <= @size
+  claim @overdue == max(old @overdue, arrival)
 
   @overdue = max(@overdue, arrival)
 }

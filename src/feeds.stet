@@ -83,6 +83,8 @@ pub spec fn Feeds.is_valid(self) -> Bool {
   (every reader: Name, position: Position {
     if @entries.row((reader, position)) is some(entry) {
       position < @size(reader) and @position_of(reader, entry) == position
+    } else {
+      position >= @size(reader)
     }
   })
     and (every reader: Name, id: RemarkId {

@@ -30,6 +30,9 @@ spec fn Readers.will_wake(
 spec fn Readers.keeps_track(self, board: Board, reader: Name, cursors: Cursors) -> Bool {
   cursors.woken <= @feeds.size(reader)
     and cursors.settled <= cursors.offered <= board.size
+    and (every arrival: Arrival {
+      @holds.row((reader, arrival)) is none or arrival < board.size
+    })
     and every arrival: Arrival {
       if board.arrivals.row(arrival) is some(id) and @owes(reader, id) {
         arrival >= cursors.settled
@@ -56,6 +59,26 @@ spec fn Readers.differs_only_for(self, was: Readers, reader: Name) -> Bool {
     })
     and every other: Name, id: RemarkId {
       other == reader or @trails.row((other, id)) == was.trails.row((other, id))
+    }
+}
+
+// What each kind of step promises, where `found` is the entry that it returns.
+spec fn Readers.took_a_step(
+  self,
+  cursors: Cursors,
+  found: Entry?,
+  was: Readers,
+  was_at: Cursors,
+  board: Board,
+  reader: Name,
+) -> Bool {
+  was_valid = board.is_valid() and @feeds.is_valid() and was.is_on_course(board, reader, was_at)
+  @differs_only_for(was, reader)
+    and (if found is some(entry) { may_go_out(@feeds, board, reader, @groups(reader), entry) })
+    and if was_valid {
+      @is_on_course(board, reader, cursors)
+        and @has_less_work(cursors, was, was_at, board, reader, found)
+        and if found is some(:gap(id)) { is_marker_due(board, @groups(reader), id) }
     }
 }
 

@@ -3,7 +3,7 @@
 // Posting a remark does nothing here. A feed is extended when its reader asks for more, by small
 // steps that each move one of the reader's cursors. So one path serves live remarks and a long
 // backlog, and a held remark costs nothing until what it's waiting for goes out.
-part progress, trail
+part progress, trail, work
 
 import server/store
 import ./feeds { Entry, Feeds, Position }
@@ -121,8 +121,24 @@ pub fn Readers.advance(edit self, board: Board, reader: Name, max_steps: Size) -
   claim @feeds.size(reader) == result.start + result.lines.size
   claim result.shows(@feeds, board, reader)
 
+  // **A reader catches up.** Each line lowers the count of the work that's left. A page is only
+  // empty if they've caught up, or if it has fallen by all of `max_steps`.
+  spec was_valid = board.is_valid() and (old self).is_valid(board)
+  spec work = (old self).work_left(board, reader)
+  claim if was_valid {
+    @work_left(board, reader) + result.lines.size <= work
+      and (not result.lines.is_empty()
+        or @is_caught_up(board, reader)
+        or @work_left(board, reader) + max_steps <= work)
+  }
+
   var page = Page.new(@feeds.size(reader))
-  for _ in 0..max_steps {
+  for done in 0..max_steps {
+    invariant page.lines.size <= done
+    invariant if was_valid {
+      @is_valid(board) and @work_left(board, reader) + done <= work
+    }
+
     invariant page.start == old @feeds.size(reader)
     invariant @feeds.size(reader) == page.start + page.lines.size
     invariant page.shows(@feeds, board, reader)
@@ -137,7 +153,12 @@ pub fn Readers.advance(edit self, board: Board, reader: Name, max_steps: Size) -
     if @is_caught_up(board, reader) { break }
     entry = @step(board, reader) else continue
     if not page.add(Line.of(entry, board)) { break }
+    spec before = self
+    spec line = entry
     @feeds.append(reader, entry)
+    prove if was_valid { @work_left(board, reader) < before.work_left(board, reader) } by {
+      a_line_is_progress(before, self, board, reader, line)
+    }
   }
 
   page
@@ -152,11 +173,34 @@ fn Readers.step(edit self, board: Board, reader: Name) -> Entry? {
   claim if board.is_valid() and (old self).is_valid(board) { @is_valid(board) }
   claim identical(@subscriptions, old @subscriptions) and identical(@feeds, old @feeds)
   claim if result is some(entry) { may_go_out(@feeds, board, reader, @groups(reader), entry) }
-  claim if (old self).is_valid(board) and result is some(:gap(id)) {
+  claim if board.is_valid() and (old self).is_valid(board) and result is some(:gap(id)) {
     is_marker_due(board, @groups(reader), id)
   }
 
+  claim if board.is_valid() and (old self).is_valid(board) {
+    @has_less_work(@cursors_of(reader), old self, old @cursors_of(reader), board, reader, result)
+  }
+
+  // A panic would strand the reader at this step, so each row that it looks up has to be there.
+  spec was_valid = board.is_valid() and (old self).is_valid(board)
+  claim before Board.id_at(_, arrival) {
+    if was_valid { board.arrivals.row(arrival) is not none }
+  }
+
+  claim before Board.remark(_, id) {
+    if was_valid { board.remarks.row(id) is not none }
+  }
+
+  claim before Feeds.entry(all, owner, position) {
+    if was_valid { all.entries.row((owner, position)) is not none }
+  }
+
+  claim before Readers.chase(all, _, owner, id, _) {
+    if was_valid { all.is_on_trail(owner, id) }
+  }
+
   var cursors = @cursors_of(reader)
+  proof a_busy_trail(@search(board, reader, cursors))
   has_news = cursors.offered < board.size
   has_older_work = cursors.woken < @feeds.size(reader) or cursors.settled < board.overdue
   entry = if has_news and (cursors.steps_ahead >= max_steps_ahead or not has_older_work) {
@@ -170,7 +214,9 @@ fn Readers.step(edit self, board: Board, reader: Name) -> Entry? {
     }
   }
 
+  spec stepped = self
   @cursors.put(reader, cursors)
+  proof savings_add_up(stepped, self, board, reader, board.size)
   proof other_trails_last(old self, self, board, reader)
   entry
 }
@@ -178,13 +224,7 @@ fn Readers.step(edit self, board: Board, reader: Name) -> Entry? {
 // Looks at the earliest remark that hasn't been looked at.
 fn Readers.offer_next(edit self, board: Board, reader: Name, edit cursors: Cursors) -> Entry? {
   proved require cursors.offered < board.size
-  claim @differs_only_for(old self, reader)
-  claim if (old self).is_on_course(board, reader, old cursors) {
-    @is_on_course(board, reader, cursors)
-  }
-
-  claim if result is some(entry) { may_go_out(@feeds, board, reader, @groups(reader), entry) }
-  claim result is not some(:gap(_))
+  claim @took_a_step(cursors, result, old self, old cursors, board, reader)
 
   if @offer(board, reader, cursors.offered, cursors.chasing) is some(entry) { return entry }
   cursors.offered += 1
@@ -195,13 +235,7 @@ fn Readers.offer_next(edit self, board: Board, reader: Name, edit cursors: Curso
 // Looks again at a remark that was held for something that has now gone out.
 fn Readers.wake(edit self, board: Board, reader: Name, edit cursors: Cursors) -> Entry? {
   proved require cursors.woken < @feeds.size(reader)
-  claim @differs_only_for(old self, reader)
-  claim if @feeds.is_valid() and (old self).is_on_course(board, reader, old cursors) {
-    @is_on_course(board, reader, cursors)
-  }
-
-  claim if result is some(entry) { may_go_out(@feeds, board, reader, @groups(reader), entry) }
-  claim result is not some(:gap(_))
+  claim @took_a_step(cursors, result, old self, old cursors, board, reader)
 
   blocker = @feeds.entry(reader, cursors.woken).id()
   if @first_held_for(reader, blocker) is some(arrival) {
@@ -215,15 +249,7 @@ fn Readers.wake(edit self, board: Board, reader: Name, edit cursors: Cursors) ->
 // Works on the earliest remark whose wait is over, until it has gone out.
 fn Readers.settle(edit self, board: Board, reader: Name, edit cursors: Cursors) -> Entry? {
   proved require cursors.settled < board.overdue
-  claim @differs_only_for(old self, reader)
-  claim if board.is_valid() and (old self).is_on_course(board, reader, old cursors) {
-    @is_on_course(board, reader, cursors)
-  }
-
-  claim if result is some(entry) { may_go_out(@feeds, board, reader, @groups(reader), entry) }
-  claim if (old self).is_on_course(board, reader, old cursors) and result is some(:gap(id)) {
-    is_marker_due(board, @groups(reader), id)
-  }
+  claim @took_a_step(cursors, result, old self, old cursors, board, reader)
 
   if cursors.chasing is some(id) { return @chase(board, reader, id, edit cursors) }
   spec was = @search(board, reader, cursors)
@@ -236,6 +262,7 @@ fn Readers.settle(edit self, board: Board, reader: Name, edit cursors: Cursors) 
     @trails.put((reader, id), Link { needed_by: none })
     cursors.chasing = id
     proof a_trail_grows(was, @search(board, reader, cursors))
+    proof savings_add_up(old self, self, board, reader, board.size)
   } else {
     cursors.settled += 1
     cursors.offered = max(cursors.offered, cursors.settled)
@@ -249,6 +276,8 @@ fn Readers.first_held_for(self, reader: Name, blocker: RemarkId) -> Arrival? {
   claim if result is none {
     every arrival: Arrival { @holds.row((reader, arrival))?.blocker != blocker }
   }
+
+  claim if result is some(arrival) { @holds.row((reader, arrival))?.blocker == blocker }
 
   keys = @holds.all_with_key(it => it.blocker, (reader, blocker)).limit(1).keys()
   (_, arrival) = try keys.first()
@@ -277,6 +306,13 @@ fn Readers.offer(
         or @will_wake(board, reader, arrival, @feeds.size(reader)))
   }
 
+  claim if board.is_valid() {
+    was_due = (old @holds).row((reader, arrival)) is some(hold)
+      and @feeds.has_gone_out(reader, hold.blocker)
+    @work_before(board, reader, board.size) + (if was_due and result is none { 1 } else { 0 })
+      <= (old self).work_before(board, reader, board.size)
+  }
+
   groups = @groups(reader)
   id = board.id_at(arrival)
   if is_owed(@feeds, reader, groups, id) and (id == chasing or not @trails.has((reader, id))) {
@@ -287,6 +323,7 @@ fn Readers.offer(
     @holds.remove((reader, arrival))
   }
 
+  proof savings_add_up(old self, self, board, reader, board.size)
   none
 }
 
@@ -303,15 +340,7 @@ fn Readers.chase(
   edit cursors: Cursors,
 ) -> Entry? {
   proved require cursors.chasing == id
-  claim @differs_only_for(old self, reader)
-  claim if (old self).is_on_course(board, reader, old cursors) {
-    @is_on_course(board, reader, cursors)
-  }
-
-  claim if result is some(entry) { may_go_out(@feeds, board, reader, @groups(reader), entry) }
-  claim if (old self).is_on_course(board, reader, old cursors) and result is some(:gap(missing)) {
-    is_marker_due(board, @groups(reader), missing)
-  }
+  claim @took_a_step(cursors, result, old self, old cursors, board, reader)
 
   spec was = @search(board, reader, cursors)
   groups = @groups(reader)
@@ -319,6 +348,8 @@ fn Readers.chase(
     link = @trails.get((reader, id)) else panic("the remark that's being chased is on the trail")
     @trails.remove((reader, id))
     cursors.chasing = link.needed_by
+    proof a_busy_trail(was)
+    proof savings_add_up(old self, self, board, reader, board.size)
     proof a_trail_shrinks(was, @search(board, reader, cursors), id)
     return none
   }
@@ -329,6 +360,7 @@ fn Readers.chase(
   if not board.remarks.has(blocker) or @trails.has((reader, blocker)) { return :gap(blocker) }
   @trails.put((reader, blocker), Link { needed_by: id })
   cursors.chasing = blocker
+  proof savings_add_up(old self, self, board, reader, board.size)
   proof a_trail_grows(was, @search(board, reader, cursors))
   none
 }

@@ -101,11 +101,14 @@ pub fn Board.remark(self, id: RemarkId) -> Remark {
 
 // ## Terms for claims
 
-// Each remark has an arrival, and the next one is free.
+// Each remark has an arrival, each arrival below the size has a remark, and the next one is free.
 pub spec fn Board.is_valid(self) -> Bool {
   @overdue <= @size
     and (every arrival: Arrival {
-      if @arrivals.row(arrival) is not none { arrival < @size }
+      match @arrivals.row(arrival) {
+        some(id) => arrival < @size and @remarks.row(id) is not none
+        none => arrival >= @size
+      }
     })
     and (every id: RemarkId {
       if @remarks.row(id) is not none {

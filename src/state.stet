@@ -82,6 +82,12 @@ pub fn State.new_page(edit self, reader: Name, start: Position, max_steps: Size)
       and result.shows(@readers.feeds, @board, reader)
   }
 
+  // A laptop that has the whole feed always gets nearer to catching up.
+  claim if (old self).is_valid() and start == old @readers.feeds.size(reader) and max_steps > 0 {
+    @readers.is_caught_up(@board, reader)
+      or @readers.work_left(@board, reader) < (old self).readers.work_left(@board, reader)
+  }
+
   if start != @readers.feeds.size(reader) { return Page.new(start) }
   @readers.advance(@board, reader, max_steps)
 }

@@ -77,6 +77,8 @@ spec fn Readers.took_a_step(
     and (if found is some(entry) { may_go_out(@feeds, board, reader, @groups(reader), entry) })
     and if was_valid {
       @is_on_course(board, reader, cursors)
+        and @keeps_trail_of(was, reader)
+        and @let_through(was, board, reader, was_at.offered, cursors.offered)
         and @has_less_work(cursors, was, was_at, board, reader, found)
         and if found is some(:gap(id)) { is_marker_due(board, @groups(reader), id) }
     }

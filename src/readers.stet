@@ -3,7 +3,7 @@
 // Posting a remark does nothing here. A feed is extended when its reader asks for more, by small
 // steps that each move one of the reader's cursors. So one path serves live remarks and a long
 // backlog, and a held remark costs nothing until what it's waiting for goes out.
-part progress, trail, work
+part progress, trail, turns, work
 
 import server/store
 import ./feeds { Entry, Feeds, Position }
@@ -132,9 +132,29 @@ pub fn Readers.advance(edit self, board: Board, reader: Name, max_steps: Size) -
         or @work_left(board, reader) + max_steps <= work)
   }
 
+  // **A new remark gets through.** However much is held or overdue, one is looked at in every 10
+  // steps, and it goes out then if its own dependencies have.
+  spec turn = (old self).turn(board, reader)
+  claim if was_valid and @looked_at(reader) < board.size {
+    @turn(board, reader)
+      >= turn + if result.lines.is_empty() { max_steps } else { result.lines.size }
+  }
+
+  claim if was_valid {
+    @let_through(old self, board, reader, (old self).looked_at(reader), @looked_at(reader))
+  }
+
   var page = Page.new(@feeds.size(reader))
   for done in 0..max_steps {
     invariant page.lines.size <= done
+    invariant if was_valid and @looked_at(reader) < board.size {
+      @turn(board, reader) >= turn + done
+    }
+
+    invariant if was_valid {
+      @let_through(old self, board, reader, (old self).looked_at(reader), @looked_at(reader))
+    }
+
     invariant if was_valid {
       @is_valid(board) and @work_left(board, reader) + done <= work
     }
@@ -170,19 +190,24 @@ pub fn Readers.advance(edit self, board: Board, reader: Name, max_steps: Size) -
 // so that they don't have to wait while a long stall is cleared.
 fn Readers.step(edit self, board: Board, reader: Name) -> Entry? {
   proved require not @is_caught_up(board, reader)
-  claim if board.is_valid() and (old self).is_valid(board) { @is_valid(board) }
+  spec was_valid = board.is_valid() and (old self).is_valid(board)
+  spec was_at = (old self).cursors_of(reader)
   claim identical(@subscriptions, old @subscriptions) and identical(@feeds, old @feeds)
   claim if result is some(entry) { may_go_out(@feeds, board, reader, @groups(reader), entry) }
-  claim if board.is_valid() and (old self).is_valid(board) and result is some(:gap(id)) {
-    is_marker_due(board, @groups(reader), id)
+  claim if was_valid {
+    @is_valid(board)
+      and @has_less_work(@cursors_of(reader), old self, was_at, board, reader, result)
+      and @keeps_trail_of(old self, reader)
+      and @let_through(old self, board, reader, was_at.offered, @looked_at(reader))
+      and if result is some(:gap(id)) { is_marker_due(board, @groups(reader), id) }
   }
 
-  claim if board.is_valid() and (old self).is_valid(board) {
-    @has_less_work(@cursors_of(reader), old self, old @cursors_of(reader), board, reader, result)
+  claim if was_valid and was_at.offered < board.size {
+    is_its_turn = board.arrivals.row(was_at.offered) is some(id) and result == :remark(id)
+    @turn(board, reader) >= (old self).turn(board, reader) + if is_its_turn { 0 } else { 1 }
   }
 
   // A panic would strand the reader at this step, so each row that it looks up has to be there.
-  spec was_valid = board.is_valid() and (old self).is_valid(board)
   claim before Board.id_at(_, arrival) {
     if was_valid { board.arrivals.row(arrival) is not none }
   }
@@ -225,6 +250,12 @@ fn Readers.step(edit self, board: Board, reader: Name) -> Entry? {
 fn Readers.offer_next(edit self, board: Board, reader: Name, edit cursors: Cursors) -> Entry? {
   proved require cursors.offered < board.size
   claim @took_a_step(cursors, result, old self, old cursors, board, reader)
+  claim match result {
+    some(entry) => cursors == old cursors
+      and board.arrivals.row(cursors.offered) is some(id)
+      and entry == :remark(id)
+    none => cursors.offered > old cursors.offered
+  }
 
   if @offer(board, reader, cursors.offered, cursors.chasing) is some(entry) { return entry }
   cursors.offered += 1
@@ -236,6 +267,7 @@ fn Readers.offer_next(edit self, board: Board, reader: Name, edit cursors: Curso
 fn Readers.wake(edit self, board: Board, reader: Name, edit cursors: Cursors) -> Entry? {
   proved require cursors.woken < @feeds.size(reader)
   claim @took_a_step(cursors, result, old self, old cursors, board, reader)
+  claim cursors == Cursors { ..old cursors, woken: cursors.woken }
 
   blocker = @feeds.entry(reader, cursors.woken).id()
   if @first_held_for(reader, blocker) is some(arrival) {
@@ -250,6 +282,7 @@ fn Readers.wake(edit self, board: Board, reader: Name, edit cursors: Cursors) ->
 fn Readers.settle(edit self, board: Board, reader: Name, edit cursors: Cursors) -> Entry? {
   proved require cursors.settled < board.overdue
   claim @took_a_step(cursors, result, old self, old cursors, board, reader)
+  claim cursors.steps_ahead == old cursors.steps_ahead
 
   if cursors.chasing is some(id) { return @chase(board, reader, id, edit cursors) }
   spec was = @search(board, reader, cursors)
@@ -297,7 +330,8 @@ fn Readers.offer(
   claim identical(self, Readers { ..old self, holds: @holds })
   claim @holds.differs_only_at(old @holds, (reader, arrival))
   claim match result {
-    some(entry) => entry is :remark(_)
+    some(entry) => board.arrivals.row(arrival) is some(id)
+      and entry == :remark(id)
       and identical(self, old self)
       and may_go_out(@feeds, board, reader, @groups(reader), entry)
     none => board.arrivals.row(arrival) is some(id)
@@ -341,6 +375,7 @@ fn Readers.chase(
 ) -> Entry? {
   proved require cursors.chasing == id
   claim @took_a_step(cursors, result, old self, old cursors, board, reader)
+  claim cursors == Cursors { ..old cursors, chasing: cursors.chasing }
 
   spec was = @search(board, reader, cursors)
   groups = @groups(reader)

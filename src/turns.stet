@@ -1,0 +1,47 @@
+// Why a new remark doesn't wait for a stalled one, however much is held. Only claims use this.
+part of readers
+
+// How many remarks have been looked at for this reader.
+pub spec fn Readers.looked_at(self, reader: Name) -> Arrival { @cursors_of(reader).offered }
+
+// A count that each step raises while there are new remarks. Every 10, one more has been looked at.
+pub spec fn Readers.turn(self, board: Board, reader: Name) -> Int {
+  claim 10 * @looked_at(reader) <= result < 10 * (@looked_at(reader) + 1)
+
+  cursors = @cursors_of(reader)
+  is_next_owed = board.arrivals.row(cursors.offered) is some(id) and @owes(reader, id)
+  10 * cursors.offered
+    + min(cursors.steps_ahead, max_steps_ahead)
+    + if is_next_owed { 0 } else { 1 }
+}
+
+// Whether one of the remark's own dependencies, in the reader's groups, has yet to go out.
+spec fn Readers.lacks_question_of(self, board: Board, reader: Name, id: RemarkId) -> Bool {
+  board.remarks.row(id) is some(remark) and any question in remark.dependencies {
+    @groups(reader).has(question.group) and not @feeds.has_gone_out(reader, question)
+  }
+}
+
+// Whether each of these arrivals has gone out, unless it lacked a question in `was`. The other
+// exception is one on the trail, which an overdue remark depends on.
+pub spec fn Readers.let_through(
+  self,
+  was: Readers,
+  board: Board,
+  reader: Name,
+  start: Arrival,
+  end: Arrival,
+) -> Bool {
+  start <= end and every arrival in start..end {
+    if board.arrivals.row(arrival) is some(id) and @owes(reader, id) {
+      was.lacks_question_of(board, reader, id) or @is_on_trail(reader, id)
+    }
+  }
+}
+
+// Whether each remark that was on the trail is still there, or has gone out.
+spec fn Readers.keeps_trail_of(self, was: Readers, reader: Name) -> Bool {
+  every id: RemarkId {
+    if was.is_on_trail(reader, id) and @owes(reader, id) { @is_on_trail(reader, id) }
+  }
+}

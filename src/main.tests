@@ -156,6 +156,26 @@ test "READs that are waiting all get a new remark at once, under the same number
   })
 }
 
+test "READs that are waiting go by the groups that are followed when their page is made" {
+  with_broker(() => {
+    expect ask("cat", "FOLLOW 1 maths") == "FOLLOWING 1 maths"
+    (pages, _) = simulate(
+      only: [],
+      () => tasks.all(
+        () => tasks.map_index(3, i => exchange("socket-{i}", with_token("cat", "READ 0"))),
+        () => {
+          expect ask("cat", "FOLLOW 2 maths art") == "FOLLOWING 2 maths art"
+          expect ask("ann", "POST maths 1 art/ann/1 :Because.") == "SAVED maths/ann/1"
+          expect ask("ann", "POST art 1 :Why?") == "SAVED art/ann/1"
+        },
+      ),
+    )
+
+    in_order = "FEED 0\n1 REMARK art/ann/1 :Why?\n2 REMARK maths/ann/1 art/ann/1 :Because."
+    expect pages.all(page => page == in_order)
+  })
+}
+
 test "a gap is marked after 30 seconds, whatever happens to the date" {
   with_broker(() => {
     expect ask("cat", "FOLLOW 1 maths") == "FOLLOWING 1 maths"
@@ -271,6 +291,32 @@ test "a wrong token or a bad request is refused, and anything else gets no reply
     for datagram in ["BAD\n", "SAVED maths/ann/1\n", "GET / HTTP/1.1\r\n"] {
       expect exchange("stranger", datagram) == ""
     }
+  })
+}
+
+test "nobody learns anything of a token from a reply or the log, even by a near guess" {
+  token = each("ann-0123456789abcdef", "another-secret-of-another-length")
+  settings: List<Text> = ["TOKENS=ann:{token},bob:{token_of("bob")}", "--listen", "127.0.0.1:8090"]
+  scenarios.run(main, settings: settings, () => {
+    since = checkpoint()
+    expect exchange("ann", "POST {token} maths 1 :Why?") == "SAVED maths/ann/1"
+    expect exchange("ann", "POST {token} maths one :Why?") == "BAD"
+    for guess in ["", "ann", token[..token.size - 1], "{token}0", token.upper_ascii()] {
+      for request in [
+        "POST {guess} maths 1 :Why?",
+        "FOLLOW {guess} 0",
+        "READ {guess} 9",
+        "READ {guess} x",
+      ] {
+        expect exchange("stranger", request) == "DENIED"
+      }
+    }
+
+    expect ask("bob", "FOLLOW 1 maths") == "FOLLOWING 1 maths"
+    expect ask("bob", "READ 0") == "FEED 0\n1 REMARK maths/ann/1 :Why?"
+    set_disk_fault(:full)
+    expect exchange("ann", "POST {token} maths 2 :How?") == "BUSY"
+    expect since.was_logged("can't answer") and not since.was_logged(token[..token.size - 1])
   })
 }
 

@@ -40,6 +40,8 @@ pub fn open_envelope(datagram: [u8]) -> Envelope? {
 
 // `student` is the owner of the envelope's token.
 pub fn parse_request(envelope: Envelope, student: Name) -> Request? {
+  claim if result is some(:post(id, _)) { id.author == student }
+
   match envelope.verb {
     :post => parse_post(envelope.arguments, student)
     :follow => :follow(try parse_subscription(envelope.arguments))

@@ -11,7 +11,7 @@ import ./feeds { Position }
 import ./pages { max_lines_per_page, Page }
 import ./protocol { Envelope, Reply }
 import ./readers { Subscription }
-import ./remarks { Name, Remark, RemarkId }
+import ./remarks { Board, Name, PostOutcome, Remark, RemarkId }
 import ./state { database, State }
 
 // How long a READ waits for news, before it's answered with an empty page.
@@ -56,6 +56,14 @@ fn handle_datagram(socket: net.Socket, tokens: config.Tokens, datagram: Datagram
 }
 
 fn respond(tokens: config.Tokens, envelope: Envelope) -> Reply {
+  // Nobody can post, follow or read under another's name.
+  claim before post(id, _) { is_signed_by(envelope, id.author) }
+  claim before follow(reader, _) { is_signed_by(envelope, reader) }
+  claim before read(reader, _) { is_signed_by(envelope, reader) }
+
+  // Every wrong token gets the same reply, whatever the request and the real tokens are.
+  claim if succeeds and auth.verify_token_text returned none { result is :denied }
+
   owner = auth.verify_token_text(envelope.token, tokens) else return :denied
   student = Name.of(owner.subject) else panic("the names are checked at startup")
   request = protocol.parse_request(envelope, student) else return :bad
@@ -67,7 +75,21 @@ fn respond(tokens: config.Tokens, envelope: Envelope) -> Reply {
   }
 }
 
+spec fn is_signed_by(envelope: Envelope, student: Name) -> Bool {
+  any auth.verify_token_text(token, _) returned answer {
+    token == envelope.token and answer is some(owner) and owner.subject == student
+  }
+}
+
 fn post(id: RemarkId, remark: Remark) -> Reply {
+  // SAVED is only said once the store has confirmed a change that added the remark, or found it.
+  claim before Board.post(_, posted, content) { posted == id and content == remark }
+  claim if succeeds and result is :saved(saved) {
+    saved == id and any saved_state.Database<State>.change<PostOutcome>(_, _, _) returned outcome {
+      outcome is :added | :repeated
+    }
+  }
+
   match database.change(rules.no_caller(), (state, _) => state.board.post(id, remark)) {
     :added | :repeated => :saved(id)
     :taken => :taken(id)

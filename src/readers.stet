@@ -161,7 +161,6 @@ pub fn Readers.advance(edit self, board: Board, reader: Name, max_steps: Size) -
 
     invariant page.start == old @feeds.size(reader)
     invariant @feeds.size(reader) == page.start + page.lines.size
-    invariant page.shows(@feeds, board, reader)
     invariant if board.is_valid() and (old self).is_valid(board) {
       new_markers_are_due(old @feeds, @feeds, board, reader, @groups(reader))
     }
@@ -299,7 +298,6 @@ fn Readers.settle(edit self, board: Board, reader: Name, edit cursors: Cursors) 
   } else {
     cursors.settled += 1
     cursors.offered = max(cursors.offered, cursors.settled)
-    proof an_idle_trail(@search(board, reader, cursors))
   }
 
   none

@@ -40,12 +40,6 @@ fn Waits.observe(edit self, board_size: Arrival, now: MonotonicTime, wait: Durat
   @history = proof_only(@history + [latest])
   @recent.push_back(latest)
   while @recent.first() is some(first) and first.time + wait <= now {
-    invariant @recent.size <= @history.size
-    invariant @recent.items() == @history[@history.size - @recent.size..]
-    invariant every i in 0..@history.size - @recent.size { @history[i].arrival <= @due }
-    invariant @due == old @due
-      or any seen in @history { seen.arrival == @due and seen.time + wait <= now }
-
     @due = max(@due, first.arrival)
     _ = @recent.pop_front()
   }

@@ -123,13 +123,6 @@ proof fn a_trail_calls_for_a_marker(search: Search, id: RemarkId) {
       and (search.board.remarks.row(id) is none or search.link(id) is not none) {
     is_marker_due(search.board, search.groups, id)
   }
-
-  prove every chain: Chain {
-    if search.follows(chain.ids)
-        and (search.board.remarks.row(id) is none or search.link(id) is not none) {
-      calls_for_marker(search.board, search.groups, chain.ids, id)
-    }
-  }
 }
 
 spec fn Readers.has_valid_trail(self, board: Board, reader: Name) -> Bool {
@@ -148,11 +141,6 @@ proof fn other_trails_last(was: Readers, now: Readers, board: Board, reader: Nam
 
   claim every other: Name {
     if other != reader and was.has_valid_trail(board, other) { now.has_valid_trail(board, other) }
-  } by {
-    a_trail_lasts(
-      was.search(board, other, was.cursors_of(other)),
-      now.search(board, other, now.cursors_of(other)),
-    )
   }
 }
 

@@ -27,7 +27,7 @@ pub type Version = Int where 0 <= it <= max_version
 pub data Subscription { version: Version = 0, groups: Groups = [] }
 
 data Cursors {
-  offered: Arrival = 0,       // Each remark before this has been released, held or passed over.
+  offered: Arrival = 0,       // Each remark before this is released, held, chased or passed over.
   settled: Arrival = 0,       // Each remark before this has been released or passed over.
   woken: Position = 0,        // No remark is still held for an entry before this.
   chasing: RemarkId? = none,  // the end of the reader's trail
@@ -107,13 +107,15 @@ pub fn Readers.is_caught_up(self, board: Board, reader: Name) -> Bool {
 //
 // `max_steps` keeps a long backlog from holding up other changes.
 pub fn Readers.advance(edit self, board: Board, reader: Name, max_steps: Size) -> Page {
-  claim if board.is_valid() and (old self).is_valid(board) { @is_valid(board) }
+  spec was_valid = board.is_valid() and (old self).is_valid(board)
+  claim if was_valid { @is_valid(board) }
   claim identical(@subscriptions, old @subscriptions)
+  claim @cursors.differs_only_at(old @cursors, reader)  // It sets no other reader back.
   claim if old @feeds.is_valid() {
     @feeds.is_valid() and grew_in_order(old @feeds, @feeds, board, reader, @groups(reader))
   }
 
-  claim if board.is_valid() and (old self).is_valid(board) {
+  claim if was_valid {
     new_markers_are_due(old @feeds, @feeds, board, reader, @groups(reader))
   }
 
@@ -123,7 +125,6 @@ pub fn Readers.advance(edit self, board: Board, reader: Name, max_steps: Size) -
 
   // **A reader catches up.** Each line lowers the count of the work that's left. A page is only
   // empty if they've caught up, or if it has fallen by all of `max_steps`.
-  spec was_valid = board.is_valid() and (old self).is_valid(board)
   spec work = (old self).work_left(board, reader)
   claim if was_valid {
     @work_left(board, reader) + result.lines.size <= work
@@ -161,7 +162,7 @@ pub fn Readers.advance(edit self, board: Board, reader: Name, max_steps: Size) -
 
     invariant page.start == old @feeds.size(reader)
     invariant @feeds.size(reader) == page.start + page.lines.size
-    invariant if board.is_valid() and (old self).is_valid(board) {
+    invariant if was_valid {
       new_markers_are_due(old @feeds, @feeds, board, reader, @groups(reader))
     }
 
@@ -192,6 +193,7 @@ fn Readers.step(edit self, board: Board, reader: Name) -> Entry? {
   spec was_valid = board.is_valid() and (old self).is_valid(board)
   spec was_at = (old self).cursors_of(reader)
   claim identical(@subscriptions, old @subscriptions) and identical(@feeds, old @feeds)
+  claim @cursors.differs_only_at(old @cursors, reader)
   claim if result is some(entry) { may_go_out(@feeds, board, reader, @groups(reader), entry) }
   claim if was_valid {
     @is_valid(board)

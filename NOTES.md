@@ -6,6 +6,7 @@
 - **Does order pass through a group that the reader doesn't follow?** No. If C names B and B names A, a reader who doesn't follow B's group may get C before A, unless C names A too. Waiting to learn what B names would be waiting for B.
 - **Does a student's remark 2 depend on their remark 1?** Only if it says so. Otherwise one lost packet would stall all of that student's conversations.
 - **What if a page is lost just before its reader joins a group?** It's sent again as it was, since the laptop may have it already. So the order in rule 1 goes by the groups that were followed when a line was first sent. The broker is never more than one page ahead of a laptop.
+- **Is a queue a delay?** A feed is one list, sent a page at a time. A new remark goes ahead of a stall that's being cleared. But held remarks that are freed at about the same time queue behind each other, as do their markers, and a reader who's behind gets the backlog first.
 - **Who may take part?** The spec doesn't say. The teacher gives each student a token, so that nobody can post under another's name or use up their numbers. Any student may post to and follow any group.
 
 ## Rules that must always hold
@@ -22,7 +23,7 @@
 - A remark can't name itself. Remarks that name each other wait, and then one gets a marker and still goes out. Loops that overlap may each get a marker.
 - A wait goes by the steady clock, and may last half a second longer than `--wait`. After a restart, the waits that weren't over begin again.
 - A feed is filled a page at a time, as its reader asks for it, so one who was away gets no marker for a question that has turned up since.
-- A new remark doesn't wait for held ones that are going out, so it may come in the middle of them. Held remarks that are freed together do queue behind each other, and a reader who's behind gets the backlog first.
+- A new remark doesn't wait for held ones that are going out, so it may come in the middle of them.
 - Replies that were held for the same question go out in the order that they arrived, unless their waits are over.
 - Joining a group brings its earlier remarks, so its questions may come after replies that were sent while it wasn't followed.
 - Leaving a group frees what was waiting for it. Its lines that have been sent stay in the feed, and rejoining doesn't repeat them.

@@ -52,16 +52,37 @@ Any request may get `DENIED` for a wrong token, `BAD` if it's malformed or over 
 | A student's rate | 20 POSTs and FOLLOWs a second, in bursts of 200, and 500 READs a second |
 
 ## How we know that it works
-**Proved,** of the saved remarks and feeds, taking the store library's word for its tables:
-- A line goes into a feed only if the reader follows its group. A remark goes in only after each of its dependencies in the groups that the reader then follows, or a marker for it.
-- No remark or marker is in a feed twice, and posting an id again changes nothing.
-- A saved remark or line is never changed or removed. This is also checked on every change.
-- Once the broker has caught up with a reader, they have every remark in their groups, apart from those whose wait isn't over and that depend on something in those groups that the feed lacks. So a stalled conversation holds back no other.
-- The lines that are picked for a page are the feed's next ones, with none left out, and each remark is as it was posted.
+The rules are numbered as in NOTES.md. The proofs take the store library's word for its tables and its changes. They start from an empty data folder, and cover the changes that finish, since one that panics saves nothing.
 
-**Only tested:**
-- That READs do bring a reader up to date, and how quickly.
-- That a wait ends on time, and that a marker is only for a remark that's missing after a wait, or is part of a loop. Generated lessons check each marker against a plain model.
-- Parsing, the text of replies, tokens and rate limits.
-- That what was confirmed or sent survives a crash, a power cut or a disk fault, in simulation.
-- The whole program, in test/classroom.py: 30 laptops that lose, repeat and delay packets while the broker is killed, and a stalled chain of nearly 20,000 remarks.
+**1. Questions come first**
+- *Proved:* A remark goes into a feed only after each of its dependencies in the groups that the reader then follows, or a marker for it. A feed grows only during a READ from a laptop that has all of it, and by just the lines of the page that's the READ's answer. So those are the groups that were followed when the line was first sent.
+- *Proved:* The lines that are picked for a repeated page are the feed's next ones, with none left out, and each remark is as it was posted.
+- *Only tested:* That the answer's text has those lines, and is sent. A page that's lost is sent again unchanged, even if the groups have changed since.
+
+**2. A stalled conversation delays no other**
+- *Proved:* However much is held or overdue, the broker looks at a reader's next new remark within 10 steps, each of which adds at most one line. If its own dependencies have gone out, it goes out then, unless an overdue remark depends on it and is being cleared.
+- *Proved:* Once a reader is caught up, a remark is only held if its wait isn't over and the feed lacks one of its own dependencies in their groups.
+- *Only tested:* How long a step takes, and that a reply which arrived ahead of its question also gets past a long chain. Held remarks that are freed together do queue behind each other.
+
+**3. No repeats**
+- *Proved:* No remark or marker is in a feed twice, and posting an id again changes nothing. A saved remark or line is never changed or removed, which is also checked on every change.
+
+**4. Every remark arrives**
+- *Proved:* A line goes into a feed only if the reader follows its group. A reader who's caught up has every remark in their groups whose wait is over.
+- *Proved:* A reader does catch up. Each time that a page is made for them, they've caught up or a count of the steps left has fallen. It's at most 103 for each remark on the board and one for each line in their feed. New remarks, ended waits and a change of groups can raise it.
+- *Only tested:* That a READ goes on making pages until it has a line, and wakes for news. The rows that a step looks up are proved to be there, but other panics aren't ruled out.
+
+**5. Markers**
+- *Proved:* A marker is only for a remark that an overdue one depends on, directly or not. That remark either hasn't arrived or is part of a loop, and isn't in the feed already.
+- *Proved:* Only the timer makes a remark overdue. It picks just those that it saw on the board at least a whole wait earlier.
+- *Only tested:* That the timer is given the real time, the board's size and `--wait`, and that it ticks and saves on time.
+
+**6. Nothing confirmed is lost**
+- *Proved:* `SAVED` is only chosen once the store has confirmed the change that posted the remark.
+- *Only tested:* That what was confirmed or sent survives a crash, a power cut or a disk fault, in simulation.
+
+**Tokens and limits**
+- *Proved:* A request only posts, follows or reads as the student whom the library found for its token, and any token that it rejects gets `DENIED`. A new remark is accepted unless its author's quota is used up.
+- *Only tested:* Parsing, the text of replies, the limits' sizes, the rate limits, and that no token shows in a reply or the log.
+
+Generated lessons also check each line of each page against a plain model. test/classroom.py runs the whole program: 30 laptops that lose, repeat and delay packets while the broker is killed, and a chain of nearly 20,000 remarks, both while it's stalled and once it's overdue.

@@ -21,7 +21,7 @@ fn broker_settings() -> List<Text> {
 fn with_broker(scenario: fn()) { scenarios.run(main, settings: broker_settings(), scenario) }
 
 // Sends one datagram from the named socket, and returns the reply, which is empty if none came.
-fn exchange(socket: Str, datagram: Str) -> Text {
+fn exchange(socket: Str, datagram: [u8]) -> Text {
   udp_connect_to(socket, 8090)
   write_bytes(socket, datagram, 5s).bytes().utf8_lossy().trim_end()
 }
@@ -291,6 +291,13 @@ test "a wrong token or a bad request is refused, and anything else gets no reply
     for datagram in ["BAD\n", "SAVED maths/ann/1\n", "GET / HTTP/1.1\r\n"] {
       expect exchange("stranger", datagram) == ""
     }
+  })
+}
+
+test "a remark that's far too long, or isn't UTF-8, is refused and not ignored" {
+  with_broker(() => {
+    text = each(concat(["Why?".repeat(1_250)]), concat(["Café".bytes[..4]]))
+    expect exchange("ann", concat([with_token("ann", "POST maths 1 :"), text])) == "BAD"
   })
 }
 

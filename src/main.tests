@@ -5,6 +5,7 @@ import server/scenarios {
   udp_connect_to, wait, write_bytes,
 }
 import server/rules
+import ./protocol { Verb }
 import ./remarks { Remark, RemarkId }
 
 with scenarios
@@ -298,6 +299,24 @@ test "a remark that's far too long, or isn't UTF-8, is refused and not ignored" 
   with_broker(() => {
     text = each(concat(["Why?".repeat(1_250)]), concat(["Café".bytes[..4]]))
     expect exchange("ann", concat([with_token("ann", "POST maths 1 :"), text])) == "BAD"
+  })
+}
+
+const max_ipv4_payload = 65_507
+
+type Padding = Int where 0 <= it <= max_ipv4_payload
+
+test "a request is answered, whatever follows its verb" (
+  verb: Verb,
+  has_token: Bool,
+  rest: [u8],
+  padding: Padding,
+) {
+  with_broker(() => {
+    token = if has_token { "{token_of("ann")} " } else { "" }
+    datagram = concat(["{verb.word} {token}", rest, "x".repeat(padding)])
+    reply = exchange("ann", datagram.first_items(max_ipv4_payload))
+    expect not reply.is_empty() and (reply == "DENIED") != has_token
   })
 }
 

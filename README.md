@@ -42,7 +42,7 @@ A request is one line of UTF-8 in one datagram. It's safe to repeat, so a laptop
 
 In a READ, `n` is how many lines the laptop has. **It should ignore a page whose `FEED n` isn't that number,** which is a late or repeated one.
 
-Any request may get `DENIED` for a wrong token, `BAD` if it's malformed or over a limit, or `BUSY`, which means try again later. A datagram that isn't a request gets no reply.
+Any request may get `DENIED` for a wrong token, `BAD` if it's malformed or over a limit, or `BUSY`, which means try again later. A datagram gets no reply unless it begins with one of those verbs and a space.
 
 | What | Limit |
 |-|-|

@@ -14,7 +14,7 @@ pub table Verb | word: Str {
 }
 
 // A datagram whose token and arguments haven't been checked yet.
-pub data Envelope { verb: Verb, token: Str, arguments: Str }
+pub data Envelope { verb: Verb, token: Str, arguments: [u8] }
 
 pub type Request = post(RemarkId, Remark) | follow(Subscription) | read(Position)
 
@@ -29,23 +29,31 @@ pub type Reply =
   | bad
   | busy
 
-// Returns none for a datagram that isn't meant for a broker.
+// Returns none for a datagram that isn't meant for a broker. Only the verb decides that, since a
+// laptop that isn't told of its mistake would ask forever.
 pub fn open_envelope(datagram: [u8]) -> Envelope? {
-  line = (try datagram.utf8()).trim_suffix("\n").trim_suffix("\r")
+  line = without_line_end(datagram)
   (word, rest) = line.cut(' ')
-  verb = try Verb.all.first_where(each => each.word == word)
+  verb = try Verb.all.first_where(each => each.word.bytes == word)
   (token, arguments) = (try rest).cut(' ')
-  Envelope { verb, token, arguments: arguments else "" }
+  Envelope { verb, token: token.utf8() else "", arguments: arguments else [] }
+}
+
+fn without_line_end(datagram: [u8]) -> [u8] {
+  line = datagram.strip_suffix("\n") else datagram
+  line.strip_suffix("\r") else line
 }
 
 // `student` is the owner of the envelope's token.
 pub fn parse_request(envelope: Envelope, student: Name) -> Request? {
   claim if result is some(:post(id, _)) { id.author == student }
 
+  if envelope.arguments.size > max_datagram_size { return none }
+  arguments = try envelope.arguments.utf8()
   match envelope.verb {
-    :post => parse_post(envelope.arguments, student)
-    :follow => :follow(try parse_subscription(envelope.arguments))
-    :read => :read(try Position.of(try envelope.arguments.trim().parse_digits(10)))
+    :post => parse_post(arguments, student)
+    :follow => :follow(try parse_subscription(arguments))
+    :read => :read(try Position.of(try arguments.trim().parse_digits(10)))
   }
 }
 

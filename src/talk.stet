@@ -19,6 +19,9 @@ const read_wait = 1s
 
 const max_steps_per_change = 500
 
+// A request that's too long has to be received, so that it can be refused.
+const max_udp_size = 65_535
+
 // Each student's allowance, so that a laptop that's stuck in a loop can't crowd out the others.
 const writes = rate.Rate { name: "writes", n: 20, per: 1s, burst: 200 }
 const reads = rate.Rate { name: "reads", n: 500, per: 1s, burst: 500 }
@@ -36,7 +39,7 @@ pub fn serve(socket: net.Socket, tokens: config.Tokens) {
 
 fn next_datagram(socket: net.Socket) -> tasks.Next<Datagram> {
   var bytes = List<u8>()
-  match Udp.receive(socket, edit bytes, protocol.max_datagram_size) {
+  match Udp.receive(socket, edit bytes, max_udp_size) {
     :ok(_, sender) => :ok(Datagram { sender, bytes })
     :refused | :timed_out => :not_yet
     :closed | :canceled | :malformed => :done

@@ -3,6 +3,7 @@
 import asyncio
 import os
 import random
+import resource
 import subprocess
 import tempfile
 import time
@@ -27,6 +28,8 @@ class Broker:
             + ["--data", self.data, "--wait", self.wait],
             env={**os.environ, "TOKENS": tokens},
             stdout=subprocess.PIPE,
+            # Under this common limit on open files, it works on 512 requests at a time.
+            preexec_fn=lambda: resource.setrlimit(resource.RLIMIT_NOFILE, (1024, 1024)),
         )
         assert self.process.stdout.readline() == b"ready\n"
         return self
@@ -138,6 +141,19 @@ async def largest_remark():
         assert laptop.feed[-1].endswith(" :" + "é" * 500)
 
 
+async def stuck_laptop():
+    """One laptop repeats a READ that has to wait for news, and another is still answered."""
+    with Broker(wait="1h"):
+        stuck, other = await Laptop.of("s0"), await Laptop.of("s1")
+        for _ in range(30):
+            for _ in range(20):
+                stuck.socket.sendto(f"READ {token_of('s0')} 0".encode())
+            start = time.monotonic()
+            await other.ask("READ", 9, "AHEAD 0")
+            assert time.monotonic() - start < 0.5, "it waited for the other laptop's READs"
+            await asyncio.sleep(0.005)
+
+
 async def post_chain():
     """Nearly 20,000 remarks each name the one before, back to maths/s0/1, which is missing."""
     writers, each = STUDENTS[2:100], 199
@@ -195,7 +211,7 @@ async def long_overdue_chain():
         laptop.check_feed(unrelated + chain, gaps=["maths/s0/1"])
 
 
-for scene in [patchy_lesson, largest_remark, long_stall, long_overdue_chain]:
+for scene in [patchy_lesson, largest_remark, stuck_laptop, long_stall, long_overdue_chain]:
     start = time.monotonic()
     asyncio.run(asyncio.wait_for(scene(), 120))
     print(f"{scene.__name__}: {time.monotonic() - start:.1f} s")

@@ -29,3 +29,41 @@ test "a student gets 500 READs a second, which take nothing from their posts or 
     }
   }
 }
+
+table Kind      | request: Str {
+  post          | "POST ann-0123456789abcdef art 1 :Hi"
+  follow        | "FOLLOW ann-0123456789abcdef 1 maths"
+  read_news     | "READ ann-0123456789abcdef 0"
+  read_past_end | "READ ann-0123456789abcdef 9"
+}
+
+type Copies = Int where 1 <= it <= 40
+type Tenths = Int where 0 <= it <= 15
+data Volley { kind: Kind, copies: Copies, delay: Tenths }
+
+data Exchange { asked: MonotonicTime, answered: MonotonicTime, reply: Text }
+
+fn ask_after(delay: Duration, tokens: config.Tokens, datagram: Str) -> Exchange {
+  _ = tasks.sleep(delay)
+  asked = Clock.monotonic()
+  reply = ask(tokens, datagram)
+  Exchange { asked, answered: Clock.monotonic(), reply }
+}
+
+// A class of 30 then fits in the 512 workers that a small machine has.
+test "whatever a laptop sends, at most 16 of its requests are kept waiting" (volleys: [Volley; 4]) {
+  tokens = config.tokens_from_env("TOKENS")
+  with saved_state.Store = saved_state_disk.open_in(database, "data") {
+    packets = volleys.flat_map(volley => List.filled(volley.copies, volley))
+    (exchanges, bobs) = tasks.all(
+      () => tasks.map(packets, each => ask_after(100ms * each.delay, tokens, each.kind.request)),
+      () => ask_after(900ms, tokens, "READ bob-0123456789abcdef 0"),
+    )
+
+    expect bobs.reply == "FEED 0\n"
+    waiting = exchanges.filter(each => each.answered - each.asked > 50ms)
+    for latest in waiting {
+      expect waiting.count(each => each.asked <= latest.asked < each.answered) <= 16
+    }
+  }
+}

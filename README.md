@@ -49,7 +49,7 @@ Any request may get `DENIED` for a wrong token, `BAD` if it's malformed or over 
 | A student's or a group's name | 1 to 32 of `a-z`, `0-9`, `-` and `_` |
 | A remark | A number from 1 to 999,999,999, up to 32 dependencies, and 1 to 1,000 bytes of text with no control codes |
 | A student | 20,000 remarks, and 64 groups at a time |
-| A student's rate | 20 POSTs and FOLLOWs a second, in bursts of 200, and 500 READs a second |
+| A student's rate | 20 POSTs and FOLLOWs a second, in bursts of 200, and 500 READs a second, of which 16 may be waiting at once |
 
 ## How we know that it works
 The rules are numbered as in NOTES.md. The proofs take the store library's word for its tables and its changes. They start from an empty data folder, and cover the changes that finish, since one that panics saves nothing.

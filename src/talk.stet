@@ -6,6 +6,7 @@ import server/config
 import server/rate
 import server/rules
 import server/saved_state
+import server/slots
 import server/store
 import ./feeds { Position }
 import ./pages { max_lines_per_page, Page }
@@ -25,6 +26,9 @@ const max_udp_size = 65_535
 // Each student's allowance, so that a laptop that's stuck in a loop can't crowd out the others.
 const writes = rate.Rate { name: "writes", n: 20, per: 1s, burst: 200 }
 const reads = rate.Rate { name: "reads", n: 500, per: 1s, burst: 500 }
+
+// A READ holds a worker while it waits, and there may be only 512 for the whole class.
+const open_reads = slots.Limit { name: "open reads", max_per_key: 16 }
 
 data Datagram { sender: net.Peer, bytes: List<u8> }
 
@@ -74,7 +78,7 @@ fn respond(tokens: config.Tokens, envelope: Envelope) -> Reply {
   match request {
     :post(id, remark) => post(id, remark)
     :follow(wanted) => follow(student, wanted)
-    :read(start) => read(student, start)
+    :read(start) => slots.try_run(open_reads, student, () => read(student, start)) else :busy
   }
 }
 

@@ -67,3 +67,11 @@ test "whatever a laptop sends, at most 16 of its requests are kept waiting" (vol
     }
   }
 }
+
+test "a laptop that repeats its READ 15 times a second is never told to wait" {
+  tokens = config.tokens_from_env("TOKENS")
+  with saved_state.Store = saved_state_disk.open_in(database, "data") {
+    exchanges = tasks.map_index(75, i => ask_after(1s * i / 15, tokens, Kind.read_news.request))
+    expect exchanges.all(each => each.reply == "FEED 0\n")
+  }
+}

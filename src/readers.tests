@@ -244,3 +244,12 @@ test "an unrelated reply that's ahead of its question doesn't wait for a long ch
   expect class.next_page(max_steps: 30).words().filter(word => word.starts_with("a"))
     == ["a1", "a2"]
 }
+
+test "a change of groups doesn't put an unrelated remark behind a long stall" {
+  var class = class_with_long_stall(each("chain", "backward chain", "many replies"))
+  class.end_waits()
+  _ = class.next_page(max_steps: 20)
+  class.follow("m a x")
+  class.post("a1")
+  expect class.next_page(max_steps: 10).words().has("a1")
+}

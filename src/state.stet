@@ -30,6 +30,7 @@ pub State is saved_state.Stored {
       proved require if before.is_valid() { entries_are_fixed }
       proved require if before.is_valid() { after.new_entries_fit(before) }
       proved require if before.is_valid() { after.new_markers_are_due(before) }
+      proved require if before.is_valid() { after.sets_nobody_back(before) }
     }
   }
 }
@@ -67,6 +68,12 @@ spec fn State.new_markers_are_due(self, before: State) -> Bool {
       @readers.groups(reader),
     )
   }
+}
+
+// **A new remark keeps its turn.** A remark that has been looked at never counts as new again, so
+// no change can put old remarks in line ahead of a new one.
+spec fn State.sets_nobody_back(self, before: State) -> Bool {
+  every reader: Name { @readers.looked_at(reader) >= before.readers.looked_at(reader) }
 }
 
 // ## Reading

@@ -25,7 +25,7 @@
 - A feed is filled a page at a time, as its reader asks for it, so one who was away gets no marker for a question that has turned up since.
 - A new remark doesn't wait for held ones that are going out, so it may come in the middle of them.
 - Replies that were held for the same question go out in the order that they arrived, unless their waits are over.
-- Joining a group brings its earlier remarks, so its questions may come after replies that were sent while it wasn't followed.
+- Joining a group brings its earlier remarks, so its questions may come after replies that were sent while it wasn't followed. New remarks don't wait for them.
 - Leaving a group frees what was waiting for it. Its lines that have been sent stay in the feed, and rejoining doesn't repeat them.
 - A student's own remarks are in their feed too, if they follow the group.
 - Nothing is ever deleted. To start a new term, use a new data folder, and have the laptops read from 0.

@@ -30,6 +30,7 @@ spec fn Readers.will_wake(
 spec fn Readers.keeps_track(self, board: Board, reader: Name, cursors: Cursors) -> Bool {
   cursors.woken <= @feeds.size(reader)
     and cursors.settled <= cursors.offered <= board.size
+    and cursors.recheck_end <= board.size
     and (every arrival: Arrival {
       @holds.row((reader, arrival)) is none or arrival < board.size
     })
@@ -37,6 +38,7 @@ spec fn Readers.keeps_track(self, board: Board, reader: Name, cursors: Cursors) 
       if board.arrivals.row(arrival) is some(id) and @owes(reader, id) {
         arrival >= cursors.settled
           and (arrival >= cursors.offered
+            or cursors.recheck_from <= arrival < cursors.recheck_end
             or @is_on_trail(reader, id)
             or @will_wake(board, reader, arrival, cursors.woken))
       }

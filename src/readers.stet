@@ -32,6 +32,13 @@ data Cursors {
   woken: Position = 0,        // No remark is still held for an entry before this.
   chasing: RemarkId? = none,  // the end of the reader's trail
   steps_ahead: Size = 0,      // how many steps the remark at `offered` has let go first
+  // The remarks between these two were looked at before the groups changed, and need another look.
+  recheck_from: Arrival = 0,
+  recheck_end: Arrival = 0,
+}
+
+fn Cursors.has_backlog(self, board: Board) -> Bool {
+  @settled < board.overdue or @recheck_from < @recheck_end
 }
 
 // A trail leads from a remark whose wait is over to one that it depends on, and so on. It's saved
@@ -71,6 +78,7 @@ pub fn Readers.follow(edit self, reader: Name, wanted: Subscription) {
   spec is_newer = wanted.version > (old @subscription(reader)).version
   claim if is_newer { @groups(reader) == wanted.groups } else { identical(self, old self) }
   claim @subscriptions.differs_only_at(old @subscriptions, reader)
+  claim every anyone: Name { @looked_at(anyone) == (old self).looked_at(anyone) }
   claim every board: Board {
     if (old self).is_valid(board) { @is_valid(board) }
   }
@@ -78,10 +86,17 @@ pub fn Readers.follow(edit self, reader: Name, wanted: Subscription) {
   if wanted.version <= @subscription(reader).version { return }
   @subscriptions.put(reader, wanted)
 
-  // What was held or passed over depended on the old groups, so go through the board again.
-  _ = @holds.remove_range(:under(reader))
+  // What was held or passed over depended on the old groups, so go through it again.
+  cursors = @cursors_of(reader)
   _ = @trails.remove_range(:under(reader))
-  @cursors.put(reader, Cursors { woken: @feeds.size(reader) })
+  @cursors.put(reader, Cursors {
+    ..cursors,
+    settled: 0,
+    chasing: none,
+    recheck_from: 0,
+    recheck_end: cursors.offered,
+  })
+
   prove every board: Board {
     if (old self).is_valid(board) { @is_valid(board) }
   } by {
@@ -98,7 +113,7 @@ fn Readers.cursors_of(self, reader: Name) -> Cursors { @cursors.get(reader) else
 pub fn Readers.is_caught_up(self, board: Board, reader: Name) -> Bool {
   cursors = @cursors_of(reader)
   cursors.woken >= @feeds.size(reader)
-    and cursors.settled >= board.overdue
+    and not cursors.has_backlog(board)
     and cursors.offered >= board.size
 }
 
@@ -228,15 +243,17 @@ fn Readers.step(edit self, board: Board, reader: Name) -> Entry? {
   var cursors = @cursors_of(reader)
   proof a_busy_trail(@search(board, reader, cursors))
   has_news = cursors.offered < board.size
-  has_older_work = cursors.woken < @feeds.size(reader) or cursors.settled < board.overdue
+  has_older_work = cursors.woken < @feeds.size(reader) or cursors.has_backlog(board)
   entry = if has_news and (cursors.steps_ahead >= max_steps_ahead or not has_older_work) {
     @offer_next(board, reader, edit cursors)
   } else {
     if has_news { cursors.steps_ahead += 1 }
     if cursors.woken < @feeds.size(reader) {
       @wake(board, reader, edit cursors)
-    } else {
+    } else if cursors.settled < board.overdue {
       @settle(board, reader, edit cursors)
+    } else {
+      @recheck(board, reader, edit cursors)
     }
   }
 
@@ -261,6 +278,17 @@ fn Readers.offer_next(edit self, board: Board, reader: Name, edit cursors: Curso
   if @offer(board, reader, cursors.offered, cursors.chasing) is some(entry) { return entry }
   cursors.offered += 1
   cursors.steps_ahead = 0
+  none
+}
+
+// Looks again at a remark, now that the reader's groups have changed.
+fn Readers.recheck(edit self, board: Board, reader: Name, edit cursors: Cursors) -> Entry? {
+  proved require cursors.recheck_from < cursors.recheck_end
+  claim @took_a_step(cursors, result, old self, old cursors, board, reader)
+  claim cursors == Cursors { ..old cursors, recheck_from: cursors.recheck_from }
+
+  if @offer(board, reader, cursors.recheck_from, cursors.chasing) is some(entry) { return entry }
+  cursors.recheck_from += 1
   none
 }
 
@@ -296,12 +324,14 @@ fn Readers.settle(edit self, board: Board, reader: Name, edit cursors: Cursors) 
     @trails.put((reader, id), Link { needed_by: none })
     cursors.chasing = id
     proof a_trail_grows(was, @search(board, reader, cursors))
-    proof savings_add_up(old self, self, board, reader, board.size)
   } else {
+    @holds.remove((reader, cursors.settled))
     cursors.settled += 1
     cursors.offered = max(cursors.offered, cursors.settled)
+    cursors.recheck_from = max(cursors.recheck_from, cursors.settled)
   }
 
+  proof savings_add_up(old self, self, board, reader, board.size)
   none
 }
 

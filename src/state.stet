@@ -73,7 +73,9 @@ spec fn State.new_markers_are_due(self, before: State) -> Bool {
 // **A new remark keeps its turn.** A remark that has been looked at never counts as new again, so
 // no change can put old remarks in line ahead of a new one.
 spec fn State.sets_nobody_back(self, before: State) -> Bool {
-  every reader: Name { @readers.looked_at(reader) >= before.readers.looked_at(reader) }
+  every reader: Name {
+    @readers.looked_at(reader) >= before.readers.looked_at(reader)
+  }
 }
 
 // ## Reading

@@ -10,6 +10,7 @@ spec fn Readers.work_at(self, board: Board, reader: Name, cursors: Cursors) -> I
   @work_before(board, reader, board.size)
     + max(board.size - cursors.offered, 0)
     + max(board.overdue - cursors.settled, 0)
+    + max(cursors.recheck_end - cursors.recheck_from, 0)
     + max(@feeds.size(reader) - cursors.woken, 0)
 }
 
@@ -64,8 +65,8 @@ spec fn Readers.has_less_work(
 
 // **The work is bounded,** by the size of the board and of the feed.
 pub proof fn work_is_bounded(readers: Readers, board: Board, reader: Name) {
-  require board.is_valid()
-  claim 0 <= readers.work_left(board, reader) <= 103 * board.size + readers.feeds.size(reader)
+  require board.is_valid(), readers.is_valid(board)
+  claim 0 <= readers.work_left(board, reader) <= 104 * board.size + readers.feeds.size(reader)
 }
 
 // If no remark's work has grown, the total has fallen by as much as any one's has.

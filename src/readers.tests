@@ -235,8 +235,8 @@ test "an unrelated remark doesn't wait for a long stall that's being cleared" {
   expect stalled == if question_turns_up { in_order } else { "gap-{in_order}" }
 }
 
-test "an unrelated reply that's ahead of its question doesn't wait for a long chain either" {
-  var class = class_with_long_stall(each("chain", "backward chain"))
+test "an unrelated reply that's ahead of its question doesn't wait for a long stall either" {
+  var class = class_with_long_stall(each("chain", "backward chain", "many replies"))
   class.end_waits()
   _ = class.next_page(max_steps: 20)
   class.post("a2", after: "a1")

@@ -1,3 +1,4 @@
+import random
 import ./remarks { Remark }
 
 // Ann writes every remark here, and its id is written short: "m1" is remark 1 in the group "m".
@@ -252,4 +253,66 @@ test "a change of groups doesn't put an unrelated remark behind a long stall" {
   class.follow("m a x")
   class.post("a1")
   expect class.next_page(max_steps: 10).words().has("a1")
+}
+
+// ## Rule 2, on conversations of any shape
+
+// Which earlier remark each one replies to.
+type Shape = the_first | the_last | one_of_a_few | any_one
+
+// Returns each remark with its question, in the order that the network delivers them.
+fn conversation(group: Str, size: Size, shape: Shape, edit rng: random.Rng) -> List<(Text, Text)> {
+  var posts: List<(Text, Text)> = [("{group}1", "")]
+  for number in 2..=size {
+    question = match shape {
+      :the_first => 1
+      :the_last => number - 1
+      :one_of_a_few => 1 + rng.below(min(number - 1, 4))
+      :any_one => 1 + rng.below(number - 1)
+    }
+
+    posts.push(("{group}{number}", "{group}{question}"))
+  }
+
+  rng.shuffle(edit posts)
+  posts
+}
+
+type Event = question_turns_up | stall_is_overdue | groups_change | pages_go_out
+type Few = Int where 1 <= it <= 5
+
+test "a conversation that has all arrived goes out within a page, whatever a stalled one does" (
+  shapes: (Shape, Shape),
+  events: [[Event?; 2]; 5],
+  size: Few,
+  seed: Int,
+) {
+  stall_size = 200
+  var class = class_following("m a"), rng = random.new(seed)
+  for (id, after) in conversation("m", stall_size + 1, shapes.0, edit rng) {
+    if id != "m1" { class.post(id, after) }
+  }
+
+  expect class.news() == ""
+  var sent = List<Text>()
+  for index, (id, after) in conversation("a", size, shapes.1, edit rng) {
+    for event in events[index] {
+      match event {
+        some(:question_turns_up) => class.post("m1")
+        some(:stall_is_overdue) => class.board.end_waits_before(stall_size)
+        some(:groups_change) => class.follow("m a {index}")
+        some(:pages_go_out) => sent += class.next_page(rng.below(100)).words().map(word => "{word}")
+        none => {}
+      }
+    }
+
+    class.post(id, after)
+  }
+
+  sent_before = sent.size
+  while sent.count(word => word.starts_with("a")) < size {
+    expect not class.readers.is_caught_up(class.board, "bob")
+    sent += class.next_page(max_steps: 1).words().map(word => "{word}")
+    expect sent.size - sent_before <= 32
+  }
 }

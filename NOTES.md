@@ -23,7 +23,7 @@
 - A remark can't name itself. Remarks that name each other wait, and then one gets a marker and still goes out. Loops that overlap may each get a marker.
 - A wait goes by the steady clock, and may last half a second longer than `--wait`. After a restart, the waits that weren't over begin again.
 - A feed is filled a page at a time, as its reader asks for it, so one who was away gets no marker for a question that has turned up since.
-- A new remark doesn't wait for held ones that are going out, so it may come in the middle of them.
+- A new remark doesn't wait for held ones that are going out, so it may come in the middle of them. Conversations whose questions have gone out take turns, a remark at a time.
 - Replies that were held for the same question go out in the order that they arrived, unless their waits are over.
 - Joining a group brings its earlier remarks, so its questions may come after replies that were sent while it wasn't followed. New remarks don't wait for them.
 - Leaving a group frees what was waiting for it. Its lines that have been sent stay in the feed, and rejoining doesn't repeat them.

@@ -23,14 +23,18 @@ spec fn Readers.will_wake(
     and board.remarks.row(id) is some(remark)
     and remark.dependencies.has(hold.blocker)
     and @groups(reader).has(hold.blocker.group)
-    and not @feeds.has_among_first(reader, hold.blocker, woken)
+    and (not @feeds.has_among_first(reader, hold.blocker, woken)
+      or @waves.row((reader, hold.blocker)) is not none)
 }
 
 // Whether some later step will look at each remark that the reader is owed.
 spec fn Readers.keeps_track(self, board: Board, reader: Name, cursors: Cursors) -> Bool {
-  cursors.woken <= @feeds.size(reader)
+  @waves.count_in(:under(reader)) <= cursors.woken <= @feeds.size(reader)
     and cursors.settled <= cursors.offered <= board.size
     and cursors.recheck_end <= board.size
+    and (every id: RemarkId {
+      @waves.row((reader, id)) is none or @feeds.has_gone_out(reader, id)
+    })
     and (every arrival: Arrival {
       @holds.row((reader, arrival)) is none or arrival < board.size
     })
@@ -53,9 +57,15 @@ pub spec fn Readers.is_valid(self, board: Board) -> Bool {
   @feeds.is_valid() and every reader: Name { @is_on_course(board, reader, @cursors_of(reader)) }
 }
 
-// Whether this is `was` with at most one reader's holds and trail changed.
+// Whether this is `was` with at most one reader's holds, waves and trail changed.
 spec fn Readers.differs_only_for(self, was: Readers, reader: Name) -> Bool {
-  identical(self, Readers { ..was, holds: @holds, trails: @trails })
+  identical(self, Readers { ..was, holds: @holds, waves: @waves, trails: @trails })
+    and (every other: Name {
+      other == reader or @waves.count_in(:under(other)) == was.waves.count_in(:under(other))
+    })
+    and (every other: Name, id: RemarkId {
+      other == reader or @waves.row((other, id)) == was.waves.row((other, id))
+    })
     and (every other: Name, arrival: Arrival {
       other == reader or @holds.row((other, arrival)) == was.holds.row((other, arrival))
     })

@@ -29,7 +29,8 @@ pub data Subscription { version: Version = 0, groups: Groups = [] }
 data Cursors {
   offered: Arrival = 0,       // Each remark before this is released, held, chased or passed over.
   settled: Arrival = 0,       // Each remark before this has been released or passed over.
-  woken: Position = 0,        // No remark is still held for an entry before this.
+  woken: Position = 0,        // An entry before this is in a wave, if a remark is held for it.
+  next_wave: Wave = 0,        // The next turn is for this wave, or the first after it.
   chasing: RemarkId? = none,  // the end of the reader's trail
   steps_ahead: Size = 0,      // how many steps the remark at `offered` has let go first
   // The remarks between these two were looked at before the groups changed, and need another look.
@@ -53,11 +54,26 @@ HoldIndexes is store.Indexes<(Name, Arrival), Hold> {
   fn add_keys(edit self, key: (Name, Arrival), hold: Hold) { @blocker.add((key.0, hold.blocker)) }
 }
 
+// A wave is all that one line frees, directly or not, and is known by that line's position. Waves
+// take turns, so that a large one doesn't hold up a small one.
+type Wave = Position
+
+// A line that has gone out, and whose held replies are still to be looked at.
+data Question { wave: Wave, position: Position }
+data QuestionIndexes { queue: store.Index<(Name, Wave, Position)> }
+
+QuestionIndexes is store.Indexes<(Name, RemarkId), Question> {
+  fn add_keys(edit self, key: (Name, RemarkId), question: Question) {
+    @queue.add((key.0, question.wave, question.position))
+  }
+}
+
 pub type Readers {
   pub readonly feeds: Feeds = Feeds.new(),
   subscriptions: store.Table<Name, Subscription> = store.Table(),
   cursors: store.Table<Name, Cursors> = store.Table(),
   holds: store.Table<(Name, Arrival), Hold, store.InMemory, HoldIndexes> = store.Table(),
+  waves: store.Table<(Name, RemarkId), Question, store.InMemory, QuestionIndexes> = store.Table(),
   trails: store.Table<(Name, RemarkId), Link, store.OnDisk> = store.Table(),
 }
 
@@ -109,10 +125,17 @@ pub fn Readers.follow(edit self, reader: Name, wanted: Subscription) {
 
 fn Readers.cursors_of(self, reader: Name) -> Cursors { @cursors.get(reader) else Cursors {} }
 
+fn Readers.has_waves(self, reader: Name) -> Bool {
+  claim result == any id: RemarkId { @waves.row((reader, id)) is not none }
+
+  @waves.count_under(reader) > 0
+}
+
 // Whether the feed has all that can go out for now. This doesn't read the disk.
 pub fn Readers.is_caught_up(self, board: Board, reader: Name) -> Bool {
   cursors = @cursors_of(reader)
   cursors.woken >= @feeds.size(reader)
+    and not @has_waves(reader)
     and not cursors.has_backlog(board)
     and cursors.offered >= board.size
 }
@@ -243,12 +266,16 @@ fn Readers.step(edit self, board: Board, reader: Name) -> Entry? {
   var cursors = @cursors_of(reader)
   proof a_busy_trail(@search(board, reader, cursors))
   has_news = cursors.offered < board.size
-  has_older_work = cursors.woken < @feeds.size(reader) or cursors.has_backlog(board)
+  has_older_work =
+    cursors.woken < @feeds.size(reader) or @has_waves(reader) or cursors.has_backlog(board)
   entry = if has_news and (cursors.steps_ahead >= max_steps_ahead or not has_older_work) {
     @offer_next(board, reader, edit cursors)
   } else {
     if has_news { cursors.steps_ahead += 1 }
     if cursors.woken < @feeds.size(reader) {
+      @queue_question(board, reader, edit cursors)
+      none
+    } else if @has_waves(reader) {
       @wake(board, reader, edit cursors)
     } else if cursors.settled < board.overdue {
       @settle(board, reader, edit cursors)
@@ -292,19 +319,68 @@ fn Readers.recheck(edit self, board: Board, reader: Name, edit cursors: Cursors)
   none
 }
 
-// Looks again at a remark that was held for something that has now gone out.
-fn Readers.wake(edit self, board: Board, reader: Name, edit cursors: Cursors) -> Entry? {
+// Puts the feed's next entry in a wave, if any remark is held for it and its marker isn't in one.
+fn Readers.queue_question(edit self, board: Board, reader: Name, edit cursors: Cursors) {
   proved require cursors.woken < @feeds.size(reader)
-  claim @took_a_step(cursors, result, old self, old cursors, board, reader)
+  claim @took_a_step(cursors, none, old self, old cursors, board, reader)
   claim cursors == Cursors { ..old cursors, woken: cursors.woken }
 
-  blocker = @feeds.entry(reader, cursors.woken).id()
-  if @first_held_for(reader, blocker) is some(arrival) {
-    return @offer(board, reader, arrival, cursors.chasing)
+  position = cursors.woken
+  id = @feeds.entry(reader, position).id()
+  if @first_held_for(reader, id) is not none and not @waves.has((reader, id)) {
+    wave = @wave_that_freed(board, reader, id) else position
+    @waves.put((reader, id), Question { wave, position })
   }
 
   cursors.woken += 1
+  proof savings_add_up(old self, self, board, reader, board.size)
+}
+
+fn Readers.wave_that_freed(self, board: Board, reader: Name, id: RemarkId) -> Wave? {
+  remark = try board.remarks.get(id)  // A marker's remark may be missing.
+  for dependency in remark.dependencies {
+    if @waves.get((reader, dependency)) is some(question) { return question.wave }
+  }
+
   none
+}
+
+// Looks again at a remark that was held for something that has now gone out.
+fn Readers.wake(edit self, board: Board, reader: Name, edit cursors: Cursors) -> Entry? {
+  proved require @has_waves(reader)
+  claim @took_a_step(cursors, result, old self, old cursors, board, reader)
+  claim cursors == Cursors { ..old cursors, next_wave: cursors.next_wave }
+
+  (id, wave) =
+    @next_question(reader, cursors.next_wave) else panic("this is only called while there's a wave")
+  if @first_held_for(reader, id) is some(arrival) {
+    // A wave keeps its turn until its entry has gone out, since this page may have no room.
+    cursors.next_wave = wave
+    if @offer(board, reader, arrival, cursors.chasing) is some(entry) { return entry }
+  } else {
+    @waves.remove((reader, id))
+    proof savings_add_up(old self, self, board, reader, board.size)
+  }
+
+  cursors.next_wave = wave + 1
+  none
+}
+
+// Returns the earliest question of the wave whose turn it is.
+fn Readers.next_question(self, reader: Name, next_wave: Wave) -> (RemarkId, Wave)? {
+  claim match result {
+    some((id, _)) => @waves.row((reader, id)) is not none
+    none => not @has_waves(reader)
+  }
+
+  var rows =
+    @waves.all_by(it => it.queue).under(reader).from((reader, next_wave)).limit(1).to_list()
+  if rows.is_empty() {
+    rows = @waves.all_by(it => it.queue).under(reader).limit(1).to_list()
+  }
+
+  ((_, id), question) = try rows.first()
+  (id, question.wave)
 }
 
 // Works on the earliest remark whose wait is over, until it has gone out.

@@ -19,8 +19,8 @@ fn Class.follow(edit self, groups: Str) {
   @readers.follow("bob", Subscription { version, groups: groups.words().map(word => Name(word)) })
 }
 
-fn Class.post(edit self, id: Str, after: Str = "") {
-  _ = @board.post(id_of(id), Remark { dependencies: after.words().map(id_of), text: "Text" })
+fn Class.post(edit self, id: Str, after: Str = "", text: Str = "Text") {
+  _ = @board.post(id_of(id), Remark { dependencies: after.words().map(id_of), text })
 }
 
 fn Class.end_waits(edit self) { @board.end_waits_before(@board.size) }
@@ -253,6 +253,33 @@ test "a change of groups doesn't put an unrelated remark behind a long stall" {
   class.follow("m a x")
   class.post("a1")
   expect class.next_page(max_steps: 10).words().has("a1")
+}
+
+test "conversations that are freed together take turns, even if one's lines overflow a page" {
+  var class = class_following("m a x")
+  for group in ["m", "a", "x"] {
+    text = if group == "a" { "t".repeat(1_000) } else { "t".repeat(500) }
+    for number in 2..=20 { class.post("{group}{number}", after: "{group}1", text: text) }
+  }
+
+  expect class.news() == ""
+  for question in ["m1", "a1", "x1"] { class.post(question) }
+  sent = List.filled_by(12, _ => class.next_page(max_steps: 500)).join(" ")
+  expect ["m4", "a4", "x4"].all(reply => sent.words().has(reply))
+}
+
+test "a question that turns up after its marker doesn't get its conversation a second turn" {
+  var class = class_following("m")
+  for number in 2..=50 {
+    class.post("m{number}", after: if number % 2 == 0 { "m1" } else { "m2" })
+  }
+
+  expect class.news() == ""
+  class.end_waits()
+  expect class.next_page(max_steps: 10).starts_with("gap-m1 m2")
+  class.post("m1")
+  expect class.next_page(max_steps: 20).words().has("m1")
+  expect class.readers.waves.all().values().map(question => question.wave) == [0, 0]
 }
 
 // ## Rule 2, on conversations of any shape

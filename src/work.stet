@@ -11,11 +11,12 @@ spec fn Readers.work_at(self, board: Board, reader: Name, cursors: Cursors) -> I
     + max(board.size - cursors.offered, 0)
     + max(board.overdue - cursors.settled, 0)
     + max(cursors.recheck_end - cursors.recheck_from, 0)
-    + max(@feeds.size(reader) - cursors.woken, 0)
+    + 2 * max(@feeds.size(reader) - cursors.woken, 0)
+    + @waves.count_in(:under(reader))
 }
 
 spec fn Readers.work_before(self, board: Board, reader: Name, end: Arrival) -> Int {
-  claim 0 <= result <= 101 * end
+  claim 0 <= result <= 134 * end
 
   if end == 0 {
     0
@@ -24,23 +25,23 @@ spec fn Readers.work_before(self, board: Board, reader: Name, end: Arrival) -> I
   }
 }
 
-// A remark can go on the trail, go out, have its line passed by `woken`, and leave the trail. Each
-// dependency can get a marker, have that line passed, and wake the remark.
+// A remark can go on the trail, go out, join a wave, leave it, and leave the trail. Each dependency
+// can get a marker, join a wave, leave it, and wake the remark.
 spec fn Readers.work_for(self, board: Board, reader: Name, arrival: Arrival) -> Int {
-  claim 0 <= result <= 101
+  claim 0 <= result <= 134
 
   id = board.arrivals.row(arrival) else return 0
   remark = board.remarks.row(id) else return 0
   own = match (@owes(reader, id), @is_on_trail(reader, id)) {
-    (true, false) => 4
-    (true, true) => 3
+    (true, false) => 5
+    (true, true) => 4
     (false, true) => 1
     (false, false) => 0
   }
 
   is_stale = @holds.row((reader, arrival)) is some(hold)
     and (@feeds.has_gone_out(reader, hold.blocker) or not remark.dependencies.has(hold.blocker))
-  own + 3 * count_missing(@feeds, reader, remark.dependencies) + if is_stale { 1 } else { 0 }
+  own + 4 * count_missing(@feeds, reader, remark.dependencies) + if is_stale { 1 } else { 0 }
 }
 
 spec fn count_missing(all: Feeds, reader: Name, ids: [RemarkId]) -> Int {
@@ -66,7 +67,7 @@ spec fn Readers.has_less_work(
 // **The work is bounded,** by the size of the board and of the feed.
 pub proof fn work_is_bounded(readers: Readers, board: Board, reader: Name) {
   require board.is_valid(), readers.is_valid(board)
-  claim 0 <= readers.work_left(board, reader) <= 104 * board.size + readers.feeds.size(reader)
+  claim 0 <= readers.work_left(board, reader) <= 137 * board.size + 2 * readers.feeds.size(reader)
 }
 
 // If no remark's work has grown, the total has fallen by as much as any one's has.
@@ -118,7 +119,7 @@ proof fn a_line_is_progress(was: Readers, now: Readers, board: Board, reader: Na
     now.work_for(board, reader, arrival) <= was.work_for(board, reader, arrival)
       and if board.arrivals.row(arrival) is some(id)
           and (entry == :remark(id) or (entry is :gap(missing) and names(board, id, missing))) {
-            now.work_for(board, reader, arrival) + 2 <= was.work_for(board, reader, arrival)
+            now.work_for(board, reader, arrival) + 3 <= was.work_for(board, reader, arrival)
           }
   } by {
     if board.arrivals.row(arrival) is some(id) and board.remarks.row(id) is some(remark) {

@@ -22,6 +22,11 @@ claim never uses feeds.Feeds.append except [readers.Readers.advance]
 claim never uses readers.Readers.advance except [state.State.new_page]
 claim never uses state.State.new_page except [talk.read]
 
+// Nothing posts, follows or reads for a student, except a request whose token has been checked.
+claim never uses remarks.Board.post except [talk.respond]
+claim never uses readers.Readers.follow except [talk.respond]
+claim never uses state.State.lines except [talk.respond]
+
 // Only the timer ends a wait.
 claim never uses remarks.Board.end_waits_before except [timer.end_waits]
 claim never uses timer.end_waits except [timer.run]

@@ -61,6 +61,12 @@ pub fn Board.post(edit self, id: RemarkId, remark: Remark) -> PostOutcome {
     @remarks.row(id) == remark and @arrivals.row(old @size) == id
   }
 
+  // Only a student's own new remarks use up their quota.
+  claim every author: Name {
+    @count_by(author)
+      == (old self).count_by(author) + if result is :added and author == id.author { 1 } else { 0 }
+  }
+
   // A repeated packet is recognized, and changes nothing.
   claim if old @remarks.row(id) is some(first) {
     result == if first == remark { :repeated } else { :taken }

@@ -11,7 +11,7 @@ import server/store
 import ./feeds { Position }
 import ./pages { max_lines_per_page, Page }
 import ./protocol { Envelope, Reply }
-import ./readers { Subscription }
+import ./readers { Readers, Subscription }
 import ./remarks { Board, Name, PostOutcome, Remark, RemarkId }
 import ./state { database, State }
 
@@ -105,6 +105,8 @@ fn post(id: RemarkId, remark: Remark) -> Reply {
 }
 
 fn follow(reader: Name, wanted: Subscription) -> Reply {
+  claim before Readers.follow(_, owner, subscription) { owner == reader and subscription == wanted }
+
   database.change(rules.no_caller(), (state, _) => {
     state.readers.follow(reader, wanted)
     Reply.following(state.readers.subscription(reader))
@@ -114,6 +116,10 @@ fn follow(reader: Name, wanted: Subscription) -> Reply {
 // A page always starts just after the lines that the laptop says it has. So whichever packets are
 // lost or reordered, none can bring a reply to a laptop ahead of its question.
 fn read(reader: Name, start: Position) -> Reply {
+  // It's this reader's feed that's read, from where the laptop has got to.
+  claim before State.new_page(_, owner, first, _) { owner == reader and first == start }
+  claim before State.lines(_, owner, first, _) { owner == reader and first == start }
+
   // A page that has gone into the feed is the one that's sent.
   claim if succeeds {
     every saved_state.Database<State>.change<Page>(_, _, _) returned page {

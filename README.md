@@ -3,7 +3,7 @@
 A UDP broker for classroom discussions on a patchy network. Students post numbered remarks to study groups, and name the remarks that each one depends on. Each reader has a *feed*, and a remark only goes into it after its dependencies have. Those in groups that the reader doesn't follow are skipped, and one that doesn't turn up in time gets a gap marker.
 
 ## Run it
-Build it with `stet build`, and give each student a secret token:
+Build it with `stet build`, and give each student a secret token of at least 16 random characters, with no spaces. Nothing slows down guesses, so a short one isn't safe.
 ```sh
 TOKENS=ann:ann-0123456789abcdef,bob:bob-0123456789abcdef tmp/main --listen 127.0.0.1:4700
 ```
@@ -47,7 +47,8 @@ Any request may get `DENIED` for a wrong token, `BAD` if it's malformed or over 
 | What | Limit |
 |-|-|
 | A student's or a group's name | 1 to 32 of `a-z`, `0-9`, `-` and `_` |
-| A remark | A number from 1 to 999,999,999, up to 32 dependencies, and 1 to 1,000 bytes of text with no control codes |
+| A remark | A number from 1 to 999,999,999, up to 32 dependencies, and 1 to 1,000 bytes of text with no control codes, tabs or marks that change its direction |
+| A FOLLOW's version | 0 to 999,999,999 |
 | A student | 20,000 remarks, and 64 groups at a time |
 | A student's rate | 20 POSTs and FOLLOWs a second, in bursts of 200, and 500 READs a second, of which 16 may be waiting at once |
 
@@ -60,9 +61,9 @@ The rules are numbered as in NOTES.md. The proofs take the store library's word 
 - *Only tested:* That the answer's text has those lines, and is sent. A page that's lost is sent again unchanged, even if the groups have changed since.
 
 **2. A stalled conversation delays no other**
-- *Proved:* However much is held or overdue, the broker looks at a reader's next new remark within 10 steps, each of which adds at most one line. If its own dependencies have gone out, it goes out then, unless an overdue remark depends on it and is being cleared.
+- *Proved:* However much is held or overdue, the broker looks at a reader's next new remark within 10 steps, each of which adds at most one line. If its own dependencies have gone out, it goes out then, unless an overdue remark depends on it and is being cleared. A remark that has been looked at never counts as new again, even after a change of groups.
 - *Proved:* Once a reader is caught up, a remark is only held if its wait isn't over and the feed lacks one of its own dependencies in their groups.
-- *Only tested:* How long a step takes, and that a reply which arrived ahead of its question also gets past a long chain. Held remarks that are freed together do queue behind each other.
+- *Only tested:* How long a step takes, and that a reply which arrived ahead of its question also gets past a stall of any shape. Conversations that need markers do queue behind each other.
 
 **3. No repeats**
 - *Proved:* No remark or marker is in a feed twice, and posting an id again changes nothing. A saved remark or line is never changed or removed, which is also checked on every change.
@@ -75,14 +76,14 @@ The rules are numbered as in NOTES.md. The proofs take the store library's word 
 **5. Markers**
 - *Proved:* A marker is only for a remark that an overdue one depends on, directly or not. That remark either hasn't arrived or is part of a loop, and isn't in the feed already.
 - *Proved:* Only the timer makes a remark overdue. It picks just those that it saw on the board at least a whole wait earlier.
-- *Only tested:* That the timer is given the real time, the board's size and `--wait`, and that it ticks and saves on time.
+- *Only tested:* That the overdue remark is still unsent when the marker is made. That the timer is given the real time, the board's size and `--wait`, and that it ticks and saves on time.
 
 **6. Nothing confirmed is lost**
 - *Proved:* `SAVED` is only chosen once the store has confirmed the change that posted the remark.
 - *Only tested:* That what was confirmed or sent survives a crash, a power cut or a disk fault, in simulation.
 
 **Tokens and limits**
-- *Proved:* A request only posts, follows or reads as the student whom the library found for its token, and any token that it rejects gets `DENIED`. A new remark is accepted unless its author's quota is used up.
-- *Only tested:* Parsing, the text of replies, the limits' sizes, the rate limits, and that no token shows in a reply or the log.
+- *Proved:* A request only posts, follows or reads as the student whom the library found for its token, and any token that it rejects gets `DENIED`. A new remark is accepted unless its author's quota is used up, and only their own new remarks count toward that.
+- *Only tested:* Parsing, the text of replies, that a bad request is answered, the limits' sizes, the limits on rates and on waiting READs, and that no token shows in a reply or the log.
 
-Generated lessons also check each line of each page against a plain model. test/classroom.py runs the whole program: 30 laptops that lose, repeat and delay packets while the broker is killed, and a chain of nearly 20,000 remarks, both while it's stalled and once it's overdue.
+Generated lessons also check each line of each page against a plain model. test/classroom.py runs the whole program: 30 laptops that lose, repeat and delay packets while the broker is killed, a laptop that's stuck repeating a READ, and a chain of nearly 20,000 remarks, both while it's stalled and once it's overdue.

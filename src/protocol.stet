@@ -4,7 +4,7 @@ import ./pages { Page, spaced }
 import ./readers { Groups, Subscription, Version }
 import ./remarks { Dependencies, Name, Number, Remark, RemarkId, RemarkText }
 
-// This has room for the largest remark.
+// This has room for the largest remark. Longer arguments are refused before they're parsed.
 pub const max_datagram_size = 4_096
 
 pub table Verb | word: Str {

@@ -260,7 +260,7 @@ fn main_with_remarks_by_ann(count: Size) -> u8 {
     database.change(rules.no_caller(), (state, _) => {
       for number in 1..=count {
         id = RemarkId { author: "ann", group: "old", number }
-        _ = state.board.post(id, Remark { dependencies: [], text: "Hi" })
+        _ = state.board.post(id, Remark { dependencies: [], text: "Hi" }, is_exempt: true)
       }
     })
 

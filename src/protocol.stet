@@ -1,8 +1,8 @@
 // The text of requests and replies. README.md describes them.
 import ./feeds { Position }
 import ./pages { Page, spaced }
-import ./readers { Groups, Subscription, Version }
-import ./remarks { Dependencies, Name, Number, Remark, RemarkId, RemarkText }
+import ./readers { Groups, Subscription }
+import ./remarks { Dependencies, Name, Number, Remark, RemarkId, RemarkText, Version }
 
 // This has room for the largest remark. Longer arguments are refused before they're parsed.
 pub const max_datagram_size = 4_096
@@ -20,6 +20,8 @@ pub type Request = post(RemarkId, Remark) | follow(Subscription) | read(Position
 
 pub type Reply =
   | saved(RemarkId)
+  | pending(RemarkId)
+  | rejected(RemarkId)
   | taken(RemarkId)
   | over_quota(RemarkId)
   | following(Subscription)
@@ -98,6 +100,8 @@ fn make_id(group: Str, author: Str, number: Str) -> RemarkId? {
 pub fn format_reply(reply: Reply) -> Text {
   match reply {
     :saved(id) => "SAVED {id}\n"
+    :pending(id) => "PENDING {id}\n"
+    :rejected(id) => "REJECTED {id}\n"
     :taken(id) => "TAKEN {id}\n"
     :over_quota(id) => "FULL {id}\n"
     :following(Subscription { version, groups }) => "FOLLOWING {version}{spaced(groups)}\n"

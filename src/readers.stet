@@ -12,18 +12,15 @@ import ./order {
   new_markers_are_due,
 }
 import ./pages { Line, Page }
-import ./remarks { Arrival, Board, Name, RemarkId }
+import ./remarks { Arrival, Board, Name, RemarkId, Version }
 
 const max_groups = 64
-const max_version = 999_999_999
 
 // How many steps of work on older remarks may go ahead of the next new one.
 const max_steps_ahead = 8
 
 pub type Groups = List<Name> where it.size <= max_groups
-pub type Version = Int where 0 <= it <= max_version
 
-// A laptop numbers each list of groups, so that a late packet can't bring back an older list.
 pub data Subscription { version: Version = 0, groups: Groups = [] }
 
 data Cursors {

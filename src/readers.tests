@@ -20,7 +20,8 @@ fn Class.follow(edit self, groups: Str) {
 }
 
 fn Class.post(edit self, id: Str, after: Str = "", text: Str = "Text") {
-  _ = @board.post(id_of(id), Remark { dependencies: after.words().map(id_of), text })
+  remark = Remark { dependencies: after.words().map(id_of), text }
+  _ = @board.post(id_of(id), remark, is_exempt: true)
 }
 
 fn Class.end_waits(edit self) { @board.end_waits_before(@board.size) }

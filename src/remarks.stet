@@ -1,4 +1,5 @@
-// Remarks, and the board that keeps each one that has been posted.
+// Remarks, and the board that keeps each one that has been posted. One that needs a teacher's
+// approval is kept apart, and only arrives on the board when it gets that.
 import server/store
 
 // The spec gives no limits, so these are generous ones for a classroom.
@@ -6,6 +7,7 @@ const max_name_size = 32
 const max_number = 999_999_999
 const max_text_size = 1_000
 const max_dependencies = 32
+const max_version = 999_999_999
 pub const max_remarks_per_student = 20_000
 
 const name_letters = ascii_set("abcdefghijklmnopqrstuvwxyz0123456789-_")
@@ -35,7 +37,23 @@ pub data Remark { dependencies: Dependencies, text: RemarkText }
 // How many remarks reached the board before this one.
 pub type Arrival = Size
 
-pub type PostOutcome = added | repeated | taken | over_quota
+// A laptop numbers each change to a setting, so that a late packet can't bring back an older one.
+pub type Version = Int where 0 <= it <= max_version
+
+pub data Screening { version: Version = 0, is_on: Bool = true }
+
+// A pending remark's place in the teachers' queue, from 1.
+pub type Ticket = Size
+
+// How many decisions were made before this one.
+pub type Decision = Size
+
+pub type Verdict = approved | rejected
+pub type Review = pending(Ticket) | decided(Verdict, Decision)
+
+pub Review is store.Row
+
+pub type PostOutcome = added | queued | repeated | still_pending | rejected | taken | over_quota
 
 pub type Board {
   pub readonly size: Size = 0,
@@ -43,6 +61,15 @@ pub type Board {
   pub readonly remarks: store.Table<RemarkId, Remark, store.OnDisk> = store.Table(),
   pub readonly arrivals: store.Table<Arrival, RemarkId, store.OnDisk> = store.Table(),
   counts_by_author: store.Table<Name, Size> = store.Table(),
+  screenings: store.Table<Name, Screening> = store.Table(),
+  pub readonly last_ticket: Ticket = 0,
+  pub readonly decided: Size = 0,
+  // Each remark that has ever been pending has a review.
+  pub readonly reviews: store.Table<RemarkId, Review, store.OnDisk> = store.Table(),
+  pub readonly decisions: store.Table<Decision, RemarkId, store.OnDisk> = store.Table(),
+  queue: store.Table<Ticket, RemarkId, store.OnDisk> = store.Table(),
+  // The pending and rejected remarks. This is private, so that no feed can get at their text.
+  withheld: store.Table<RemarkId, Remark, store.OnDisk> = store.Table(),
 }
 
 pub Board is store.Tables
@@ -51,28 +78,47 @@ pub fn Board.new() -> Board { Board {} }
 
 fn Board.count_by(self, author: Name) -> Size { @counts_by_author.get(author) else 0 }
 
-pub fn Board.post(edit self, id: RemarkId, remark: Remark) -> PostOutcome {
-  // A new remark is put on the board, as the latest to arrive, unless its author has no quota left.
-  claim if old @remarks.row(id) is none {
-    result == if old @count_by(id.author) < max_remarks_per_student { :added } else { :over_quota }
+// An exempt author's remarks skip the queue, even in a screened group.
+pub fn Board.post(edit self, id: RemarkId, remark: Remark, is_exempt: Bool) -> PostOutcome {
+  // A new remark is queued or put on the board, unless its author has no quota left.
+  claim if (old self).posted(id) is none {
+    is_screened = not is_exempt and (old @screening(id.group)).is_on
+    if old @count_by(id.author) < max_remarks_per_student {
+      result == if is_screened { :queued } else { :added }
+    } else {
+      result is :over_quota
+    }
   }
 
   claim if result is :added {
     @remarks.row(id) == remark and @arrivals.row(old @size) == id
   }
 
+  claim if result is :queued {
+    @posted(id) == remark
+      and @last_ticket == old @last_ticket + 1
+      and @reviews.row(id) == :pending(@last_ticket)
+      and @size == old @size
+  }
+
   // Only a student's own new remarks use up their quota.
   claim every author: Name {
-    @count_by(author)
-      == (old self).count_by(author) + if result is :added and author == id.author { 1 } else { 0 }
+    is_charged = result is :added | :queued and author == id.author
+    @count_by(author) == (old self).count_by(author) + if is_charged { 1 } else { 0 }
   }
 
-  // A repeated packet is recognized, and changes nothing.
-  claim if old @remarks.row(id) is some(first) {
-    result == if first == remark { :repeated } else { :taken }
+  // A repeated packet is told where its remark stands, and changes nothing.
+  claim if (old self).posted(id) is some(first) {
+    if first != remark {
+      result is :taken
+    } else if @remarks.row(id) is not none {
+      result is :repeated
+    } else {
+      result == if @awaits_decision(id) { :still_pending } else { :rejected }
+    }
   }
 
-  claim if result is not :added { identical(self, old self) }
+  claim if result is not :added | :queued { identical(self, old self) }
 
   // Posting ends nobody's wait.
   claim @overdue == old @overdue
@@ -81,13 +127,30 @@ pub fn Board.post(edit self, id: RemarkId, remark: Remark) -> PostOutcome {
     return if first == remark { :repeated } else { :taken }
   }
 
+  if @withheld.get(id) is some(first) {
+    if first != remark { return :taken }
+    return if @is_pending(id) { :still_pending } else { :rejected }
+  }
+
   count = @count_by(id.author)
   if count >= max_remarks_per_student { return :over_quota }
   @counts_by_author.put(id.author, count + 1)
+  if is_exempt or not @screening(id.group).is_on {
+    @admit(id, remark)
+    return :added
+  }
+
+  @last_ticket += 1
+  @withheld.insert(id, remark)
+  @reviews.insert(id, :pending(@last_ticket))
+  @queue.insert(@last_ticket, id)
+  :queued
+}
+
+fn Board.admit(edit self, id: RemarkId, remark: Remark) {
   @remarks.insert(id, remark)
   @arrivals.insert(@size, id)
   @size += 1
-  :added
 }
 
 pub fn Board.end_waits_before(edit self, arrival: Arrival) {
@@ -105,7 +168,77 @@ pub fn Board.remark(self, id: RemarkId) -> Remark {
   @remarks.get(id) else panic("this is only asked about a remark that has arrived")
 }
 
+// ## Screening
+
+pub fn Board.screening(self, group: Name) -> Screening { @screenings.get(group) else Screening {} }
+
+// Returns the setting that's now in force.
+pub fn Board.screen(edit self, group: Name, wanted: Screening) -> Screening {
+  spec was = old @screening(group)
+  claim result == @screening(group)
+  claim result == if wanted.version > was.version { wanted } else { was }
+  claim @screenings.differs_only_at(old @screenings, group)
+  claim identical(self, Board { ..old self, screenings: @screenings })
+
+  if wanted.version > @screening(group).version { @screenings.put(group, wanted) }
+  @screening(group)
+}
+
+pub fn Board.is_pending(self, id: RemarkId) -> Bool { @reviews.get(id) is some(:pending(_)) }
+
+pub fn Board.is_rejected(self, id: RemarkId) -> Bool {
+  @reviews.get(id) is some(:decided(:rejected, _))
+}
+
+// Returns the verdict that stands, or none if the remark hasn't been posted.
+pub fn Board.decide(edit self, id: RemarkId, verdict: Verdict) -> Verdict? {
+  // The first decision is final, and a remark that was never pending counts as approved.
+  claim match old @reviews.row(id) {
+    some(:pending(_)) => result == verdict and @reviews.row(id) == :decided(verdict, old @decided)
+    some(:decided(first, _)) => result == first
+    none => if @remarks.row(id) is none { result is none } else { result == :approved }
+  }
+
+  claim if not (old self).awaits_decision(id) { identical(self, old self) }
+  claim @reviews.differs_only_at(old @reviews, id)
+
+  // An approved remark is the latest to arrive, so its wait starts now.
+  claim if (old self).awaits_decision(id) and verdict is :approved {
+    @remarks.row(id) == old @withheld.row(id) and @arrivals.row(old @size) == id
+  }
+
+  claim @overdue == old @overdue and identical(@counts_by_author, old @counts_by_author)
+
+  ticket = match @reviews.get(id) {
+    some(:pending(place)) => place
+    some(:decided(first, _)) => return first
+    none => return if @remarks.has(id) { :approved } else { none }
+  }
+
+  @queue.remove(ticket)
+  @reviews.put(id, :decided(verdict, @decided))
+  @decisions.insert(@decided, id)
+  @decided += 1
+  if verdict is :approved {
+    @admit(id, @pending_remark(id))
+    @withheld.remove(id)
+  }
+
+  verdict
+}
+
+fn Board.pending_remark(self, id: RemarkId) -> Remark {
+  @withheld.get(id) else panic("a pending remark is withheld")
+}
+
 // ## Terms for claims
+
+// The remark that has this id, wherever it stands.
+pub spec fn Board.posted(self, id: RemarkId) -> Remark? { @remarks.row(id) else @withheld.row(id) }
+
+pub spec fn Board.awaits_decision(self, id: RemarkId) -> Bool {
+  @reviews.row(id) is some(:pending(_))
+}
 
 // Each remark has an arrival, each arrival below the size has a remark, and the next one is free.
 pub spec fn Board.is_valid(self) -> Bool {

@@ -88,7 +88,11 @@ fn take_step(edit state: State, edit lesson: Lesson, step: Step) {
   match step {
     :post(label, (first, second)) => {
       dependencies = [first, second].filter_map(each => each.map(id_of))
-      _ = state.board.post(id_of(label), Remark { dependencies, text: text_of(label) })
+      _ = state.board.post(
+        id_of(label),
+        Remark { dependencies, text: text_of(label) },
+        is_exempt: true,
+      )
       _ = lesson.posts.get_or_insert(id_of(label), dependencies)
     }
     :follow(student, version, (has_art, has_law)) => {
@@ -154,11 +158,8 @@ test "the store refuses a change that takes back a remark or a line" {
   var empty = State {}
   empty.readers.follow("bob", Subscription { version: 1, groups: ["art"] })
   var full = copy empty
-  _ = full.board.post(id_of(Label { group: :art, number: 1 }), Remark {
-    dependencies: [],
-    text: "Hi",
-  })
-
+  id = id_of(Label { group: :art, number: 1 })
+  _ = full.board.post(id, Remark { dependencies: [], text: "Hi" }, is_exempt: true)
   _ = full.readers.advance(full.board, "bob", 10)
 
   expect is_allowed(empty, full)

@@ -90,15 +90,19 @@ spec fn is_signed_by(envelope: Envelope, student: Name) -> Bool {
 
 fn post(id: RemarkId, remark: Remark) -> Reply {
   // SAVED is only said once the store has confirmed a change that added the remark, or found it.
-  claim before Board.post(_, posted, content) { posted == id and content == remark }
+  claim before Board.post(_, posted, content, _) { posted == id and content == remark }
   claim if succeeds and result is :saved(saved) {
     saved == id and any saved_state.Database<State>.change<PostOutcome>(_, _, _) returned outcome {
       outcome is :added | :repeated
     }
   }
 
-  match database.change(rules.no_caller(), (state, _) => state.board.post(id, remark)) {
+  found =
+    database.change(rules.no_caller(), (state, _) => state.board.post(id, remark, is_exempt: true))
+  match found {
     :added | :repeated => :saved(id)
+    :queued | :still_pending => :pending(id)
+    :rejected => :rejected(id)
     :taken => :taken(id)
     :over_quota => :over_quota(id)
   }

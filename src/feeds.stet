@@ -5,18 +5,19 @@ import ./remarks { Name, RemarkId }
 // How many entries of a feed come before this one.
 pub type Position = Size
 
-pub type Entry = remark(RemarkId) | gap(RemarkId)
+pub type Entry = remark(RemarkId) | gap(RemarkId) | removed(RemarkId)
 
 pub fn Entry.id(self) -> RemarkId {
   match self {
-    :remark(id) | :gap(id) => id
+    :remark(id) | :gap(id) | :removed(id) => id
   }
 }
 
 pub type Feeds {
   sizes: store.Table<Name, Size> = store.Table(),
   pub readonly entries: store.Table<(Name, Position), Entry, store.OnDisk> = store.Table(),
-  // These two find an entry by its id.
+  // These two find an entry by its id. Both kinds of marker share the second, so a remark can
+  // only have one.
   remark_positions: store.Table<(Name, RemarkId), Position, store.OnDisk> = store.Table(),
   gap_positions: store.Table<(Name, RemarkId), Position, store.OnDisk> = store.Table(),
 }
@@ -55,7 +56,7 @@ pub fn Feeds.append(edit self, reader: Name, entry: Entry) {
   @entries.insert((reader, position), entry)
   match entry {
     :remark(id) => @remark_positions.insert((reader, id), position)
-    :gap(id) => @gap_positions.insert((reader, id), position)
+    :gap(id) | :removed(id) => @gap_positions.insert((reader, id), position)
   }
 }
 
@@ -64,7 +65,7 @@ pub fn Feeds.append(edit self, reader: Name, entry: Entry) {
 pub spec fn Feeds.position_of(self, reader: Name, entry: Entry) -> Position? {
   match entry {
     :remark(id) => @remark_positions.row((reader, id))
-    :gap(id) => @gap_positions.row((reader, id))
+    :gap(id) | :removed(id) => @gap_positions.row((reader, id))
   }
 }
 
@@ -94,7 +95,8 @@ pub spec fn Feeds.is_valid(self) -> Bool {
     })
     and (every reader: Name, id: RemarkId {
       if @gap_positions.row((reader, id)) is some(position) {
-        @entries.row((reader, position)) == :gap(id)
+        marker = @entries.row((reader, position))
+        marker == :gap(id) or marker == :removed(id)
       }
     })
 }

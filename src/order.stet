@@ -57,7 +57,7 @@ pub spec fn fits(
   position: Int,
 ) -> Bool {
   match entry {
-    :gap(id) => groups.has(id.group)
+    :gap(id) | :removed(id) => groups.has(id.group)
     :remark(id) => groups.has(id.group)
       and board.remarks.row(id) is some(remark)
       and every question in remark.dependencies {

@@ -8,7 +8,7 @@ pub const max_lines_per_page = 32
 const max_page_size = 1_400
 
 // An entry of a feed, with all that its reader is sent.
-pub type Line = remark(RemarkId, Remark) | gap(RemarkId)
+pub type Line = remark(RemarkId, Remark) | gap(RemarkId) | removed(RemarkId)
 
 pub fn Line.of(entry: Entry, board: Board) -> Line {
   claim result.shows(entry, board)
@@ -16,6 +16,7 @@ pub fn Line.of(entry: Entry, board: Board) -> Line {
   match entry {
     :remark(id) => :remark(id, board.remark(id))
     :gap(id) => :gap(id)
+    :removed(id) => :removed(id)
   }
 }
 
@@ -59,6 +60,7 @@ fn format_line(line: Line) -> Text {
   match line {
     :remark(id, remark) => "REMARK {id}{spaced(remark.dependencies)} :{remark.text}"
     :gap(id) => "GAP {id}"
+    :removed(id) => "REMOVED {id}"
   }
 }
 
@@ -72,6 +74,7 @@ pub spec fn Line.shows(self, entry: Entry, board: Board) -> Bool {
   match self {
     :remark(id, remark) => entry == :remark(id) and board.remarks.row(id) == remark
     :gap(id) => entry == :gap(id)
+    :removed(id) => entry == :removed(id)
   }
 }
 

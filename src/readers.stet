@@ -12,7 +12,7 @@ import ./order {
   new_markers_are_due,
 }
 import ./pages { Line, Page }
-import ./remarks { Arrival, Board, Name, RemarkId, Version }
+import ./remarks { Arrival, Board, Decision, Name, RemarkId, Version }
 
 const max_groups = 64
 
@@ -33,11 +33,14 @@ data Cursors {
   // The remarks between these two were looked at before the groups changed, and need another look.
   recheck_from: Arrival = 0,
   recheck_end: Arrival = 0,
+  heard: Decision = 0,  // A rejection before this is in a wave, if a remark is held for it.
 }
 
 fn Cursors.has_backlog(self, board: Board) -> Bool {
   @settled < board.overdue or @recheck_from < @recheck_end
 }
+
+fn Cursors.new_wave(self) -> Wave { @woken + @heard }
 
 // A trail leads from a remark whose wait is over to one that it depends on, and so on. It's saved
 // between steps, so that a long chain doesn't hold up other readers.
@@ -51,11 +54,11 @@ HoldIndexes is store.Indexes<(Name, Arrival), Hold> {
   fn add_keys(edit self, key: (Name, Arrival), hold: Hold) { @blocker.add((key.0, hold.blocker)) }
 }
 
-// A wave is all that one line frees, directly or not, and is known by that line's position. Waves
-// take turns, so that a large one doesn't hold up a small one.
+// A wave is all that one line or rejection frees, directly or not, and is known by how many of
+// those came before it. Waves take turns, so that a large one doesn't hold up a small one.
 type Wave = Position
 
-// A line that has gone out, and whose held replies are still to be looked at.
+// A line that has gone out, or a rejected remark, whose held replies are still to be looked at.
 data Question { wave: Wave, position: Position }
 data QuestionIndexes { queue: store.Index<(Name, Wave, Position)> }
 
@@ -131,10 +134,14 @@ fn Readers.has_waves(self, reader: Name) -> Bool {
 // Whether the feed has all that can go out for now. This doesn't read the disk.
 pub fn Readers.is_caught_up(self, board: Board, reader: Name) -> Bool {
   cursors = @cursors_of(reader)
-  cursors.woken >= @feeds.size(reader)
-    and not @has_waves(reader)
-    and not cursors.has_backlog(board)
-    and cursors.offered >= board.size
+  cursors.offered >= board.size and not @has_older_work(board, reader, cursors)
+}
+
+fn Readers.has_older_work(self, board: Board, reader: Name, cursors: Cursors) -> Bool {
+  cursors.woken < @feeds.size(reader)
+    or cursors.heard < board.decided
+    or @has_waves(reader)
+    or cursors.has_backlog(board)
 }
 
 // Extends the reader's feed by a page, which is for sending at once. A line that was saved for a
@@ -263,14 +270,16 @@ fn Readers.step(edit self, board: Board, reader: Name) -> Entry? {
   var cursors = @cursors_of(reader)
   proof a_busy_trail(@search(board, reader, cursors))
   has_news = cursors.offered < board.size
-  has_older_work =
-    cursors.woken < @feeds.size(reader) or @has_waves(reader) or cursors.has_backlog(board)
+  has_older_work = @has_older_work(board, reader, cursors)
   entry = if has_news and (cursors.steps_ahead >= max_steps_ahead or not has_older_work) {
     @offer_next(board, reader, edit cursors)
   } else {
     if has_news { cursors.steps_ahead += 1 }
     if cursors.woken < @feeds.size(reader) {
       @queue_question(board, reader, edit cursors)
+      none
+    } else if cursors.heard < board.decided {
+      @hear_decision(board, reader, edit cursors)
       none
     } else if @has_waves(reader) {
       @wake(board, reader, edit cursors)
@@ -325,12 +334,26 @@ fn Readers.queue_question(edit self, board: Board, reader: Name, edit cursors: C
   position = cursors.woken
   id = @feeds.entry(reader, position).id()
   if @first_held_for(reader, id) is not none and not @waves.has((reader, id)) {
-    wave = @wave_that_freed(board, reader, id) else position
+    wave = @wave_that_freed(board, reader, id) else cursors.new_wave()
     @waves.put((reader, id), Question { wave, position })
   }
 
   cursors.woken += 1
   proof savings_add_up(old self, self, board, reader, board.size)
+}
+
+// Starts a wave for the next decision, if it rejects a remark that another is held for.
+fn Readers.hear_decision(edit self, board: Board, reader: Name, edit cursors: Cursors) {
+  proved require cursors.heard < board.decided
+  claim @took_a_step(cursors, none, old self, old cursors, board, reader)
+  claim cursors == Cursors { ..old cursors, heard: cursors.heard }
+
+  id = board.id_decided(cursors.heard)
+  if @first_held_for(reader, id) is not none and board.is_rejected(id) {
+    @waves.put((reader, id), Question { wave: cursors.new_wave(), position: cursors.woken })
+  }
+
+  cursors.heard += 1
 }
 
 fn Readers.wave_that_freed(self, board: Board, reader: Name, id: RemarkId) -> Wave? {
@@ -342,7 +365,7 @@ fn Readers.wave_that_freed(self, board: Board, reader: Name, id: RemarkId) -> Wa
   none
 }
 
-// Looks again at a remark that was held for something that has now gone out.
+// Looks again at a remark that was held for something that has now gone out or been rejected.
 fn Readers.wake(edit self, board: Board, reader: Name, edit cursors: Cursors) -> Entry? {
   proved require @has_waves(reader)
   claim @took_a_step(cursors, result, old self, old cursors, board, reader)
@@ -392,8 +415,7 @@ fn Readers.settle(edit self, board: Board, reader: Name, edit cursors: Cursors) 
   id = board.id_at(cursors.settled)
   groups = @groups(reader)
   if is_owed(@feeds, reader, groups, id) {
-    dependencies = board.remark(id).dependencies
-    if first_blocker(@feeds, reader, groups, dependencies) is none { return :remark(id) }
+    if @readiness(board, reader, id) is :ready(entry) { return entry }
     @trails.put((reader, id), Link { needed_by: none })
     cursors.chasing = id
     proof a_trail_grows(was, @search(board, reader, cursors))
@@ -453,9 +475,10 @@ fn Readers.offer(
   groups = @groups(reader)
   id = board.id_at(arrival)
   if is_owed(@feeds, reader, groups, id) and (id == chasing or not @trails.has((reader, id))) {
-    blocker =
-      first_blocker(@feeds, reader, groups, board.remark(id).dependencies) else return :remark(id)
-    @holds.put((reader, arrival), Hold { blocker })
+    match @readiness(board, reader, id) {
+      :ready(entry) => return entry
+      :held(blocker) => @holds.put((reader, arrival), Hold { blocker })
+    }
   } else {
     @holds.remove((reader, arrival))
   }
@@ -492,8 +515,11 @@ fn Readers.chase(
     return none
   }
 
-  blocker =
-    first_blocker(@feeds, reader, groups, board.remark(id).dependencies) else return :remark(id)
+  blocker = match @readiness(board, reader, id) {
+    :ready(entry) => return entry
+    :held(first) => first
+  }
+
   proof a_trail_calls_for_a_marker(was, blocker)
   if not board.remarks.has(blocker) or @trails.has((reader, blocker)) { return :gap(blocker) }
   @trails.put((reader, blocker), Link { needed_by: id })
@@ -507,18 +533,22 @@ fn is_owed(all: Feeds, reader: Name, groups: Groups, id: RemarkId) -> Bool {
   groups.has(id.group) and not all.has_remark(reader, id)
 }
 
-// Returns a dependency that has to go out first. Those in other groups are skipped.
-fn first_blocker(all: Feeds, reader: Name, groups: Groups, dependencies: [RemarkId]) -> RemarkId? {
-  claim match result {
-    some(id) => dependencies.has(id) and groups.has(id.group) and not all.has_gone_out(reader, id)
-    none => every id in dependencies {
-      if groups.has(id.group) { all.has_gone_out(reader, id) }
-    }
+// A remark is ready when it lacks nothing but markers for rejected remarks. Those go out first.
+type Readiness = ready(next: Entry) | held(blocker: RemarkId)
+
+fn Readers.readiness(self, board: Board, reader: Name, id: RemarkId) -> Readiness {
+  groups = @groups(reader)
+  var next = Entry.remark(id)
+  for dependency in board.remark(id).dependencies {
+    if not is_awaited(@feeds, reader, groups, dependency) { continue }
+    if not board.is_rejected(dependency) { return :held(dependency) }
+    if next is :remark(_) { next = :removed(dependency) }
   }
 
-  for id in dependencies {
-    if groups.has(id.group) and not all.has_remark_or_gap(reader, id) { return id }
-  }
+  :ready(next)
+}
 
-  none
+// Whether a dependency, or its marker, has to go out first. Those in other groups are skipped.
+fn is_awaited(all: Feeds, reader: Name, groups: Groups, id: RemarkId) -> Bool {
+  groups.has(id.group) and not all.has_remark_or_gap(reader, id)
 }

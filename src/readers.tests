@@ -1,5 +1,5 @@
 import random
-import ./remarks { Remark }
+import ./remarks { Remark, Verdict }
 
 // Ann writes every remark here, and its id is written short: "m1" is remark 1 in the group "m".
 type Class { board: Board = Board.new(), readers: Readers = Readers.new(), read: Size = 0 }
@@ -24,6 +24,15 @@ fn Class.post(edit self, id: Str, after: Str = "", text: Str = "Text") {
   _ = @board.post(id_of(id), remark, is_exempt: true)
 }
 
+fn Class.submit(edit self, id: Str, after: Str = "") {
+  remark = Remark { dependencies: after.words().map(id_of), text: "Text" }
+  expect @board.post(id_of(id), remark, is_exempt: false) == :queued
+}
+
+fn Class.decide(edit self, id: Str, verdict: Verdict) {
+  expect @board.decide(id_of(id), verdict) == verdict
+}
+
 fn Class.end_waits(edit self) { @board.end_waits_before(@board.size) }
 
 // Returns the entries that Bob hasn't read yet.
@@ -46,6 +55,7 @@ fn Class.unread(edit self) -> Text {
     words.push(match @readers.feeds.entry("bob", position) {
       :remark(id) => "{id.group}{id.number}"
       :gap(id) => "gap-{id.group}{id.number}"
+      :removed(id) => "removed-{id.group}{id.number}"
     })
   }
 
@@ -281,6 +291,60 @@ test "a question that turns up after its marker doesn't get its conversation a s
   class.post("m1")
   expect class.next_page(max_steps: 20).words().has("m1")
   expect class.readers.waves.all().values().map(question => question.wave) == [0, 0]
+}
+
+// ## Rejected remarks
+
+test "a rejected remark gets one marker, once a reply to it is ready" {
+  var class = class_following("m")
+  class.submit("m1", after: "m9")
+  class.submit("x1")
+  for id in ["m1", "x1"] { class.decide(id, :rejected) }
+  class.submit("m2", after: "m1")
+  class.post("x2", after: "m1")
+  class.end_waits()
+  class.post("m4", after: "m1 x1 m3")
+  expect class.news() == ""
+  class.post("m3")
+  expect class.news() == "m3 removed-m1 m4"
+  class.decide("m2", :approved)
+  expect class.news() == "m2"
+}
+
+test "a rejection frees what was held for it, without any wait" {
+  var class = class_following("m")
+  for id in ["m1", "m2"] { class.submit(id) }
+  class.post("m3", after: "m1 m2")
+  class.post("m4", after: "m3")
+  for id in each(["m1", "m2"], ["m2", "m1"]) {
+    expect class.news() == ""
+    class.decide(id, :rejected)
+  }
+
+  expect class.news() == "removed-m1 removed-m2 m3 m4"
+  expect class.readers.holds.size() == 0
+}
+
+test "a remark that's rejected after its gap gets no second marker" {
+  var class = class_following("m")
+  class.post("m2", after: "m1")
+  class.end_waits()
+  expect class.news() == "gap-m1 m2"
+  class.submit("m1")
+  class.post("m3", after: "m1")
+  expect class.news() == "m3"
+  class.decide("m1", :rejected)
+  class.post("m4", after: "m1")
+  expect class.news() == "m4"
+}
+
+test "conversations that rejections free take turns" {
+  var class = class_with_long_stall("many replies")
+  for id in ["m1", "a1"] { class.submit(id) }
+  class.post("a2", after: "a1")
+  expect class.news() == ""
+  for id in ["m1", "a1"] { class.decide(id, :rejected) }
+  expect class.next_page(max_steps: 20).words().has("a2")
 }
 
 // ## Rule 2, on conversations of any shape

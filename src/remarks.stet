@@ -227,6 +227,10 @@ pub fn Board.decide(edit self, id: RemarkId, verdict: Verdict) -> Verdict? {
   verdict
 }
 
+pub fn Board.id_decided(self, decision: Decision) -> RemarkId {
+  @decisions.get(decision) else panic("each decision that has been made has an id")
+}
+
 fn Board.pending_remark(self, id: RemarkId) -> Remark {
   @withheld.get(id) else panic("a pending remark is withheld")
 }
@@ -238,6 +242,10 @@ pub spec fn Board.posted(self, id: RemarkId) -> Remark? { @remarks.row(id) else 
 
 pub spec fn Board.awaits_decision(self, id: RemarkId) -> Bool {
   @reviews.row(id) is some(:pending(_))
+}
+
+pub spec fn Board.was_rejected(self, id: RemarkId) -> Bool {
+  @reviews.row(id) is some(:decided(:rejected, _))
 }
 
 // Each remark has an arrival, each arrival below the size has a remark, and the next one is free.

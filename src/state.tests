@@ -70,6 +70,7 @@ fn Lesson.receive(edit self, student: Student, line: Line) {
       expect not @posts.has(id) or @needed_by(desk, [id]).has(id)
       :gap(id)
     }
+    :removed(_) => panic("nothing is rejected in these lessons")
   }
 
   expect desk.groups.has(entry.id().group) and not desk.feed.has(entry)

@@ -109,7 +109,7 @@ proof fn a_line_is_progress(was: Readers, now: Readers, board: Board, reader: Na
     now.feeds.position_of(reader, entry) is not none
   require match entry {
     :remark(id) => was.owes(reader, id) and board.remarks.row(id) is not none
-    :gap(id) =>
+    :gap(id) | :removed(id) =>
       not was.feeds.has_gone_out(reader, id) and is_marker_due(board, was.groups(reader), id)
   }
 

@@ -3,7 +3,7 @@
 // Posting a remark does nothing here. A feed is extended when its reader asks for more, by small
 // steps that each move one of the reader's cursors. So one path serves live remarks and a long
 // backlog, and a held remark costs nothing until what it's waiting for goes out.
-part progress, trail, turns, work
+part parking, progress, trail, turns, work
 
 import server/store
 import ./feeds { Entry, Feeds, Position }
@@ -25,7 +25,7 @@ pub data Subscription { version: Version = 0, groups: Groups = [] }
 
 data Cursors {
   offered: Arrival = 0,       // Each remark before this is released, held, chased or passed over.
-  settled: Arrival = 0,       // Each remark before this has been released or passed over.
+  settled: Arrival = 0,       // Each remark before this is released, deferred or passed over.
   woken: Position = 0,        // An entry before this is in a wave, if a remark is held for it.
   next_wave: Wave = 0,        // The next turn is for this wave, or the first after it.
   chasing: RemarkId? = none,  // the end of the reader's trail
@@ -34,10 +34,13 @@ data Cursors {
   recheck_from: Arrival = 0,
   recheck_end: Arrival = 0,
   heard: Decision = 0,  // A rejection before this is in a wave, if a remark is held for it.
+  // What was deferred for the decisions between these two is being taken up again.
+  resume_from: Decision = 0,
+  resume_end: Decision = 0,
 }
 
 fn Cursors.has_backlog(self, board: Board) -> Bool {
-  @settled < board.overdue or @recheck_from < @recheck_end
+  @settled < board.overdue or @resume_from < board.decided or @recheck_from < @recheck_end
 }
 
 fn Cursors.new_wave(self) -> Wave { @woken + @heard }
@@ -49,6 +52,7 @@ data Link { needed_by: RemarkId? }
 // A held remark waits for one dependency at a time, which is its blocker.
 data Hold { blocker: RemarkId }
 data HoldIndexes { blocker: store.Index<(Name, RemarkId)> }
+type Holds = store.Table<(Name, Arrival), Hold, store.InMemory, HoldIndexes>
 
 HoldIndexes is store.Indexes<(Name, Arrival), Hold> {
   fn add_keys(edit self, key: (Name, Arrival), hold: Hold) { @blocker.add((key.0, hold.blocker)) }
@@ -72,9 +76,12 @@ pub type Readers {
   pub readonly feeds: Feeds = Feeds.new(),
   subscriptions: store.Table<Name, Subscription> = store.Table(),
   cursors: store.Table<Name, Cursors> = store.Table(),
-  holds: store.Table<(Name, Arrival), Hold, store.InMemory, HoldIndexes> = store.Table(),
+  holds: Holds = store.Table(),
   waves: store.Table<(Name, RemarkId), Question, store.InMemory, QuestionIndexes> = store.Table(),
   trails: store.Table<(Name, RemarkId), Link, store.OnDisk> = store.Table(),
+  parked: store.Table<(Name, RemarkId), Parking> = store.Table(),
+  // The parked remarks that `settled` has passed. Each one's blocker here is the pending remark.
+  deferred: Holds = store.Table(),
 }
 
 pub Readers is store.Tables
@@ -105,6 +112,8 @@ pub fn Readers.follow(edit self, reader: Name, wanted: Subscription) {
   // What was held or passed over depended on the old groups, so go through it again.
   cursors = @cursors_of(reader)
   _ = @trails.remove_range(:under(reader))
+  _ = @parked.remove_range(:under(reader))
+  _ = @deferred.remove_range(:under(reader))
   @cursors.put(reader, Cursors {
     ..cursors,
     settled: 0,
@@ -283,8 +292,12 @@ fn Readers.step(edit self, board: Board, reader: Name) -> Entry? {
       none
     } else if @has_waves(reader) {
       @wake(board, reader, edit cursors)
+    } else if cursors.chasing is some(id) {
+      @chase(board, reader, id, edit cursors)
     } else if cursors.settled < board.overdue {
       @settle(board, reader, edit cursors)
+    } else if cursors.resume_from < board.decided {
+      @resume(board, reader, edit cursors)
     } else {
       @recheck(board, reader, edit cursors)
     }
@@ -333,7 +346,7 @@ fn Readers.queue_question(edit self, board: Board, reader: Name, edit cursors: C
 
   position = cursors.woken
   id = @feeds.entry(reader, position).id()
-  if @first_held_for(reader, id) is not none and not @waves.has((reader, id)) {
+  if first_held_for(@holds, reader, id) is not none and not @waves.has((reader, id)) {
     wave = @wave_that_freed(board, reader, id) else cursors.new_wave()
     @waves.put((reader, id), Question { wave, position })
   }
@@ -349,7 +362,7 @@ fn Readers.hear_decision(edit self, board: Board, reader: Name, edit cursors: Cu
   claim cursors == Cursors { ..old cursors, heard: cursors.heard }
 
   id = board.id_decided(cursors.heard)
-  if @first_held_for(reader, id) is not none and board.is_rejected(id) {
+  if first_held_for(@holds, reader, id) is not none and board.is_rejected(id) {
     @waves.put((reader, id), Question { wave: cursors.new_wave(), position: cursors.woken })
   }
 
@@ -373,7 +386,7 @@ fn Readers.wake(edit self, board: Board, reader: Name, edit cursors: Cursors) ->
 
   (id, wave) =
     @next_question(reader, cursors.next_wave) else panic("this is only called while there's a wave")
-  if @first_held_for(reader, id) is some(arrival) {
+  if first_held_for(@holds, reader, id) is some(arrival) {
     // A wave keeps its turn until its entry has gone out, since this page may have no room.
     cursors.next_wave = wave
     if @offer(board, reader, arrival, cursors.chasing) is some(entry) { return entry }
@@ -403,41 +416,66 @@ fn Readers.next_question(self, reader: Name, next_wave: Wave) -> (RemarkId, Wave
   (id, question.wave)
 }
 
-// Works on the earliest remark whose wait is over, until it has gone out.
+// Works on the earliest remark whose wait is over, until it has gone out or been deferred.
 fn Readers.settle(edit self, board: Board, reader: Name, edit cursors: Cursors) -> Entry? {
-  proved require cursors.settled < board.overdue
+  proved require cursors.settled < board.overdue and cursors.chasing is none
   claim @took_a_step(cursors, result, old self, old cursors, board, reader)
   claim cursors.steps_ahead == old cursors.steps_ahead
 
-  if cursors.chasing is some(id) { return @chase(board, reader, id, edit cursors) }
-  spec was = @search(board, reader, cursors)
-  proof an_idle_trail(was)
-  id = board.id_at(cursors.settled)
-  groups = @groups(reader)
-  if is_owed(@feeds, reader, groups, id) {
-    if @readiness(board, reader, id) is :ready(entry) { return entry }
-    @trails.put((reader, id), Link { needed_by: none })
-    cursors.chasing = id
-    proof a_trail_grows(was, @search(board, reader, cursors))
-  } else {
-    @holds.remove((reader, cursors.settled))
+  if @pursue(board, reader, cursors.settled, edit cursors) is some(entry) { return entry }
+  if cursors.chasing is none {
     cursors.settled += 1
     cursors.offered = max(cursors.offered, cursors.settled)
     cursors.recheck_from = max(cursors.recheck_from, cursors.settled)
   }
 
-  proof savings_add_up(old self, self, board, reader, board.size)
   none
 }
 
-fn Readers.first_held_for(self, reader: Name, blocker: RemarkId) -> Arrival? {
-  claim if result is none {
-    every arrival: Arrival { @holds.row((reader, arrival))?.blocker != blocker }
+// Returns an overdue remark's next entry, or starts a trail from it. If it does neither, the remark
+// has been deferred or isn't owed.
+fn Readers.pursue(
+  edit self,
+  board: Board,
+  reader: Name,
+  arrival: Arrival,
+  edit cursors: Cursors,
+) -> Entry? {
+  spec was = @search(board, reader, cursors)
+  proof an_idle_trail(was)
+  id = board.id_at(arrival)
+  if not is_owed(@feeds, reader, @groups(reader), id) {
+    @holds.remove((reader, arrival))
+    @deferred.remove((reader, arrival))
+    @parked.remove((reader, id))
+    return none
   }
 
-  claim if result is some(arrival) { @holds.row((reader, arrival))?.blocker == blocker }
+  blocker = match @readiness(board, reader, id) {
+    :ready(entry) => return entry
+    :held(first) => first
+  }
 
-  keys = @holds.all_with_key(it => it.blocker, (reader, blocker)).limit(1).keys()
+  if @parked_for(board, reader, id, cursors.resume_end) is some(pending) {
+    @holds.put((reader, arrival), Hold { blocker })
+    @deferred.put((reader, arrival), Hold { blocker: pending })
+  } else {
+    @trails.put((reader, id), Link { needed_by: none })
+    cursors.chasing = id
+    proof a_trail_grows(was, @search(board, reader, cursors))
+  }
+
+  none
+}
+
+fn first_held_for(holds: Holds, reader: Name, blocker: RemarkId) -> Arrival? {
+  claim if result is none {
+    every arrival: Arrival { holds.row((reader, arrival))?.blocker != blocker }
+  }
+
+  claim if result is some(arrival) { holds.row((reader, arrival))?.blocker == blocker }
+
+  keys = holds.all_with_key(it => it.blocker, (reader, blocker)).limit(1).keys()
   (_, arrival) = try keys.first()
   arrival
 }
@@ -472,15 +510,15 @@ fn Readers.offer(
       <= (old self).work_before(board, reader, board.size)
   }
 
-  groups = @groups(reader)
   id = board.id_at(arrival)
-  if is_owed(@feeds, reader, groups, id) and (id == chasing or not @trails.has((reader, id))) {
+  if not is_owed(@feeds, reader, @groups(reader), id) {
+    @holds.remove((reader, arrival))
+  } else {
     match @readiness(board, reader, id) {
-      :ready(entry) => return entry
+      :ready(entry) if id == chasing or not @trails.has((reader, id)) => return entry
+      :ready(_) => @holds.remove((reader, arrival))
       :held(blocker) => @holds.put((reader, arrival), Hold { blocker })
     }
-  } else {
-    @holds.remove((reader, arrival))
   }
 
   proof savings_add_up(old self, self, board, reader, board.size)
@@ -489,7 +527,7 @@ fn Readers.offer(
 
 // A remark whose wait is over goes out after all that it depends on, directly or not. Those that
 // have arrived go out themselves, and those that haven't get markers. If they form a loop, no order
-// would do, so one of them gets a marker too.
+// would do, so one of them gets a marker too. If one is pending, the trail is parked instead.
 //
 // This is one step of that search, at `id`, which is the end of the trail.
 fn Readers.chase(
@@ -506,9 +544,7 @@ fn Readers.chase(
   spec was = @search(board, reader, cursors)
   groups = @groups(reader)
   if not is_owed(@feeds, reader, groups, id) {
-    link = @trails.get((reader, id)) else panic("the remark that's being chased is on the trail")
-    @trails.remove((reader, id))
-    cursors.chasing = link.needed_by
+    @backtrack(reader, id, edit cursors)
     proof a_busy_trail(was)
     proof savings_add_up(old self, self, board, reader, board.size)
     proof a_trail_shrinks(was, @search(board, reader, cursors), id)
@@ -520,6 +556,13 @@ fn Readers.chase(
     :held(first) => first
   }
 
+  if board.last_ticket > 0
+      and @pending_behind(board, reader, id, cursors.resume_end) is some(pending) {
+    @parked.put((reader, id), Parking { pending })
+    @backtrack(reader, id, edit cursors)
+    return none
+  }
+
   proof a_trail_calls_for_a_marker(was, blocker)
   if not board.remarks.has(blocker) or @trails.has((reader, blocker)) { return :gap(blocker) }
   @trails.put((reader, blocker), Link { needed_by: id })
@@ -527,6 +570,12 @@ fn Readers.chase(
   proof savings_add_up(old self, self, board, reader, board.size)
   proof a_trail_grows(was, @search(board, reader, cursors))
   none
+}
+
+fn Readers.backtrack(edit self, reader: Name, id: RemarkId, edit cursors: Cursors) {
+  link = @trails.get((reader, id)) else panic("the remark that's being chased is on the trail")
+  @trails.remove((reader, id))
+  cursors.chasing = link.needed_by
 }
 
 fn is_owed(all: Feeds, reader: Name, groups: Groups, id: RemarkId) -> Bool {

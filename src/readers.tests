@@ -347,6 +347,92 @@ test "conversations that rejections free take turns" {
   expect class.next_page(max_steps: 20).words().has("a2")
 }
 
+// ## Pending remarks
+
+test "what depends on a pending remark is held past its wait, and other markers go ahead" {
+  var class = class_following("m a")
+  class.submit("m1", after: "m9")
+  class.post("m3", after: "m2")
+  class.post("m2", after: "m1")
+  class.submit("x1")
+  class.post("a2", after: "x1 a1")
+  class.end_waits()
+  expect class.news() == "gap-a1 a2"
+
+  verdict = each(Verdict.all)
+  class.decide("m1", verdict)
+  expect class.news() == if verdict is :approved { "gap-m9 m1 m2 m3" } else { "removed-m1 m2 m3" }
+  class.end_waits()
+  expect class.news() == ""
+  expect class.readers.parked.size() == 0 and class.readers.deferred.size() == 0
+}
+
+test "an approved remark's wait starts when it's approved" {
+  var class = class_following("m")
+  class.submit("m2", after: "m1")
+  class.end_waits()
+  class.decide("m2", :approved)
+  expect class.news() == ""
+  class.end_waits()
+  expect class.news() == "gap-m1 m2"
+}
+
+test "an overdue remark gets its gaps marked after the last decision that it's held for" {
+  var class = class_following("m")
+  for id in ["m1", "m2"] { class.submit(id) }
+  class.post("m4", after: "m1 m2 m3")
+  class.end_waits()
+  for id in each(["m1", "m2"], ["m2", "m1"]) {
+    expect class.news() == ""
+    class.decide(id, :rejected)
+  }
+
+  expect class.news() == "gap-m3 removed-m1 removed-m2 m4"
+}
+
+test "leaving a pending remark's group frees what was held for it" {
+  var class = class_following("m a")
+  class.submit("a1")
+  class.post("m2", after: "a1 m1")
+  class.end_waits()
+  expect class.news() == ""
+  class.follow("m")
+  expect class.news() == "gap-m1 m2"
+}
+
+test "neither a long queue nor a decision on it puts its replies ahead of an unrelated marker" {
+  var class = class_following("m a")
+  for number in 1..=300 {
+    class.submit("m{number}")
+    class.post("m{1_000 + number}", after: "m1 m{number} m300")
+  }
+
+  class.end_waits()
+  expect class.news() == ""
+  class.decide("m1", :rejected)
+  _ = class.next_page(max_steps: 310)
+  class.post("a2", after: "a1")
+  class.end_waits()
+  expect class.next_page(max_steps: 10) == "gap-a1 a2"
+}
+
+test "a teacher who keeps deciding can't keep a search from ending" {
+  var class = class_following("m a")
+  for number in 2..=100 { class.submit("m{number}", after: "m{number - 1}") }
+  for number in reverse 61..=100 { class.decide("m{number}", :approved) }
+  class.post("a2", after: "a1")
+  class.end_waits()
+
+  // Each of the 70 approved remarks takes up to 5 steps, if the search passes it only once.
+  var sent = ""
+  for number in reverse 31..=60 {
+    class.decide("m{number}", :approved)
+    sent.add(" {class.next_page(max_steps: 12)}")
+  }
+
+  expect sent.trim() == "gap-a1 a2"
+}
+
 // ## Rule 2, on conversations of any shape
 
 // Which earlier remark each one replies to.

@@ -82,6 +82,9 @@ pub type Readers {
   parked: store.Table<(Name, RemarkId), Parking> = store.Table(),
   // The parked remarks that `settled` has passed. Each one's blocker here is the pending remark.
   deferred: Holds = store.Table(),
+  looped: store.Table<(Name, RemarkId), Looped, store.InMemory, LoopedIndexes> = store.Table(),
+  // The parked remarks that looped ones may still be waiting for.
+  spreading: store.Table<(Name, RemarkId), Parking> = store.Table(),
 }
 
 pub Readers is store.Tables
@@ -114,6 +117,8 @@ pub fn Readers.follow(edit self, reader: Name, wanted: Subscription) {
   _ = @trails.remove_range(:under(reader))
   _ = @parked.remove_range(:under(reader))
   _ = @deferred.remove_range(:under(reader))
+  _ = @looped.remove_range(:under(reader))
+  _ = @spreading.remove_range(:under(reader))
   @cursors.put(reader, Cursors {
     ..cursors,
     settled: 0,
@@ -150,6 +155,7 @@ fn Readers.has_older_work(self, board: Board, reader: Name, cursors: Cursors) ->
   cursors.woken < @feeds.size(reader)
     or cursors.heard < board.decided
     or @has_waves(reader)
+    or @is_spreading(reader)
     or cursors.has_backlog(board)
 }
 
@@ -294,6 +300,9 @@ fn Readers.step(edit self, board: Board, reader: Name) -> Entry? {
       @wake(board, reader, edit cursors)
     } else if cursors.chasing is some(id) {
       @chase(board, reader, id, edit cursors)
+    } else if @is_spreading(reader) {
+      @spread(board, reader, cursors)
+      none
     } else if cursors.settled < board.overdue {
       @settle(board, reader, edit cursors)
     } else if cursors.resume_from < board.decided {
@@ -448,6 +457,7 @@ fn Readers.pursue(
     @holds.remove((reader, arrival))
     @deferred.remove((reader, arrival))
     @parked.remove((reader, id))
+    @looped.remove((reader, id))
     return none
   }
 
@@ -551,16 +561,16 @@ fn Readers.chase(
     return none
   }
 
-  blocker = match @readiness(board, reader, id) {
+  var blocker = match @readiness(board, reader, id) {
     :ready(entry) => return entry
     :held(first) => first
   }
 
-  if board.last_ticket > 0
-      and @pending_behind(board, reader, id, cursors.resume_end) is some(pending) {
-    @parked.put((reader, id), Parking { pending })
-    @backtrack(reader, id, edit cursors)
-    return none
+  if board.last_ticket > 0 and not @looped.has((reader, id)) {
+    blocker = @probe(board, reader, id, cursors.resume_end) else {
+      @backtrack(reader, id, edit cursors)
+      return none
+    }
   }
 
   proof a_trail_calls_for_a_marker(was, blocker)

@@ -433,6 +433,41 @@ test "a teacher who keeps deciding can't keep a search from ending" {
   expect sent.trim() == "gap-a1 a2"
 }
 
+test "a loop that depends on a pending remark isn't broken until the decision" {
+  var class = class_following("m")
+  class.post("m1", after: each("m2 m3", "m3 m2"))
+  class.post("m2", after: "m1")
+  class.post("m3", after: "m4")
+  class.submit("m4")
+  class.end_waits()
+  expect class.news() == ""
+  class.decide("m4", :approved)
+  expect class.news() == "m4 m3 gap-m1 m2 m1"
+}
+
+test "a loop is cleared even if a reply to it is held for a pending remark" {
+  var class = class_following("m")
+  class.post("m5", after: "m1 m3")
+  class.post("m1", after: "m2")
+  class.post("m2", after: "m1")
+  class.post("m3", after: "m4")
+  class.submit("m4")
+  class.end_waits()
+  expect class.news() == "gap-m1 m2 m1"
+}
+
+test "a pending remark that closes a loop gets it a gap only if it's approved" {
+  var class = class_following("m")
+  class.post("m1", after: "m2")
+  class.post("m2", after: "m3")
+  class.submit("m3", after: "m1")
+  class.end_waits()
+  expect class.news() == ""
+  verdict = each(Verdict.all)
+  class.decide("m3", verdict)
+  expect class.news() == if verdict is :approved { "gap-m1 m3 m2 m1" } else { "removed-m3 m2 m1" }
+}
+
 // ## Rule 2, on conversations of any shape
 
 // Which earlier remark each one replies to.

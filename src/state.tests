@@ -1,6 +1,7 @@
+import random
 import ./feeds { Entry }
 import ./readers { Subscription }
-import ./remarks { Remark, RemarkId }
+import ./remarks { Remark, RemarkId, Verdict }
 
 // ## The rules in NOTES.md, on generated lessons
 //
@@ -13,6 +14,8 @@ data Label { group: Group, number: Small }
 
 type Step =
   | post(Label, after: (Label?, Label?))
+  | submit(Label, after: (Label?, Label?))
+  | decide(Label, Verdict)
   | follow(Student, version: Small, groups: (Bool, Bool))
   | end_one_wait
   | advance(Student, steps: Small)
@@ -32,14 +35,19 @@ type Desk { version: Int = 0, groups: List<Name> = ["art", "law"], feed: List<En
 
 // A plain record of the lesson, which judges each line without calling the broker's code.
 type Lesson {
-  posts: Map<RemarkId, List<RemarkId>> = Map(),  // in the order that they arrived
+  has_teacher: Bool,
+  posts: Map<RemarkId, List<RemarkId>> = Map(),  // in the order that they arrived or were approved
+  pending: Map<RemarkId, List<RemarkId>> = Map(),
+  rejected: Set<RemarkId> = Set(),
   overdue: Size = 0,
   desks: [Desk; 2] = [Desk {}, Desk {}],
 }
 
 fn Desk.lacks(self, id: RemarkId) -> Bool { @groups.has(id.group) and not @feed.has(:remark(id)) }
 
-fn Desk.awaits(self, id: RemarkId) -> Bool { @lacks(id) and not @feed.has(:gap(id)) }
+fn Desk.awaits(self, id: RemarkId) -> Bool {
+  @lacks(id) and not @feed.has(:gap(id)) and not @feed.has(:removed(id))
+}
 
 // Returns the unsent remarks that these depend on, directly or not.
 fn Lesson.needed_by(self, desk: Desk, ids: [RemarkId]) -> Set<RemarkId> {
@@ -52,6 +60,23 @@ fn Lesson.needed_by(self, desk: Desk, ids: [RemarkId]) -> Set<RemarkId> {
 
   needed
 }
+
+fn Lesson.is_held_for_teacher(self, desk: Desk, id: RemarkId) -> Bool {
+  var seen = Set<RemarkId>(), todo: List<RemarkId> = [id]
+  while todo.pop() is some(next) {
+    for dependency in @posts.get(next) else [] {
+      if desk.awaits(dependency) and seen.add(dependency) { todo.push(dependency) }
+    }
+  }
+
+  seen.any(each => @pending.has(each))
+}
+
+fn Lesson.is_held(self, desk: Desk, id: RemarkId) -> Bool {
+  @posts[id].any(dependency => desk.awaits(dependency) and not @rejected.has(dependency))
+}
+
+fn Lesson.is_withheld(self, id: RemarkId) -> Bool { @pending.has(id) or @rejected.has(id) }
 
 fn Lesson.unsent(self, desk: Desk, first: Size) -> List<RemarkId> {
   @posts.keys()[..first].filter(id => desk.lacks(id))
@@ -68,9 +93,15 @@ fn Lesson.receive(edit self, student: Student, line: Line) {
     :gap(id) => {
       expect desk.awaits(id) and @needed_by(desk, @unsent(desk, @overdue)).has(id)
       expect not @posts.has(id) or @needed_by(desk, [id]).has(id)
+      expect not @is_withheld(id) and not @is_held_for_teacher(desk, id)
       :gap(id)
     }
-    :removed(_) => panic("nothing is rejected in these lessons")
+    :removed(id) => {
+      expect desk.awaits(id) and @rejected.has(id)
+      replies = @unsent(desk, @posts.size).filter(reply => @posts[reply].has(id))
+      expect replies.any(reply => not @is_held(desk, reply))
+      :removed(id)
+    }
   }
 
   expect desk.groups.has(entry.id().group) and not desk.feed.has(entry)
@@ -79,22 +110,33 @@ fn Lesson.receive(edit self, student: Student, line: Line) {
 
 fn Lesson.expect_nothing_due(self, student: Student) {
   desk = @desks[Int(student)]
-  expect @unsent(desk, @overdue).is_empty()
-  for id in @unsent(desk, @posts.size) {
-    expect @posts[id].any(dependency => desk.awaits(dependency))
-  }
+  for id in @unsent(desk, @overdue) { expect @is_held_for_teacher(desk, id) }
+  for id in @unsent(desk, @posts.size) { expect @is_held(desk, id) }
+}
+
+fn post(
+  edit state: State,
+  edit lesson: Lesson,
+  label: Label,
+  after: (Label?, Label?),
+  is_exempt: Bool,
+) {
+  id = id_of(label)
+  dependencies = [after.0, after.1].filter_map(each => each.map(id_of))
+  _ = state.board.post(id, Remark { dependencies, text: text_of(label) }, is_exempt)
+  if lesson.posts.has(id) or lesson.is_withheld(id) { return }
+  if is_exempt { lesson.posts[id] = dependencies } else { lesson.pending[id] = dependencies }
 }
 
 fn take_step(edit state: State, edit lesson: Lesson, step: Step) {
   match step {
-    :post(label, (first, second)) => {
-      dependencies = [first, second].filter_map(each => each.map(id_of))
-      _ = state.board.post(
-        id_of(label),
-        Remark { dependencies, text: text_of(label) },
-        is_exempt: true,
-      )
-      _ = lesson.posts.get_or_insert(id_of(label), dependencies)
+    :post(label, after) => post(edit state, edit lesson, label, after, is_exempt: true)
+    :submit(label, after) => post(edit state, edit lesson, label, after, not lesson.has_teacher)
+    :decide(label, verdict) => {
+      id = id_of(label)
+      _ = state.board.decide(id, verdict)
+      dependencies = lesson.pending.swap_remove(id) else return
+      if verdict is :approved { lesson.posts[id] = dependencies } else { lesson.rejected.add(id) }
     }
     :follow(student, version, (has_art, has_law)) => {
       var groups = List<Name>()
@@ -133,8 +175,8 @@ fn advance(edit state: State, edit lesson: Lesson, student: Student, steps: Size
   page.lines.size
 }
 
-test "in any lesson, each line is in order and nothing is held without a reason" (steps: [Step]) {
-  var state = State {}, lesson = Lesson {}
+fn run_lesson(steps: [Step], has_teacher: Bool) {
+  var state = State {}, lesson = Lesson { has_teacher }
   for student in Student.all {
     state.readers.follow(student.name, Subscription { version: 1, groups: ["art", "law"] })
   }
@@ -145,6 +187,35 @@ test "in any lesson, each line is in order and nothing is held without a reason"
   take_step(edit state, edit lesson, :catch_up(:bob))
   for _ in 0..lesson.posts.size { take_step(edit state, edit lesson, :end_one_wait) }
   for student in Student.all { take_step(edit state, edit lesson, :catch_up(student)) }
+}
+
+test "in any lesson, each line is in order and nothing is held without a reason" (steps: [Step]) {
+  for has_teacher in [false, true] { run_lesson(steps, has_teacher) }
+}
+
+fn any_label(edit rng: random.Rng) -> Label {
+  Label { group: Group.all[rng.below(2)], number: 1 + rng.below(4) }
+}
+
+// Each remark names two others, so there are many loops, and events interrupt their searches.
+fn tangled_step(edit rng: random.Rng) -> Step {
+  label = any_label(edit rng)
+  after = (some(any_label(edit rng)), some(any_label(edit rng)))
+  student = Student.all[rng.below(2)]
+  match rng.below(30) {
+    0..=5 => :post(label, after)
+    6..=8 => :submit(label, after)
+    9..=12 => :decide(label, if rng.below(3) == 0 { :rejected } else { :approved })
+    13..=16 => :end_one_wait
+    17 => :follow(:cat, 1 + rng.below(4), (true, rng.below(2) == 0))
+    18 | 19 => :catch_up(student)
+    else => :advance(student, 1 + rng.below(4))
+  }
+}
+
+test "so it is in a long lesson whose remarks are tangled together" (seed: Int) {
+  var rng = random.new(seed)
+  run_lesson(List.filled_by(150, _ => tangled_step(edit rng)), has_teacher: true)
 }
 
 // ## The store's own checks

@@ -1,4 +1,4 @@
-// TOKENS=NAME:TOKEN,… broker --listen HOST:PORT [--data DIR] [--wait 30s]
+// TOKENS=NAME:TOKEN,… broker --listen HOST:PORT [--data DIR] [--wait 30s] [--teachers NAME,…]
 //
 // A UDP broker for classroom discussions. README.md describes its protocol.
 import cli
@@ -14,7 +14,7 @@ import ./feeds
 import ./readers
 import ./remarks { Name }
 import ./state { database }
-import ./talk
+import ./talk { Roster }
 import ./timer
 
 // A feed only grows by a page that a READ is about to send.
@@ -27,6 +27,12 @@ claim never uses remarks.Board.post except [talk.respond]
 claim never uses readers.Readers.follow except [talk.respond]
 claim never uses state.State.lines except [talk.respond]
 
+// Nor does anything else act for a teacher.
+claim never uses remarks.Board.screen except [talk.screen]
+claim never uses remarks.Board.decide except [talk.decide]
+claim never uses talk.screen except [talk.respond]
+claim never uses talk.decide except [talk.respond]
+
 // Only the timer ends a wait.
 claim never uses remarks.Board.end_waits_before except [timer.end_waits]
 claim never uses timer.end_waits except [timer.run]
@@ -35,6 +41,7 @@ data Options is cli.Cli {
   listen: net.Address,   // where the laptops send their packets
   data: cli.File?,       // the folder that holds the discussions (data by default)
   wait: Duration = 30s,  // how long a remark waits for a missing one
+  teachers: Text?,       // the names in TOKENS that approve remarks, with commas between them
 }
 
 fn read_tokens() -> config.Tokens {
@@ -46,13 +53,24 @@ fn read_tokens() -> config.Tokens {
   tokens
 }
 
-fn run_broker(options: Options, tokens: config.Tokens) {
+fn read_teachers(names: Text?, tokens: config.Tokens) -> List<Name> {
+  list = names else return []
+  list.split(',').map(name => {
+    if not tokens.names().any(known => known == name) {
+      fail config.exit_error(2, "each name in --teachers must be in TOKENS")
+    }
+
+    Name(name)
+  })
+}
+
+fn run_broker(options: Options, roster: Roster) {
   _serving = serving.begin()
   socket = net.listen_udp(options.listen.host, options.listen.port)
   Console.line("ready")
   was_told_to_stop = tasks.cancel_when(
     () => {
-      tasks.cancel_when(() => talk.serve(socket, tokens), () => timer.run(options.wait))
+      tasks.cancel_when(() => talk.serve(socket, roster), () => timer.run(options.wait))
       tasks.is_canceled()
     },
     () => { _ = Signal.wait_for_term() },
@@ -66,8 +84,9 @@ fn main() {
   system.private_file_modes()  // so that this machine's other users can't read what it saves
   options = cli.read<Options>("broker")
   tokens = read_tokens()
+  roster = Roster { teachers: read_teachers(options.teachers, tokens), tokens }
   data: Path = options.data?.path() else "data"
   with saved_state.Store = saved_state_disk.open_in(database, data) {
-    database.upkeep().run(() => run_broker(options, tokens))
+    database.upkeep().run(() => run_broker(options, roster))
   }
 }

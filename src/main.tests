@@ -10,12 +10,12 @@ import ./remarks { Remark, RemarkId }
 
 with scenarios
 
-const students: List<Text> = ["ann", "bob", "cat"]
+const names: List<Text> = ["ann", "bob", "cat", "tess", "tom"]
 
 fn token_of(student: Str) -> Text { "{student}-0123456789abcdef" }
 
 fn broker_settings() -> List<Text> {
-  tokens = students.map(student => "{student}:{token_of(student)}").join(",")
+  tokens = names.map(name => "{name}:{token_of(name)}").join(",")
   ["TOKENS={tokens}", "--listen", "127.0.0.1:8090"]
 }
 
@@ -316,7 +316,7 @@ test "a request is answered, whatever follows its verb" (
     token = if has_token { "{token_of("ann")} " } else { "" }
     datagram = concat(["{verb.word} {token}", rest, "x".repeat(padding)])
     reply = exchange("ann", datagram.first_items(max_ipv4_payload))
-    expect not reply.is_empty() and (reply == "DENIED") != has_token
+    expect not reply.is_empty() and (reply == "DENIED") == (not has_token or verb.is_for_teachers)
   })
 }
 
@@ -414,5 +414,136 @@ test "a bad setting stops the broker from starting" {
   scenarios.run(main, autostart: false, () => {
     tokens = each("", "TOKENS=Ann/Smith:0123456789abcdef")
     expect run_command("{tokens} --listen 127.0.0.1:8090").exit_code == 2
+  })
+}
+
+// ## Teachers
+
+fn teacher_flags(wait_length: Duration) -> List<Text> {
+  ["--teachers", "tess,tom", "--wait", "{wait_length}"]
+}
+
+fn with_teachers(wait_length: Duration, scenario: fn()) {
+  scenarios.run(main, settings: broker_settings() + teacher_flags(wait_length), () => {
+    expect ask("cat", "FOLLOW 1 maths art") == "FOLLOWING 1 maths art"
+    scenario()
+  })
+}
+
+fn restart_with_teachers() {
+  power_loss()
+  start(["--listen", "127.0.0.1:8090"] + teacher_flags(2s))
+}
+
+fn expect_feed(reader: Str, count: Size, lines: [Str]) {
+  expect ask(reader, "READ {count}") == "FEED {count}\n{lines.join("\n")}".trim_end()
+}
+
+test "a reply to a pending remark is held past its wait, and an unrelated gap is marked" {
+  with_teachers(2s, () => {
+    expect ask("ann", "POST maths 1 :Why?") == "PENDING maths/ann/1"
+    expect ask("tess", "POST maths 1 maths/ann/1 :Because.") == "SAVED maths/tess/1"
+    expect ask("tess", "POST art 1 art/bob/1 :Blue.") == "SAVED art/tess/1"
+    wait(4s)
+    expect_feed("cat", 0, ["1 GAP art/bob/1", "2 REMARK art/tess/1 art/bob/1 :Blue."])
+    expect ask("tess", "APPROVE maths/ann/1") == "APPROVED maths/ann/1"
+    expect_feed("cat", 2, [
+      "3 REMARK maths/ann/1 :Why?",
+      "4 REMARK maths/tess/1 maths/ann/1 :Because.",
+    ])
+  })
+}
+
+test "a rejected remark is marked once, for a reader who's sent a reply and follows its group" {
+  with_teachers(1h, () => {
+    expect ask("ann", "POST maths 1 maths/bob/9 :Rude.") == "PENDING maths/ann/1"
+    expect ask("ann", "POST maths 2 maths/ann/1 :Sorry.") == "PENDING maths/ann/2"
+    expect ask("ann", "POST art 1 maths/ann/1 :Hello.") == "PENDING art/ann/1"
+    expect ask("tess", "REJECT maths/ann/1") == "REJECTED maths/ann/1"
+    expect_feed("cat", 0, [])
+    expect ask("ann", "POST maths 1 maths/bob/9 :Rude.") == "REJECTED maths/ann/1"
+    expect ask("ann", "POST maths 1 :Polite.") == "TAKEN maths/ann/1"
+
+    expect ask("tess", "APPROVE maths/ann/2") == "APPROVED maths/ann/2"
+    expect_feed("cat", 0, ["1 REMOVED maths/ann/1", "2 REMARK maths/ann/2 maths/ann/1 :Sorry."])
+    expect ask("tess", "APPROVE art/ann/1") == "APPROVED art/ann/1"
+    expect_feed("cat", 2, ["3 REMARK art/ann/1 maths/ann/1 :Hello."])
+    expect ask("bob", "FOLLOW 1 art") == "FOLLOWING 1 art"
+    expect_feed("bob", 0, ["1 REMARK art/ann/1 maths/ann/1 :Hello."])
+  })
+}
+
+test "a wait starts at approval, and a remark that's rejected after its gap isn't marked again" {
+  with_teachers(2s, () => {
+    expect ask("bob", "POST maths 1 maths/ann/1 :56.") == "PENDING maths/bob/1"
+    wait(4s)
+    expect_feed("cat", 0, [])
+    expect ask("tess", "APPROVE maths/ann/1") == "UNKNOWN maths/ann/1"
+    expect ask("tess", "APPROVE maths/bob/1") == "APPROVED maths/bob/1"
+    expect_feed("cat", 0, [])
+    wait(4s)
+    expect_feed("cat", 0, ["1 GAP maths/ann/1", "2 REMARK maths/bob/1 maths/ann/1 :56."])
+
+    expect ask("ann", "POST maths 1 :Rude.") == "PENDING maths/ann/1"
+    expect ask("tess", "REJECT maths/ann/1") == "REJECTED maths/ann/1"
+    expect ask("tess", "POST maths 1 maths/ann/1 :See me.") == "SAVED maths/tess/1"
+    expect_feed("cat", 2, ["3 REMARK maths/tess/1 maths/ann/1 :See me."])
+  })
+}
+
+test "teachers who decide at once get one verdict, and only an approval shows anyone the text" {
+  with_teachers(1h, () => {
+    readers = ["ann", "cat", "tess"]
+    for reader in readers { _ = ask(reader, "FOLLOW 2 maths") }
+    expect ask("ann", "POST maths 1 :Why?") == "PENDING maths/ann/1"
+    expect ask("tom", "POST maths 1 maths/ann/1 :Because.") == "SAVED maths/tom/1"
+    decisions = [with_token("tess", "APPROVE maths/ann/1"), with_token("tom", "REJECT maths/ann/1")]
+    first = each(0, 1)
+    (pages, replies) = simulate(
+      only: [],
+      () => tasks.all(
+        () => tasks.map(readers, reader => ask(reader, "READ 0")),
+        () => tasks.map_index(4, i => exchange("socket-{i}", decisions[(first + i) % 2])),
+      ),
+    )
+
+    (verdict, line) = if replies[0].starts_with("APPROVED") {
+      ("APPROVED", "REMARK maths/ann/1 :Why?")
+    } else {
+      ("REJECTED", "REMOVED maths/ann/1")
+    }
+
+    expect replies.all(reply => reply == "{verdict} maths/ann/1")
+    expect pages.all(page => page == "FEED 0\n1 {line}\n2 REMARK maths/tom/1 maths/ann/1 :Because.")
+  })
+}
+
+test "whatever fails, a confirmed pending remark, decision or setting is kept" {
+  set_time_limit(120s)
+  with_teachers(2s, () => {
+    expect ask("ann", "POST maths 1 :Rude.") == "PENDING maths/ann/1"
+    (posted, decided, screened) = simulate(
+      () => tasks.all(
+        () => ask("ann", "POST maths 2 :Why?"),
+        () => ask("tess", "REJECT maths/ann/1"),
+        () => ask("tom", "SCREEN art 2 off"),
+      )
+    )
+
+    restart_with_teachers()
+    expect_feed("cat", 0, [])
+    if posted == "PENDING maths/ann/2" {
+      expect ask("tess", "REJECT maths/ann/2") == "REJECTED maths/ann/2"
+    }
+
+    if decided == "REJECTED maths/ann/1" { expect ask("tom", "APPROVE maths/ann/1") == decided }
+    if screened == "SCREENING art 2 off" { expect ask("tom", "SCREEN art 1 on") == screened }
+  })
+}
+
+test "a teacher who has no token is a bad setting" {
+  scenarios.run(main, autostart: false, () => {
+    teachers = each("zed", "tess,zed", "tess,", "Tess")
+    expect run_command("{broker_settings().join(" ")} --teachers {teachers}").exit_code == 2
   })
 }

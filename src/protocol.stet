@@ -2,29 +2,42 @@
 import ./feeds { Position }
 import ./pages { Page, spaced }
 import ./readers { Groups, Subscription }
-import ./remarks { Dependencies, Name, Number, Remark, RemarkId, RemarkText, Version }
+import ./remarks {
+  Dependencies, Name, Number, Remark, RemarkId, RemarkText, Screening, Verdict, Version,
+}
 
 // This has room for the largest remark. Longer arguments are refused before they're parsed.
 pub const max_datagram_size = 4_096
 
-pub table Verb | word: Str {
-  post         | "POST"
-  follow       | "FOLLOW"
-  read         | "READ"
+pub table Verb | word: Str | is_for_teachers: Bool {
+  post         | "POST"    | false
+  follow       | "FOLLOW"  | false
+  read         | "READ"    | false
+  screen       | "SCREEN"  | true
+  approve      | "APPROVE" | true
+  reject       | "REJECT"  | true
 }
 
 // A datagram whose token and arguments haven't been checked yet.
 pub data Envelope { verb: Verb, token: Str, arguments: [u8] }
 
-pub type Request = post(RemarkId, Remark) | follow(Subscription) | read(Position)
+pub type Request =
+  | post(RemarkId, Remark)
+  | follow(Subscription)
+  | read(Position)
+  | screen(group: Name, Screening)
+  | decide(RemarkId, Verdict)
 
 pub type Reply =
   | saved(RemarkId)
   | pending(RemarkId)
+  | approved(RemarkId)
   | rejected(RemarkId)
+  | unknown(RemarkId)
   | taken(RemarkId)
   | over_quota(RemarkId)
   | following(Subscription)
+  | screening(group: Name, Screening)
   | page(Page)
   | ahead(feed_size: Size)
   | denied
@@ -46,16 +59,20 @@ fn without_line_end(datagram: [u8]) -> [u8] {
   line.strip_suffix("\r") else line
 }
 
-// `student` is the owner of the envelope's token.
-pub fn parse_request(envelope: Envelope, student: Name) -> Request? {
-  claim if result is some(:post(id, _)) { id.author == student }
+// `sender` is the owner of the envelope's token.
+pub fn parse_request(envelope: Envelope, sender: Name) -> Request? {
+  claim if result is some(:post(id, _)) { id.author == sender }
+  claim if result is some(:screen(_, _) | :decide(_, _)) { envelope.verb.is_for_teachers }
 
   if envelope.arguments.size > max_datagram_size { return none }
   arguments = try envelope.arguments.utf8()
   match envelope.verb {
-    :post => parse_post(arguments, student)
+    :post => parse_post(arguments, sender)
     :follow => :follow(try parse_subscription(arguments))
     :read => :read(try Position.of(try arguments.trim().parse_digits(10)))
+    :screen => parse_screen(arguments)
+    :approve => :decide(try parse_id(arguments.trim()), :approved)
+    :reject => :decide(try parse_id(arguments.trim()), :rejected)
   }
 }
 
@@ -84,6 +101,15 @@ fn parse_subscription(arguments: Str) -> Subscription? {
   Subscription { version, groups: try Groups.of(groups) }
 }
 
+fn parse_screen(arguments: Str) -> Request? {
+  [group, version, setting] = arguments.words().list() else return none
+  if setting is not "on" | "off" { return none }
+  :screen(try Name.of(group), Screening {
+    version: try Version.of(try version.parse_digits(10)),
+    is_on: setting == "on",
+  })
+}
+
 fn parse_id(word: Str) -> RemarkId? {
   [group, author, number] = word.split('/').list() else return none
   make_id(group, author, number)
@@ -101,10 +127,14 @@ pub fn format_reply(reply: Reply) -> Text {
   match reply {
     :saved(id) => "SAVED {id}\n"
     :pending(id) => "PENDING {id}\n"
+    :approved(id) => "APPROVED {id}\n"
     :rejected(id) => "REJECTED {id}\n"
+    :unknown(id) => "UNKNOWN {id}\n"
     :taken(id) => "TAKEN {id}\n"
     :over_quota(id) => "FULL {id}\n"
     :following(Subscription { version, groups }) => "FOLLOWING {version}{spaced(groups)}\n"
+    :screening(group, Screening { version, is_on }) =>
+      "SCREENING {group} {version} {if is_on { "on" } else { "off" }}\n"
     :page(page) => page.text
     :ahead(feed_size) => "AHEAD {feed_size}\n"
     :denied => "DENIED\n"

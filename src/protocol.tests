@@ -51,3 +51,17 @@ test "a READ has one number, which fits a position" {
   expect parse("READ token 17\n") == :read(17)
   expect parse("READ token {each("", "-1", "1 2", "9223372036854775807")}") is none
 }
+
+test "a teacher's request that breaks the format is refused" {
+  expect parse("SCREEN token art 999999999 off\n")
+    == :screen("art", Screening { version: 999_999_999, is_on: false })
+  for arguments in [
+    "", "art 1", "art on", "art 1 ON", "art 1 on on", "Art 1 on", "art -1 on", "art 1000000000 on",
+  ] {
+    expect parse("SCREEN token {arguments}") is none
+  }
+
+  for arguments in ["", "art/ann", "art/ann/0", "art/ann/1 art/ann/2"] {
+    expect parse("APPROVE token {arguments}") is none and parse("REJECT token {arguments}") is none
+  }
+}

@@ -12,7 +12,7 @@ import ./feeds { Position }
 import ./pages { max_lines_per_page, Page }
 import ./protocol { Envelope, Reply }
 import ./readers { Readers, Subscription }
-import ./remarks { Board, Name, PostOutcome, Remark, RemarkId }
+import ./remarks { Board, Name, PostOutcome, Remark, RemarkId, Screening, Verdict }
 import ./state { database, State }
 
 // How long a READ waits for news, before it's answered with an empty page.
@@ -30,14 +30,19 @@ const reads = rate.Rate { name: "reads", n: 500, per: 1s, burst: 500 }
 // A READ holds a worker while it waits, and there may be only 512 for the whole class.
 const open_reads = slots.Limit { name: "open reads", max_per_key: 16 }
 
+pub data Roster { tokens: config.Tokens, teachers: List<Name> }
+
+// With no teachers, nobody could approve a remark.
+fn Roster.is_exempt(self, author: Name) -> Bool { @teachers.is_empty() or @teachers.has(author) }
+
 data Datagram { sender: net.Peer, bytes: List<u8> }
 
 // Gives each datagram a task of its own, until it's canceled or the socket fails.
-pub fn serve(socket: net.Socket, tokens: config.Tokens) {
+pub fn serve(socket: net.Socket, roster: Roster) {
   tasks.workers<Datagram>(
     limits: tasks.request_limits,
     () => next_datagram(socket),
-    datagram => handle_datagram(socket, tokens, datagram),
+    datagram => handle_datagram(socket, roster, datagram),
   )
 }
 
@@ -50,10 +55,10 @@ fn next_datagram(socket: net.Socket) -> tasks.Next<Datagram> {
   }
 }
 
-fn handle_datagram(socket: net.Socket, tokens: config.Tokens, datagram: Datagram) {
+fn handle_datagram(socket: net.Socket, roster: Roster, datagram: Datagram) {
   // Reply only to requests. Two servers that replied to each other's refusals would never stop.
   envelope = protocol.open_envelope(datagram.bytes) else return
-  reply = respond(tokens, envelope) catch e {
+  reply = respond(roster, envelope) catch e {
     Log.line("can't answer a request: {e}")
     Reply.busy
   }
@@ -62,23 +67,33 @@ fn handle_datagram(socket: net.Socket, tokens: config.Tokens, datagram: Datagram
   _ = Udp.reply(socket, datagram.sender, protocol.format_reply(reply))
 }
 
-fn respond(tokens: config.Tokens, envelope: Envelope) -> Reply {
+fn respond(roster: Roster, envelope: Envelope) -> Reply {
   // Nobody can post, follow or read under another's name.
-  claim before post(id, _) { is_signed_by(envelope, id.author) }
+  claim before post(id, _, _) { is_signed_by(envelope, id.author) }
   claim before follow(reader, _) { is_signed_by(envelope, reader) }
   claim before read(reader, _) { is_signed_by(envelope, reader) }
+
+  // Only a teacher can screen or decide, and a student can't skip the queue if there's a teacher.
+  claim before screen(_, _) { is_from_teacher(envelope, roster) }
+  claim before decide(_, _) { is_from_teacher(envelope, roster) }
+  claim before post(id, _, is_exempt) {
+    is_exempt == (roster.teachers.is_empty() or roster.teachers.has(id.author))
+  }
 
   // Every wrong token gets the same reply, whatever the request and the real tokens are.
   claim if succeeds and auth.verify_token_text returned none { result is :denied }
 
-  owner = auth.verify_token_text(envelope.token, tokens) else return :denied
-  student = Name.of(owner.subject) else panic("the names are checked at startup")
-  request = protocol.parse_request(envelope, student) else return :bad
-  if not rate.spend(if request is :read(_) { reads } else { writes }, student, 1) { return :busy }
+  owner = auth.verify_token_text(envelope.token, roster.tokens) else return :denied
+  sender = Name.of(owner.subject) else panic("the names are checked at startup")
+  if envelope.verb.is_for_teachers and not roster.teachers.has(sender) { return :denied }
+  request = protocol.parse_request(envelope, sender) else return :bad
+  if not rate.spend(if request is :read(_) { reads } else { writes }, sender, 1) { return :busy }
   match request {
-    :post(id, remark) => post(id, remark)
-    :follow(wanted) => follow(student, wanted)
-    :read(start) => slots.try_run(open_reads, student, () => read(student, start)) else :busy
+    :post(id, remark) => post(id, remark, roster.is_exempt(sender))
+    :follow(wanted) => follow(sender, wanted)
+    :read(start) => slots.try_run(open_reads, sender, () => read(sender, start)) else :busy
+    :screen(group, wanted) => screen(group, wanted)
+    :decide(id, verdict) => decide(id, verdict)
   }
 }
 
@@ -88,23 +103,66 @@ spec fn is_signed_by(envelope: Envelope, student: Name) -> Bool {
   }
 }
 
-fn post(id: RemarkId, remark: Remark) -> Reply {
+spec fn is_from_teacher(envelope: Envelope, roster: Roster) -> Bool {
+  any teacher in roster.teachers { is_signed_by(envelope, teacher) }
+}
+
+fn post(id: RemarkId, remark: Remark, is_exempt: Bool) -> Reply {
+  claim before Board.post(_, posted, content, skips_queue) {
+    posted == id and content == remark and skips_queue == is_exempt
+  }
+
   // SAVED is only said once the store has confirmed a change that added the remark, or found it.
-  claim before Board.post(_, posted, content, _) { posted == id and content == remark }
   claim if succeeds and result is :saved(saved) {
     saved == id and any saved_state.Database<State>.change<PostOutcome>(_, _, _) returned outcome {
       outcome is :added | :repeated
     }
   }
 
-  found =
-    database.change(rules.no_caller(), (state, _) => state.board.post(id, remark, is_exempt: true))
+  claim if succeeds and result is :pending(pending) {
+    pending == id
+      and any saved_state.Database<State>.change<PostOutcome>(_, _, _) returned outcome {
+        outcome is :queued | :still_pending
+      }
+  }
+
+  found = database.change(rules.no_caller(), (state, _) => state.board.post(id, remark, is_exempt))
   match found {
     :added | :repeated => :saved(id)
     :queued | :still_pending => :pending(id)
     :rejected => :rejected(id)
     :taken => :taken(id)
     :over_quota => :over_quota(id)
+  }
+}
+
+fn screen(group: Name, wanted: Screening) -> Reply {
+  // The reply has the setting that the store has confirmed.
+  claim before Board.screen(_, named, setting) { named == group and setting == wanted }
+  claim if succeeds {
+    any saved_state.Database<State>.change<Screening>(_, _, _) returned setting {
+      result == :screening(group, setting)
+    }
+  }
+
+  in_force = database.change(rules.no_caller(), (state, _) => state.board.screen(group, wanted))
+  :screening(group, in_force)
+}
+
+fn decide(id: RemarkId, verdict: Verdict) -> Reply {
+  // The reply has the verdict that the store has confirmed.
+  claim before Board.decide(_, named, given) { named == id and given == verdict }
+  claim if succeeds {
+    any saved_state.Database<State>.change<Verdict?>(_, _, _) returned standing {
+      (result == :approved(id)) == (standing == :approved)
+        and (result == :rejected(id)) == (standing == :rejected)
+    }
+  }
+
+  match database.change(rules.no_caller(), (state, _) => state.board.decide(id, verdict)) {
+    some(:approved) => :approved(id)
+    some(:rejected) => :rejected(id)
+    none => :unknown(id)
   }
 }
 

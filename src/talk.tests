@@ -9,22 +9,26 @@ with Env = FakeEnv {
   vars: Map.of_pairs([("TOKENS", "ann:ann-0123456789abcdef,bob:bob-0123456789abcdef")]),
 }
 
-fn ask(tokens: config.Tokens, datagram: Str) -> Text {
+fn roster_with(teachers: List<Name>) -> Roster {
+  Roster { tokens: config.tokens_from_env("TOKENS"), teachers }
+}
+
+fn ask(roster: Roster, datagram: Str) -> Text {
   envelope = protocol.open_envelope(datagram) else panic("it isn't a request")
-  protocol.format_reply(respond(tokens, envelope))
+  protocol.format_reply(respond(roster, envelope))
 }
 
 test "a student gets 500 READs a second, which take nothing from their posts or from the others" {
-  tokens = config.tokens_from_env("TOKENS")
+  roster = roster_with(teachers: [])
   with saved_state.Store = saved_state_disk.open_in(database, "data") {
     for _ in 0..2 {
       for _ in 0..500 {
-        expect ask(tokens, "READ ann-0123456789abcdef 9") == "AHEAD 0\n"
+        expect ask(roster, "READ ann-0123456789abcdef 9") == "AHEAD 0\n"
       }
 
-      expect ask(tokens, "READ ann-0123456789abcdef 9") == "BUSY\n"
-      expect ask(tokens, "READ bob-0123456789abcdef 9") == "AHEAD 0\n"
-      expect ask(tokens, "POST ann-0123456789abcdef m 1 :Hi") == "SAVED m/ann/1\n"
+      expect ask(roster, "READ ann-0123456789abcdef 9") == "BUSY\n"
+      expect ask(roster, "READ bob-0123456789abcdef 9") == "AHEAD 0\n"
+      expect ask(roster, "POST ann-0123456789abcdef m 1 :Hi") == "SAVED m/ann/1\n"
       _ = tasks.sleep(1s)
     }
   }
@@ -43,21 +47,21 @@ data Volley { kind: Kind, copies: Copies, delay: Tenths }
 
 data Exchange { asked: MonotonicTime, answered: MonotonicTime, reply: Text }
 
-fn ask_after(delay: Duration, tokens: config.Tokens, datagram: Str) -> Exchange {
+fn ask_after(delay: Duration, roster: Roster, datagram: Str) -> Exchange {
   _ = tasks.sleep(delay)
   asked = Clock.monotonic()
-  reply = ask(tokens, datagram)
+  reply = ask(roster, datagram)
   Exchange { asked, answered: Clock.monotonic(), reply }
 }
 
 // A class of 30 then fits in the 512 workers that a small machine has.
 test "whatever a laptop sends, at most 16 of its requests are kept waiting" (volleys: [Volley; 4]) {
-  tokens = config.tokens_from_env("TOKENS")
+  roster = roster_with(teachers: [])
   with saved_state.Store = saved_state_disk.open_in(database, "data") {
     packets = volleys.flat_map(volley => List.filled(volley.copies, volley))
     (exchanges, bobs) = tasks.all(
-      () => tasks.map(packets, each => ask_after(100ms * each.delay, tokens, each.kind.request)),
-      () => ask_after(900ms, tokens, "READ bob-0123456789abcdef 0"),
+      () => tasks.map(packets, each => ask_after(100ms * each.delay, roster, each.kind.request)),
+      () => ask_after(900ms, roster, "READ bob-0123456789abcdef 0"),
     )
 
     expect bobs.reply == "FEED 0\n"
@@ -69,9 +73,9 @@ test "whatever a laptop sends, at most 16 of its requests are kept waiting" (vol
 }
 
 test "a laptop that repeats its READ 15 times a second is never told to wait" {
-  tokens = config.tokens_from_env("TOKENS")
+  roster = roster_with(teachers: [])
   with saved_state.Store = saved_state_disk.open_in(database, "data") {
-    exchanges = tasks.map_index(75, i => ask_after(1s * i / 15, tokens, Kind.read_news.request))
+    exchanges = tasks.map_index(75, i => ask_after(1s * i / 15, roster, Kind.read_news.request))
     expect exchanges.all(each => each.reply == "FEED 0\n")
   }
 }

@@ -30,6 +30,8 @@ claim never uses state.State.lines except [talk.respond]
 // Nor does anything else act for a teacher.
 claim never uses remarks.Board.screen except [talk.screen]
 claim never uses remarks.Board.decide except [talk.decide]
+claim never uses remarks.Board.queue_after except [talk.show_queue]
+claim never uses talk.show_queue except [talk.respond]
 claim never uses talk.screen except [talk.respond]
 claim never uses talk.decide except [talk.respond]
 

@@ -439,6 +439,27 @@ fn expect_feed(reader: Str, count: Size, lines: [Str]) {
   expect ask(reader, "READ {count}") == "FEED {count}\n{lines.join("\n")}".trim_end()
 }
 
+test "a remark is pending until a teacher approves it, and that's final" {
+  with_teachers(2s, () => {
+    for _ in 0..2 {
+      expect ask("ann", "POST maths 1 :Why?") == "PENDING maths/ann/1"
+    }
+
+    expect_feed("cat", 0, [])
+    expect ask("tess", "QUEUE 0") == "WAITING 0 1\n1 maths/ann/1 :Why?"
+    expect ask("bob", "QUEUE 0") == "DENIED"
+    for request in ["APPROVE maths/ann/1", "REJECT maths/ann/1", "SCREEN maths 1 off"] {
+      expect ask("ann", request) == "DENIED"
+    }
+
+    expect ask("tess", "APPROVE maths/ann/1") == "APPROVED maths/ann/1"
+    expect ask("tess", "REJECT maths/ann/1") == "APPROVED maths/ann/1"
+    expect ask("ann", "POST maths 1 :Why?") == "SAVED maths/ann/1"
+    expect_feed("cat", 0, ["1 REMARK maths/ann/1 :Why?"])
+    expect ask("tess", "QUEUE 0") == "WAITING 0 0"
+  })
+}
+
 test "a reply to a pending remark is held past its wait, and an unrelated gap is marked" {
   with_teachers(2s, () => {
     expect ask("ann", "POST maths 1 :Why?") == "PENDING maths/ann/1"
@@ -473,6 +494,19 @@ test "a rejected remark is marked once, for a reader who's sent a reply and foll
   })
 }
 
+test "turning screening off affects just that group's later remarks" {
+  with_teachers(2s, () => {
+    expect ask("ann", "POST art 1 :One.") == "PENDING art/ann/1"
+    expect ask("tess", "SCREEN art 0 off") == "SCREENING art 0 on"
+    expect ask("tess", "SCREEN art 2 off") == "SCREENING art 2 off"
+    expect ask("tess", "SCREEN art 1 on") == "SCREENING art 2 off"
+    expect ask("ann", "POST art 2 :Two.") == "SAVED art/ann/2"
+    expect ask("ann", "POST secret 1 :Three.") == "PENDING secret/ann/1"
+    expect_feed("cat", 0, ["1 REMARK art/ann/2 :Two."])
+    expect ask("tess", "QUEUE 1") == "WAITING 1 2\n2 secret/ann/1 :Three."
+  })
+}
+
 test "a wait starts at approval, and a remark that's rejected after its gap isn't marked again" {
   with_teachers(2s, () => {
     expect ask("bob", "POST maths 1 maths/ann/1 :56.") == "PENDING maths/bob/1"
@@ -488,6 +522,40 @@ test "a wait starts at approval, and a remark that's rejected after its gap isn'
     expect ask("tess", "REJECT maths/ann/1") == "REJECTED maths/ann/1"
     expect ask("tess", "POST maths 1 maths/ann/1 :See me.") == "SAVED maths/tess/1"
     expect_feed("cat", 2, ["3 REMARK maths/tess/1 maths/ann/1 :See me."])
+  })
+}
+
+fn anns_entries(first: Size, last: Size) -> Text {
+  List.filled_by(last - first + 1, i => "{first + i} maths/ann/{first + i} :Hi").join("\n")
+}
+
+test "the queue comes in pages, and keeps its numbers after decisions and a crash" {
+  with_teachers(2s, () => {
+    for number in 1..=40 { _ = ask("ann", "POST maths {number} :Hi") }
+    expect ask("tess", "QUEUE 0") == "WAITING 0 40\n{anns_entries(1, 32)}"
+    for request in ["APPROVE maths/ann/2", "REJECT maths/ann/40", "SCREEN art 1 off"] {
+      _ = ask("tess", request)
+    }
+
+    restart_with_teachers()
+    expect ask("bob", "POST maths 1 :Hi") == "PENDING maths/bob/1"
+    expect ask("bob", "POST art 1 :Hi") == "SAVED art/bob/1"
+    expect ask("tess", "QUEUE 32") == "WAITING 32 39\n{anns_entries(33, 39)}\n41 maths/bob/1 :Hi"
+    expect ask("tess", "APPROVE maths/ann/40") == "REJECTED maths/ann/40"
+    expect read_ids("cat", 0) == ["maths/ann/2", "art/bob/1"]
+  })
+}
+
+test "without teachers, no new remark is pending, and one that was stays so" {
+  with_broker(() => {
+    restart_with_teachers()
+    expect ask("cat", "FOLLOW 1 maths art") == "FOLLOWING 1 maths art"
+    expect ask("ann", "POST maths 1 :One.") == "PENDING maths/ann/1"
+    start(["--listen", "127.0.0.1:8090", "--wait", "2s"])
+    expect ask("ann", "POST maths 1 :One.") == "PENDING maths/ann/1"
+    expect ask("ann", "POST maths 2 :Two.") == "SAVED maths/ann/2"
+    expect ask("tess", "QUEUE 0") == "DENIED"
+    expect_feed("cat", 0, ["1 REMARK maths/ann/2 :Two."])
   })
 }
 

@@ -1,6 +1,6 @@
-// A page is the part of a feed that one reply carries.
+// A page is the part of a feed, or of the teachers' queue, that one reply carries.
 import ./feeds { Entry, Feeds, Position }
-import ./remarks { Board, Name, Remark, RemarkId }
+import ./remarks { Board, Name, Queued, Remark, RemarkId, Ticket }
 
 pub const max_lines_per_page = 32
 
@@ -49,16 +49,35 @@ pub fn Page.add(edit self, line: Line) -> Bool {
   claim result or not @lines.is_empty()
 
   text = "{@start + @lines.size + 1} {format_line(line)}\n"
-  is_full = @lines.size >= max_lines_per_page or @text.size + text.size > max_page_size
-  if is_full and not @lines.is_empty() { return false }
+  if not has_room(@text, @lines.size, text) { return false }
   @lines.push(line)
   @text.add(text)
   true
 }
 
+fn has_room(page: Str, line_count: Size, line: Str) -> Bool {
+  line_count == 0 or (line_count < max_lines_per_page and page.size + line.size <= max_page_size)
+}
+
+// Remarks that don't fit are left for the next QUEUE.
+pub fn format_queue(seen: Ticket, total: Size, queue: [Queued]) -> Text {
+  var page = "WAITING {seen} {total}\n"
+  for index, queued in queue {
+    line = "{queued.ticket} {format_remark(queued.id, queued.remark)}\n"
+    if not has_room(page, index, line) { break }
+    page.add(line)
+  }
+
+  page
+}
+
+fn format_remark(id: RemarkId, remark: Remark) -> Text {
+  "{id}{spaced(remark.dependencies)} :{remark.text}"
+}
+
 fn format_line(line: Line) -> Text {
   match line {
-    :remark(id, remark) => "REMARK {id}{spaced(remark.dependencies)} :{remark.text}"
+    :remark(id, remark) => "REMARK {format_remark(id, remark)}"
     :gap(id) => "GAP {id}"
     :removed(id) => "REMOVED {id}"
   }

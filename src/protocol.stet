@@ -1,9 +1,10 @@
 // The text of requests and replies. README.md describes them.
 import ./feeds { Position }
-import ./pages { Page, spaced }
+import ./pages { format_queue, Page, spaced }
 import ./readers { Groups, Subscription }
 import ./remarks {
-  Dependencies, Name, Number, Remark, RemarkId, RemarkText, Screening, Verdict, Version,
+  Dependencies, Name, Number, Queued, Remark, RemarkId, RemarkText, Screening, Ticket, Verdict,
+  Version,
 }
 
 // This has room for the largest remark. Longer arguments are refused before they're parsed.
@@ -14,6 +15,7 @@ pub table Verb | word: Str | is_for_teachers: Bool {
   follow       | "FOLLOW"  | false
   read         | "READ"    | false
   screen       | "SCREEN"  | true
+  queue        | "QUEUE"   | true
   approve      | "APPROVE" | true
   reject       | "REJECT"  | true
 }
@@ -26,6 +28,7 @@ pub type Request =
   | follow(Subscription)
   | read(Position)
   | screen(group: Name, Screening)
+  | queue(seen: Ticket)
   | decide(RemarkId, Verdict)
 
 pub type Reply =
@@ -38,6 +41,7 @@ pub type Reply =
   | over_quota(RemarkId)
   | following(Subscription)
   | screening(group: Name, Screening)
+  | waiting(seen: Ticket, total: Size, List<Queued>)
   | page(Page)
   | ahead(feed_size: Size)
   | denied
@@ -62,7 +66,9 @@ fn without_line_end(datagram: [u8]) -> [u8] {
 // `sender` is the owner of the envelope's token.
 pub fn parse_request(envelope: Envelope, sender: Name) -> Request? {
   claim if result is some(:post(id, _)) { id.author == sender }
-  claim if result is some(:screen(_, _) | :decide(_, _)) { envelope.verb.is_for_teachers }
+  claim if result is some(:screen(_, _) | :queue(_) | :decide(_, _)) {
+    envelope.verb.is_for_teachers
+  }
 
   if envelope.arguments.size > max_datagram_size { return none }
   arguments = try envelope.arguments.utf8()
@@ -71,6 +77,7 @@ pub fn parse_request(envelope: Envelope, sender: Name) -> Request? {
     :follow => :follow(try parse_subscription(arguments))
     :read => :read(try Position.of(try arguments.trim().parse_digits(10)))
     :screen => parse_screen(arguments)
+    :queue => :queue(try Ticket.of(try arguments.trim().parse_digits(10)))
     :approve => :decide(try parse_id(arguments.trim()), :approved)
     :reject => :decide(try parse_id(arguments.trim()), :rejected)
   }
@@ -135,6 +142,7 @@ pub fn format_reply(reply: Reply) -> Text {
     :following(Subscription { version, groups }) => "FOLLOWING {version}{spaced(groups)}\n"
     :screening(group, Screening { version, is_on }) =>
       "SCREENING {group} {version} {if is_on { "on" } else { "off" }}\n"
+    :waiting(seen, total, queue) => format_queue(seen, total, queue)
     :page(page) => page.text
     :ahead(feed_size) => "AHEAD {feed_size}\n"
     :denied => "DENIED\n"

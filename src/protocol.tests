@@ -61,6 +61,10 @@ test "a teacher's request that breaks the format is refused" {
     expect parse("SCREEN token {arguments}") is none
   }
 
+  for arguments in ["", "-1", "1 2", "9223372036854775807"] {
+    expect parse("QUEUE token {arguments}") is none
+  }
+
   for arguments in ["", "art/ann", "art/ann/0", "art/ann/1 art/ann/2"] {
     expect parse("APPROVE token {arguments}") is none and parse("REJECT token {arguments}") is none
   }

@@ -53,6 +53,8 @@ pub type Review = pending(Ticket) | decided(Verdict, Decision)
 
 pub Review is store.Row
 
+pub data Queued { ticket: Ticket, id: RemarkId, remark: Remark }
+
 pub type PostOutcome = added | queued | repeated | still_pending | rejected | taken | over_quota
 
 pub type Board {
@@ -229,6 +231,14 @@ pub fn Board.decide(edit self, id: RemarkId, verdict: Verdict) -> Verdict? {
 
 pub fn Board.id_decided(self, decision: Decision) -> RemarkId {
   @decisions.get(decision) else panic("each decision that has been made has an id")
+}
+
+pub fn Board.queue_size(self) -> Size { @queue.size() }
+
+// This is the only way to the text of a pending remark.
+pub fn Board.queue_after(self, seen: Ticket, max_count: Size) -> List<Queued> {
+  rows = @queue.all().after(seen).limit(max_count).to_list()
+  rows.map(((ticket, id)) => Queued { ticket, id, remark: @pending_remark(id) })
 }
 
 fn Board.pending_remark(self, id: RemarkId) -> Remark {

@@ -12,7 +12,7 @@ import ./feeds { Position }
 import ./pages { max_lines_per_page, Page }
 import ./protocol { Envelope, Reply }
 import ./readers { Readers, Subscription }
-import ./remarks { Board, Name, PostOutcome, Remark, RemarkId, Screening, Verdict }
+import ./remarks { Board, Name, PostOutcome, Remark, RemarkId, Screening, Ticket, Verdict }
 import ./state { database, State }
 
 // How long a READ waits for news, before it's answered with an empty page.
@@ -73,9 +73,12 @@ fn respond(roster: Roster, envelope: Envelope) -> Reply {
   claim before follow(reader, _) { is_signed_by(envelope, reader) }
   claim before read(reader, _) { is_signed_by(envelope, reader) }
 
-  // Only a teacher can screen or decide, and a student can't skip the queue if there's a teacher.
+  // Only a teacher can see the queue, screen or decide.
+  claim before show_queue(_) { is_from_teacher(envelope, roster) }
   claim before screen(_, _) { is_from_teacher(envelope, roster) }
   claim before decide(_, _) { is_from_teacher(envelope, roster) }
+
+  // A student can't skip the queue if there's a teacher.
   claim before post(id, _, is_exempt) {
     is_exempt == (roster.teachers.is_empty() or roster.teachers.has(id.author))
   }
@@ -87,12 +90,14 @@ fn respond(roster: Roster, envelope: Envelope) -> Reply {
   sender = Name.of(owner.subject) else panic("the names are checked at startup")
   if envelope.verb.is_for_teachers and not roster.teachers.has(sender) { return :denied }
   request = protocol.parse_request(envelope, sender) else return :bad
-  if not rate.spend(if request is :read(_) { reads } else { writes }, sender, 1) { return :busy }
+  allowance = if request is :read(_) | :queue(_) { reads } else { writes }
+  if not rate.spend(allowance, sender, 1) { return :busy }
   match request {
     :post(id, remark) => post(id, remark, roster.is_exempt(sender))
     :follow(wanted) => follow(sender, wanted)
     :read(start) => slots.try_run(open_reads, sender, () => read(sender, start)) else :busy
     :screen(group, wanted) => screen(group, wanted)
+    :queue(seen) => show_queue(seen)
     :decide(id, verdict) => decide(id, verdict)
   }
 }
@@ -147,6 +152,12 @@ fn screen(group: Name, wanted: Screening) -> Reply {
 
   in_force = database.change(rules.no_caller(), (state, _) => state.board.screen(group, wanted))
   :screening(group, in_force)
+}
+
+fn show_queue(seen: Ticket) -> Reply {
+  store.read_state(database.state(), state => {
+    Reply.waiting(seen, state.board.queue_size(), state.board.queue_after(seen, max_lines_per_page))
+  })
 }
 
 fn decide(id: RemarkId, verdict: Verdict) -> Reply {

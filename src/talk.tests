@@ -34,6 +34,18 @@ test "a student gets 500 READs a second, which take nothing from their posts or 
   }
 }
 
+test "QUEUE counts toward a teacher's READs, and their other requests toward their POSTs" {
+  roster = roster_with(teachers: ["ann"])
+  with saved_state.Store = saved_state_disk.open_in(database, "data") {
+    (verb, arguments) =
+      each(("QUEUE", "0"), ("SCREEN", "m 0 on"), ("APPROVE", "m/bob/1"), ("REJECT", "m/bob/1"))
+    replies = List.filled_by(501, _ => ask(roster, "{verb} ann-0123456789abcdef {arguments}"))
+    expect replies.count(reply => reply != "BUSY\n") == if verb == "QUEUE" { 500 } else { 200 }
+    expect (ask(roster, "READ ann-0123456789abcdef 9") == "BUSY\n") == (verb == "QUEUE")
+    expect (ask(roster, "POST ann-0123456789abcdef m 1 :Hi") == "BUSY\n") == (verb != "QUEUE")
+  }
+}
+
 table Kind      | request: Str {
   post          | "POST ann-0123456789abcdef art 1 :Hi"
   follow        | "FOLLOW ann-0123456789abcdef 1 maths"

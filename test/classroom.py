@@ -17,15 +17,16 @@ def token_of(student):
 
 
 class Broker:
-    def __init__(self, wait):
-        self.wait = wait
+    def __init__(self, wait, teachers=()):
+        self.wait, self.teachers = wait, teachers
         self.data = tempfile.mkdtemp(dir=".")
 
     def __enter__(self):
         tokens = ",".join(f"{student}:{token_of(student)}" for student in STUDENTS)
         self.process = subprocess.Popen(
             [os.environ["PROGRAM"], "--listen", f"127.0.0.1:{PORT}"]
-            + ["--data", self.data, "--wait", self.wait],
+            + ["--data", self.data, "--wait", self.wait]
+            + (["--teachers", ",".join(self.teachers)] if self.teachers else []),
             env={**os.environ, "TOKENS": tokens},
             stdout=subprocess.PIPE,
             # Under this common limit on open files, it works on 512 requests at a time.
@@ -80,9 +81,9 @@ class Laptop(asyncio.DatagramProtocol):
             await asyncio.wait([answer], timeout=0.2 if self.is_patchy else 1.2)
         return answer.result()
 
-    async def post(self, group, number, dependencies=(), text="Hello"):
+    async def post(self, group, number, dependencies=(), text="Hello", answer="SAVED"):
         arguments = " ".join([group, str(number), *dependencies, f":{text}"])
-        await self.ask("POST", arguments, f"SAVED {group}/{self.student}/{number}")
+        await self.ask("POST", arguments, f"{answer} {group}/{self.student}/{number}")
 
     async def read_until(self, size):
         while len(self.feed) < size:
@@ -94,13 +95,14 @@ class Laptop(asyncio.DatagramProtocol):
     def heads(self):
         return [entry.split(" :")[0].split() for entry in self.feed]
 
-    def check_feed(self, remarks, gaps):
+    def check_feed(self, remarks, gaps, removed=()):
         heads, gone_out = self.heads(), set()
         for _, id, *dependencies in heads:
             assert all(d in gone_out for d in dependencies if d.split("/")[0] in self.groups), id
             gone_out.add(id)
         assert sorted(id for kind, id, *_ in heads if kind == "REMARK") == sorted(remarks)
         assert sorted(id for kind, id, *_ in heads if kind == "GAP") == sorted(gaps)
+        assert sorted(id for kind, id, *_ in heads if kind == "REMOVED") == sorted(removed)
 
 
 async def patchy_lesson():
@@ -154,7 +156,7 @@ async def stuck_laptop():
             await asyncio.sleep(0.005)
 
 
-async def post_chain():
+async def post_chain(answer="SAVED"):
     """Nearly 20,000 remarks each name the one before, back to maths/s0/1, which is missing."""
     writers, each = STUDENTS[2:100], 199
     chain = [f"maths/{student}/{n}" for student in writers for n in range(1, each + 1)]
@@ -163,7 +165,8 @@ async def post_chain():
     async def write(student):
         laptop = await Laptop.of(student)
         for number in range(each, 0, -1):
-            await laptop.post("maths", number, [question_of[f"maths/{student}/{number}"]])
+            question = question_of[f"maths/{student}/{number}"]
+            await laptop.post("maths", number, [question], answer=answer)
 
     # The last remark arrives first, so that its wait is the first to end.
     await write(writers[-1])
@@ -211,7 +214,48 @@ async def long_overdue_chain():
         laptop.check_feed(unrelated + chain, gaps=["maths/s0/1"])
 
 
-for scene in [patchy_lesson, largest_remark, stuck_laptop, long_stall, long_overdue_chain]:
+async def long_queue():
+    """The whole chain is pending. An unrelated gap is marked, and a teacher reads the queue."""
+    with Broker(wait="1s", teachers=["s1"]) as broker:
+        chain = await post_chain(answer="PENDING")
+        broker.crash_and_restart()
+        teacher = await Laptop.of("s1", ["maths"])
+        await teacher.post("maths", 2, ["maths/s1/1"])
+        await teacher.read_until(2)
+        teacher.check_feed(["maths/s1/2"], gaps=["maths/s1/1"])
+
+        queue = []
+        while page := await teacher.ask("QUEUE", len(queue), f"WAITING {len(queue)} {len(chain)}"):
+            queue += [line.split() for line in page]
+        assert [int(number) for number, *_ in queue] == list(range(1, len(chain) + 1))
+        assert sorted(id for _, id, *_ in queue) == sorted(chain)
+
+
+async def long_chain_behind_a_pending_remark():
+    """The chain is held past its wait and through a crash, until its question is rejected."""
+    with Broker(wait="1s", teachers=STUDENTS[1:]) as broker:
+        student, teacher = await Laptop.of("s0", ["maths"]), await Laptop.of("s1")
+        await student.post("maths", 1, answer="PENDING")
+        chain = await post_chain()
+        await teacher.post("maths", 2, ["maths/s1/1"])
+        await student.read_until(2)
+        student.check_feed(["maths/s1/2"], gaps=["maths/s1/1"])
+
+        broker.crash_and_restart()
+        await teacher.ask("REJECT", "maths/s0/1", "REJECTED maths/s0/1")
+        await student.read_until(3 + len(chain))
+        student.check_feed(["maths/s1/2"] + chain, gaps=["maths/s1/1"], removed=["maths/s0/1"])
+
+
+for scene in [
+    patchy_lesson,
+    largest_remark,
+    stuck_laptop,
+    long_stall,
+    long_overdue_chain,
+    long_queue,
+    long_chain_behind_a_pending_remark,
+]:
     start = time.monotonic()
     asyncio.run(asyncio.wait_for(scene(), 120))
     print(f"{scene.__name__}: {time.monotonic() - start:.1f} s")

@@ -96,7 +96,9 @@ fn Readers.first_looped_on(self, reader: Name, blocker: RemarkId) -> RemarkId? {
   id
 }
 
-fn Readers.is_spreading(self, reader: Name) -> Bool { @spreading.count_under(reader) > 0 }
+fn Readers.is_spreading(self, reader: Name) -> Bool {
+  @spreading.size() > 0 and @spreading.count_under(reader) > 0
+}
 
 // Parks a looped remark that waits for a parked one.
 fn Readers.spread(edit self, board: Board, reader: Name, cursors: Cursors) {

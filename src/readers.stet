@@ -47,7 +47,10 @@ fn Cursors.new_wave(self) -> Wave { @woken + @heard }
 
 // A trail leads from a remark whose wait is over to one that it depends on, and so on. It's saved
 // between steps, so that a long chain doesn't hold up other readers.
-data Link { needed_by: RemarkId? }
+data Link {
+  needed_by: RemarkId?,
+  skipped: Arrival? = none,  // the remark's arrival, if `offer` has left it without a hold
+}
 
 // A held remark waits for one dependency at a time, which is its blocker.
 data Hold { blocker: RemarkId }
@@ -154,9 +157,9 @@ pub fn Readers.is_caught_up(self, board: Board, reader: Name) -> Bool {
 fn Readers.has_older_work(self, board: Board, reader: Name, cursors: Cursors) -> Bool {
   cursors.woken < @feeds.size(reader)
     or cursors.heard < board.decided
+    or cursors.has_backlog(board)
     or @has_waves(reader)
     or @is_spreading(reader)
-    or cursors.has_backlog(board)
 }
 
 // Extends the reader's feed by a page, which is for sending at once. A line that was saved for a
@@ -285,8 +288,9 @@ fn Readers.step(edit self, board: Board, reader: Name) -> Entry? {
   var cursors = @cursors_of(reader)
   proof a_busy_trail(@search(board, reader, cursors))
   has_news = cursors.offered < board.size
-  has_older_work = @has_older_work(board, reader, cursors)
-  entry = if has_news and (cursors.steps_ahead >= max_steps_ahead or not has_older_work) {
+  is_turn_for_news = has_news
+    and (cursors.steps_ahead >= max_steps_ahead or not @has_older_work(board, reader, cursors))
+  entry = if is_turn_for_news {
     @offer_next(board, reader, edit cursors)
   } else {
     if has_news { cursors.steps_ahead += 1 }
@@ -523,10 +527,12 @@ fn Readers.offer(
   id = board.id_at(arrival)
   if not is_owed(@feeds, reader, @groups(reader), id) {
     @holds.remove((reader, arrival))
+  } else if id != chasing and @trails.get((reader, id)) is some(link) {
+    @holds.remove((reader, arrival))
+    @trails.put((reader, id), Link { ..link, skipped: arrival })
   } else {
     match @readiness(board, reader, id) {
-      :ready(entry) if id == chasing or not @trails.has((reader, id)) => return entry
-      :ready(_) => @holds.remove((reader, arrival))
+      :ready(entry) => return entry
       :held(blocker) => @holds.put((reader, arrival), Hold { blocker })
     }
   }
@@ -554,7 +560,7 @@ fn Readers.chase(
   spec was = @search(board, reader, cursors)
   groups = @groups(reader)
   if not is_owed(@feeds, reader, groups, id) {
-    @backtrack(reader, id, edit cursors)
+    _ = @backtrack(reader, id, edit cursors)
     proof a_busy_trail(was)
     proof savings_add_up(old self, self, board, reader, board.size)
     proof a_trail_shrinks(was, @search(board, reader, cursors), id)
@@ -568,7 +574,8 @@ fn Readers.chase(
 
   if board.last_ticket > 0 and not @looped.has((reader, id)) {
     blocker = @probe(board, reader, id, cursors.resume_end) else {
-      @backtrack(reader, id, edit cursors)
+      link = @backtrack(reader, id, edit cursors)
+      if link.skipped is some(arrival) { @holds.put((reader, arrival), Hold { blocker }) }
       return none
     }
   }
@@ -582,10 +589,11 @@ fn Readers.chase(
   none
 }
 
-fn Readers.backtrack(edit self, reader: Name, id: RemarkId, edit cursors: Cursors) {
+fn Readers.backtrack(edit self, reader: Name, id: RemarkId, edit cursors: Cursors) -> Link {
   link = @trails.get((reader, id)) else panic("the remark that's being chased is on the trail")
   @trails.remove((reader, id))
   cursors.chasing = link.needed_by
+  link
 }
 
 fn is_owed(all: Feeds, reader: Name, groups: Groups, id: RemarkId) -> Bool {

@@ -390,6 +390,18 @@ test "an overdue remark gets its gaps marked after the last decision that it's h
   expect class.news() == "gap-m3 removed-m1 removed-m2 m4"
 }
 
+test "a remark that was first looked at in the middle of a search is still freed by a decision" {
+  var class = class_following("m")
+  class.submit("m1")
+  class.post("m31", after: "m30 m40")
+  class.end_waits()
+  for number in reverse 2..=30 { class.post("m{number}", after: "m{number - 1}") }
+  expect class.news() == ""
+  class.submit("m40")
+  class.decide("m1", :approved)
+  expect class.news() == List.filled_by(30, i => "m{i + 1}").join(" ")
+}
+
 test "leaving a pending remark's group frees what was held for it" {
   var class = class_following("m a")
   class.submit("a1")

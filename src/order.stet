@@ -16,14 +16,34 @@ pub spec fn is_chain(board: Board, groups: [Name], ids: [RemarkId]) -> Bool {
 // Unlike a list that code holds, this can be any length.
 pub spec data Chain { ids: List<RemarkId> }
 
-// Whether the chain leads to `id` from a remark whose wait is over, and `id` either hasn't arrived
-// or is in the chain too, which makes a loop.
+// Whether the chain starts at `reply`, and its last remark names `question`.
+pub spec fn joins(
+  board: Board,
+  groups: [Name],
+  ids: [RemarkId],
+  reply: RemarkId,
+  question: RemarkId,
+) -> Bool {
+  not ids.is_empty()
+    and ids[0] == reply
+    and is_chain(board, groups, ids)
+    and names(board, ids[ids.size - 1], question)
+}
+
+// Whether `reply` depends on `question`, directly or through approved remarks in `groups`.
+pub spec fn depends_on(board: Board, groups: [Name], reply: RemarkId, question: RemarkId) -> Bool {
+  opaque
+  any chain: Chain { joins(board, groups, chain.ids, reply, question) }
+}
+
+// Whether the chain leads to `id` from a remark whose wait is over, and `id` either hasn't been
+// posted or is in the chain too, which makes a loop.
 pub spec fn calls_for_marker(board: Board, groups: [Name], ids: [RemarkId], id: RemarkId) -> Bool {
   not ids.is_empty()
     and (any arrival in 0..board.overdue { board.arrivals.row(arrival) == ids[0] })
     and is_chain(board, groups, ids)
     and names(board, ids[ids.size - 1], id)
-    and (board.remarks.row(id) is none or ids.has(id))
+    and (board.posted(id) is none or ids.has(id))
 }
 
 pub spec fn is_marker_due(board: Board, groups: [Name], id: RemarkId) -> Bool {
@@ -57,7 +77,12 @@ pub spec fn fits(
   position: Int,
 ) -> Bool {
   match entry {
-    :gap(id) | :removed(id) => groups.has(id.group)
+    :gap(id) => groups.has(id.group)
+    :removed(id) => groups.has(id.group) and board.was_rejected(id) and any reply: RemarkId {
+      names(board, reply, id)
+        and groups.has(reply.group)
+        and not (all.position_of(reader, :remark(reply)) is some(sent) and sent < position)
+    }
     :remark(id) => groups.has(id.group)
       and board.remarks.row(id) is some(remark)
       and every question in remark.dependencies {
@@ -90,7 +115,7 @@ pub spec fn grew_in_order(
   now.extends(was, reader) and every position: Position {
     if was.entries.row((reader, position)) is none
         and now.entries.row((reader, position)) is some(entry) {
-      fits(now, board, reader, groups, entry, position)
+      position < now.size(reader) and fits(now, board, reader, groups, entry, position)
     }
   }
 }
@@ -130,7 +155,7 @@ pub proof fn a_question_comes_first(
     not groups.has(question.group) or any earlier: Position {
       earlier < position
         and all.entries.row((reader, earlier)) is some(entry)
-        and (entry == :remark(question) or entry == :gap(question))
+        and (entry == :remark(question) or entry == :gap(question) or entry == :removed(question))
     }
   }
 }

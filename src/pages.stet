@@ -97,6 +97,10 @@ pub spec fn Line.shows(self, entry: Entry, board: Board) -> Bool {
   }
 }
 
+pub spec fn Line.may_be_seen(self, board: Board) -> Bool {
+  if self is :remark(id, _) { not board.awaits_decision(id) and not board.was_rejected(id) }
+}
+
 // Whether each line shows the entry that's at its place in the reader's feed.
 pub spec fn Page.shows(self, all: Feeds, board: Board, reader: Name) -> Bool {
   every index, line in @lines {
@@ -105,3 +109,5 @@ pub spec fn Page.shows(self, all: Feeds, board: Board, reader: Name) -> Bool {
       and line.shows(entry, board)
   }
 }
+
+pub spec fn Page.removed_count(self) -> Int { @lines.count(line => line is :removed(_)) }

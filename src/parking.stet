@@ -18,6 +18,11 @@ data LoopedIndexes { blocker: store.Index<(Name, RemarkId)> }
 
 LoopedIndexes is store.Indexes<(Name, RemarkId), Looped> {
   fn add_keys(edit self, key: (Name, RemarkId), looped: Looped) {
+    claim every reader: Name, id: RemarkId {
+      @blocker.has((reader, id))
+        == ((old @blocker).has((reader, id)) or (reader == key.0 and looped.blockers.has(id)))
+    }
+
     for id in looped.blockers { @blocker.add((key.0, id)) }
   }
 }
@@ -28,6 +33,8 @@ type Lead = pending(RemarkId) | unsearched(RemarkId) | looped(Looped)
 // A decision from `resume_end` on doesn't count yet. If it did, a teacher who kept deciding could
 // keep sending a search back over the same remarks, while other conversations waited for it.
 fn is_undecided(board: Board, id: RemarkId, resume_end: Decision) -> Bool {
+  claim result == board.is_undecided_after(id, resume_end)
+
   match board.reviews.get(id) {
     some(:pending(_)) => true
     some(:decided(_, decision)) => decision >= resume_end
@@ -47,40 +54,90 @@ fn Readers.parked_for(
 }
 
 fn Readers.lead(self, board: Board, reader: Name, id: RemarkId, resume_end: Decision) -> Lead {
+  claim match result {
+    :pending(pending) => board.is_undecided_after(pending, resume_end)
+      and if @owes(reader, id) and @each_parked_one_waits(board, reader) {
+        @waits_on(board, reader, id, pending)
+      }
+    :unsearched(blocker) =>
+      names(board, id, blocker) and @may_search(board, reader, blocker, resume_end)
+    :looped(looped) => (@looped.row((reader, id)) is none
+        or not @lacks_question_of(board, reader, id))
+      and every blocker in looped.blockers { names(board, id, blocker) }
+  }
+
   groups = @groups(reader)
   var blockers = List<RemarkId>()
-  for dependency in board.remark(id).dependencies {
+  dependencies = board.remark(id).dependencies
+  for index, dependency in dependencies {
+    invariant every earlier in dependencies[..index] {
+      not blockers.is_empty() or not @lacks(board, reader, earlier)
+    }
+
+    invariant every blocker in blockers {
+      names(board, id, blocker) and @may_search(board, reader, blocker, resume_end)
+    }
+
     if not is_awaited(@feeds, reader, groups, dependency) { continue }
+    proof a_reply_depends_too(board, groups, id, dependency, dependency)
     if board.is_pending(dependency) { return :pending(dependency) }
     if @parked_for(board, reader, dependency, resume_end) is some(pending) {
+      proof a_reply_depends_too(board, groups, id, dependency, pending)
       return :pending(pending)
     }
 
     if not board.is_rejected(dependency) { blockers.push(dependency) }
   }
 
+  is_second_search = @looped.has((reader, id))
   for blocker in blockers {
     key = (reader, blocker)
-    if not @looped.has(key) and not @trails.has(key) { return :unsearched(blocker) }
+    if is_second_search or not (@looped.has(key) or @trails.has(key)) {
+      return :unsearched(blocker)
+    }
   }
 
   :looped(Looped { blockers })
 }
 
-// Returns the dependency to search next, or else notes that the remark is parked or looped.
+// Returns the dependency to search next, or else takes the remark off the trail as parked or
+// looped.
 fn Readers.probe(
   edit self,
   board: Board,
   reader: Name,
   id: RemarkId,
-  resume_end: Decision,
+  blocker: RemarkId,
+  edit cursors: Cursors,
 ) -> RemarkId? {
-  match @lead(board, reader, id, resume_end) {
-    :unsearched(blocker) => return blocker
+  proved require cursors.chasing == id
+  spec was_held = (old self).owes(reader, id)
+    and names(board, id, blocker)
+    and (old self).lacks(board, reader, blocker)
+  claim cursors == Cursors { ..old cursors, chasing: cursors.chasing }
+  claim if was_held and result is none {
+    @took_a_step(cursors, none, old self, old cursors, board, reader)
+  }
+
+  claim if result is some(next) {
+    identical(self, old self)
+      and cursors == old cursors
+      and names(board, id, next)
+      and @may_search(board, reader, next, cursors.resume_end)
+  }
+
+  spec was = @search(board, reader, cursors)
+  proof a_busy_trail(was)
+  match @lead(board, reader, id, cursors.resume_end) {
+    :unsearched(next) => return next
     :pending(pending) => @park(reader, id, Parking { pending })
     :looped(looped) => @looped.put((reader, id), looped)
   }
 
+  link = @backtrack(reader, id, edit cursors)
+  if link.skipped is some(arrival) { @holds.put((reader, arrival), Hold { blocker }) }
+  proof savings_add_up(old self, self, board, reader, cursors.resume_end, board.size)
+  proof a_trail_shrinks(was, @search(board, reader, cursors), id)
   none
 }
 
@@ -91,13 +148,30 @@ fn Readers.park(edit self, reader: Name, id: RemarkId, parking: Parking) {
 }
 
 fn Readers.first_looped_on(self, reader: Name, blocker: RemarkId) -> RemarkId? {
+  claim if result is some(id) {
+    @looped.row((reader, id)) is some(looped) and looped.blockers.has(blocker)
+  }
+
   keys = @looped.all_with_key(it => it.blocker, (reader, blocker)).limit(1).keys()
   (_, id) = try keys.first()
   id
 }
 
 fn Readers.is_spreading(self, reader: Name) -> Bool {
+  claim result == any id: RemarkId { @spreading.row((reader, id)) is not none }
+
   @spreading.size() > 0 and @spreading.count_under(reader) > 0
+}
+
+fn Readers.first_spreading(self, reader: Name) -> (RemarkId, Parking)? {
+  claim match result {
+    some((id, parking)) => @spreading.row((reader, id)) == parking
+    none => not @is_spreading(reader)
+  }
+
+  rows = @spreading.all().under(reader).limit(1).to_list()
+  ((_, id), parking) = try rows.first()
+  (id, parking)
 }
 
 // Parks a looped remark that waits for a parked one.
@@ -105,22 +179,28 @@ fn Readers.spread(edit self, board: Board, reader: Name, cursors: Cursors) {
   proved require @is_spreading(reader) and cursors.chasing is none
   claim @took_a_step(cursors, none, old self, cursors, board, reader)
 
-  rows = @spreading.all().under(reader).limit(1).to_list()
-  ((_, id), parking) = rows.first() else panic("this is only called while parking is spreading")
+  proof an_idle_trail(@search(board, reader, cursors))
+  (id, parking) = @first_spreading(reader) else panic("this is only called while parking spreads")
   if @first_looped_on(reader, id) is some(reply) {
+    proof a_reply_depends_too(board, @groups(reader), reply, id, parking.pending)
     @park(reader, reply, parking)
   } else {
     @spreading.remove((reader, id))
   }
+
+  proof savings_add_up(old self, self, board, reader, cursors.resume_end, board.size)
 }
 
 // Works on a remark that was deferred for a decision which has now been made.
 fn Readers.resume(edit self, board: Board, reader: Name, edit cursors: Cursors) -> Entry? {
-  proved require cursors.resume_from < board.decided and cursors.chasing is none
+  proved require cursors.resume_from < board.decided
+  proved require cursors.chasing is none
+  proved require every id: RemarkId { @spreading.row((reader, id)) is none }
   claim @took_a_step(cursors, result, old self, old cursors, board, reader)
   claim cursors.offered == old cursors.offered and cursors.steps_ahead == old cursors.steps_ahead
 
   if cursors.resume_from == cursors.resume_end {
+    proof decisions_add_little(self, board, reader, cursors.resume_end, board.size)
     cursors.resume_end = board.decided
     return none
   }
@@ -128,6 +208,14 @@ fn Readers.resume(edit self, board: Board, reader: Name, edit cursors: Cursors) 
   decided = board.id_decided(cursors.resume_from)
   if first_held_for(@deferred, reader, decided) is some(arrival) {
     return @pursue(board, reader, arrival, edit cursors)
+  }
+
+  prove if board.is_valid() {
+    every id: RemarkId {
+      if id != decided and board.is_undecided_after(id, cursors.resume_from) {
+        board.is_undecided_after(id, cursors.resume_from + 1)
+      }
+    }
   }
 
   cursors.resume_from += 1

@@ -10,68 +10,129 @@ spec fn Readers.is_on_trail(self, reader: Name, id: RemarkId) -> Bool {
   @trails.row((reader, id)) is not none
 }
 
-// Whether a remark is held for one of its own dependencies, whose entry is still to wake it.
+// Whether a remark is held for one of its own dependencies that the reader lacks.
+spec fn Readers.is_held(self, board: Board, reader: Name, arrival: Arrival) -> Bool {
+  @holds.row((reader, arrival)) is some(hold)
+    and board.arrivals.row(arrival) is some(id)
+    and names(board, id, hold.blocker)
+    and @lacks(board, reader, hold.blocker)
+}
+
+// Whether a remark is held for one of its own dependencies, whose entry or rejection is still to
+// wake it.
 spec fn Readers.will_wake(
   self,
   board: Board,
   reader: Name,
   arrival: Arrival,
   woken: Position,
+  heard: Decision,
 ) -> Bool {
   @holds.row((reader, arrival)) is some(hold)
     and board.arrivals.row(arrival) is some(id)
     and board.remarks.row(id) is some(remark)
     and remark.dependencies.has(hold.blocker)
     and @groups(reader).has(hold.blocker.group)
-    and (not @feeds.has_among_first(reader, hold.blocker, woken)
+    and (not (@feeds.has_among_first(reader, hold.blocker, woken)
+        or board.is_rejected_among_first(hold.blocker, heard))
       or @waves.row((reader, hold.blocker)) is not none)
 }
 
 // Whether some later step will look at each remark that the reader is owed.
 spec fn Readers.keeps_track(self, board: Board, reader: Name, cursors: Cursors) -> Bool {
-  @waves.count_in(:under(reader)) <= cursors.woken <= @feeds.size(reader)
+  @waves.count_in(:under(reader)) <= cursors.woken + cursors.heard
+    and cursors.woken <= @feeds.size(reader)
+    and cursors.heard <= board.decided
+    and (cursors.chasing is none
+      or cursors.settled < board.overdue
+      or cursors.resume_from < board.decided)
     and cursors.settled <= cursors.offered <= board.size
+    and cursors.settled <= cursors.recheck_from
     and cursors.recheck_end <= board.size
     and (every id: RemarkId {
-      @waves.row((reader, id)) is none or @feeds.has_gone_out(reader, id)
+      @waves.row((reader, id)) is none or @feeds.has_gone_out(reader, id) or board.was_rejected(id)
+    })
+    and (every id: RemarkId {
+      if @trails.row((reader, id))?.skipped is some(arrival) { board.arrivals.row(arrival) == id }
     })
     and (every arrival: Arrival {
       @holds.row((reader, arrival)) is none or arrival < board.size
     })
     and every arrival: Arrival {
       if board.arrivals.row(arrival) is some(id) and @owes(reader, id) {
-        arrival >= cursors.settled
+        (arrival >= cursors.settled or @deferred.row((reader, arrival)) is not none)
           and (arrival >= cursors.offered
             or cursors.recheck_from <= arrival < cursors.recheck_end
-            or @is_on_trail(reader, id)
-            or @will_wake(board, reader, arrival, cursors.woken))
+            or @trails.row((reader, id))?.skipped == arrival
+            or @will_wake(board, reader, arrival, cursors.woken, cursors.heard))
       }
     }
 }
 
 spec fn Readers.is_on_course(self, board: Board, reader: Name, cursors: Cursors) -> Bool {
-  @keeps_track(board, reader, cursors) and @search(board, reader, cursors).is_valid()
+  @keeps_track(board, reader, cursors)
+    and @search(board, reader, cursors).is_valid()
+    and @parks_with_reason(board, reader, cursors)
 }
 
 pub spec fn Readers.is_valid(self, board: Board) -> Bool {
   @feeds.is_valid() and every reader: Name { @is_on_course(board, reader, @cursors_of(reader)) }
 }
 
-// Whether this is `was` with at most one reader's holds, waves and trail changed.
+// Whether this is `was` with at most one reader's holds, waves, trail and parking changed.
 spec fn Readers.differs_only_for(self, was: Readers, reader: Name) -> Bool {
-  identical(self, Readers { ..was, holds: @holds, waves: @waves, trails: @trails })
-    and (every other: Name {
-      other == reader or @waves.count_in(:under(other)) == was.waves.count_in(:under(other))
+  identical(@feeds, was.feeds)
+    and identical(@subscriptions, was.subscriptions)
+    and identical(@cursors, was.cursors)
+    and every other: Name { other == reader or @has_same_rows(was, other) }
+}
+
+spec fn Readers.has_same_rows(self, was: Readers, reader: Name) -> Bool {
+  @waves.count_in(:under(reader)) == was.waves.count_in(:under(reader))
+    and (every id: RemarkId {
+      @waves.row((reader, id)) == was.waves.row((reader, id))
+        and @trails.row((reader, id)) == was.trails.row((reader, id))
+        and @parked.row((reader, id)) == was.parked.row((reader, id))
+        and @looped.row((reader, id)) == was.looped.row((reader, id))
+        and @spreading.row((reader, id)) == was.spreading.row((reader, id))
     })
-    and (every other: Name, id: RemarkId {
-      other == reader or @waves.row((other, id)) == was.waves.row((other, id))
-    })
-    and (every other: Name, arrival: Arrival {
-      other == reader or @holds.row((other, arrival)) == was.holds.row((other, arrival))
-    })
-    and every other: Name, id: RemarkId {
-      other == reader or @trails.row((other, id)) == was.trails.row((other, id))
+    and every arrival: Arrival {
+      @holds.row((reader, arrival)) == was.holds.row((reader, arrival))
+        and @deferred.row((reader, arrival)) == was.deferred.row((reader, arrival))
     }
+}
+
+proof fn others_stay_on_course(was: Readers, now: Readers, board: Board, reader: Name) {
+  require identical(now.feeds, was.feeds),
+    every other: Name {
+      other == reader
+        or (now.groups(other) == was.groups(other)
+          and now.cursors_of(other) == was.cursors_of(other)
+          and now.has_same_rows(was, other))
+    }
+
+  claim if was.is_valid(board) and now.is_on_course(board, reader, now.cursors_of(reader)) {
+    now.is_valid(board)
+  }
+
+  other_trails_last(was, now, board, reader)
+}
+
+// `stepped` is what a step left, and `now` is that with the step's cursors saved.
+proof fn a_step_is_saved(was: Readers, stepped: Readers, now: Readers, board: Board, reader: Name) {
+  require identical(now, Readers { ..stepped, cursors: now.cursors })
+  require now.cursors.differs_only_at(stepped.cursors, reader),
+    stepped.differs_only_for(was, reader)
+
+  spec cursors = now.cursors_of(reader)
+  claim if was.is_valid(board) and stepped.is_on_course(board, reader, cursors) {
+    now.is_valid(board)
+  }
+
+  claim now.work_at(board, reader, cursors) <= stepped.work_at(board, reader, cursors)
+
+  savings_add_up(stepped, now, board, reader, cursors.resume_end, board.size)
+  others_stay_on_course(was, now, board, reader)
 }
 
 // What each kind of step promises, where `found` is the entry that it returns.
@@ -89,10 +150,12 @@ spec fn Readers.took_a_step(
     and (if found is some(entry) { may_go_out(@feeds, board, reader, @groups(reader), entry) })
     and if was_valid {
       @is_on_course(board, reader, cursors)
-        and @keeps_trail_of(was, reader)
+        and @keeps_trail_of(was, board, reader)
         and @let_through(was, board, reader, was_at.offered, cursors.offered)
         and @has_less_work(cursors, was, was_at, board, reader, found)
-        and if found is some(:gap(id)) { is_marker_due(board, @groups(reader), id) }
+        and if found is some(:gap(id)) {
+          is_marker_due(board, @groups(reader), id) and not board.awaits_decision(id)
+        }
     }
 }
 
@@ -107,7 +170,8 @@ pub proof fn new_readers_are_valid() {
 }
 
 // **Nothing is held without a reason.** Once a reader is caught up, they have each remark in their
-// groups, unless its wait isn't over and they lack one of its own dependencies in those groups.
+// groups, unless they lack one of its own dependencies in those groups that wasn't rejected. If its
+// wait is over, it also depends on a pending remark whose GAP they don't have.
 pub proof fn nothing_is_held_without_a_reason(
   readers: Readers,
   board: Board,
@@ -115,12 +179,12 @@ pub proof fn nothing_is_held_without_a_reason(
   id: RemarkId,
 ) {
   require board.is_valid() and readers.is_valid(board) and readers.is_caught_up(board, reader)
-  claim if board.remarks.row(id) is some(remark) and readers.owes(reader, id) {
-    (every arrival in 0..board.overdue { board.arrivals.row(arrival) != id })
-      and any question in remark.dependencies {
-        readers.groups(reader).has(question.group)
-          and not readers.feeds.has_gone_out(reader, question)
+  claim if board.remarks.row(id) is not none and readers.owes(reader, id) {
+    readers.lacks_question_of(board, reader, id) and every arrival in 0..board.overdue {
+      board.arrivals.row(arrival) != id or any pending: RemarkId {
+        board.awaits_decision(pending) and readers.waits_on(board, reader, id, pending)
       }
+    }
   }
 
   search = readers.search(board, reader, readers.cursors_of(reader))

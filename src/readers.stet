@@ -3,13 +3,13 @@
 // Posting a remark does nothing here. A feed is extended when its reader asks for more, by small
 // steps that each move one of the reader's cursors. So one path serves live remarks and a long
 // backlog, and a held remark costs nothing until what it's waiting for goes out.
-part parking, progress, trail, turns, work
+part parked, parking, progress, trail, turns, work
 
 import server/store
 import ./feeds { Entry, Feeds, Position }
 import ./order {
-  Chain, grew_in_order, calls_for_marker, is_chain, is_marker_due, may_go_out, names,
-  new_markers_are_due,
+  Chain, grew_in_order, calls_for_marker, depends_on, is_chain, is_marker_due, joins, may_go_out,
+  names, new_markers_are_due,
 }
 import ./pages { Line, Page }
 import ./remarks { Arrival, Board, Decision, Name, RemarkId, Version }
@@ -133,8 +133,10 @@ pub fn Readers.follow(edit self, reader: Name, wanted: Subscription) {
   prove every board: Board {
     if (old self).is_valid(board) { @is_valid(board) }
   } by {
-    other_trails_last(old self, self, board, reader)
+    others_stay_on_course(old self, self, board, reader)
     an_idle_trail(@search(board, reader, @cursors_of(reader)))
+    prove @keeps_track(board, reader, @cursors_of(reader))
+    prove @parks_with_reason(board, reader, @cursors_of(reader))
   }
 }
 
@@ -194,11 +196,16 @@ pub fn Readers.advance(edit self, board: Board, reader: Name, max_steps: Size) -
   }
 
   // **A new remark gets through.** However much is held or overdue, one is looked at in every 10
-  // steps, and it goes out then if its own dependencies have.
+  // steps that don't add a REMOVED marker, and it goes out then if its own dependencies have.
   spec turn = (old self).turn(board, reader)
   claim if was_valid and @looked_at(reader) < board.size {
     @turn(board, reader)
-      >= turn + if result.lines.is_empty() { max_steps } else { result.lines.size }
+      >= turn
+        + if result.lines.is_empty() {
+          max_steps
+        } else {
+          result.lines.size - result.removed_count()
+        }
   }
 
   claim if was_valid {
@@ -209,7 +216,7 @@ pub fn Readers.advance(edit self, board: Board, reader: Name, max_steps: Size) -
   for done in 0..max_steps {
     invariant page.lines.size <= done
     invariant if was_valid and @looked_at(reader) < board.size {
-      @turn(board, reader) >= turn + done
+      @turn(board, reader) >= turn + done - page.removed_count()
     }
 
     invariant if was_valid {
@@ -258,14 +265,18 @@ fn Readers.step(edit self, board: Board, reader: Name) -> Entry? {
   claim if was_valid {
     @is_valid(board)
       and @has_less_work(@cursors_of(reader), old self, was_at, board, reader, result)
-      and @keeps_trail_of(old self, reader)
+      and @keeps_trail_of(old self, board, reader)
       and @let_through(old self, board, reader, was_at.offered, @looked_at(reader))
-      and if result is some(:gap(id)) { is_marker_due(board, @groups(reader), id) }
+      and if result is some(:gap(id)) {
+        is_marker_due(board, @groups(reader), id) and not board.awaits_decision(id)
+      }
   }
 
   claim if was_valid and was_at.offered < board.size {
     is_its_turn = board.arrivals.row(was_at.offered) is some(id) and result == :remark(id)
-    @turn(board, reader) >= (old self).turn(board, reader) + if is_its_turn { 0 } else { 1 }
+    @turn(board, reader)
+      >= (old self).turn(board, reader)
+        + if is_its_turn or result is some(:removed(_)) { 0 } else { 1 }
   }
 
   // A panic would strand the reader at this step, so each row that it looks up has to be there.
@@ -275,6 +286,10 @@ fn Readers.step(edit self, board: Board, reader: Name) -> Entry? {
 
   claim before Board.remark(_, id) {
     if was_valid { board.remarks.row(id) is not none }
+  }
+
+  claim before Board.id_decided(_, decision) {
+    if was_valid { board.decisions.row(decision) is not none }
   }
 
   claim before Feeds.entry(all, owner, position) {
@@ -316,10 +331,10 @@ fn Readers.step(edit self, board: Board, reader: Name) -> Entry? {
     }
   }
 
+  prove @took_a_step(cursors, entry, old self, was_at, board, reader)
   spec stepped = self
   @cursors.put(reader, cursors)
-  proof savings_add_up(stepped, self, board, reader, board.size)
-  proof other_trails_last(old self, self, board, reader)
+  proof a_step_is_saved(old self, stepped, self, board, reader)
   entry
 }
 
@@ -330,11 +345,11 @@ fn Readers.offer_next(edit self, board: Board, reader: Name, edit cursors: Curso
   claim match result {
     some(entry) => cursors == old cursors
       and board.arrivals.row(cursors.offered) is some(id)
-      and entry == :remark(id)
+      and (entry == :remark(id) or entry is :removed(_))
     none => cursors.offered > old cursors.offered
   }
 
-  if @offer(board, reader, cursors.offered, cursors.chasing) is some(entry) { return entry }
+  if @offer(board, reader, cursors.offered, cursors) is some(entry) { return entry }
   cursors.offered += 1
   cursors.steps_ahead = 0
   none
@@ -346,7 +361,7 @@ fn Readers.recheck(edit self, board: Board, reader: Name, edit cursors: Cursors)
   claim @took_a_step(cursors, result, old self, old cursors, board, reader)
   claim cursors == Cursors { ..old cursors, recheck_from: cursors.recheck_from }
 
-  if @offer(board, reader, cursors.recheck_from, cursors.chasing) is some(entry) { return entry }
+  if @offer(board, reader, cursors.recheck_from, cursors) is some(entry) { return entry }
   cursors.recheck_from += 1
   none
 }
@@ -365,7 +380,7 @@ fn Readers.queue_question(edit self, board: Board, reader: Name, edit cursors: C
   }
 
   cursors.woken += 1
-  proof savings_add_up(old self, self, board, reader, board.size)
+  proof savings_add_up(old self, self, board, reader, cursors.resume_end, board.size)
 }
 
 // Starts a wave for the next decision, if it rejects a remark that another is held for.
@@ -380,6 +395,7 @@ fn Readers.hear_decision(edit self, board: Board, reader: Name, edit cursors: Cu
   }
 
   cursors.heard += 1
+  proof savings_add_up(old self, self, board, reader, cursors.resume_end, board.size)
 }
 
 fn Readers.wave_that_freed(self, board: Board, reader: Name, id: RemarkId) -> Wave? {
@@ -402,10 +418,10 @@ fn Readers.wake(edit self, board: Board, reader: Name, edit cursors: Cursors) ->
   if first_held_for(@holds, reader, id) is some(arrival) {
     // A wave keeps its turn until its entry has gone out, since this page may have no room.
     cursors.next_wave = wave
-    if @offer(board, reader, arrival, cursors.chasing) is some(entry) { return entry }
+    if @offer(board, reader, arrival, cursors) is some(entry) { return entry }
   } else {
     @waves.remove((reader, id))
-    proof savings_add_up(old self, self, board, reader, board.size)
+    proof savings_add_up(old self, self, board, reader, cursors.resume_end, board.size)
   }
 
   cursors.next_wave = wave + 1
@@ -437,6 +453,10 @@ fn Readers.settle(edit self, board: Board, reader: Name, edit cursors: Cursors) 
 
   if @pursue(board, reader, cursors.settled, edit cursors) is some(entry) { return entry }
   if cursors.chasing is none {
+    prove if @is_held(board, reader, cursors.settled) {
+      @will_wake(board, reader, cursors.settled, cursors.woken, cursors.heard)
+    }
+
     cursors.settled += 1
     cursors.offered = max(cursors.offered, cursors.settled)
     cursors.recheck_from = max(cursors.recheck_from, cursors.settled)
@@ -454,6 +474,39 @@ fn Readers.pursue(
   arrival: Arrival,
   edit cursors: Cursors,
 ) -> Entry? {
+  proved require cursors.chasing is none
+  proved require cursors.settled < board.overdue or cursors.resume_from < board.decided
+  spec was_valid = board.is_valid()
+    and (old @feeds).is_valid()
+    and (old self).is_on_course(board, reader, old cursors)
+  claim cursors == Cursors { ..old cursors, chasing: cursors.chasing }
+  claim @differs_only_for(old self, reader) and identical(@waves, old @waves)
+  claim if result is some(entry) {
+    identical(self, old self)
+      and cursors == old cursors
+      and entry is not :gap(_)
+      and may_go_out(@feeds, board, reader, @groups(reader), entry)
+  }
+
+  claim if was_valid and arrival < board.overdue {
+    @is_on_course(board, reader, cursors) and @keeps_trail_of(old self, board, reader)
+  }
+
+  claim if result is none
+      and cursors.chasing is none
+      and board.arrivals.row(arrival) is some(id)
+      and @owes(reader, id) {
+    @deferred.row((reader, arrival)) is not none and @is_held(board, reader, arrival)
+  }
+
+  claim if was_valid and result is none {
+    was_due = (old @deferred).row((reader, arrival)) is some(hold)
+      and not board.is_undecided_after(hold.blocker, cursors.resume_end)
+    @work_before(board, reader, cursors.resume_end, board.size)
+        + (if was_due or cursors.chasing is not none { 1 } else { 0 })
+      <= (old self).work_before(board, reader, cursors.resume_end, board.size)
+  }
+
   spec was = @search(board, reader, cursors)
   proof an_idle_trail(was)
   id = board.id_at(arrival)
@@ -462,6 +515,7 @@ fn Readers.pursue(
     @deferred.remove((reader, arrival))
     @parked.remove((reader, id))
     @looped.remove((reader, id))
+    proof savings_add_up(old self, self, board, reader, cursors.resume_end, board.size)
     return none
   }
 
@@ -476,9 +530,14 @@ fn Readers.pursue(
   } else {
     @trails.put((reader, id), Link { needed_by: none })
     cursors.chasing = id
-    proof a_trail_grows(was, @search(board, reader, cursors))
+    prove if was.is_valid() and arrival < board.overdue {
+      @search(board, reader, cursors).is_valid()
+    } by {
+      a_trail_grows(was, @search(board, reader, cursors))
+    }
   }
 
+  proof savings_add_up(old self, self, board, reader, cursors.resume_end, board.size)
   none
 }
 
@@ -502,34 +561,46 @@ fn Readers.offer(
   board: Board,
   reader: Name,
   arrival: Arrival,
-  chasing: RemarkId?,
+  cursors: Cursors,
 ) -> Entry? {
-  claim identical(self, Readers { ..old self, holds: @holds })
+  claim identical(self, Readers { ..old self, holds: @holds, trails: @trails })
+  claim @differs_only_for(old self, reader)
+  claim if (old self).search(board, reader, cursors).is_valid() {
+    @search(board, reader, cursors).is_valid()
+  }
+
+  claim every id: RemarkId {
+    @trails.row((reader, id)) == old @trails.row((reader, id))
+      or (board.arrivals.row(arrival) == id and @trails.row((reader, id))?.skipped == arrival)
+  }
+
   claim @holds.differs_only_at(old @holds, (reader, arrival))
   claim match result {
     some(entry) => board.arrivals.row(arrival) is some(id)
-      and entry == :remark(id)
+      and (entry == :remark(id) or entry is :removed(_))
       and identical(self, old self)
       and may_go_out(@feeds, board, reader, @groups(reader), entry)
     none => board.arrivals.row(arrival) is some(id)
       and (not @owes(reader, id)
-        or @is_on_trail(reader, id)
-        or @will_wake(board, reader, arrival, @feeds.size(reader)))
+        or @trails.row((reader, id))?.skipped == arrival
+        or @is_held(board, reader, arrival))
   }
 
   claim if board.is_valid() {
     was_due = (old @holds).row((reader, arrival)) is some(hold)
-      and @feeds.has_gone_out(reader, hold.blocker)
-    @work_before(board, reader, board.size) + (if was_due and result is none { 1 } else { 0 })
-      <= (old self).work_before(board, reader, board.size)
+      and (@feeds.has_gone_out(reader, hold.blocker) or board.was_rejected(hold.blocker))
+    @work_before(board, reader, cursors.resume_end, board.size)
+        + (if was_due and result is none { 1 } else { 0 })
+      <= (old self).work_before(board, reader, cursors.resume_end, board.size)
   }
 
   id = board.id_at(arrival)
   if not is_owed(@feeds, reader, @groups(reader), id) {
     @holds.remove((reader, arrival))
-  } else if id != chasing and @trails.get((reader, id)) is some(link) {
+  } else if id != cursors.chasing and @trails.get((reader, id)) is some(link) {
     @holds.remove((reader, arrival))
     @trails.put((reader, id), Link { ..link, skipped: arrival })
+    proof a_trail_lasts((old self).search(board, reader, cursors), @search(board, reader, cursors))
   } else {
     match @readiness(board, reader, id) {
       :ready(entry) => return entry
@@ -537,7 +608,7 @@ fn Readers.offer(
     }
   }
 
-  proof savings_add_up(old self, self, board, reader, board.size)
+  proof savings_add_up(old self, self, board, reader, cursors.resume_end, board.size)
   none
 }
 
@@ -558,12 +629,21 @@ fn Readers.chase(
   claim cursors == Cursors { ..old cursors, chasing: cursors.chasing }
 
   spec was = @search(board, reader, cursors)
+  proof a_busy_trail(was)
   groups = @groups(reader)
   if not is_owed(@feeds, reader, groups, id) {
     _ = @backtrack(reader, id, edit cursors)
-    proof a_busy_trail(was)
-    proof savings_add_up(old self, self, board, reader, board.size)
+    proof savings_add_up(old self, self, board, reader, cursors.resume_end, board.size)
     proof a_trail_shrinks(was, @search(board, reader, cursors), id)
+    prove if (old self).keeps_track(board, reader, old cursors) {
+      @keeps_track(board, reader, cursors)
+    }
+
+    prove if (old self).parks_with_reason(board, reader, old cursors) {
+      @parks_with_reason(board, reader, cursors)
+    }
+
+    prove @keeps_trail_of(old self, board, reader)
     return none
   }
 
@@ -572,19 +652,16 @@ fn Readers.chase(
     :held(first) => first
   }
 
-  if board.last_ticket > 0 and not @looped.has((reader, id)) {
-    blocker = @probe(board, reader, id, cursors.resume_end) else {
-      link = @backtrack(reader, id, edit cursors)
-      if link.skipped is some(arrival) { @holds.put((reader, arrival), Hold { blocker }) }
-      return none
-    }
+  if board.last_ticket > 0 {
+    blocker = try @probe(board, reader, id, blocker, edit cursors)
   }
 
+  prove if board.is_valid() { @may_search(board, reader, blocker, cursors.resume_end) }
   proof a_trail_calls_for_a_marker(was, blocker)
   if not board.remarks.has(blocker) or @trails.has((reader, blocker)) { return :gap(blocker) }
   @trails.put((reader, blocker), Link { needed_by: id })
+  proof a_link_is_progress(old self, self, board, reader, cursors.resume_end, blocker)
   cursors.chasing = blocker
-  proof savings_add_up(old self, self, board, reader, board.size)
   proof a_trail_grows(was, @search(board, reader, cursors))
   none
 }
@@ -604,9 +681,31 @@ fn is_owed(all: Feeds, reader: Name, groups: Groups, id: RemarkId) -> Bool {
 type Readiness = ready(next: Entry) | held(blocker: RemarkId)
 
 fn Readers.readiness(self, board: Board, reader: Name, id: RemarkId) -> Readiness {
+  claim match result {
+    :held(blocker) => names(board, id, blocker) and @lacks(board, reader, blocker)
+    :ready(entry) => (entry == :remark(id)
+        or (entry is :removed(rejected) and names(board, id, rejected)))
+      and not @lacks_question_of(board, reader, id)
+      and if @owes(reader, id) { may_go_out(@feeds, board, reader, @groups(reader), entry) }
+  }
+
   groups = @groups(reader)
   var next = Entry.remark(id)
-  for dependency in board.remark(id).dependencies {
+  dependencies = board.remark(id).dependencies
+  for index, dependency in dependencies {
+    invariant every earlier in dependencies[..index] {
+      not groups.has(earlier.group)
+        or @feeds.has_gone_out(reader, earlier)
+        or (next is :removed(_) and board.was_rejected(earlier))
+    }
+
+    invariant next == :remark(id)
+      or (next is :removed(rejected)
+        and dependencies.has(rejected)
+        and groups.has(rejected.group)
+        and board.was_rejected(rejected)
+        and not @feeds.has_gone_out(reader, rejected))
+
     if not is_awaited(@feeds, reader, groups, dependency) { continue }
     if not board.is_rejected(dependency) { return :held(dependency) }
     if next is :remark(_) { next = :removed(dependency) }

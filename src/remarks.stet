@@ -100,8 +100,10 @@ pub fn Board.post(edit self, id: RemarkId, remark: Remark, is_exempt: Bool) -> P
     @posted(id) == remark
       and @last_ticket == old @last_ticket + 1
       and @reviews.row(id) == :pending(@last_ticket)
-      and @size == old @size
   }
+
+  // A pending remark gives no reader anything to look at.
+  claim if result is :queued { @size == old @size and @decided == old @decided }
 
   // Only a student's own new remarks use up their quota.
   claim every author: Name {
@@ -237,8 +239,20 @@ pub fn Board.queue_size(self) -> Size { @queue.size() }
 
 // This is the only way to the text of a pending remark.
 pub fn Board.queue_after(self, seen: Ticket, max_count: Size) -> List<Queued> {
-  rows = @queue.all().after(seen).limit(max_count).to_list()
-  rows.map(((ticket, id)) => Queued { ticket, id, remark: @pending_remark(id) })
+  claim every queued in result {
+    queued.ticket > seen
+      and @queue.row(queued.ticket) == queued.id
+      and @withheld.row(queued.id) == queued.remark
+  }
+
+  var found = List<Queued>()
+  for (ticket, id) in @queue.all().after(seen).limit(max_count).to_list() {
+    prove @queue.row(ticket) == id
+    prove ticket > seen
+    found.push(Queued { ticket, id, remark: @pending_remark(id) })
+  }
+
+  found
 }
 
 fn Board.pending_remark(self, id: RemarkId) -> Remark {
@@ -258,9 +272,49 @@ pub spec fn Board.was_rejected(self, id: RemarkId) -> Bool {
   @reviews.row(id) is some(:decided(:rejected, _))
 }
 
-// Each remark has an arrival, each arrival below the size has a remark, and the next one is free.
+pub spec fn Board.is_rejected_among_first(self, id: RemarkId, count: Int) -> Bool {
+  @reviews.row(id) is some(:decided(:rejected, decision)) and decision < count
+}
+
+// Whether the remark has been queued, and none of the first `count` decisions is about it.
+pub spec fn Board.is_undecided_after(self, id: RemarkId, count: Int) -> Bool {
+  @awaits_decision(id) or (@reviews.row(id) is some(:decided(_, decision)) and decision >= count)
+}
+
+// **A pending or rejected remark isn't on the board,** which is where feeds get their text. The
+// queue has just the pending remarks, and each decision has a number.
+spec fn Board.has_valid_reviews(self) -> Bool {
+  (every id: RemarkId {
+    is_withheld = @awaits_decision(id) or @was_rejected(id)
+    (@withheld.row(id) is not none) == is_withheld
+      and (@reviews.row(id) is none or (@remarks.row(id) is none) == is_withheld)
+      and match @reviews.row(id) {
+        some(:pending(ticket)) => 0 < ticket <= @last_ticket and @queue.row(ticket) == id
+        some(:decided(_, decision)) => @last_ticket > 0 and @decisions.row(decision) == id
+        none => true
+      }
+  })
+    and (every ticket: Ticket {
+      if @queue.row(ticket) is some(id) { @reviews.row(id) == :pending(ticket) }
+    })
+    and every decision: Decision {
+      match @decisions.row(decision) {
+        some(id) =>
+          decision < @decided and @reviews.row(id) is some(:decided(_, its)) and its == decision
+        none => decision >= @decided
+      }
+    }
+}
+
+// Each remark has one arrival, each arrival below the size has a remark, and the next one is free.
 pub spec fn Board.is_valid(self) -> Bool {
   @overdue <= @size
+    and @has_valid_reviews()
+    and (every first: Arrival, second: Arrival {
+      first == second
+        or @arrivals.row(first) is none
+        or @arrivals.row(first) != @arrivals.row(second)
+    })
     and (every arrival: Arrival {
       match @arrivals.row(arrival) {
         some(id) => arrival < @size and @remarks.row(id) is not none
@@ -283,5 +337,22 @@ pub spec fn Board.extends(self, was: Board) -> Bool {
     })
     and every arrival: Arrival {
       was.arrivals.row(arrival) is none or @arrivals.row(arrival) == was.arrivals.row(arrival)
+    }
+}
+
+// **Nothing is undone.** A remark that was posted keeps its text, a pending one keeps its ticket
+// until a decision, a decision is final, and a setting only gives way to a higher version.
+pub spec fn Board.undoes_nothing_of(self, was: Board) -> Bool {
+  @last_ticket >= was.last_ticket
+    and (every id: RemarkId {
+      if was.posted(id) is not none {
+        @posted(id) == was.posted(id)
+          and (@reviews.row(id) == was.reviews.row(id)
+            or (was.awaits_decision(id) and @reviews.row(id) is some(:decided(_, _))))
+      }
+    })
+    and every group: Name {
+      @screening(group) == was.screening(group)
+        or @screening(group).version > was.screening(group).version
     }
 }

@@ -26,7 +26,9 @@ pub State is saved_state.Stored {
 
     if not tx.skips_proof {
       proof readers.trails_last_as_the_board_grows(before.readers, before.board, after.board)
+      proof readers.dependencies_last_as_the_board_grows(before.readers, before.board, after.board)
       proved require if before.is_valid() { after.is_valid() }
+      proved require if before.is_valid() { after.board.undoes_nothing_of(before.board) }
       proved require if before.is_valid() { entries_are_fixed }
       proved require if before.is_valid() { after.new_entries_fit(before) }
       proved require if before.is_valid() { after.new_markers_are_due(before) }
@@ -46,7 +48,8 @@ pub proof fn a_new_state_is_valid() {
 }
 
 // **Order.** Each new line is from a group that its reader follows, and comes after each of its
-// dependencies in those groups, or a marker for it.
+// dependencies in those groups, or a marker for it. A REMOVED marker is for a rejected remark that
+// an unsent one in those groups names.
 spec fn State.new_entries_fit(self, before: State) -> Bool {
   every reader: Name, position: Position {
     if before.readers.feeds.entries.row((reader, position)) is none
@@ -56,8 +59,8 @@ spec fn State.new_entries_fit(self, before: State) -> Bool {
   }
 }
 
-// **Markers.** Each new one is for a remark that an overdue one depends on, directly or not, and
-// that either hasn't arrived or is part of a loop. It never comes after that remark.
+// **Markers.** Each new GAP is for a remark that an overdue one depends on, directly or not, and
+// that either hasn't been posted or is part of a loop. It never comes after that remark.
 spec fn State.new_markers_are_due(self, before: State) -> Bool {
   every reader: Name {
     order.new_markers_are_due(
@@ -91,6 +94,11 @@ pub fn State.new_page(edit self, reader: Name, start: Position, max_steps: Size)
       and result.shows(@readers.feeds, @board, reader)
   }
 
+  // **No page has the text of a pending or rejected remark.**
+  claim if (old self).is_valid() {
+    every line in result.lines { line.may_be_seen(@board) }
+  }
+
   // A laptop that has the whole feed always gets nearer to catching up.
   claim if (old self).is_valid() and start == old @readers.feeds.size(reader) and max_steps > 0 {
     @readers.is_caught_up(@board, reader)
@@ -107,6 +115,10 @@ pub fn State.lines(self, reader: Name, start: Position, max_lines: Size) -> List
   claim result.size == min(max(@readers.feeds.size(reader) - start, 0), max_lines)
   claim every index, line in result {
     @readers.feeds.entries.row((reader, start + index)) is some(entry) and line.shows(entry, @board)
+  }
+
+  claim if @is_valid() {
+    every line in result { line.may_be_seen(@board) }
   }
 
   var lines = List<Line>()

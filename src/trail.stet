@@ -7,25 +7,18 @@ spec data Search {
   board: Board,
   reader: Name,
   groups: Groups,
-  settled: Arrival,
   chasing: RemarkId?,
 }
 
 spec fn Readers.search(self, board: Board, reader: Name, cursors: Cursors) -> Search {
-  Search {
-    trails: @trails,
-    board,
-    reader,
-    groups: @groups(reader),
-    settled: cursors.settled,
-    chasing: cursors.chasing,
-  }
+  Search { trails: @trails, board, reader, groups: @groups(reader), chasing: cursors.chasing }
 }
 
-spec fn Search.link(self, id: RemarkId) -> Link? { @trails.row((@reader, id)) }
+spec fn Search.link(self, id: RemarkId) -> Link? {
+  Link { needed_by: (try @trails.row((@reader, id))).needed_by }
+}
 
-// Whether the links lead back from `chasing` through just these remarks, to the overdue one that's
-// being settled.
+// Whether the links lead back from `chasing` through just these remarks, to an overdue one.
 spec fn Search.follows(self, ids: [RemarkId]) -> Bool {
   @chasing == ids.last()
     and (every id: RemarkId { (@link(id) is not none) == ids.has(id) })
@@ -36,7 +29,8 @@ spec fn Search.follows(self, ids: [RemarkId]) -> Bool {
       @link(ids[i]) is some(link) and link.needed_by == ids.get(i - 1)
     })
     and is_chain(@board, @groups, ids)
-    and (ids.is_empty() or (@settled < @board.overdue and @board.arrivals.row(@settled) == ids[0]))
+    and (ids.is_empty()
+      or any arrival in 0..@board.overdue { @board.arrivals.row(arrival) == ids[0] })
 }
 
 spec fn Search.is_valid(self) -> Bool {
@@ -62,9 +56,7 @@ proof fn an_idle_trail(search: Search) {
 
 proof fn a_busy_trail(search: Search) {
   claim if search.is_valid() and search.chasing is some(id) {
-    search.link(id) is not none
-      and search.board.remarks.row(id) is not none
-      and search.settled < search.board.overdue
+    search.link(id) is not none and search.board.remarks.row(id) is not none
   }
 }
 
@@ -90,7 +82,7 @@ proof fn a_trail_grows(was: Search, now: Search) {
     and was.board.remarks.row(id) is not none
     and match was.chasing {
       some(last) => was.link(id) is none and names(was.board, last, id)
-      none => was.settled < was.board.overdue and was.board.arrivals.row(was.settled) == id
+      none => any arrival in 0..was.board.overdue { was.board.arrivals.row(arrival) == id }
     }
 
   claim if was.is_valid() { now.is_valid() }
@@ -119,8 +111,7 @@ proof fn a_trail_shrinks(was: Search, now: Search, id: RemarkId) {
 
 proof fn a_trail_calls_for_a_marker(search: Search, id: RemarkId) {
   require search.chasing is some(last) and names(search.board, last, id)
-  claim if search.is_valid()
-      and (search.board.remarks.row(id) is none or search.link(id) is not none) {
+  claim if search.is_valid() and (search.board.posted(id) is none or search.link(id) is not none) {
     is_marker_due(search.board, search.groups, id)
   }
 }

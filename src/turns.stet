@@ -5,6 +5,7 @@ part of readers
 pub spec fn Readers.looked_at(self, reader: Name) -> Arrival { @cursors_of(reader).offered }
 
 // A count that each step raises while there are new remarks. Every 10, one more has been looked at.
+// The exception is a step that adds a REMOVED marker, which a new remark may need first.
 pub spec fn Readers.turn(self, board: Board, reader: Name) -> Int {
   claim 10 * @looked_at(reader) <= result < 10 * (@looked_at(reader) + 1)
 
@@ -15,11 +16,16 @@ pub spec fn Readers.turn(self, board: Board, reader: Name) -> Int {
     + if is_next_owed { 0 } else { 1 }
 }
 
-// Whether one of the remark's own dependencies, in the reader's groups, has yet to go out.
+// Whether a reply to this remark is held: it's in the reader's groups, and has yet to go out.
+spec fn Readers.lacks(self, board: Board, reader: Name, question: RemarkId) -> Bool {
+  @groups(reader).has(question.group)
+    and not @feeds.has_gone_out(reader, question)
+    and not board.was_rejected(question)
+}
+
 spec fn Readers.lacks_question_of(self, board: Board, reader: Name, id: RemarkId) -> Bool {
-  board.remarks.row(id) is some(remark) and any question in remark.dependencies {
-    @groups(reader).has(question.group) and not @feeds.has_gone_out(reader, question)
-  }
+  board.remarks.row(id) is some(remark)
+    and any question in remark.dependencies { @lacks(board, reader, question) }
 }
 
 // Whether each of these arrivals has gone out, unless it lacked a question in `was`. The other
@@ -39,9 +45,11 @@ pub spec fn Readers.let_through(
   }
 }
 
-// Whether each remark that was on the trail is still there, or has gone out.
-spec fn Readers.keeps_trail_of(self, was: Readers, reader: Name) -> Bool {
+// Whether each remark that was on the trail is still there, has gone out, or lacks a question.
+spec fn Readers.keeps_trail_of(self, was: Readers, board: Board, reader: Name) -> Bool {
   every id: RemarkId {
-    if was.is_on_trail(reader, id) and @owes(reader, id) { @is_on_trail(reader, id) }
+    if was.is_on_trail(reader, id) and @owes(reader, id) {
+      @is_on_trail(reader, id) or @lacks_question_of(board, reader, id)
+    }
   }
 }

@@ -7,41 +7,76 @@ pub spec fn Readers.work_left(self, board: Board, reader: Name) -> Int {
 }
 
 spec fn Readers.work_at(self, board: Board, reader: Name, cursors: Cursors) -> Int {
-  @work_before(board, reader, board.size)
+  @work_before(board, reader, cursors.resume_end, board.size)
     + max(board.size - cursors.offered, 0)
     + max(board.overdue - cursors.settled, 0)
     + max(cursors.recheck_end - cursors.recheck_from, 0)
     + 2 * max(@feeds.size(reader) - cursors.woken, 0)
     + @waves.count_in(:under(reader))
+    + 2 * max(board.decided - cursors.heard, 0)
+    + max(board.decided - cursors.resume_from, 0)
+    + if cursors.resume_end < board.decided { 7 * board.size + 1 } else { 0 }
 }
 
-spec fn Readers.work_before(self, board: Board, reader: Name, end: Arrival) -> Int {
-  claim 0 <= result <= 134 * end
+spec fn Readers.work_before(
+  self,
+  board: Board,
+  reader: Name,
+  resume_end: Decision,
+  end: Arrival,
+) -> Int {
+  claim 0 <= result <= 140 * end
 
   if end == 0 {
     0
   } else {
-    @work_before(board, reader, end - 1) + @work_for(board, reader, end - 1)
+    @work_before(board, reader, resume_end, end - 1) + @work_for(board, reader, resume_end, end - 1)
   }
 }
 
-// A remark can go on the trail, go out, join a wave, leave it, and leave the trail. Each dependency
+// A remark can be searched, be taken up again, go out, join a wave and leave it. Each dependency
 // can get a marker, join a wave, leave it, and wake the remark.
-spec fn Readers.work_for(self, board: Board, reader: Name, arrival: Arrival) -> Int {
-  claim 0 <= result <= 134
+spec fn Readers.work_for(
+  self,
+  board: Board,
+  reader: Name,
+  resume_end: Decision,
+  arrival: Arrival,
+) -> Int {
+  claim 0 <= result <= 140
 
   id = board.arrivals.row(arrival) else return 0
   remark = board.remarks.row(id) else return 0
-  own = match (@owes(reader, id), @is_on_trail(reader, id)) {
-    (true, false) => 5
-    (true, true) => 4
-    (false, true) => 1
-    (false, false) => 0
+  is_due = @deferred.row((reader, arrival)) is some(hold)
+    and not board.is_undecided_after(hold.blocker, resume_end)
+  own = @search_work(board, reader, resume_end, id)
+    + (if is_due { 1 } else { 0 })
+    + if @owes(reader, id) { 3 } else { 0 }
+  is_stale = @holds.row((reader, arrival)) is some(hold)
+    and (@feeds.has_gone_out(reader, hold.blocker)
+      or board.was_rejected(hold.blocker)
+      or not remark.dependencies.has(hold.blocker))
+  own + 4 * count_missing(@feeds, reader, remark.dependencies) + if is_stale { 1 } else { 0 }
+}
+
+// A remark can go on the trail and leave it, twice if it's looped, and then spread its parking.
+spec fn Readers.search_work(
+  self,
+  board: Board,
+  reader: Name,
+  resume_end: Decision,
+  id: RemarkId,
+) -> Int {
+  is_looped = @looped.row((reader, id)) is not none
+  searching = if @is_on_trail(reader, id) {
+    if is_looped { 3 } else { 5 }
+  } else if @owes(reader, id) and not @is_parked(board, reader, id, resume_end) {
+    if is_looped { 4 } else { 6 }
+  } else {
+    if is_looped { 2 } else { 0 }
   }
 
-  is_stale = @holds.row((reader, arrival)) is some(hold)
-    and (@feeds.has_gone_out(reader, hold.blocker) or not remark.dependencies.has(hold.blocker))
-  own + 4 * count_missing(@feeds, reader, remark.dependencies) + if is_stale { 1 } else { 0 }
+  searching + if @spreading.row((reader, id)) is none { 0 } else { 1 }
 }
 
 spec fn count_missing(all: Feeds, reader: Name, ids: [RemarkId]) -> Int {
@@ -64,27 +99,56 @@ spec fn Readers.has_less_work(
     <= was.work_at(board, reader, was_at)
 }
 
-// **The work is bounded,** by the size of the board and of the feed.
+// **The work is bounded,** by the sizes of the board and the feed, and the number of decisions.
 pub proof fn work_is_bounded(readers: Readers, board: Board, reader: Name) {
   require board.is_valid(), readers.is_valid(board)
-  claim 0 <= readers.work_left(board, reader) <= 137 * board.size + 2 * readers.feeds.size(reader)
+  claim 0
+    <= readers.work_left(board, reader)
+    <= 150 * board.size + 4 * board.decided + 2 * readers.feeds.size(reader)
 }
 
 // If no remark's work has grown, the total has fallen by as much as any one's has.
-proof fn savings_add_up(was: Readers, now: Readers, board: Board, reader: Name, end: Arrival) {
+proof fn savings_add_up(
+  was: Readers,
+  now: Readers,
+  board: Board,
+  reader: Name,
+  resume_end: Decision,
+  end: Arrival,
+) {
   spec none_grew = every arrival in 0..end {
-    now.work_for(board, reader, arrival) <= was.work_for(board, reader, arrival)
+    now.work_for(board, reader, resume_end, arrival)
+      <= was.work_for(board, reader, resume_end, arrival)
   }
 
-  spec saving = was.work_before(board, reader, end) - now.work_before(board, reader, end)
+  spec saving = was.work_before(board, reader, resume_end, end)
+    - now.work_before(board, reader, resume_end, end)
   claim if none_grew { saving >= 0 }
   claim if none_grew {
     every arrival in 0..end {
-      saving >= was.work_for(board, reader, arrival) - now.work_for(board, reader, arrival)
+      saving
+        >= was.work_for(board, reader, resume_end, arrival)
+          - now.work_for(board, reader, resume_end, arrival)
     }
   }
 
-  if end > 0 { savings_add_up(was, now, board, reader, end - 1) }
+  if end > 0 { savings_add_up(was, now, board, reader, resume_end, end - 1) }
+}
+
+// When more decisions count, each remark may have to be searched and taken up again.
+proof fn decisions_add_little(
+  readers: Readers,
+  board: Board,
+  reader: Name,
+  resume_end: Decision,
+  end: Arrival,
+) {
+  claim readers.work_before(board, reader, board.decided, end)
+    <= readers.work_before(board, reader, resume_end, end) + 7 * end
+
+  if end > 0 {
+    decisions_add_little(readers, board, reader, resume_end, end - 1)
+  }
 }
 
 proof fn fewer_are_missing(was: Feeds, now: Feeds, reader: Name, ids: [RemarkId]) {
@@ -102,6 +166,27 @@ proof fn fewer_are_missing(was: Feeds, now: Feeds, reader: Name, ids: [RemarkId]
   if not ids.is_empty() { fewer_are_missing(was, now, reader, ids[..ids.size - 1]) }
 }
 
+proof fn a_link_is_progress(
+  was: Readers,
+  now: Readers,
+  board: Board,
+  reader: Name,
+  resume_end: Decision,
+  id: RemarkId,
+) {
+  require identical(now, Readers { ..was, trails: now.trails }),
+    now.trails.differs_only_at(was.trails, (reader, id))
+  require now.is_on_trail(reader, id),
+    not was.is_on_trail(reader, id),
+    board.remarks.row(id) is not none
+  claim if board.is_valid() and was.may_search(board, reader, id, resume_end) {
+    now.work_before(board, reader, resume_end, board.size)
+      < was.work_before(board, reader, resume_end, board.size)
+  }
+
+  savings_add_up(was, now, board, reader, resume_end, board.size)
+}
+
 proof fn a_line_is_progress(was: Readers, now: Readers, board: Board, reader: Name, entry: Entry) {
   require board.is_valid(), identical(now, Readers { ..was, feeds: now.feeds })
   require now.feeds.extends(was.feeds, reader), now.feeds.size(reader) == was.feeds.size(reader) + 1
@@ -109,25 +194,31 @@ proof fn a_line_is_progress(was: Readers, now: Readers, board: Board, reader: Na
     now.feeds.position_of(reader, entry) is not none
   require match entry {
     :remark(id) => was.owes(reader, id) and board.remarks.row(id) is not none
-    :gap(id) | :removed(id) =>
+    :removed(id) => not was.feeds.has_gone_out(reader, id)
+      and any reply: RemarkId { names(board, reply, id) }
+    :gap(id) =>
       not was.feeds.has_gone_out(reader, id) and is_marker_due(board, was.groups(reader), id)
   }
 
   claim now.work_left(board, reader) < was.work_left(board, reader)
 
+  resume_end = was.cursors_of(reader).resume_end
   prove every arrival in 0..board.size {
-    now.work_for(board, reader, arrival) <= was.work_for(board, reader, arrival)
+    now.work_for(board, reader, resume_end, arrival)
+        <= was.work_for(board, reader, resume_end, arrival)
       and if board.arrivals.row(arrival) is some(id)
-          and (entry == :remark(id) or (entry is :gap(missing) and names(board, id, missing))) {
-            now.work_for(board, reader, arrival) + 3 <= was.work_for(board, reader, arrival)
-          }
+          and (entry == :remark(id)
+            or (entry is :gap(missing) | :removed(missing) and names(board, id, missing))) {
+              now.work_for(board, reader, resume_end, arrival) + 3
+                <= was.work_for(board, reader, resume_end, arrival)
+            }
   } by {
     if board.arrivals.row(arrival) is some(id) and board.remarks.row(id) is some(remark) {
       fewer_are_missing(was.feeds, now.feeds, reader, remark.dependencies)
     }
   }
 
-  savings_add_up(was, now, board, reader, board.size)
+  savings_add_up(was, now, board, reader, resume_end, board.size)
   if entry is :gap(missing) {
     prove any id: RemarkId { names(board, id, missing) }
   }

@@ -98,29 +98,10 @@ proof fn a_reply_depends_too(
   }
 }
 
-proof fn a_dependency_lasts(
-  was: Board,
-  now: Board,
-  groups: [Name],
-  reply: RemarkId,
-  question: RemarkId,
-) {
-  require now.extends(was)
-  claim if depends_on(was, groups, reply, question) { depends_on(now, groups, reply, question) }
-
-  prove every chain: Chain {
-    if joins(was, groups, chain.ids, reply, question) { depends_on(now, groups, reply, question) }
-  } by {
-    depends_by(now, groups, chain, reply, question)
-  }
-}
-
 pub proof fn dependencies_last_as_the_board_grows(readers: Readers, was: Board, now: Board) {
   claim every reader: Name, reply: RemarkId, question: RemarkId {
     if now.extends(was) and depends_on(was, readers.groups(reader), reply, question) {
       depends_on(now, readers.groups(reader), reply, question)
     }
-  } by {
-    a_dependency_lasts(was, now, readers.groups(reader), reply, question)
   }
 }

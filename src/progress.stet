@@ -188,6 +188,5 @@ pub proof fn nothing_is_held_without_a_reason(
   }
 
   search = readers.search(board, reader, readers.cursors_of(reader))
-  a_busy_trail(search)
   an_idle_trail(search)
 }

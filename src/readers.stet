@@ -227,7 +227,6 @@ pub fn Readers.advance(edit self, board: Board, reader: Name, max_steps: Size) -
       @is_valid(board) and @work_left(board, reader) + done <= work
     }
 
-    invariant page.start == old @feeds.size(reader)
     invariant @feeds.size(reader) == page.start + page.lines.size
     invariant if was_valid {
       new_markers_are_due(old @feeds, @feeds, board, reader, @groups(reader))

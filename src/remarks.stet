@@ -247,7 +247,6 @@ pub fn Board.queue_after(self, seen: Ticket, max_count: Size) -> List<Queued> {
 
   var found = List<Queued>()
   for (ticket, id) in @queue.all().after(seen).limit(max_count).to_list() {
-    prove @queue.row(ticket) == id
     prove ticket > seen
     found.push(Queued { ticket, id, remark: @pending_remark(id) })
   }

@@ -141,6 +141,13 @@ pub proof fn nothing_is_repeated(all: Feeds, reader: Name, first: Position, seco
   }
 }
 
+// Nor does a feed have both kinds of marker for one remark.
+pub proof fn one_marker_is_enough(all: Feeds, reader: Name, first: Position, second: Position) {
+  claim if all.is_valid() and all.entries.row((reader, first)) is some(:gap(id)) {
+    all.entries.row((reader, second)) != :removed(id)
+  }
+}
+
 // This says what `fits` means for the lines that a reader is sent, without the tables of positions.
 pub proof fn a_question_comes_first(
   all: Feeds,

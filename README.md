@@ -1,13 +1,15 @@
 # Questions Before Answers
 
-A UDP broker for classroom discussions on a patchy network. Students post numbered remarks to study groups, and name the remarks that each one depends on. Each reader has a *feed*, and a remark only goes into it after its dependencies have. Those in groups that the reader doesn't follow are skipped, and one that doesn't turn up in time gets a gap marker.
+A UDP broker for classroom discussions on a patchy network. Students post numbered remarks to study groups, and name the remarks that each one depends on. Each reader has a *feed*, and a remark only goes into it after its dependencies have. Those in groups that the reader doesn't follow are skipped, and one that doesn't turn up in time gets a gap marker. Teachers can approve remarks before the class sees them.
 
 ## Run it
-Build it with `stet build`, and give each student a secret token of at least 16 random characters, with no spaces. Nothing slows down guesses, so a short one isn't safe.
+Build it with `stet build`, and give each student and teacher a secret token of at least 16 random characters, with no spaces. Nothing slows down guesses, so a short one isn't safe.
+
+**Packets aren't encrypted or signed. Anyone who can watch the network can copy a token, including a teacher's,** and can read remarks as they pass, even pending ones.
 ```sh
 TOKENS=ann:ann-0123456789abcdef,bob:bob-0123456789abcdef tmp/main --listen 127.0.0.1:4700
 ```
-It prints `ready`, and runs until Ctrl-C or SIGTERM. In a classroom, listen on `0.0.0.0:4700`. `--data DIR` says where it saves the discussions (`data` by default), and `--wait 30s` how long a remark waits for a missing one. It exits with 2 for a bad setting, 3 if the data is in use, and 4 if that's damaged.
+It prints `ready`, and runs until Ctrl-C or SIGTERM. In a classroom, listen on `0.0.0.0:4700`. `--data DIR` says where it saves the discussions (`data` by default), and `--wait 30s` how long a remark waits for a missing one. `--teachers tess,tom` says which names in `TOKENS` are teachers. It exits with 2 for a bad setting, 3 if the data is in use, and 4 if that's damaged.
 
 Here, in bash, Bob's answer reaches the broker ahead of Ann's question:
 ```sh
@@ -36,11 +38,21 @@ A request is one line of UTF-8 in one datagram. It's safe to repeat, so a laptop
 
 | Request | Reply |
 |-|-|
-| `POST token group number [id…] :text` | `SAVED id` once it's on disk, also for a repeat. `TAKEN id` if a different remark has that id, and `FULL id` if the student's quota is used up. The ids are the remark's dependencies. |
+| `POST token group number [id…] :text` | `SAVED id` once it's on disk, or `PENDING id` if it needs a teacher's approval. A repeat says where it stands: `PENDING id`, `SAVED id` or `REJECTED id`. `TAKEN id` if a different remark has that id, and `FULL id` if the student's quota is used up. The ids are the remark's dependencies. |
 | `FOLLOW token version [group…]` | `FOLLOWING version [group…]`, with the list that's now in force. A list only replaces one with a lower version, so version 0 just asks. |
-| `READ token n` | `FEED n`, and then some lines of the feed from `n + 1` on, each `k REMARK id [id…] :text` or `k GAP id`. With no news, it waits a second and sends no lines. `AHEAD size` if the feed has fewer than `n` lines. |
+| `READ token n` | `FEED n`, and then some lines of the feed from `n + 1` on, each `k REMARK id [id…] :text`, `k GAP id` or `k REMOVED id`. With no news, it waits a second and sends no lines. `AHEAD size` if the feed has fewer than `n` lines. |
 
 In a READ, `n` is how many lines the laptop has. **It should ignore a page whose `FEED n` isn't that number,** which is a late or repeated one.
+
+Only teachers may send these, and anyone else gets `DENIED`.
+
+| Request | Reply |
+|-|-|
+| `SCREEN token group version on` (or `off`) | `SCREENING group version on` (or `off`), with the setting that's now in force. Versions work as in FOLLOW, for each group. Every group starts at version 0 and on. A change only affects later remarks. |
+| `QUEUE token n` | At once, `WAITING n total`, where total counts all pending remarks. Then a page of those with `k` above `n`, lowest first, each `k id [id…] :text`. `k` counts from 1 across all groups, and is never reused. |
+| `APPROVE token id`, `REJECT token id` | `APPROVED id` or `REJECTED id`, whichever stands, since the first decision is final. A remark that was never pending counts as approved. One that hasn't been posted gets `UNKNOWN id`. |
+
+A student's new remark in a screened group is *pending* until a teacher decides. It's in no feed, even its author's, and whatever depends on it is held, even past its wait, unless the reader already has its GAP. An approved remark is treated as having just arrived. A rejected one never goes out. A reader gets `REMOVED` for it ahead of the first remark that names it, unless they have its GAP. Without `--teachers`, no new remark is pending, and any that already are stay so.
 
 Any request may get `DENIED` for a wrong token, `BAD` if it's malformed or over a limit, or `BUSY`, which means try again later. A datagram gets no reply unless it begins with one of those verbs and a space.
 
@@ -48,9 +60,10 @@ Any request may get `DENIED` for a wrong token, `BAD` if it's malformed or over 
 |-|-|
 | A student's or a group's name | 1 to 32 of `a-z`, `0-9`, `-` and `_` |
 | A remark | A number from 1 to 999,999,999, up to 32 dependencies, and 1 to 1,000 bytes of text with no control codes, tabs or marks that change its direction |
-| A FOLLOW's version | 0 to 999,999,999 |
-| A student | 20,000 remarks, and 64 groups at a time |
-| A student's rate | 20 POSTs and FOLLOWs a second, in bursts of 200, and 500 READs a second, of which 16 may be waiting at once |
+| A FOLLOW's or a SCREEN's version | 0 to 999,999,999 |
+| A page of a feed or the queue | 32 lines, and 1,400 bytes unless its first line needs more |
+| A student or a teacher | 20,000 remarks, including pending and rejected ones, and 64 groups at a time |
+| Their rate | 500 READs and QUEUEs a second, with 16 READs waiting at once, and 20 other requests a second, in bursts of 200 |
 
 ## How we know that it works
 The rules are numbered as in NOTES.md. The proofs take the store library's word for its tables and its changes. They start from an empty data folder, and cover the changes that finish, since one that panics saves nothing.
@@ -61,29 +74,37 @@ The rules are numbered as in NOTES.md. The proofs take the store library's word 
 - *Only tested:* That the answer's text has those lines, and is sent. A page that's lost is sent again unchanged, even if the groups have changed since.
 
 **2. A stalled conversation delays no other**
-- *Proved:* However much is held or overdue, the broker looks at a reader's next new remark within 10 steps, each of which adds at most one line. If its own dependencies have gone out, it goes out then, unless an overdue remark depends on it and is being cleared. A remark that has been looked at never counts as new again, even after a change of groups.
-- *Proved:* Once a reader is caught up, a remark is only held if its wait isn't over and the feed lacks one of its own dependencies in their groups.
+- *Proved:* However much is held or overdue, the broker looks at a reader's next new remark within 10 steps, each of which adds at most one line, not counting those that add a REMOVED. If its own dependencies have gone out or been rejected, it goes out then, unless an overdue remark depends on it and is being cleared. A remark that has been looked at never counts as new again, even after a change of groups.
+- *Proved:* Once a reader is caught up, an approved remark is only held if the feed lacks one of its own dependencies in their groups that wasn't rejected. A remark that goes into the queue gives no reader any steps to take.
 - *Only tested:* How long a step takes, and that a reply which arrived ahead of its question also gets past a stall of any shape. Conversations that need markers do queue behind each other.
+- *Only tested:* That unrelated markers get past remarks that are held for a teacher. Each of those takes a reader a few steps to set aside when its wait ends, and again after the decision if it's still held. A marker can wait for one such search, which is under a second for one reader and a chain of 19,500.
 
 **3. No repeats**
 - *Proved:* No remark or marker is in a feed twice, and posting an id again changes nothing. A saved remark or line is never changed or removed, which is also checked on every change.
 
 **4. Every remark arrives**
-- *Proved:* A line goes into a feed only if the reader follows its group. A reader who's caught up has every remark in their groups whose wait is over.
-- *Proved:* A reader does catch up. Each time that a page is made for them, they've caught up or a count of the steps left has fallen. It's at most 137 for each remark on the board and two for each line in their feed. New remarks, ended waits and a change of groups can raise it.
+- *Proved:* A line goes into a feed only if the reader follows its group. A reader who's caught up has every approved remark in their groups whose wait is over, unless it depends on a pending one whose GAP they don't have, directly or through approved remarks in those groups.
+- *Proved:* A reader does catch up. Each time that a page is made for them, they've caught up or a count of the steps left has fallen. It's at most 150 for each approved remark, four for each decision and two for each line in their feed. New remarks, decisions, ended waits and a change of groups can raise it.
 - *Only tested:* That a READ goes on making pages until it has a line, and wakes for news. The rows that a step looks up are proved to be there, but other panics aren't ruled out.
 
 **5. Markers**
-- *Proved:* A marker is only for a remark that an overdue one depends on, directly or not. That remark either hasn't arrived or is part of a loop, and isn't in the feed already.
+- *Proved:* A GAP is only for a remark that an overdue one depends on, directly or through approved remarks. That remark either hasn't been posted or is part of a loop of approved ones, and isn't in the feed already.
+- *Proved:* A REMOVED is only for a rejected remark that's named by an approved one, which is in the reader's groups and not yet in their feed. No feed has both markers for one remark.
 - *Proved:* Only the timer makes a remark overdue. It picks just those that it saw on the board at least a whole wait earlier.
-- *Only tested:* That the overdue remark is still unsent when the marker is made. That the timer is given the real time, the board's size and `--wait`, and that it ticks and saves on time.
+- *Only tested:* That the overdue remark is still unsent when the marker is made, that a REMOVED waits until its reply is ready, and that a loop which depends on a pending remark isn't broken before the decision. That the timer is given the real time, the board's size and `--wait`, and that it ticks and saves on time.
 
 **6. Nothing confirmed is lost**
-- *Proved:* `SAVED` is only chosen once the store has confirmed the change that posted the remark.
+- *Proved:* `SAVED` and `PENDING`, and the answer to a decision or a SCREEN, are only chosen once the store has confirmed the change.
+- *Proved:* No change alters a posted remark or a decision, ends a remark's being pending except with a decision, or replaces a group's setting except with a higher version.
 - *Only tested:* That what was confirmed or sent survives a crash, a power cut or a disk fault, in simulation.
+
+**7. Teachers see remarks first**
+- *Proved:* If there are teachers, a student's new remark in a screened group is pending, unless their quota refuses it. No line that's picked for a page of a feed has the text of a pending or rejected remark.
+- *Proved:* The queue is only read, a remark decided on or a setting changed for a request whose token is a teacher's. Each entry that's picked for a QUEUE is pending, is as it was posted, and has a `k` above `n`.
+- *Only tested:* Reading `--teachers`, that a reply goes to the laptop that asked, and that QUEUE has the right total, is in order and leaves nothing out.
 
 **Tokens and limits**
 - *Proved:* A request only posts, follows or reads as the student whom the library found for its token, and any token that it rejects gets `DENIED`. A new remark is accepted unless its author's quota is used up, and only their own new remarks count toward that.
 - *Only tested:* Parsing, the text of replies, that a bad request is answered, the limits' sizes, the limits on rates and on waiting READs, and that no token shows in a reply or the log.
 
-Generated lessons also check each line of each page against a plain model. test/classroom.py runs the whole program: 30 laptops that lose, repeat and delay packets while the broker is killed, a laptop that's stuck repeating a READ, and a chain of nearly 20,000 remarks, both while it's stalled and once it's overdue.
+Generated lessons, with and without a teacher, also check each line of each page against a plain model. test/classroom.py runs the whole program: 30 laptops that lose, repeat and delay packets while the broker is killed, a laptop that's stuck repeating a READ, and a chain of nearly 20,000 remarks, while it's stalled, overdue, pending, or held for a pending one.

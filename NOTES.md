@@ -1,21 +1,23 @@
 # Notes
 
 ## Open questions about the spec
-- **Does an approved remark get a whole wait if an overdue reply is held for it?** No. It's treated as any remark that has just arrived, so the reply's wait ends its own, and what it lacks is marked at once. Otherwise the reply would be held for a missing remark after its wait, against rule 4.
-- **Does a pending remark hold things through a remark whose GAP the reader already has?** No. If B turns up after its GAP and names a pending remark, B is held, but a reply to B isn't. A marker has always freed all of its remark's replies.
-- **When is a remark "on its way", so that it brings a REMOVED?** Once it lacks nothing but such markers. So a remark that's still held for something else brings none yet.
+- **What if a new remark names one in the backlog of a `+` group?** The ticket doesn't say. The reader follows that group, so rule 1 forbids skipping the question, and rule 5 forbids a GAP for it. So it's sent first, after whatever it depends on in turn, and the rest of the backlog stays out. If laptops always name the last remark that they saw, one reply can bring most of a group's history. Avoiding that would take a new kind of marker, or an exception to rule 1.
+- **Do a new remark's own REMOVED markers hold up the new remarks behind it?** Up to 8 go out with it, in order. If it needs more, later remarks go first, as many as 8 steps allow. New remarks that each need more than 8 do queue behind each other.
 
 ## Rules that must always hold
-1. I'm never sent a reply before its question, or a marker for that question, if I follow the question's group.
-2. A stalled conversation never delays one that's unrelated to it. However many remarks await a teacher, they delay no unrelated conversation, nor its markers.
+1. I'm never sent a reply before its question, or a marker for that question, if I follow the question's group, with or without `+`.
+2. A stalled conversation never delays one that's unrelated to it. However many remarks await a teacher, they delay no unrelated conversation, nor its markers. However many REMOVED markers one conversation needs, they don't hold up an unrelated new remark: my next new remark is looked at within 10 steps, leaving out only its own markers.
 3. I never get a remark twice, however often its packet is repeated, and it never changes.
-4. I get every approved remark in the groups that I follow, and none from other groups. Once its wait is over, it's no longer held for a missing one. It is held while it depends on a pending one, directly or not, unless I already have that one's GAP.
+4. I get every approved remark in the groups that I follow, and none from other groups. In a group with `+`, that's each one that arrives after my starting point, and a backlog remark only comes if one that I'm to get depends on it. Once its wait is over, it's no longer held for a missing one. It is held while it depends on a pending one, directly or not, unless I already have that one's GAP.
 5. A remark is only marked as a gap once a remark that needs it has had its wait, and only if it hasn't turned up or is part of a loop of remarks that name each other. It's only marked as removed if it was rejected and a remark on its way to me names it. I get at most one marker for it.
-6. Once the broker has confirmed a remark, pending or not, a decision or a setting, or has sent me a line, a crash or a power cut doesn't lose or change it, and no late or repeated packet undoes it.
+6. Once the broker has confirmed a remark, pending or not, a decision, a setting or a starting point, or has sent me a line, a crash or a power cut doesn't lose or change it, and no late or repeated packet undoes it.
 7. No student is ever sent the text of a remark that's pending or rejected. Only a teacher can see the queue, decide on a remark or change a group's screening.
 
 ## Other rules
 - When a remark's wait is over, so is the wait of everything that it's held for, directly or not. One that turns up after its marker is delivered, once, and has a wait of its own.
+- An approved remark is treated as one that has just arrived. So if an overdue reply is held for it, what it lacks is marked at once, with no new wait.
+- A marker frees all of its remark's replies. If B turns up after its GAP and names a pending remark, B is held, but a reply to B isn't.
+- A remark is "on its way", and brings a REMOVED, once it lacks nothing but such markers. One that's still held for something else brings none yet.
 - A marker is for the remark that's missing, and not for one that has arrived and is held behind it.
 - Order doesn't pass through a group that the reader doesn't follow, or through a rejected remark. If C names such a B and B names A, C may come before A, unless it names A too.
 - A student's remark 2 depends on their remark 1 only if it says so.
@@ -26,9 +28,11 @@
 - A lost page is sent again as it was. So the order in rule 1 goes by the groups that were followed when a line was first sent.
 - A new remark doesn't wait for held ones that are going out, so it may come in the middle of them. Conversations whose questions have gone out take turns, a remark at a time.
 - A conversation whose wait is over and which is being sent is no longer stalled. Those go oldest first, after any whose questions have gone out. One that was held for a teacher and still needs gaps marked goes after them, in the order of the decisions.
-- A reader who's behind gets older remarks first.
+- A reader who's behind gets older remarks first, except that one which needs more than 8 REMOVED markers lets later ones go ahead.
 - Replies that were held for the same question go out in the order that they arrived, unless their waits are over.
-- Joining a group brings its earlier remarks, after any overdue conversation that's being sent. So its questions may come after replies that were sent while it wasn't followed. New remarks don't wait for them.
+- Joining a group without `+` brings its earlier remarks, after any overdue conversation that's being sent. So its questions may come after replies that were sent while it wasn't followed. New remarks don't wait for them.
+- A backlog remark is brought by an approved, unsent reply in any group that the reader follows, unless they have its marker. It may come while that reply is still held for something else. It keeps the wait that it had, so if that's over, what it lacks is marked at once.
+- Conversations that need backlog remarks take turns at finding them, and between them get one turn in each round of those whose questions have gone out.
 - Leaving a group frees what was waiting for it. Its lines that have been sent stay in the feed, and rejoining doesn't repeat them.
 - Anyone with a token may post to and follow any group. Their own remarks are in their feed too, once approved, if they follow the group.
 - Nothing is ever deleted, even a rejected remark. To start a new term, use a new data folder, and have the laptops read from 0.

@@ -525,6 +525,42 @@ test "a wait starts at approval, and a remark that's rejected after its gap isn'
   })
 }
 
+fn reject_anns_remarks(count: Size) {
+  for number in 1..=count {
+    expect ask("ann", "POST maths {number} :Rude.") == "PENDING maths/ann/{number}"
+    expect ask("tess", "REJECT maths/ann/{number}") == "REJECTED maths/ann/{number}"
+  }
+}
+
+fn post_replies_to_62_remarks() {
+  for (number, first) in [(2, 1), (3, 32)] {
+    rejected = List.filled_by(31, i => "maths/ann/{first + i}").join(" ")
+    expect ask("tess", "POST maths {number} maths/tess/1 {rejected} :No.")
+      == "SAVED maths/tess/{number}"
+  }
+}
+
+fn read_all_ids(student: Str) -> List<Text> {
+  var ids = List<Text>()
+  loop {
+    page = read_ids(student, ids.size)
+    if page.is_empty() { return ids }
+    ids += page
+  }
+}
+
+test "one conversation's REMOVED markers don't hold up an unrelated new remark" {
+  with_teachers(1h, () => {
+    reject_anns_remarks(62)
+    post_replies_to_62_remarks()
+    expect_feed("cat", 0, [])
+    expect ask("tess", "POST maths 1 :Why?") == "SAVED maths/tess/1"
+    expect ask("tess", "POST art 1 :Blue.") == "SAVED art/tess/1"
+    ids = read_all_ids("cat")
+    expect ids.size == 66 and ids[..12].has("art/tess/1")
+  })
+}
+
 fn anns_entries(first: Size, last: Size) -> Text {
   List.filled_by(last - first + 1, i => "{first + i} maths/ann/{first + i} :Hi").join("\n")
 }

@@ -109,5 +109,3 @@ pub spec fn Page.shows(self, all: Feeds, board: Board, reader: Name) -> Bool {
       and line.shows(entry, board)
   }
 }
-
-pub spec fn Page.removed_count(self) -> Int { @lines.count(line => line is :removed(_)) }

@@ -196,7 +196,9 @@ pub fn Readers.advance(edit self, board: Board, reader: Name, max_steps: Size) -
   }
 
   // **A new remark gets through.** However much is held or overdue, one is looked at in every 10
-  // steps that don't add a REMOVED marker, and it goes out then if its own dependencies have.
+  // steps, apart from those that add its own REMOVED markers. It goes out then if its own
+  // dependencies have.
+  spec first_new = (old self).looked_at(reader)
   spec turn = (old self).turn(board, reader)
   claim if was_valid and @looked_at(reader) < board.size {
     @turn(board, reader)
@@ -204,23 +206,24 @@ pub fn Readers.advance(edit self, board: Board, reader: Name, max_steps: Size) -
         + if result.lines.is_empty() {
           max_steps
         } else {
-          result.lines.size - result.removed_count()
+          result.lines.size - count_own_markers(board, result.lines, first_new, @looked_at(reader))
         }
   }
 
   claim if was_valid {
-    @let_through(old self, board, reader, (old self).looked_at(reader), @looked_at(reader))
+    @let_through(old self, board, reader, first_new, @looked_at(reader))
   }
 
   var page = Page.new(@feeds.size(reader))
   for done in 0..max_steps {
     invariant page.lines.size <= done
     invariant if was_valid and @looked_at(reader) < board.size {
-      @turn(board, reader) >= turn + done - page.removed_count()
+      @turn(board, reader)
+        >= turn + done - count_own_markers(board, page.lines, first_new, @looked_at(reader))
     }
 
     invariant if was_valid {
-      @let_through(old self, board, reader, (old self).looked_at(reader), @looked_at(reader))
+      @let_through(old self, board, reader, first_new, @looked_at(reader))
     }
 
     invariant if was_valid {
@@ -237,6 +240,7 @@ pub fn Readers.advance(edit self, board: Board, reader: Name, max_steps: Size) -
     }
 
     if @is_caught_up(board, reader) { break }
+    proof own_markers_add_up(board, page.lines, first_new, @looked_at(reader))
     entry = @step(board, reader) else continue
     if not page.add(Line.of(entry, board)) { break }
     spec before = self
@@ -272,10 +276,8 @@ fn Readers.step(edit self, board: Board, reader: Name) -> Entry? {
   }
 
   claim if was_valid and was_at.offered < board.size {
-    is_its_turn = board.arrivals.row(was_at.offered) is some(id) and result == :remark(id)
-    @turn(board, reader)
-      >= (old self).turn(board, reader)
-        + if is_its_turn or result is some(:removed(_)) { 0 } else { 1 }
+    is_its_turn = result is some(entry) and is_own_entry(board, was_at.offered, entry)
+    @turn(board, reader) >= (old self).turn(board, reader) + if is_its_turn { 0 } else { 1 }
   }
 
   // A panic would strand the reader at this step, so each row that it looks up has to be there.
@@ -342,9 +344,7 @@ fn Readers.offer_next(edit self, board: Board, reader: Name, edit cursors: Curso
   proved require cursors.offered < board.size
   claim @took_a_step(cursors, result, old self, old cursors, board, reader)
   claim match result {
-    some(entry) => cursors == old cursors
-      and board.arrivals.row(cursors.offered) is some(id)
-      and (entry == :remark(id) or entry is :removed(_))
+    some(entry) => cursors == old cursors and is_own_entry(board, cursors.offered, entry)
     none => cursors.offered > old cursors.offered
   }
 
@@ -575,8 +575,7 @@ fn Readers.offer(
 
   claim @holds.differs_only_at(old @holds, (reader, arrival))
   claim match result {
-    some(entry) => board.arrivals.row(arrival) is some(id)
-      and (entry == :remark(id) or entry is :removed(_))
+    some(entry) => is_own_entry(board, arrival, entry)
       and identical(self, old self)
       and may_go_out(@feeds, board, reader, @groups(reader), entry)
     none => board.arrivals.row(arrival) is some(id)

@@ -5,7 +5,7 @@ part of readers
 pub spec fn Readers.looked_at(self, reader: Name) -> Arrival { @cursors_of(reader).offered }
 
 // A count that each step raises while there are new remarks. Every 10, one more has been looked at.
-// The exception is a step that adds a REMOVED marker, which a new remark may need first.
+// The exception is a step that adds one of the next new remark's own REMOVED markers.
 pub spec fn Readers.turn(self, board: Board, reader: Name) -> Int {
   claim 10 * @looked_at(reader) <= result < 10 * (@looked_at(reader) + 1)
 
@@ -14,6 +14,35 @@ pub spec fn Readers.turn(self, board: Board, reader: Name) -> Int {
   10 * cursors.offered
     + min(cursors.steps_ahead, max_steps_ahead)
     + if is_next_owed { 0 } else { 1 }
+}
+
+// Whether the entry is this arrival's remark, or a REMOVED marker for one that it names.
+spec fn is_own_entry(board: Board, arrival: Arrival, entry: Entry) -> Bool {
+  board.arrivals.row(arrival) is some(id)
+    and (entry == :remark(id) or (entry is :removed(rejected) and names(board, id, rejected)))
+}
+
+// How many of the lines are REMOVED markers that the arrivals from `first` to `last` name.
+pub spec fn count_own_markers(board: Board, lines: [Line], first: Arrival, last: Arrival) -> Int {
+  lines.count(line => is_own_marker(board, line, first, last))
+}
+
+spec fn is_own_marker(board: Board, line: Line, first: Arrival, last: Arrival) -> Bool {
+  line is :removed(id) and any arrival: Arrival {
+    first <= arrival <= last and is_own_entry(board, arrival, :removed(id))
+  }
+}
+
+proof fn own_markers_add_up(board: Board, lines: [Line], first: Arrival, last: Arrival) {
+  claim every later: Arrival {
+    if later >= last {
+      count_own_markers(board, lines, first, later) >= count_own_markers(board, lines, first, last)
+    }
+  }
+
+  if not lines.is_empty() {
+    own_markers_add_up(board, lines[..lines.size - 1], first, last)
+  }
 }
 
 // Whether a reply to this remark is held: it's in the reader's groups, and has yet to go out.

@@ -561,6 +561,17 @@ test "one conversation's REMOVED markers don't hold up an unrelated new remark" 
   })
 }
 
+test "nor do they if that conversation's remarks are new too" {
+  with_teachers(1h, () => {
+    reject_anns_remarks(62)
+    expect ask("tess", "POST maths 1 :Why?") == "SAVED maths/tess/1"
+    post_replies_to_62_remarks()
+    expect ask("tess", "POST art 1 :Blue.") == "SAVED art/tess/1"
+    ids = read_all_ids("cat")
+    expect ids.size == 66 and ids[..12].has("art/tess/1")
+  })
+}
+
 fn anns_entries(first: Size, last: Size) -> Text {
   List.filled_by(last - first + 1, i => "{first + i} maths/ann/{first + i} :Hi").join("\n")
 }

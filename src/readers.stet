@@ -16,7 +16,7 @@ import ./remarks { Arrival, Board, Decision, Name, RemarkId, Version }
 
 const max_groups = 64
 
-// How many steps of work on older remarks may go ahead of the next new one.
+// How many steps of work on other remarks may go ahead of the next new one.
 const max_steps_ahead = 8
 
 pub type Groups = List<Name> where it.size <= max_groups
@@ -37,7 +37,10 @@ data Cursors {
   // What was deferred for the decisions between these two is being taken up again.
   resume_from: Decision = 0,
   resume_end: Decision = 0,
+  previewed: Arrival = 0,  // Each new remark before this has had its chance to overtake.
 }
+
+fn Cursors.next_preview(self) -> Int { max(@previewed, @offered + 1) }
 
 fn Cursors.has_backlog(self, board: Board) -> Bool {
   @settled < board.overdue or @resume_from < board.decided or @recheck_from < @recheck_end
@@ -304,13 +307,19 @@ fn Readers.step(edit self, board: Board, reader: Name) -> Entry? {
   var cursors = @cursors_of(reader)
   proof a_busy_trail(@search(board, reader, cursors))
   has_news = cursors.offered < board.size
+  is_making_way = cursors.next_preview() < board.size
+    and cursors.steps_ahead < max_steps_ahead
+    and @needs_many_markers(board, reader, cursors.offered)
   is_turn_for_news = has_news
+    and not is_making_way
     and (cursors.steps_ahead >= max_steps_ahead or not @has_older_work(board, reader, cursors))
   entry = if is_turn_for_news {
     @offer_next(board, reader, edit cursors)
   } else {
     if has_news { cursors.steps_ahead += 1 }
-    if cursors.woken < @feeds.size(reader) {
+    if is_making_way {
+      @preview(board, reader, edit cursors)
+    } else if cursors.woken < @feeds.size(reader) {
       @queue_question(board, reader, edit cursors)
       none
     } else if cursors.heard < board.decided {
@@ -352,6 +361,33 @@ fn Readers.offer_next(edit self, board: Board, reader: Name, edit cursors: Curso
   cursors.offered += 1
   cursors.steps_ahead = 0
   none
+}
+
+// Lets a later remark overtake the next new one, whose REMOVED markers would hold it up.
+fn Readers.preview(edit self, board: Board, reader: Name, edit cursors: Cursors) -> Entry? {
+  proved require cursors.next_preview() < board.size
+  claim @took_a_step(cursors, result, old self, old cursors, board, reader)
+  claim cursors == Cursors { ..old cursors, previewed: cursors.previewed }
+
+  arrival = cursors.next_preview()
+  if not @needs_many_markers(board, reader, arrival) {
+    if @offer(board, reader, arrival, cursors) is some(entry) { return entry }
+  }
+
+  cursors.previewed = arrival + 1
+  none
+}
+
+// Whether a remark is ready, but its REMOVED markers would take more than a turn's steps.
+fn Readers.needs_many_markers(self, board: Board, reader: Name, arrival: Arrival) -> Bool {
+  if board.decided <= max_steps_ahead { return false }  // This saves reading the disk.
+  id = board.id_at(arrival)
+  dependencies = board.remark(id).dependencies
+  if dependencies.size <= max_steps_ahead { return false }
+  groups = @groups(reader)
+  is_owed(@feeds, reader, groups, id)
+    and dependencies.count(each => is_awaited(@feeds, reader, groups, each)) > max_steps_ahead
+    and @readiness(board, reader, id) is :ready(_)
 }
 
 // Looks again at a remark, now that the reader's groups have changed.

@@ -347,6 +347,41 @@ test "conversations that rejections free take turns" {
   expect class.next_page(max_steps: 20).words().has("a2")
 }
 
+// Posts a remark that names `count` rejected ones of its own.
+fn Class.post_after_rejected(edit self, id: Str, count: Size, after: Str = "") {
+  rejected = List.filled_by(count, i => "{id}{1_000 + i}")
+  for each in rejected {
+    @submit(each)
+    @decide(each, :rejected)
+  }
+
+  @post(id, after: "{after} {rejected.join(" ")}")
+}
+
+test "a new remark keeps its place with 8 markers, and lets a later one go first with 9" {
+  var class = class_following("m a")
+  count = each(8, 9)
+  class.post_after_rejected("m1", count)
+  class.post("a1")
+  sent = class.news()
+  expect sent.words().count() == count + 2
+  expect if count == 8 { sent.ends_with("m1 a1") } else { sent.starts_with("a1") }
+}
+
+test "a remark waits under 10 lines for each new one ahead of it, whatever markers those need" {
+  var class = class_following("m a")
+  (ahead, is_chain, is_mixed) = (each(1, 2, 30), each(false, true), each(false, true))
+  for number in 1..=ahead {
+    question = if is_chain and number > 1 { "m{number - 1}" } else { "" }
+    count = if is_mixed and number % 2 == 0 { 0 } else { 31 }
+    class.post_after_rejected("m{number}", count, after: question)
+  }
+
+  class.post_after_rejected("a1", each(0, 1))
+  if each(false, true) { class.end_waits() }
+  expect class.news().words().list().find("a1") is some(position) and position < 10 * ahead
+}
+
 // ## Pending remarks
 
 test "what depends on a pending remark is held past its wait, and other markers go ahead" {

@@ -9,6 +9,7 @@ pub spec fn Readers.work_left(self, board: Board, reader: Name) -> Int {
 spec fn Readers.work_at(self, board: Board, reader: Name, cursors: Cursors) -> Int {
   @work_before(board, reader, cursors.resume_end, board.size)
     + max(board.size - cursors.offered, 0)
+    + max(board.size - cursors.previewed, 0)
     + max(board.overdue - cursors.settled, 0)
     + max(cursors.recheck_end - cursors.recheck_from, 0)
     + 2 * max(@feeds.size(reader) - cursors.woken, 0)
@@ -104,7 +105,7 @@ pub proof fn work_is_bounded(readers: Readers, board: Board, reader: Name) {
   require board.is_valid(), readers.is_valid(board)
   claim 0
     <= readers.work_left(board, reader)
-    <= 150 * board.size + 4 * board.decided + 2 * readers.feeds.size(reader)
+    <= 151 * board.size + 4 * board.decided + 2 * readers.feeds.size(reader)
 }
 
 // If no remark's work has grown, the total has fallen by as much as any one's has.

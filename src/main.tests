@@ -662,3 +662,113 @@ test "a teacher who has no token is a bad setting" {
     expect run_command("{broker_settings().join(" ")} --teachers {teachers}").exit_code == 2
   })
 }
+
+// ## Following from now on
+
+fn with_long_wait(scenario: fn()) {
+  scenarios.run(main, settings: broker_settings() + ["--wait", "1h"], scenario)
+}
+
+fn post_art(number: Size, text: Str) {
+  expect ask("ann", "POST art {number} :{text}") == "SAVED art/ann/{number}"
+}
+
+fn follow(reader: Str, list: Str) { expect ask(reader, "FOLLOW {list}") == "FOLLOWING {list}" }
+
+test "a + leaves out that group's backlog, for that reader" {
+  with_long_wait(() => {
+    post_art(1, "Old.")
+    expect ask("ann", "POST maths 1 :Sum.") == "SAVED maths/ann/1"
+    follow("cat", "1 maths +art")
+    post_art(2, "New.")
+    expect read_all_ids("cat") == ["maths/ann/1", "art/ann/2"]
+    follow("bob", "1 art")
+    expect read_all_ids("bob") == ["art/ann/1", "art/ann/2"]
+  })
+}
+
+test "no repeat, later list, late list or crash moves a starting point" {
+  with_long_wait(() => {
+    post_art(1, "Old.")
+    follow("cat", "1 +art")
+    post_art(2, "New.")
+    follow("cat", "1 +art")
+    follow("cat", "2 +art maths")
+    expect ask("cat", "FOLLOW 1 art") == "FOLLOWING 2 +art maths"
+    power_loss()
+    start([])
+    expect ask("cat", "FOLLOW 0") == "FOLLOWING 2 +art maths"
+    expect_feed("cat", 0, ["1 REMARK art/ann/2 :New."])
+  })
+}
+
+test "dropping the + brings the backlog" {
+  with_long_wait(() => {
+    post_art(1, "Old.")
+    follow("cat", "1 +art")
+    post_art(2, "New.")
+    expect_feed("cat", 0, ["1 REMARK art/ann/2 :New."])
+    follow("cat", "2 art")
+    expect_feed("cat", 1, ["2 REMARK art/ann/1 :Old."])
+  })
+}
+
+test "adding a + sets a new starting point, whether the group was followed or not" {
+  with_long_wait(() => {
+    follow("cat", "1 art")
+    post_art(1, "One.")
+    expect_feed("cat", 0, ["1 REMARK art/ann/1 :One."])
+    post_art(2, "Two.")
+    follow("cat", "2 +art")
+    post_art(3, "Three.")
+    expect_feed("cat", 1, ["2 REMARK art/ann/3 :Three."])
+    follow("cat", "3")
+    post_art(4, "Four.")
+    follow("cat", "4 +art")
+    post_art(5, "Five.")
+    expect_feed("cat", 2, ["3 REMARK art/ann/5 :Five."])
+  })
+}
+
+test "a remark that was pending at the starting point isn't backlog" {
+  scenarios.run(main, settings: broker_settings() + teacher_flags(1h), () => {
+    expect ask("ann", "POST art 1 :One.") == "PENDING art/ann/1"
+    expect ask("ann", "POST art 2 :Two.") == "PENDING art/ann/2"
+    expect ask("tess", "APPROVE art/ann/1") == "APPROVED art/ann/1"
+    follow("cat", "1 +art")
+    for id in ["art/ann/2", "art/ann/1"] { expect ask("tess", "APPROVE {id}") == "APPROVED {id}" }
+    expect_feed("cat", 0, ["1 REMARK art/ann/2 :Two."])
+  })
+}
+
+test "a + is no part of a name, and a group can't be listed both with and without it" {
+  with_long_wait(() => {
+    expect ask("cat", "FOLLOW 1 +art +art") == "FOLLOWING 1 +art"
+    too_many = List.filled_by(65, i => if i < 33 { "g{i}" } else { "+g{i}" }).join(" ")
+    for list in ["art +art", "+art art", "+", "++art", too_many[..]] {
+      expect ask("cat", "FOLLOW 2 {list}") == "BAD"
+    }
+
+    expect ask("ann", "POST +art 1 :Hi") == "BAD"
+    expect ask("cat", "FOLLOW 0") == "FOLLOWING 1 +art"
+    follow("cat", "2 {List.filled_by(64, i => "+{i.zero_pad(32)}").join(" ")}")
+  })
+}
+
+test "whatever fails, a confirmed starting point is kept" {
+  set_time_limit(120s)
+  with_long_wait(() => {
+    post_art(1, "Old.")
+    request = with_token("cat", "FOLLOW 1 +art")
+    replies = simulate(() => tasks.map_index(2, i => exchange("socket-{i}", request)))
+
+    power_loss()
+    start([])
+    post_art(2, "New.")
+    was_kept = ask("cat", "FOLLOW 0") == "FOLLOWING 1 +art"
+    expect was_kept or not replies.has("FOLLOWING 1 +art")
+    follow("cat", "1 +art")
+    expect ask("cat", "READ 0")
+      == if was_kept { "FEED 0\n1 REMARK art/ann/2 :New." } else { "FEED 0" }
+  })
+}

@@ -1,7 +1,7 @@
 // The text of requests and replies. README.md describes them.
 import ./feeds { Position }
 import ./pages { format_queue, Page, spaced }
-import ./readers { Groups, Subscription }
+import ./readers { GroupList, Groups, Subscription }
 import ./remarks {
   Dependencies, Name, Number, Queued, Remark, RemarkId, RemarkText, Screening, Ticket, Verdict,
   Version,
@@ -25,7 +25,7 @@ pub data Envelope { verb: Verb, token: Str, arguments: [u8] }
 
 pub type Request =
   | post(RemarkId, Remark)
-  | follow(Subscription)
+  | follow(GroupList)
   | read(Position)
   | screen(group: Name, Screening)
   | queue(seen: Ticket)
@@ -74,7 +74,7 @@ pub fn parse_request(envelope: Envelope, sender: Name) -> Request? {
   arguments = try envelope.arguments.utf8()
   match envelope.verb {
     :post => parse_post(arguments, sender)
-    :follow => :follow(try parse_subscription(arguments))
+    :follow => :follow(try parse_group_list(arguments))
     :read => :read(try Position.of(try arguments.trim().parse_digits(10)))
     :screen => parse_screen(arguments)
     :queue => :queue(try Ticket.of(try arguments.trim().parse_digits(10)))
@@ -99,13 +99,22 @@ fn parse_post(arguments: Str, author: Name) -> Request? {
   })
 }
 
-fn parse_subscription(arguments: Str) -> Subscription? {
+fn parse_group_list(arguments: Str) -> GroupList? {
   words = arguments.words().list()
   version = try Version.of(try (try words.first()).parse_digits(10))
-  var groups = List<Name>()
-  for word in words[1..] { groups.push_unique(try Name.of(word)) }
+  var groups = List<Name>(), from_now = List<Name>()
+  for word in words[1..] {
+    has_plus = word.starts_with("+")
+    group = try Name.of(word.trim_prefix("+"))
+    if groups.has(group) {
+      if from_now.has(group) != has_plus { return none }
+    } else {
+      groups.push(group)
+      if has_plus { from_now.push(group) }
+    }
+  }
 
-  Subscription { version, groups: try Groups.of(groups) }
+  GroupList { version, groups: try Groups.of(groups), from_now }
 }
 
 fn parse_screen(arguments: Str) -> Request? {
@@ -139,7 +148,10 @@ pub fn format_reply(reply: Reply) -> Text {
     :unknown(id) => "UNKNOWN {id}\n"
     :taken(id) => "TAKEN {id}\n"
     :over_quota(id) => "FULL {id}\n"
-    :following(Subscription { version, groups }) => "FOLLOWING {version}{spaced(groups)}\n"
+    :following(Subscription { version, groups, starts }) => {
+      words = groups.map(group => "{if starts.has(group) { "+" } else { "" }}{group}")
+      "FOLLOWING {version}{spaced(words)}\n"
+    }
     :screening(group, Screening { version, is_on }) =>
       "SCREENING {group} {version} {if is_on { "on" } else { "off" }}\n"
     :waiting(seen, total, queue) => format_queue(seen, total, queue)

@@ -21,7 +21,14 @@ const max_steps_ahead = 8
 
 pub type Groups = List<Name> where it.size <= max_groups
 
-pub data Subscription { version: Version = 0, groups: Groups = [] }
+// What a FOLLOW asks for. `from_now` has those of its groups that came with a `+`.
+pub data GroupList { version: Version, groups: Groups, from_now: List<Name> = [] }
+
+pub data Subscription {
+  version: Version = 0,
+  groups: Groups = [],
+  starts: Map<Name, Arrival> = Map(),  // Each `+` group's backlog is what arrived before this.
+}
 
 data Cursors {
   offered: Arrival = 0,       // Each remark before this is released, held, chased or passed over.
@@ -105,18 +112,28 @@ pub fn Readers.subscription(self, reader: Name) -> Subscription {
 
 pub fn Readers.groups(self, reader: Name) -> Groups { @subscription(reader).groups }
 
+// A group without a `+` has no backlog, so it starts at 0.
+pub fn Readers.start(self, reader: Name, group: Name) -> Arrival {
+  @subscriptions.read(reader, subscription => subscription.starts.get(group) else 0) else 0
+}
+
 // Does nothing unless `wanted` is newer than the reader's subscription.
-pub fn Readers.follow(edit self, reader: Name, wanted: Subscription) {
+pub fn Readers.follow(edit self, board: Board, reader: Name, wanted: GroupList) {
   spec is_newer = wanted.version > (old @subscription(reader)).version
   claim if is_newer { @groups(reader) == wanted.groups } else { identical(self, old self) }
   claim @subscriptions.differs_only_at(old @subscriptions, reader)
   claim every anyone: Name { @looked_at(anyone) == (old self).looked_at(anyone) }
-  claim every board: Board {
-    if (old self).is_valid(board) { @is_valid(board) }
-  }
+  claim if (old self).is_valid(board) { @is_valid(board) }
 
-  if wanted.version <= @subscription(reader).version { return }
-  @subscriptions.put(reader, wanted)
+  was = @subscription(reader)
+  if wanted.version <= was.version { return }
+  var starts = Map<Name, Arrival>()
+  for group in wanted.from_now { starts[group] = was.starts.get(group) else board.size }
+  @subscriptions.put(reader, Subscription {
+    version: wanted.version,
+    groups: wanted.groups,
+    starts,
+  })
 
   // What was held or passed over depended on the old groups, so go through it again.
   cursors = @cursors_of(reader)
@@ -133,9 +150,7 @@ pub fn Readers.follow(edit self, reader: Name, wanted: Subscription) {
     recheck_end: cursors.offered,
   })
 
-  prove every board: Board {
-    if (old self).is_valid(board) { @is_valid(board) }
-  } by {
+  prove if (old self).is_valid(board) { @is_valid(board) } by {
     others_stay_on_course(old self, self, board, reader)
     an_idle_trail(@search(board, reader, @cursors_of(reader)))
     prove @keeps_track(board, reader, @cursors_of(reader))
@@ -545,7 +560,7 @@ fn Readers.pursue(
   spec was = @search(board, reader, cursors)
   proof an_idle_trail(was)
   id = board.id_at(arrival)
-  if not is_owed(@feeds, reader, @groups(reader), id) {
+  if not @is_wanted(reader, id, arrival) {
     @holds.remove((reader, arrival))
     @deferred.remove((reader, arrival))
     @parked.remove((reader, id))
@@ -629,7 +644,7 @@ fn Readers.offer(
   }
 
   id = board.id_at(arrival)
-  if not is_owed(@feeds, reader, @groups(reader), id) {
+  if not @is_wanted(reader, id, arrival) {
     @holds.remove((reader, arrival))
   } else if id != cursors.chasing and @trails.get((reader, id)) is some(link) {
     @holds.remove((reader, arrival))
@@ -709,6 +724,10 @@ fn Readers.backtrack(edit self, reader: Name, id: RemarkId, edit cursors: Cursor
 
 fn is_owed(all: Feeds, reader: Name, groups: Groups, id: RemarkId) -> Bool {
   groups.has(id.group) and not all.has_remark(reader, id)
+}
+
+fn Readers.is_wanted(self, reader: Name, id: RemarkId, arrival: Arrival) -> Bool {
+  arrival >= @start(reader, id.group) and is_owed(@feeds, reader, @groups(reader), id)
 }
 
 // A remark is ready when it lacks nothing but markers for rejected remarks. Those go out first.

@@ -16,7 +16,11 @@ fn class_following(groups: Str) -> Class {
 
 fn Class.follow(edit self, groups: Str) {
   version = @readers.subscription("bob").version + 1
-  @readers.follow("bob", Subscription { version, groups: groups.words().map(word => Name(word)) })
+  @readers.follow(@board, "bob", GroupList {
+    version,
+    groups: groups.words().map(word => Name(word.trim_prefix("+"))),
+    from_now: groups.words().filter_map(word => Name.of(try word.strip_prefix("+"))),
+  })
 }
 
 fn Class.post(edit self, id: Str, after: Str = "", text: Str = "Text") {
@@ -513,6 +517,31 @@ test "a pending remark that closes a loop gets it a gap only if it's approved" {
   verdict = each(Verdict.all)
   class.decide("m3", verdict)
   expect class.news() == if verdict is :approved { "gap-m1 m3 m2 m1" } else { "removed-m3 m2 m1" }
+}
+
+// ## Following from now on
+
+test "a backlog remark causes no marker, and isn't sent when its question turns up" {
+  var class = class_following(each("", "m"))
+  class.submit("m8")
+  class.post("m2", after: "m1")
+  class.post("m4", after: "m3")
+  class.post("m9", after: "m8")
+  expect class.news() == ""
+  class.follow("+m")
+  class.post("m1")
+  class.decide("m8", :rejected)
+  class.end_waits()
+  expect class.news() == "m1"
+  expect class.readers.holds.size() == 0
+}
+
+test "each group has its own starting point" {
+  var class = class_following("+m")
+  for id in ["m1", "a1"] { class.post(id) }
+  class.follow("+a +m")
+  for id in ["m2", "a2"] { class.post(id) }
+  expect class.news() == "m1 m2 a2"
 }
 
 // ## Rule 2, on conversations of any shape

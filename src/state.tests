@@ -1,6 +1,6 @@
 import random
 import ./feeds { Entry }
-import ./readers { Subscription }
+import ./readers { GroupList }
 import ./remarks { Remark, RemarkId, Verdict }
 
 // ## The rules in NOTES.md, on generated lessons
@@ -142,7 +142,7 @@ fn take_step(edit state: State, edit lesson: Lesson, step: Step) {
       var groups = List<Name>()
       if has_art { groups.push("art") }
       if has_law { groups.push("law") }
-      state.readers.follow(student.name, Subscription { version: version + 1, groups })
+      state.readers.follow(state.board, student.name, GroupList { version: version + 1, groups })
       edit desk = lesson.desks[Int(student)]
       if version > desk.version { desk = Desk { ..desk, version, groups } }
     }
@@ -178,7 +178,10 @@ fn advance(edit state: State, edit lesson: Lesson, student: Student, steps: Size
 fn run_lesson(steps: [Step], has_teacher: Bool) {
   var state = State {}, lesson = Lesson { has_teacher }
   for student in Student.all {
-    state.readers.follow(student.name, Subscription { version: 1, groups: ["art", "law"] })
+    state.readers.follow(state.board, student.name, GroupList {
+      version: 1,
+      groups: ["art", "law"],
+    })
   }
 
   for step in steps { take_step(edit state, edit lesson, step) }
@@ -228,7 +231,7 @@ fn is_allowed(before: State, after: State) -> Bool {
 
 test "the store refuses a change that takes back a remark or a line" {
   var empty = State {}
-  empty.readers.follow("bob", Subscription { version: 1, groups: ["art"] })
+  empty.readers.follow(empty.board, "bob", GroupList { version: 1, groups: ["art"] })
   var full = copy empty
   id = id_of(Label { group: :art, number: 1 })
   _ = full.board.post(id, Remark { dependencies: [], text: "Hi" }, is_exempt: true)

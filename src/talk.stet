@@ -11,7 +11,7 @@ import server/store
 import ./feeds { Position }
 import ./pages { max_lines_per_page, Page }
 import ./protocol { Envelope, Reply }
-import ./readers { Readers, Subscription }
+import ./readers { GroupList, Readers }
 import ./remarks { Board, Name, PostOutcome, Remark, RemarkId, Screening, Ticket, Verdict }
 import ./state { database, State }
 
@@ -177,11 +177,11 @@ fn decide(id: RemarkId, verdict: Verdict) -> Reply {
   }
 }
 
-fn follow(reader: Name, wanted: Subscription) -> Reply {
-  claim before Readers.follow(_, owner, subscription) { owner == reader and subscription == wanted }
+fn follow(reader: Name, wanted: GroupList) -> Reply {
+  claim before Readers.follow(_, _, owner, list) { owner == reader and list == wanted }
 
   database.change(rules.no_caller(), (state, _) => {
-    state.readers.follow(reader, wanted)
+    state.readers.follow(state.board, reader, wanted)
     Reply.following(state.readers.subscription(reader))
   })
 }

@@ -741,6 +741,16 @@ test "a remark that was pending at the starting point isn't backlog" {
   })
 }
 
+test "a question in the backlog is sent ahead of a new reply to it" {
+  with_long_wait(() => {
+    post_art(1, "Why?")
+    post_art(2, "Old.")
+    follow("cat", "1 +art")
+    expect ask("bob", "POST art 1 art/ann/1 :Because.") == "SAVED art/bob/1"
+    expect_feed("cat", 0, ["1 REMARK art/ann/1 :Why?", "2 REMARK art/bob/1 art/ann/1 :Because."])
+  })
+}
+
 test "a + is no part of a name, and a group can't be listed both with and without it" {
   with_long_wait(() => {
     expect ask("cat", "FOLLOW 1 +art +art") == "FOLLOWING 1 +art"

@@ -135,7 +135,7 @@ fn Readers.probe(
   }
 
   link = @backtrack(reader, id, edit cursors)
-  if link.skipped is some(arrival) { @holds.put((reader, arrival), Hold { blocker }) }
+  if link.skipped is some(arrival) { @hold(board, reader, arrival, blocker) }
   proof savings_add_up(old self, self, board, reader, cursors.resume_end, board.size)
   proof a_trail_shrinks(was, @search(board, reader, cursors), id)
   none

@@ -3,7 +3,7 @@
 // Posting a remark does nothing here. A feed is extended when its reader asks for more, by small
 // steps that each move one of the reader's cursors. So one path serves live remarks and a long
 // backlog, and a held remark costs nothing until what it's waiting for goes out.
-part parked, parking, progress, trail, turns, work
+part backlog, parked, parking, progress, trail, turns, work
 
 import server/store
 import ./feeds { Entry, Feeds, Position }
@@ -49,7 +49,7 @@ data Cursors {
 
 fn Cursors.next_preview(self) -> Int { max(@previewed, @offered + 1) }
 
-fn Cursors.has_backlog(self, board: Board) -> Bool {
+fn Cursors.is_behind(self, board: Board) -> Bool {
   @settled < board.overdue or @resume_from < board.decided or @recheck_from < @recheck_end
 }
 
@@ -98,6 +98,7 @@ pub type Readers {
   looped: store.Table<(Name, RemarkId), Looped, store.InMemory, LoopedIndexes> = store.Table(),
   // The parked remarks that looped ones may still be waiting for.
   spreading: store.Table<(Name, RemarkId), Parking> = store.Table(),
+  needed: store.Table<(Name, Arrival), Need, store.InMemory, NeedIndexes> = store.Table(),
 }
 
 pub Readers is store.Tables
@@ -142,6 +143,7 @@ pub fn Readers.follow(edit self, board: Board, reader: Name, wanted: GroupList) 
   _ = @deferred.remove_range(:under(reader))
   _ = @looped.remove_range(:under(reader))
   _ = @spreading.remove_range(:under(reader))
+  _ = @needed.remove_range(:under(reader))
   @cursors.put(reader, Cursors {
     ..cursors,
     settled: 0,
@@ -177,9 +179,10 @@ pub fn Readers.is_caught_up(self, board: Board, reader: Name) -> Bool {
 fn Readers.has_older_work(self, board: Board, reader: Name, cursors: Cursors) -> Bool {
   cursors.woken < @feeds.size(reader)
     or cursors.heard < board.decided
-    or cursors.has_backlog(board)
+    or cursors.is_behind(board)
     or @has_waves(reader)
     or @is_spreading(reader)
+    or @first_to_fetch(reader) is not none
 }
 
 // Extends the reader's feed by a page, which is for sending at once. A line that was saved for a
@@ -340,6 +343,8 @@ fn Readers.step(edit self, board: Board, reader: Name) -> Entry? {
     } else if cursors.heard < board.decided {
       @hear_decision(board, reader, edit cursors)
       none
+    } else if @due_to_fetch(reader, cursors.next_wave) is some(arrival) {
+      @fetch(board, reader, arrival, edit cursors)
     } else if @has_waves(reader) {
       @wake(board, reader, edit cursors)
     } else if cursors.chasing is some(id) {
@@ -560,12 +565,18 @@ fn Readers.pursue(
   spec was = @search(board, reader, cursors)
   proof an_idle_trail(was)
   id = board.id_at(arrival)
-  if not @is_wanted(reader, id, arrival) {
+  if not is_owed(@feeds, reader, @groups(reader), id) {
     @holds.remove((reader, arrival))
+    @needed.remove((reader, arrival))
     @deferred.remove((reader, arrival))
     @parked.remove((reader, id))
     @looped.remove((reader, id))
     proof savings_add_up(old self, self, board, reader, cursors.resume_end, board.size)
+    return none
+  }
+
+  if @is_left_out(reader, id, arrival) {
+    @holds.remove((reader, arrival))  // It may have been held before its group had a `+`.
     return none
   }
 
@@ -575,7 +586,7 @@ fn Readers.pursue(
   }
 
   if @parked_for(board, reader, id, cursors.resume_end) is some(pending) {
-    @holds.put((reader, arrival), Hold { blocker })
+    @hold(board, reader, arrival, blocker)
     @deferred.put((reader, arrival), Hold { blocker: pending })
   } else {
     @trails.put((reader, id), Link { needed_by: none })
@@ -644,8 +655,9 @@ fn Readers.offer(
   }
 
   id = board.id_at(arrival)
-  if not @is_wanted(reader, id, arrival) {
+  if @is_left_out(reader, id, arrival) or not is_owed(@feeds, reader, @groups(reader), id) {
     @holds.remove((reader, arrival))
+    @needed.remove((reader, arrival))
   } else if id != cursors.chasing and @trails.get((reader, id)) is some(link) {
     @holds.remove((reader, arrival))
     @trails.put((reader, id), Link { ..link, skipped: arrival })
@@ -653,7 +665,7 @@ fn Readers.offer(
   } else {
     match @readiness(board, reader, id) {
       :ready(entry) => return entry
-      :held(blocker) => @holds.put((reader, arrival), Hold { blocker })
+      :held(blocker) => @hold(board, reader, arrival, blocker)
     }
   }
 
@@ -724,10 +736,6 @@ fn Readers.backtrack(edit self, reader: Name, id: RemarkId, edit cursors: Cursor
 
 fn is_owed(all: Feeds, reader: Name, groups: Groups, id: RemarkId) -> Bool {
   groups.has(id.group) and not all.has_remark(reader, id)
-}
-
-fn Readers.is_wanted(self, reader: Name, id: RemarkId, arrival: Arrival) -> Bool {
-  arrival >= @start(reader, id.group) and is_owed(@feeds, reader, @groups(reader), id)
 }
 
 // A remark is ready when it lacks nothing but markers for rejected remarks. Those go out first.

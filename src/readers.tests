@@ -544,6 +544,62 @@ test "each group has its own starting point" {
   expect class.news() == "m1 m2 a2"
 }
 
+test "a reply brings just the backlog that it depends on, without any wait" {
+  var class = Class {}
+  for id in ["m1", "m2", "m3", "m4"] { class.post(id) }
+  class.post("m5", after: "m1")
+  class.post("m6", after: "m5")
+  class.post("x1", after: "m4")
+  class.follow("+m a")
+  if each(false, true) { class.end_waits() }
+  expect class.news() == ""
+  reply = each("m7", "a1")
+  class.post(reply, after: "m5 x1 m3")
+  expect class.news() == "m1 m5 m3 {reply}"
+  expect class.readers.needed.size() == 0 and class.readers.holds.size() == 0
+  class.follow("m a")
+  expect class.news() == "m2 m4 m6"
+}
+
+test "a reply brings no backlog while it's pending, or once its group has been left" {
+  var class = Class {}
+  for number in 1..=20 { class.post("m{number}", after: "m{number + 1}") }
+  class.follow("+m a")
+  class.submit("a1", after: "m1")
+  class.post("a2", after: "m1")
+  expect class.next_page(max_steps: each(25, 100)) == ""
+  class.follow("+m")
+  class.post("m21")
+  class.submit("m22", after: "m1")
+  class.end_waits()
+  expect class.news() == "m21"
+}
+
+test "a long backlog that's being fetched doesn't hold up another conversation" {
+  var class = class_with_long_stall(each("chain", "backward chain"))
+  for id in ["m1", "a1"] { class.post(id) }
+  class.follow("+m +a")
+  expect class.news() == ""
+  class.post("m301", after: "m300")
+  for _ in 0..each(1, 10, 20) { _ = class.next_page(max_steps: 20) }
+  class.post("a3", after: "a2 a1")
+  class.post("a2")
+  expect class.next_page(max_steps: 50).words().filter(word => word.starts_with("a"))
+    == ["a2", "a1", "a3"]
+  expect class.news().ends_with("m299 m300 m301")
+}
+
+test "nor does a long stall that's being cleared hold up a reply to the backlog" {
+  var class = class_with_long_stall(each("chain", "backward chain", "many replies"))
+  class.post("a1")
+  class.follow("m +a")
+  if each(false, true) { class.post("m1") } else { class.end_waits() }
+  _ = class.next_page(max_steps: 40)
+  class.post("a2", after: "a1")
+  expect class.next_page(max_steps: 30).words().filter(word => word.starts_with("a"))
+    == ["a1", "a2"]
+}
+
 // ## Rule 2, on conversations of any shape
 
 // Which earlier remark each one replies to.

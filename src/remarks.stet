@@ -57,11 +57,18 @@ pub data Queued { ticket: Ticket, id: RemarkId, remark: Remark }
 
 pub type PostOutcome = added | queued | repeated | still_pending | rejected | taken | over_quota
 
+data ArrivalIndexes { id: store.Index<RemarkId> }
+
+ArrivalIndexes is store.Indexes<Arrival, RemarkId> {
+  fn add_keys(edit self, _arrival: Arrival, id: RemarkId) { @id.add(id) }
+}
+
 pub type Board {
   pub readonly size: Size = 0,
   pub readonly overdue: Arrival = 0,  // The wait is over for each remark before this.
   pub readonly remarks: store.Table<RemarkId, Remark, store.OnDisk> = store.Table(),
-  pub readonly arrivals: store.Table<Arrival, RemarkId, store.OnDisk> = store.Table(),
+  pub readonly arrivals: store.Table<Arrival, RemarkId, store.OnDisk, ArrivalIndexes> =
+    store.Table(),
   counts_by_author: store.Table<Name, Size> = store.Table(),
   screenings: store.Table<Name, Screening> = store.Table(),
   pub readonly last_ticket: Ticket = 0,
@@ -166,6 +173,19 @@ pub fn Board.end_waits_before(edit self, arrival: Arrival) {
 
 pub fn Board.id_at(self, arrival: Arrival) -> RemarkId {
   @arrivals.get(arrival) else panic("each arrival below the board's size has an id")
+}
+
+pub fn Board.arrival_of(self, id: RemarkId) -> Arrival? {
+  claim match result {
+    some(arrival) => @arrivals.row(arrival) == id
+    none => @remarks.row(id) is none
+  }
+
+  if not @remarks.has(id) { return none }
+  match @arrivals.all_with_key(it => it.id, id).limit(1).to_list() {
+    [(arrival, found)] if found == id => arrival
+    else => panic("the index has the arrival of each remark on the board")
+  }
 }
 
 pub fn Board.remark(self, id: RemarkId) -> Remark {

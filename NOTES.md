@@ -31,7 +31,7 @@
 - A reader who's behind gets older remarks first, except that one which needs more than 8 REMOVED markers lets later ones go ahead.
 - Replies that were held for the same question go out in the order that they arrived, unless their waits are over.
 - Joining a group without `+` brings its earlier remarks, after any overdue conversation that's being sent. So its questions may come after replies that were sent while it wasn't followed. New remarks don't wait for them.
-- A backlog remark is brought by an approved, unsent reply in any group that the reader follows, unless they have its marker. It may come while that reply is still held for something else. It keeps the wait that it had, so if that's over, what it lacks is marked at once.
+- A backlog remark is brought by an approved, unsent reply in any group that the reader follows, unless they have its marker. It may come while that reply is still held for something else. It keeps the wait that it had, so if that's over, what it lacks is marked with no new wait, after other overdue conversations.
 - Conversations that need backlog remarks take turns at finding them, and between them get one turn in each round of those whose questions have gone out.
 - Leaving a group frees what was waiting for it. Its lines that have been sent stay in the feed, and rejoining doesn't repeat them.
 - Anyone with a token may post to and follow any group. Their own remarks are in their feed too, once approved, if they follow the group.

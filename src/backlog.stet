@@ -5,16 +5,18 @@
 // may have passed it by then, so it's queued for a look of its own.
 part of readers
 
-// How far a backlog remark that's needed has got.
-type Need = queued(place: Size) | held
+// How far a backlog remark that's needed has got. It's `unsettled` if it's held, and the cursor
+// `settled` passed it while it was left out.
+type Need = queued(place: Size) | unsettled | held
 
 Need is store.Row
 
-data NeedIndexes { queue: store.Index<(Name, Size)> }
+data NeedIndexes { queue: store.Index<(Name, Size)>, unsettled: store.Index<Name> }
 
 NeedIndexes is store.Indexes<(Name, Arrival), Need> {
   fn add_keys(edit self, key: (Name, Arrival), need: Need) {
     if need is :queued(place) { @queue.add((key.0, place)) }
+    if need is :unsettled { @unsettled.add(key.0) }
   }
 }
 
@@ -59,7 +61,33 @@ fn Readers.fetch(
   edit cursors: Cursors,
 ) -> Entry? {
   if @offer(board, reader, arrival, cursors) is some(entry) { return entry }
-  if @needed.has((reader, arrival)) { @needed.put((reader, arrival), :held) }
+  if @needed.has((reader, arrival)) {
+    @needed.put((reader, arrival), if arrival < cursors.settled { :unsettled } else { :held })
+  }
+
   cursors.next_wave = 0
+  none
+}
+
+fn Readers.first_unsettled(self, reader: Name) -> Arrival? {
+  if @needed.size() == 0 { return none }
+  keys = @needed.all_with_key(it => it.unsettled, reader).limit(1).keys()
+  (_, arrival) = try keys.first()
+  arrival
+}
+
+// Works on a fetched remark whose wait was already over, until it has gone out or been deferred.
+fn Readers.settle_fetched(
+  edit self,
+  board: Board,
+  reader: Name,
+  arrival: Arrival,
+  edit cursors: Cursors,
+) -> Entry? {
+  if @pursue(board, reader, arrival, edit cursors) is some(entry) { return entry }
+  if cursors.chasing is none and @needed.has((reader, arrival)) {
+    @needed.put((reader, arrival), :held)
+  }
+
   none
 }

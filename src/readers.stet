@@ -183,6 +183,7 @@ fn Readers.has_older_work(self, board: Board, reader: Name, cursors: Cursors) ->
     or @has_waves(reader)
     or @is_spreading(reader)
     or @first_to_fetch(reader) is not none
+    or @first_unsettled(reader) is not none
 }
 
 // Extends the reader's feed by a page, which is for sending at once. A line that was saved for a
@@ -356,6 +357,8 @@ fn Readers.step(edit self, board: Board, reader: Name) -> Entry? {
       @settle(board, reader, edit cursors)
     } else if cursors.resume_from < board.decided {
       @resume(board, reader, edit cursors)
+    } else if @first_unsettled(reader) is some(arrival) {
+      @settle_fetched(board, reader, arrival, edit cursors)
     } else {
       @recheck(board, reader, edit cursors)
     }

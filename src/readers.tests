@@ -575,6 +575,38 @@ test "a reply brings no backlog while it's pending, or once its group has been l
   expect class.news() == "m21"
 }
 
+test "a fetched remark keeps the wait that it had" {
+  var class = Class {}
+  class.post("m2", after: "m1")
+  class.post("m5", after: "m6")
+  class.post("m6", after: "m5")
+  class.end_waits()
+  class.post("m8", after: "m7")
+  class.follow("+m")
+  expect class.news() == ""
+  class.post("m3", after: "m2")
+  expect class.news() == "gap-m1 m2 m3"
+  class.post("m4", after: "m5")
+  expect class.news() == "gap-m5 m6 m4 m5"
+  class.post("m9", after: "m8")
+  expect class.news() == ""
+  class.board.end_waits_before(4)
+  expect class.news() == "gap-m7 m8 m9"
+}
+
+test "a fetched remark is held for a pending one, and brings a rejected one's marker" {
+  var class = Class {}
+  class.submit("m1")
+  class.post("m2", after: "m1")
+  class.follow("+m")
+  class.post("m3", after: "m2")
+  if each(false, true) { class.end_waits() }
+  expect class.news() == ""
+  verdict = each(Verdict.all)
+  class.decide("m1", verdict)
+  expect class.news() == if verdict is :approved { "m1 m2 m3" } else { "removed-m1 m2 m3" }
+}
+
 test "a long backlog that's being fetched doesn't hold up another conversation" {
   var class = class_with_long_stall(each("chain", "backward chain"))
   for id in ["m1", "a1"] { class.post(id) }

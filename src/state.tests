@@ -9,6 +9,7 @@ import ./remarks { Remark, RemarkId, Verdict }
 
 type Group = art | law
 type Student = bob | cat
+type Listing = absent | plain | from_now
 type Small = Int where 1 <= it <= 4
 data Label { group: Group, number: Small }
 
@@ -16,7 +17,7 @@ type Step =
   | post(Label, after: (Label?, Label?))
   | submit(Label, after: (Label?, Label?))
   | decide(Label, Verdict)
-  | follow(Student, version: Small, groups: (Bool, Bool))
+  | follow(Student, version: Small, groups: (Listing, Listing))
   | end_one_wait
   | advance(Student, steps: Small)
   | catch_up(Student)
@@ -31,7 +32,12 @@ fn text_of(label: Label) -> Text {
 }
 
 // What one reader has asked for and been sent.
-type Desk { version: Int = 0, groups: List<Name> = ["art", "law"], feed: List<Entry> = [] }
+type Desk {
+  version: Int = 0,
+  groups: List<Name> = ["art", "law"],
+  backlogs: Map<Name, List<RemarkId>> = Map(),  // for each group with a `+`
+  feed: List<Entry> = [],
+}
 
 // A plain record of the lesson, which judges each line without calling the broker's code.
 type Lesson {
@@ -44,6 +50,10 @@ type Lesson {
 }
 
 fn Desk.lacks(self, id: RemarkId) -> Bool { @groups.has(id.group) and not @feed.has(:remark(id)) }
+
+fn Desk.is_backlog(self, id: RemarkId) -> Bool {
+  @backlogs.get(id.group) is some(backlog) and backlog.has(id)
+}
 
 fn Desk.awaits(self, id: RemarkId) -> Bool {
   @lacks(id) and not @feed.has(:gap(id)) and not @feed.has(:removed(id))
@@ -61,15 +71,20 @@ fn Lesson.needed_by(self, desk: Desk, ids: [RemarkId]) -> Set<RemarkId> {
   needed
 }
 
-fn Lesson.is_held_for_teacher(self, desk: Desk, id: RemarkId) -> Bool {
-  var seen = Set<RemarkId>(), todo: List<RemarkId> = [id]
+// The same, but it stops at a marker.
+fn Lesson.awaited_by(self, desk: Desk, ids: [RemarkId]) -> Set<RemarkId> {
+  var seen = Set<RemarkId>(), todo = copy ids
   while todo.pop() is some(next) {
     for dependency in @posts.get(next) else [] {
       if desk.awaits(dependency) and seen.add(dependency) { todo.push(dependency) }
     }
   }
 
-  seen.any(each => @pending.has(each))
+  seen
+}
+
+fn Lesson.is_held_for_teacher(self, desk: Desk, id: RemarkId) -> Bool {
+  @awaited_by(desk, [id]).any(each => @pending.has(each))
 }
 
 fn Lesson.is_held(self, desk: Desk, id: RemarkId) -> Bool {
@@ -78,15 +93,29 @@ fn Lesson.is_held(self, desk: Desk, id: RemarkId) -> Bool {
 
 fn Lesson.is_withheld(self, id: RemarkId) -> Bool { @pending.has(id) or @rejected.has(id) }
 
+// Returns those of the first remarks that may still be sent. One in the backlog may only if a
+// remark outside it depends on it.
 fn Lesson.unsent(self, desk: Desk, first: Size) -> List<RemarkId> {
-  @posts.keys()[..first].filter(id => desk.lacks(id))
+  current = @posts.keys().filter(id => desk.groups.has(id.group) and not desk.is_backlog(id))
+  needed = @needed_by(desk, current)
+  @posts.keys()[..first].filter(id => desk.lacks(id) and (current.has(id) or needed.has(id)))
+}
+
+fn Lesson.follow(edit self, student: Student, list: GroupList) {
+  edit desk = @desks[Int(student)]
+  if list.version <= desk.version { return }
+  backlogs = Map.of(list.from_now, group => {
+    (group, desk.backlogs.get(group) else @posts.keys().filter(id => id.group == group))
+  })
+
+  desk = Desk { ..desk, version: list.version, groups: list.groups, backlogs }
 }
 
 fn Lesson.receive(edit self, student: Student, line: Line) {
   desk = @desks[Int(student)]
   entry: Entry = match line {
     :remark(id, remark) => {
-      expect @posts.get(id) == remark.dependencies
+      expect @posts.get(id) == remark.dependencies and @unsent(desk, @posts.size).has(id)
       expect not remark.dependencies.any(dependency => desk.awaits(dependency))
       :remark(id)
     }
@@ -110,8 +139,15 @@ fn Lesson.receive(edit self, student: Student, line: Line) {
 
 fn Lesson.expect_nothing_due(self, student: Student) {
   desk = @desks[Int(student)]
-  for id in @unsent(desk, @overdue) { expect @is_held_for_teacher(desk, id) }
-  for id in @unsent(desk, @posts.size) { expect @is_held(desk, id) }
+  for arrival, id in @posts.keys() {
+    if not desk.lacks(id) or desk.is_backlog(id) { continue }
+    expect @is_held(desk, id) and (arrival >= @overdue or @is_held_for_teacher(desk, id))
+
+    // The backlog alone holds nothing, so something must be missing, pending or in a loop.
+    expect @awaited_by(desk, [id]).any(each => {
+      if @posts.has(each) { @awaited_by(desk, [each]).has(each) } else { not @rejected.has(each) }
+    })
+  }
 }
 
 fn post(
@@ -138,13 +174,13 @@ fn take_step(edit state: State, edit lesson: Lesson, step: Step) {
       dependencies = lesson.pending.swap_remove(id) else return
       if verdict is :approved { lesson.posts[id] = dependencies } else { lesson.rejected.add(id) }
     }
-    :follow(student, version, (has_art, has_law)) => {
-      var groups = List<Name>()
-      if has_art { groups.push("art") }
-      if has_law { groups.push("law") }
-      state.readers.follow(state.board, student.name, GroupList { version: version + 1, groups })
-      edit desk = lesson.desks[Int(student)]
-      if version > desk.version { desk = Desk { ..desk, version, groups } }
+    :follow(student, version, (art, law)) => {
+      listed: List<(Name, Listing)> = [("art", art), ("law", law)]
+      groups = listed.filter(each => each.1 is not :absent).map(each => each.0)
+      from_now = listed.filter(each => each.1 is :from_now).map(each => each.0)
+      list = GroupList { version: version + 1, groups, from_now }
+      state.readers.follow(state.board, student.name, list)
+      lesson.follow(student, list)
     }
     :end_one_wait => {
       lesson.overdue = min(lesson.overdue + 1, lesson.posts.size)
@@ -210,7 +246,7 @@ fn tangled_step(edit rng: random.Rng) -> Step {
     6..=8 => :submit(label, after)
     9..=12 => :decide(label, if rng.below(3) == 0 { :rejected } else { :approved })
     13..=16 => :end_one_wait
-    17 => :follow(:cat, 1 + rng.below(4), (true, rng.below(2) == 0))
+    17 => :follow(:cat, 1 + rng.below(4), (:plain, Listing.all[rng.below(2)]))
     18 | 19 => :catch_up(student)
     else => :advance(student, 1 + rng.below(4))
   }
@@ -219,6 +255,25 @@ fn tangled_step(edit rng: random.Rng) -> Step {
 test "so it is in a long lesson whose remarks are tangled together" (seed: Int) {
   var rng = random.new(seed)
   run_lesson(List.filled_by(150, _ => tangled_step(edit rng)), has_teacher: true)
+}
+
+test "so it is if students join a tangled lesson from now on" (seed: Int) {
+  var rng = random.new(seed), steps = List<Step>()
+  for version in 1..=4 {
+    for _ in 0..rng.below(40) {
+      steps.push(match tangled_step(edit rng) {
+        :post(label, after) if rng.below(2) == 0 => :post(label, (after.0, none))
+        :post(label, _) if rng.below(2) == 0 => :post(label, (none, none))
+        other => other
+      })
+    }
+
+    for student in Student.all {
+      steps.push(:follow(student, version, (:from_now, Listing.all[rng.below(3)])))
+    }
+  }
+
+  for has_teacher in [false, true] { run_lesson(steps, has_teacher) }
 }
 
 // ## The store's own checks

@@ -51,7 +51,8 @@ class Laptop(asyncio.DatagramProtocol):
     @classmethod
     async def of(cls, student, groups=(), is_patchy=False):
         self = cls()
-        self.student, self.groups, self.is_patchy = student, groups, is_patchy
+        self.student, self.is_patchy = student, is_patchy
+        self.groups = [group.lstrip("+") for group in groups]
         self.feed, self.answers = [], {}
         self.socket, _ = await asyncio.get_running_loop().create_datagram_endpoint(
             lambda: self, remote_addr=("127.0.0.1", PORT)
@@ -247,6 +248,30 @@ async def long_chain_behind_a_pending_remark():
         student.check_feed(["maths/s1/2"] + chain, gaps=["maths/s1/1"], removed=["maths/s0/1"])
 
 
+async def long_backlog():
+    """A student joins after the chain. A reply then brings it, while another conversation goes on."""
+    with Broker(wait="1h") as broker:
+        chain = await post_chain()
+        author = await Laptop.of("s0")
+        for number in [1, 2, 3]:
+            await author.post("maths", number)
+        groups = ["+" + str(i).rjust(32, "g") for i in range(63)] + ["+maths"]
+        joiner = await Laptop.of("s1", groups)
+        await author.post("maths", 4)
+        broker.crash_and_restart()
+        await joiner.read_until(1)
+        joiner.check_feed(["maths/s0/4"], gaps=[])
+
+        await author.post("maths", 5, [chain[-1]])
+        await author.post("maths", 6, ["maths/s0/2"])
+        await joiner.read_until(3)
+        joiner.check_feed(["maths/s0/4", "maths/s0/2", "maths/s0/6"], gaps=[])
+
+        broker.crash_and_restart()
+        await joiner.read_until(5 + len(chain))
+        joiner.check_feed([f"maths/s0/{number}" for number in [1, 2, 4, 5, 6]] + chain, gaps=[])
+
+
 for scene in [
     patchy_lesson,
     largest_remark,
@@ -255,6 +280,7 @@ for scene in [
     long_overdue_chain,
     long_queue,
     long_chain_behind_a_pending_remark,
+    long_backlog,
 ]:
     start = time.monotonic()
     asyncio.run(asyncio.wait_for(scene(), 120))

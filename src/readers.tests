@@ -594,6 +594,18 @@ test "a fetched remark keeps the wait that it had" {
   expect class.news() == "gap-m7 m8 m9"
 }
 
+test "a loop in the backlog still goes out after its marker has freed the reply" {
+  var class = Class {}
+  class.post("m1", after: "m2")
+  class.post("m2", after: "m1")
+  class.post("m3", after: "m1")
+  class.follow("+m")
+  class.post("m4", after: "m3")
+  expect class.news() == ""
+  class.end_waits()
+  expect class.news() == "gap-m1 m2 m3 m4 m1"
+}
+
 test "a fetched remark is held for a pending one, and brings a rejected one's marker" {
   var class = Class {}
   class.submit("m1")

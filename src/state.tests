@@ -36,6 +36,7 @@ type Desk {
   version: Int = 0,
   groups: List<Name> = ["art", "law"],
   backlogs: Map<Name, List<RemarkId>> = Map(),  // for each group with a `+`
+  sent_for: Set<RemarkId> = Set(),  // what was needed when a GAP freed the remarks that needed it
   feed: List<Entry> = [],
 }
 
@@ -96,8 +97,8 @@ fn Lesson.is_withheld(self, id: RemarkId) -> Bool { @pending.has(id) or @rejecte
 // Returns those of the first remarks that may still be sent. One in the backlog may only if a
 // remark outside it depends on it.
 fn Lesson.unsent(self, desk: Desk, first: Size) -> List<RemarkId> {
-  current = @posts.keys().filter(id => desk.groups.has(id.group) and not desk.is_backlog(id))
-  needed = @needed_by(desk, current)
+  current = @posts.keys().filter(id => desk.lacks(id) and not desk.is_backlog(id))
+  needed = @needed_by(desk, current + desk.sent_for.keys()).union(desk.sent_for)
   @posts.keys()[..first].filter(id => desk.lacks(id) and (current.has(id) or needed.has(id)))
 }
 
@@ -108,7 +109,7 @@ fn Lesson.follow(edit self, student: Student, list: GroupList) {
     (group, desk.backlogs.get(group) else @posts.keys().filter(id => id.group == group))
   })
 
-  desk = Desk { ..desk, version: list.version, groups: list.groups, backlogs }
+  desk = Desk { ..desk, version: list.version, groups: list.groups, backlogs, sent_for: Set() }
 }
 
 fn Lesson.receive(edit self, student: Student, line: Line) {
@@ -123,6 +124,7 @@ fn Lesson.receive(edit self, student: Student, line: Line) {
       expect desk.awaits(id) and @needed_by(desk, @unsent(desk, @overdue)).has(id)
       expect not @posts.has(id) or @needed_by(desk, [id]).has(id)
       expect not @is_withheld(id) and not @is_held_for_teacher(desk, id)
+      @desks[Int(student)].sent_for.extend(@unsent(desk, @posts.size))
       :gap(id)
     }
     :removed(id) => {

@@ -26,6 +26,19 @@ fn Readers.is_left_out(self, reader: Name, id: RemarkId, arrival: Arrival) -> Bo
 
 // Holds a remark, and sends for its blocker if that was left out.
 fn Readers.hold(edit self, board: Board, reader: Name, arrival: Arrival, blocker: RemarkId) {
+  claim identical(self, Readers { ..old self, holds: @holds, needed: @needed })
+  claim @holds.differs_only_at(old @holds, (reader, arrival))
+  claim @holds.row((reader, arrival)) == Hold { blocker }
+  claim if board.is_valid() { not @overlooks(board, reader, blocker) }
+  claim every owner: Name, each: Arrival {
+    was = (old @needed).row((owner, each))
+    @needed.row((owner, each)) == was
+      or (owner == reader
+        and board.arrivals.row(each) == blocker
+        and was is none
+        and @needed.row((owner, each)) is some(:queued(_)))
+  }
+
   @holds.put((reader, arrival), Hold { blocker })
   if @start(reader, blocker.group) == 0 { return }  // This saves reading the disk.
   if board.arrival_of(blocker) is some(earlier) and @is_left_out(reader, blocker, earlier) {
@@ -39,6 +52,11 @@ fn Readers.next_place(self, reader: Name) -> Size {
 }
 
 fn Readers.first_to_fetch(self, reader: Name) -> Arrival? {
+  claim match result {
+    some(arrival) => @needed.row((reader, arrival)) is some(:queued(_))
+    none => every arrival: Arrival { @needed.row((reader, arrival)) is not some(:queued(_)) }
+  }
+
   if @needed.size() == 0 { return none }
   keys = @needed.all_by(it => it.queue).under(reader).limit(1).keys()
   (_, arrival) = try keys.first()
@@ -60,16 +78,33 @@ fn Readers.fetch(
   arrival: Arrival,
   edit cursors: Cursors,
 ) -> Entry? {
+  proved require @needed.row((reader, arrival)) is some(:queued(_))
+  claim @took_a_step(cursors, result, old self, old cursors, board, reader)
+  claim cursors == Cursors { ..old cursors, next_wave: cursors.next_wave }
+
   if @offer(board, reader, arrival, cursors) is some(entry) { return entry }
+  spec offered = self
+  spec was_valid = board.is_valid()
+    and (old @feeds).is_valid()
+    and (old self).is_on_course(board, reader, old cursors)
   if @needed.has((reader, arrival)) {
     @needed.put((reader, arrival), if arrival < cursors.settled { :unsettled } else { :held })
   }
 
+  proof savings_add_up(offered, self, board, reader, cursors.resume_end, board.size)
   cursors.next_wave = 0
+  prove if was_valid { @keeps_track(board, reader, cursors) }
+  prove if was_valid { @parks_with_reason(board, reader, cursors) }
+  prove if was_valid { @fetches_with_reason(board, reader) }
   none
 }
 
 fn Readers.first_unsettled(self, reader: Name) -> Arrival? {
+  claim match result {
+    some(arrival) => @needed.row((reader, arrival)) is some(:unsettled)
+    none => every arrival: Arrival { @needed.row((reader, arrival)) is not some(:unsettled) }
+  }
+
   if @needed.size() == 0 { return none }
   keys = @needed.all_with_key(it => it.unsettled, reader).limit(1).keys()
   (_, arrival) = try keys.first()
@@ -84,9 +119,15 @@ fn Readers.settle_fetched(
   arrival: Arrival,
   edit cursors: Cursors,
 ) -> Entry? {
+  proved require @needed.row((reader, arrival)) is some(:unsettled) and cursors.chasing is none
+  claim @took_a_step(cursors, result, old self, old cursors, board, reader)
+  claim cursors == Cursors { ..old cursors, chasing: cursors.chasing }
+
   if @pursue(board, reader, arrival, edit cursors) is some(entry) { return entry }
+  spec pursued = self
   if cursors.chasing is none and @needed.has((reader, arrival)) {
     @needed.put((reader, arrival), :held)
+    proof savings_add_up(pursued, self, board, reader, cursors.resume_end, board.size)
   }
 
   none

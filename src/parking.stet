@@ -128,14 +128,38 @@ fn Readers.probe(
 
   spec was = @search(board, reader, cursors)
   proof a_busy_trail(was)
+  proof questions_are_called_for(board, @subscription(reader), id)
   match @lead(board, reader, id, cursors.resume_end) {
     :unsearched(next) => return next
     :pending(pending) => @park(reader, id, Parking { pending })
     :looped(looped) => @looped.put((reader, id), looped)
   }
 
+  spec was_valid = board.is_valid()
+    and (old @feeds).is_valid()
+    and (old self).is_on_course(board, reader, old cursors)
   link = @backtrack(reader, id, edit cursors)
   if link.skipped is some(arrival) { @hold(board, reader, arrival, blocker) }
+  prove if was_held and was_valid {
+    every arrival in 0..board.size {
+      @work_for(board, reader, cursors.resume_end, arrival)
+          + (if board.arrivals.row(arrival) == id { 1 } else { 0 })
+        <= (old self).work_for(board, reader, cursors.resume_end, arrival)
+    }
+  }
+
+  prove if was_held and was_valid {
+    every arrival: Arrival {
+      if link.skipped == arrival
+          or (old self).will_wake(board, reader, arrival, cursors.woken, cursors.heard) {
+        @will_wake(board, reader, arrival, cursors.woken, cursors.heard)
+      }
+    }
+  }
+
+  prove if was_held and was_valid { @keeps_track(board, reader, cursors) }
+  prove if was_held and was_valid { @parks_with_reason(board, reader, cursors) }
+  prove if was_held and was_valid { @fetches_with_reason(board, reader) }
   proof savings_add_up(old self, self, board, reader, cursors.resume_end, board.size)
   proof a_trail_shrinks(was, @search(board, reader, cursors), id)
   none

@@ -6,6 +6,18 @@ pub spec fn Readers.owes(self, reader: Name, id: RemarkId) -> Bool {
   @groups(reader).has(id.group) and @feeds.position_of(reader, :remark(id)) is none
 }
 
+// Whether the reader is owed this remark, and it's either outside the backlog or needed.
+spec fn Readers.wants(self, reader: Name, id: RemarkId, arrival: Arrival) -> Bool {
+  @owes(reader, id) and not @is_left_out(reader, id, arrival)
+}
+
+// Whether the remark is unsent backlog that nothing has sent for.
+spec fn Readers.overlooks(self, board: Board, reader: Name, id: RemarkId) -> Bool {
+  @owes(reader, id) and any arrival: Arrival {
+    board.arrivals.row(arrival) == id and @is_left_out(reader, id, arrival)
+  }
+}
+
 spec fn Readers.is_on_trail(self, reader: Name, id: RemarkId) -> Bool {
   @trails.row((reader, id)) is not none
 }
@@ -16,6 +28,7 @@ spec fn Readers.is_held(self, board: Board, reader: Name, arrival: Arrival) -> B
     and board.arrivals.row(arrival) is some(id)
     and names(board, id, hold.blocker)
     and @lacks(board, reader, hold.blocker)
+    and not @overlooks(board, reader, hold.blocker)
 }
 
 // Whether a remark is held for one of its own dependencies, whose entry or rejection is still to
@@ -33,20 +46,19 @@ spec fn Readers.will_wake(
     and board.remarks.row(id) is some(remark)
     and remark.dependencies.has(hold.blocker)
     and @groups(reader).has(hold.blocker.group)
+    and not @overlooks(board, reader, hold.blocker)
     and (not (@feeds.has_among_first(reader, hold.blocker, woken)
         or board.is_rejected_among_first(hold.blocker, heard))
       or @waves.row((reader, hold.blocker)) is not none)
 }
 
-// Whether some later step will look at each remark that the reader is owed.
+// Whether some later step will look at each remark that the reader wants.
 spec fn Readers.keeps_track(self, board: Board, reader: Name, cursors: Cursors) -> Bool {
   @waves.count_in(:under(reader)) <= cursors.woken + cursors.heard
     and cursors.woken <= @feeds.size(reader)
     and cursors.heard <= board.decided
-    and (cursors.chasing is none
-      or cursors.settled < board.overdue
-      or cursors.resume_from < board.decided)
     and cursors.settled <= cursors.offered <= board.size
+    and cursors.settled <= board.overdue
     and cursors.settled <= cursors.recheck_from
     and cursors.recheck_end <= board.size
     and (every id: RemarkId {
@@ -59,8 +71,12 @@ spec fn Readers.keeps_track(self, board: Board, reader: Name, cursors: Cursors) 
       @holds.row((reader, arrival)) is none or arrival < board.size
     })
     and every arrival: Arrival {
-      if board.arrivals.row(arrival) is some(id) and @owes(reader, id) {
-        (arrival >= cursors.settled or @deferred.row((reader, arrival)) is not none)
+      if board.arrivals.row(arrival) is some(id)
+          and @wants(reader, id, arrival)
+          and @needed.row((reader, arrival)) is not some(:queued(_)) {
+        (arrival >= cursors.settled
+            or @deferred.row((reader, arrival)) is not none
+            or @needed.row((reader, arrival)) is some(:unsettled))
           and (arrival >= cursors.offered
             or cursors.recheck_from <= arrival < cursors.recheck_end
             or @trails.row((reader, id))?.skipped == arrival
@@ -73,13 +89,14 @@ spec fn Readers.is_on_course(self, board: Board, reader: Name, cursors: Cursors)
   @keeps_track(board, reader, cursors)
     and @search(board, reader, cursors).is_valid()
     and @parks_with_reason(board, reader, cursors)
+    and @fetches_with_reason(board, reader)
 }
 
 pub spec fn Readers.is_valid(self, board: Board) -> Bool {
   @feeds.is_valid() and every reader: Name { @is_on_course(board, reader, @cursors_of(reader)) }
 }
 
-// Whether this is `was` with at most one reader's holds, waves, trail and parking changed.
+// Whether this is `was` with at most one reader's holds, waves, trail, parking and needs changed.
 spec fn Readers.differs_only_for(self, was: Readers, reader: Name) -> Bool {
   identical(@feeds, was.feeds)
     and identical(@subscriptions, was.subscriptions)
@@ -99,6 +116,7 @@ spec fn Readers.has_same_rows(self, was: Readers, reader: Name) -> Bool {
     and every arrival: Arrival {
       @holds.row((reader, arrival)) == was.holds.row((reader, arrival))
         and @deferred.row((reader, arrival)) == was.deferred.row((reader, arrival))
+        and @needed.row((reader, arrival)) == was.needed.row((reader, arrival))
     }
 }
 
@@ -106,7 +124,7 @@ proof fn others_stay_on_course(was: Readers, now: Readers, board: Board, reader:
   require identical(now.feeds, was.feeds),
     every other: Name {
       other == reader
-        or (now.groups(other) == was.groups(other)
+        or (identical(now.subscription(other), was.subscription(other))
           and now.cursors_of(other) == was.cursors_of(other)
           and now.has_same_rows(was, other))
     }
@@ -153,6 +171,7 @@ spec fn Readers.took_a_step(
         and @keeps_trail_of(was, board, reader)
         and @let_through(was, board, reader, was_at.offered, cursors.offered)
         and @has_less_work(cursors, was, was_at, board, reader, found)
+        and (if found is some(entry) { is_called_for(board, @subscription(reader), entry.id()) })
         and if found is some(:gap(id)) {
           is_marker_due(board, @groups(reader), id) and not board.awaits_decision(id)
         }
@@ -170,21 +189,28 @@ pub proof fn new_readers_are_valid() {
 }
 
 // **Nothing is held without a reason.** Once a reader is caught up, they have each remark in their
-// groups, unless they lack one of its own dependencies in those groups that wasn't rejected. If its
-// wait is over, it also depends on a pending remark whose GAP they don't have.
+// groups that isn't backlog, unless they lack one of its own dependencies in those groups that
+// wasn't rejected. If that one is backlog it has been sent for, and the same goes for it. If a
+// remark's wait is over, it also depends on a pending remark whose GAP they don't have.
 pub proof fn nothing_is_held_without_a_reason(
   readers: Readers,
   board: Board,
   reader: Name,
-  id: RemarkId,
+  arrival: Arrival,
 ) {
   require board.is_valid() and readers.is_valid(board) and readers.is_caught_up(board, reader)
-  claim if board.remarks.row(id) is not none and readers.owes(reader, id) {
-    readers.lacks_question_of(board, reader, id) and every arrival in 0..board.overdue {
-      board.arrivals.row(arrival) != id or any pending: RemarkId {
+  claim if board.arrivals.row(arrival) is some(id)
+      and readers.owes(reader, id)
+      and (arrival >= (readers.subscription(reader).starts.get(id.group) else 0)
+        or not readers.overlooks(board, reader, id)) {
+    (any question: RemarkId {
+      names(board, id, question)
+        and readers.lacks(board, reader, question)
+        and not readers.overlooks(board, reader, question)
+    })
+      and (arrival >= board.overdue or any pending: RemarkId {
         board.awaits_decision(pending) and readers.waits_on(board, reader, id, pending)
-      }
-    }
+      })
   }
 
   search = readers.search(board, reader, readers.cursors_of(reader))

@@ -3,7 +3,7 @@
 // Posting a remark does nothing here. A feed is extended when its reader asks for more, by small
 // steps that each move one of the reader's cursors. So one path serves live remarks and a long
 // backlog, and a held remark costs nothing until what it's waiting for goes out.
-part backlog, parked, parking, progress, trail, turns, work
+part backlog, needs, parked, parking, progress, trail, turns, work
 
 import server/store
 import ./feeds { Entry, Feeds, Position }
@@ -50,7 +50,10 @@ data Cursors {
 fn Cursors.next_preview(self) -> Int { max(@previewed, @offered + 1) }
 
 fn Cursors.is_behind(self, board: Board) -> Bool {
-  @settled < board.overdue or @resume_from < board.decided or @recheck_from < @recheck_end
+  @chasing is not none
+    or @settled < board.overdue
+    or @resume_from < board.decided
+    or @recheck_from < @recheck_end
 }
 
 fn Cursors.new_wave(self) -> Wave { @woken + @heard }
@@ -107,6 +110,26 @@ pub fn Readers.new() -> Readers { Readers {} }
 
 // ## Subscriptions
 
+fn Subscription.replaced_by(self, wanted: GroupList, now: Arrival) -> Subscription {
+  claim result.version == wanted.version and result.groups == wanted.groups
+  claim every group: Name {
+    result.starts.get(group)
+      == if wanted.from_now.has(group) { some(@starts.get(group) else now) } else { none }
+  }
+
+  var starts = Map<Name, Arrival>()
+  for index, group in wanted.from_now {
+    invariant every each: Name {
+      starts.get(each)
+        == if wanted.from_now[..index].has(each) { some(@starts.get(each) else now) } else { none }
+    }
+
+    starts[group] = @starts.get(group) else now
+  }
+
+  Subscription { version: wanted.version, groups: wanted.groups, starts }
+}
+
 pub fn Readers.subscription(self, reader: Name) -> Subscription {
   @subscriptions.get(reader) else Subscription {}
 }
@@ -126,15 +149,18 @@ pub fn Readers.follow(edit self, board: Board, reader: Name, wanted: GroupList) 
   claim every anyone: Name { @looked_at(anyone) == (old self).looked_at(anyone) }
   claim if (old self).is_valid(board) { @is_valid(board) }
 
+  // A group with a `+` keeps its starting point, or else starts now. No other group has one.
+  claim if is_newer {
+    @subscription(reader).version == wanted.version and every group: Name {
+      start = (old @subscription(reader)).starts.get(group) else board.size
+      @subscription(reader).starts.get(group)
+        == if wanted.from_now.has(group) { some(start) } else { none }
+    }
+  }
+
   was = @subscription(reader)
   if wanted.version <= was.version { return }
-  var starts = Map<Name, Arrival>()
-  for group in wanted.from_now { starts[group] = was.starts.get(group) else board.size }
-  @subscriptions.put(reader, Subscription {
-    version: wanted.version,
-    groups: wanted.groups,
-    starts,
-  })
+  @subscriptions.put(reader, was.replaced_by(wanted, board.size))
 
   // What was held or passed over depended on the old groups, so go through it again.
   cursors = @cursors_of(reader)
@@ -157,6 +183,7 @@ pub fn Readers.follow(edit self, board: Board, reader: Name, wanted: GroupList) 
     an_idle_trail(@search(board, reader, @cursors_of(reader)))
     prove @keeps_track(board, reader, @cursors_of(reader))
     prove @parks_with_reason(board, reader, @cursors_of(reader))
+    prove @fetches_with_reason(board, reader)
   }
 }
 
@@ -203,6 +230,7 @@ pub fn Readers.advance(edit self, board: Board, reader: Name, max_steps: Size) -
     new_markers_are_due(old @feeds, @feeds, board, reader, @groups(reader))
   }
 
+  claim if was_valid { @new_entries_are_called_for(old self, board, reader) }
   claim result.start == old @feeds.size(reader)
   claim @feeds.size(reader) == result.start + result.lines.size
   claim result.shows(@feeds, board, reader)
@@ -252,6 +280,7 @@ pub fn Readers.advance(edit self, board: Board, reader: Name, max_steps: Size) -
       @is_valid(board) and @work_left(board, reader) + done <= work
     }
 
+    invariant if was_valid { @new_entries_are_called_for(old self, board, reader) }
     invariant @feeds.size(reader) == page.start + page.lines.size
     invariant if was_valid {
       new_markers_are_due(old @feeds, @feeds, board, reader, @groups(reader))
@@ -292,6 +321,7 @@ fn Readers.step(edit self, board: Board, reader: Name) -> Entry? {
       and @has_less_work(@cursors_of(reader), old self, was_at, board, reader, result)
       and @keeps_trail_of(old self, board, reader)
       and @let_through(old self, board, reader, was_at.offered, @looked_at(reader))
+      and (if result is some(entry) { is_called_for(board, @subscription(reader), entry.id()) })
       and if result is some(:gap(id)) {
         is_marker_due(board, @groups(reader), id) and not board.awaits_decision(id)
       }
@@ -471,15 +501,29 @@ fn Readers.wake(edit self, board: Board, reader: Name, edit cursors: Cursors) ->
   claim @took_a_step(cursors, result, old self, old cursors, board, reader)
   claim cursors == Cursors { ..old cursors, next_wave: cursors.next_wave }
 
+  spec was_valid = board.is_valid()
+    and (old @feeds).is_valid()
+    and (old self).is_on_course(board, reader, old cursors)
   (id, wave) =
     @next_question(reader, cursors.next_wave) else panic("this is only called while there's a wave")
   if first_held_for(@holds, reader, id) is some(arrival) {
     // A wave keeps its turn until its entry has gone out, since this page may have no room.
     cursors.next_wave = wave
+    prove if was_valid { @feeds.has_gone_out(reader, id) or board.was_rejected(id) }
     if @offer(board, reader, arrival, cursors) is some(entry) { return entry }
+    prove if was_valid {
+      @has_less_work(cursors, old self, old cursors, board, reader, none)
+    }
+
+    prove if was_valid { @keeps_track(board, reader, cursors) }
   } else {
     @waves.remove((reader, id))
     proof savings_add_up(old self, self, board, reader, cursors.resume_end, board.size)
+    prove if was_valid {
+      @has_less_work(cursors, old self, old cursors, board, reader, none)
+    }
+
+    prove if was_valid { @keeps_track(board, reader, cursors) }
   }
 
   cursors.next_wave = wave + 1
@@ -533,12 +577,12 @@ fn Readers.pursue(
   edit cursors: Cursors,
 ) -> Entry? {
   proved require cursors.chasing is none
-  proved require cursors.settled < board.overdue or cursors.resume_from < board.decided
   spec was_valid = board.is_valid()
     and (old @feeds).is_valid()
     and (old self).is_on_course(board, reader, old cursors)
   claim cursors == Cursors { ..old cursors, chasing: cursors.chasing }
   claim @differs_only_for(old self, reader) and identical(@waves, old @waves)
+  claim @keeps_needs_of(old self, board, reader, arrival)
   claim if result is some(entry) {
     identical(self, old self)
       and cursors == old cursors
@@ -547,13 +591,16 @@ fn Readers.pursue(
   }
 
   claim if was_valid and arrival < board.overdue {
-    @is_on_course(board, reader, cursors) and @keeps_trail_of(old self, board, reader)
+    @is_on_course(board, reader, cursors)
+      and @keeps_trail_of(old self, board, reader)
+      and if result is some(entry) { is_called_for(board, @subscription(reader), entry.id()) }
   }
 
-  claim if result is none
+  claim if board.is_valid()
+      and result is none
       and cursors.chasing is none
       and board.arrivals.row(arrival) is some(id)
-      and @owes(reader, id) {
+      and @wants(reader, id, arrival) {
     @deferred.row((reader, arrival)) is not none and @is_held(board, reader, arrival)
   }
 
@@ -561,25 +608,30 @@ fn Readers.pursue(
     was_due = (old @deferred).row((reader, arrival)) is some(hold)
       and not board.is_undecided_after(hold.blocker, cursors.resume_end)
     @work_before(board, reader, cursors.resume_end, board.size)
-        + (if was_due or cursors.chasing is not none { 1 } else { 0 })
+        + (if was_due or @dropped_need(old self, reader, arrival) or cursors.chasing is not none {
+          1
+        } else {
+          0
+        })
       <= (old self).work_before(board, reader, cursors.resume_end, board.size)
   }
 
   spec was = @search(board, reader, cursors)
   proof an_idle_trail(was)
   id = board.id_at(arrival)
-  if not is_owed(@feeds, reader, @groups(reader), id) {
+  proof a_remark_calls_for_itself(board, @subscription(reader), arrival)
+  proof questions_are_called_for(board, @subscription(reader), id)
+  is_finished = not is_owed(@feeds, reader, @groups(reader), id)
+  if is_finished {
+    @parked.remove((reader, id))
+    @looped.remove((reader, id))
+  }
+
+  if is_finished or @is_left_out(reader, id, arrival) {
     @holds.remove((reader, arrival))
     @needed.remove((reader, arrival))
     @deferred.remove((reader, arrival))
-    @parked.remove((reader, id))
-    @looped.remove((reader, id))
     proof savings_add_up(old self, self, board, reader, cursors.resume_end, board.size)
-    return none
-  }
-
-  if @is_left_out(reader, id, arrival) {
-    @holds.remove((reader, arrival))  // It may have been held before its group had a `+`.
     return none
   }
 
@@ -591,9 +643,15 @@ fn Readers.pursue(
   if @parked_for(board, reader, id, cursors.resume_end) is some(pending) {
     @hold(board, reader, arrival, blocker)
     @deferred.put((reader, arrival), Hold { blocker: pending })
+    prove if was_valid and arrival < board.overdue { @keeps_track(board, reader, cursors) }
+    prove if was_valid and arrival < board.overdue { @parks_with_reason(board, reader, cursors) }
+    prove if was_valid and arrival < board.overdue { @fetches_with_reason(board, reader) }
   } else {
     @trails.put((reader, id), Link { needed_by: none })
     cursors.chasing = id
+    prove if was_valid and arrival < board.overdue { @keeps_track(board, reader, cursors) }
+    prove if was_valid and arrival < board.overdue { @parks_with_reason(board, reader, cursors) }
+    prove if was_valid and arrival < board.overdue { @fetches_with_reason(board, reader) }
     prove if was.is_valid() and arrival < board.overdue {
       @search(board, reader, cursors).is_valid()
     } by {
@@ -627,7 +685,13 @@ fn Readers.offer(
   arrival: Arrival,
   cursors: Cursors,
 ) -> Entry? {
-  claim identical(self, Readers { ..old self, holds: @holds, trails: @trails })
+  claim identical(self, Readers { ..old self, holds: @holds, trails: @trails, needed: @needed })
+  claim @keeps_needs_of(old self, board, reader, arrival)
+  claim if (old self).fetches_with_reason(board, reader) {
+    @fetches_with_reason(board, reader)
+      and if result is some(entry) { is_called_for(board, @subscription(reader), entry.id()) }
+  }
+
   claim @differs_only_for(old self, reader)
   claim if (old self).search(board, reader, cursors).is_valid() {
     @search(board, reader, cursors).is_valid()
@@ -644,7 +708,8 @@ fn Readers.offer(
       and identical(self, old self)
       and may_go_out(@feeds, board, reader, @groups(reader), entry)
     none => board.arrivals.row(arrival) is some(id)
-      and (not @owes(reader, id)
+      and (not board.is_valid()
+        or not @wants(reader, id, arrival)
         or @trails.row((reader, id))?.skipped == arrival
         or @is_held(board, reader, arrival))
   }
@@ -653,11 +718,17 @@ fn Readers.offer(
     was_due = (old @holds).row((reader, arrival)) is some(hold)
       and (@feeds.has_gone_out(reader, hold.blocker) or board.was_rejected(hold.blocker))
     @work_before(board, reader, cursors.resume_end, board.size)
-        + (if was_due and result is none { 1 } else { 0 })
+        + (if (was_due or @dropped_need(old self, reader, arrival)) and result is none {
+          1
+        } else {
+          0
+        })
       <= (old self).work_before(board, reader, cursors.resume_end, board.size)
   }
 
   id = board.id_at(arrival)
+  proof a_remark_calls_for_itself(board, @subscription(reader), arrival)
+  proof questions_are_called_for(board, @subscription(reader), id)
   if @is_left_out(reader, id, arrival) or not is_owed(@feeds, reader, @groups(reader), id) {
     @holds.remove((reader, arrival))
     @needed.remove((reader, arrival))
@@ -694,6 +765,7 @@ fn Readers.chase(
 
   spec was = @search(board, reader, cursors)
   proof a_busy_trail(was)
+  proof questions_are_called_for(board, @subscription(reader), id)
   groups = @groups(reader)
   if not is_owed(@feeds, reader, groups, id) {
     _ = @backtrack(reader, id, edit cursors)

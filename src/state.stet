@@ -27,12 +27,15 @@ pub State is saved_state.Stored {
     if not tx.skips_proof {
       proof readers.trails_last_as_the_board_grows(before.readers, before.board, after.board)
       proof readers.dependencies_last_as_the_board_grows(before.readers, before.board, after.board)
+      proof readers.needs_last_as_the_board_grows(before.readers, before.board, after.board)
       proved require if before.is_valid() { after.is_valid() }
       proved require if before.is_valid() { after.board.undoes_nothing_of(before.board) }
       proved require if before.is_valid() { entries_are_fixed }
       proved require if before.is_valid() { after.new_entries_fit(before) }
       proved require if before.is_valid() { after.new_markers_are_due(before) }
       proved require if before.is_valid() { after.sets_nobody_back(before) }
+      proved require if before.is_valid() { after.leaves_out_backlog(before) }
+      proved require after.keeps_starting_points(before)
     }
   }
 }
@@ -78,6 +81,28 @@ spec fn State.new_markers_are_due(self, before: State) -> Bool {
 spec fn State.sets_nobody_back(self, before: State) -> Bool {
   every reader: Name {
     @readers.looked_at(reader) >= before.readers.looked_at(reader)
+  }
+}
+
+// **The backlog stays out.** Each new line is for a remark that isn't backlog, or for one that such
+// a remark depends on.
+spec fn State.leaves_out_backlog(self, before: State) -> Bool {
+  every reader: Name {
+    @readers.new_entries_are_called_for(before.readers, @board, reader)
+  }
+}
+
+// **A starting point never moves.** It's the board's size when it's set, and is only forgotten by a
+// list with a higher version.
+spec fn State.keeps_starting_points(self, before: State) -> Bool {
+  every reader: Name, group: Name {
+    was = before.readers.subscription(reader)
+    now = @readers.subscription(reader)
+    if was.starts.get(group) is some(start) {
+      now.starts.get(group) == start or (now.version > was.version and not now.starts.has(group))
+    } else {
+      not now.starts.has(group) or now.starts.get(group) == @board.size
+    }
   }
 }
 

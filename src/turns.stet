@@ -57,8 +57,8 @@ spec fn Readers.lacks_question_of(self, board: Board, reader: Name, id: RemarkId
     and any question in remark.dependencies { @lacks(board, reader, question) }
 }
 
-// Whether each of these arrivals has gone out, unless it lacked a question in `was`. The other
-// exception is one on the trail, which an overdue remark depends on.
+// Whether each of these arrivals has gone out, unless it's backlog or lacked a question in `was`.
+// The other exception is one on the trail, which an overdue remark depends on.
 pub spec fn Readers.let_through(
   self,
   was: Readers,
@@ -68,7 +68,9 @@ pub spec fn Readers.let_through(
   end: Arrival,
 ) -> Bool {
   start <= end and every arrival in start..end {
-    if board.arrivals.row(arrival) is some(id) and @owes(reader, id) {
+    if board.arrivals.row(arrival) is some(id)
+        and @owes(reader, id)
+        and arrival >= @start(reader, id.group) {
       was.lacks_question_of(board, reader, id) or @is_on_trail(reader, id)
     }
   }

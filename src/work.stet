@@ -26,7 +26,7 @@ spec fn Readers.work_before(
   resume_end: Decision,
   end: Arrival,
 ) -> Int {
-  claim 0 <= result <= 140 * end
+  claim 0 <= result <= 142 * end
 
   if end == 0 {
     0
@@ -35,8 +35,8 @@ spec fn Readers.work_before(
   }
 }
 
-// A remark can be searched, be taken up again, go out, join a wave and leave it. Each dependency
-// can get a marker, join a wave, leave it, and wake the remark.
+// A remark can be fetched, be searched, be taken up again, go out, join a wave and leave it. Each
+// dependency can get a marker, join a wave, leave it, and wake the remark.
 spec fn Readers.work_for(
   self,
   board: Board,
@@ -44,13 +44,21 @@ spec fn Readers.work_for(
   resume_end: Decision,
   arrival: Arrival,
 ) -> Int {
-  claim 0 <= result <= 140
+  claim 0 <= result <= 142
 
   id = board.arrivals.row(arrival) else return 0
   remark = board.remarks.row(id) else return 0
   is_due = @deferred.row((reader, arrival)) is some(hold)
     and not board.is_undecided_after(hold.blocker, resume_end)
+  fetching = match @needed.row((reader, arrival)) {
+    none => if @owes(reader, id) { 2 } else { 0 }
+    some(:queued(_)) => 2
+    some(:unsettled) => 1
+    some(:held) => 0
+  }
+
   own = @search_work(board, reader, resume_end, id)
+    + fetching
     + (if is_due { 1 } else { 0 })
     + if @owes(reader, id) { 3 } else { 0 }
   is_stale = @holds.row((reader, arrival)) is some(hold)
@@ -105,7 +113,7 @@ pub proof fn work_is_bounded(readers: Readers, board: Board, reader: Name) {
   require board.is_valid(), readers.is_valid(board)
   claim 0
     <= readers.work_left(board, reader)
-    <= 151 * board.size + 4 * board.decided + 2 * readers.feeds.size(reader)
+    <= 153 * board.size + 4 * board.decided + 2 * readers.feeds.size(reader)
 }
 
 // If no remark's work has grown, the total has fallen by as much as any one's has.

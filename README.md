@@ -39,10 +39,12 @@ A request is one line of UTF-8 in one datagram. It's safe to repeat, so a laptop
 | Request | Reply |
 |-|-|
 | `POST token group number [id…] :text` | `SAVED id` once it's on disk, or `PENDING id` if it needs a teacher's approval. A repeat says where it stands: `PENDING id`, `SAVED id` or `REJECTED id`. `TAKEN id` if a different remark has that id, and `FULL id` if the student's quota is used up. The ids are the remark's dependencies. |
-| `FOLLOW token version [group…]` | `FOLLOWING version [group…]`, with the list that's now in force. A list only replaces one with a lower version, so version 0 just asks. |
+| `FOLLOW token version [group…]` | `FOLLOWING version [group…]`, with the list that's now in force. A list only replaces one with a lower version, so version 0 just asks. A `+` before a group, as in `+art`, follows it from now on. |
 | `READ token n` | `FEED n`, and then some lines of the feed from `n + 1` on, each `k REMARK id [id…] :text`, `k GAP id` or `k REMOVED id`. With no news, it waits a second and sends no lines. `AHEAD size` if the feed has fewer than `n` lines. |
 
 In a READ, `n` is how many lines the laptop has. **It should ignore a page whose `FEED n` isn't that number,** which is a late or repeated one.
+
+A `+` leaves out a group's *backlog*, which is the remarks that arrived before its *starting point*. That's the moment when a list with `+art` replaces one without it. A remark that's pending then arrives when it's approved, so it isn't backlog. A later list with `+art` keeps the point, one without art forgets it, and one with plain `art` brings the backlog. A list with both gets `BAD`. **Questions still come first, so a reply brings the backlog remarks that it depends on,** directly or not.
 
 Only teachers may send these, and anyone else gets `DENIED`.
 
@@ -62,29 +64,31 @@ Any request may get `DENIED` for a wrong token, `BAD` if it's malformed or over 
 | A remark | A number from 1 to 999,999,999, up to 32 dependencies, and 1 to 1,000 bytes of text with no control codes, tabs or marks that change its direction |
 | A FOLLOW's or a SCREEN's version | 0 to 999,999,999 |
 | A page of a feed or the queue | 32 lines, and 1,400 bytes unless its first line needs more |
-| A student or a teacher | 20,000 remarks, including pending and rejected ones, and 64 groups at a time |
+| A student or a teacher | 20,000 remarks, including pending and rejected ones, and 64 groups at a time, with or without `+` |
 | Their rate | 500 READs and QUEUEs a second, with 16 READs waiting at once, and 20 other requests a second, in bursts of 200 |
 
 ## How we know that it works
 The rules are numbered as in NOTES.md. The proofs take the store library's word for its tables and its changes. They start from an empty data folder, and cover the changes that finish, since one that panics saves nothing.
 
 **1. Questions come first**
-- *Proved:* A remark goes into a feed only after each of its dependencies in the groups that the reader then follows, or a marker for it. A feed grows only during a READ from a laptop that has all of it, and by just the lines of the page that's the READ's answer. So those are the groups that were followed when the line was first sent.
+- *Proved:* A remark goes into a feed only after each of its dependencies in the groups that the reader then follows, with or without `+`, or a marker for it. A feed grows only during a READ from a laptop that has all of it, and by just the lines of the page that's the READ's answer. So those are the groups that were followed when the line was first sent.
 - *Proved:* The lines that are picked for a repeated page are the feed's next ones, with none left out, and each remark is as it was posted.
 - *Only tested:* That the answer's text has those lines, and is sent. A page that's lost is sent again unchanged, even if the groups have changed since.
 
 **2. A stalled conversation delays no other**
-- *Proved:* However much is held or overdue, the broker looks at a reader's next new remark within 10 steps, each of which adds at most one line, not counting those that add a REMOVED. If its own dependencies have gone out or been rejected, it goes out then, unless an overdue remark depends on it and is being cleared. A remark that has been looked at never counts as new again, even after a change of groups.
-- *Proved:* Once a reader is caught up, an approved remark is only held if the feed lacks one of its own dependencies in their groups that wasn't rejected. A remark that goes into the queue gives no reader any steps to take.
+- *Proved:* However much is held or overdue, the broker looks at a reader's next new remark within 10 steps, each of which adds at most one line, not counting those that add a REMOVED which that remark names. If its own dependencies have gone out or been rejected, it goes out then, unless it's backlog, or an overdue remark depends on it and is being cleared. A remark that has been looked at never counts as new again, even after a change of groups.
+- *Proved:* Once a reader is caught up, an approved remark that isn't backlog is only held if the feed lacks one of its own dependencies in their groups that wasn't rejected. A remark that goes into the queue gives no reader any steps to take.
 - *Only tested:* How long a step takes, and that a reply which arrived ahead of its question also gets past a stall of any shape. Conversations that need markers do queue behind each other.
+- *Only tested:* That later remarks overtake a new one that needs more than 8 REMOVED markers. That fetching a long backlog doesn't hold up another conversation, nor a long stall a reply to the backlog.
 - *Only tested:* That unrelated markers get past remarks that are held for a teacher. Each of those takes a reader a few steps to set aside when its wait ends, and again after the decision if it's still held. A marker can wait for one such search, which is under a second for one reader and a chain of 19,500.
 
 **3. No repeats**
 - *Proved:* No remark or marker is in a feed twice, and posting an id again changes nothing. A saved remark or line is never changed or removed, which is also checked on every change.
 
 **4. Every remark arrives**
-- *Proved:* A line goes into a feed only if the reader follows its group. A reader who's caught up has every approved remark in their groups whose wait is over, unless it depends on a pending one whose GAP they don't have, directly or through approved remarks in those groups.
-- *Proved:* A reader does catch up. Each time that a page is made for them, they've caught up or a count of the steps left has fallen. It's at most 151 for each approved remark, four for each decision and two for each line in their feed. New remarks, decisions, ended waits and a change of groups can raise it.
+- *Proved:* A line goes into a feed only if the reader follows its group. A reader who's caught up has every approved remark in their groups whose wait is over, unless it's backlog or depends on a pending one whose GAP they don't have, directly or through approved remarks in those groups.
+- *Proved:* A backlog remark, or a marker for something that it names, is only sent if a remark in the reader's groups that isn't backlog depends on that. A reader who's caught up isn't left waiting just for backlog that nothing has sent for, and what has been sent for arrives as any other remark does.
+- *Proved:* A reader does catch up. Each time that a page is made for them, they've caught up or a count of the steps left has fallen. It's at most 153 for each approved remark, four for each decision and two for each line in their feed. New remarks, decisions, ended waits and a change of groups can raise it.
 - *Only tested:* That a READ goes on making pages until it has a line, and wakes for news. The rows that a step looks up are proved to be there, but other panics aren't ruled out.
 
 **5. Markers**
@@ -96,7 +100,8 @@ The rules are numbered as in NOTES.md. The proofs take the store library's word 
 **6. Nothing confirmed is lost**
 - *Proved:* `SAVED` and `PENDING`, and the answer to a decision or a SCREEN, are only chosen once the store has confirmed the change.
 - *Proved:* No change alters a posted remark or a decision, ends a remark's being pending except with a decision, or replaces a group's setting except with a higher version.
-- *Only tested:* That what was confirmed or sent survives a crash, a power cut or a disk fault, in simulation.
+- *Proved:* A starting point is the board's size when it's set, and no change moves it. Only a list with a higher version that lacks that `+` forgets it.
+- *Only tested:* That what was confirmed or sent, including a starting point, survives a crash, a power cut or a disk fault, in simulation.
 
 **7. Teachers see remarks first**
 - *Proved:* If there are teachers, a student's new remark in a screened group is pending, unless their quota refuses it. No line that's picked for a page of a feed has the text of a pending or rejected remark.
@@ -107,4 +112,4 @@ The rules are numbered as in NOTES.md. The proofs take the store library's word 
 - *Proved:* A request only posts, follows or reads as the student whom the library found for its token, and any token that it rejects gets `DENIED`. A new remark is accepted unless its author's quota is used up, and only their own new remarks count toward that.
 - *Only tested:* Parsing, the text of replies, that a bad request is answered, the limits' sizes, the limits on rates and on waiting READs, and that no token shows in a reply or the log.
 
-Generated lessons, with and without a teacher, also check each line of each page against a plain model. test/classroom.py runs the whole program: 30 laptops that lose, repeat and delay packets while the broker is killed, a laptop that's stuck repeating a READ, and a chain of nearly 20,000 remarks, while it's stalled, overdue, pending, or held for a pending one.
+Generated lessons, with and without a teacher, also check each line of each page against a plain model. test/classroom.py runs the whole program: 30 laptops that lose, repeat and delay packets while the broker is killed, a laptop that's stuck repeating a READ, and a chain of nearly 20,000 remarks, while it's stalled, overdue, pending, held for a pending one, or a joiner's backlog.

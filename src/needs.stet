@@ -127,6 +127,4 @@ pub proof fn needs_last_as_the_board_grows(readers: Readers, was: Board, now: Bo
       is_called_for(now, readers.subscription(reader), id)
     }
   }
-
-  dependencies_last_as_the_board_grows(readers, was, now)
 }

@@ -87,7 +87,7 @@ The rules are numbered as in NOTES.md. The proofs take the store library's word 
 
 **4. Every remark arrives**
 - *Proved:* A line goes into a feed only if the reader follows its group. A reader who's caught up has every approved remark in their groups whose wait is over, unless it's backlog or depends on a pending one whose GAP they don't have, directly or through approved remarks in those groups.
-- *Proved:* A backlog remark, or a marker for something that it names, is only sent if a remark in the reader's groups that isn't backlog depends on that. A reader who's caught up isn't left waiting just for backlog that nothing has sent for, and what has been sent for arrives as any other remark does.
+- *Proved:* A line is only sent for a remark in the reader's groups that isn't backlog, or for one that such a remark depends on. A reader who's caught up isn't left waiting just for backlog that nothing has sent for, and what has been sent for arrives as any other remark does.
 - *Proved:* A reader does catch up. Each time that a page is made for them, they've caught up or a count of the steps left has fallen. It's at most 153 for each approved remark, four for each decision and two for each line in their feed. New remarks, decisions, ended waits and a change of groups can raise it.
 - *Only tested:* That a READ goes on making pages until it has a line, and wakes for news. The rows that a step looks up are proved to be there, but other panics aren't ruled out.
 

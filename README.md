@@ -68,7 +68,9 @@ Any request may get `DENIED` for a wrong token, `BAD` if it's malformed or over 
 | Their rate | 500 READs and QUEUEs a second, with 16 READs waiting at once, and 20 other requests a second, in bursts of 200 |
 
 ## How we know that it works
-The rules are numbered as in NOTES.md. The proofs take the store library's word for its tables and its changes. They start from an empty data folder, and cover the changes that finish, since one that panics saves nothing.
+The rules are numbered as in NOTES.md. The proofs trust the store library, and start from an empty data folder. They don't rule out a panic, but a change that panics saves nothing.
+
+The broker fills a feed in small *steps*, each of which adds at most one line. A reader is *caught up* when there are no steps left to take for them. A remark is *overdue* once its wait is over.
 
 **1. Questions come first**
 - *Proved:* A remark goes into a feed only after each of its dependencies in the groups that the reader then follows, with or without `+`, or a marker for it. A feed grows only during a READ from a laptop that has all of it, and by just the lines of the page that's the READ's answer. So those are the groups that were followed when the line was first sent.
@@ -76,31 +78,33 @@ The rules are numbered as in NOTES.md. The proofs take the store library's word 
 - *Only tested:* That the answer's text has those lines, and is sent. A page that's lost is sent again unchanged, even if the groups have changed since.
 
 **2. A stalled conversation delays no other**
-- *Proved:* However much is held or overdue, the broker looks at a reader's next new remark within 10 steps, each of which adds at most one line, not counting those that add a REMOVED which that remark names. If its own dependencies have gone out or been rejected, it goes out then, unless it's backlog, or an overdue remark depends on it and is being cleared. A remark that has been looked at never counts as new again, even after a change of groups.
+- *Proved:* However much is held or overdue, the broker looks at the next new remark within 10 steps, not counting that remark's own REMOVED markers. "Next" means the oldest that it hasn't yet looked at for this reader, **even if that's backlog or in a group that they don't follow.** So a later remark may wait for the steps and markers of each one ahead of it. A remark never counts as new again, even after a change of groups.
+- *Proved:* A new remark in the reader's groups goes out when it's looked at, if its dependencies have gone out or been rejected. The exceptions are backlog, and a remark that's already being sent as part of an overdue conversation.
 - *Proved:* Once a reader is caught up, an approved remark that isn't backlog is only held if the feed lacks one of its own dependencies in their groups that wasn't rejected. A remark that goes into the queue gives no reader any steps to take.
-- *Only tested:* How long a step takes, and that a reply which arrived ahead of its question also gets past a stall of any shape. Conversations that need markers do queue behind each other.
-- *Only tested:* That later remarks overtake a new one that needs more than 8 REMOVED markers. That fetching a long backlog doesn't hold up another conversation, nor a long stall a reply to the backlog.
+- *Only tested:* How long a step takes, and how soon a reply goes out if it arrived ahead of its question or names a backlog remark. In the tests, these get past a long stall, and past a long backlog that's being fetched. Conversations that need markers do queue behind each other.
+- *Only tested:* That the next few remarks overtake a new one that needs more than 8 REMOVED markers.
 - *Only tested:* That unrelated markers get past remarks that are held for a teacher. Each of those takes a reader a few steps to set aside when its wait ends, and again after the decision if it's still held. A marker can wait for one such search, which is under a second for one reader and a chain of 19,500.
+- *Known to fail:* A reply to the backlog can wait for all of another conversation's REMOVED markers or, after a change of groups, for all of its backlog. And a remark with many markers isn't always overtaken. REVIEWS.md has the cases.
 
 **3. No repeats**
 - *Proved:* No remark or marker is in a feed twice, and posting an id again changes nothing. A saved remark or line is never changed or removed, which is also checked on every change.
 
 **4. Every remark arrives**
 - *Proved:* A line goes into a feed only if the reader follows its group. A reader who's caught up has every approved remark in their groups whose wait is over, unless it's backlog or depends on a pending one whose GAP they don't have, directly or through approved remarks in those groups.
-- *Proved:* A line is only sent for a remark in the reader's groups that isn't backlog, or for one that such a remark depends on. A reader who's caught up isn't left waiting just for backlog that nothing has sent for, and what has been sent for arrives as any other remark does.
-- *Proved:* A reader does catch up. Each time that a page is made for them, they've caught up or a count of the steps left has fallen. It's at most 153 for each approved remark, four for each decision and two for each line in their feed. New remarks, decisions, ended waits and a change of groups can raise it.
-- *Only tested:* That a READ goes on making pages until it has a line, and wakes for news. The rows that a step looks up are proved to be there, but other panics aren't ruled out.
+- *Proved:* A backlog remark is only sent if a remark outside the backlog, in the reader's groups, depends on it. Once a reader is caught up, no reply is held just because its question is backlog.
+- *Proved:* A reader who keeps reading does catch up. It takes at most 153 steps for each approved remark in any group, four for each decision and two for each line in their feed. New remarks, decisions, ended waits and a change of groups can add more steps.
+- *Only tested:* That a reply which the reader already has brings no backlog. That a READ goes on making pages until it has a line, and wakes for news.
 
 **5. Markers**
 - *Proved:* A GAP is only for a remark that an overdue one depends on, directly or through approved remarks. That remark either hasn't been posted or is part of a loop of approved ones, and isn't in the feed already.
 - *Proved:* A REMOVED is only for a rejected remark that's named by an approved one, which is in the reader's groups and not yet in their feed. No feed has both markers for one remark.
-- *Proved:* Only the timer makes a remark overdue. It picks just those that it saw on the board at least a whole wait earlier.
-- *Only tested:* That the overdue remark is still unsent when the marker is made, that a REMOVED waits until its reply is ready, and that a loop which depends on a pending remark isn't broken before the decision. That the timer is given the real time, the board's size and `--wait`, and that it ticks and saves on time.
+- *Proved:* Only the timer makes a remark overdue. It picks just those that it knew had arrived at least a whole wait earlier.
+- *Only tested:* That a marker is only caused by a remark that the reader is still to get, and not by one that they have or that a `+` leaves out. That a REMOVED waits until its reply is ready, and that a loop which depends on a pending remark isn't broken before the decision. That the timer is given the real time, the number of remarks and `--wait`, and that it ticks and saves on time.
 
 **6. Nothing confirmed is lost**
 - *Proved:* `SAVED` and `PENDING`, and the answer to a decision or a SCREEN, are only chosen once the store has confirmed the change.
 - *Proved:* No change alters a posted remark or a decision, ends a remark's being pending except with a decision, or replaces a group's setting except with a higher version.
-- *Proved:* A starting point is the board's size when it's set, and no change moves it. Only a list with a higher version that lacks that `+` forgets it.
+- *Proved:* A starting point comes just after the remarks that have arrived when it's set, and never moves. It's only forgotten when a list with a higher version lacks that `+`.
 - *Only tested:* That what was confirmed or sent, including a starting point, survives a crash, a power cut or a disk fault, in simulation.
 
 **7. Teachers see remarks first**
@@ -109,7 +113,7 @@ The rules are numbered as in NOTES.md. The proofs take the store library's word 
 - *Only tested:* Reading `--teachers`, that a reply goes to the laptop that asked, and that QUEUE has the right total, is in order and leaves nothing out.
 
 **Tokens and limits**
-- *Proved:* A request only posts, follows or reads as the student whom the library found for its token, and any token that it rejects gets `DENIED`. A new remark is accepted unless its author's quota is used up, and only their own new remarks count toward that.
+- *Proved:* A request only posts, follows or reads as the student whom the library found for its token, and any token that it rejects gets `DENIED`. A new remark that gets past the checks for `BAD` and `BUSY` is accepted unless its author's quota is used up, and only their own new remarks count toward that.
 - *Only tested:* Parsing, the text of replies, that a bad request is answered, the limits' sizes, the limits on rates and on waiting READs, and that no token shows in a reply or the log.
 
 Generated lessons, with and without a teacher, also check each line of each page against a plain model. test/classroom.py runs the whole program: 30 laptops that lose, repeat and delay packets while the broker is killed, a laptop that's stuck repeating a READ, and a chain of nearly 20,000 remarks, while it's stalled, overdue, pending, held for a pending one, or a joiner's backlog.

@@ -43,3 +43,42 @@ NOTES.md allows each of these, but a student could notice them.
 - **One reply can undo a `+`.** A reply to the end of a chain brought all 19,500 old remarks. Laptops name what they have seen, as SPEC.md says, so this may be the usual case. Thirty joiners waited up to 79 s for that reply, and a POST took 0.7 s meanwhile.
 - **An unrelated GAP waits for that whole backlog.** With `--wait 1s`, an art reply whose question was missing came as line 19,503 of 19,503.
 - **Joining, or any change of groups, goes through all the old remarks, even with `+`.** With 19,500 of them, one joiner's first new remark took 0.2 s. When 30 joined at once it took 3.5 s.
+
+## 2027-01-08, at 8ce761c
+A second look at the same code found three more bugs. Each is a delay on joining a group without `+`. No remark was lost, repeated, sent before its question or a marker for it, or shown without approval.
+
+**Tried,** on the built program:
+- 800 random lessons of one reader, whose waits ended at known moments. They had loops, decisions, changes of groups, kills and texts that fill a page. Of 6,396 GAPs, none came early or broke a loop that depended on a pending remark. Overlapping loops sometimes got a marker each, as NOTES.md allows.
+- Joining without `+`: for the first time, after an absence, and during an overdue conversation.
+- Thirty readers of a stalled conversation whose remarks each name 32 others, and of one that's held for 30 pending remarks. Also 120 laptops that each repeat a READ five times a second.
+- Failing writes, and a data folder removed or replaced while in use (each gets `BUSY`). A large folder with each file deleted, halved or changed by a bit.
+- A race for a student's 20,000th remark, changing `--teachers` while remarks are pending, odd values of `--wait`, and Persian, Hebrew and emoji.
+
+### Bugs
+Each starts on fresh data with no teachers, and then 5,000 remarks in art, none of which has dependencies. The first two are the same with `--wait 1h` and `--wait 1s`, and also show with 100 remarks.
+
+**1. An unrelated new remark waits for all the earlier remarks of a group that has just been joined.**
+- *Input:* Cat has never read, and sends `FOLLOW cat 1 maths art`. Dan sends `READ dan 0`, gets no lines, and then sends the same list. Ann sends `POST ann maths 1 :Hi`. Both read.
+- *Right:* Both get maths/ann/1 on their first page. NOTES.md says that joining without `+` brings the group's earlier remarks, and "New remarks don't wait for them."
+- *Seen:* Dan gets it by line 4, and cat as line 5,001 of 5,001. So does eve, who followed maths, last read before the art remarks were posted, and then added art. Thirty readers like cat took 8 s to get it, with no lost packets.
+- NOTES.md also says that a reader who's behind gets older remarks first. But neither cat nor eve was owed a line until she joined. If that rule is meant to win, the one on joining fails for every new student who follows before reading.
+
+**2. A new reply to one earlier remark waits for all the others.**
+- *Input:* Cat and dan follow maths, and read until there's no news. Cat sends `FOLLOW cat 2 maths art`, and dan `FOLLOW dan 2 maths +art`. Ann posts maths 1, naming only the last art remark. Both read.
+- *Right:* Cat gets that question and its reply without waiting for the other 4,999, which are unrelated. The same line of NOTES.md says so.
+- *Seen:* Dan gets the reply as line 2, and cat as line 5,001 of 5,001.
+
+**3. Joining cuts off an overdue conversation that's being sent.**
+- *Input:* With `--wait 1s`, let the art remarks' waits end. Cat and dan follow maths, and read until there's no news. Ann posts maths 2 to 41 except 36, each naming the number before it. Cat and dan keep reading until they have one page, which is the GAP for 1 and remarks 2 to 32. Cat sends `FOLLOW cat 2 maths art`. Both read on.
+- *Right:* Both get maths/ann/41 as line 41. NOTES.md says that a joined group's earlier remarks come "after any overdue conversation that's being sent".
+- *Seen:* Dan does. Cat gets up to remark 35, and then all of art. The GAP for 36 is her line 5,036, and maths/ann/41 her line 5,041.
+
+### For the owner to decide
+- **Remarks that are held for a teacher can delay a whole class's unrelated markers by half a minute.** Rule 2 says that they don't delay them. README.md admits "under a second for one reader", but the readers' times add up. Here 30 readers follow art, law and an unscreened maths. Maths has a chain, whose first 30 remarks each name a pending one in law. The second row's art reply names a pending remark and a missing one. Tess approves the first law remark, and at once that art one.
+
+  | Length of the maths chain | 30 | 2,000 | 19,000 |
+  |-|-|-|-|
+  | An art GAP, after a restart with `--wait 1s` | 1.4 s | 4.1 s | 30 s |
+  | An overdue art reply, after its question is approved | 0.2 s | 3.3 s | 36 s |
+
+- **Damage to a large data folder may only show during a lesson,** though README.md says that the broker exits with 4. With one bit changed in a 15 MB `.table` file, it printed `ready` and saved a new remark. A laptop that read its feed again got `BUSY` on each try after line 14,324 of 19,000. No wrong text was sent. The log named the file and said to restore it from a backup, but README.md doesn't mention making one.

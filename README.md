@@ -44,7 +44,7 @@ A request is one line of UTF-8 in one datagram. It's safe to repeat, so a laptop
 
 In a READ, `n` is how many lines the laptop has. **It should ignore a page whose `FEED n` isn't that number,** which is a late or repeated one.
 
-A `+` leaves out a group's *backlog*, which is the remarks that arrived before its *starting point*. That's the moment when a list with `+art` replaces one without it. A remark that's pending then arrives when it's approved, so it isn't backlog. A later list with `+art` keeps the point, one without art forgets it, and one with plain `art` brings the backlog. A list with both gets `BAD`. **Questions still come first, so a reply brings the backlog remarks that it depends on,** directly or not.
+A `+` leaves out a group's *backlog*, which is the remarks that arrived before its *starting point*. That's the moment when a list with `+art` replaces one without it. A remark that's pending then arrives when it's approved, so it isn't backlog. A later list with `+art` keeps the point, one without art forgets it, and one with plain `art` brings the backlog. A list with both gets `BAD`. **Questions still come first, so a reply brings the backlog remarks that it depends on,** directly or not. If laptops always name the last remark that they saw, **that can be most of a group's history, and an unrelated GAP can wait for it.**
 
 Only teachers may send these, and anyone else gets `DENIED`.
 

@@ -417,6 +417,15 @@ test "a bad setting stops the broker from starting" {
   })
 }
 
+test "a token with a space in it is a bad setting, and its owner is named" {
+  scenarios.run(main, autostart: false, () => {
+    tokens = "ann:red apple green tree,bob:{token_of("bob")}"
+    ended = run_command("TOKENS='{tokens}' --listen 127.0.0.1:8090")
+    expect ended.exit_code == 2 and ended.stdout == "" and ended.stderr.contains("ann")
+    expect not ["apple", "bob"].any(word => ended.stderr.contains(word))
+  })
+}
+
 // ## Teachers
 
 fn teacher_flags(wait_length: Duration) -> List<Text> {

@@ -1,8 +1,9 @@
 // These tests run the real main on a simulated network, disk and clock.
+import json
 import tasks
 import server/scenarios {
   checkpoint, move_clock, power_loss, run_command, send_sigterm, set_disk_fault, start,
-  udp_connect_to, wait, write_bytes,
+  start_command, udp_connect_to, wait, write_bytes,
 }
 import server/rules
 import ./protocol { Verb }
@@ -423,6 +424,28 @@ test "a token with a space in it is a bad setting, and its owner is named" {
     ended = run_command("TOKENS='{tokens}' --listen 127.0.0.1:8090")
     expect ended.exit_code == 2 and ended.stdout == "" and ended.stderr.contains("ann")
     expect not ["apple", "bob"].any(word => ended.stderr.contains(word))
+  })
+}
+
+test "the broker starts just if a request can carry each token, in either form of TOKENS" {
+  scenarios.run(main, autostart: false, () => {
+    token = "redapple{each("", " ", "  ", ": ", " :", ":", "\t", "\u{a0}", "é", "+", "/")}greentree"
+    tokens = each(
+      "bob:{token_of("bob")},zed:{token}",
+      json.encode(Map<Text, Text>.of_pairs([(token_of("bob"), "bob"), (token, "zed")])),
+      " \{ {json.encode(token).replace(" ", `\u0020`)}: \"zed\" }",
+    )
+    request = "FOLLOW {token} 0"
+    command = "TOKENS='{tokens}' --listen 127.0.0.1:8090"
+    if protocol.open_envelope(request) is some(envelope) and envelope.token == token {
+      broker = start_command(command)
+      wait(1s)
+      expect broker.stdout() == "ready\n" and exchange("zed", request) == "FOLLOWING 0"
+    } else {
+      ended = run_command(command)
+      expect ended.exit_code == 2 and ended.stderr.contains("zed")
+      expect not ["redapple", "greentree", "bob"].any(word => ended.stderr.contains(word))
+    }
   })
 }
 

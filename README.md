@@ -9,7 +9,7 @@ Build it with `stet build`, and give each student and teacher a secret token of 
 ```sh
 TOKENS=ann:ann-0123456789abcdef,bob:bob-0123456789abcdef tmp/main --listen 127.0.0.1:4700
 ```
-It prints `ready`, and runs until Ctrl-C or SIGTERM. In a classroom, listen on `0.0.0.0:4700`. `--data DIR` says where it saves the discussions (`data` by default), and `--wait 30s` how long a remark waits for a missing one. `--teachers tess,tom` says which names in `TOKENS` are teachers. It exits with 2 for a bad setting, 3 if the data is in use, and 4 if that's damaged.
+It prints `ready`, and runs until Ctrl-C or SIGTERM. In a classroom, listen on `0.0.0.0:4700`. `--data DIR` says where it saves the discussions (`data` by default), and `--wait 30s` how long a remark waits for a missing one. `--teachers tess,tom` says which names in `TOKENS` are teachers. It exits with 2 for a bad setting, such as a token with a space, 3 if the data is in use, and 4 if that's damaged.
 
 Here, in bash, Bob's answer reaches the broker ahead of Ann's question:
 ```sh

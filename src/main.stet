@@ -3,8 +3,10 @@
 // A UDP broker for classroom discussions. README.md describes its protocol.
 import cli
 import error
+import json
 import net
 import serving
+import settings
 import system
 import tasks
 import server/config
@@ -52,7 +54,28 @@ fn read_tokens() -> config.Tokens {
     fail config.exit_error(2, "a name in TOKENS must have 1 to 32 of a-z, 0-9, - and _")
   }
 
+  if owner_of_spaced_token() is some(name) {
+    fail config.exit_error(2, "{name}'s token in TOKENS has a space, so no request can carry it")
+  }
+
   tokens
+}
+
+// The library only keeps hashes, so this reads TOKENS again, in either of the forms that it takes.
+fn owner_of_spaced_token() -> Text? {
+  setting = (try settings.secret("TOKENS")).expose()
+  text = Str(setting)
+  if json.try_decode<Map<Text, Text>>(text) is some(owners) {
+    for token, name in owners {
+      if token.has(' ') { return name }
+    }
+  } else {
+    for pair in text.split(',') {
+      if pair.cut(':') is (name, some(token)) and token.has(' ') { return name }
+    }
+  }
+
+  none
 }
 
 fn read_teachers(names: Text?, tokens: config.Tokens) -> List<Name> {

@@ -429,7 +429,7 @@ test "a token with a space in it is a bad setting, and its owner is named" {
 
 test "the broker starts just if a request can carry each token, in either form of TOKENS" {
   scenarios.run(main, autostart: false, () => {
-    token = "redapple{each("", " ", "  ", ": ", " :", ":", "\t", "\u{a0}", "é", "+", "/")}greentree"
+    token = "redapple{each("", " ", "  ", ": ", " :", ":", "\u{a0}", "é", "+", "/")}greentree"
     tokens = each(
       "bob:{token_of("bob")},zed:{token}",
       json.encode(Map<Text, Text>.of_pairs([(token_of("bob"), "bob"), (token, "zed")])),

@@ -705,3 +705,31 @@ test "a conversation that has all arrived goes out within a page, whatever a sta
     expect sent.size - sent_before <= 32
   }
 }
+
+// ## Taking turns
+
+// Returns those of the first `count` lines that are about this group.
+fn among_first(sent: Str, count: Size, group: Str) -> Text {
+  lines = sent.words().list()
+  lines.first_items(count).filter(line => (line.cut('-').1 else line).starts_with(group)).join(" ")
+}
+
+test "one conversation's REMOVED markers don't hold up a new reply to the backlog" {
+  var class = Class {}
+  class.post("a1")
+  class.follow("m +a")
+  class.post("m1000")
+  replies = each(2, 10)
+  for number in 1..=31 * replies { class.submit("m{number}") }
+  for reply in 0..replies {
+    pending = List.filled_by(31, i => "m{31 * reply + i + 1}")
+    class.post("m{1_001 + reply}", after: "m1000 {pending.join(" ")}")
+  }
+
+  expect class.news() == "m1000"
+  for number in 1..=31 * replies { class.decide("m{number}", :rejected) }
+  class.post("a2", after: "a1")
+  sent = class.news()
+  expect among_first(sent, 31, "a") == "a1 a2"
+  expect class.read == if replies == 2 { 67 } else { 323 }
+}

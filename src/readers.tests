@@ -733,3 +733,39 @@ test "one conversation's REMOVED markers don't hold up a new reply to the backlo
   expect among_first(sent, 31, "a") == "a1 a2"
   expect class.read == if replies == 2 { 67 } else { 323 }
 }
+
+// What sets off a conversation's markers, and what an unrelated new reply is held for.
+type Trigger = rejections | its_question | a_reply_to_its_backlog
+type Holdup = nothing | backlog | a_late_question
+
+test "nor any new reply, whatever sets the markers off and whatever the reply is held for" (
+  trigger: Trigger,
+  holdup: Holdup,
+  seed: Int,
+) {
+  var class = Class {}, rng = random.new(seed)
+  (replies, markers) = [(2, 31), (6, 31), (12, 8), (60, 1), (40, 4)][rng.below(5)]
+  is_backlog = trigger is :a_reply_to_its_backlog
+  class.post("a1")
+  class.post("a2", after: "a1")
+  class.follow("m +a")
+  if trigger is not :its_question { class.post("m1000") }
+  for reply in 0..replies {
+    pending = List.filled_by(markers, i => "m{markers * reply + i + 1}")
+    for id in pending { class.submit(id) }
+    question = if is_backlog { "m{1_000 + reply}" } else { "m1000" }
+    class.post("m{1_001 + reply}", after: "{question} {pending.join(" ")}")
+  }
+
+  if is_backlog { class.follow("+m +a") }
+  _ = class.news()
+  for number in 1..=markers * replies { class.decide("m{number}", :rejected) }
+  if is_backlog { class.post("m2000", after: "m{1_000 + replies}") } else { class.post("m1000") }
+  _ = class.next_page(max_steps: rng.below(3) * rng.below(60))
+
+  // Bob doesn't follow x, so these don't make him a reader who's behind.
+  for number in 1..=rng.below(2) * 20 { class.post("x{number}") }
+  class.post_after_rejected("a9", rng.below(2), after: ["", "a2", "a3"][Int(holdup)])
+  if holdup is :a_late_question { class.post("a3") }
+  expect among_first(class.news(), 32, "a").ends_with("a9")
+}

@@ -6,7 +6,7 @@
 part of readers
 
 // How far a backlog remark that's needed has got. It's `unsettled` if it's held, and the cursor
-// `settled` passed it while it was left out.
+// `settled` passed it while it was left out. Those that one reply needs share a place in the queue.
 type Need = queued(place: Size) | unsettled | held
 
 Need is store.Row
@@ -42,57 +42,49 @@ fn Readers.hold(edit self, board: Board, reader: Name, arrival: Arrival, blocker
   @holds.put((reader, arrival), Hold { blocker })
   if @start(reader, blocker.group) == 0 { return }  // This saves reading the disk.
   if board.arrival_of(blocker) is some(earlier) and @is_left_out(reader, blocker, earlier) {
-    @needed.put((reader, earlier), :queued(@next_place(reader)))
+    place = if @needed.get((reader, arrival)) is some(:queued(its)) { its } else { arrival }
+    @needed.put((reader, earlier), :queued(place))
   }
 }
 
-fn Readers.next_place(self, reader: Name) -> Size {
-  last = @needed.all_by(it => it.queue).under(reader).reversed().limit(1).values()
-  if last is [:queued(place)] { place + 1 } else { 0 }
-}
-
-fn Readers.first_to_fetch(self, reader: Name) -> Arrival? {
+fn Readers.next_to_fetch(self, reader: Name, next_place: Size) -> Task? {
   claim match result {
-    some(arrival) => @needed.row((reader, arrival)) is some(:queued(_))
+    some(task) => task is :fetch(_, _) and @has_task(reader, task)
     none => every arrival: Arrival { @needed.row((reader, arrival)) is not some(:queued(_)) }
   }
 
   if @needed.size() == 0 { return none }
-  keys = @needed.all_by(it => it.queue).under(reader).limit(1).keys()
-  (_, arrival) = try keys.first()
-  arrival
+  var rows =
+    @needed.all_by(it => it.queue).under(reader).from((reader, next_place)).limit(1).to_list()
+  if rows.is_empty() and next_place > 0 {
+    rows = @needed.all_by(it => it.queue).under(reader).limit(1).to_list()
+  }
+
+  ((_, arrival), need) = try rows.first()
+  :queued(place) = need else panic("the queue only has remarks that are queued")
+  :fetch(arrival, place)
 }
 
-// The queue gets a turn after each round of the waves, so that neither holds up the other.
-fn Readers.due_to_fetch(self, reader: Name, next_wave: Wave) -> Arrival? {
-  arrival = try @first_to_fetch(reader)
-  is_mid_round = @next_question(reader, next_wave) is some((_, wave)) and wave >= next_wave
-  if is_mid_round { none } else { arrival }
-}
-
-// Looks at the remark that's first in the queue.
+// Looks at a remark that's in the queue.
 fn Readers.fetch(
   edit self,
   board: Board,
   reader: Name,
   arrival: Arrival,
-  edit cursors: Cursors,
+  cursors: Cursors,
 ) -> Entry? {
   proved require @needed.row((reader, arrival)) is some(:queued(_))
-  claim @took_a_step(cursors, result, old self, old cursors, board, reader)
-  claim cursors == Cursors { ..old cursors, next_wave: cursors.next_wave }
+  claim @took_a_step(cursors, result, old self, cursors, board, reader)
 
   if @offer(board, reader, arrival, cursors) is some(entry) { return entry }
   spec offered = self
-  spec was_valid = board.is_valid()
-    and (old @feeds).is_valid()
-    and (old self).is_on_course(board, reader, old cursors)
+  spec was_valid =
+    board.is_valid() and (old @feeds).is_valid() and (old self).is_on_course(board, reader, cursors)
   if @needed.has((reader, arrival)) {
     @needed.put((reader, arrival), if arrival < cursors.settled { :unsettled } else { :held })
   }
 
   proof savings_add_up(offered, self, board, reader, cursors.resume_end, board.size)
-  cursors.next_wave = 0
   prove if was_valid { @keeps_track(board, reader, cursors) }
   prove if was_valid { @parks_with_reason(board, reader, cursors) }
   prove if was_valid { @fetches_with_reason(board, reader) }

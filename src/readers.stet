@@ -3,7 +3,7 @@
 // Posting a remark does nothing here. A feed is extended when its reader asks for more, by small
 // steps that each move one of the reader's cursors. So one path serves live remarks and a long
 // backlog, and a held remark costs nothing until what it's waiting for goes out.
-part backlog, needs, parked, parking, progress, trail, turns, work
+part backlog, lanes, needs, parked, parking, progress, trail, turns, work
 
 import server/store
 import ./feeds { Entry, Feeds, Position }
@@ -44,7 +44,12 @@ data Cursors {
   // What was deferred for the decisions between these two is being taken up again.
   resume_from: Decision = 0,
   resume_end: Decision = 0,
-  previewed: Arrival = 0,  // Each new remark before this has had its chance to overtake.
+  previewed: Arrival = 0,   // Each new remark before this has had its chance to overtake.
+  lane: Lane = :questions,  // The next turn is for this lane, or the first after it that has work.
+  is_mid_turn: Bool = false,
+  // These are like `next_wave`, for the other lanes.
+  next_rejection: Wave = 0,
+  next_fetch: Size = 0,
 }
 
 fn Cursors.next_preview(self) -> Int { max(@previewed, @offered + 1) }
@@ -79,12 +84,12 @@ HoldIndexes is store.Indexes<(Name, Arrival), Hold> {
 type Wave = Position
 
 // A line that has gone out, or a rejected remark, whose held replies are still to be looked at.
-data Question { wave: Wave, position: Position }
-data QuestionIndexes { queue: store.Index<(Name, Wave, Position)> }
+data Question { wave: Wave, position: Position, is_from_rejection: Bool = false }
+data QuestionIndexes { queue: store.Index<(Name, Bool, Wave, Position)> }
 
 QuestionIndexes is store.Indexes<(Name, RemarkId), Question> {
   fn add_keys(edit self, key: (Name, RemarkId), question: Question) {
-    @queue.add((key.0, question.wave, question.position))
+    @queue.add((key.0, question.is_from_rejection, question.wave, question.position))
   }
 }
 
@@ -209,7 +214,7 @@ fn Readers.has_older_work(self, board: Board, reader: Name, cursors: Cursors) ->
     or cursors.is_behind(board)
     or @has_waves(reader)
     or @is_spreading(reader)
-    or @first_to_fetch(reader) is not none
+    or @next_to_fetch(reader, 0) is not none
     or @first_unsettled(reader) is not none
 }
 
@@ -374,10 +379,8 @@ fn Readers.step(edit self, board: Board, reader: Name) -> Entry? {
     } else if cursors.heard < board.decided {
       @hear_decision(board, reader, edit cursors)
       none
-    } else if @due_to_fetch(reader, cursors.next_wave) is some(arrival) {
-      @fetch(board, reader, arrival, edit cursors)
-    } else if @has_waves(reader) {
-      @wake(board, reader, edit cursors)
+    } else if @next_task(reader, cursors) is some(task) {
+      @take_turn(board, reader, task, edit cursors)
     } else if cursors.chasing is some(id) {
       @chase(board, reader, id, edit cursors)
     } else if @is_spreading(reader) {
@@ -412,8 +415,18 @@ fn Readers.offer_next(edit self, board: Board, reader: Name, edit cursors: Curso
 
   if @offer(board, reader, cursors.offered, cursors) is some(entry) { return entry }
   cursors.offered += 1
-  cursors.steps_ahead = 0
+
+  // Remarks that aren't for this reader share one turn, so they don't put off the next that is.
+  keeps_turn = cursors.steps_ahead >= max_steps_ahead
+    and cursors.offered < board.size
+    and @passes_over(board, reader, cursors.offered)
+  if not keeps_turn { cursors.steps_ahead = 0 }
   none
+}
+
+fn Readers.passes_over(self, board: Board, reader: Name, arrival: Arrival) -> Bool {
+  id = board.id_at(arrival)
+  not @groups(reader).has(id.group) or @is_left_out(reader, id, arrival)
 }
 
 // Lets a later remark overtake the next new one, whose REMOVED markers would hold it up.
@@ -458,15 +471,18 @@ fn Readers.recheck(edit self, board: Board, reader: Name, edit cursors: Cursors)
 fn Readers.queue_question(edit self, board: Board, reader: Name, edit cursors: Cursors) {
   proved require cursors.woken < @feeds.size(reader)
   claim @took_a_step(cursors, none, old self, old cursors, board, reader)
-  claim cursors == Cursors { ..old cursors, woken: cursors.woken }
+  claim cursors.offered == old cursors.offered and cursors.steps_ahead == old cursors.steps_ahead
 
   position = cursors.woken
-  id = @feeds.entry(reader, position).id()
+  entry = @feeds.entry(reader, position)
+  id = entry.id()
   if first_held_for(@holds, reader, id) is not none and not @waves.has((reader, id)) {
-    wave = @wave_that_freed(board, reader, id) else cursors.new_wave()
-    @waves.put((reader, id), Question { wave, position })
+    cause = @question_that_freed(board, reader, id)
+      else Question { wave: cursors.new_wave(), position }
+    @waves.put((reader, id), Question { ..cause, position })
   }
 
+  cursors.note_line(entry)
   cursors.woken += 1
   proof savings_add_up(old self, self, board, reader, cursors.resume_end, board.size)
 }
@@ -479,40 +495,38 @@ fn Readers.hear_decision(edit self, board: Board, reader: Name, edit cursors: Cu
 
   id = board.id_decided(cursors.heard)
   if first_held_for(@holds, reader, id) is not none and board.is_rejected(id) {
-    @waves.put((reader, id), Question { wave: cursors.new_wave(), position: cursors.woken })
+    @waves.put((reader, id), Question {
+      wave: cursors.new_wave(),
+      position: cursors.woken,
+      is_from_rejection: true,
+    })
   }
 
   cursors.heard += 1
   proof savings_add_up(old self, self, board, reader, cursors.resume_end, board.size)
 }
 
-fn Readers.wave_that_freed(self, board: Board, reader: Name, id: RemarkId) -> Wave? {
+fn Readers.question_that_freed(self, board: Board, reader: Name, id: RemarkId) -> Question? {
   remark = try board.remarks.get(id)  // A marker's remark may be missing.
   for dependency in remark.dependencies {
-    if @waves.get((reader, dependency)) is some(question) { return question.wave }
+    if @waves.get((reader, dependency)) is some(question) { return question }
   }
 
   none
 }
 
 // Looks again at a remark that was held for something that has now gone out or been rejected.
-fn Readers.wake(edit self, board: Board, reader: Name, edit cursors: Cursors) -> Entry? {
-  proved require @has_waves(reader)
-  claim @took_a_step(cursors, result, old self, old cursors, board, reader)
-  claim cursors == Cursors { ..old cursors, next_wave: cursors.next_wave }
+fn Readers.wake(edit self, board: Board, reader: Name, id: RemarkId, cursors: Cursors) -> Entry? {
+  proved require @waves.row((reader, id)) is not none
+  claim @took_a_step(cursors, result, old self, cursors, board, reader)
 
-  spec was_valid = board.is_valid()
-    and (old @feeds).is_valid()
-    and (old self).is_on_course(board, reader, old cursors)
-  (id, wave) =
-    @next_question(reader, cursors.next_wave) else panic("this is only called while there's a wave")
+  spec was_valid =
+    board.is_valid() and (old @feeds).is_valid() and (old self).is_on_course(board, reader, cursors)
   if first_held_for(@holds, reader, id) is some(arrival) {
-    // A wave keeps its turn until its entry has gone out, since this page may have no room.
-    cursors.next_wave = wave
     prove if was_valid { @feeds.has_gone_out(reader, id) or board.was_rejected(id) }
     if @offer(board, reader, arrival, cursors) is some(entry) { return entry }
     prove if was_valid {
-      @has_less_work(cursors, old self, old cursors, board, reader, none)
+      @has_less_work(cursors, old self, cursors, board, reader, none)
     }
 
     prove if was_valid { @keeps_track(board, reader, cursors) }
@@ -520,31 +534,34 @@ fn Readers.wake(edit self, board: Board, reader: Name, edit cursors: Cursors) ->
     @waves.remove((reader, id))
     proof savings_add_up(old self, self, board, reader, cursors.resume_end, board.size)
     prove if was_valid {
-      @has_less_work(cursors, old self, old cursors, board, reader, none)
+      @has_less_work(cursors, old self, cursors, board, reader, none)
     }
 
     prove if was_valid { @keeps_track(board, reader, cursors) }
   }
 
-  cursors.next_wave = wave + 1
   none
 }
 
-// Returns the earliest question of the wave whose turn it is.
-fn Readers.next_question(self, reader: Name, next_wave: Wave) -> (RemarkId, Wave)? {
+// Finds the earliest question of the wave whose turn it is.
+fn Readers.next_question(self, reader: Name, is_from_rejection: Bool, next_wave: Wave) -> Task? {
   claim match result {
-    some((id, _)) => @waves.row((reader, id)) is not none
-    none => not @has_waves(reader)
+    some(task) => @has_task(reader, task)
+    none => every id: RemarkId {
+      @waves.row((reader, id))?.is_from_rejection != is_from_rejection
+    }
   }
 
-  var rows =
-    @waves.all_by(it => it.queue).under(reader).from((reader, next_wave)).limit(1).to_list()
-  if rows.is_empty() {
-    rows = @waves.all_by(it => it.queue).under(reader).limit(1).to_list()
+  if @waves.size() == 0 { return none }
+  lane = (reader, is_from_rejection)
+  turn = (reader, is_from_rejection, next_wave)
+  var rows = @waves.all_by(it => it.queue).under(lane).from(turn).limit(1).to_list()
+  if rows.is_empty() and next_wave > 0 {
+    rows = @waves.all_by(it => it.queue).under(lane).limit(1).to_list()
   }
 
   ((_, id), question) = try rows.first()
-  (id, question.wave)
+  :wake(id, question)
 }
 
 // Works on the earliest remark whose wait is over, until it has gone out or been deferred.

@@ -769,3 +769,24 @@ test "nor any new reply, whatever sets the markers off and whatever the reply is
   if holdup is :a_late_question { class.post("a3") }
   expect among_first(class.news(), 32, "a").ends_with("a9")
 }
+
+// ## Changing groups
+
+// Posts remarks 1 to `size` of a group, each naming the one before.
+fn Class.post_chain(edit self, group: Str, size: Size) {
+  @post("{group}1")
+  for number in 2..=size { @post("{group}{number}", after: "{group}{number - 1}") }
+}
+
+test "adding an empty group doesn't put a short conversation behind an unrelated backlog" {
+  var class = Class {}
+  class.post_chain("m", 5_000)
+  class.post_chain("a", 40)
+  class.follow("+m +a")
+  expect class.news() == ""
+  class.post("m5001", after: "m5000")
+  class.post("a41", after: "a40")
+  page = class.next_page(max_steps: 500)
+  class.follow("+m +a x")
+  expect among_first("{page} {class.news()}", 100, "a").ends_with("a41") and class.read == 5_042
+}

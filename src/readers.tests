@@ -790,3 +790,45 @@ test "adding an empty group doesn't put a short conversation behind an unrelated
   class.follow("+m +a x")
   expect among_first("{page} {class.news()}", 100, "a").ends_with("a41") and class.read == 5_042
 }
+
+// Why a conversation that has all arrived, but for one remark, is still to be sent.
+type Cause = a_late_question | a_reply_to_the_backlog | leaving_a_group
+
+fn Class.post_held(edit self, group: Str, size: Size, cause: Cause, edit rng: random.Rng) {
+  for (id, after) in conversation(group, size, Shape.all[rng.below(4)], edit rng) {
+    match cause {
+      :a_late_question => if after != "" { @post(id, after) }
+      :a_reply_to_the_backlog => @post(id, after)
+      :leaving_a_group => @post(id, after: "x1 {after}")
+    }
+  }
+}
+
+fn listing(group: Str, cause: Cause) -> Text {
+  if cause is :a_reply_to_the_backlog { "+{group}" } else { group }
+}
+
+test "no change of groups puts a short conversation behind a long one" (
+  causes: (Cause, Cause),
+  seed: Int,
+) {
+  if causes is (:leaving_a_group, :leaving_a_group) { return }  // Both name x1, so they're related.
+  var class = Class {}, rng = random.new(seed)
+  class.post_held("m", 200, causes.0, edit rng)
+  class.post_held("a", 8, causes.1, edit rng)
+  groups = "{listing("m", causes.0)} {listing("a", causes.1)}"
+  class.follow("{groups} x")
+  expect class.news() == ""
+  for id in ["m1", "a1"] { class.post(id) }
+  class.post("m201", after: "m200")
+  class.post("a9", after: "a8")
+
+  var sent = class.next_page(rng.below(100)), sent_before = 0
+  for change in 0..=rng.below(3) {
+    class.follow("{groups} {change}")
+    sent_before = class.read
+    sent.add(" {class.next_page(rng.below(100))}")
+  }
+
+  expect among_first("{sent} {class.news()}", sent_before + 64, "a").contains("a9")
+}

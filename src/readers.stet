@@ -3,7 +3,7 @@
 // Posting a remark does nothing here. A feed is extended when its reader asks for more, by small
 // steps that each move one of the reader's cursors. So one path serves live remarks and a long
 // backlog, and a held remark costs nothing until what it's waiting for goes out.
-part backlog, lanes, needs, parked, parking, progress, trail, turns, work
+part backlog, joining, lanes, needs, parked, parking, progress, trail, turns, work
 
 import server/store
 import ./feeds { Entry, Feeds, Position }
@@ -50,6 +50,7 @@ data Cursors {
   // These are like `next_wave`, for the other lanes.
   next_rejection: Wave = 0,
   next_fetch: Size = 0,
+  revisiting: Arrival? = none,  // The holds from this on may go by the old groups.
 }
 
 fn Cursors.next_preview(self) -> Int { max(@previewed, @offered + 1) }
@@ -59,6 +60,7 @@ fn Cursors.is_behind(self, board: Board) -> Bool {
     or @settled < board.overdue
     or @resume_from < board.decided
     or @recheck_from < @recheck_end
+    or @revisiting is not none
 }
 
 fn Cursors.new_wave(self) -> Wave { @woken + @heard }
@@ -181,6 +183,7 @@ pub fn Readers.follow(edit self, board: Board, reader: Name, wanted: GroupList) 
     chasing: none,
     recheck_from: 0,
     recheck_end: cursors.offered,
+    revisiting: if @holds.count_under(reader) > 0 { some(0) } else { none },
   })
 
   prove if (old self).is_valid(board) { @is_valid(board) } by {
@@ -378,6 +381,9 @@ fn Readers.step(edit self, board: Board, reader: Name) -> Entry? {
       none
     } else if cursors.heard < board.decided {
       @hear_decision(board, reader, edit cursors)
+      none
+    } else if cursors.revisiting is some(start) {
+      @revisit(board, reader, start, edit cursors)
       none
     } else if @next_task(reader, cursors) is some(task) {
       @take_turn(board, reader, task, edit cursors)

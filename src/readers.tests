@@ -832,3 +832,40 @@ test "no change of groups puts a short conversation behind a long one" (
 
   expect among_first("{sent} {class.news()}", sent_before + 64, "a").contains("a9")
 }
+
+// ## Joining a group
+
+test "a new remark doesn't wait for the earlier remarks of a group that has just been joined" {
+  var class = if each(false, true) { class_following("m") } else { Class {} }
+  expect class.news() == ""
+  for number in 1..=5_000 { class.post("a{number}") }
+  if each(false, true) { class.end_waits() }
+  class.follow("m a")
+  for id in ["m1", "a5001"] { class.post(id) }
+  expect class.news() == "m1 a5001 {List.filled_by(5_000, i => "a{i + 1}").join(" ")}"
+}
+
+test "a new reply to one of them doesn't wait for the others" {
+  var class = Class {}
+  for number in 1..=5_000 { class.post("a{number}") }
+  if each(false, true) { class.end_waits() }
+  class.follow("m")
+  expect class.news() == ""
+  class.follow("m a")
+  class.post("m1", after: "a5000")
+  expect class.news() == "a5000 m1 {List.filled_by(4_999, i => "a{i + 1}").join(" ")}"
+}
+
+test "joining doesn't cut off an overdue conversation that's being sent" {
+  var class = class_following("m")
+  for number in 1..=200 { class.post("a{number}") }
+  for number in 2..=41 {
+    if number != 36 { class.post("m{number}", after: "m{number - 1}") }
+  }
+
+  expect class.news() == ""
+  class.end_waits()
+  expect class.next_page(max_steps: 500).ends_with("m32")
+  class.follow("m a")
+  expect class.news().starts_with("m33 m34 m35 gap-m36 m37 m38 m39 m40 m41 a1 a2")
+}

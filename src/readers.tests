@@ -869,3 +869,47 @@ test "joining doesn't cut off an overdue conversation that's being sent" {
   class.follow("m a")
   expect class.news().starts_with("m33 m34 m35 gap-m36 m37 m38 m39 m40 m41 a1 a2")
 }
+
+test "a reader who's behind still gets their own groups in order, ahead of a joined group" {
+  var class = class_following("m")
+  for id in ["a1", "m1", "a2", "m2"] { class.post(id) }
+  class.follow("m a")
+  class.post("m3")
+  expect class.news() == "m1 m2 m3 a1 a2"
+}
+
+// Where today's conversation stands when Bob joins the other group.
+type Stage = unposted | unread | partly_sent | partly_sent_since_joining
+
+test "joining puts no conversation behind a group's earlier remarks, and brings them all" (
+  shapes: (Shape?, Shape),
+  stage: Stage,
+  seed: Int,
+) {
+  var class = Class {}, rng = random.new(seed), sent = ""
+  for (id, after) in conversation("m", 200, shapes.0 else :the_first, edit rng) {
+    class.post(id, after: if shapes.0 is none { "" } else { after })
+  }
+
+  class.post("m201")
+  if rng.below(2) == 0 { class.end_waits() }
+  groups = ["a", "a +m"][rng.below(2)]
+  if stage is :unread | :partly_sent { class.follow(groups) }
+  if rng.below(2) == 0 { expect class.news() == "" }
+  if stage is :unposted {
+    class.follow("a m")
+    sent = class.next_page(rng.below(2) * rng.below(600))
+  }
+
+  for (id, after) in conversation("a", 8, shapes.1, edit rng) { class.post(id, after) }
+  if stage is :partly_sent_since_joining { class.follow(groups) }
+  while stage is :partly_sent | :partly_sent_since_joining and sent == "" {
+    sent = class.next_page(max_steps: 1)
+  }
+
+  if stage is not :unposted or rng.below(2) == 0 { class.follow("a m") }
+  class.post("a9", after: ["", "m201"][rng.below(2)])
+  sent_before = class.read
+  sent.add(" {class.news()}")
+  expect among_first(sent, sent_before + 64, "a").words().count() == 9 and class.read == 210
+}

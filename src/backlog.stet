@@ -1,4 +1,5 @@
-// Fetches the part of a `+` group's backlog that other remarks depend on.
+// Fetches the part of a `+` group's backlog that other remarks depend on. A joined group's earlier
+// remarks are fetched in the same way.
 //
 // A reply can't go out before its question, and a question that's on the board can't have a GAP.
 // So once a remark is held for one in the backlog, that one is wanted like any other. The cursors
@@ -21,7 +22,17 @@ NeedIndexes is store.Indexes<(Name, Arrival), Need> {
 }
 
 fn Readers.is_left_out(self, reader: Name, id: RemarkId, arrival: Arrival) -> Bool {
-  arrival < @start(reader, id.group) and not @needed.has((reader, arrival))
+  @old_remarks(reader, id.group).has(arrival) and not @needed.has((reader, arrival))
+}
+
+// A group's backlog, or else its earlier remarks.
+fn Readers.old_remarks(self, reader: Name, group: Name) -> Span {
+  found = @subscriptions.read(reader, subscription => {
+    if subscription.starts.get(group) is some(end) { return Span { end } }
+    subscription.earlier.get(group) else Span {}
+  })
+
+  found else Span {}
 }
 
 // Holds a remark, and sends for its blocker if that was left out.
@@ -40,7 +51,7 @@ fn Readers.hold(edit self, board: Board, reader: Name, arrival: Arrival, blocker
   }
 
   @holds.put((reader, arrival), Hold { blocker })
-  if @start(reader, blocker.group) == 0 { return }  // This saves reading the disk.
+  if @old_remarks(reader, blocker.group).end == 0 { return }  // This saves reading the disk.
   if board.arrival_of(blocker) is some(earlier) and @is_left_out(reader, blocker, earlier) {
     place = if @needed.get((reader, arrival)) is some(:queued(its)) { its } else { arrival }
     @needed.put((reader, earlier), :queued(place))

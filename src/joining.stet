@@ -1,8 +1,48 @@
 // Goes back over older remarks after a change of groups, without holding up a conversation.
+//
+// A joined group's earlier remarks are left out like a backlog, so a reply fetches just those that
+// it needs. `recheck` brings the rest, whenever there's nothing else to do.
 part of readers
 
 // How many holds one step may go through.
 const max_holds_per_step = 16
+
+// The arrivals from `start` to just before `end`.
+pub data Span { start: Arrival = 0, end: Arrival = 0 }
+
+fn Span.has(self, arrival: Arrival) -> Bool { @start <= arrival < @end }
+
+// Whether these earlier remarks were already going out when the groups last changed.
+fn Span.was_begun(self) -> Bool { @start > 0 }
+
+fn Cursors.is_rechecking(self) -> Bool { @recheck_from < @recheck_end }
+
+// Returns the earlier remarks that are still to be brought, for each of the new list's groups.
+fn Subscription.earlier_in(
+  self,
+  wanted: GroupList,
+  now: Arrival,
+  cursors: Cursors,
+) -> Map<Name, Span> {
+  var earlier = Map<Name, Span>()
+  for group in wanted.groups {
+    span = @still_to_bring(group, now, cursors)
+    if span.start < span.end and not wanted.from_now.has(group) { earlier[group] = span }
+  }
+
+  earlier
+}
+
+fn Subscription.still_to_bring(self, group: Name, now: Arrival, cursors: Cursors) -> Span {
+  if not @groups.has(group) { return Span { end: now } }
+  if @starts.get(group) is some(end) { return Span { end } }
+  span = @earlier.get(group) else Span {}
+  Span { ..span, start: if span.was_begun() { cursors.carried } else { cursors.recheck_from } }
+}
+
+fn Subscription.first_to_carry(self) -> Arrival? {
+  @earlier.values().filter(span => span.was_begun()).map(span => span.start).min()
+}
 
 fn Readers.holds_from(self, reader: Name, start: Arrival) -> List<((Name, Arrival), Hold)> {
   claim every (key, _) in result { key.1 >= start and @holds.row((reader, key.1)) is not none }
@@ -20,7 +60,7 @@ fn Readers.revisit(edit self, board: Board, reader: Name, start: Arrival, edit c
   groups = @groups(reader)
   holds = @holds_from(reader, start)
   affected = holds.first_where(((_, hold)) => {
-    not groups.has(hold.blocker.group) or @start(reader, hold.blocker.group) > 0
+    not groups.has(hold.blocker.group) or @old_remarks(reader, hold.blocker.group).end > 0
   })
 
   next = affected else holds.last()
@@ -33,4 +73,54 @@ fn Readers.revisit(edit self, board: Board, reader: Name, start: Arrival, edit c
   is_free = @offer(board, reader, arrival, cursors) is not none
   if is_free and not @needed.has((reader, arrival)) { @needed.put((reader, arrival), :queued(0)) }
   cursors.revisiting = arrival + 1
+}
+
+// Finishes the earlier remarks that had been begun, ahead of those of a group that was joined
+// since.
+fn Readers.carry_on(edit self, board: Board, reader: Name, edit cursors: Cursors) -> Entry? {
+  proved require cursors.carried < cursors.recheck_end
+  claim @took_a_step(cursors, result, old self, old cursors, board, reader)
+  claim cursors == Cursors { ..old cursors, carried: cursors.carried }
+
+  id = board.id_at(cursors.carried)
+  if @old_remarks(reader, id.group).was_begun() and @is_to_bring(reader, id, cursors.carried) {
+    if @bring(board, reader, id, cursors.carried) is some(entry) { return entry }
+  }
+
+  cursors.carried += 1
+  none
+}
+
+// Looks again at a remark, now that the reader's groups have changed.
+fn Readers.recheck(edit self, board: Board, reader: Name, edit cursors: Cursors) -> Entry? {
+  proved require cursors.is_rechecking()
+  claim @took_a_step(cursors, result, old self, old cursors, board, reader)
+  claim cursors == Cursors { ..old cursors, recheck_from: cursors.recheck_from }
+
+  arrival = cursors.recheck_from
+  id = board.id_at(arrival)
+  entry = if @is_to_bring(reader, id, arrival) {
+    @bring(board, reader, id, arrival)
+  } else {
+    @offer(board, reader, arrival, cursors)
+  }
+
+  if entry is none { cursors.recheck_from += 1 }
+  entry
+}
+
+fn Readers.is_to_bring(self, reader: Name, id: RemarkId, arrival: Arrival) -> Bool {
+  @is_left_out(reader, id, arrival) and arrival >= @start(reader, id.group)
+}
+
+// Returns an earlier remark's entry if the reader is ready for it, and otherwise sends for it.
+fn Readers.bring(edit self, board: Board, reader: Name, id: RemarkId, arrival: Arrival) -> Entry? {
+  if not is_owed(@feeds, reader, @groups(reader), id) { return none }
+  match @readiness(board, reader, id) {
+    :ready(entry) => return entry
+    :held(blocker) => @hold(board, reader, arrival, blocker)
+  }
+
+  @needed.put((reader, arrival), :queued(arrival))
+  none
 }

@@ -148,7 +148,7 @@ pub fn format_reply(reply: Reply) -> Text {
     :unknown(id) => "UNKNOWN {id}\n"
     :taken(id) => "TAKEN {id}\n"
     :over_quota(id) => "FULL {id}\n"
-    :following(Subscription { version, groups, starts }) => {
+    :following(Subscription { version, groups, starts, earlier: _ }) => {
       words = groups.map(group => "{if starts.has(group) { "+" } else { "" }}{group}")
       "FOLLOWING {version}{spaced(words)}\n"
     }

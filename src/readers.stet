@@ -28,6 +28,7 @@ pub data Subscription {
   version: Version = 0,
   groups: Groups = [],
   starts: Map<Name, Arrival> = Map(),  // Each `+` group's backlog is what arrived before this.
+  earlier: Map<Name, Span> = Map(),    // for each group that was joined without a `+`
 }
 
 data Cursors {
@@ -37,7 +38,7 @@ data Cursors {
   next_wave: Wave = 0,        // The next turn is for this wave, or the first after it.
   chasing: RemarkId? = none,  // the end of the reader's trail
   steps_ahead: Size = 0,      // how many steps the remark at `offered` has let go first
-  // The remarks between these two were looked at before the groups changed, and need another look.
+  // The remarks between these two arrived before the groups changed, and need another look.
   recheck_from: Arrival = 0,
   recheck_end: Arrival = 0,
   heard: Decision = 0,  // A rejection before this is in a wave, if a remark is held for it.
@@ -51,6 +52,7 @@ data Cursors {
   next_rejection: Wave = 0,
   next_fetch: Size = 0,
   revisiting: Arrival? = none,  // The holds from this on may go by the old groups.
+  carried: Arrival = 0,         // how far `carry_on` has got
 }
 
 fn Cursors.next_preview(self) -> Int { max(@previewed, @offered + 1) }
@@ -59,8 +61,8 @@ fn Cursors.is_behind(self, board: Board) -> Bool {
   @chasing is not none
     or @settled < board.overdue
     or @resume_from < board.decided
-    or @recheck_from < @recheck_end
     or @revisiting is not none
+    or 0 < @recheck_end - @recheck_from <= max_steps_ahead
 }
 
 fn Cursors.new_wave(self) -> Wave { @woken + @heard }
@@ -117,7 +119,12 @@ pub fn Readers.new() -> Readers { Readers {} }
 
 // ## Subscriptions
 
-fn Subscription.replaced_by(self, wanted: GroupList, now: Arrival) -> Subscription {
+fn Subscription.replaced_by(
+  self,
+  wanted: GroupList,
+  now: Arrival,
+  cursors: Cursors,
+) -> Subscription {
   claim result.version == wanted.version and result.groups == wanted.groups
   claim every group: Name {
     result.starts.get(group)
@@ -134,7 +141,8 @@ fn Subscription.replaced_by(self, wanted: GroupList, now: Arrival) -> Subscripti
     starts[group] = @starts.get(group) else now
   }
 
-  Subscription { version: wanted.version, groups: wanted.groups, starts }
+  earlier = @earlier_in(wanted, now, cursors)
+  Subscription { version: wanted.version, groups: wanted.groups, starts, earlier }
 }
 
 pub fn Readers.subscription(self, reader: Name) -> Subscription {
@@ -167,22 +175,27 @@ pub fn Readers.follow(edit self, board: Board, reader: Name, wanted: GroupList) 
 
   was = @subscription(reader)
   if wanted.version <= was.version { return }
-  @subscriptions.put(reader, was.replaced_by(wanted, board.size))
+  cursors = @cursors_of(reader)
+  @subscriptions.put(reader, was.replaced_by(wanted, board.size, cursors))
 
   // What was held or passed over depended on the old groups, so go through it again.
-  cursors = @cursors_of(reader)
   _ = @trails.remove_range(:under(reader))
   _ = @parked.remove_range(:under(reader))
   _ = @deferred.remove_range(:under(reader))
   _ = @looped.remove_range(:under(reader))
   _ = @spreading.remove_range(:under(reader))
   _ = @needed.remove_range(:under(reader))
+
+  // If every group is new, all that has arrived is left out for now, so there's no need to look.
+  keeps_a_group = wanted.groups.any(group => was.groups.has(group))
   @cursors.put(reader, Cursors {
     ..cursors,
-    settled: 0,
+    offered: if keeps_a_group { cursors.offered } else { board.size },
+    settled: if keeps_a_group { 0 } else { board.overdue },
     chasing: none,
     recheck_from: 0,
-    recheck_end: cursors.offered,
+    recheck_end: board.size,
+    carried: @subscription(reader).first_to_carry() else board.size,
     revisiting: if @holds.count_under(reader) > 0 { some(0) } else { none },
   })
 
@@ -208,7 +221,9 @@ fn Readers.has_waves(self, reader: Name) -> Bool {
 // Whether the feed has all that can go out for now. This doesn't read the disk.
 pub fn Readers.is_caught_up(self, board: Board, reader: Name) -> Bool {
   cursors = @cursors_of(reader)
-  cursors.offered >= board.size and not @has_older_work(board, reader, cursors)
+  cursors.offered >= board.size
+    and not cursors.is_rechecking()
+    and not @has_older_work(board, reader, cursors)
 }
 
 fn Readers.has_older_work(self, board: Board, reader: Name, cursors: Cursors) -> Bool {
@@ -316,7 +331,8 @@ pub fn Readers.advance(edit self, board: Board, reader: Name, max_steps: Size) -
 // Moves a cursor or a hold, or else returns an entry that has to go out before one can move.
 //
 // Older remarks mostly come first, which keeps a backlog in order. But new ones get regular turns,
-// so that they don't have to wait while a long stall is cleared.
+// so that they don't have to wait while a long stall is cleared. A joined group's earlier remarks
+// come last of all, unless there are only a few.
 fn Readers.step(edit self, board: Board, reader: Name) -> Entry? {
   proved require not @is_caught_up(board, reader)
   spec was_valid = board.is_valid() and (old self).is_valid(board)
@@ -398,6 +414,8 @@ fn Readers.step(edit self, board: Board, reader: Name) -> Entry? {
       @resume(board, reader, edit cursors)
     } else if @first_unsettled(reader) is some(arrival) {
       @settle_fetched(board, reader, arrival, edit cursors)
+    } else if cursors.carried < cursors.recheck_end {
+      @carry_on(board, reader, edit cursors)
     } else {
       @recheck(board, reader, edit cursors)
     }
@@ -460,17 +478,6 @@ fn Readers.needs_many_markers(self, board: Board, reader: Name, arrival: Arrival
   is_owed(@feeds, reader, groups, id)
     and dependencies.count(each => is_awaited(@feeds, reader, groups, each)) > max_steps_ahead
     and @readiness(board, reader, id) is :ready(_)
-}
-
-// Looks again at a remark, now that the reader's groups have changed.
-fn Readers.recheck(edit self, board: Board, reader: Name, edit cursors: Cursors) -> Entry? {
-  proved require cursors.recheck_from < cursors.recheck_end
-  claim @took_a_step(cursors, result, old self, old cursors, board, reader)
-  claim cursors == Cursors { ..old cursors, recheck_from: cursors.recheck_from }
-
-  if @offer(board, reader, cursors.recheck_from, cursors) is some(entry) { return entry }
-  cursors.recheck_from += 1
-  none
 }
 
 // Puts the feed's next entry in a wave, if any remark is held for it and its marker isn't in one.
@@ -584,7 +591,6 @@ fn Readers.settle(edit self, board: Board, reader: Name, edit cursors: Cursors) 
 
     cursors.settled += 1
     cursors.offered = max(cursors.offered, cursors.settled)
-    cursors.recheck_from = max(cursors.recheck_from, cursors.settled)
   }
 
   none

@@ -873,9 +873,10 @@ test "joining doesn't cut off an overdue conversation that's being sent" {
 test "a reader who's behind still gets their own groups in order, ahead of a joined group" {
   var class = class_following("m")
   for id in ["a1", "m1", "a2", "m2"] { class.post(id) }
+  for number in 3..=9 { class.post("a{number}") }
   class.follow("m a")
   class.post("m3")
-  expect class.news() == "m1 m2 m3 a1 a2"
+  expect class.news() == "m1 m2 m3 a1 a2 a3 a4 a5 a6 a7 a8 a9"
 }
 
 // Where today's conversation stands when Bob joins the other group.

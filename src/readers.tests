@@ -914,3 +914,55 @@ test "joining puts no conversation behind a group's earlier remarks, and brings 
   sent.add(" {class.news()}")
   expect among_first(sent, sent_before + 64, "a").words().count() == 9 and class.read == 210
 }
+
+// ## Markers while remarks are held for a teacher
+//
+// A whole class shares the broker, so what counts is how many steps each reader needs.
+
+test "a held chain whose wait ends doesn't delay an unrelated gap" {
+  var class = class_following("m a x")
+  class.submit("x1")
+  class.post("m1", after: "x1")
+  class.post_chain("m", 2_000)
+  class.post("a2", after: "a1")
+  expect class.news() == ""
+  class.end_waits()
+  expect class.next_page(max_steps: 300) == "gap-a1 a2"
+  expect class.news() == ""
+}
+
+test "nor does an approval that leaves the chain held" {
+  var class = class_following("m a x")
+  is_first_freed = each(false, true)
+  for number in 1..=30 {
+    pending = "x{if is_first_freed { number } else { 31 - number }}"
+    class.submit(pending)
+    class.post("m{number}", after: if number == 1 { pending } else { "{pending} m{number - 1}" })
+  }
+
+  class.post_chain("m", 2_000)
+  class.submit("a1")
+  class.post("a3", after: "a1 a2")
+  class.end_waits()
+  expect class.news() == ""
+  for id in ["x1", "a1"] { class.decide(id, :approved) }
+  page = class.next_page(max_steps: 200)
+  expect among_first(page, 32, "a") == "a1 gap-a2 a3"
+  expect among_first("{page} {class.news()}", 32, "m") == if is_first_freed { "m1" } else { "" }
+}
+
+test "nor does a pending chain that's approved newest first" {
+  var class = class_following("m a")
+  class.submit("m1")
+  for number in 2..=400 { class.submit("m{number}", after: "m{number - 1}") }
+  for number in reverse 2..=400 {
+    class.decide("m{number}", :approved)
+    if number % 50 != 2 { continue }
+    class.post("a{number}", after: "a{number - 1}")
+    expect class.next_page(max_steps: 1_000) == ""
+    class.end_waits()
+    expect class.next_page(max_steps: 100) == "gap-a{number - 1} a{number}"
+  }
+
+  expect class.news() == ""
+}

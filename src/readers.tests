@@ -966,3 +966,46 @@ test "nor does a pending chain that's approved newest first" {
 
   expect class.news() == ""
 }
+
+// What keeps a reader busy, and why an unrelated conversation needs a GAP.
+type Load = held_chain_is_overdue | held_chain_gets_a_decision | earlier_remarks
+type Flaw = missing_question | a_loop | gap_behind_approval | gap_beside_decision
+
+test "a short conversation gets its gap in few steps, whatever is held or was joined" (
+  shapes: (Shape, Shape),
+  load: Load,
+  flaw: Flaw,
+  seed: Int,
+) {
+  var rng = random.new(seed)
+  var class = class_following(if load is :earlier_remarks { "a" } else { "a m" })
+  class.post("m999", after: "m400")
+  for (id, after) in conversation("m", 400, shapes.0, edit rng) {
+    is_pending = load is not :earlier_remarks and id is "m1" | "m2"
+    if is_pending { class.submit(id, after) } else { class.post(id, after) }
+  }
+
+  if load is not :held_chain_is_overdue { class.end_waits() }
+  class.post("a9", after: "a5")
+  only_the_reply = class.board.size
+  for (id, after) in conversation("a", 5, shapes.1, edit rng) {
+    match flaw {
+      _ if id != "a1" => class.post(id, after)
+      :missing_question => {}
+      :a_loop => class.post(id, after: "a5")
+      :gap_behind_approval => class.submit(id, after: "a7")
+      :gap_beside_decision => class.post(id, after: "a8 a7")
+    }
+  }
+
+  class.submit("a8")
+  expect class.news() == ""
+  if load is :earlier_remarks { class.follow("a m") }
+  if load is :held_chain_gets_a_decision { class.decide("m2", :approved) }
+  _ = class.next_page(rng.below(2) * rng.below(1_500))
+  class.board.end_waits_before([only_the_reply, class.board.size][rng.below(2)])
+  if flaw is :gap_behind_approval | :gap_beside_decision { _ = class.next_page(rng.below(200)) }
+  if flaw is :gap_behind_approval { class.decide("a1", :approved) }
+  if flaw is :gap_beside_decision { class.decide("a8", Verdict.all[rng.below(2)]) }
+  expect List.filled_by(150, _ => class.next_page(max_steps: 1)).has("a9")
+}

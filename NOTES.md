@@ -5,7 +5,7 @@ None.
 
 ## Rules that must always hold
 1. I'm never sent a reply before its question, or a marker for that question, if I follow the question's group, with or without `+`.
-2. A stalled conversation never delays one that's unrelated to it. However many remarks await a teacher, they delay no unrelated conversation, nor its markers. If I'm up to date, then however many REMOVED markers one conversation needs, they don't hold up an unrelated new remark, even a reply to the backlog. Even if I'm behind, my next new remark is looked at within 10 steps, leaving out only its own markers. Joining or changing groups never puts a conversation behind unrelated old remarks.
+2. A stalled conversation never delays one that's unrelated to it. However many remarks await a teacher or are held for one, they delay no unrelated conversation, nor its markers, even with a whole class reading. If I'm up to date, then however many REMOVED markers one conversation needs, they don't hold up an unrelated new remark, even a reply to the backlog. Even if I'm behind, my next new remark is looked at within 10 steps, leaving out only its own markers. Joining or changing groups never puts a conversation behind unrelated old remarks.
 3. I never get a remark twice, however often its packet is repeated, and it never changes.
 4. I get every approved remark in the groups that I follow, and none from other groups. In a group with `+`, that's each one that arrives after my starting point, and a backlog remark only comes if one that I'm to get depends on it. Once its wait is over, it's no longer held for a missing one. It is held while it depends on a pending one, directly or not, unless I already have that one's GAP.
 5. A remark is only marked as a gap once a remark that needs it has had its wait, and only if it hasn't turned up or is part of a loop of remarks that name each other. It's only marked as removed if it was rejected and a remark on its way to me names it. I get at most one marker for it.
@@ -27,6 +27,7 @@ None.
 - A lost page is sent again as it was. So the order in rule 1 goes by the groups that were followed when a line was first sent.
 - A new remark doesn't wait for held ones that are going out, so it may come in the middle of them. Conversations whose questions have gone out take turns, a remark or a marker at a time. Those that a rejection freed take turns a remark at a time, with its markers.
 - A conversation whose wait is over and which is being sent is no longer stalled. Those go oldest first, after any whose questions have gone out. One that was held for a teacher and still needs gaps marked goes after them, in the order of the decisions.
+- While any remark is pending, or just after a change of groups, a GAP may come ahead of that order.
 - A reader who's behind gets older remarks first, with their markers. One that needs more than 8 REMOVED markers may be overtaken, but that isn't promised.
 - Replies that were held for the same question go out in the order that they arrived, unless their waits are over.
 - Joining a group without `+`, or dropping its `+`, brings its earlier remarks when there's nothing else to send, though the last 8 take turns with new remarks. So its questions may come after replies that were sent while it wasn't followed. They don't make the reader one who's behind, and a reply to one only waits for those that it depends on.

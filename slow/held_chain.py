@@ -49,7 +49,7 @@ async def catch_up(readers):
         start = time.monotonic()
         for _ in range(3):
             await onlooker.ask("FOLLOW", 0, "FOLLOWING 1")
-        return time.monotonic() - start > 0.03
+        return time.monotonic() - start > 0.01
 
     async def has_news(reader):
         size = len(reader.feed)

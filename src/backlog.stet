@@ -82,17 +82,20 @@ fn Readers.fetch(
   board: Board,
   reader: Name,
   arrival: Arrival,
-  cursors: Cursors,
+  edit cursors: Cursors,
 ) -> Entry? {
   proved require @needed.row((reader, arrival)) is some(:queued(_))
-  claim @took_a_step(cursors, result, old self, cursors, board, reader)
+  claim @took_a_step(cursors, result, old self, old cursors, board, reader)
+  claim cursors == Cursors { ..old cursors, suspect: cursors.suspect }
 
   if @offer(board, reader, arrival, cursors) is some(entry) { return entry }
   spec offered = self
-  spec was_valid =
-    board.is_valid() and (old @feeds).is_valid() and (old self).is_on_course(board, reader, cursors)
+  spec was_valid = board.is_valid()
+    and (old @feeds).is_valid()
+    and (old self).is_on_course(board, reader, old cursors)
   if @needed.has((reader, arrival)) {
     @needed.put((reader, arrival), if arrival < cursors.settled { :unsettled } else { :held })
+    if arrival < board.overdue { cursors.suspect = arrival }
   }
 
   proof savings_add_up(offered, self, board, reader, cursors.resume_end, board.size)

@@ -5,7 +5,7 @@
 part of readers
 
 // How many holds one step may go through.
-const max_holds_per_step = 16
+const max_holds_per_step = 8
 
 // The arrivals from `start` to just before `end`.
 pub data Span { start: Arrival = 0, end: Arrival = 0 }
@@ -44,6 +44,12 @@ fn Subscription.first_to_carry(self) -> Arrival? {
   @earlier.values().filter(span => span.was_begun()).map(span => span.start).min()
 }
 
+fn Readers.is_earlier(self, board: Board, reader: Name, id: RemarkId) -> Bool {
+  @subscription(reader).earlier.get(id.group) is some(span)
+    and board.arrival_of(id) is some(arrival)
+    and arrival < span.end
+}
+
 fn Readers.holds_from(self, reader: Name, start: Arrival) -> List<((Name, Arrival), Hold)> {
   claim every (key, _) in result { key.1 >= start and @holds.row((reader, key.1)) is not none }
 
@@ -63,15 +69,17 @@ fn Readers.revisit(edit self, board: Board, reader: Name, start: Arrival, edit c
     not groups.has(hold.blocker.group) or @old_remarks(reader, hold.blocker.group).end > 0
   })
 
-  next = affected else holds.last()
-  ((_, arrival), _) = next else {
-    cursors.revisiting = none
+  ((_, arrival), hold) = affected else {
+    cursors.revisiting = holds.last().map(((key, _)) => key.1 + 1)
     return
   }
 
-  // Those that are free now share one place in the queue.
-  is_free = @offer(board, reader, arrival, cursors) is not none
-  if is_free and not @needed.has((reader, arrival)) { @needed.put((reader, arrival), :queued(0)) }
+  // Those that leaving a group has freed are in no wave, so they share one place in the queue.
+  is_ready = @offer(board, reader, arrival, cursors) is not none
+  if is_ready and not groups.has(hold.blocker.group) and not @needed.has((reader, arrival)) {
+    @needed.put((reader, arrival), :queued(0))
+  }
+
   cursors.revisiting = arrival + 1
 }
 

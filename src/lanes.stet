@@ -45,8 +45,8 @@ fn Readers.take_turn(
   claim cursors.offered == old cursors.offered and cursors.steps_ahead == old cursors.steps_ahead
 
   entry = match task {
-    :wake(id, _) => @wake(board, reader, id, cursors)
-    :fetch(arrival, _) => @fetch(board, reader, arrival, cursors)
+    :wake(id, _) => @wake(board, reader, id, edit cursors)
+    :fetch(arrival, _) => @fetch(board, reader, arrival, edit cursors)
   }
 
   // A turn lasts until its entry has gone out, since this page may have no room.

@@ -3,7 +3,7 @@
 // Posting a remark does nothing here. A feed is extended when its reader asks for more, by small
 // steps that each move one of the reader's cursors. So one path serves live remarks and a long
 // backlog, and a held remark costs nothing until what it's waiting for goes out.
-part backlog, joining, lanes, needs, parked, parking, progress, trail, turns, work
+part backlog, glances, joining, lanes, needs, parked, parking, progress, trail, turns, work
 
 import server/store
 import ./feeds { Entry, Feeds, Position }
@@ -18,6 +18,9 @@ const max_groups = 64
 
 // How many steps of work on other remarks may go ahead of the next new one.
 const max_steps_ahead = 8
+
+// How many steps in a row one change may spend on setting remarks aside.
+const max_steps_aside = 40
 
 pub type Groups = List<Name> where it.size <= max_groups
 
@@ -52,7 +55,11 @@ data Cursors {
   next_rejection: Wave = 0,
   next_fetch: Size = 0,
   revisiting: Arrival? = none,  // The holds from this on may go by the old groups.
-  carried: Arrival = 0,         // how far `carry_on` has got
+  carried: Arrival = 0,  // how far `carry_on` has got
+  suspect: Arrival? = none,  // a remark whose hold has just changed, so that it may need a GAP
+  glanced: Arrival = 0,  // Each overdue remark before this has had a glance.
+  glanced_back: Span = Span {},  // So has each of these.
+  quiet_steps: Size = 0,  // since the last line, leaving out a joined group's earlier remarks
 }
 
 fn Cursors.next_preview(self) -> Int { max(@previewed, @offered + 1) }
@@ -192,6 +199,8 @@ pub fn Readers.follow(edit self, board: Board, reader: Name, wanted: GroupList) 
     ..cursors,
     offered: if keeps_a_group { cursors.offered } else { board.size },
     settled: if keeps_a_group { 0 } else { board.overdue },
+    glanced: 0,
+    glanced_back: Span {},
     chasing: none,
     recheck_from: 0,
     recheck_end: board.size,
@@ -236,11 +245,26 @@ fn Readers.has_older_work(self, board: Board, reader: Name, cursors: Cursors) ->
     or @first_unsettled(reader) is not none
 }
 
+// Setting aside a lot that's held for a teacher keeps every reader busy at once. Each then gives
+// way sooner, so that no request waits long for its turn.
+pub fn Readers.patience(self, board: Board, reader: Name) -> Size? {
+  is_much_held = board.queue_size() > 0 and @holds.count_under(reader) > max_steps_aside
+  if is_much_held { max_steps_aside } else { none }
+}
+
 // Extends the reader's feed by a page, which is for sending at once. A line that was saved for a
 // later page could be out of order by then, since the reader may have joined its question's group.
 //
-// `max_steps` keeps a long backlog from holding up other changes.
-pub fn Readers.advance(edit self, board: Board, reader: Name, max_steps: Size) -> Page {
+// `max_steps` keeps a long backlog from holding up other changes. It also stops after `patience`
+// steps in a row that add no line.
+pub fn Readers.advance(
+  edit self,
+  board: Board,
+  reader: Name,
+  max_steps: Size,
+  patience: Size? = none,
+) -> Page {
+  spec steps_if_empty = min(max_steps, patience else max_steps)
   spec was_valid = board.is_valid() and (old self).is_valid(board)
   claim if was_valid { @is_valid(board) }
   claim identical(@subscriptions, old @subscriptions)
@@ -259,13 +283,13 @@ pub fn Readers.advance(edit self, board: Board, reader: Name, max_steps: Size) -
   claim result.shows(@feeds, board, reader)
 
   // **A reader catches up.** Each line lowers the count of the work that's left. A page is only
-  // empty if they've caught up, or if it has fallen by all of `max_steps`.
+  // empty if they've caught up, or if it has fallen by all the steps that were allowed.
   spec work = (old self).work_left(board, reader)
   claim if was_valid {
     @work_left(board, reader) + result.lines.size <= work
       and (not result.lines.is_empty()
         or @is_caught_up(board, reader)
-        or @work_left(board, reader) + max_steps <= work)
+        or @work_left(board, reader) + steps_if_empty <= work)
   }
 
   // **A new remark gets through.** However much is held or overdue, one is looked at in every 10
@@ -277,7 +301,7 @@ pub fn Readers.advance(edit self, board: Board, reader: Name, max_steps: Size) -
     @turn(board, reader)
       >= turn
         + if result.lines.is_empty() {
-          max_steps
+          steps_if_empty
         } else {
           result.lines.size - count_own_markers(board, result.lines, first_new, @looked_at(reader))
         }
@@ -287,9 +311,10 @@ pub fn Readers.advance(edit self, board: Board, reader: Name, max_steps: Size) -
     @let_through(old self, board, reader, first_new, @looked_at(reader))
   }
 
-  var page = Page.new(@feeds.size(reader))
+  var page = Page.new(@feeds.size(reader)), since_line = 0
   for done in 0..max_steps {
-    invariant page.lines.size <= done
+    invariant page.lines.size <= done and 0 <= since_line <= done
+    invariant if page.lines.is_empty() { since_line == done }
     invariant if was_valid and @looked_at(reader) < board.size {
       @turn(board, reader)
         >= turn + done - count_own_markers(board, page.lines, first_new, @looked_at(reader))
@@ -313,10 +338,12 @@ pub fn Readers.advance(edit self, board: Board, reader: Name, max_steps: Size) -
       @feeds.is_valid() and grew_in_order(old @feeds, @feeds, board, reader, @groups(reader))
     }
 
-    if @is_caught_up(board, reader) { break }
+    if since_line == patience or @is_caught_up(board, reader) { break }
+    since_line += 1
     proof own_markers_add_up(board, page.lines, first_new, @looked_at(reader))
     entry = @step(board, reader) else continue
     if not page.add(Line.of(entry, board)) { break }
+    since_line = 0
     spec before = self
     spec line = entry
     @feeds.append(reader, entry)
@@ -395,6 +422,8 @@ fn Readers.step(edit self, board: Board, reader: Name) -> Entry? {
     } else if cursors.woken < @feeds.size(reader) {
       @queue_question(board, reader, edit cursors)
       none
+    } else if @glance(board, reader, edit cursors) is some(id) {
+      Entry.gap(id)
     } else if cursors.heard < board.decided {
       @hear_decision(board, reader, edit cursors)
       none
@@ -438,12 +467,15 @@ fn Readers.offer_next(edit self, board: Board, reader: Name, edit cursors: Curso
   }
 
   if @offer(board, reader, cursors.offered, cursors) is some(entry) { return entry }
+  is_quiet = cursors.quiet_steps >= max_quiet_steps and cursors.woken == @feeds.size(reader)
+  is_held_quietly = is_quiet and @holds.has((reader, cursors.offered))
   cursors.offered += 1
 
   // Remarks that aren't for this reader share one turn, so they don't put off the next that is.
+  // So do those that are held, while the older work isn't sending anything either.
   keeps_turn = cursors.steps_ahead >= max_steps_ahead
     and cursors.offered < board.size
-    and @passes_over(board, reader, cursors.offered)
+    and (is_held_quietly or @passes_over(board, reader, cursors.offered))
   if not keeps_turn { cursors.steps_ahead = 0 }
   none
 }
@@ -495,6 +527,7 @@ fn Readers.queue_question(edit self, board: Board, reader: Name, edit cursors: C
     @waves.put((reader, id), Question { ..cause, position })
   }
 
+  if not (cursors.is_rechecking() and @is_earlier(board, reader, id)) { cursors.quiet_steps = 0 }
   cursors.note_line(entry)
   cursors.woken += 1
   proof savings_add_up(old self, self, board, reader, cursors.resume_end, board.size)
@@ -504,15 +537,15 @@ fn Readers.queue_question(edit self, board: Board, reader: Name, edit cursors: C
 fn Readers.hear_decision(edit self, board: Board, reader: Name, edit cursors: Cursors) {
   proved require cursors.heard < board.decided
   claim @took_a_step(cursors, none, old self, old cursors, board, reader)
-  claim cursors == Cursors { ..old cursors, heard: cursors.heard }
+  claim cursors == Cursors { ..old cursors, heard: cursors.heard, suspect: cursors.suspect }
 
   id = board.id_decided(cursors.heard)
-  if first_held_for(@holds, reader, id) is not none and board.is_rejected(id) {
-    @waves.put((reader, id), Question {
-      wave: cursors.new_wave(),
-      position: cursors.woken,
-      is_from_rejection: true,
-    })
+  if first_held_for(@holds, reader, id) is not none {
+    cursors.suspect = board.arrival_of(id)
+    if board.is_rejected(id) {
+      wave = cursors.new_wave()
+      @waves.put((reader, id), Question { wave, position: cursors.woken, is_from_rejection: true })
+    }
   }
 
   cursors.heard += 1
@@ -529,17 +562,26 @@ fn Readers.question_that_freed(self, board: Board, reader: Name, id: RemarkId) -
 }
 
 // Looks again at a remark that was held for something that has now gone out or been rejected.
-fn Readers.wake(edit self, board: Board, reader: Name, id: RemarkId, cursors: Cursors) -> Entry? {
+fn Readers.wake(
+  edit self,
+  board: Board,
+  reader: Name,
+  id: RemarkId,
+  edit cursors: Cursors,
+) -> Entry? {
   proved require @waves.row((reader, id)) is not none
-  claim @took_a_step(cursors, result, old self, cursors, board, reader)
+  claim @took_a_step(cursors, result, old self, old cursors, board, reader)
+  claim cursors == Cursors { ..old cursors, suspect: cursors.suspect }
 
-  spec was_valid =
-    board.is_valid() and (old @feeds).is_valid() and (old self).is_on_course(board, reader, cursors)
+  spec was_valid = board.is_valid()
+    and (old @feeds).is_valid()
+    and (old self).is_on_course(board, reader, old cursors)
   if first_held_for(@holds, reader, id) is some(arrival) {
     prove if was_valid { @feeds.has_gone_out(reader, id) or board.was_rejected(id) }
     if @offer(board, reader, arrival, cursors) is some(entry) { return entry }
+    if @holds.has((reader, arrival)) { cursors.suspect = arrival }
     prove if was_valid {
-      @has_less_work(cursors, old self, cursors, board, reader, none)
+      @has_less_work(cursors, old self, old cursors, board, reader, none)
     }
 
     prove if was_valid { @keeps_track(board, reader, cursors) }
@@ -547,7 +589,7 @@ fn Readers.wake(edit self, board: Board, reader: Name, id: RemarkId, cursors: Cu
     @waves.remove((reader, id))
     proof savings_add_up(old self, self, board, reader, cursors.resume_end, board.size)
     prove if was_valid {
-      @has_less_work(cursors, old self, cursors, board, reader, none)
+      @has_less_work(cursors, old self, old cursors, board, reader, none)
     }
 
     prove if was_valid { @keeps_track(board, reader, cursors) }

@@ -481,7 +481,7 @@ test "a teacher who keeps deciding can't keep a search from ending" {
     sent.add(" {class.next_page(max_steps: 12)}")
   }
 
-  expect sent.trim() == "gap-a1 a2"
+  expect sent.words().list() == ["gap-a1", "a2"]
 }
 
 test "a loop that depends on a pending remark isn't broken until the decision" {
@@ -949,6 +949,15 @@ test "nor does an approval that leaves the chain held" {
   page = class.next_page(max_steps: 200)
   expect among_first(page, 32, "a") == "a1 gap-a2 a3"
   expect among_first("{page} {class.news()}", 32, "m") == if is_first_freed { "m1" } else { "" }
+}
+
+test "a reader who was away as a held chain arrived passes each of its remarks in one step" {
+  var class = class_following("m a")
+  class.submit("m1")
+  class.post_chain("m", 500)
+  class.post("a2", after: "a1")
+  class.end_waits()
+  expect class.next_page(max_steps: 600) == "gap-a1 a2"
 }
 
 test "nor does a pending chain that's approved newest first" {

@@ -131,7 +131,7 @@ pub fn State.new_page(edit self, reader: Name, start: Position, max_steps: Size)
   }
 
   if start != @readers.feeds.size(reader) { return Page.new(start) }
-  @readers.advance(@board, reader, max_steps)
+  @readers.advance(@board, reader, max_steps, @readers.patience(@board, reader))
 }
 
 // Returns the lines of a feed from `start` on.

@@ -1,0 +1,139 @@
+// Finds a short conversation's gaps while the reader's one trail is busy elsewhere.
+//
+// Setting aside all that's held for a teacher takes many steps, and so does joining a group. So a
+// step may also take a glance at one overdue remark, which is a search that's short enough to save
+// nothing. Whatever a glance gives up on is left to the trail.
+part of readers
+
+// How many remarks a glance may go through.
+const max_glance_size = 16
+
+const max_glances_per_end = 4
+
+// Until a reader has waited for this many steps, overdue conversations keep their order.
+const max_quiet_steps = 16
+
+// Returns a remark whose GAP is due.
+fn Readers.glance(self, board: Board, reader: Name, edit cursors: Cursors) -> RemarkId? {
+  if board.queue_size() > 0 or cursors.is_rechecking() {
+    if cursors.suspect is some(arrival) and @gap_for(board, reader, arrival) is some(id) {
+      return id
+    }
+
+    if cursors.quiet_steps < max_quiet_steps {
+      cursors.quiet_steps += 1
+    } else if @glance_ahead(board, reader, edit cursors) is some(id) {
+      return id
+    }
+  }
+
+  cursors.suspect = none
+  none
+}
+
+// Tries a few of the overdue remarks that `settled` has yet to reach. It works in from both ends,
+// since today's conversation is usually newer than what's held.
+fn Readers.glance_ahead(self, board: Board, reader: Name, edit cursors: Cursors) -> RemarkId? {
+  (start, end) = (max(cursors.glanced, cursors.settled), min(board.overdue, cursors.offered))
+  if start >= end or cursors.revisiting is not none { return none }
+  if cursors.glanced_back.end != end { cursors.glanced_back = Span { start: end, end } }
+  first = (reader, start)
+  last = (reader, cursors.glanced_back.start)
+  oldest = @holds.all().from(first).before(last).limit(max_glances_per_end).keys()
+  if oldest.is_empty() { cursors.glanced = end }
+  for (_, arrival) in oldest {
+    if @gap_for(board, reader, arrival) is some(id) { return id }
+    cursors.glanced = arrival + 1
+  }
+
+  newest = @holds.all().from(first).before(last).reversed().limit(max_glances_per_end).keys()
+  for (_, arrival) in newest {
+    if @gap_for(board, reader, arrival) is some(id) { return id }
+    cursors.glanced_back.start = arrival
+  }
+
+  none
+}
+
+fn Readers.gap_for(self, board: Board, reader: Name, held: Arrival) -> RemarkId? {
+  arrival = try @overdue_behind(board, reader, held)
+  if not @is_worth_a_glance(board, reader, arrival) { return none }
+  id = board.id_at(arrival)
+  if not is_owed(@feeds, reader, @groups(reader), id) or @is_left_out(reader, id, arrival) {
+    return none
+  }
+
+  var seen: List<RemarkId> = [id]
+  @look_beyond(board, reader, [id], edit seen)?.id
+}
+
+// Returns this remark if it's overdue, or else an overdue one that's held behind it.
+fn Readers.overdue_behind(self, board: Board, reader: Name, held: Arrival) -> Arrival? {
+  if held < board.overdue { return held }
+  var found: List<Arrival> = [held]
+  for index in 0..max_glance_size {
+    key = (reader, board.id_at(try found.get(index)))
+    for (_, reply) in @holds.all_with_key(it => it.blocker, key).limit(max_glance_size).keys() {
+      if reply < board.overdue { return reply }
+      found.push(reply)
+    }
+  }
+
+  none
+}
+
+// A quick test, which follows the holds. Few of a long conversation's remarks pass it.
+fn Readers.is_worth_a_glance(self, board: Board, reader: Name, arrival: Arrival) -> Bool {
+  var path: List<Arrival> = [arrival]
+  for hop in 0..max_glance_size {
+    hold = @holds.get((reader, path[hop])) else return false
+    next = board.arrival_of(hold.blocker) else return not board.is_pending(hold.blocker)
+    if path.has(next) or next >= board.overdue { return true }
+
+    // An older remark's glance does for this one too.
+    if next < arrival { return false }
+    if hop == 0
+        and first_held_for(@holds, reader, board.id_at(arrival)) is some(reply)
+        and reply < arrival {
+      return false
+    }
+
+    path.push(next)
+  }
+
+  false
+}
+
+data Finding { id: RemarkId, is_loop: Bool }
+
+// Searches what the last remark of `path` is waiting for. It gives up at one that's pending or
+// about to go out. A loop only counts once the rest has been searched, since none of that may be
+// pending.
+fn Readers.look_beyond(
+  self,
+  board: Board,
+  reader: Name,
+  path: [RemarkId],
+  edit seen: List<RemarkId>,
+) -> Finding? {
+  decreases max_glance_size - path.size
+
+  groups = @groups(reader)
+  var first_loop: Finding? = none
+  for id in board.remark(path[path.size - 1]).dependencies {
+    if not is_awaited(@feeds, reader, groups, id) or board.is_rejected(id) { continue }
+    if board.is_pending(id) { return none }
+    if not board.remarks.has(id) { return Finding { id, is_loop: false } }
+    if path.has(id) {
+      first_loop = first_loop else Finding { id, is_loop: true }
+    } else if not seen.has(id) {
+      if max(seen.size, path.size) >= max_glance_size { return none }
+      seen.push(id)
+      found = try @look_beyond(board, reader, path + [id], edit seen)
+      if not found.is_loop { return found }
+      first_loop = first_loop else found
+    }
+  }
+
+  first_loop
+}

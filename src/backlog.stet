@@ -22,6 +22,8 @@ NeedIndexes is store.Indexes<(Name, Arrival), Need> {
 }
 
 fn Readers.is_left_out(self, reader: Name, id: RemarkId, arrival: Arrival) -> Bool {
+  claim result == @leaves_out(reader, id, arrival)
+
   @old_remarks(reader, id.group).has(arrival) and not @needed.has((reader, arrival))
 }
 
@@ -65,15 +67,29 @@ fn Readers.next_to_fetch(self, reader: Name, next_place: Size) -> Task? {
   }
 
   if @needed.size() == 0 { return none }
-  var rows =
-    @needed.all_by(it => it.queue).under(reader).from((reader, next_place)).limit(1).to_list()
-  if rows.is_empty() and next_place > 0 {
-    rows = @needed.all_by(it => it.queue).under(reader).limit(1).to_list()
-  }
-
-  ((_, arrival), need) = try rows.first()
+  (arrival, need) = try (@queued_from(reader, next_place) else @first_queued(reader))
   :queued(place) = need else panic("the queue only has remarks that are queued")
   :fetch(arrival, place)
+}
+
+fn Readers.queued_from(self, reader: Name, place: Size) -> (Arrival, Need)? {
+  claim if result is some((arrival, need)) { @needed.row((reader, arrival)) == need }
+
+  rows = @needed.all_by(it => it.queue).under(reader).from((reader, place)).limit(1).to_list()
+  ((_, arrival), need) = try rows.first()
+  (arrival, need)
+}
+
+fn Readers.first_queued(self, reader: Name) -> (Arrival, Need)? {
+  claim match result {
+    some((arrival, need)) => @needed.row((reader, arrival)) == need and need is :queued(_)
+    none => every arrival: Arrival { @needed.row((reader, arrival)) is not some(:queued(_)) }
+  }
+
+  if @needed.size() == 0 { return none }
+  rows = @needed.all_by(it => it.queue).under(reader).limit(1).to_list()
+  ((_, arrival), need) = try rows.first()
+  (arrival, need)
 }
 
 // Looks at a remark that's in the queue.

@@ -15,6 +15,12 @@ const max_quiet_steps = 16
 
 // Returns a remark whose GAP is due.
 fn Readers.glance(self, board: Board, reader: Name, edit cursors: Cursors) -> RemarkId? {
+  claim if result is some(id) {
+    @took_a_step(cursors, :gap(id), self, old cursors, board, reader)
+  }
+
+  claim cursors.only_glanced_since(old cursors)
+
   if board.queue_size() > 0 or cursors.is_rechecking() {
     if cursors.suspect is some(arrival) and @gap_for(board, reader, arrival) is some(id) {
       return id
@@ -34,20 +40,26 @@ fn Readers.glance(self, board: Board, reader: Name, edit cursors: Cursors) -> Re
 // Tries a few of the overdue remarks that `settled` has yet to reach. It works in from both ends,
 // since today's conversation is usually newer than what's held.
 fn Readers.glance_ahead(self, board: Board, reader: Name, edit cursors: Cursors) -> RemarkId? {
+  claim if result is some(id) { @is_gap_due(board, reader, id) }
+  claim cursors.only_glanced_since(old cursors)
+
   (start, end) = (max(cursors.glanced, cursors.settled), min(board.overdue, cursors.offered))
-  if start >= end or cursors.revisiting is not none { return none }
+  if start >= end or cursors.is_revisiting() { return none }
   if cursors.glanced_back.end != end { cursors.glanced_back = Span { start: end, end } }
   first = (reader, start)
   last = (reader, cursors.glanced_back.start)
-  oldest = @holds.all().from(first).before(last).limit(max_glances_per_end).keys()
+  oldest = @holds.all().under(reader).from(first).before(last).limit(max_glances_per_end).keys()
   if oldest.is_empty() { cursors.glanced = end }
   for (_, arrival) in oldest {
+    prove @holds.row((reader, arrival)) is not none
     if @gap_for(board, reader, arrival) is some(id) { return id }
     cursors.glanced = arrival + 1
   }
 
-  newest = @holds.all().from(first).before(last).reversed().limit(max_glances_per_end).keys()
+  newest =
+    @holds.all().under(reader).from(first).before(last).reversed().limit(max_glances_per_end).keys()
   for (_, arrival) in newest {
+    prove @holds.row((reader, arrival)) is not none
     if @gap_for(board, reader, arrival) is some(id) { return id }
     cursors.glanced_back.start = arrival
   }
@@ -56,6 +68,8 @@ fn Readers.glance_ahead(self, board: Board, reader: Name, edit cursors: Cursors)
 }
 
 fn Readers.gap_for(self, board: Board, reader: Name, held: Arrival) -> RemarkId? {
+  claim if result is some(id) { @is_gap_due(board, reader, id) }
+
   arrival = try @overdue_behind(board, reader, held)
   if not @is_worth_a_glance(board, reader, arrival) { return none }
   id = board.id_at(arrival)
@@ -63,17 +77,24 @@ fn Readers.gap_for(self, board: Board, reader: Name, held: Arrival) -> RemarkId?
     return none
   }
 
+  proof a_path_begins(self, board, reader, arrival, id)
   var seen: List<RemarkId> = [id]
   @look_beyond(board, reader, [id], edit seen)?.id
 }
 
 // Returns this remark if it's overdue, or else an overdue one that's held behind it.
 fn Readers.overdue_behind(self, board: Board, reader: Name, held: Arrival) -> Arrival? {
+  claim if result is some(arrival) { arrival < board.overdue }
+
   if held < board.overdue { return held }
   var found: List<Arrival> = [held]
   for index in 0..max_glance_size {
+    invariant every each in found { each == held or @holds.row((reader, each)) is not none }
+
     key = (reader, board.id_at(try found.get(index)))
     for (_, reply) in @holds.all_with_key(it => it.blocker, key).limit(max_glance_size).keys() {
+      invariant every each in found { each == held or @holds.row((reader, each)) is not none }
+
       if reply < board.overdue { return reply }
       found.push(reply)
     }
@@ -84,6 +105,8 @@ fn Readers.overdue_behind(self, board: Board, reader: Name, held: Arrival) -> Ar
 
 // A quick test, which follows the holds. Few of a long conversation's remarks pass it.
 fn Readers.is_worth_a_glance(self, board: Board, reader: Name, arrival: Arrival) -> Bool {
+  claim if result { @holds.row((reader, arrival)) is not none }
+
   var path: List<Arrival> = [arrival]
   for hop in 0..max_glance_size {
     hold = @holds.get((reader, path[hop])) else return false
@@ -116,13 +139,23 @@ fn Readers.look_beyond(
   path: [RemarkId],
   edit seen: List<RemarkId>,
 ) -> Finding? {
+  proved require @is_due_path(board, reader, path)
+  proved require path.last() is some(last)
+    and (not board.is_valid() or board.remarks.row(last) is not none)
+  claim if result is some(found) { @is_gap_due(board, reader, found.id) }
   decreases max_glance_size - path.size
 
   groups = @groups(reader)
   var first_loop: Finding? = none
-  for id in board.remark(path[path.size - 1]).dependencies {
+  reply = path.last() else panic("a path starts with the overdue remark")
+  dependencies = board.remark(reply).dependencies
+  prove every id in dependencies { names(board, reply, id) }
+  for id in dependencies {
+    invariant if first_loop is some(found) { @is_gap_due(board, reader, found.id) }
+
     if not is_awaited(@feeds, reader, groups, id) or board.is_rejected(id) { continue }
     if board.is_pending(id) { return none }
+    proof a_path_goes_on(self, board, reader, path, id)
     if not board.remarks.has(id) { return Finding { id, is_loop: false } }
     if path.has(id) {
       first_loop = first_loop else Finding { id, is_loop: true }
@@ -136,4 +169,77 @@ fn Readers.look_beyond(
   }
 
   first_loop
+}
+
+// ## Terms for claims
+
+spec fn Readers.is_gap_due(self, board: Board, reader: Name, id: RemarkId) -> Bool {
+  opaque
+  @groups(reader).has(id.group)
+    and not @feeds.has_gone_out(reader, id)
+    and not board.awaits_decision(id)
+    and if board.is_valid() and @fetches_with_reason(board, reader) {
+      is_marker_due(board, @groups(reader), id) and is_called_for(board, @subscription(reader), id)
+    }
+}
+
+// Whether the path is a chain of dependencies from an overdue remark that the reader is to get.
+spec fn Readers.is_due_path(self, board: Board, reader: Name, path: [RemarkId]) -> Bool {
+  opaque
+  not path.is_empty()
+    and if board.is_valid() and @fetches_with_reason(board, reader) {
+      (any arrival in 0..board.overdue { board.arrivals.row(arrival) == path[0] })
+        and is_chain(board, @groups(reader), path)
+        and is_called_for(board, @subscription(reader), path[path.size - 1])
+    }
+}
+
+spec fn Cursors.only_glanced_since(self, was: Cursors) -> Bool {
+  (@suspect is none or @suspect == was.suspect)
+    and self == Cursors {
+      ..was,
+      suspect: @suspect,
+      glanced: @glanced,
+      glanced_back: @glanced_back,
+      quiet_steps: @quiet_steps,
+    }
+}
+
+proof fn is_due_by(board: Board, groups: [Name], chain: Chain, id: RemarkId) {
+  claim if calls_for_marker(board, groups, chain.ids, id) { is_marker_due(board, groups, id) }
+}
+
+proof fn a_path_begins(
+  readers: Readers,
+  board: Board,
+  reader: Name,
+  arrival: Arrival,
+  id: RemarkId,
+) {
+  require arrival < board.overdue and board.arrivals.row(arrival) == id
+  require readers.wants(reader, id, arrival)
+  claim readers.is_due_path(board, reader, [id])
+
+  a_remark_calls_for_itself(board, readers.subscription(reader), arrival)
+}
+
+proof fn a_path_goes_on(
+  readers: Readers,
+  board: Board,
+  reader: Name,
+  path: [RemarkId],
+  id: RemarkId,
+) {
+  require readers.is_due_path(board, reader, path)
+    and path.last() is some(last)
+    and names(board, last, id)
+  require readers.lacks(board, reader, id) and not board.awaits_decision(id)
+  claim if path.has(id) or board.remarks.row(id) is none {
+    readers.is_gap_due(board, reader, id)
+  } else {
+    readers.is_due_path(board, reader, path + [id])
+  }
+
+  is_due_by(board, readers.groups(reader), Chain { ids: path }, id)
+  questions_are_called_for(board, readers.subscription(reader), path[path.size - 1])
 }

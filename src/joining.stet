@@ -15,6 +15,8 @@ fn Span.has(self, arrival: Arrival) -> Bool { @start <= arrival < @end }
 // Whether these earlier remarks were already going out when the groups last changed.
 fn Span.was_begun(self) -> Bool { @start > 0 }
 
+fn Cursors.is_revisiting(self) -> Bool { @revisited < @recheck_end }
+
 fn Cursors.is_rechecking(self) -> Bool { @recheck_from < @recheck_end }
 
 // Returns the earlier remarks that are still to be brought, for each of the new list's groups.
@@ -24,8 +26,21 @@ fn Subscription.earlier_in(
   now: Arrival,
   cursors: Cursors,
 ) -> Map<Name, Span> {
+  claim every group: Name {
+    span = @still_to_bring(group, now, cursors)
+    is_kept = wanted.groups.has(group) and span.start < span.end and not wanted.from_now.has(group)
+    result.get(group) == if is_kept { some(span) } else { none }
+  }
+
   var earlier = Map<Name, Span>()
-  for group in wanted.groups {
+  for index, group in wanted.groups {
+    invariant every each: Name {
+      its = @still_to_bring(each, now, cursors)
+      is_kept =
+        wanted.groups[..index].has(each) and its.start < its.end and not wanted.from_now.has(each)
+      earlier.get(each) == if is_kept { some(its) } else { none }
+    }
+
     span = @still_to_bring(group, now, cursors)
     if span.start < span.end and not wanted.from_now.has(group) { earlier[group] = span }
   }
@@ -37,7 +52,8 @@ fn Subscription.still_to_bring(self, group: Name, now: Arrival, cursors: Cursors
   if not @groups.has(group) { return Span { end: now } }
   if @starts.get(group) is some(end) { return Span { end } }
   span = @earlier.get(group) else Span {}
-  Span { ..span, start: if span.was_begun() { cursors.carried } else { cursors.recheck_from } }
+  reached = if span.was_begun() { cursors.carried } else { cursors.recheck_from }
+  Span { ..span, start: max(span.start, reached) }
 }
 
 fn Subscription.first_to_carry(self) -> Arrival? {
@@ -58,29 +74,37 @@ fn Readers.holds_from(self, reader: Name, start: Arrival) -> List<((Name, Arriva
 
 // Looks again at a remark that was held under the old groups. This sends nothing, so that every
 // conversation is back in its lane before any goes on.
-fn Readers.revisit(edit self, board: Board, reader: Name, start: Arrival, edit cursors: Cursors) {
-  proved require cursors.revisiting == start
+fn Readers.revisit(edit self, board: Board, reader: Name, edit cursors: Cursors) {
+  proved require cursors.is_revisiting()
   claim @took_a_step(cursors, none, old self, old cursors, board, reader)
-  claim cursors == Cursors { ..old cursors, revisiting: cursors.revisiting }
+  claim cursors == Cursors { ..old cursors, revisited: cursors.revisited }
 
   groups = @groups(reader)
-  holds = @holds_from(reader, start)
+  holds = @holds_from(reader, cursors.revisited)
   affected = holds.first_where(((_, hold)) => {
     not groups.has(hold.blocker.group) or @old_remarks(reader, hold.blocker.group).end > 0
   })
 
   ((_, arrival), hold) = affected else {
-    cursors.revisiting = holds.last().map(((key, _)) => key.1 + 1)
+    cursors.revisited = if holds.last() is some((key, _)) { key.1 + 1 } else { cursors.recheck_end }
     return
   }
 
   // Those that leaving a group has freed are in no wave, so they share one place in the queue.
   is_ready = @offer(board, reader, arrival, cursors) is not none
-  if is_ready and not groups.has(hold.blocker.group) and not @needed.has((reader, arrival)) {
-    @needed.put((reader, arrival), :queued(0))
+  if is_ready and not groups.has(hold.blocker.group) {
+    @send_for(reader, arrival, place: 0)
+    proof a_remark_calls_for_itself(board, @subscription(reader), arrival)
+    proof sending_for_is_safe(old self, self, board, reader, arrival, cursors)
   }
 
-  cursors.revisiting = arrival + 1
+  spec was_valid = (old self).can_step(board, reader, cursors)
+  prove if was_valid { @keeps_track(board, reader, cursors) }
+  prove if was_valid { @will_bring_the_rest(board, reader, cursors) }
+  prove if was_valid { @parks_with_reason(board, reader, cursors) }
+  prove if was_valid { @fetches_with_reason(board, reader) }
+  prove @stayed_on_course(old self, board, reader, cursors)
+  cursors.revisited = arrival + 1
 }
 
 // Finishes the earlier remarks that had been begun, ahead of those of a group that was joined
@@ -92,7 +116,7 @@ fn Readers.carry_on(edit self, board: Board, reader: Name, edit cursors: Cursors
 
   id = board.id_at(cursors.carried)
   if @old_remarks(reader, id.group).was_begun() and @is_to_bring(reader, id, cursors.carried) {
-    if @bring(board, reader, id, cursors.carried) is some(entry) { return entry }
+    if @bring(board, reader, id, cursors.carried, cursors) is some(entry) { return entry }
   }
 
   cursors.carried += 1
@@ -108,12 +132,17 @@ fn Readers.recheck(edit self, board: Board, reader: Name, edit cursors: Cursors)
   arrival = cursors.recheck_from
   id = board.id_at(arrival)
   entry = if @is_to_bring(reader, id, arrival) {
-    @bring(board, reader, id, arrival)
+    @bring(board, reader, id, arrival, cursors)
   } else {
     @offer(board, reader, arrival, cursors)
   }
 
   if entry is none { cursors.recheck_from += 1 }
+  spec was_valid = (old self).can_step(board, reader, old cursors)
+  prove if was_valid { @keeps_track(board, reader, cursors) }
+  prove if was_valid { @will_bring_the_rest(board, reader, cursors) }
+  prove if was_valid { @parks_with_reason(board, reader, cursors) }
+  prove if was_valid { @fetches_with_reason(board, reader) }
   entry
 }
 
@@ -122,13 +151,46 @@ fn Readers.is_to_bring(self, reader: Name, id: RemarkId, arrival: Arrival) -> Bo
 }
 
 // Returns an earlier remark's entry if the reader is ready for it, and otherwise sends for it.
-fn Readers.bring(edit self, board: Board, reader: Name, id: RemarkId, arrival: Arrival) -> Entry? {
-  if not is_owed(@feeds, reader, @groups(reader), id) { return none }
-  match @readiness(board, reader, id) {
-    :ready(entry) => return entry
-    :held(blocker) => @hold(board, reader, arrival, blocker)
+fn Readers.bring(
+  edit self,
+  board: Board,
+  reader: Name,
+  id: RemarkId,
+  arrival: Arrival,
+  cursors: Cursors,
+) -> Entry? {
+  proved require board.arrivals.row(arrival) == id and arrival >= @start(reader, id.group)
+  proved require @leaves_out(reader, id, arrival)
+  claim @stayed_on_course(old self, board, reader, cursors)
+  claim match result {
+    some(entry) => identical(self, old self)
+      and entry is not :gap(_)
+      and may_go_out(@feeds, board, reader, @groups(reader), entry)
+      and is_called_for(board, @subscription(reader), entry.id())
+    none => not @owes(reader, id) or @needed.row((reader, arrival)) is some(:queued(_))
   }
 
-  @needed.put((reader, arrival), :queued(arrival))
+  if not is_owed(@feeds, reader, @groups(reader), id) { return none }
+  proof a_remark_calls_for_itself(board, @subscription(reader), arrival)
+  proof questions_are_called_for(board, @subscription(reader), id)
+  blocker = match @readiness(board, reader, id) {
+    :ready(entry) => return entry
+    :held(first) => first
+  }
+
+  @hold(board, reader, arrival, blocker)
+  proof savings_add_up(old self, self, board, reader, cursors.resume_end, board.size)
+  spec was_valid = (old self).can_step(board, reader, cursors)
+  prove if was_valid { @keeps_track(board, reader, cursors) }
+  prove if was_valid { @will_bring_the_rest(board, reader, cursors) }
+  prove if was_valid { @parks_with_reason(board, reader, cursors) }
+  prove if was_valid { @fetches_with_reason(board, reader) }
+  spec held = self
+  @send_for(reader, arrival, place: arrival)
+  proof sending_for_is_safe(held, self, board, reader, arrival, cursors)
   none
+}
+
+fn Readers.send_for(edit self, reader: Name, arrival: Arrival, place: Size) {
+  if not @needed.has((reader, arrival)) { @needed.put((reader, arrival), :queued(place)) }
 }

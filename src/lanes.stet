@@ -15,7 +15,7 @@ type Task = wake(RemarkId, Question) | fetch(Arrival, place: Size)
 fn Readers.next_task(self, reader: Name, cursors: Cursors) -> Task? {
   claim match result {
     some(task) => @has_task(reader, task)
-    none => not @has_waves(reader)
+    none => (every id: RemarkId { @waves.row((reader, id)) is none })
       and every arrival: Arrival { @needed.row((reader, arrival)) is not some(:queued(_)) }
   }
 
@@ -26,6 +26,17 @@ fn Readers.next_task(self, reader: Name, cursors: Cursors) -> Task? {
 }
 
 fn Readers.task_in(self, reader: Name, lane: Lane, cursors: Cursors) -> Task? {
+  claim match result {
+    some(task) => @has_task(reader, task)
+    none => if lane is :backlog {
+      every arrival: Arrival { @needed.row((reader, arrival)) is not some(:queued(_)) }
+    } else {
+      every id: RemarkId {
+        @waves.row((reader, id))?.is_from_rejection != (lane is :rejections)
+      }
+    }
+  }
+
   match lane {
     :questions => @next_question(reader, false, cursors.next_wave)
     :rejections => @next_question(reader, true, cursors.next_rejection)

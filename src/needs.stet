@@ -34,7 +34,9 @@ pub spec fn Readers.new_entries_are_called_for(
 }
 
 spec fn Readers.fetches_with_reason(self, board: Board, reader: Name) -> Bool {
-  (every group: Name { @start(reader, group) <= board.size })
+  (every group: Name, arrival: Arrival {
+    if @subscription(reader).is_old(group, arrival) { arrival < board.size }
+  })
     and (every id: RemarkId {
       if @is_on_trail(reader, id) { is_called_for(board, @subscription(reader), id) }
     })

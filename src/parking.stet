@@ -205,11 +205,27 @@ fn Readers.spread(edit self, board: Board, reader: Name, cursors: Cursors) {
 
   proof an_idle_trail(@search(board, reader, cursors))
   (id, parking) = @first_spreading(reader) else panic("this is only called while parking spreads")
+  spec var done = id
   if @first_looped_on(reader, id) is some(reply) {
     proof a_reply_depends_too(board, @groups(reader), reply, id, parking.pending)
     @park(reader, reply, parking)
+    spec done = reply
   } else {
     @spreading.remove((reader, id))
+  }
+
+  spec was_valid = (old self).can_step(board, reader, cursors)
+  prove if was_valid { @keeps_track(board, reader, cursors) }
+  prove if was_valid { @will_bring_the_rest(board, reader, cursors) }
+  prove if was_valid { @parks_with_reason(board, reader, cursors) }
+  prove if was_valid { @fetches_with_reason(board, reader) }
+  prove if was_valid { board.remarks.row(done) is not none }
+  prove if was_valid {
+    every arrival in 0..board.size {
+      @work_for(board, reader, cursors.resume_end, arrival)
+          + (if board.arrivals.row(arrival) == done { 1 } else { 0 })
+        <= (old self).work_for(board, reader, cursors.resume_end, arrival)
+    }
   }
 
   proof savings_add_up(old self, self, board, reader, cursors.resume_end, board.size)

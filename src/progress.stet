@@ -6,15 +6,28 @@ pub spec fn Readers.owes(self, reader: Name, id: RemarkId) -> Bool {
   @groups(reader).has(id.group) and @feeds.position_of(reader, :remark(id)) is none
 }
 
+// Whether the remark is in a group's backlog, or among its earlier remarks.
+spec fn Subscription.is_old(self, group: Name, arrival: Arrival) -> Bool {
+  opaque
+  match @starts.get(group) {
+    some(start) => arrival < start
+    none => @earlier.get(group) is some(span) and span.start <= arrival < span.end
+  }
+}
+
+spec fn Readers.leaves_out(self, reader: Name, id: RemarkId, arrival: Arrival) -> Bool {
+  @subscription(reader).is_old(id.group, arrival) and @needed.row((reader, arrival)) is none
+}
+
 // Whether the reader is owed this remark, and it's either outside the backlog or needed.
 spec fn Readers.wants(self, reader: Name, id: RemarkId, arrival: Arrival) -> Bool {
-  @owes(reader, id) and not @is_left_out(reader, id, arrival)
+  @owes(reader, id) and not @leaves_out(reader, id, arrival)
 }
 
 // Whether the remark is unsent backlog that nothing has sent for.
 spec fn Readers.overlooks(self, board: Board, reader: Name, id: RemarkId) -> Bool {
   @owes(reader, id) and any arrival: Arrival {
-    board.arrivals.row(arrival) == id and @is_left_out(reader, id, arrival)
+    board.arrivals.row(arrival) == id and @leaves_out(reader, id, arrival)
   }
 }
 
@@ -59,8 +72,8 @@ spec fn Readers.keeps_track(self, board: Board, reader: Name, cursors: Cursors) 
     and cursors.heard <= board.decided
     and cursors.settled <= cursors.offered <= board.size
     and cursors.settled <= board.overdue
-    and cursors.settled <= cursors.recheck_from
     and cursors.recheck_end <= board.size
+    and (if cursors.suspect is some(arrival) { arrival < board.size })
     and (every id: RemarkId {
       @waves.row((reader, id)) is none or @feeds.has_gone_out(reader, id) or board.was_rejected(id)
     })
@@ -85,8 +98,21 @@ spec fn Readers.keeps_track(self, board: Board, reader: Name, cursors: Cursors) 
     }
 }
 
+// Whether `recheck` has yet to reach each of a joined group's earlier remarks that's left out.
+spec fn Readers.will_bring_the_rest(self, board: Board, reader: Name, cursors: Cursors) -> Bool {
+  every arrival: Arrival {
+    if board.arrivals.row(arrival) is some(id)
+        and @owes(reader, id)
+        and @leaves_out(reader, id, arrival)
+        and arrival >= @start(reader, id.group) {
+      cursors.recheck_from <= arrival < cursors.recheck_end
+    }
+  }
+}
+
 spec fn Readers.is_on_course(self, board: Board, reader: Name, cursors: Cursors) -> Bool {
   @keeps_track(board, reader, cursors)
+    and @will_bring_the_rest(board, reader, cursors)
     and @search(board, reader, cursors).is_valid()
     and @parks_with_reason(board, reader, cursors)
     and @fetches_with_reason(board, reader)
@@ -151,6 +177,79 @@ proof fn a_step_is_saved(was: Readers, stepped: Readers, now: Readers, board: Bo
 
   savings_add_up(stepped, now, board, reader, cursors.resume_end, board.size)
   others_stay_on_course(was, now, board, reader)
+}
+
+spec fn Readers.has_steps(self, board: Board, reader: Name) -> Bool {
+  cursors = @cursors_of(reader)
+  cursors.offered < board.size
+    or cursors.is_rechecking()
+    or @has_older_steps(board, reader, cursors)
+}
+
+spec fn Readers.has_older_steps(self, board: Board, reader: Name, cursors: Cursors) -> Bool {
+  cursors.woken < @feeds.size(reader)
+    or cursors.heard < board.decided
+    or cursors.is_behind(board)
+    or (any id: RemarkId { @waves.row((reader, id)) is not none })
+    or (any id: RemarkId { @spreading.row((reader, id)) is not none })
+    or any arrival: Arrival {
+      @needed.row((reader, arrival)) is some(:queued(_) | :unsettled)
+    }
+}
+
+spec fn Readers.can_step(self, board: Board, reader: Name, cursors: Cursors) -> Bool {
+  board.is_valid() and @feeds.is_valid() and @is_on_course(board, reader, cursors)
+}
+
+// What part of a step promises, if it leaves the cursors alone.
+spec fn Readers.stayed_on_course(
+  self,
+  was: Readers,
+  board: Board,
+  reader: Name,
+  cursors: Cursors,
+) -> Bool {
+  @differs_only_for(was, reader)
+    and if was.can_step(board, reader, cursors) {
+      @is_on_course(board, reader, cursors)
+        and @keeps_trail_of(was, board, reader)
+        and @work_at(board, reader, cursors) <= was.work_at(board, reader, cursors)
+    }
+}
+
+proof fn sending_for_is_safe(
+  was: Readers,
+  now: Readers,
+  board: Board,
+  reader: Name,
+  arrival: Arrival,
+  cursors: Cursors,
+) {
+  require identical(now, Readers { ..was, needed: now.needed })
+  require now.needed.differs_only_at(was.needed, (reader, arrival))
+  require match was.needed.row((reader, arrival)) {
+    some(need) => now.needed.row((reader, arrival)) == need
+    none => now.needed.row((reader, arrival)) is some(:queued(_))
+  }
+
+  spec is_due = board.arrivals.row(arrival) is some(id)
+    and was.owes(reader, id)
+    and is_called_for(board, was.subscription(reader), id)
+  claim if is_due { now.stayed_on_course(was, board, reader, cursors) }
+
+  if is_due and was.can_step(board, reader, cursors) {
+    prove every id: RemarkId {
+      was.overlooks(board, reader, id) or not now.overlooks(board, reader, id)
+    }
+
+    prove now.keeps_track(board, reader, cursors)
+    prove now.will_bring_the_rest(board, reader, cursors)
+    prove now.parks_with_reason(board, reader, cursors)
+    prove now.fetches_with_reason(board, reader)
+    prove now.keeps_trail_of(was, board, reader)
+  }
+
+  savings_add_up(was, now, board, reader, cursors.resume_end, board.size)
 }
 
 // What each kind of step promises, where `found` is the entry that it returns.

@@ -54,7 +54,7 @@ data Cursors {
   // These are like `next_wave`, for the other lanes.
   next_rejection: Wave = 0,
   next_fetch: Size = 0,
-  revisiting: Arrival? = none,  // The holds from this on may go by the old groups.
+  revisited: Arrival = 0,  // The holds from this to `recheck_end` may go by the old groups.
   carried: Arrival = 0,  // how far `carry_on` has got
   suspect: Arrival? = none,  // a remark whose hold has just changed, so that it may need a GAP
   glanced: Arrival = 0,  // Each overdue remark before this has had a glance.
@@ -68,7 +68,7 @@ fn Cursors.is_behind(self, board: Board) -> Bool {
   @chasing is not none
     or @settled < board.overdue
     or @resume_from < board.decided
-    or @revisiting is not none
+    or @is_revisiting()
     or 0 < @recheck_end - @recheck_from <= max_steps_ahead
 }
 
@@ -96,11 +96,16 @@ type Wave = Position
 
 // A line that has gone out, or a rejected remark, whose held replies are still to be looked at.
 data Question { wave: Wave, position: Position, is_from_rejection: Bool = false }
-data QuestionIndexes { queue: store.Index<(Name, Bool, Wave, Position)> }
+
+data QuestionIndexes {
+  queue: store.Index<(Name, Wave, Position)>,
+  rejections: store.Index<(Name, Wave, Position)>,
+}
 
 QuestionIndexes is store.Indexes<(Name, RemarkId), Question> {
   fn add_keys(edit self, key: (Name, RemarkId), question: Question) {
-    @queue.add((key.0, question.is_from_rejection, question.wave, question.position))
+    place = (key.0, question.wave, question.position)
+    if question.is_from_rejection { @rejections.add(place) } else { @queue.add(place) }
   }
 }
 
@@ -138,6 +143,22 @@ fn Subscription.replaced_by(
       == if wanted.from_now.has(group) { some(@starts.get(group) else now) } else { none }
   }
 
+  claim every group: Name, arrival: Arrival {
+    if result.is_old(group, arrival) {
+      @is_old(group, arrival)
+        or (arrival < now and (wanted.from_now.has(group) or not @groups.has(group)))
+    }
+  }
+
+  claim every group: Name, arrival: Arrival {
+    if wanted.groups.has(group)
+        and not @groups.has(group)
+        and not @starts.has(group)
+        and arrival < now {
+      result.is_old(group, arrival)
+    }
+  }
+
   var starts = Map<Name, Arrival>()
   for index, group in wanted.from_now {
     invariant every each: Name {
@@ -151,6 +172,8 @@ fn Subscription.replaced_by(
   earlier = @earlier_in(wanted, now, cursors)
   Subscription { version: wanted.version, groups: wanted.groups, starts, earlier }
 }
+
+fn Subscription.lists(self, group: Name) -> Bool { @groups.has(group) or @starts.has(group) }
 
 pub fn Readers.subscription(self, reader: Name) -> Subscription {
   @subscriptions.get(reader) else Subscription {}
@@ -168,8 +191,14 @@ pub fn Readers.follow(edit self, board: Board, reader: Name, wanted: GroupList) 
   spec is_newer = wanted.version > (old @subscription(reader)).version
   claim if is_newer { @groups(reader) == wanted.groups } else { identical(self, old self) }
   claim @subscriptions.differs_only_at(old @subscriptions, reader)
-  claim every anyone: Name { @looked_at(anyone) == (old self).looked_at(anyone) }
-  claim if (old self).is_valid(board) { @is_valid(board) }
+  claim every anyone: Name {
+    starts_afresh = is_newer
+      and anyone == reader
+      and not wanted.groups.any(group => (old self).subscription(reader).lists(group))
+    @looked_at(anyone) == if starts_afresh { board.size } else { (old self).looked_at(anyone) }
+  }
+
+  claim if board.is_valid() and (old self).is_valid(board) { @is_valid(board) }
 
   // A group with a `+` keeps its starting point, or else starts now. No other group has one.
   claim if is_newer {
@@ -177,6 +206,15 @@ pub fn Readers.follow(edit self, board: Board, reader: Name, wanted: GroupList) 
       start = (old @subscription(reader)).starts.get(group) else board.size
       @subscription(reader).starts.get(group)
         == if wanted.from_now.has(group) { some(start) } else { none }
+    }
+  }
+
+  // Nothing more is put off in a group that's kept without a `+`.
+  claim every group: Name, arrival: Arrival {
+    if (old self).groups(reader).has(group)
+        and not wanted.from_now.has(group)
+        and @subscription(reader).is_old(group, arrival) {
+      (old self).subscription(reader).is_old(group, arrival)
     }
   }
 
@@ -194,7 +232,7 @@ pub fn Readers.follow(edit self, board: Board, reader: Name, wanted: GroupList) 
   _ = @needed.remove_range(:under(reader))
 
   // If every group is new, all that has arrived is left out for now, so there's no need to look.
-  keeps_a_group = wanted.groups.any(group => was.groups.has(group))
+  keeps_a_group = wanted.groups.any(group => was.lists(group))
   @cursors.put(reader, Cursors {
     ..cursors,
     offered: if keeps_a_group { cursors.offered } else { board.size },
@@ -205,13 +243,34 @@ pub fn Readers.follow(edit self, board: Board, reader: Name, wanted: GroupList) 
     recheck_from: 0,
     recheck_end: board.size,
     carried: @subscription(reader).first_to_carry() else board.size,
-    revisiting: if @holds.count_under(reader) > 0 { some(0) } else { none },
+    revisited: if @holds.count_under(reader) > 0 { 0 } else { board.size },
   })
 
-  prove if (old self).is_valid(board) { @is_valid(board) } by {
+  prove if board.is_valid() and (old self).is_valid(board) { @is_valid(board) } by {
     others_stay_on_course(old self, self, board, reader)
     an_idle_trail(@search(board, reader, @cursors_of(reader)))
+    prove every arrival: Arrival {
+      @needed.row((reader, arrival)) is none and @deferred.row((reader, arrival)) is none
+    }
+
+    prove every id: RemarkId {
+      key = (reader, id)
+      @trails.row(key) is none
+        and @parked.row(key) is none
+        and @looped.row(key) is none
+        and @spreading.row(key) is none
+    }
+
+    prove every group: Name {
+      keeps_a_group or not wanted.groups.has(group) or not was.lists(group)
+    }
+
+    prove every id: RemarkId, arrival: Arrival {
+      keeps_a_group or arrival >= board.size or not @wants(reader, id, arrival)
+    }
+
     prove @keeps_track(board, reader, @cursors_of(reader))
+    prove @will_bring_the_rest(board, reader, @cursors_of(reader))
     prove @parks_with_reason(board, reader, @cursors_of(reader))
     prove @fetches_with_reason(board, reader)
   }
@@ -229,6 +288,8 @@ fn Readers.has_waves(self, reader: Name) -> Bool {
 
 // Whether the feed has all that can go out for now. This doesn't read the disk.
 pub fn Readers.is_caught_up(self, board: Board, reader: Name) -> Bool {
+  claim result != @has_steps(board, reader)
+
   cursors = @cursors_of(reader)
   cursors.offered >= board.size
     and not cursors.is_rechecking()
@@ -236,12 +297,14 @@ pub fn Readers.is_caught_up(self, board: Board, reader: Name) -> Bool {
 }
 
 fn Readers.has_older_work(self, board: Board, reader: Name, cursors: Cursors) -> Bool {
+  claim result == @has_older_steps(board, reader, cursors)
+
   cursors.woken < @feeds.size(reader)
     or cursors.heard < board.decided
     or cursors.is_behind(board)
     or @has_waves(reader)
     or @is_spreading(reader)
-    or @next_to_fetch(reader, 0) is not none
+    or @first_queued(reader) is not none
     or @first_unsettled(reader) is not none
 }
 
@@ -361,7 +424,7 @@ pub fn Readers.advance(
 // so that they don't have to wait while a long stall is cleared. A joined group's earlier remarks
 // come last of all, unless there are only a few.
 fn Readers.step(edit self, board: Board, reader: Name) -> Entry? {
-  proved require not @is_caught_up(board, reader)
+  proved require @has_steps(board, reader)
   spec was_valid = board.is_valid() and (old self).is_valid(board)
   spec was_at = (old self).cursors_of(reader)
   claim identical(@subscriptions, old @subscriptions) and identical(@feeds, old @feeds)
@@ -419,34 +482,8 @@ fn Readers.step(edit self, board: Board, reader: Name) -> Entry? {
     if has_news { cursors.steps_ahead += 1 }
     if is_making_way {
       @preview(board, reader, edit cursors)
-    } else if cursors.woken < @feeds.size(reader) {
-      @queue_question(board, reader, edit cursors)
-      none
-    } else if @glance(board, reader, edit cursors) is some(id) {
-      Entry.gap(id)
-    } else if cursors.heard < board.decided {
-      @hear_decision(board, reader, edit cursors)
-      none
-    } else if cursors.revisiting is some(start) {
-      @revisit(board, reader, start, edit cursors)
-      none
-    } else if @next_task(reader, cursors) is some(task) {
-      @take_turn(board, reader, task, edit cursors)
-    } else if cursors.chasing is some(id) {
-      @chase(board, reader, id, edit cursors)
-    } else if @is_spreading(reader) {
-      @spread(board, reader, cursors)
-      none
-    } else if cursors.settled < board.overdue {
-      @settle(board, reader, edit cursors)
-    } else if cursors.resume_from < board.decided {
-      @resume(board, reader, edit cursors)
-    } else if @first_unsettled(reader) is some(arrival) {
-      @settle_fetched(board, reader, arrival, edit cursors)
-    } else if cursors.carried < cursors.recheck_end {
-      @carry_on(board, reader, edit cursors)
     } else {
-      @recheck(board, reader, edit cursors)
+      @do_older_work(board, reader, edit cursors)
     }
   }
 
@@ -455,6 +492,53 @@ fn Readers.step(edit self, board: Board, reader: Name) -> Entry? {
   @cursors.put(reader, cursors)
   proof a_step_is_saved(old self, stepped, self, board, reader)
   entry
+}
+
+// What can go out without a search comes first.
+fn Readers.do_older_work(edit self, board: Board, reader: Name, edit cursors: Cursors) -> Entry? {
+  proved require @has_older_steps(board, reader, cursors) or cursors.is_rechecking()
+  claim @took_a_step(cursors, result, old self, old cursors, board, reader)
+  claim cursors.steps_ahead == old cursors.steps_ahead
+
+  if cursors.woken < @feeds.size(reader) {
+    @queue_question(board, reader, edit cursors)
+    none
+  } else if @glance(board, reader, edit cursors) is some(id) {
+    Entry.gap(id)
+  } else if cursors.heard < board.decided {
+    @hear_decision(board, reader, edit cursors)
+    none
+  } else if cursors.is_revisiting() {
+    @revisit(board, reader, edit cursors)
+    none
+  } else if @next_task(reader, cursors) is some(task) {
+    @take_turn(board, reader, task, edit cursors)
+  } else if cursors.chasing is some(id) {
+    @chase(board, reader, id, edit cursors)
+  } else if @is_spreading(reader) {
+    @spread(board, reader, cursors)
+    none
+  } else if cursors.settled < board.overdue {
+    @settle(board, reader, edit cursors)
+  } else if cursors.resume_from < board.decided {
+    @resume(board, reader, edit cursors)
+  } else if @first_unsettled(reader) is some(arrival) {
+    @settle_fetched(board, reader, arrival, edit cursors)
+  } else if cursors.carried < cursors.recheck_end {
+    @carry_on(board, reader, edit cursors)
+  } else {
+    prove cursors.only_glanced_since(old cursors)
+    prove not (old cursors).is_behind(board) or cursors.is_rechecking()
+    prove every id: RemarkId {
+      @waves.row((reader, id)) is none and @spreading.row((reader, id)) is none
+    }
+
+    prove every arrival: Arrival {
+      @needed.row((reader, arrival)) is not some(:queued(_) | :unsettled)
+    }
+
+    @recheck(board, reader, edit cursors)
+  }
 }
 
 // Looks at the earliest remark that hasn't been looked at.
@@ -527,10 +611,17 @@ fn Readers.queue_question(edit self, board: Board, reader: Name, edit cursors: C
     @waves.put((reader, id), Question { ..cause, position })
   }
 
-  if not (cursors.is_rechecking() and @is_earlier(board, reader, id)) { cursors.quiet_steps = 0 }
-  cursors.note_line(entry)
   cursors.woken += 1
   proof savings_add_up(old self, self, board, reader, cursors.resume_end, board.size)
+  spec was_valid = (old self).can_step(board, reader, old cursors)
+  prove if was_valid { @keeps_track(board, reader, cursors) }
+  prove if was_valid { @will_bring_the_rest(board, reader, cursors) }
+  prove if was_valid { @parks_with_reason(board, reader, cursors) }
+  prove if was_valid { @fetches_with_reason(board, reader) }
+  prove @took_a_step(cursors, none, old self, old cursors, board, reader)
+  may_block_gaps = cursors.is_rechecking() and (cursors.is_mid_turn or cursors.chasing is not none)
+  if not (may_block_gaps and @is_earlier(board, reader, id)) { cursors.quiet_steps = 0 }
+  cursors.note_line(entry)
 }
 
 // Starts a wave for the next decision, if it rejects a remark that another is held for.
@@ -608,13 +699,41 @@ fn Readers.next_question(self, reader: Name, is_from_rejection: Bool, next_wave:
   }
 
   if @waves.size() == 0 { return none }
-  lane = (reader, is_from_rejection)
-  turn = (reader, is_from_rejection, next_wave)
-  var rows = @waves.all_by(it => it.queue).under(lane).from(turn).limit(1).to_list()
-  if rows.is_empty() and next_wave > 0 {
-    rows = @waves.all_by(it => it.queue).under(lane).limit(1).to_list()
+  rows = if is_from_rejection {
+    @waves.all_by(it => it.rejections).from((reader, next_wave)).limit(1).to_list()
+  } else {
+    @waves.all_by(it => it.queue).from((reader, next_wave)).limit(1).to_list()
   }
 
+  if rows.first() is some(((owner, id), question)) and owner == reader {
+    return :wake(id, question)
+  }
+
+  if is_from_rejection { @first_rejection(reader) } else { @first_question(reader) }
+}
+
+fn Readers.first_question(self, reader: Name) -> Task? {
+  claim match result {
+    some(task) => @has_task(reader, task)
+    none => every id: RemarkId {
+      if @waves.row((reader, id)) is some(question) { question.is_from_rejection }
+    }
+  }
+
+  rows = @waves.all_by(it => it.queue).under(reader).limit(1).to_list()
+  ((_, id), question) = try rows.first()
+  :wake(id, question)
+}
+
+fn Readers.first_rejection(self, reader: Name) -> Task? {
+  claim match result {
+    some(task) => @has_task(reader, task)
+    none => every id: RemarkId {
+      if @waves.row((reader, id)) is some(question) { not question.is_from_rejection }
+    }
+  }
+
+  rows = @waves.all_by(it => it.rejections).under(reader).limit(1).to_list()
   ((_, id), question) = try rows.first()
   :wake(id, question)
 }
@@ -777,6 +896,8 @@ fn Readers.offer(
   claim match result {
     some(entry) => is_own_entry(board, arrival, entry)
       and identical(self, old self)
+      and board.arrivals.row(arrival) is some(id)
+      and @wants(reader, id, arrival)
       and may_go_out(@feeds, board, reader, @groups(reader), entry)
     none => board.arrivals.row(arrival) is some(id)
       and (not board.is_valid()
@@ -881,6 +1002,8 @@ fn Readers.backtrack(edit self, reader: Name, id: RemarkId, edit cursors: Cursor
 }
 
 fn is_owed(all: Feeds, reader: Name, groups: Groups, id: RemarkId) -> Bool {
+  claim result == (groups.has(id.group) and all.position_of(reader, :remark(id)) is none)
+
   groups.has(id.group) and not all.has_remark(reader, id)
 }
 
@@ -923,5 +1046,7 @@ fn Readers.readiness(self, board: Board, reader: Name, id: RemarkId) -> Readines
 
 // Whether a dependency, or its marker, has to go out first. Those in other groups are skipped.
 fn is_awaited(all: Feeds, reader: Name, groups: Groups, id: RemarkId) -> Bool {
+  claim result == (groups.has(id.group) and not all.has_gone_out(reader, id))
+
   groups.has(id.group) and not all.has_remark_or_gap(reader, id)
 }

@@ -172,6 +172,8 @@ pub fn Board.end_waits_before(edit self, arrival: Arrival) {
 }
 
 pub fn Board.id_at(self, arrival: Arrival) -> RemarkId {
+  claim @arrivals.row(arrival) == result
+
   @arrivals.get(arrival) else panic("each arrival below the board's size has an id")
 }
 

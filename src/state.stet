@@ -130,8 +130,20 @@ pub fn State.new_page(edit self, reader: Name, start: Position, max_steps: Size)
       or @readers.work_left(@board, reader) < (old self).readers.work_left(@board, reader)
   }
 
+  // It follows the rules for every change.
+  claim identical(@board, old @board) and @keeps_starting_points(old self)
+  claim if (old self).is_valid() {
+    @is_valid()
+      and @readers.feeds.extends(old @readers.feeds, reader)
+      and @new_entries_fit(old self)
+      and @new_markers_are_due(old self)
+      and @sets_nobody_back(old self)
+      and @leaves_out_backlog(old self)
+  }
+
   if start != @readers.feeds.size(reader) { return Page.new(start) }
-  @readers.advance(@board, reader, max_steps, @readers.patience(@board, reader))
+  patience = @readers.patience(@board, reader)
+  @readers.advance(@board, reader, max_steps, patience)
 }
 
 // Returns the lines of a feed from `start` on.

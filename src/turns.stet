@@ -57,8 +57,9 @@ spec fn Readers.lacks_question_of(self, board: Board, reader: Name, id: RemarkId
     and any question in remark.dependencies { @lacks(board, reader, question) }
 }
 
-// Whether each of these arrivals has gone out, unless it's backlog or lacked a question in `was`.
-// The other exception is one on the trail, which an overdue remark depends on.
+// Whether each of these arrivals has gone out, unless it's from before its group was joined or
+// lacked a question in `was`. The other exception is one on the trail, which an overdue remark
+// depends on.
 pub spec fn Readers.let_through(
   self,
   was: Readers,
@@ -70,7 +71,7 @@ pub spec fn Readers.let_through(
   start <= end and every arrival in start..end {
     if board.arrivals.row(arrival) is some(id)
         and @owes(reader, id)
-        and arrival >= @start(reader, id.group) {
+        and not @subscription(reader).is_old(id.group, arrival) {
       was.lacks_question_of(board, reader, id) or @is_on_trail(reader, id)
     }
   }

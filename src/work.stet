@@ -12,6 +12,8 @@ spec fn Readers.work_at(self, board: Board, reader: Name, cursors: Cursors) -> I
     + max(board.size - cursors.previewed, 0)
     + max(board.overdue - cursors.settled, 0)
     + max(cursors.recheck_end - cursors.recheck_from, 0)
+    + max(cursors.recheck_end - cursors.revisited, 0)
+    + max(cursors.recheck_end - cursors.carried, 0)
     + 2 * max(@feeds.size(reader) - cursors.woken, 0)
     + @waves.count_in(:under(reader))
     + 2 * max(board.decided - cursors.heard, 0)
@@ -113,7 +115,7 @@ pub proof fn work_is_bounded(readers: Readers, board: Board, reader: Name) {
   require board.is_valid(), readers.is_valid(board)
   claim 0
     <= readers.work_left(board, reader)
-    <= 153 * board.size + 4 * board.decided + 2 * readers.feeds.size(reader)
+    <= 155 * board.size + 4 * board.decided + 2 * readers.feeds.size(reader)
 }
 
 // If no remark's work has grown, the total has fallen by as much as any one's has.

@@ -17,6 +17,7 @@ type Step =
   | post(Label, after: (Label?, Label?))
   | submit(Label, after: (Label?, Label?))
   | decide(Label, Verdict)
+  | post_chain(Group, after: Label)
   | follow(Student, version: Small, groups: (Listing, Listing))
   | end_one_wait
   | advance(Student, steps: Small)
@@ -166,10 +167,21 @@ fn post(
   if is_exempt { lesson.posts[id] = dependencies } else { lesson.pending[id] = dependencies }
 }
 
+// This is long enough to keep a search busy, and to make a joined group's earlier remarks wait.
+fn post_chain(edit state: State, edit lesson: Lesson, group: Group, after: Label) {
+  for number in reverse 1..=12 {
+    id = RemarkId { author: "dan", group: group.name, number }
+    question = if number == 1 { id_of(after) } else { RemarkId { ..id, number: number - 1 } }
+    _ = state.board.post(id, Remark { dependencies: [question], text: "Text" }, is_exempt: true)
+    if not lesson.posts.has(id) { lesson.posts[id] = [question] }
+  }
+}
+
 fn take_step(edit state: State, edit lesson: Lesson, step: Step) {
   match step {
     :post(label, after) => post(edit state, edit lesson, label, after, is_exempt: true)
     :submit(label, after) => post(edit state, edit lesson, label, after, not lesson.has_teacher)
+    :post_chain(group, after) => post_chain(edit state, edit lesson, group, after)
     :decide(label, verdict) => {
       id = id_of(label)
       _ = state.board.decide(id, verdict)
@@ -190,7 +202,8 @@ fn take_step(edit state: State, edit lesson: Lesson, step: Step) {
     }
     :advance(student, steps) => { _ = advance(edit state, edit lesson, student, steps) }
     :catch_up(student) => {
-      while advance(edit state, edit lesson, student, 100) > 0 {}
+      steps = 100 * max(lesson.posts.size.ceil_div(8), 1)
+      while advance(edit state, edit lesson, student, steps) > 0 {}
       expect state.readers.is_caught_up(state.board, student.name)
       lesson.expect_nothing_due(student)
     }
@@ -276,6 +289,17 @@ test "so it is if students join a tangled lesson from now on" (seed: Int) {
   }
 
   for has_teacher in [false, true] { run_lesson(steps, has_teacher) }
+}
+
+test "so it is if long chains hang from a tangled lesson" (seed: Int) {
+  var rng = random.new(seed)
+  var steps = List.filled_by(150, _ => tangled_step(edit rng))
+  for group in Group.all {
+    steps.insert(rng.below(50), :post_chain(group, any_label(edit rng)))
+  }
+
+  for _ in 0..24 { steps.insert(rng.below(100), :end_one_wait) }
+  run_lesson(steps, has_teacher: true)
 }
 
 // ## The store's own checks

@@ -173,6 +173,30 @@ async def long_backlog():
         joiner.check_feed([f"maths/s0/{number}" for number in [1, 2, 4, 5, 6]] + chain, gaps=[])
 
 
+async def long_chain_in_a_joined_group():
+    """A student joins without a +. Today's remarks and markers get past the chain as it goes out."""
+    with Broker(wait="1s") as broker:
+        author, joiner = await Laptop.of("s0"), await Laptop.of("s1", ["art"])
+        await author.post("maths", 1)
+        chain = await post_chain()
+        await author.post("maths", 2)
+        await joiner.follow(2, ["art", "maths"])
+        await author.post("art", 1, ["maths/s0/2"])
+        await joiner.read_until(2)
+        assert [id for _, id, *_ in joiner.heads()[:2]] == ["maths/s0/2", "art/s0/1"]
+
+        await joiner.read_until(5_000)
+        await joiner.follow(3, [str(i).rjust(32, "g") for i in range(62)] + ["art", "maths"])
+        broker.crash_and_restart()
+        await author.post("art", 3, ["art/s0/2"])
+        await asyncio.sleep(2)
+        start = len(joiner.feed)
+        await joiner.read_until(5 + len(chain))
+        assert "GAP art/s0/2" in joiner.feed[start : start + 32], "it was delayed"
+        others = ["maths/s0/1", "maths/s0/2", "art/s0/1", "art/s0/3"]
+        joiner.check_feed(others + chain, gaps=["art/s0/2"])
+
+
 for scene in [
     patchy_lesson,
     largest_remark,
@@ -182,6 +206,7 @@ for scene in [
     long_queue,
     long_chain_behind_a_pending_remark,
     long_backlog,
+    long_chain_in_a_joined_group,
 ]:
     start = time.monotonic()
     asyncio.run(asyncio.wait_for(scene(), 120))

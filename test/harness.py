@@ -50,13 +50,17 @@ class Laptop(asyncio.DatagramProtocol):
     async def of(cls, student, groups=(), is_patchy=False):
         self = cls()
         self.student, self.is_patchy = student, is_patchy
-        self.groups = [group.lstrip("+") for group in groups]
         self.feed, self.answers = [], {}
         self.socket, _ = await asyncio.get_running_loop().create_datagram_endpoint(
             lambda: self, remote_addr=("127.0.0.1", PORT)
         )
-        await self.ask("FOLLOW", " ".join(["1", *groups]), " ".join(["FOLLOWING 1", *groups]))
+        await self.follow(1, groups)
         return self
+
+    async def follow(self, version, groups):
+        self.groups = [group.lstrip("+") for group in groups]
+        listing = " ".join([str(version), *groups])
+        await self.ask("FOLLOW", listing, f"FOLLOWING {listing}")
 
     def carry(self, deliver, packet):
         if not self.is_patchy:

@@ -1,7 +1,7 @@
 # Notes
 
 ## Open questions about the spec
-None.
+- **Is a maths remark sent in case 4 of the ticket on unrelated remarks?** The case says that none is. But if the chain's first remark names only law/ann/1, rule 4 sends it once that's approved, so the broker does. If the 30th is the one that names it, none is sent.
 
 ## Rules that must always hold
 1. I'm never sent a reply before its question, or a marker for that question, if I follow the question's group, with or without `+`.

@@ -44,6 +44,8 @@ A request is one line of UTF-8 in one datagram. It's safe to repeat, so a laptop
 
 In a READ, `n` is how many lines the laptop has. **It should ignore a page whose `FEED n` isn't that number,** which is a late or repeated one.
 
+Joining a group without a `+` brings its *earlier remarks*, which are those that had arrived by then. Today's discussion goes ahead of them, and a reply to one only waits for those that it depends on.
+
 A `+` leaves out a group's *backlog*, which is the remarks that arrived before its *starting point*. That's the moment when a list with `+art` replaces one without it. A remark that's pending then arrives when it's approved, so it isn't backlog. A later list with `+art` keeps the point, one without art forgets it, and one with plain `art` brings the backlog. A list with both gets `BAD`. **Questions still come first, so a reply brings the backlog remarks that it depends on,** directly or not. If laptops always name the last remark that they saw, **that can be most of a group's history, and an unrelated GAP can wait for it.**
 
 Only teachers may send these, and anyone else gets `DENIED`.
@@ -78,13 +80,13 @@ The broker fills a feed in small *steps*, each of which adds at most one line. A
 - *Only tested:* That the answer's text has those lines, and is sent. A page that's lost is sent again unchanged, even if the groups have changed since.
 
 **2. A stalled conversation delays no other**
-- *Proved:* However much is held or overdue, the broker looks at the next new remark within 10 steps, not counting that remark's own REMOVED markers. "Next" means the oldest that it hasn't yet looked at for this reader, **even if that's backlog or in a group that they don't follow.** So a later remark may wait for the steps and markers of each one ahead of it. A remark never counts as new again, even after a change of groups.
-- *Proved:* A new remark in the reader's groups goes out when it's looked at, if its dependencies have gone out or been rejected. The exceptions are backlog, and a remark that's already being sent as part of an overdue conversation.
+- *Proved:* However much is held or overdue, the broker looks at the next new remark within 10 steps, not counting that remark's own REMOVED markers. "Next" means the oldest that it hasn't yet looked at for this reader, **even if that's backlog, an earlier remark or in a group that they don't follow.** So a later remark may wait for the steps and markers of each one ahead of it. A remark never counts as new again, even after a change of groups.
+- *Proved:* A new remark in the reader's groups goes out when it's looked at, if its dependencies have gone out or been rejected. The exceptions are backlog, a joined group's earlier remarks, and a remark that's already being sent as part of an overdue conversation. A change of groups adds no earlier remarks to a group that's kept without a `+`.
 - *Proved:* Once a reader is caught up, an approved remark that isn't backlog is only held if the feed lacks one of its own dependencies in their groups that wasn't rejected. A remark that goes into the queue gives no reader any steps to take.
-- *Only tested:* How long a step takes, and how soon a reply goes out if it arrived ahead of its question or names a backlog remark. In the tests, these get past a long stall, and past a long backlog that's being fetched. Conversations that need markers do queue behind each other.
-- *Only tested:* That the next few remarks overtake a new one that needs more than 8 REMOVED markers.
-- *Only tested:* That unrelated markers get past remarks that are held for a teacher. Each of those takes a reader a few steps to set aside when its wait ends, and again after the decision if it's still held. A marker can wait for one such search, which is under a second for one reader and a chain of 19,500.
-- *Known to fail:* A reply to the backlog can wait for all of another conversation's REMOVED markers or, after a change of groups, for all of its backlog. And a remark with many markers isn't always overtaken. REVIEWS.md has the cases.
+- *Only tested:* How long a step takes, and how soon a reply goes out if it arrived ahead of its question or names a backlog remark. In the tests, these get past a long stall, and past a long backlog that's being fetched.
+- *Only tested:* That a new reply, even to the backlog, gets past another conversation's REMOVED markers. For a reader who's behind, the next few remarks may overtake one that needs more than 8, but that isn't promised.
+- *Only tested:* That joining or changing groups puts no conversation behind unrelated old remarks.
+- *Only tested:* That unrelated markers get past remarks that are held for a teacher. The last section has the times, and the delays that are left.
 
 **3. No repeats**
 - *Proved:* No remark or marker is in a feed twice, and posting an id again changes nothing. A saved remark or line is never changed or removed, which is also checked on every change.
@@ -92,7 +94,7 @@ The broker fills a feed in small *steps*, each of which adds at most one line. A
 **4. Every remark arrives**
 - *Proved:* A line goes into a feed only if the reader follows its group. A reader who's caught up has every approved remark in their groups whose wait is over, unless it's backlog or depends on a pending one whose GAP they don't have, directly or through approved remarks in those groups.
 - *Proved:* A backlog remark is only sent if a remark outside the backlog, in the reader's groups, depends on it. Once a reader is caught up, no reply is held just because its question is backlog.
-- *Proved:* A reader who keeps reading does catch up. It takes at most 153 steps for each approved remark in any group, four for each decision and two for each line in their feed. New remarks, decisions, ended waits and a change of groups can add more steps.
+- *Proved:* A reader who keeps reading does catch up. It takes at most 155 steps for each approved remark in any group, four for each decision and two for each line in their feed. New remarks, decisions, ended waits and a change of groups can add more steps.
 - *Only tested:* That a reply which the reader already has brings no backlog. That a READ goes on making pages until it has a line, and wakes for news.
 
 **5. Markers**
@@ -114,6 +116,25 @@ The broker fills a feed in small *steps*, each of which adds at most one line. A
 
 **Tokens and limits**
 - *Proved:* A request only posts, follows or reads as the student whom the library found for its token, and any token that it rejects gets `DENIED`. A new remark that gets past the checks for `BAD` and `BUSY` is accepted unless its author's quota is used up, and only their own new remarks count toward that.
-- *Only tested:* Parsing, the text of replies, that a bad request is answered, the limits' sizes, the limits on rates and on waiting READs, and that no token shows in a reply or the log.
+- *Only tested:* Parsing, the text of replies, that a bad request is answered, the limits' sizes, the limits on rates and on waiting READs, that a token with a space is refused at startup, and that no token shows in a reply or the log.
 
-Generated lessons, with and without a teacher, also check each line of each page against a plain model. test/classroom.py runs the whole program: 30 laptops that lose, repeat and delay packets while the broker is killed, a laptop that's stuck repeating a READ, and a chain of nearly 20,000 remarks, while it's stalled, overdue, pending, held for a pending one, or a joiner's backlog.
+Generated lessons, with and without a teacher, also check each line of each page against a plain model. test/classroom.py runs the whole program: 30 laptops that lose, repeat and delay packets while the broker is killed, a laptop that's stuck repeating a READ, and a chain of nearly 20,000 remarks, while it's stalled, overdue, pending, held for a pending one, or in a group that's joined with or without `+`.
+
+## Delays
+slow/held_chain.py, which takes a few minutes, times 30 readers while a chain is held for a teacher. These are the last reader's times on a 4-core machine, with the chain posted in order, backward or shuffled.
+
+| Held chain | 2,000 | 19,000 |
+|-|-|-|
+| An unrelated GAP, after a restart with `--wait 1s` | 1.3 to 1.6 s | 1.3 to 1.6 s |
+| The same, if the chain isn't held and has been read | 1.4 to 1.5 s | 3.1 to 4.1 s |
+| An unrelated reply, after an approval that leaves the chain held | 0.1 s | 0.1 s |
+
+While a pending chain of 400 is approved newest first, a GAP comes 0.4 s after its wait.
+
+**Known delays**
+- **If the waits of many held remarks end at once,** as after a restart, a GAP for a reply that arrived in the middle of them is found last. For 30 readers that took 1.8 to 2.4 s with a chain of 2,000, and 5 to 14 s with 19,000.
+- **Some GAPs still wait for the search of all that's held,** or for a long conversation among a joined group's earlier remarks. They're those for a loop that depends on more than 16 unsent remarks or that was held for something else first, and those more than 16 remarks from an overdue one. For 30 readers, the search takes 1 to 2 s for each 1,000 held remarks, when their waits end and after a decision that leaves them held.
+- **A GAP waits for conversations that are being sent,** including the backlog that a reply brings. It only gets past a joined group's earlier remarks while those need few markers of their own.
+- **Conversations of one kind take turns,** so one waits a turn for each of the others. Each rejection counts as one, and so does each reply that's fetching backlog. What's freed by leaving a group goes oldest first.
+- **A reader who's behind** gets older remarks first, with their markers, and takes a step to pass each one that's held or isn't for them.
+- **A change of groups that keeps a group goes through all the old remarks** before it brings a joined group's earlier ones. That takes about 0.1 s for each 1,000 if 30 readers change at once. Those go oldest first, so one group's can wait for another's.

@@ -1,4 +1,5 @@
 # Reviews
+The six bugs below have been fixed. README.md lists the delays that are left.
 
 ## 2027-01-08, at 2753c92
 There are three bugs, and each is a delay that breaks rule 2. No remark was lost, repeated, sent before its question or shown without approval.

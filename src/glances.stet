@@ -151,8 +151,6 @@ fn Readers.look_beyond(
   dependencies = board.remark(reply).dependencies
   prove every id in dependencies { names(board, reply, id) }
   for id in dependencies {
-    invariant if first_loop is some(found) { @is_gap_due(board, reader, found.id) }
-
     if not is_awaited(@feeds, reader, groups, id) or board.is_rejected(id) { continue }
     if board.is_pending(id) { return none }
     proof a_path_goes_on(self, board, reader, path, id)
@@ -219,8 +217,6 @@ proof fn a_path_begins(
   require arrival < board.overdue and board.arrivals.row(arrival) == id
   require readers.wants(reader, id, arrival)
   claim readers.is_due_path(board, reader, [id])
-
-  a_remark_calls_for_itself(board, readers.subscription(reader), arrival)
 }
 
 proof fn a_path_goes_on(

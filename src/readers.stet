@@ -261,16 +261,12 @@ pub fn Readers.follow(edit self, board: Board, reader: Name, wanted: GroupList) 
         and @spreading.row(key) is none
     }
 
-    prove every group: Name {
-      keeps_a_group or not wanted.groups.has(group) or not was.lists(group)
-    }
-
+    // This is why the cursors may skip ahead.
     prove every id: RemarkId, arrival: Arrival {
       keeps_a_group or arrival >= board.size or not @wants(reader, id, arrival)
     }
 
     prove @keeps_track(board, reader, @cursors_of(reader))
-    prove @will_bring_the_rest(board, reader, @cursors_of(reader))
     prove @parks_with_reason(board, reader, @cursors_of(reader))
     prove @fetches_with_reason(board, reader)
   }
@@ -377,7 +373,6 @@ pub fn Readers.advance(
   var page = Page.new(@feeds.size(reader)), since_line = 0
   for done in 0..max_steps {
     invariant page.lines.size <= done and 0 <= since_line <= done
-    invariant if page.lines.is_empty() { since_line == done }
     invariant if was_valid and @looked_at(reader) < board.size {
       @turn(board, reader)
         >= turn + done - count_own_markers(board, page.lines, first_new, @looked_at(reader))

@@ -15,12 +15,14 @@ const names: List<Text> = ["ann", "bob", "cat", "tess", "tom"]
 
 fn token_of(student: Str) -> Text { "{student}-0123456789abcdef" }
 
-fn broker_settings() -> List<Text> {
+fn broker_settings(flags: Str = "") -> List<Text> {
   tokens = names.map(name => "{name}:{token_of(name)}").join(",")
-  ["TOKENS={tokens}", "--listen", "127.0.0.1:8090"]
+  "TOKENS={tokens} --listen 127.0.0.1:8090 {flags}".words().map(word => "{word}")
 }
 
-fn with_broker(scenario: fn()) { scenarios.run(main, settings: broker_settings(), scenario) }
+fn with_broker(flags: Str = "", scenario: fn()) {
+  scenarios.run(main, settings: broker_settings(flags), scenario)
+}
 
 // Sends one datagram from the named socket, and returns the reply, which is empty if none came.
 fn exchange(socket: Str, datagram: [u8]) -> Text {
@@ -35,12 +37,27 @@ fn with_token(student: Str, request: Str) -> Text {
 
 fn ask(student: Str, request: Str) -> Text { exchange(student, with_token(student, request)) }
 
+fn follow(reader: Str, list: Str) { expect ask(reader, "FOLLOW {list}") == "FOLLOWING {list}" }
+
+fn expect_feed(reader: Str, count: Size, lines: [Str]) {
+  expect ask(reader, "READ {count}") == "FEED {count}\n{lines.join("\n")}".trim_end()
+}
+
 // Returns the id on each line of the page that follows the first `count` lines.
 fn read_ids(student: Str, count: Size) -> List<Text> {
   page = ask(student, "READ {count}")
   lines = page.lines()
   expect lines[0] == "FEED {count}"
   lines[1..].map(line => "{line.words().list()[2]}")
+}
+
+fn read_all_ids(student: Str) -> List<Text> {
+  var ids = List<Text>()
+  loop {
+    page = read_ids(student, ids.size)
+    if page.is_empty() { return ids }
+    ids += page
+  }
 }
 
 test "a repeated post is confirmed again, but its number can't be used for another remark" {
@@ -74,29 +91,27 @@ test "a late or repeated FOLLOW doesn't bring back an older list of groups" {
       expect ask("ann", request) == "FOLLOWING 2 maths art"
     }
 
-    expect ask("bob", "FOLLOW 1 law") == "FOLLOWING 1 law"
-    expect ask("ann", "FOLLOW 3") == "FOLLOWING 3"
+    follow("bob", "1 law")
+    follow("ann", "3")
   })
 }
 
 test "a reader gets a question before its reply, and can ask for the same lines again" {
   with_broker(() => {
-    expect ask("cat", "FOLLOW 1 maths") == "FOLLOWING 1 maths"
+    follow("cat", "1 maths")
     expect ask("ann", "POST maths 2 maths/ann/1 art/bob/4 :Because.") == "SAVED maths/ann/2"
-    expect ask("cat", "READ 0") == "FEED 0"
+    expect_feed("cat", 0, [])
     for _ in 0..2 {
       expect ask("ann", "POST maths 1 :Why?") == "SAVED maths/ann/1"
     }
 
     reply = "2 REMARK maths/ann/2 maths/ann/1 art/bob/4 :Because."
-    for _ in 0..2 {
-      expect ask("cat", "READ 0") == "FEED 0\n1 REMARK maths/ann/1 :Why?\n{reply}"
-    }
+    for _ in 0..2 { expect_feed("cat", 0, ["1 REMARK maths/ann/1 :Why?", reply]) }
 
-    expect ask("cat", "READ 1") == "FEED 1\n{reply}"
-    expect ask("cat", "READ 2") == "FEED 2"
+    expect_feed("cat", 1, [reply])
+    expect_feed("cat", 2, [])
     expect ask("cat", "READ 3") == "AHEAD 2"
-    expect ask("bob", "READ 0") == "FEED 0"
+    expect_feed("bob", 0, [])
   })
 }
 
@@ -104,7 +119,7 @@ test "a reader gets a question before its reply, and can ask for the same lines 
 test "a reader who joins a group between pages gets its question before the reply" {
   with_broker(() => {
     text = each("Hi", "Hi".repeat(300))
-    expect ask("bob", "FOLLOW 1 maths") == "FOLLOWING 1 maths"
+    follow("bob", "1 maths")
     _ = tasks.map_index(
       40,
       i => exchange("socket-{i}", with_token("ann", "POST maths {i + 1} :{text}")),
@@ -114,7 +129,7 @@ test "a reader who joins a group between pages gets its question before the repl
 
     var ids = read_ids("bob", 0)
     expect ids.size == if text == "Hi" { 32 } else { 2 }
-    expect ask("bob", "FOLLOW 2 maths art") == "FOLLOWING 2 maths art"
+    follow("bob", "2 maths art")
     while ids.size < 42 {
       page = read_ids("bob", ids.size)
       expect not page.is_empty()
@@ -127,11 +142,11 @@ test "a reader who joins a group between pages gets its question before the repl
 
 test "a reader who leaves a group between pages gets no more of it" {
   with_broker(() => {
-    expect ask("bob", "FOLLOW 1 maths") == "FOLLOWING 1 maths"
+    follow("bob", "1 maths")
     for number in 1..=3 { _ = ask("ann", "POST maths {number} :{"Hi".repeat(300)}") }
     expect read_ids("bob", 0) == ["maths/ann/1", "maths/ann/2"]
-    expect ask("bob", "FOLLOW 2") == "FOLLOWING 2"
-    expect ask("bob", "READ 2") == "FEED 2"
+    follow("bob", "2")
+    expect_feed("bob", 2, [])
 
     // The laptop may have the first page already, so that can't change.
     expect read_ids("bob", 0) == ["maths/ann/1", "maths/ann/2"]
@@ -140,7 +155,7 @@ test "a reader who leaves a group between pages gets no more of it" {
 
 test "READs that are waiting all get a new remark at once, under the same number" {
   with_broker(() => {
-    expect ask("cat", "FOLLOW 1 maths") == "FOLLOWING 1 maths"
+    follow("cat", "1 maths")
     since = checkpoint()
     (pages, _) = simulate(
       only: [],
@@ -154,19 +169,19 @@ test "READs that are waiting all get a new remark at once, under the same number
     )
     expect pages.all(page => page == "FEED 0\n1 REMARK maths/ann/1 :Why?")
     expect checkpoint().at - since.at < 900
-    expect ask("cat", "READ 1") == "FEED 1"
+    expect_feed("cat", 1, [])
   })
 }
 
 test "READs that are waiting go by the groups that are followed when their page is made" {
   with_broker(() => {
-    expect ask("cat", "FOLLOW 1 maths") == "FOLLOWING 1 maths"
+    follow("cat", "1 maths")
     (pages, _) = simulate(
       only: [],
       () => tasks.all(
         () => tasks.map_index(3, i => exchange("socket-{i}", with_token("cat", "READ 0"))),
         () => {
-          expect ask("cat", "FOLLOW 2 maths art") == "FOLLOWING 2 maths art"
+          follow("cat", "2 maths art")
           expect ask("ann", "POST maths 1 art/ann/1 :Because.") == "SAVED maths/ann/1"
           expect ask("ann", "POST art 1 :Why?") == "SAVED art/ann/1"
         },
@@ -180,7 +195,7 @@ test "READs that are waiting go by the groups that are followed when their page 
 
 test "a gap is marked after 30 seconds, whatever happens to the date" {
   with_broker(() => {
-    expect ask("cat", "FOLLOW 1 maths") == "FOLLOWING 1 maths"
+    follow("cat", "1 maths")
     expect ask("ann", "POST maths 2 maths/ann/1 :Because.") == "SAVED maths/ann/2"
     move_clock(each(-24h, 24h))
     wait(20s)
@@ -189,17 +204,15 @@ test "a gap is marked after 30 seconds, whatever happens to the date" {
     expect ask("ann", "POST maths 2 maths/ann/1 :Because.") == "SAVED maths/ann/2"
     expect ask("bob", "POST maths 2 maths/bob/1 :Yes.") == "SAVED maths/bob/2"
     wait(8500ms)
-    expect ask("cat", "READ 0") == "FEED 0"
-    expect ask("cat", "READ 0")
-      == "FEED 0\n1 GAP maths/ann/1\n2 REMARK maths/ann/2 maths/ann/1 :Because."
-    expect ask("cat", "READ 2") == "FEED 2"
+    expect_feed("cat", 0, [])
+    expect_feed("cat", 0, ["1 GAP maths/ann/1", "2 REMARK maths/ann/2 maths/ann/1 :Because."])
+    expect_feed("cat", 2, [])
   })
 }
 
 test "a wait is as long as --wait says, and at most half a second longer" {
-  with_broker(() => {
-    start(["--listen", "127.0.0.1:8090", "--wait", "5s"])
-    expect ask("cat", "FOLLOW 1 maths") == "FOLLOWING 1 maths"
+  with_broker("--wait 5s", () => {
+    follow("cat", "1 maths")
     wait(50ms * each(0..5))  // The remark can arrive at any point between two ticks.
     expect ask("ann", "POST maths 2 maths/ann/1 :Because.") == "SAVED maths/ann/2"
 
@@ -213,7 +226,7 @@ test "a wait is as long as --wait says, and at most half a second longer" {
 
 test "a wait that can't be ended while the disk is full is ended afterward" {
   with_broker(() => {
-    expect ask("cat", "FOLLOW 1 maths") == "FOLLOWING 1 maths"
+    follow("cat", "1 maths")
     expect ask("ann", "POST maths 2 maths/ann/1 :Because.") == "SAVED maths/ann/2"
     set_disk_fault(:full)
     wait(31s)
@@ -225,19 +238,21 @@ test "a wait that can't be ended while the disk is full is ended afterward" {
 
 test "the time that the broker is down doesn't count toward a wait" {
   with_broker(() => {
-    expect ask("cat", "FOLLOW 1 maths") == "FOLLOWING 1 maths"
+    follow("cat", "1 maths")
     for number in [2, 4] {
       _ = ask("ann", "POST maths {number} maths/ann/{number - 1} :Because.")
     }
 
-    expect ask("cat", "READ 0") == "FEED 0"
+    expect_feed("cat", 0, [])
     power_loss()
     wait(1m)
     start([])
-    expect ask("cat", "READ 0") == "FEED 0"
+    expect_feed("cat", 0, [])
     expect ask("ann", "POST maths 1 :Why?") == "SAVED maths/ann/1"
-    expect ask("cat", "READ 0")
-      == "FEED 0\n1 REMARK maths/ann/1 :Why?\n2 REMARK maths/ann/2 maths/ann/1 :Because."
+    expect_feed("cat", 0, [
+      "1 REMARK maths/ann/1 :Why?",
+      "2 REMARK maths/ann/2 maths/ann/1 :Because.",
+    ])
     wait(30s)
     expect ask("cat", "READ 2").starts_with("FEED 2\n3 GAP maths/ann/3\n")
   })
@@ -250,7 +265,7 @@ test "a laptop that floods the broker is told to wait, and the others aren't" {
     expect replies.count(reply => reply.starts_with("SAVED")) == 200
     expect replies.count(reply => reply == "BUSY") == 30
     expect ask("bob", "POST m 1 :Hi") == "SAVED m/bob/1"
-    expect ask("ann", "READ 0") == "FEED 0"
+    expect_feed("ann", 0, [])
     expect ask("ann", "POST m 231 :Hi") == "SAVED m/ann/231"
   })
 }
@@ -279,10 +294,10 @@ test "a student's remark after their 20,000th gets FULL, and goes to nobody" {
     expect ask("ann", "POST maths 1 :Last") == "SAVED maths/ann/1"
     expect ask("ann", "POST maths 1 :Other") == "TAKEN maths/ann/1"
 
-    expect ask("ann", "FOLLOW 1 maths") == "FOLLOWING 1 maths"
-    expect ask("ann", "READ 0") == "FEED 0\n1 REMARK maths/ann/1 :Last"
+    follow("ann", "1 maths")
+    expect_feed("ann", 0, ["1 REMARK maths/ann/1 :Last"])
     expect ask("bob", "POST maths 1 :First") == "SAVED maths/bob/1"
-    expect ask("ann", "READ 1") == "FEED 1\n2 REMARK maths/bob/1 :First"
+    expect_feed("ann", 1, ["2 REMARK maths/bob/1 :First"])
   })
 }
 
@@ -339,8 +354,8 @@ test "nobody learns anything of a token from a reply or the log, even by a near 
       }
     }
 
-    expect ask("bob", "FOLLOW 1 maths") == "FOLLOWING 1 maths"
-    expect ask("bob", "READ 0") == "FEED 0\n1 REMARK maths/ann/1 :Why?"
+    follow("bob", "1 maths")
+    expect_feed("bob", 0, ["1 REMARK maths/ann/1 :Why?"])
     set_disk_fault(:full)
     expect exchange("ann", "POST {token} maths 2 :How?") == "BUSY"
     expect since.was_logged("can't answer") and not since.was_logged(token[..token.size - 1])
@@ -374,7 +389,7 @@ test "SIGTERM stops the broker at once" {
 test "whatever fails, a confirmed remark is kept, even if it was a repeat that was confirmed" {
   set_time_limit(120s)
   with_broker(() => {
-    expect ask("cat", "FOLLOW 1 maths") == "FOLLOWING 1 maths"
+    follow("cat", "1 maths")
     post = with_token("ann", "POST maths 1 :Why?")
     replies = simulate(() => tasks.map_index(2, i => exchange("socket-{i}", post)))
 
@@ -388,9 +403,8 @@ test "whatever fails, a confirmed remark is kept, even if it was a repeat that w
 
 test "whatever fails, a line that has been sent keeps its place" {
   set_time_limit(120s)
-  with_broker(() => {
-    start(["--listen", "127.0.0.1:8090", "--wait", "1s"])
-    expect ask("cat", "FOLLOW 1 maths") == "FOLLOWING 1 maths"
+  with_broker("--wait 1s", () => {
+    follow("cat", "1 maths")
     expect ask("ann", "POST maths 2 maths/ann/1 :Because.") == "SAVED maths/ann/2"
     sent = simulate(() => {
       wait(1s)
@@ -451,28 +465,9 @@ test "the broker starts just if a request can carry each token, in either form o
 
 // ## Teachers
 
-fn teacher_flags(wait_length: Duration) -> List<Text> {
-  ["--teachers", "tess,tom", "--wait", "{wait_length}"]
-}
-
-fn with_teachers(wait_length: Duration, scenario: fn()) {
-  scenarios.run(main, settings: broker_settings() + teacher_flags(wait_length), () => {
-    expect ask("cat", "FOLLOW 1 maths art") == "FOLLOWING 1 maths art"
-    scenario()
-  })
-}
-
-fn restart_with_teachers() {
-  power_loss()
-  start(["--listen", "127.0.0.1:8090"] + teacher_flags(2s))
-}
-
-fn expect_feed(reader: Str, count: Size, lines: [Str]) {
-  expect ask(reader, "READ {count}") == "FEED {count}\n{lines.join("\n")}".trim_end()
-}
-
 test "a remark is pending until a teacher approves it, and that's final" {
-  with_teachers(2s, () => {
+  with_broker("--teachers tess,tom --wait 2s", () => {
+    follow("cat", "1 maths art")
     for _ in 0..2 {
       expect ask("ann", "POST maths 1 :Why?") == "PENDING maths/ann/1"
     }
@@ -493,7 +488,8 @@ test "a remark is pending until a teacher approves it, and that's final" {
 }
 
 test "a reply to a pending remark is held past its wait, and an unrelated gap is marked" {
-  with_teachers(2s, () => {
+  with_broker("--teachers tess,tom --wait 2s", () => {
+    follow("cat", "1 maths art")
     expect ask("ann", "POST maths 1 :Why?") == "PENDING maths/ann/1"
     expect ask("tess", "POST maths 1 maths/ann/1 :Because.") == "SAVED maths/tess/1"
     expect ask("tess", "POST art 1 art/bob/1 :Blue.") == "SAVED art/tess/1"
@@ -508,7 +504,8 @@ test "a reply to a pending remark is held past its wait, and an unrelated gap is
 }
 
 test "a rejected remark is marked once, for a reader who's sent a reply and follows its group" {
-  with_teachers(1h, () => {
+  with_broker("--teachers tess,tom --wait 1h", () => {
+    follow("cat", "1 maths art")
     expect ask("ann", "POST maths 1 maths/bob/9 :Rude.") == "PENDING maths/ann/1"
     expect ask("ann", "POST maths 2 maths/ann/1 :Sorry.") == "PENDING maths/ann/2"
     expect ask("ann", "POST art 1 maths/ann/1 :Hello.") == "PENDING art/ann/1"
@@ -521,13 +518,14 @@ test "a rejected remark is marked once, for a reader who's sent a reply and foll
     expect_feed("cat", 0, ["1 REMOVED maths/ann/1", "2 REMARK maths/ann/2 maths/ann/1 :Sorry."])
     expect ask("tess", "APPROVE art/ann/1") == "APPROVED art/ann/1"
     expect_feed("cat", 2, ["3 REMARK art/ann/1 maths/ann/1 :Hello."])
-    expect ask("bob", "FOLLOW 1 art") == "FOLLOWING 1 art"
+    follow("bob", "1 art")
     expect_feed("bob", 0, ["1 REMARK art/ann/1 maths/ann/1 :Hello."])
   })
 }
 
 test "turning screening off affects just that group's later remarks" {
-  with_teachers(2s, () => {
+  with_broker("--teachers tess,tom --wait 2s", () => {
+    follow("cat", "1 maths art")
     expect ask("ann", "POST art 1 :One.") == "PENDING art/ann/1"
     expect ask("tess", "SCREEN art 0 off") == "SCREENING art 0 on"
     expect ask("tess", "SCREEN art 2 off") == "SCREENING art 2 off"
@@ -540,7 +538,8 @@ test "turning screening off affects just that group's later remarks" {
 }
 
 test "a wait starts at approval, and a remark that's rejected after its gap isn't marked again" {
-  with_teachers(2s, () => {
+  with_broker("--teachers tess,tom --wait 2s", () => {
+    follow("cat", "1 maths art")
     expect ask("bob", "POST maths 1 maths/ann/1 :56.") == "PENDING maths/bob/1"
     wait(4s)
     expect_feed("cat", 0, [])
@@ -572,17 +571,9 @@ fn post_replies_to_62_remarks() {
   }
 }
 
-fn read_all_ids(student: Str) -> List<Text> {
-  var ids = List<Text>()
-  loop {
-    page = read_ids(student, ids.size)
-    if page.is_empty() { return ids }
-    ids += page
-  }
-}
-
 test "one conversation's REMOVED markers don't hold up an unrelated new remark" {
-  with_teachers(1h, () => {
+  with_broker("--teachers tess,tom --wait 1h", () => {
+    follow("cat", "1 maths art")
     reject_anns_remarks(62)
     post_replies_to_62_remarks()
     expect_feed("cat", 0, [])
@@ -594,7 +585,8 @@ test "one conversation's REMOVED markers don't hold up an unrelated new remark" 
 }
 
 test "nor do they if that conversation's remarks are new too" {
-  with_teachers(1h, () => {
+  with_broker("--teachers tess,tom --wait 1h", () => {
+    follow("cat", "1 maths art")
     reject_anns_remarks(62)
     expect ask("tess", "POST maths 1 :Why?") == "SAVED maths/tess/1"
     post_replies_to_62_remarks()
@@ -609,14 +601,16 @@ fn anns_entries(first: Size, last: Size) -> Text {
 }
 
 test "the queue comes in pages, and keeps its numbers after decisions and a crash" {
-  with_teachers(2s, () => {
+  with_broker("--teachers tess,tom --wait 2s", () => {
+    follow("cat", "1 maths art")
     for number in 1..=40 { _ = ask("ann", "POST maths {number} :Hi") }
     expect ask("tess", "QUEUE 0") == "WAITING 0 40\n{anns_entries(1, 32)}"
     for request in ["APPROVE maths/ann/2", "REJECT maths/ann/40", "SCREEN art 1 off"] {
       _ = ask("tess", request)
     }
 
-    restart_with_teachers()
+    power_loss()
+    start(broker_settings("--teachers tess,tom --wait 2s"))
     expect ask("bob", "POST maths 1 :Hi") == "PENDING maths/bob/1"
     expect ask("bob", "POST art 1 :Hi") == "SAVED art/bob/1"
     expect ask("tess", "QUEUE 32") == "WAITING 32 39\n{anns_entries(33, 39)}\n41 maths/bob/1 :Hi"
@@ -627,10 +621,11 @@ test "the queue comes in pages, and keeps its numbers after decisions and a cras
 
 test "without teachers, no new remark is pending, and one that was stays so" {
   with_broker(() => {
-    restart_with_teachers()
-    expect ask("cat", "FOLLOW 1 maths art") == "FOLLOWING 1 maths art"
+    power_loss()
+    start(broker_settings("--teachers tess,tom --wait 2s"))
+    follow("cat", "1 maths art")
     expect ask("ann", "POST maths 1 :One.") == "PENDING maths/ann/1"
-    start(["--listen", "127.0.0.1:8090", "--wait", "2s"])
+    start(broker_settings("--wait 2s"))
     expect ask("ann", "POST maths 1 :One.") == "PENDING maths/ann/1"
     expect ask("ann", "POST maths 2 :Two.") == "SAVED maths/ann/2"
     expect ask("tess", "QUEUE 0") == "DENIED"
@@ -639,7 +634,8 @@ test "without teachers, no new remark is pending, and one that was stays so" {
 }
 
 test "teachers who decide at once get one verdict, and only an approval shows anyone the text" {
-  with_teachers(1h, () => {
+  with_broker("--teachers tess,tom --wait 1h", () => {
+    follow("cat", "1 maths art")
     readers = ["ann", "cat", "tess"]
     for reader in readers { _ = ask(reader, "FOLLOW 2 maths") }
     expect ask("ann", "POST maths 1 :Why?") == "PENDING maths/ann/1"
@@ -667,7 +663,8 @@ test "teachers who decide at once get one verdict, and only an approval shows an
 
 test "whatever fails, a confirmed pending remark, decision or setting is kept" {
   set_time_limit(120s)
-  with_teachers(2s, () => {
+  with_broker("--teachers tess,tom --wait 2s", () => {
+    follow("cat", "1 maths art")
     expect ask("ann", "POST maths 1 :Rude.") == "PENDING maths/ann/1"
     (posted, decided, screened) = simulate(
       () => tasks.all(
@@ -677,7 +674,8 @@ test "whatever fails, a confirmed pending remark, decision or setting is kept" {
       )
     )
 
-    restart_with_teachers()
+    power_loss()
+    start(broker_settings("--teachers tess,tom --wait 2s"))
     expect_feed("cat", 0, [])
     if posted == "PENDING maths/ann/2" {
       expect ask("tess", "REJECT maths/ann/2") == "REJECTED maths/ann/2"
@@ -697,18 +695,12 @@ test "a teacher who has no token is a bad setting" {
 
 // ## Following from now on
 
-fn with_long_wait(scenario: fn()) {
-  scenarios.run(main, settings: broker_settings() + ["--wait", "1h"], scenario)
-}
-
 fn post_art(number: Size, text: Str) {
   expect ask("ann", "POST art {number} :{text}") == "SAVED art/ann/{number}"
 }
 
-fn follow(reader: Str, list: Str) { expect ask(reader, "FOLLOW {list}") == "FOLLOWING {list}" }
-
 test "a + leaves out that group's backlog, for that reader" {
-  with_long_wait(() => {
+  with_broker("--wait 1h", () => {
     post_art(1, "Old.")
     expect ask("ann", "POST maths 1 :Sum.") == "SAVED maths/ann/1"
     follow("cat", "1 maths +art")
@@ -720,7 +712,7 @@ test "a + leaves out that group's backlog, for that reader" {
 }
 
 test "no repeat, later list, late list or crash moves a starting point" {
-  with_long_wait(() => {
+  with_broker("--wait 1h", () => {
     post_art(1, "Old.")
     follow("cat", "1 +art")
     post_art(2, "New.")
@@ -735,7 +727,7 @@ test "no repeat, later list, late list or crash moves a starting point" {
 }
 
 test "dropping the + brings the backlog" {
-  with_long_wait(() => {
+  with_broker("--wait 1h", () => {
     post_art(1, "Old.")
     follow("cat", "1 +art")
     post_art(2, "New.")
@@ -746,7 +738,7 @@ test "dropping the + brings the backlog" {
 }
 
 test "adding a + sets a new starting point, whether the group was followed or not" {
-  with_long_wait(() => {
+  with_broker("--wait 1h", () => {
     follow("cat", "1 art")
     post_art(1, "One.")
     expect_feed("cat", 0, ["1 REMARK art/ann/1 :One."])
@@ -763,7 +755,7 @@ test "adding a + sets a new starting point, whether the group was followed or no
 }
 
 test "a remark that was pending at the starting point isn't backlog" {
-  scenarios.run(main, settings: broker_settings() + teacher_flags(1h), () => {
+  with_broker("--teachers tess,tom --wait 1h", () => {
     expect ask("ann", "POST art 1 :One.") == "PENDING art/ann/1"
     expect ask("ann", "POST art 2 :Two.") == "PENDING art/ann/2"
     expect ask("tess", "APPROVE art/ann/1") == "APPROVED art/ann/1"
@@ -774,7 +766,7 @@ test "a remark that was pending at the starting point isn't backlog" {
 }
 
 test "a question in the backlog is sent ahead of a new reply to it" {
-  with_long_wait(() => {
+  with_broker("--wait 1h", () => {
     post_art(1, "Why?")
     post_art(2, "Old.")
     follow("cat", "1 +art")
@@ -784,7 +776,7 @@ test "a question in the backlog is sent ahead of a new reply to it" {
 }
 
 test "a + is no part of a name, and a group can't be listed both with and without it" {
-  with_long_wait(() => {
+  with_broker("--wait 1h", () => {
     expect ask("cat", "FOLLOW 1 +art +art") == "FOLLOWING 1 +art"
     too_many = List.filled_by(65, i => if i < 33 { "g{i}" } else { "+g{i}" }).join(" ")
     for list in ["art +art", "+art art", "+", "++art", too_many[..]] {
@@ -799,7 +791,7 @@ test "a + is no part of a name, and a group can't be listed both with and withou
 
 test "whatever fails, a confirmed starting point is kept" {
   set_time_limit(120s)
-  with_long_wait(() => {
+  with_broker("--wait 1h", () => {
     post_art(1, "Old.")
     request = with_token("cat", "FOLLOW 1 +art")
     replies = simulate(() => tasks.map_index(2, i => exchange("socket-{i}", request)))

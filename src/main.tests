@@ -2,7 +2,7 @@
 import json
 import tasks
 import server/scenarios {
-  checkpoint, move_clock, power_loss, run_command, send_sigterm, set_disk_fault, start,
+  checkpoint, kill, move_clock, power_loss, run_command, send_sigterm, set_disk_fault, start,
   start_command, udp_connect_to, wait, write_bytes,
 }
 import server/rules
@@ -73,6 +73,16 @@ test "a repeated post is confirmed again, but its number can't be used for anoth
   })
 }
 
+test "a repeat may name a dependency twice, but may not put them in another order" {
+  with_broker("--wait 1h", () => {
+    for dependencies in ["maths/ann/1 maths/ann/2", "maths/ann/1 maths/ann/2 maths/ann/1"] {
+      expect ask("bob", "POST maths 1 {dependencies} :Yes.") == "SAVED maths/bob/1"
+    }
+
+    expect ask("bob", "POST maths 1 maths/ann/2 maths/ann/1 :Yes.") == "TAKEN maths/bob/1"
+  })
+}
+
 test "of several remarks that claim one number at once, just one is saved" {
   with_broker(() => {
     replies = simulate(only: [], () => {
@@ -112,6 +122,65 @@ test "a reader gets a question before its reply, and can ask for the same lines 
     expect_feed("cat", 2, [])
     expect ask("cat", "READ 3") == "AHEAD 2"
     expect_feed("bob", 0, [])
+  })
+}
+
+test "order passes through a group only for a reader who follows it" {
+  with_broker("--wait 1h", () => {
+    follow("cat", "1 maths")
+    follow("bob", "1 maths art")
+    expect ask("ann", "POST art 1 maths/ann/1 :Two.") == "SAVED art/ann/1"
+    expect ask("ann", "POST maths 2 art/ann/1 :Three.") == "SAVED maths/ann/2"
+    expect read_ids("cat", 0) == ["maths/ann/2"]
+    expect_feed("bob", 0, [])
+    expect ask("ann", "POST maths 1 :One.") == "SAVED maths/ann/1"
+    expect read_ids("cat", 1) == ["maths/ann/1"]
+    expect read_ids("bob", 0) == ["maths/ann/1", "art/ann/1", "maths/ann/2"]
+  })
+}
+
+test "earlier remarks that have begun to go out are finished before those of the next group" {
+  with_broker("--wait 1h", () => {
+    for group in ["law", "art"] {
+      for number in 1..=50 { _ = ask("ann", "POST {group} {number} :Hi") }
+    }
+
+    art = List.filled_by(50, i => "art/ann/{i + 1}")
+    law = List.filled_by(50, i => "law/ann/{i + 1}")
+    follow("cat", "1 art")
+    expect read_ids("cat", 0) == art[..32]
+    follow("cat", "2 art law")
+    expect read_all_ids("cat") == art + law
+  })
+}
+
+test "a remark that turns up after its GAP is held for a pending one, but its reply isn't" {
+  with_broker("--teachers tess --wait 1s", () => {
+    follow("cat", "1 maths")
+    expect ask("tess", "POST maths 2 maths/tess/1 :Two.") == "SAVED maths/tess/2"
+    wait(2s)
+    expect_feed("cat", 0, ["1 GAP maths/tess/1", "2 REMARK maths/tess/2 maths/tess/1 :Two."])
+    expect ask("ann", "POST maths 1 :Why?") == "PENDING maths/ann/1"
+    expect ask("tess", "POST maths 1 maths/ann/1 :One.") == "SAVED maths/tess/1"
+    expect ask("tess", "POST maths 3 maths/tess/1 :Three.") == "SAVED maths/tess/3"
+    wait(2s)
+    expect read_ids("cat", 2) == ["maths/tess/3"]
+    expect ask("tess", "APPROVE maths/ann/1") == "APPROVED maths/ann/1"
+    expect read_ids("cat", 3) == ["maths/ann/1", "maths/tess/1"]
+  })
+}
+
+test "a restart with other teachers keeps what's pending, and changes who may decide" {
+  with_broker("--teachers tess --wait 1h", () => {
+    expect ask("tom", "POST maths 1 :Hi") == "PENDING maths/tom/1"
+    kill()
+    start(broker_settings("--teachers tom --wait 1h"))
+    expect ask("tom", "POST maths 1 :Hi") == "PENDING maths/tom/1"
+    expect ask("tess", "APPROVE maths/tom/1") == "DENIED"
+    expect ask("tess", "POST maths 1 :Hello") == "PENDING maths/tess/1"
+    expect ask("tom", "QUEUE 0") == "WAITING 0 2\n1 maths/tom/1 :Hi\n2 maths/tess/1 :Hello"
+    expect ask("tom", "QUEUE 9") == "WAITING 9 2"
+    expect ask("tom", "APPROVE maths/tom/1") == "APPROVED maths/tom/1"
   })
 }
 

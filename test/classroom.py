@@ -2,9 +2,10 @@
 """Runs the built broker on real sockets. The test runner sets PROGRAM and PORT."""
 import asyncio
 import random
+import shutil
 import time
 
-from harness import STUDENTS, Broker, Laptop, token_of
+from harness import PORT, STUDENTS, Broker, Laptop, token_of
 
 
 async def patchy_lesson():
@@ -56,6 +57,36 @@ async def stuck_laptop():
             await other.ask("READ", 9, "AHEAD 0")
             assert time.monotonic() - start < 0.5, "it waited for the other laptop's READs"
             await asyncio.sleep(0.005)
+
+
+async def second_broker():
+    """It can't start on data that's in use, and the first one carries on."""
+    with Broker(wait="1h") as broker:
+        author = await Laptop.of("s0")
+        await author.post("maths", 1)
+        second = broker.launch(PORT + 1)
+        try:
+            assert second.wait(30) == 3 and second.stdout.read() == b""
+        finally:
+            second.kill()
+        await author.post("maths", 2, text="How?")
+
+
+async def restored_backup():
+    """A copy of a stopped broker's data has just what was there, and a laptop may be ahead of it."""
+    with Broker(wait="1h") as broker:
+        author, reader = await Laptop.of("s0"), await Laptop.of("s1", ["maths"])
+        await author.post("maths", 1, text="Why?")
+        await reader.read_until(1)
+    backup = shutil.copytree(broker.data, f"{broker.data}-backup")
+    with broker:
+        await author.post("maths", 2)
+        await reader.read_until(2)
+
+    broker.data = backup
+    with broker:
+        await reader.ask("READ", 2, "AHEAD 1")
+        assert await reader.ask("READ", 0, "FEED 0") == ["1 REMARK maths/s0/1 :Why?"]
 
 
 async def post_chain(answer="SAVED"):
@@ -201,6 +232,8 @@ for scene in [
     patchy_lesson,
     largest_remark,
     stuck_laptop,
+    second_broker,
+    restored_backup,
     long_stall,
     long_overdue_chain,
     long_queue,

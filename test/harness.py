@@ -19,10 +19,10 @@ class Broker:
         self.wait, self.teachers = wait, teachers
         self.data = tempfile.mkdtemp(dir=".")
 
-    def __enter__(self):
+    def launch(self, port):
         tokens = ",".join(f"{student}:{token_of(student)}" for student in STUDENTS)
-        self.process = subprocess.Popen(
-            [os.environ["PROGRAM"], "--listen", f"127.0.0.1:{PORT}"]
+        return subprocess.Popen(
+            [os.environ["PROGRAM"], "--listen", f"127.0.0.1:{port}"]
             + ["--data", self.data, "--wait", self.wait]
             + (["--teachers", ",".join(self.teachers)] if self.teachers else []),
             env={**os.environ, "TOKENS": tokens},
@@ -30,6 +30,9 @@ class Broker:
             # Under this common limit on open files, it works on 512 requests at a time.
             preexec_fn=lambda: resource.setrlimit(resource.RLIMIT_NOFILE, (1024, 1024)),
         )
+
+    def __enter__(self):
+        self.process = self.launch(PORT)
         assert self.process.stdout.readline() == b"ready\n"
         return self
 

@@ -3,11 +3,13 @@
 // Posting a remark does nothing here. A feed is extended when its reader asks for more, by small
 // steps that each move one of the reader's cursors. So one path serves live remarks and a long
 // backlog, and a held remark costs nothing until what it's waiting for goes out.
-part backlog, glances, joining, lanes, needs, parked, parking, progress, trail, turns, work
+part backlog, glances, joining, lanes, parking
+part proofs/backlog, proofs/glances, proofs/news, proofs/parking, proofs/trail
+part proofs/progress, proofs/work
 
 import server/store
 import ./feeds { Entry, Feeds, Position }
-import ./order {
+import ./proofs/order {
   Chain, grew_in_order, calls_for_marker, depends_on, is_chain, is_marker_due, joins, may_go_out,
   names, new_markers_are_due,
 }

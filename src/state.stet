@@ -2,7 +2,7 @@
 import server/saved_state
 import server/store
 import ./feeds { Position }
-import ./order
+import ./proofs/order
 import ./pages { Line, Page }
 import ./readers { Readers }
 import ./remarks { Board, Name }

@@ -1,6 +1,6 @@
 // What it means for a feed to be in order. Only claims use this.
-import ./feeds { Entry, Feeds, Position }
-import ./remarks { Board, Name, RemarkId }
+import ../feeds { Entry, Feeds, Position }
+import ../remarks { Board, Name, RemarkId }
 
 // Whether `reply` has arrived, and depends directly on `question`.
 pub spec fn names(board: Board, reply: RemarkId, question: RemarkId) -> Bool {

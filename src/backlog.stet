@@ -27,16 +27,6 @@ fn Readers.is_left_out(self, reader: Name, id: RemarkId, arrival: Arrival) -> Bo
   @old_remarks(reader, id.group).has(arrival) and not @needed.has((reader, arrival))
 }
 
-// A group's backlog, or else its earlier remarks.
-fn Readers.old_remarks(self, reader: Name, group: Name) -> Span {
-  found = @subscriptions.read(reader, subscription => {
-    if subscription.starts.get(group) is some(end) { return Span { end } }
-    subscription.earlier.get(group) else Span {}
-  })
-
-  found else Span {}
-}
-
 // Holds a remark, and sends for its blocker if that was left out.
 fn Readers.hold(edit self, board: Board, reader: Name, arrival: Arrival, blocker: RemarkId) {
   claim identical(self, Readers { ..old self, holds: @holds, needed: @needed })

@@ -7,17 +7,139 @@ part of readers
 // How many holds one step may go through.
 const max_holds_per_step = 8
 
-// The arrivals from `start` to just before `end`.
-pub data Span { start: Arrival = 0, end: Arrival = 0 }
-
-fn Span.has(self, arrival: Arrival) -> Bool { @start <= arrival < @end }
-
-// Whether these earlier remarks were already going out when the groups last changed.
-fn Span.was_begun(self) -> Bool { @start > 0 }
-
 fn Cursors.is_revisiting(self) -> Bool { @revisited < @recheck_end }
 
 fn Cursors.is_rechecking(self) -> Bool { @recheck_from < @recheck_end }
+
+// ## Changing groups
+
+// Does nothing unless `wanted` is newer than the reader's subscription.
+pub fn Readers.follow(edit self, board: Board, reader: Name, wanted: GroupList) {
+  spec is_newer = wanted.version > (old @subscription(reader)).version
+  claim if is_newer { @groups(reader) == wanted.groups } else { identical(self, old self) }
+  claim @subscriptions.differs_only_at(old @subscriptions, reader)
+  claim every anyone: Name {
+    starts_afresh = is_newer
+      and anyone == reader
+      and not wanted.groups.any(group => (old self).subscription(reader).lists(group))
+    @looked_at(anyone) == if starts_afresh { board.size } else { (old self).looked_at(anyone) }
+  }
+
+  claim if board.is_valid() and (old self).is_valid(board) { @is_valid(board) }
+
+  // A group with a `+` keeps its starting point, or else starts now. No other group has one.
+  claim if is_newer {
+    @subscription(reader).version == wanted.version and every group: Name {
+      start = (old @subscription(reader)).starts.get(group) else board.size
+      @subscription(reader).starts.get(group)
+        == if wanted.from_now.has(group) { some(start) } else { none }
+    }
+  }
+
+  // Nothing more is put off in a group that's kept without a `+`.
+  claim every group: Name, arrival: Arrival {
+    if (old self).groups(reader).has(group)
+        and not wanted.from_now.has(group)
+        and @subscription(reader).is_old(group, arrival) {
+      (old self).subscription(reader).is_old(group, arrival)
+    }
+  }
+
+  was = @subscription(reader)
+  if wanted.version <= was.version { return }
+  cursors = @cursors_of(reader)
+  @subscriptions.put(reader, was.replaced_by(wanted, board.size, cursors))
+
+  // What was held or passed over depended on the old groups, so go through it again.
+  _ = @trails.remove_range(:under(reader))
+  _ = @parked.remove_range(:under(reader))
+  _ = @deferred.remove_range(:under(reader))
+  _ = @looped.remove_range(:under(reader))
+  _ = @spreading.remove_range(:under(reader))
+  _ = @needed.remove_range(:under(reader))
+
+  // If every group is new, all that has arrived is left out for now, so there's no need to look.
+  keeps_a_group = wanted.groups.any(group => was.lists(group))
+  @cursors.put(reader, Cursors {
+    ..cursors,
+    offered: if keeps_a_group { cursors.offered } else { board.size },
+    settled: if keeps_a_group { 0 } else { board.overdue },
+    glanced: 0,
+    glanced_back: Span {},
+    chasing: none,
+    recheck_from: 0,
+    recheck_end: board.size,
+    carried: @subscription(reader).first_to_carry() else board.size,
+    revisited: if @holds.count_under(reader) > 0 { 0 } else { board.size },
+  })
+
+  prove if board.is_valid() and (old self).is_valid(board) { @is_valid(board) } by {
+    others_stay_on_course(old self, self, board, reader)
+    an_idle_trail(@search(board, reader, @cursors_of(reader)))
+    prove every arrival: Arrival {
+      @needed.row((reader, arrival)) is none and @deferred.row((reader, arrival)) is none
+    }
+
+    prove every id: RemarkId {
+      key = (reader, id)
+      @trails.row(key) is none
+        and @parked.row(key) is none
+        and @looped.row(key) is none
+        and @spreading.row(key) is none
+    }
+
+    // This is why the cursors may skip ahead.
+    prove every id: RemarkId, arrival: Arrival {
+      keeps_a_group or arrival >= board.size or not @wants(reader, id, arrival)
+    }
+
+    prove @keeps_track(board, reader, @cursors_of(reader))
+    prove @parks_with_reason(board, reader, @cursors_of(reader))
+    prove @fetches_with_reason(board, reader)
+  }
+}
+
+fn Subscription.replaced_by(
+  self,
+  wanted: GroupList,
+  now: Arrival,
+  cursors: Cursors,
+) -> Subscription {
+  claim result.version == wanted.version and result.groups == wanted.groups
+  claim every group: Name {
+    result.starts.get(group)
+      == if wanted.from_now.has(group) { some(@starts.get(group) else now) } else { none }
+  }
+
+  claim every group: Name, arrival: Arrival {
+    if result.is_old(group, arrival) {
+      @is_old(group, arrival)
+        or (arrival < now and (wanted.from_now.has(group) or not @groups.has(group)))
+    }
+  }
+
+  claim every group: Name, arrival: Arrival {
+    if wanted.groups.has(group)
+        and not @groups.has(group)
+        and not @starts.has(group)
+        and arrival < now {
+      result.is_old(group, arrival)
+    }
+  }
+
+  var starts = Map<Name, Arrival>()
+  for index, group in wanted.from_now {
+    invariant every each: Name {
+      starts.get(each)
+        == if wanted.from_now[..index].has(each) { some(@starts.get(each) else now) } else { none }
+    }
+
+    starts[group] = @starts.get(group) else now
+  }
+
+  earlier = @earlier_in(wanted, now, cursors)
+  Subscription { version: wanted.version, groups: wanted.groups, starts, earlier }
+}
 
 // Returns the earlier remarks that are still to be brought, for each of the new list's groups.
 fn Subscription.earlier_in(
@@ -59,6 +181,8 @@ fn Subscription.still_to_bring(self, group: Name, now: Arrival, cursors: Cursors
 fn Subscription.first_to_carry(self) -> Arrival? {
   @earlier.values().filter(span => span.was_begun()).map(span => span.start).min()
 }
+
+// ## Going back over older remarks
 
 fn Readers.is_earlier(self, board: Board, reader: Name, id: RemarkId) -> Bool {
   @subscription(reader).earlier.get(id.group) is some(span)

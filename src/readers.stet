@@ -3,7 +3,7 @@
 // Posting a remark does nothing here. A feed is extended when its reader asks for more, by small
 // steps that each move one of the reader's cursors. So one path serves live remarks and a long
 // backlog, and a held remark costs nothing until what it's waiting for goes out.
-part backlog, glances, joining, lanes, parking
+part backlog, glances, joining, lanes, parking, subscriptions
 part proofs/backlog, proofs/glances, proofs/news, proofs/parking, proofs/trail
 part proofs/progress, proofs/work
 
@@ -16,25 +16,11 @@ import ./proofs/order {
 import ./pages { Line, Page }
 import ./remarks { Arrival, Board, Decision, Name, RemarkId, Version }
 
-const max_groups = 64
-
 // How many steps of work on other remarks may go ahead of the next new one.
 const max_steps_ahead = 8
 
 // How many steps in a row one change may spend on setting remarks aside.
 const max_steps_aside = 40
-
-pub type Groups = List<Name> where it.size <= max_groups
-
-// What a FOLLOW asks for. `from_now` has those of its groups that came with a `+`.
-pub data GroupList { version: Version, groups: Groups, from_now: List<Name> = [] }
-
-pub data Subscription {
-  version: Version = 0,
-  groups: Groups = [],
-  starts: Map<Name, Arrival> = Map(),  // Each `+` group's backlog is what arrived before this.
-  earlier: Map<Name, Span> = Map(),    // for each group that was joined without a `+`
-}
 
 data Cursors {
   offered: Arrival = 0,       // Each remark before this is released, held, chased or passed over.
@@ -130,151 +116,6 @@ pub type Readers {
 pub Readers is store.Tables
 
 pub fn Readers.new() -> Readers { Readers {} }
-
-// ## Subscriptions
-
-fn Subscription.replaced_by(
-  self,
-  wanted: GroupList,
-  now: Arrival,
-  cursors: Cursors,
-) -> Subscription {
-  claim result.version == wanted.version and result.groups == wanted.groups
-  claim every group: Name {
-    result.starts.get(group)
-      == if wanted.from_now.has(group) { some(@starts.get(group) else now) } else { none }
-  }
-
-  claim every group: Name, arrival: Arrival {
-    if result.is_old(group, arrival) {
-      @is_old(group, arrival)
-        or (arrival < now and (wanted.from_now.has(group) or not @groups.has(group)))
-    }
-  }
-
-  claim every group: Name, arrival: Arrival {
-    if wanted.groups.has(group)
-        and not @groups.has(group)
-        and not @starts.has(group)
-        and arrival < now {
-      result.is_old(group, arrival)
-    }
-  }
-
-  var starts = Map<Name, Arrival>()
-  for index, group in wanted.from_now {
-    invariant every each: Name {
-      starts.get(each)
-        == if wanted.from_now[..index].has(each) { some(@starts.get(each) else now) } else { none }
-    }
-
-    starts[group] = @starts.get(group) else now
-  }
-
-  earlier = @earlier_in(wanted, now, cursors)
-  Subscription { version: wanted.version, groups: wanted.groups, starts, earlier }
-}
-
-fn Subscription.lists(self, group: Name) -> Bool { @groups.has(group) or @starts.has(group) }
-
-pub fn Readers.subscription(self, reader: Name) -> Subscription {
-  @subscriptions.get(reader) else Subscription {}
-}
-
-pub fn Readers.groups(self, reader: Name) -> Groups { @subscription(reader).groups }
-
-// A group without a `+` has no backlog, so it starts at 0.
-pub fn Readers.start(self, reader: Name, group: Name) -> Arrival {
-  @subscriptions.read(reader, subscription => subscription.starts.get(group) else 0) else 0
-}
-
-// Does nothing unless `wanted` is newer than the reader's subscription.
-pub fn Readers.follow(edit self, board: Board, reader: Name, wanted: GroupList) {
-  spec is_newer = wanted.version > (old @subscription(reader)).version
-  claim if is_newer { @groups(reader) == wanted.groups } else { identical(self, old self) }
-  claim @subscriptions.differs_only_at(old @subscriptions, reader)
-  claim every anyone: Name {
-    starts_afresh = is_newer
-      and anyone == reader
-      and not wanted.groups.any(group => (old self).subscription(reader).lists(group))
-    @looked_at(anyone) == if starts_afresh { board.size } else { (old self).looked_at(anyone) }
-  }
-
-  claim if board.is_valid() and (old self).is_valid(board) { @is_valid(board) }
-
-  // A group with a `+` keeps its starting point, or else starts now. No other group has one.
-  claim if is_newer {
-    @subscription(reader).version == wanted.version and every group: Name {
-      start = (old @subscription(reader)).starts.get(group) else board.size
-      @subscription(reader).starts.get(group)
-        == if wanted.from_now.has(group) { some(start) } else { none }
-    }
-  }
-
-  // Nothing more is put off in a group that's kept without a `+`.
-  claim every group: Name, arrival: Arrival {
-    if (old self).groups(reader).has(group)
-        and not wanted.from_now.has(group)
-        and @subscription(reader).is_old(group, arrival) {
-      (old self).subscription(reader).is_old(group, arrival)
-    }
-  }
-
-  was = @subscription(reader)
-  if wanted.version <= was.version { return }
-  cursors = @cursors_of(reader)
-  @subscriptions.put(reader, was.replaced_by(wanted, board.size, cursors))
-
-  // What was held or passed over depended on the old groups, so go through it again.
-  _ = @trails.remove_range(:under(reader))
-  _ = @parked.remove_range(:under(reader))
-  _ = @deferred.remove_range(:under(reader))
-  _ = @looped.remove_range(:under(reader))
-  _ = @spreading.remove_range(:under(reader))
-  _ = @needed.remove_range(:under(reader))
-
-  // If every group is new, all that has arrived is left out for now, so there's no need to look.
-  keeps_a_group = wanted.groups.any(group => was.lists(group))
-  @cursors.put(reader, Cursors {
-    ..cursors,
-    offered: if keeps_a_group { cursors.offered } else { board.size },
-    settled: if keeps_a_group { 0 } else { board.overdue },
-    glanced: 0,
-    glanced_back: Span {},
-    chasing: none,
-    recheck_from: 0,
-    recheck_end: board.size,
-    carried: @subscription(reader).first_to_carry() else board.size,
-    revisited: if @holds.count_under(reader) > 0 { 0 } else { board.size },
-  })
-
-  prove if board.is_valid() and (old self).is_valid(board) { @is_valid(board) } by {
-    others_stay_on_course(old self, self, board, reader)
-    an_idle_trail(@search(board, reader, @cursors_of(reader)))
-    prove every arrival: Arrival {
-      @needed.row((reader, arrival)) is none and @deferred.row((reader, arrival)) is none
-    }
-
-    prove every id: RemarkId {
-      key = (reader, id)
-      @trails.row(key) is none
-        and @parked.row(key) is none
-        and @looped.row(key) is none
-        and @spreading.row(key) is none
-    }
-
-    // This is why the cursors may skip ahead.
-    prove every id: RemarkId, arrival: Arrival {
-      keeps_a_group or arrival >= board.size or not @wants(reader, id, arrival)
-    }
-
-    prove @keeps_track(board, reader, @cursors_of(reader))
-    prove @parks_with_reason(board, reader, @cursors_of(reader))
-    prove @fetches_with_reason(board, reader)
-  }
-}
-
-// ## Releasing
 
 fn Readers.cursors_of(self, reader: Name) -> Cursors { @cursors.get(reader) else Cursors {} }
 

@@ -10,7 +10,94 @@ table Lane   | next: Lane {
   backlog    | :questions
 }
 
+// A wave is all that one line or rejection frees, directly or not, and is known by how many of
+// those came before it. Waves take turns, so that a large one doesn't hold up a small one.
+type Wave = Position
+
+// A line that has gone out, or a rejected remark, whose held replies are still to be looked at.
+data Question { wave: Wave, position: Position, is_from_rejection: Bool = false }
+
+data QuestionIndexes {
+  queue: store.Index<(Name, Wave, Position)>,
+  rejections: store.Index<(Name, Wave, Position)>,
+}
+
+QuestionIndexes is store.Indexes<(Name, RemarkId), Question> {
+  fn add_keys(edit self, key: (Name, RemarkId), question: Question) {
+    place = (key.0, question.wave, question.position)
+    if question.is_from_rejection { @rejections.add(place) } else { @queue.add(place) }
+  }
+}
+
 type Task = wake(RemarkId, Question) | fetch(Arrival, place: Size)
+
+// ## Starting waves
+
+fn Cursors.new_wave(self) -> Wave { @woken + @heard }
+
+// Puts the feed's next entry in a wave, if any remark is held for it and its marker isn't in one.
+fn Readers.queue_question(edit self, board: Board, reader: Name, edit cursors: Cursors) {
+  proved require cursors.woken < @feeds.size(reader)
+  claim @took_a_step(cursors, none, old self, old cursors, board, reader)
+  claim cursors.offered == old cursors.offered and cursors.steps_ahead == old cursors.steps_ahead
+
+  position = cursors.woken
+  entry = @feeds.entry(reader, position)
+  id = entry.id()
+  if first_held_for(@holds, reader, id) is not none and not @waves.has((reader, id)) {
+    cause = @question_that_freed(board, reader, id)
+      else Question { wave: cursors.new_wave(), position }
+    @waves.put((reader, id), Question { ..cause, position })
+  }
+
+  cursors.woken += 1
+  proof savings_add_up(old self, self, board, reader, cursors.resume_end, board.size)
+  spec was_valid = (old self).can_step(board, reader, old cursors)
+  prove if was_valid { @keeps_track(board, reader, cursors) }
+  prove if was_valid { @will_bring_the_rest(board, reader, cursors) }
+  prove if was_valid { @parks_with_reason(board, reader, cursors) }
+  prove if was_valid { @fetches_with_reason(board, reader) }
+  prove @took_a_step(cursors, none, old self, old cursors, board, reader)
+  may_block_gaps = cursors.is_rechecking() and (cursors.is_mid_turn or cursors.chasing is not none)
+  if not (may_block_gaps and @is_earlier(board, reader, id)) { cursors.quiet_steps = 0 }
+  cursors.note_line(entry)
+}
+
+fn Readers.question_that_freed(self, board: Board, reader: Name, id: RemarkId) -> Question? {
+  remark = try board.remarks.get(id)  // A marker's remark may be missing.
+  for dependency in remark.dependencies {
+    if @waves.get((reader, dependency)) is some(question) { return question }
+  }
+
+  none
+}
+
+// Starts a wave for the next decision, if it rejects a remark that another is held for.
+fn Readers.hear_decision(edit self, board: Board, reader: Name, edit cursors: Cursors) {
+  proved require cursors.heard < board.decided
+  claim @took_a_step(cursors, none, old self, old cursors, board, reader)
+  claim cursors == Cursors { ..old cursors, heard: cursors.heard, suspect: cursors.suspect }
+
+  id = board.id_decided(cursors.heard)
+  if first_held_for(@holds, reader, id) is not none {
+    cursors.suspect = board.arrival_of(id)
+    if board.is_rejected(id) {
+      wave = cursors.new_wave()
+      @waves.put((reader, id), Question { wave, position: cursors.woken, is_from_rejection: true })
+    }
+  }
+
+  cursors.heard += 1
+  proof savings_add_up(old self, self, board, reader, cursors.resume_end, board.size)
+}
+
+fn Readers.has_waves(self, reader: Name) -> Bool {
+  claim result == any id: RemarkId { @waves.row((reader, id)) is not none }
+
+  @waves.count_under(reader) > 0
+}
+
+// ## Taking turns
 
 fn Readers.next_task(self, reader: Name, cursors: Cursors) -> Task? {
   claim match result {
@@ -44,6 +131,55 @@ fn Readers.task_in(self, reader: Name, lane: Lane, cursors: Cursors) -> Task? {
   }
 }
 
+// Finds the earliest question of the wave whose turn it is.
+fn Readers.next_question(self, reader: Name, is_from_rejection: Bool, next_wave: Wave) -> Task? {
+  claim match result {
+    some(task) => @has_task(reader, task)
+    none => every id: RemarkId {
+      @waves.row((reader, id))?.is_from_rejection != is_from_rejection
+    }
+  }
+
+  if @waves.size() == 0 { return none }
+  rows = if is_from_rejection {
+    @waves.all_by(it => it.rejections).from((reader, next_wave)).limit(1).to_list()
+  } else {
+    @waves.all_by(it => it.queue).from((reader, next_wave)).limit(1).to_list()
+  }
+
+  if rows.first() is some(((owner, id), question)) and owner == reader {
+    return :wake(id, question)
+  }
+
+  if is_from_rejection { @first_rejection(reader) } else { @first_question(reader) }
+}
+
+fn Readers.first_question(self, reader: Name) -> Task? {
+  claim match result {
+    some(task) => @has_task(reader, task)
+    none => every id: RemarkId {
+      if @waves.row((reader, id)) is some(question) { question.is_from_rejection }
+    }
+  }
+
+  rows = @waves.all_by(it => it.queue).under(reader).limit(1).to_list()
+  ((_, id), question) = try rows.first()
+  :wake(id, question)
+}
+
+fn Readers.first_rejection(self, reader: Name) -> Task? {
+  claim match result {
+    some(task) => @has_task(reader, task)
+    none => every id: RemarkId {
+      if @waves.row((reader, id)) is some(question) { not question.is_from_rejection }
+    }
+  }
+
+  rows = @waves.all_by(it => it.rejections).under(reader).limit(1).to_list()
+  ((_, id), question) = try rows.first()
+  :wake(id, question)
+}
+
 fn Readers.take_turn(
   edit self,
   board: Board,
@@ -64,6 +200,43 @@ fn Readers.take_turn(
   cursors.begin_turn(task)
   if entry is none { cursors.end_turn() }
   entry
+}
+
+// Looks again at a remark that was held for something that has now gone out or been rejected.
+fn Readers.wake(
+  edit self,
+  board: Board,
+  reader: Name,
+  id: RemarkId,
+  edit cursors: Cursors,
+) -> Entry? {
+  proved require @waves.row((reader, id)) is not none
+  claim @took_a_step(cursors, result, old self, old cursors, board, reader)
+  claim cursors == Cursors { ..old cursors, suspect: cursors.suspect }
+
+  spec was_valid = board.is_valid()
+    and (old @feeds).is_valid()
+    and (old self).is_on_course(board, reader, old cursors)
+  if first_held_for(@holds, reader, id) is some(arrival) {
+    prove if was_valid { @feeds.has_gone_out(reader, id) or board.was_rejected(id) }
+    if @offer(board, reader, arrival, cursors) is some(entry) { return entry }
+    if @holds.has((reader, arrival)) { cursors.suspect = arrival }
+    prove if was_valid {
+      @has_less_work(cursors, old self, old cursors, board, reader, none)
+    }
+
+    prove if was_valid { @keeps_track(board, reader, cursors) }
+  } else {
+    @waves.remove((reader, id))
+    proof savings_add_up(old self, self, board, reader, cursors.resume_end, board.size)
+    prove if was_valid {
+      @has_less_work(cursors, old self, old cursors, board, reader, none)
+    }
+
+    prove if was_valid { @keeps_track(board, reader, cursors) }
+  }
+
+  none
 }
 
 fn Cursors.begin_turn(edit self, task: Task) {

@@ -27,29 +27,6 @@ fn Readers.is_left_out(self, reader: Name, id: RemarkId, arrival: Arrival) -> Bo
   @old_remarks(reader, id.group).has(arrival) and not @needed.has((reader, arrival))
 }
 
-// Holds a remark, and sends for its blocker if that was left out.
-fn Readers.hold(edit self, board: Board, reader: Name, arrival: Arrival, blocker: RemarkId) {
-  claim identical(self, Readers { ..old self, holds: @holds, needed: @needed })
-  claim @holds.differs_only_at(old @holds, (reader, arrival))
-  claim @holds.row((reader, arrival)) == Hold { blocker }
-  claim if board.is_valid() { not @overlooks(board, reader, blocker) }
-  claim every owner: Name, each: Arrival {
-    was = (old @needed).row((owner, each))
-    @needed.row((owner, each)) == was
-      or (owner == reader
-        and board.arrivals.row(each) == blocker
-        and was is none
-        and @needed.row((owner, each)) is some(:queued(_)))
-  }
-
-  @holds.put((reader, arrival), Hold { blocker })
-  if @old_remarks(reader, blocker.group).end == 0 { return }  // This saves reading the disk.
-  if board.arrival_of(blocker) is some(earlier) and @is_left_out(reader, blocker, earlier) {
-    place = if @needed.get((reader, arrival)) is some(:queued(its)) { its } else { arrival }
-    @needed.put((reader, earlier), :queued(place))
-  }
-}
-
 fn Readers.next_to_fetch(self, reader: Name, next_place: Size) -> Task? {
   claim match result {
     some(task) => task is :fetch(_, _) and @has_task(reader, task)

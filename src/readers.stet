@@ -3,7 +3,7 @@
 // Posting a remark does nothing here. A feed is extended when its reader asks for more, by small
 // steps that each move one of the reader's cursors. So one path serves live remarks and a long
 // backlog, and a held remark costs nothing until what it's waiting for goes out.
-part backlog, glances, joining, lanes, parking, subscriptions, trail
+part backlog, glances, holds, joining, lanes, news, parking, subscriptions, trail
 part proofs/backlog, proofs/glances, proofs/news, proofs/parking, proofs/trail
 part proofs/progress, proofs/work
 
@@ -15,9 +15,6 @@ import ./proofs/order {
 }
 import ./pages { Line, Page }
 import ./remarks { Arrival, Board, Decision, Name, RemarkId, Version }
-
-// How many steps of work on other remarks may go ahead of the next new one.
-const max_steps_ahead = 8
 
 // How many steps in a row one change may spend on setting remarks aside.
 const max_steps_aside = 40
@@ -50,23 +47,12 @@ data Cursors {
   quiet_steps: Size = 0,  // since the last line, leaving out a joined group's earlier remarks
 }
 
-fn Cursors.next_preview(self) -> Int { max(@previewed, @offered + 1) }
-
 fn Cursors.is_behind(self, board: Board) -> Bool {
   @chasing is not none
     or @settled < board.overdue
     or @resume_from < board.decided
     or @is_revisiting()
     or 0 < @recheck_end - @recheck_from <= max_steps_ahead
-}
-
-// A held remark waits for one dependency at a time, which is its blocker.
-data Hold { blocker: RemarkId }
-data HoldIndexes { blocker: store.Index<(Name, RemarkId)> }
-type Holds = store.Table<(Name, Arrival), Hold, store.InMemory, HoldIndexes>
-
-HoldIndexes is store.Indexes<(Name, Arrival), Hold> {
-  fn add_keys(edit self, key: (Name, Arrival), hold: Hold) { @blocker.add((key.0, hold.blocker)) }
 }
 
 pub type Readers {
@@ -343,195 +329,4 @@ fn Readers.do_older_work(edit self, board: Board, reader: Name, edit cursors: Cu
 
     @recheck(board, reader, edit cursors)
   }
-}
-
-// Looks at the earliest remark that hasn't been looked at.
-fn Readers.offer_next(edit self, board: Board, reader: Name, edit cursors: Cursors) -> Entry? {
-  proved require cursors.offered < board.size
-  claim @took_a_step(cursors, result, old self, old cursors, board, reader)
-  claim match result {
-    some(entry) => cursors == old cursors and is_own_entry(board, cursors.offered, entry)
-    none => cursors.offered > old cursors.offered
-  }
-
-  if @offer(board, reader, cursors.offered, cursors) is some(entry) { return entry }
-  is_quiet = cursors.quiet_steps >= max_quiet_steps and cursors.woken == @feeds.size(reader)
-  is_held_quietly = is_quiet and @holds.has((reader, cursors.offered))
-  cursors.offered += 1
-
-  // Remarks that aren't for this reader share one turn, so they don't put off the next that is.
-  // So do those that are held, while the older work isn't sending anything either.
-  keeps_turn = cursors.steps_ahead >= max_steps_ahead
-    and cursors.offered < board.size
-    and (is_held_quietly or @passes_over(board, reader, cursors.offered))
-  if not keeps_turn { cursors.steps_ahead = 0 }
-  none
-}
-
-fn Readers.passes_over(self, board: Board, reader: Name, arrival: Arrival) -> Bool {
-  id = board.id_at(arrival)
-  not @groups(reader).has(id.group) or @is_left_out(reader, id, arrival)
-}
-
-// Lets a later remark overtake the next new one, whose REMOVED markers would hold it up.
-fn Readers.preview(edit self, board: Board, reader: Name, edit cursors: Cursors) -> Entry? {
-  proved require cursors.next_preview() < board.size
-  claim @took_a_step(cursors, result, old self, old cursors, board, reader)
-  claim cursors == Cursors { ..old cursors, previewed: cursors.previewed }
-
-  arrival = cursors.next_preview()
-  if not @needs_many_markers(board, reader, arrival) {
-    if @offer(board, reader, arrival, cursors) is some(entry) { return entry }
-  }
-
-  cursors.previewed = arrival + 1
-  none
-}
-
-// Whether a remark is ready, but its REMOVED markers would take more than a turn's steps.
-fn Readers.needs_many_markers(self, board: Board, reader: Name, arrival: Arrival) -> Bool {
-  if board.decided <= max_steps_ahead { return false }  // This saves reading the disk.
-  id = board.id_at(arrival)
-  dependencies = board.remark(id).dependencies
-  if dependencies.size <= max_steps_ahead { return false }
-  groups = @groups(reader)
-  is_owed(@feeds, reader, groups, id)
-    and dependencies.count(each => is_awaited(@feeds, reader, groups, each)) > max_steps_ahead
-    and @readiness(board, reader, id) is :ready(_)
-}
-
-fn first_held_for(holds: Holds, reader: Name, blocker: RemarkId) -> Arrival? {
-  claim if result is none {
-    every arrival: Arrival { holds.row((reader, arrival))?.blocker != blocker }
-  }
-
-  claim if result is some(arrival) { holds.row((reader, arrival))?.blocker == blocker }
-
-  keys = holds.all_with_key(it => it.blocker, (reader, blocker)).limit(1).keys()
-  (_, arrival) = try keys.first()
-  arrival
-}
-
-// Returns a remark's entry if the reader is ready for it. If they aren't, it's held. One that's
-// partway along the trail is left to `chase`, which would otherwise mark gaps for it after it's
-// gone.
-fn Readers.offer(
-  edit self,
-  board: Board,
-  reader: Name,
-  arrival: Arrival,
-  cursors: Cursors,
-) -> Entry? {
-  claim identical(self, Readers { ..old self, holds: @holds, trails: @trails, needed: @needed })
-  claim @keeps_needs_of(old self, board, reader, arrival)
-  claim if (old self).fetches_with_reason(board, reader) {
-    @fetches_with_reason(board, reader)
-      and if result is some(entry) { is_called_for(board, @subscription(reader), entry.id()) }
-  }
-
-  claim @differs_only_for(old self, reader)
-  claim if (old self).search(board, reader, cursors).is_valid() {
-    @search(board, reader, cursors).is_valid()
-  }
-
-  claim every id: RemarkId {
-    @trails.row((reader, id)) == old @trails.row((reader, id))
-      or (board.arrivals.row(arrival) == id and @trails.row((reader, id))?.skipped == arrival)
-  }
-
-  claim @holds.differs_only_at(old @holds, (reader, arrival))
-  claim match result {
-    some(entry) => is_own_entry(board, arrival, entry)
-      and identical(self, old self)
-      and board.arrivals.row(arrival) is some(id)
-      and @wants(reader, id, arrival)
-      and may_go_out(@feeds, board, reader, @groups(reader), entry)
-    none => board.arrivals.row(arrival) is some(id)
-      and (not board.is_valid()
-        or not @wants(reader, id, arrival)
-        or @trails.row((reader, id))?.skipped == arrival
-        or @is_held(board, reader, arrival))
-  }
-
-  claim if board.is_valid() {
-    was_due = (old @holds).row((reader, arrival)) is some(hold)
-      and (@feeds.has_gone_out(reader, hold.blocker) or board.was_rejected(hold.blocker))
-    @work_before(board, reader, cursors.resume_end, board.size)
-        + (if (was_due or @dropped_need(old self, reader, arrival)) and result is none {
-          1
-        } else {
-          0
-        })
-      <= (old self).work_before(board, reader, cursors.resume_end, board.size)
-  }
-
-  id = board.id_at(arrival)
-  proof a_remark_calls_for_itself(board, @subscription(reader), arrival)
-  proof questions_are_called_for(board, @subscription(reader), id)
-  if @is_left_out(reader, id, arrival) or not is_owed(@feeds, reader, @groups(reader), id) {
-    @holds.remove((reader, arrival))
-    @needed.remove((reader, arrival))
-  } else if id != cursors.chasing and @trails.get((reader, id)) is some(link) {
-    @holds.remove((reader, arrival))
-    @trails.put((reader, id), Link { ..link, skipped: arrival })
-    proof a_trail_lasts((old self).search(board, reader, cursors), @search(board, reader, cursors))
-  } else {
-    match @readiness(board, reader, id) {
-      :ready(entry) => return entry
-      :held(blocker) => @hold(board, reader, arrival, blocker)
-    }
-  }
-
-  proof savings_add_up(old self, self, board, reader, cursors.resume_end, board.size)
-  none
-}
-
-fn is_owed(all: Feeds, reader: Name, groups: Groups, id: RemarkId) -> Bool {
-  claim result == (groups.has(id.group) and all.position_of(reader, :remark(id)) is none)
-
-  groups.has(id.group) and not all.has_remark(reader, id)
-}
-
-// A remark is ready when it lacks nothing but markers for rejected remarks. Those go out first.
-type Readiness = ready(next: Entry) | held(blocker: RemarkId)
-
-fn Readers.readiness(self, board: Board, reader: Name, id: RemarkId) -> Readiness {
-  claim match result {
-    :held(blocker) => names(board, id, blocker) and @lacks(board, reader, blocker)
-    :ready(entry) => (entry == :remark(id)
-        or (entry is :removed(rejected) and names(board, id, rejected)))
-      and not @lacks_question_of(board, reader, id)
-      and if @owes(reader, id) { may_go_out(@feeds, board, reader, @groups(reader), entry) }
-  }
-
-  groups = @groups(reader)
-  var next = Entry.remark(id)
-  dependencies = board.remark(id).dependencies
-  for index, dependency in dependencies {
-    invariant every earlier in dependencies[..index] {
-      not groups.has(earlier.group)
-        or @feeds.has_gone_out(reader, earlier)
-        or (next is :removed(_) and board.was_rejected(earlier))
-    }
-
-    invariant next == :remark(id)
-      or (next is :removed(rejected)
-        and dependencies.has(rejected)
-        and groups.has(rejected.group)
-        and board.was_rejected(rejected)
-        and not @feeds.has_gone_out(reader, rejected))
-
-    if not is_awaited(@feeds, reader, groups, dependency) { continue }
-    if not board.is_rejected(dependency) { return :held(dependency) }
-    if next is :remark(_) { next = :removed(dependency) }
-  }
-
-  :ready(next)
-}
-
-// Whether a dependency, or its marker, has to go out first. Those in other groups are skipped.
-fn is_awaited(all: Feeds, reader: Name, groups: Groups, id: RemarkId) -> Bool {
-  claim result == (groups.has(id.group) and not all.has_gone_out(reader, id))
-
-  groups.has(id.group) and not all.has_remark_or_gap(reader, id)
 }

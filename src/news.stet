@@ -1,0 +1,62 @@
+// Looks at each new remark, in the order that they arrived.
+part of readers
+
+// How many steps of work on other remarks may go ahead of the next new one.
+const max_steps_ahead = 8
+
+fn Cursors.next_preview(self) -> Int { max(@previewed, @offered + 1) }
+
+// Looks at the earliest remark that hasn't been looked at.
+fn Readers.offer_next(edit self, board: Board, reader: Name, edit cursors: Cursors) -> Entry? {
+  proved require cursors.offered < board.size
+  claim @took_a_step(cursors, result, old self, old cursors, board, reader)
+  claim match result {
+    some(entry) => cursors == old cursors and is_own_entry(board, cursors.offered, entry)
+    none => cursors.offered > old cursors.offered
+  }
+
+  if @offer(board, reader, cursors.offered, cursors) is some(entry) { return entry }
+  is_quiet = cursors.quiet_steps >= max_quiet_steps and cursors.woken == @feeds.size(reader)
+  is_held_quietly = is_quiet and @holds.has((reader, cursors.offered))
+  cursors.offered += 1
+
+  // Remarks that aren't for this reader share one turn, so they don't put off the next that is.
+  // So do those that are held, while the older work isn't sending anything either.
+  keeps_turn = cursors.steps_ahead >= max_steps_ahead
+    and cursors.offered < board.size
+    and (is_held_quietly or @passes_over(board, reader, cursors.offered))
+  if not keeps_turn { cursors.steps_ahead = 0 }
+  none
+}
+
+fn Readers.passes_over(self, board: Board, reader: Name, arrival: Arrival) -> Bool {
+  id = board.id_at(arrival)
+  not @groups(reader).has(id.group) or @is_left_out(reader, id, arrival)
+}
+
+// Lets a later remark overtake the next new one, whose REMOVED markers would hold it up.
+fn Readers.preview(edit self, board: Board, reader: Name, edit cursors: Cursors) -> Entry? {
+  proved require cursors.next_preview() < board.size
+  claim @took_a_step(cursors, result, old self, old cursors, board, reader)
+  claim cursors == Cursors { ..old cursors, previewed: cursors.previewed }
+
+  arrival = cursors.next_preview()
+  if not @needs_many_markers(board, reader, arrival) {
+    if @offer(board, reader, arrival, cursors) is some(entry) { return entry }
+  }
+
+  cursors.previewed = arrival + 1
+  none
+}
+
+// Whether a remark is ready, but its REMOVED markers would take more than a turn's steps.
+fn Readers.needs_many_markers(self, board: Board, reader: Name, arrival: Arrival) -> Bool {
+  if board.decided <= max_steps_ahead { return false }  // This saves reading the disk.
+  id = board.id_at(arrival)
+  dependencies = board.remark(id).dependencies
+  if dependencies.size <= max_steps_ahead { return false }
+  groups = @groups(reader)
+  is_owed(@feeds, reader, groups, id)
+    and dependencies.count(each => is_awaited(@feeds, reader, groups, each)) > max_steps_ahead
+    and @readiness(board, reader, id) is :ready(_)
+}

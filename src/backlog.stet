@@ -6,8 +6,9 @@
 // may have passed it by then, so it's queued for a look of its own.
 part of readers
 
-// How far a backlog remark that's needed has got. It's `unsettled` if it's held, and the cursor
-// `settled` passed it while it was left out. Those that one reply needs share a place in the queue.
+// How far a remark that has been sent for has got. It may be backlog, an earlier remark, or one
+// that leaving a group has freed. It's `unsettled` if it's held, and the cursor `settled` passed it
+// while it was left out. Those that one reply needs share a place in the queue.
 type Need = queued(place: Size) | unsettled | held
 
 Need is store.Row

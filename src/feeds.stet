@@ -19,10 +19,10 @@ pub type Feeds {
   // These two find an entry by its id. Both kinds of marker share the second, so a remark can
   // only have one.
   remark_positions: store.Table<(Name, RemarkId), Position, store.OnDisk> = store.Table(),
-  gap_positions: store.Table<(Name, RemarkId), Position, store.OnDisk> = store.Table(),
+  marker_positions: store.Table<(Name, RemarkId), Position, store.OnDisk> = store.Table(),
 }
 
-pub Feeds is store.Tables
+pub Feeds is store.Tables { marker_positions as "gap_positions" }
 
 pub fn Feeds.new() -> Feeds { Feeds {} }
 
@@ -36,8 +36,8 @@ pub fn Feeds.has_remark(self, reader: Name, id: RemarkId) -> Bool {
   @remark_positions.has((reader, id))
 }
 
-pub fn Feeds.has_remark_or_gap(self, reader: Name, id: RemarkId) -> Bool {
-  @has_remark(reader, id) or @gap_positions.has((reader, id))
+pub fn Feeds.has_remark_or_marker(self, reader: Name, id: RemarkId) -> Bool {
+  @has_remark(reader, id) or @marker_positions.has((reader, id))
 }
 
 pub fn Feeds.append(edit self, reader: Name, entry: Entry) {
@@ -56,7 +56,7 @@ pub fn Feeds.append(edit self, reader: Name, entry: Entry) {
   @entries.insert((reader, position), entry)
   match entry {
     :remark(id) => @remark_positions.insert((reader, id), position)
-    :gap(id) | :removed(id) => @gap_positions.insert((reader, id), position)
+    :gap(id) | :removed(id) => @marker_positions.insert((reader, id), position)
   }
 }
 
@@ -65,18 +65,18 @@ pub fn Feeds.append(edit self, reader: Name, entry: Entry) {
 pub spec fn Feeds.position_of(self, reader: Name, entry: Entry) -> Position? {
   match entry {
     :remark(id) => @remark_positions.row((reader, id))
-    :gap(id) | :removed(id) => @gap_positions.row((reader, id))
+    :gap(id) | :removed(id) => @marker_positions.row((reader, id))
   }
 }
 
 pub spec fn Feeds.has_gone_out(self, reader: Name, id: RemarkId) -> Bool {
-  @remark_positions.row((reader, id)) is not none or @gap_positions.row((reader, id)) is not none
+  @remark_positions.row((reader, id)) is not none or @marker_positions.row((reader, id)) is not none
 }
 
 // Whether the remark or its marker is among the first `count` entries.
 pub spec fn Feeds.has_among_first(self, reader: Name, id: RemarkId, count: Int) -> Bool {
   (@remark_positions.row((reader, id)) is some(position) and position < count)
-    or (@gap_positions.row((reader, id)) is some(position) and position < count)
+    or (@marker_positions.row((reader, id)) is some(position) and position < count)
 }
 
 // The tables agree with each other.
@@ -94,7 +94,7 @@ pub spec fn Feeds.is_valid(self) -> Bool {
       }
     })
     and (every reader: Name, id: RemarkId {
-      if @gap_positions.row((reader, id)) is some(position) {
+      if @marker_positions.row((reader, id)) is some(position) {
         marker = @entries.row((reader, position))
         marker == :gap(id) or marker == :removed(id)
       }
@@ -117,10 +117,10 @@ pub spec fn Feeds.extends(self, was: Feeds, reader: Name) -> Bool {
           and position >= was.size(reader))
     })
     and (every owner: Name, id: RemarkId {
-      @gap_positions.row((owner, id)) == was.gap_positions.row((owner, id))
+      @marker_positions.row((owner, id)) == was.marker_positions.row((owner, id))
         or (owner == reader
-          and was.gap_positions.row((owner, id)) is none
-          and @gap_positions.row((owner, id)) is some(position)
+          and was.marker_positions.row((owner, id)) is none
+          and @marker_positions.row((owner, id)) is some(position)
           and position >= was.size(reader))
     })
 }

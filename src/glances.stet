@@ -40,7 +40,7 @@ fn Readers.glance(self, board: Board, reader: Name, edit cursors: Cursors) -> Re
 // Tries a few of the overdue remarks that `settled` has yet to reach. It works in from both ends,
 // since today's conversation is usually newer than what's held.
 fn Readers.glance_ahead(self, board: Board, reader: Name, edit cursors: Cursors) -> RemarkId? {
-  claim if result is some(id) { @is_gap_due(board, reader, id) }
+  claim if result is some(id) { @may_mark_gap(board, reader, id) }
   claim cursors.only_glanced_since(old cursors)
 
   (start, end) = (max(cursors.glanced, cursors.settled), min(board.overdue, cursors.offered))
@@ -68,7 +68,7 @@ fn Readers.glance_ahead(self, board: Board, reader: Name, edit cursors: Cursors)
 }
 
 fn Readers.gap_for(self, board: Board, reader: Name, held: Arrival) -> RemarkId? {
-  claim if result is some(id) { @is_gap_due(board, reader, id) }
+  claim if result is some(id) { @may_mark_gap(board, reader, id) }
 
   arrival = try @overdue_behind(board, reader, held)
   if not @is_worth_a_glance(board, reader, arrival) { return none }
@@ -142,7 +142,7 @@ fn Readers.look_beyond(
   proved require @is_due_path(board, reader, path)
   proved require path.last() is some(last)
     and (not board.is_valid() or board.remarks.row(last) is not none)
-  claim if result is some(found) { @is_gap_due(board, reader, found.id) }
+  claim if result is some(found) { @may_mark_gap(board, reader, found.id) }
   decreases max_glance_size - path.size
 
   groups = @groups(reader)

@@ -166,5 +166,5 @@ fn is_owed(all: Feeds, reader: Name, groups: Groups, id: RemarkId) -> Bool {
 fn is_awaited(all: Feeds, reader: Name, groups: Groups, id: RemarkId) -> Bool {
   claim result == (groups.has(id.group) and not all.has_gone_out(reader, id))
 
-  groups.has(id.group) and not all.has_remark_or_gap(reader, id)
+  groups.has(id.group) and not all.has_remark_or_marker(reader, id)
 }

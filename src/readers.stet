@@ -10,8 +10,8 @@ part proofs/progress, proofs/work
 import server/store
 import ./feeds { Entry, Feeds, Position }
 import ./proofs/order {
-  Chain, grew_in_order, calls_for_marker, depends_on, is_chain, is_marker_due, joins, may_go_out,
-  names, new_markers_are_due,
+  Chain, grew_in_order, calls_for_gap, depends_on, is_chain, is_gap_due, joins, may_go_out, names,
+  new_gaps_are_due,
 }
 import ./pages { Line, Page }
 import ./remarks { Arrival, Board, Decision, Name, RemarkId, Version }
@@ -128,7 +128,7 @@ pub fn Readers.advance(
   }
 
   claim if was_valid {
-    new_markers_are_due(old @feeds, @feeds, board, reader, @groups(reader))
+    new_gaps_are_due(old @feeds, @feeds, board, reader, @groups(reader))
   }
 
   claim if was_valid { @new_entries_are_called_for(old self, board, reader) }
@@ -184,7 +184,7 @@ pub fn Readers.advance(
     invariant if was_valid { @new_entries_are_called_for(old self, board, reader) }
     invariant @feeds.size(reader) == page.start + page.lines.size
     invariant if was_valid {
-      new_markers_are_due(old @feeds, @feeds, board, reader, @groups(reader))
+      new_gaps_are_due(old @feeds, @feeds, board, reader, @groups(reader))
     }
 
     invariant if old @feeds.is_valid() {
@@ -227,7 +227,7 @@ fn Readers.step(edit self, board: Board, reader: Name) -> Entry? {
       and @let_through(old self, board, reader, was_at.offered, @looked_at(reader))
       and (if result is some(entry) { is_called_for(board, @subscription(reader), entry.id()) })
       and if result is some(:gap(id)) {
-        is_marker_due(board, @groups(reader), id) and not board.awaits_decision(id)
+        is_gap_due(board, @groups(reader), id) and not board.awaits_decision(id)
       }
   }
 

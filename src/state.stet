@@ -32,7 +32,7 @@ pub State is saved_state.Stored {
       proved require if before.is_valid() { after.board.undoes_nothing_of(before.board) }
       proved require if before.is_valid() { entries_are_fixed }
       proved require if before.is_valid() { after.new_entries_fit(before) }
-      proved require if before.is_valid() { after.new_markers_are_due(before) }
+      proved require if before.is_valid() { after.new_gaps_are_due(before) }
       proved require if before.is_valid() { after.sets_nobody_back(before) }
       proved require if before.is_valid() { after.leaves_out_backlog(before) }
       proved require after.keeps_starting_points(before)
@@ -62,11 +62,11 @@ spec fn State.new_entries_fit(self, before: State) -> Bool {
   }
 }
 
-// **Markers.** Each new GAP is for a remark that an overdue one depends on, directly or not, and
+// **Gaps.** Each new GAP is for a remark that an overdue one depends on, directly or not, and
 // that either hasn't been posted or is part of a loop. It never comes after that remark.
-spec fn State.new_markers_are_due(self, before: State) -> Bool {
+spec fn State.new_gaps_are_due(self, before: State) -> Bool {
   every reader: Name {
-    order.new_markers_are_due(
+    order.new_gaps_are_due(
       before.readers.feeds,
       @readers.feeds,
       @board,
@@ -136,7 +136,7 @@ pub fn State.new_page(edit self, reader: Name, start: Position, max_steps: Size)
     @is_valid()
       and @readers.feeds.extends(old @readers.feeds, reader)
       and @new_entries_fit(old self)
-      and @new_markers_are_due(old self)
+      and @new_gaps_are_due(old self)
       and @sets_nobody_back(old self)
       and @leaves_out_backlog(old self)
   }

@@ -169,7 +169,7 @@ fn Readers.chase(
   }
 
   prove if board.is_valid() { @may_search(board, reader, blocker, cursors.resume_end) }
-  proof a_trail_calls_for_a_marker(was, blocker)
+  proof a_trail_calls_for_a_gap(was, blocker)
   if not board.remarks.has(blocker) or @trails.has((reader, blocker)) { return :gap(blocker) }
   @trails.put((reader, blocker), Link { needed_by: id })
   proof a_link_is_progress(old self, self, board, reader, cursors.resume_end, blocker)

@@ -1,13 +1,13 @@
 // Why a glance only finds a GAP that's due. Only claims use this.
 part of readers
 
-spec fn Readers.is_gap_due(self, board: Board, reader: Name, id: RemarkId) -> Bool {
+spec fn Readers.may_mark_gap(self, board: Board, reader: Name, id: RemarkId) -> Bool {
   opaque
   @groups(reader).has(id.group)
     and not @feeds.has_gone_out(reader, id)
     and not board.awaits_decision(id)
     and if board.is_valid() and @fetches_with_reason(board, reader) {
-      is_marker_due(board, @groups(reader), id) and is_called_for(board, @subscription(reader), id)
+      is_gap_due(board, @groups(reader), id) and is_called_for(board, @subscription(reader), id)
     }
 }
 
@@ -34,7 +34,7 @@ spec fn Cursors.only_glanced_since(self, was: Cursors) -> Bool {
 }
 
 proof fn is_due_by(board: Board, groups: [Name], chain: Chain, id: RemarkId) {
-  claim if calls_for_marker(board, groups, chain.ids, id) { is_marker_due(board, groups, id) }
+  claim if calls_for_gap(board, groups, chain.ids, id) { is_gap_due(board, groups, id) }
 }
 
 proof fn a_path_begins(
@@ -61,7 +61,7 @@ proof fn a_path_goes_on(
     and names(board, last, id)
   require readers.lacks(board, reader, id) and not board.awaits_decision(id)
   claim if path.has(id) or board.remarks.row(id) is none {
-    readers.is_gap_due(board, reader, id)
+    readers.may_mark_gap(board, reader, id)
   } else {
     readers.is_due_path(board, reader, path + [id])
   }

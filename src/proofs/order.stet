@@ -38,7 +38,7 @@ pub spec fn depends_on(board: Board, groups: [Name], reply: RemarkId, question: 
 
 // Whether the chain leads to `id` from a remark whose wait is over, and `id` either hasn't been
 // posted or is in the chain too, which makes a loop.
-pub spec fn calls_for_marker(board: Board, groups: [Name], ids: [RemarkId], id: RemarkId) -> Bool {
+pub spec fn calls_for_gap(board: Board, groups: [Name], ids: [RemarkId], id: RemarkId) -> Bool {
   not ids.is_empty()
     and (any arrival in 0..board.overdue { board.arrivals.row(arrival) == ids[0] })
     and is_chain(board, groups, ids)
@@ -46,13 +46,13 @@ pub spec fn calls_for_marker(board: Board, groups: [Name], ids: [RemarkId], id: 
     and (board.posted(id) is none or ids.has(id))
 }
 
-pub spec fn is_marker_due(board: Board, groups: [Name], id: RemarkId) -> Bool {
+pub spec fn is_gap_due(board: Board, groups: [Name], id: RemarkId) -> Bool {
   opaque
-  any chain: Chain { calls_for_marker(board, groups, chain.ids, id) }
+  any chain: Chain { calls_for_gap(board, groups, chain.ids, id) }
 }
 
-// Whether each marker that's in `now` and not in `was` is due, and isn't after its remark.
-pub spec fn new_markers_are_due(
+// Whether each GAP that's in `now` and not in `was` is due, and isn't after its remark.
+pub spec fn new_gaps_are_due(
   was: Feeds,
   now: Feeds,
   board: Board,
@@ -62,7 +62,7 @@ pub spec fn new_markers_are_due(
   every position: Position {
     if was.entries.row((reader, position)) is none
         and now.entries.row((reader, position)) is some(:gap(id)) {
-      is_marker_due(board, groups, id) and not now.has_among_first(reader, id, position)
+      is_gap_due(board, groups, id) and not now.has_among_first(reader, id, position)
     }
   }
 }

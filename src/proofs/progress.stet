@@ -19,12 +19,12 @@ spec fn Readers.leaves_out(self, reader: Name, id: RemarkId, arrival: Arrival) -
   @subscription(reader).is_old(id.group, arrival) and @needed.row((reader, arrival)) is none
 }
 
-// Whether the reader is owed this remark, and it's either outside the backlog or needed.
+// Whether the reader is owed this remark. A backlog or earlier one also has to have been sent for.
 spec fn Readers.wants(self, reader: Name, id: RemarkId, arrival: Arrival) -> Bool {
   @owes(reader, id) and not @leaves_out(reader, id, arrival)
 }
 
-// Whether the remark is unsent backlog that nothing has sent for.
+// Whether this is an unsent backlog or earlier remark that nothing has sent for.
 spec fn Readers.overlooks(self, board: Board, reader: Name, id: RemarkId) -> Bool {
   @owes(reader, id) and any arrival: Arrival {
     board.arrivals.row(arrival) == id and @leaves_out(reader, id, arrival)
@@ -272,7 +272,7 @@ spec fn Readers.took_a_step(
         and @has_less_work(cursors, was, was_at, board, reader, found)
         and (if found is some(entry) { is_called_for(board, @subscription(reader), entry.id()) })
         and if found is some(:gap(id)) {
-          is_marker_due(board, @groups(reader), id) and not board.awaits_decision(id)
+          is_gap_due(board, @groups(reader), id) and not board.awaits_decision(id)
         }
     }
 }

@@ -109,10 +109,10 @@ proof fn a_trail_shrinks(was: Search, now: Search, id: RemarkId) {
   }
 }
 
-proof fn a_trail_calls_for_a_marker(search: Search, id: RemarkId) {
+proof fn a_trail_calls_for_a_gap(search: Search, id: RemarkId) {
   require search.chasing is some(last) and names(search.board, last, id)
   claim if search.is_valid() and (search.board.posted(id) is none or search.link(id) is not none) {
-    is_marker_due(search.board, search.groups, id)
+    is_gap_due(search.board, search.groups, id)
   }
 }
 

@@ -207,8 +207,7 @@ proof fn a_line_is_progress(was: Readers, now: Readers, board: Board, reader: Na
     :remark(id) => was.owes(reader, id) and board.remarks.row(id) is not none
     :removed(id) => not was.feeds.has_gone_out(reader, id)
       and any reply: RemarkId { names(board, reply, id) }
-    :gap(id) =>
-      not was.feeds.has_gone_out(reader, id) and is_marker_due(board, was.groups(reader), id)
+    :gap(id) => not was.feeds.has_gone_out(reader, id) and is_gap_due(board, was.groups(reader), id)
   }
 
   claim now.work_left(board, reader) < was.work_left(board, reader)

@@ -21,7 +21,7 @@ fn Readers.glance(self, board: Board, reader: Name, edit cursors: Cursors) -> Re
 
   claim cursors.only_glanced_since(old cursors)
 
-  if board.queue_size() > 0 or cursors.is_rechecking() {
+  if board.queue_size() > 0 or cursors.is_sweeping() {
     if cursors.suspect is some(arrival) and @gap_for(board, reader, arrival) is some(id) {
       return id
     }
@@ -44,7 +44,7 @@ fn Readers.glance_ahead(self, board: Board, reader: Name, edit cursors: Cursors)
   claim cursors.only_glanced_since(old cursors)
 
   (start, end) = (max(cursors.glanced, cursors.settled), min(board.overdue, cursors.offered))
-  if start >= end or cursors.is_revisiting() { return none }
+  if start >= end or cursors.is_updating_holds() { return none }
   if cursors.glanced_back.end != end { cursors.glanced_back = Span { start: end, end } }
   first = (reader, start)
   last = (reader, cursors.glanced_back.start)

@@ -1,15 +1,18 @@
-// Goes back over older remarks after a change of groups, without holding up a conversation.
+// Changes a reader's groups, and then goes back over older remarks without holding up a
+// conversation.
 //
 // A joined group's earlier remarks are left out like a backlog, so a reply fetches just those that
-// it needs. `recheck` brings the rest, whenever there's nothing else to do.
+// it needs. Three passes follow a change. `update_holds` goes at once, since a held conversation
+// may now be free. When there's nothing else to do, `finish_begun_groups` and then `sweep_board`
+// bring the rest of the earlier remarks.
 part of readers
 
 // How many holds one step may go through.
 const max_holds_per_step = 8
 
-fn Cursors.is_revisiting(self) -> Bool { @revisited < @recheck_end }
+fn Cursors.is_updating_holds(self) -> Bool { @revisited < @recheck_end }
 
-fn Cursors.is_rechecking(self) -> Bool { @recheck_from < @recheck_end }
+fn Cursors.is_sweeping(self) -> Bool { @recheck_from < @recheck_end }
 
 // ## Changing groups
 
@@ -69,7 +72,7 @@ pub fn Readers.follow(edit self, board: Board, reader: Name, wanted: GroupList) 
     chasing: none,
     recheck_from: 0,
     recheck_end: board.size,
-    carried: @subscription(reader).first_to_carry() else board.size,
+    carried: @subscription(reader).first_to_finish() else board.size,
     revisited: if @holds.count_under(reader) > 0 { 0 } else { board.size },
   })
 
@@ -178,7 +181,7 @@ fn Subscription.still_to_bring(self, group: Name, now: Arrival, cursors: Cursors
   Span { ..span, start: max(span.start, reached) }
 }
 
-fn Subscription.first_to_carry(self) -> Arrival? {
+fn Subscription.first_to_finish(self) -> Arrival? {
   @earlier.values().filter(span => span.was_begun()).map(span => span.start).min()
 }
 
@@ -198,8 +201,8 @@ fn Readers.holds_from(self, reader: Name, start: Arrival) -> List<((Name, Arriva
 
 // Looks again at a remark that was held under the old groups. This sends nothing, so that every
 // conversation is back in its lane before any goes on.
-fn Readers.revisit(edit self, board: Board, reader: Name, edit cursors: Cursors) {
-  proved require cursors.is_revisiting()
+fn Readers.update_holds(edit self, board: Board, reader: Name, edit cursors: Cursors) {
+  proved require cursors.is_updating_holds()
   claim @took_a_step(cursors, none, old self, old cursors, board, reader)
   claim cursors == Cursors { ..old cursors, revisited: cursors.revisited }
 
@@ -233,7 +236,12 @@ fn Readers.revisit(edit self, board: Board, reader: Name, edit cursors: Cursors)
 
 // Finishes the earlier remarks that had been begun, ahead of those of a group that was joined
 // since.
-fn Readers.carry_on(edit self, board: Board, reader: Name, edit cursors: Cursors) -> Entry? {
+fn Readers.finish_begun_groups(
+  edit self,
+  board: Board,
+  reader: Name,
+  edit cursors: Cursors,
+) -> Entry? {
   proved require cursors.carried < cursors.recheck_end
   claim @took_a_step(cursors, result, old self, old cursors, board, reader)
   claim cursors == Cursors { ..old cursors, carried: cursors.carried }
@@ -247,9 +255,9 @@ fn Readers.carry_on(edit self, board: Board, reader: Name, edit cursors: Cursors
   none
 }
 
-// Looks again at a remark, now that the reader's groups have changed.
-fn Readers.recheck(edit self, board: Board, reader: Name, edit cursors: Cursors) -> Entry? {
-  proved require cursors.is_rechecking()
+// Looks again at the next of all the remarks that had arrived when the groups changed.
+fn Readers.sweep_board(edit self, board: Board, reader: Name, edit cursors: Cursors) -> Entry? {
+  proved require cursors.is_sweeping()
   claim @took_a_step(cursors, result, old self, old cursors, board, reader)
   claim cursors == Cursors { ..old cursors, recheck_from: cursors.recheck_from }
 

@@ -58,7 +58,7 @@ fn Readers.queue_question(edit self, board: Board, reader: Name, edit cursors: C
   prove if was_valid { @parks_with_reason(board, reader, cursors) }
   prove if was_valid { @fetches_with_reason(board, reader) }
   prove @took_a_step(cursors, none, old self, old cursors, board, reader)
-  may_block_gaps = cursors.is_rechecking() and (cursors.is_mid_turn or cursors.chasing is not none)
+  may_block_gaps = cursors.is_sweeping() and (cursors.is_mid_turn or cursors.chasing is not none)
   if not (may_block_gaps and @is_earlier(board, reader, id)) { cursors.quiet_steps = 0 }
   cursors.note_line(entry)
 }

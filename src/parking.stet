@@ -2,7 +2,7 @@
 //
 // When a trail reaches a pending remark, each remark on it is parked, and later searches stop
 // there. A parked remark keeps its hold, so after the decision it usually goes out in a wave.
-// `resume` is for one that lacks something else too.
+// `settle_deferred` is for one that lacks something else too.
 //
 // A marker that breaks a loop frees its remarks, so it has to wait until none can depend on a
 // pending one. A first search therefore backs out of each loop, and notes its remarks as looped.
@@ -232,7 +232,7 @@ fn Readers.spread(edit self, board: Board, reader: Name, cursors: Cursors) {
 }
 
 // Works on a remark that was deferred for a decision which has now been made.
-fn Readers.resume(edit self, board: Board, reader: Name, edit cursors: Cursors) -> Entry? {
+fn Readers.settle_deferred(edit self, board: Board, reader: Name, edit cursors: Cursors) -> Entry? {
   proved require cursors.resume_from < board.decided
   proved require cursors.chasing is none
   proved require every id: RemarkId { @spreading.row((reader, id)) is none }

@@ -40,7 +40,7 @@ data Cursors {
   next_rejection: Wave = 0,
   next_fetch: Size = 0,
   revisited: Arrival = 0,  // The holds from this to `recheck_end` may go by the old groups.
-  carried: Arrival = 0,  // how far `carry_on` has got
+  carried: Arrival = 0,  // how far `finish_begun_groups` has got
   suspect: Arrival? = none,  // a remark whose hold has just changed, so that it may need a GAP
   glanced: Arrival = 0,  // Each overdue remark before this has had a glance.
   glanced_back: Span = Span {},  // So has each of these.
@@ -51,7 +51,7 @@ fn Cursors.is_behind(self, board: Board) -> Bool {
   @chasing is not none
     or @settled < board.overdue
     or @resume_from < board.decided
-    or @is_revisiting()
+    or @is_updating_holds()
     or 0 < @recheck_end - @recheck_from <= max_steps_ahead
 }
 
@@ -83,7 +83,7 @@ pub fn Readers.is_caught_up(self, board: Board, reader: Name) -> Bool {
 
   cursors = @cursors_of(reader)
   cursors.offered >= board.size
-    and not cursors.is_rechecking()
+    and not cursors.is_sweeping()
     and not @has_older_work(board, reader, cursors)
 }
 
@@ -286,7 +286,7 @@ fn Readers.step(edit self, board: Board, reader: Name) -> Entry? {
 
 // What can go out without a search comes first.
 fn Readers.do_older_work(edit self, board: Board, reader: Name, edit cursors: Cursors) -> Entry? {
-  proved require @has_older_steps(board, reader, cursors) or cursors.is_rechecking()
+  proved require @has_older_steps(board, reader, cursors) or cursors.is_sweeping()
   claim @took_a_step(cursors, result, old self, old cursors, board, reader)
   claim cursors.steps_ahead == old cursors.steps_ahead
 
@@ -298,8 +298,8 @@ fn Readers.do_older_work(edit self, board: Board, reader: Name, edit cursors: Cu
   } else if cursors.heard < board.decided {
     @hear_decision(board, reader, edit cursors)
     none
-  } else if cursors.is_revisiting() {
-    @revisit(board, reader, edit cursors)
+  } else if cursors.is_updating_holds() {
+    @update_holds(board, reader, edit cursors)
     none
   } else if @next_task(reader, cursors) is some(task) {
     @take_turn(board, reader, task, edit cursors)
@@ -311,14 +311,14 @@ fn Readers.do_older_work(edit self, board: Board, reader: Name, edit cursors: Cu
   } else if cursors.settled < board.overdue {
     @settle(board, reader, edit cursors)
   } else if cursors.resume_from < board.decided {
-    @resume(board, reader, edit cursors)
+    @settle_deferred(board, reader, edit cursors)
   } else if @first_unsettled(reader) is some(arrival) {
     @settle_fetched(board, reader, arrival, edit cursors)
   } else if cursors.carried < cursors.recheck_end {
-    @carry_on(board, reader, edit cursors)
+    @finish_begun_groups(board, reader, edit cursors)
   } else {
     prove cursors.only_glanced_since(old cursors)
-    prove not (old cursors).is_behind(board) or cursors.is_rechecking()
+    prove not (old cursors).is_behind(board) or cursors.is_sweeping()
     prove every id: RemarkId {
       @waves.row((reader, id)) is none and @spreading.row((reader, id)) is none
     }
@@ -327,6 +327,6 @@ fn Readers.do_older_work(edit self, board: Board, reader: Name, edit cursors: Cu
       @needed.row((reader, arrival)) is not some(:queued(_) | :unsettled)
     }
 
-    @recheck(board, reader, edit cursors)
+    @sweep_board(board, reader, edit cursors)
   }
 }

@@ -98,7 +98,7 @@ spec fn Readers.keeps_track(self, board: Board, reader: Name, cursors: Cursors) 
     }
 }
 
-// Whether `recheck` has yet to reach each of a joined group's earlier remarks that's left out.
+// Whether `sweep_board` has yet to reach each of a joined group's earlier remarks that's left out.
 spec fn Readers.will_bring_the_rest(self, board: Board, reader: Name, cursors: Cursors) -> Bool {
   every arrival: Arrival {
     if board.arrivals.row(arrival) is some(id)
@@ -181,9 +181,7 @@ proof fn a_step_is_saved(was: Readers, stepped: Readers, now: Readers, board: Bo
 
 spec fn Readers.has_steps(self, board: Board, reader: Name) -> Bool {
   cursors = @cursors_of(reader)
-  cursors.offered < board.size
-    or cursors.is_rechecking()
-    or @has_older_steps(board, reader, cursors)
+  cursors.offered < board.size or cursors.is_sweeping() or @has_older_steps(board, reader, cursors)
 }
 
 spec fn Readers.has_older_steps(self, board: Board, reader: Name, cursors: Cursors) -> Bool {

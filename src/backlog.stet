@@ -70,7 +70,7 @@ fn Readers.fetch(
 ) -> Entry? {
   proved require @needed.row((reader, arrival)) is some(:queued(_))
   claim @took_a_step(cursors, result, old self, old cursors, board, reader)
-  claim cursors == Cursors { ..old cursors, suspect: cursors.suspect }
+  claim cursors.only_suspected_since(old cursors)
 
   if @offer(board, reader, arrival, cursors) is some(entry) { return entry }
   spec offered = self
@@ -78,11 +78,11 @@ fn Readers.fetch(
     and (old @feeds).is_valid()
     and (old self).is_on_course(board, reader, old cursors)
   if @needed.has((reader, arrival)) {
-    @needed.put((reader, arrival), if arrival < cursors.settled { :unsettled } else { :held })
-    if arrival < board.overdue { cursors.suspect = arrival }
+    @needed.put((reader, arrival), if arrival < cursors.trail.settled { :unsettled } else { :held })
+    if arrival < board.overdue { cursors.glances.suspect = arrival }
   }
 
-  proof savings_add_up(offered, self, board, reader, cursors.resume_end, board.size)
+  proof savings_add_up(offered, self, board, reader, cursors.parking.counted, board.size)
   prove if was_valid { @keeps_track(board, reader, cursors) }
   prove if was_valid { @parks_with_reason(board, reader, cursors) }
   prove if was_valid { @fetches_with_reason(board, reader) }
@@ -109,15 +109,16 @@ fn Readers.settle_fetched(
   arrival: Arrival,
   edit cursors: Cursors,
 ) -> Entry? {
-  proved require @needed.row((reader, arrival)) is some(:unsettled) and cursors.chasing is none
+  proved require @needed.row((reader, arrival)) is some(:unsettled)
+    and cursors.trail.chasing is none
   claim @took_a_step(cursors, result, old self, old cursors, board, reader)
-  claim cursors == Cursors { ..old cursors, chasing: cursors.chasing }
+  claim cursors.only_chased_since(old cursors)
 
   if @pursue(board, reader, arrival, edit cursors) is some(entry) { return entry }
   spec pursued = self
-  if cursors.chasing is none and @needed.has((reader, arrival)) {
+  if cursors.trail.chasing is none and @needed.has((reader, arrival)) {
     @needed.put((reader, arrival), :held)
-    proof savings_add_up(pursued, self, board, reader, cursors.resume_end, board.size)
+    proof savings_add_up(pursued, self, board, reader, cursors.parking.counted, board.size)
   }
 
   none

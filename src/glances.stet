@@ -13,6 +13,13 @@ const max_glances_per_end = 4
 // Until a reader has waited for this many steps, overdue conversations keep their order.
 const max_quiet_steps = 16
 
+data GlanceCursors {
+  suspect: Arrival? = none,  // a remark whose hold has just changed, so that it may need a GAP
+  glanced: Arrival = 0,  // Each overdue remark before this has had a glance.
+  glanced_back: Span = Span {},  // So has each of these.
+  quiet_steps: Size = 0,  // since the last line, leaving out a joined group's earlier remarks
+}
+
 // Returns a remark whose GAP is due.
 fn Readers.glance(self, board: Board, reader: Name, edit cursors: Cursors) -> RemarkId? {
   claim if result is some(id) {
@@ -21,19 +28,19 @@ fn Readers.glance(self, board: Board, reader: Name, edit cursors: Cursors) -> Re
 
   claim cursors.only_glanced_since(old cursors)
 
-  if board.queue_size() > 0 or cursors.is_sweeping() {
-    if cursors.suspect is some(arrival) and @gap_for(board, reader, arrival) is some(id) {
+  if board.queue_size() > 0 or cursors.joining.is_sweeping() {
+    if cursors.glances.suspect is some(arrival) and @gap_for(board, reader, arrival) is some(id) {
       return id
     }
 
-    if cursors.quiet_steps < max_quiet_steps {
-      cursors.quiet_steps += 1
+    if cursors.glances.quiet_steps < max_quiet_steps {
+      cursors.glances.quiet_steps += 1
     } else if @glance_ahead(board, reader, edit cursors) is some(id) {
       return id
     }
   }
 
-  cursors.suspect = none
+  cursors.glances.suspect = none
   none
 }
 
@@ -43,17 +50,21 @@ fn Readers.glance_ahead(self, board: Board, reader: Name, edit cursors: Cursors)
   claim if result is some(id) { @may_mark_gap(board, reader, id) }
   claim cursors.only_glanced_since(old cursors)
 
-  (start, end) = (max(cursors.glanced, cursors.settled), min(board.overdue, cursors.offered))
-  if start >= end or cursors.is_updating_holds() { return none }
-  if cursors.glanced_back.end != end { cursors.glanced_back = Span { start: end, end } }
+  (start, end) =
+    (max(cursors.glances.glanced, cursors.trail.settled), min(board.overdue, cursors.news.offered))
+  if start >= end or cursors.joining.is_updating_holds() { return none }
+  if cursors.glances.glanced_back.end != end {
+    cursors.glances.glanced_back = Span { start: end, end }
+  }
+
   first = (reader, start)
-  last = (reader, cursors.glanced_back.start)
+  last = (reader, cursors.glances.glanced_back.start)
   oldest = @holds.all().under(reader).from(first).before(last).limit(max_glances_per_end).keys()
-  if oldest.is_empty() { cursors.glanced = end }
+  if oldest.is_empty() { cursors.glances.glanced = end }
   for (_, arrival) in oldest {
     prove @holds.row((reader, arrival)) is not none
     if @gap_for(board, reader, arrival) is some(id) { return id }
-    cursors.glanced = arrival + 1
+    cursors.glances.glanced = arrival + 1
   }
 
   newest =
@@ -61,7 +72,7 @@ fn Readers.glance_ahead(self, board: Board, reader: Name, edit cursors: Cursors)
   for (_, arrival) in newest {
     prove @holds.row((reader, arrival)) is not none
     if @gap_for(board, reader, arrival) is some(id) { return id }
-    cursors.glanced_back.start = arrival
+    cursors.glances.glanced_back.start = arrival
   }
 
   none

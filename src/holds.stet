@@ -66,13 +66,13 @@ fn Readers.offer(
   claim if board.is_valid() {
     was_due = (old @holds).row((reader, arrival)) is some(hold)
       and (@feeds.has_gone_out(reader, hold.blocker) or board.was_rejected(hold.blocker))
-    @work_before(board, reader, cursors.resume_end, board.size)
+    @work_before(board, reader, cursors.parking.counted, board.size)
         + (if (was_due or @dropped_need(old self, reader, arrival)) and result is none {
           1
         } else {
           0
         })
-      <= (old self).work_before(board, reader, cursors.resume_end, board.size)
+      <= (old self).work_before(board, reader, cursors.parking.counted, board.size)
   }
 
   id = board.id_at(arrival)
@@ -81,7 +81,7 @@ fn Readers.offer(
   if @is_left_out(reader, id, arrival) or not is_owed(@feeds, reader, @groups(reader), id) {
     @holds.remove((reader, arrival))
     @needed.remove((reader, arrival))
-  } else if id != cursors.chasing and @trails.get((reader, id)) is some(link) {
+  } else if id != cursors.trail.chasing and @trails.get((reader, id)) is some(link) {
     @holds.remove((reader, arrival))
     @trails.put((reader, id), Link { ..link, skipped: arrival })
     proof a_trail_lasts((old self).search(board, reader, cursors), @search(board, reader, cursors))
@@ -92,7 +92,7 @@ fn Readers.offer(
     }
   }
 
-  proof savings_add_up(old self, self, board, reader, cursors.resume_end, board.size)
+  proof savings_add_up(old self, self, board, reader, cursors.parking.counted, board.size)
   none
 }
 

@@ -10,9 +10,17 @@ part of readers
 // How many holds one step may go through.
 const max_holds_per_step = 8
 
-fn Cursors.is_updating_holds(self) -> Bool { @revisited < @recheck_end }
+// Each pass has a cursor, which runs up to `changed_at`.
+data JoiningCursors {
+  changed_at: Arrival = 0,  // the board's size when the groups last changed
+  holds_updated: Arrival = 0,
+  finished: Arrival = 0,
+  swept: Arrival = 0,
+}
 
-fn Cursors.is_sweeping(self) -> Bool { @recheck_from < @recheck_end }
+fn JoiningCursors.is_updating_holds(self) -> Bool { @holds_updated < @changed_at }
+
+fn JoiningCursors.is_sweeping(self) -> Bool { @swept < @changed_at }
 
 // ## Changing groups
 
@@ -51,7 +59,7 @@ pub fn Readers.follow(edit self, board: Board, reader: Name, wanted: GroupList) 
   was = @subscription(reader)
   if wanted.version <= was.version { return }
   cursors = @cursors_of(reader)
-  @subscriptions.put(reader, was.replaced_by(wanted, board.size, cursors))
+  @subscriptions.put(reader, was.replaced_by(wanted, board.size, cursors.joining))
 
   // What was held or passed over depended on the old groups, so go through it again.
   _ = @trails.remove_range(:under(reader))
@@ -65,15 +73,17 @@ pub fn Readers.follow(edit self, board: Board, reader: Name, wanted: GroupList) 
   keeps_a_group = wanted.groups.any(group => was.lists(group))
   @cursors.put(reader, Cursors {
     ..cursors,
-    offered: if keeps_a_group { cursors.offered } else { board.size },
-    settled: if keeps_a_group { 0 } else { board.overdue },
-    glanced: 0,
-    glanced_back: Span {},
-    chasing: none,
-    recheck_from: 0,
-    recheck_end: board.size,
-    carried: @subscription(reader).first_to_finish() else board.size,
-    revisited: if @holds.count_under(reader) > 0 { 0 } else { board.size },
+    news: NewsCursors {
+      ..cursors.news,
+      offered: if keeps_a_group { cursors.news.offered } else { board.size },
+    },
+    trail: TrailCursors { settled: if keeps_a_group { 0 } else { board.overdue } },
+    joining: JoiningCursors {
+      changed_at: board.size,
+      holds_updated: if @holds.count_under(reader) > 0 { 0 } else { board.size },
+      finished: @subscription(reader).first_to_finish() else board.size,
+    },
+    glances: GlanceCursors { ..cursors.glances, glanced: 0, glanced_back: Span {} },
   })
 
   prove if board.is_valid() and (old self).is_valid(board) { @is_valid(board) } by {
@@ -106,7 +116,7 @@ fn Subscription.replaced_by(
   self,
   wanted: GroupList,
   now: Arrival,
-  cursors: Cursors,
+  passes: JoiningCursors,
 ) -> Subscription {
   claim result.version == wanted.version and result.groups == wanted.groups
   claim every group: Name {
@@ -140,7 +150,7 @@ fn Subscription.replaced_by(
     starts[group] = @starts.get(group) else now
   }
 
-  earlier = @earlier_in(wanted, now, cursors)
+  earlier = @earlier_in(wanted, now, passes)
   Subscription { version: wanted.version, groups: wanted.groups, starts, earlier }
 }
 
@@ -149,10 +159,10 @@ fn Subscription.earlier_in(
   self,
   wanted: GroupList,
   now: Arrival,
-  cursors: Cursors,
+  passes: JoiningCursors,
 ) -> Map<Name, Span> {
   claim every group: Name {
-    span = @still_to_bring(group, now, cursors)
+    span = @still_to_bring(group, now, passes)
     is_kept = wanted.groups.has(group) and span.start < span.end and not wanted.from_now.has(group)
     result.get(group) == if is_kept { some(span) } else { none }
   }
@@ -160,24 +170,24 @@ fn Subscription.earlier_in(
   var earlier = Map<Name, Span>()
   for index, group in wanted.groups {
     invariant every each: Name {
-      its = @still_to_bring(each, now, cursors)
+      its = @still_to_bring(each, now, passes)
       is_kept =
         wanted.groups[..index].has(each) and its.start < its.end and not wanted.from_now.has(each)
       earlier.get(each) == if is_kept { some(its) } else { none }
     }
 
-    span = @still_to_bring(group, now, cursors)
+    span = @still_to_bring(group, now, passes)
     if span.start < span.end and not wanted.from_now.has(group) { earlier[group] = span }
   }
 
   earlier
 }
 
-fn Subscription.still_to_bring(self, group: Name, now: Arrival, cursors: Cursors) -> Span {
+fn Subscription.still_to_bring(self, group: Name, now: Arrival, passes: JoiningCursors) -> Span {
   if not @groups.has(group) { return Span { end: now } }
   if @starts.get(group) is some(end) { return Span { end } }
   span = @earlier.get(group) else Span {}
-  reached = if span.was_begun() { cursors.carried } else { cursors.recheck_from }
+  reached = if span.was_begun() { passes.finished } else { passes.swept }
   Span { ..span, start: max(span.start, reached) }
 }
 
@@ -202,18 +212,26 @@ fn Readers.holds_from(self, reader: Name, start: Arrival) -> List<((Name, Arriva
 // Looks again at a remark that was held under the old groups. This sends nothing, so that every
 // conversation is back in its lane before any goes on.
 fn Readers.update_holds(edit self, board: Board, reader: Name, edit cursors: Cursors) {
-  proved require cursors.is_updating_holds()
+  proved require cursors.joining.is_updating_holds()
   claim @took_a_step(cursors, none, old self, old cursors, board, reader)
-  claim cursors == Cursors { ..old cursors, revisited: cursors.revisited }
+  claim cursors == Cursors {
+    ..old cursors,
+    joining: JoiningCursors { ..old cursors.joining, holds_updated: cursors.joining.holds_updated },
+  }
 
   groups = @groups(reader)
-  holds = @holds_from(reader, cursors.revisited)
+  holds = @holds_from(reader, cursors.joining.holds_updated)
   affected = holds.first_where(((_, hold)) => {
     not groups.has(hold.blocker.group) or @old_remarks(reader, hold.blocker.group).end > 0
   })
 
   ((_, arrival), hold) = affected else {
-    cursors.revisited = if holds.last() is some((key, _)) { key.1 + 1 } else { cursors.recheck_end }
+    cursors.joining.holds_updated = if holds.last() is some((key, _)) {
+      key.1 + 1
+    } else {
+      cursors.joining.changed_at
+    }
+
     return
   }
 
@@ -231,7 +249,7 @@ fn Readers.update_holds(edit self, board: Board, reader: Name, edit cursors: Cur
   prove if was_valid { @parks_with_reason(board, reader, cursors) }
   prove if was_valid { @fetches_with_reason(board, reader) }
   prove @stayed_on_course(old self, board, reader, cursors)
-  cursors.revisited = arrival + 1
+  cursors.joining.holds_updated = arrival + 1
 }
 
 // Finishes the earlier remarks that had been begun, ahead of those of a group that was joined
@@ -242,26 +260,33 @@ fn Readers.finish_begun_groups(
   reader: Name,
   edit cursors: Cursors,
 ) -> Entry? {
-  proved require cursors.carried < cursors.recheck_end
+  proved require cursors.joining.finished < cursors.joining.changed_at
   claim @took_a_step(cursors, result, old self, old cursors, board, reader)
-  claim cursors == Cursors { ..old cursors, carried: cursors.carried }
-
-  id = board.id_at(cursors.carried)
-  if @old_remarks(reader, id.group).was_begun() and @is_to_bring(reader, id, cursors.carried) {
-    if @bring(board, reader, id, cursors.carried, cursors) is some(entry) { return entry }
+  claim cursors == Cursors {
+    ..old cursors,
+    joining: JoiningCursors { ..old cursors.joining, finished: cursors.joining.finished },
   }
 
-  cursors.carried += 1
+  id = board.id_at(cursors.joining.finished)
+  if @old_remarks(reader, id.group).was_begun()
+      and @is_to_bring(reader, id, cursors.joining.finished) {
+    if @bring(board, reader, id, cursors.joining.finished, cursors) is some(entry) { return entry }
+  }
+
+  cursors.joining.finished += 1
   none
 }
 
 // Looks again at the next of all the remarks that had arrived when the groups changed.
 fn Readers.sweep_board(edit self, board: Board, reader: Name, edit cursors: Cursors) -> Entry? {
-  proved require cursors.is_sweeping()
+  proved require cursors.joining.is_sweeping()
   claim @took_a_step(cursors, result, old self, old cursors, board, reader)
-  claim cursors == Cursors { ..old cursors, recheck_from: cursors.recheck_from }
+  claim cursors == Cursors {
+    ..old cursors,
+    joining: JoiningCursors { ..old cursors.joining, swept: cursors.joining.swept },
+  }
 
-  arrival = cursors.recheck_from
+  arrival = cursors.joining.swept
   id = board.id_at(arrival)
   entry = if @is_to_bring(reader, id, arrival) {
     @bring(board, reader, id, arrival, cursors)
@@ -269,7 +294,7 @@ fn Readers.sweep_board(edit self, board: Board, reader: Name, edit cursors: Curs
     @offer(board, reader, arrival, cursors)
   }
 
-  if entry is none { cursors.recheck_from += 1 }
+  if entry is none { cursors.joining.swept += 1 }
   spec was_valid = (old self).can_step(board, reader, old cursors)
   prove if was_valid { @keeps_track(board, reader, cursors) }
   prove if was_valid { @will_bring_the_rest(board, reader, cursors) }
@@ -311,7 +336,7 @@ fn Readers.bring(
   }
 
   @hold(board, reader, arrival, blocker)
-  proof savings_add_up(old self, self, board, reader, cursors.resume_end, board.size)
+  proof savings_add_up(old self, self, board, reader, cursors.parking.counted, board.size)
   spec was_valid = (old self).can_step(board, reader, cursors)
   prove if was_valid { @keeps_track(board, reader, cursors) }
   prove if was_valid { @will_bring_the_rest(board, reader, cursors) }

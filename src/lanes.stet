@@ -31,36 +31,48 @@ QuestionIndexes is store.Indexes<(Name, RemarkId), Question> {
 
 type Task = wake(RemarkId, Question) | fetch(Arrival, place: Size)
 
+data LaneCursors {
+  woken: Position = 0,      // An entry before this is in a wave, if a remark is held for it.
+  heard: Decision = 0,      // So is a rejection before this.
+  lane: Lane = :questions,  // The next turn is for this lane, or the first after it that has work.
+  is_mid_turn: Bool = false,
+  // In each lane, the next turn is for this wave or place, or the first after it.
+  next_wave: Wave = 0,
+  next_rejection: Wave = 0,
+  next_fetch: Size = 0,
+}
+
 // ## Starting waves
 
-fn Cursors.new_wave(self) -> Wave { @woken + @heard }
+fn LaneCursors.new_wave(self) -> Wave { @woken + @heard }
 
 // Puts the feed's next entry in a wave, if any remark is held for it and its marker isn't in one.
 fn Readers.queue_question(edit self, board: Board, reader: Name, edit cursors: Cursors) {
-  proved require cursors.woken < @feeds.size(reader)
+  proved require cursors.lanes.woken < @feeds.size(reader)
   claim @took_a_step(cursors, none, old self, old cursors, board, reader)
-  claim cursors.offered == old cursors.offered and cursors.steps_ahead == old cursors.steps_ahead
+  claim cursors.news == old cursors.news
 
-  position = cursors.woken
+  position = cursors.lanes.woken
   entry = @feeds.entry(reader, position)
   id = entry.id()
   if first_held_for(@holds, reader, id) is not none and not @waves.has((reader, id)) {
     cause = @question_that_freed(board, reader, id)
-      else Question { wave: cursors.new_wave(), position }
+      else Question { wave: cursors.lanes.new_wave(), position }
     @waves.put((reader, id), Question { ..cause, position })
   }
 
-  cursors.woken += 1
-  proof savings_add_up(old self, self, board, reader, cursors.resume_end, board.size)
+  cursors.lanes.woken += 1
+  proof savings_add_up(old self, self, board, reader, cursors.parking.counted, board.size)
   spec was_valid = (old self).can_step(board, reader, old cursors)
   prove if was_valid { @keeps_track(board, reader, cursors) }
   prove if was_valid { @will_bring_the_rest(board, reader, cursors) }
   prove if was_valid { @parks_with_reason(board, reader, cursors) }
   prove if was_valid { @fetches_with_reason(board, reader) }
   prove @took_a_step(cursors, none, old self, old cursors, board, reader)
-  may_block_gaps = cursors.is_sweeping() and (cursors.is_mid_turn or cursors.chasing is not none)
-  if not (may_block_gaps and @is_earlier(board, reader, id)) { cursors.quiet_steps = 0 }
-  cursors.note_line(entry)
+  may_block_gaps = cursors.joining.is_sweeping()
+    and (cursors.lanes.is_mid_turn or cursors.trail.chasing is not none)
+  if not (may_block_gaps and @is_earlier(board, reader, id)) { cursors.glances.quiet_steps = 0 }
+  cursors.lanes.note_line(entry)
 }
 
 fn Readers.question_that_freed(self, board: Board, reader: Name, id: RemarkId) -> Question? {
@@ -74,21 +86,29 @@ fn Readers.question_that_freed(self, board: Board, reader: Name, id: RemarkId) -
 
 // Starts a wave for the next decision, if it rejects a remark that another is held for.
 fn Readers.hear_decision(edit self, board: Board, reader: Name, edit cursors: Cursors) {
-  proved require cursors.heard < board.decided
+  proved require cursors.lanes.heard < board.decided
   claim @took_a_step(cursors, none, old self, old cursors, board, reader)
-  claim cursors == Cursors { ..old cursors, heard: cursors.heard, suspect: cursors.suspect }
+  claim cursors == Cursors {
+    ..old cursors,
+    lanes: LaneCursors { ..old cursors.lanes, heard: cursors.lanes.heard },
+    glances: GlanceCursors { ..old cursors.glances, suspect: cursors.glances.suspect },
+  }
 
-  id = board.id_decided(cursors.heard)
+  id = board.id_decided(cursors.lanes.heard)
   if first_held_for(@holds, reader, id) is not none {
-    cursors.suspect = board.arrival_of(id)
+    cursors.glances.suspect = board.arrival_of(id)
     if board.is_rejected(id) {
-      wave = cursors.new_wave()
-      @waves.put((reader, id), Question { wave, position: cursors.woken, is_from_rejection: true })
+      wave = cursors.lanes.new_wave()
+      @waves.put((reader, id), Question {
+        wave,
+        position: cursors.lanes.woken,
+        is_from_rejection: true,
+      })
     }
   }
 
-  cursors.heard += 1
-  proof savings_add_up(old self, self, board, reader, cursors.resume_end, board.size)
+  cursors.lanes.heard += 1
+  proof savings_add_up(old self, self, board, reader, cursors.parking.counted, board.size)
 }
 
 fn Readers.has_waves(self, reader: Name) -> Bool {
@@ -106,7 +126,7 @@ fn Readers.next_task(self, reader: Name, cursors: Cursors) -> Task? {
       and every arrival: Arrival { @needed.row((reader, arrival)) is not some(:queued(_)) }
   }
 
-  first = cursors.lane
+  first = cursors.lanes.lane
   @task_in(reader, first, cursors)
     else @task_in(reader, first.next, cursors)
     else @task_in(reader, first.next.next, cursors)
@@ -125,9 +145,9 @@ fn Readers.task_in(self, reader: Name, lane: Lane, cursors: Cursors) -> Task? {
   }
 
   match lane {
-    :questions => @next_question(reader, false, cursors.next_wave)
-    :rejections => @next_question(reader, true, cursors.next_rejection)
-    :backlog => @next_to_fetch(reader, cursors.next_fetch)
+    :questions => @next_question(reader, false, cursors.lanes.next_wave)
+    :rejections => @next_question(reader, true, cursors.lanes.next_rejection)
+    :backlog => @next_to_fetch(reader, cursors.lanes.next_fetch)
   }
 }
 
@@ -189,7 +209,7 @@ fn Readers.take_turn(
 ) -> Entry? {
   proved require @has_task(reader, task)
   claim @took_a_step(cursors, result, old self, old cursors, board, reader)
-  claim cursors.offered == old cursors.offered and cursors.steps_ahead == old cursors.steps_ahead
+  claim cursors.news == old cursors.news
 
   entry = match task {
     :wake(id, _) => @wake(board, reader, id, edit cursors)
@@ -197,8 +217,8 @@ fn Readers.take_turn(
   }
 
   // A turn lasts until its entry has gone out, since this page may have no room.
-  cursors.begin_turn(task)
-  if entry is none { cursors.end_turn() }
+  cursors.lanes.begin_turn(task)
+  if entry is none { cursors.lanes.end_turn() }
   entry
 }
 
@@ -212,7 +232,7 @@ fn Readers.wake(
 ) -> Entry? {
   proved require @waves.row((reader, id)) is not none
   claim @took_a_step(cursors, result, old self, old cursors, board, reader)
-  claim cursors == Cursors { ..old cursors, suspect: cursors.suspect }
+  claim cursors.only_suspected_since(old cursors)
 
   spec was_valid = board.is_valid()
     and (old @feeds).is_valid()
@@ -220,7 +240,7 @@ fn Readers.wake(
   if first_held_for(@holds, reader, id) is some(arrival) {
     prove if was_valid { @feeds.has_gone_out(reader, id) or board.was_rejected(id) }
     if @offer(board, reader, arrival, cursors) is some(entry) { return entry }
-    if @holds.has((reader, arrival)) { cursors.suspect = arrival }
+    if @holds.has((reader, arrival)) { cursors.glances.suspect = arrival }
     prove if was_valid {
       @has_less_work(cursors, old self, old cursors, board, reader, none)
     }
@@ -228,7 +248,7 @@ fn Readers.wake(
     prove if was_valid { @keeps_track(board, reader, cursors) }
   } else {
     @waves.remove((reader, id))
-    proof savings_add_up(old self, self, board, reader, cursors.resume_end, board.size)
+    proof savings_add_up(old self, self, board, reader, cursors.parking.counted, board.size)
     prove if was_valid {
       @has_less_work(cursors, old self, old cursors, board, reader, none)
     }
@@ -239,7 +259,7 @@ fn Readers.wake(
   none
 }
 
-fn Cursors.begin_turn(edit self, task: Task) {
+fn LaneCursors.begin_turn(edit self, task: Task) {
   @is_mid_turn = true
   match task {
     :wake(_, question) if question.is_from_rejection => {
@@ -257,7 +277,7 @@ fn Cursors.begin_turn(edit self, task: Task) {
   }
 }
 
-fn Cursors.end_turn(edit self) {
+fn LaneCursors.end_turn(edit self) {
   match @lane {
     :questions => @next_wave += 1
     :rejections => @next_rejection += 1
@@ -267,13 +287,13 @@ fn Cursors.end_turn(edit self) {
   @leave_lane()
 }
 
-fn Cursors.leave_lane(edit self) {
+fn LaneCursors.leave_lane(edit self) {
   @is_mid_turn = false
   @lane = @lane.next
 }
 
 // A remark's turn has one more step, which drops its hold.
-fn Cursors.note_line(edit self, entry: Entry) {
+fn LaneCursors.note_line(edit self, entry: Entry) {
   if not @is_mid_turn or entry is :remark(_) { return }
 
   // Every conversation in this lane needs markers, so they keep each remark's together.

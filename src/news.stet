@@ -4,28 +4,35 @@ part of readers
 // How many steps of work on other remarks may go ahead of the next new one.
 const max_steps_ahead = 8
 
-fn Cursors.next_preview(self) -> Int { max(@previewed, @offered + 1) }
+data NewsCursors {
+  offered: Arrival = 0,    // Each remark before this is released, held, chased or passed over.
+  previewed: Arrival = 0,  // Each new remark before this has had its chance to overtake.
+  steps_ahead: Size = 0,   // how many steps the remark at `offered` has let go first
+}
+
+fn NewsCursors.next_preview(self) -> Int { max(@previewed, @offered + 1) }
 
 // Looks at the earliest remark that hasn't been looked at.
 fn Readers.offer_next(edit self, board: Board, reader: Name, edit cursors: Cursors) -> Entry? {
-  proved require cursors.offered < board.size
+  proved require cursors.news.offered < board.size
   claim @took_a_step(cursors, result, old self, old cursors, board, reader)
   claim match result {
-    some(entry) => cursors == old cursors and is_own_entry(board, cursors.offered, entry)
-    none => cursors.offered > old cursors.offered
+    some(entry) => cursors == old cursors and is_own_entry(board, cursors.news.offered, entry)
+    none => cursors.news.offered > old cursors.news.offered
   }
 
-  if @offer(board, reader, cursors.offered, cursors) is some(entry) { return entry }
-  is_quiet = cursors.quiet_steps >= max_quiet_steps and cursors.woken == @feeds.size(reader)
-  is_held_quietly = is_quiet and @holds.has((reader, cursors.offered))
-  cursors.offered += 1
+  if @offer(board, reader, cursors.news.offered, cursors) is some(entry) { return entry }
+  is_quiet =
+    cursors.glances.quiet_steps >= max_quiet_steps and cursors.lanes.woken == @feeds.size(reader)
+  is_held_quietly = is_quiet and @holds.has((reader, cursors.news.offered))
+  cursors.news.offered += 1
 
   // Remarks that aren't for this reader share one turn, so they don't put off the next that is.
   // So do those that are held, while the older work isn't sending anything either.
-  keeps_turn = cursors.steps_ahead >= max_steps_ahead
-    and cursors.offered < board.size
-    and (is_held_quietly or @passes_over(board, reader, cursors.offered))
-  if not keeps_turn { cursors.steps_ahead = 0 }
+  keeps_turn = cursors.news.steps_ahead >= max_steps_ahead
+    and cursors.news.offered < board.size
+    and (is_held_quietly or @passes_over(board, reader, cursors.news.offered))
+  if not keeps_turn { cursors.news.steps_ahead = 0 }
   none
 }
 
@@ -36,16 +43,19 @@ fn Readers.passes_over(self, board: Board, reader: Name, arrival: Arrival) -> Bo
 
 // Lets a later remark overtake the next new one, whose REMOVED markers would hold it up.
 fn Readers.preview(edit self, board: Board, reader: Name, edit cursors: Cursors) -> Entry? {
-  proved require cursors.next_preview() < board.size
+  proved require cursors.news.next_preview() < board.size
   claim @took_a_step(cursors, result, old self, old cursors, board, reader)
-  claim cursors == Cursors { ..old cursors, previewed: cursors.previewed }
+  claim cursors == Cursors {
+    ..old cursors,
+    news: NewsCursors { ..old cursors.news, previewed: cursors.news.previewed },
+  }
 
-  arrival = cursors.next_preview()
+  arrival = cursors.news.next_preview()
   if not @needs_many_markers(board, reader, arrival) {
     if @offer(board, reader, arrival, cursors) is some(entry) { return entry }
   }
 
-  cursors.previewed = arrival + 1
+  cursors.news.previewed = arrival + 1
   none
 }
 

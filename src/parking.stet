@@ -30,14 +30,19 @@ LoopedIndexes is store.Indexes<(Name, RemarkId), Looped> {
 // Where a search goes from a remark that's held.
 type Lead = pending(RemarkId) | unsearched(RemarkId) | looped(Looped)
 
-// A decision from `resume_end` on doesn't count yet. If it did, a teacher who kept deciding could
+// Decisions count a batch at a time. If each counted at once, a teacher who kept deciding could
 // keep sending a search back over the same remarks, while other conversations waited for it.
-fn is_undecided(board: Board, id: RemarkId, resume_end: Decision) -> Bool {
-  claim result == board.is_undecided_after(id, resume_end)
+data ParkingCursors {
+  handled: Decision = 0,  // What was deferred for a decision before this has been taken up again.
+  counted: Decision = 0,  // A remark stays parked if its decision is this one or later.
+}
+
+fn is_undecided(board: Board, id: RemarkId, counted: Decision) -> Bool {
+  claim result == board.is_undecided_after(id, counted)
 
   match board.reviews.get(id) {
     some(:pending(_)) => true
-    some(:decided(_, decision)) => decision >= resume_end
+    some(:decided(_, decision)) => decision >= counted
     none => false
   }
 }
@@ -47,20 +52,20 @@ fn Readers.parked_for(
   board: Board,
   reader: Name,
   id: RemarkId,
-  resume_end: Decision,
+  counted: Decision,
 ) -> RemarkId? {
   pending = (try @parked.get((reader, id))).pending
-  if is_undecided(board, pending, resume_end) { pending } else { none }
+  if is_undecided(board, pending, counted) { pending } else { none }
 }
 
-fn Readers.lead(self, board: Board, reader: Name, id: RemarkId, resume_end: Decision) -> Lead {
+fn Readers.lead(self, board: Board, reader: Name, id: RemarkId, counted: Decision) -> Lead {
   claim match result {
-    :pending(pending) => board.is_undecided_after(pending, resume_end)
+    :pending(pending) => board.is_undecided_after(pending, counted)
       and if @owes(reader, id) and @each_parked_one_waits(board, reader) {
         @waits_on(board, reader, id, pending)
       }
     :unsearched(blocker) =>
-      names(board, id, blocker) and @may_search(board, reader, blocker, resume_end)
+      names(board, id, blocker) and @may_search(board, reader, blocker, counted)
     :looped(looped) => (@looped.row((reader, id)) is none
         or not @lacks_question_of(board, reader, id))
       and every blocker in looped.blockers { names(board, id, blocker) }
@@ -75,13 +80,13 @@ fn Readers.lead(self, board: Board, reader: Name, id: RemarkId, resume_end: Deci
     }
 
     invariant every blocker in blockers {
-      names(board, id, blocker) and @may_search(board, reader, blocker, resume_end)
+      names(board, id, blocker) and @may_search(board, reader, blocker, counted)
     }
 
     if not is_awaited(@feeds, reader, groups, dependency) { continue }
     proof a_reply_depends_too(board, groups, id, dependency, dependency)
     if board.is_pending(dependency) { return :pending(dependency) }
-    if @parked_for(board, reader, dependency, resume_end) is some(pending) {
+    if @parked_for(board, reader, dependency, counted) is some(pending) {
       proof a_reply_depends_too(board, groups, id, dependency, pending)
       return :pending(pending)
     }
@@ -110,11 +115,11 @@ fn Readers.probe(
   blocker: RemarkId,
   edit cursors: Cursors,
 ) -> RemarkId? {
-  proved require cursors.chasing == id
+  proved require cursors.trail.chasing == id
   spec was_held = (old self).owes(reader, id)
     and names(board, id, blocker)
     and (old self).lacks(board, reader, blocker)
-  claim cursors == Cursors { ..old cursors, chasing: cursors.chasing }
+  claim cursors.only_chased_since(old cursors)
   claim if was_held and result is none {
     @took_a_step(cursors, none, old self, old cursors, board, reader)
   }
@@ -123,13 +128,13 @@ fn Readers.probe(
     identical(self, old self)
       and cursors == old cursors
       and names(board, id, next)
-      and @may_search(board, reader, next, cursors.resume_end)
+      and @may_search(board, reader, next, cursors.parking.counted)
   }
 
   spec was = @search(board, reader, cursors)
   proof a_busy_trail(was)
   proof questions_are_called_for(board, @subscription(reader), id)
-  match @lead(board, reader, id, cursors.resume_end) {
+  match @lead(board, reader, id, cursors.parking.counted) {
     :unsearched(next) => return next
     :pending(pending) => @park(reader, id, Parking { pending })
     :looped(looped) => @looped.put((reader, id), looped)
@@ -142,17 +147,19 @@ fn Readers.probe(
   if link.skipped is some(arrival) { @hold(board, reader, arrival, blocker) }
   prove if was_held and was_valid {
     every arrival in 0..board.size {
-      @work_for(board, reader, cursors.resume_end, arrival)
+      @work_for(board, reader, cursors.parking.counted, arrival)
           + (if board.arrivals.row(arrival) == id { 1 } else { 0 })
-        <= (old self).work_for(board, reader, cursors.resume_end, arrival)
+        <= (old self).work_for(board, reader, cursors.parking.counted, arrival)
     }
   }
 
   prove if was_held and was_valid {
     every arrival: Arrival {
       if link.skipped == arrival
-          or (old self).will_wake(board, reader, arrival, cursors.woken, cursors.heard) {
-        @will_wake(board, reader, arrival, cursors.woken, cursors.heard)
+          or (old self).will_wake(
+            board, reader, arrival, cursors.lanes.woken, cursors.lanes.heard,
+          ) {
+        @will_wake(board, reader, arrival, cursors.lanes.woken, cursors.lanes.heard)
       }
     }
   }
@@ -160,7 +167,7 @@ fn Readers.probe(
   prove if was_held and was_valid { @keeps_track(board, reader, cursors) }
   prove if was_held and was_valid { @parks_with_reason(board, reader, cursors) }
   prove if was_held and was_valid { @fetches_with_reason(board, reader) }
-  proof savings_add_up(old self, self, board, reader, cursors.resume_end, board.size)
+  proof savings_add_up(old self, self, board, reader, cursors.parking.counted, board.size)
   proof a_trail_shrinks(was, @search(board, reader, cursors), id)
   none
 }
@@ -200,7 +207,7 @@ fn Readers.first_spreading(self, reader: Name) -> (RemarkId, Parking)? {
 
 // Parks a looped remark that waits for a parked one.
 fn Readers.spread(edit self, board: Board, reader: Name, cursors: Cursors) {
-  proved require @is_spreading(reader) and cursors.chasing is none
+  proved require @is_spreading(reader) and cursors.trail.chasing is none
   claim @took_a_step(cursors, none, old self, cursors, board, reader)
 
   proof an_idle_trail(@search(board, reader, cursors))
@@ -222,42 +229,42 @@ fn Readers.spread(edit self, board: Board, reader: Name, cursors: Cursors) {
   prove if was_valid { board.remarks.row(done) is not none }
   prove if was_valid {
     every arrival in 0..board.size {
-      @work_for(board, reader, cursors.resume_end, arrival)
+      @work_for(board, reader, cursors.parking.counted, arrival)
           + (if board.arrivals.row(arrival) == done { 1 } else { 0 })
-        <= (old self).work_for(board, reader, cursors.resume_end, arrival)
+        <= (old self).work_for(board, reader, cursors.parking.counted, arrival)
     }
   }
 
-  proof savings_add_up(old self, self, board, reader, cursors.resume_end, board.size)
+  proof savings_add_up(old self, self, board, reader, cursors.parking.counted, board.size)
 }
 
 // Works on a remark that was deferred for a decision which has now been made.
 fn Readers.settle_deferred(edit self, board: Board, reader: Name, edit cursors: Cursors) -> Entry? {
-  proved require cursors.resume_from < board.decided
-  proved require cursors.chasing is none
+  proved require cursors.parking.handled < board.decided
+  proved require cursors.trail.chasing is none
   proved require every id: RemarkId { @spreading.row((reader, id)) is none }
   claim @took_a_step(cursors, result, old self, old cursors, board, reader)
-  claim cursors.offered == old cursors.offered and cursors.steps_ahead == old cursors.steps_ahead
+  claim cursors.news == old cursors.news
 
-  if cursors.resume_from == cursors.resume_end {
-    proof decisions_add_little(self, board, reader, cursors.resume_end, board.size)
-    cursors.resume_end = board.decided
+  if cursors.parking.handled == cursors.parking.counted {
+    proof decisions_add_little(self, board, reader, cursors.parking.counted, board.size)
+    cursors.parking.counted = board.decided
     return none
   }
 
-  decided = board.id_decided(cursors.resume_from)
+  decided = board.id_decided(cursors.parking.handled)
   if first_held_for(@deferred, reader, decided) is some(arrival) {
     return @pursue(board, reader, arrival, edit cursors)
   }
 
   prove if board.is_valid() {
     every id: RemarkId {
-      if id != decided and board.is_undecided_after(id, cursors.resume_from) {
-        board.is_undecided_after(id, cursors.resume_from + 1)
+      if id != decided and board.is_undecided_after(id, cursors.parking.handled) {
+        board.is_undecided_after(id, cursors.parking.handled + 1)
       }
     }
   }
 
-  cursors.resume_from += 1
+  cursors.parking.handled += 1
   none
 }

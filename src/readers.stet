@@ -3,7 +3,7 @@
 // Posting a remark does nothing here. A feed is extended when its reader asks for more, by small
 // steps that each move one of the reader's cursors. So one path serves live remarks and a long
 // backlog, and a held remark costs nothing until what it's waiting for goes out.
-part backlog, glances, holds, joining, lanes, news, parking, subscriptions, trail
+part backlog, glances, holds, joining, lanes, news, parking, subscriptions, trail, upgrades
 part proofs/backlog, proofs/glances, proofs/news, proofs/parking, proofs/trail
 part proofs/progress, proofs/work
 
@@ -19,40 +19,22 @@ import ./remarks { Arrival, Board, Decision, Name, RemarkId, Version }
 // How many steps in a row one change may spend on setting remarks aside.
 const max_steps_aside = 40
 
+// How far each job has got for one reader. Each field is named for the file that does the job.
 data Cursors {
-  offered: Arrival = 0,       // Each remark before this is released, held, chased or passed over.
-  settled: Arrival = 0,       // Each remark before this is released, deferred or passed over.
-  woken: Position = 0,        // An entry before this is in a wave, if a remark is held for it.
-  next_wave: Wave = 0,        // The next turn is for this wave, or the first after it.
-  chasing: RemarkId? = none,  // the end of the reader's trail
-  steps_ahead: Size = 0,      // how many steps the remark at `offered` has let go first
-  // The remarks between these two arrived before the groups changed, and need another look.
-  recheck_from: Arrival = 0,
-  recheck_end: Arrival = 0,
-  heard: Decision = 0,  // A rejection before this is in a wave, if a remark is held for it.
-  // What was deferred for the decisions between these two is being taken up again.
-  resume_from: Decision = 0,
-  resume_end: Decision = 0,
-  previewed: Arrival = 0,   // Each new remark before this has had its chance to overtake.
-  lane: Lane = :questions,  // The next turn is for this lane, or the first after it that has work.
-  is_mid_turn: Bool = false,
-  // These are like `next_wave`, for the other lanes.
-  next_rejection: Wave = 0,
-  next_fetch: Size = 0,
-  revisited: Arrival = 0,  // The holds from this to `recheck_end` may go by the old groups.
-  carried: Arrival = 0,  // how far `finish_begun_groups` has got
-  suspect: Arrival? = none,  // a remark whose hold has just changed, so that it may need a GAP
-  glanced: Arrival = 0,  // Each overdue remark before this has had a glance.
-  glanced_back: Span = Span {},  // So has each of these.
-  quiet_steps: Size = 0,  // since the last line, leaving out a joined group's earlier remarks
+  news: NewsCursors = NewsCursors {},
+  lanes: LaneCursors = LaneCursors {},
+  trail: TrailCursors = TrailCursors {},
+  parking: ParkingCursors = ParkingCursors {},
+  joining: JoiningCursors = JoiningCursors {},
+  glances: GlanceCursors = GlanceCursors {},
 }
 
 fn Cursors.is_behind(self, board: Board) -> Bool {
-  @chasing is not none
-    or @settled < board.overdue
-    or @resume_from < board.decided
-    or @is_updating_holds()
-    or 0 < @recheck_end - @recheck_from <= max_steps_ahead
+  @trail.chasing is not none
+    or @trail.settled < board.overdue
+    or @parking.handled < board.decided
+    or @joining.is_updating_holds()
+    or 0 < @joining.changed_at - @joining.swept <= max_steps_ahead
 }
 
 pub type Readers {
@@ -82,16 +64,16 @@ pub fn Readers.is_caught_up(self, board: Board, reader: Name) -> Bool {
   claim result != @has_steps(board, reader)
 
   cursors = @cursors_of(reader)
-  cursors.offered >= board.size
-    and not cursors.is_sweeping()
+  cursors.news.offered >= board.size
+    and not cursors.joining.is_sweeping()
     and not @has_older_work(board, reader, cursors)
 }
 
 fn Readers.has_older_work(self, board: Board, reader: Name, cursors: Cursors) -> Bool {
   claim result == @has_older_steps(board, reader, cursors)
 
-  cursors.woken < @feeds.size(reader)
-    or cursors.heard < board.decided
+  cursors.lanes.woken < @feeds.size(reader)
+    or cursors.lanes.heard < board.decided
     or cursors.is_behind(board)
     or @has_waves(reader)
     or @is_spreading(reader)
@@ -224,15 +206,15 @@ fn Readers.step(edit self, board: Board, reader: Name) -> Entry? {
     @is_valid(board)
       and @has_less_work(@cursors_of(reader), old self, was_at, board, reader, result)
       and @keeps_trail_of(old self, board, reader)
-      and @let_through(old self, board, reader, was_at.offered, @looked_at(reader))
+      and @let_through(old self, board, reader, was_at.news.offered, @looked_at(reader))
       and (if result is some(entry) { is_called_for(board, @subscription(reader), entry.id()) })
       and if result is some(:gap(id)) {
         is_gap_due(board, @groups(reader), id) and not board.awaits_decision(id)
       }
   }
 
-  claim if was_valid and was_at.offered < board.size {
-    is_its_turn = result is some(entry) and is_own_entry(board, was_at.offered, entry)
+  claim if was_valid and was_at.news.offered < board.size {
+    is_its_turn = result is some(entry) and is_own_entry(board, was_at.news.offered, entry)
     @turn(board, reader) >= (old self).turn(board, reader) + if is_its_turn { 0 } else { 1 }
   }
 
@@ -259,17 +241,17 @@ fn Readers.step(edit self, board: Board, reader: Name) -> Entry? {
 
   var cursors = @cursors_of(reader)
   proof a_busy_trail(@search(board, reader, cursors))
-  has_news = cursors.offered < board.size
-  is_making_way = cursors.next_preview() < board.size
-    and cursors.steps_ahead < max_steps_ahead
-    and @needs_many_markers(board, reader, cursors.offered)
+  has_news = cursors.news.offered < board.size
+  is_making_way = cursors.news.next_preview() < board.size
+    and cursors.news.steps_ahead < max_steps_ahead
+    and @needs_many_markers(board, reader, cursors.news.offered)
   is_turn_for_news = has_news
     and not is_making_way
-    and (cursors.steps_ahead >= max_steps_ahead or not @has_older_work(board, reader, cursors))
+    and (cursors.news.steps_ahead >= max_steps_ahead or not @has_older_work(board, reader, cursors))
   entry = if is_turn_for_news {
     @offer_next(board, reader, edit cursors)
   } else {
-    if has_news { cursors.steps_ahead += 1 }
+    if has_news { cursors.news.steps_ahead += 1 }
     if is_making_way {
       @preview(board, reader, edit cursors)
     } else {
@@ -286,39 +268,39 @@ fn Readers.step(edit self, board: Board, reader: Name) -> Entry? {
 
 // What can go out without a search comes first.
 fn Readers.do_older_work(edit self, board: Board, reader: Name, edit cursors: Cursors) -> Entry? {
-  proved require @has_older_steps(board, reader, cursors) or cursors.is_sweeping()
+  proved require @has_older_steps(board, reader, cursors) or cursors.joining.is_sweeping()
   claim @took_a_step(cursors, result, old self, old cursors, board, reader)
-  claim cursors.steps_ahead == old cursors.steps_ahead
+  claim cursors.news.steps_ahead == old cursors.news.steps_ahead
 
-  if cursors.woken < @feeds.size(reader) {
+  if cursors.lanes.woken < @feeds.size(reader) {
     @queue_question(board, reader, edit cursors)
     none
   } else if @glance(board, reader, edit cursors) is some(id) {
     Entry.gap(id)
-  } else if cursors.heard < board.decided {
+  } else if cursors.lanes.heard < board.decided {
     @hear_decision(board, reader, edit cursors)
     none
-  } else if cursors.is_updating_holds() {
+  } else if cursors.joining.is_updating_holds() {
     @update_holds(board, reader, edit cursors)
     none
   } else if @next_task(reader, cursors) is some(task) {
     @take_turn(board, reader, task, edit cursors)
-  } else if cursors.chasing is some(id) {
+  } else if cursors.trail.chasing is some(id) {
     @chase(board, reader, id, edit cursors)
   } else if @is_spreading(reader) {
     @spread(board, reader, cursors)
     none
-  } else if cursors.settled < board.overdue {
+  } else if cursors.trail.settled < board.overdue {
     @settle(board, reader, edit cursors)
-  } else if cursors.resume_from < board.decided {
+  } else if cursors.parking.handled < board.decided {
     @settle_deferred(board, reader, edit cursors)
   } else if @first_unsettled(reader) is some(arrival) {
     @settle_fetched(board, reader, arrival, edit cursors)
-  } else if cursors.carried < cursors.recheck_end {
+  } else if cursors.joining.finished < cursors.joining.changed_at {
     @finish_begun_groups(board, reader, edit cursors)
   } else {
     prove cursors.only_glanced_since(old cursors)
-    prove not (old cursors).is_behind(board) or cursors.is_sweeping()
+    prove not (old cursors).is_behind(board) or cursors.joining.is_sweeping()
     prove every id: RemarkId {
       @waves.row((reader, id)) is none and @spreading.row((reader, id)) is none
     }

@@ -241,7 +241,7 @@ test "an unrelated remark doesn't wait for a long stall that's being cleared" {
   var sent = ""
   for _ in 0..each(0, 1, 10, 20) { sent.add(" {class.next_page(max_steps: 20)}") }
   class.post("a1")
-  new_remarks = class.board.size - class.readers.cursors_of("bob").offered
+  new_remarks = class.board.size - class.readers.cursors_of("bob").news.offered
   expect new_remarks <= 2
   page = class.next_page(max_steps: 10 * new_remarks)
   expect page.words().has("a1")
@@ -1017,4 +1017,43 @@ test "a short conversation gets its gap in few steps, whatever is held or was jo
   if flaw is :gap_behind_approval { class.decide("a1", :approved) }
   if flaw is :gap_beside_decision { class.decide("a8", Verdict.all[rng.below(2)]) }
   expect List.filled_by(150, _ => class.next_page(max_steps: 1)).has("a9")
+}
+
+// ## Rows that older builds saved
+
+test "each of an older build's cursors goes to its own job" {
+  Cursors { news, lanes, trail, parking, joining, glances } = Cursors.upgrade(CursorsV1 {
+    offered: 1,
+    previewed: 2,
+    steps_ahead: 3,
+    woken: 4,
+    heard: 5,
+    next_wave: 6,
+    next_rejection: 7,
+    next_fetch: 8,
+    lane: :backlog,
+    is_mid_turn: true,
+    settled: 9,
+    chasing: id_of("m1"),
+    resume_from: 10,
+    resume_end: 11,
+    recheck_end: 12,
+    revisited: 13,
+    carried: 14,
+    recheck_from: 15,
+    suspect: 16,
+    glanced: 17,
+    quiet_steps: 18,
+    glanced_back: Span { start: 19, end: 20 },
+  })
+
+  expect [news.offered, news.previewed, news.steps_ahead] == [1, 2, 3]
+  expect [lanes.woken, lanes.heard] == [4, 5] and lanes.lane is :backlog and lanes.is_mid_turn
+  expect [lanes.next_wave, lanes.next_rejection, lanes.next_fetch] == [6, 7, 8]
+  expect trail.settled == 9 and trail.chasing == id_of("m1")
+  expect [parking.handled, parking.counted] == [10, 11]
+  expect [joining.changed_at, joining.holds_updated] == [12, 13]
+  expect [joining.finished, joining.swept] == [14, 15]
+  expect glances.suspect == 16 and [glances.glanced, glances.quiet_steps] == [17, 18]
+  expect glances.glanced_back == Span { start: 19, end: 20 }
 }

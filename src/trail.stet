@@ -8,20 +8,25 @@ data Link {
   skipped: Arrival? = none,  // the remark's arrival, if `offer` has left it without a hold
 }
 
+data TrailCursors {
+  settled: Arrival = 0,       // Each remark before this is released, deferred or passed over.
+  chasing: RemarkId? = none,  // the end of the reader's trail
+}
+
 // Works on the earliest remark whose wait is over, until it has gone out or been deferred.
 fn Readers.settle(edit self, board: Board, reader: Name, edit cursors: Cursors) -> Entry? {
-  proved require cursors.settled < board.overdue and cursors.chasing is none
+  proved require cursors.trail.settled < board.overdue and cursors.trail.chasing is none
   claim @took_a_step(cursors, result, old self, old cursors, board, reader)
-  claim cursors.steps_ahead == old cursors.steps_ahead
+  claim cursors.news.steps_ahead == old cursors.news.steps_ahead
 
-  if @pursue(board, reader, cursors.settled, edit cursors) is some(entry) { return entry }
-  if cursors.chasing is none {
-    prove if @is_held(board, reader, cursors.settled) {
-      @will_wake(board, reader, cursors.settled, cursors.woken, cursors.heard)
+  if @pursue(board, reader, cursors.trail.settled, edit cursors) is some(entry) { return entry }
+  if cursors.trail.chasing is none {
+    prove if @is_held(board, reader, cursors.trail.settled) {
+      @will_wake(board, reader, cursors.trail.settled, cursors.lanes.woken, cursors.lanes.heard)
     }
 
-    cursors.settled += 1
-    cursors.offered = max(cursors.offered, cursors.settled)
+    cursors.trail.settled += 1
+    cursors.news.offered = max(cursors.news.offered, cursors.trail.settled)
   }
 
   none
@@ -36,11 +41,11 @@ fn Readers.pursue(
   arrival: Arrival,
   edit cursors: Cursors,
 ) -> Entry? {
-  proved require cursors.chasing is none
+  proved require cursors.trail.chasing is none
   spec was_valid = board.is_valid()
     and (old @feeds).is_valid()
     and (old self).is_on_course(board, reader, old cursors)
-  claim cursors == Cursors { ..old cursors, chasing: cursors.chasing }
+  claim cursors.only_chased_since(old cursors)
   claim @differs_only_for(old self, reader) and identical(@waves, old @waves)
   claim @keeps_needs_of(old self, board, reader, arrival)
   claim if result is some(entry) {
@@ -58,7 +63,7 @@ fn Readers.pursue(
 
   claim if board.is_valid()
       and result is none
-      and cursors.chasing is none
+      and cursors.trail.chasing is none
       and board.arrivals.row(arrival) is some(id)
       and @wants(reader, id, arrival) {
     @deferred.row((reader, arrival)) is not none and @is_held(board, reader, arrival)
@@ -66,14 +71,16 @@ fn Readers.pursue(
 
   claim if was_valid and result is none {
     was_due = (old @deferred).row((reader, arrival)) is some(hold)
-      and not board.is_undecided_after(hold.blocker, cursors.resume_end)
-    @work_before(board, reader, cursors.resume_end, board.size)
-        + (if was_due or @dropped_need(old self, reader, arrival) or cursors.chasing is not none {
-          1
-        } else {
-          0
-        })
-      <= (old self).work_before(board, reader, cursors.resume_end, board.size)
+      and not board.is_undecided_after(hold.blocker, cursors.parking.counted)
+    @work_before(board, reader, cursors.parking.counted, board.size)
+        + (if was_due
+            or @dropped_need(old self, reader, arrival)
+            or cursors.trail.chasing is not none {
+              1
+            } else {
+              0
+            })
+      <= (old self).work_before(board, reader, cursors.parking.counted, board.size)
   }
 
   spec was = @search(board, reader, cursors)
@@ -91,7 +98,7 @@ fn Readers.pursue(
     @holds.remove((reader, arrival))
     @needed.remove((reader, arrival))
     @deferred.remove((reader, arrival))
-    proof savings_add_up(old self, self, board, reader, cursors.resume_end, board.size)
+    proof savings_add_up(old self, self, board, reader, cursors.parking.counted, board.size)
     return none
   }
 
@@ -100,7 +107,7 @@ fn Readers.pursue(
     :held(first) => first
   }
 
-  if @parked_for(board, reader, id, cursors.resume_end) is some(pending) {
+  if @parked_for(board, reader, id, cursors.parking.counted) is some(pending) {
     @hold(board, reader, arrival, blocker)
     @deferred.put((reader, arrival), Hold { blocker: pending })
     prove if was_valid and arrival < board.overdue { @keeps_track(board, reader, cursors) }
@@ -108,7 +115,7 @@ fn Readers.pursue(
     prove if was_valid and arrival < board.overdue { @fetches_with_reason(board, reader) }
   } else {
     @trails.put((reader, id), Link { needed_by: none })
-    cursors.chasing = id
+    cursors.trail.chasing = id
     prove if was_valid and arrival < board.overdue { @keeps_track(board, reader, cursors) }
     prove if was_valid and arrival < board.overdue { @parks_with_reason(board, reader, cursors) }
     prove if was_valid and arrival < board.overdue { @fetches_with_reason(board, reader) }
@@ -119,7 +126,7 @@ fn Readers.pursue(
     }
   }
 
-  proof savings_add_up(old self, self, board, reader, cursors.resume_end, board.size)
+  proof savings_add_up(old self, self, board, reader, cursors.parking.counted, board.size)
   none
 }
 
@@ -135,9 +142,9 @@ fn Readers.chase(
   id: RemarkId,
   edit cursors: Cursors,
 ) -> Entry? {
-  proved require cursors.chasing == id
+  proved require cursors.trail.chasing == id
   claim @took_a_step(cursors, result, old self, old cursors, board, reader)
-  claim cursors == Cursors { ..old cursors, chasing: cursors.chasing }
+  claim cursors.only_chased_since(old cursors)
 
   spec was = @search(board, reader, cursors)
   proof a_busy_trail(was)
@@ -145,7 +152,7 @@ fn Readers.chase(
   groups = @groups(reader)
   if not is_owed(@feeds, reader, groups, id) {
     _ = @backtrack(reader, id, edit cursors)
-    proof savings_add_up(old self, self, board, reader, cursors.resume_end, board.size)
+    proof savings_add_up(old self, self, board, reader, cursors.parking.counted, board.size)
     proof a_trail_shrinks(was, @search(board, reader, cursors), id)
     prove if (old self).keeps_track(board, reader, old cursors) {
       @keeps_track(board, reader, cursors)
@@ -168,12 +175,12 @@ fn Readers.chase(
     blocker = try @probe(board, reader, id, blocker, edit cursors)
   }
 
-  prove if board.is_valid() { @may_search(board, reader, blocker, cursors.resume_end) }
+  prove if board.is_valid() { @may_search(board, reader, blocker, cursors.parking.counted) }
   proof a_trail_calls_for_a_gap(was, blocker)
   if not board.remarks.has(blocker) or @trails.has((reader, blocker)) { return :gap(blocker) }
   @trails.put((reader, blocker), Link { needed_by: id })
-  proof a_link_is_progress(old self, self, board, reader, cursors.resume_end, blocker)
-  cursors.chasing = blocker
+  proof a_link_is_progress(old self, self, board, reader, cursors.parking.counted, blocker)
+  cursors.trail.chasing = blocker
   proof a_trail_grows(was, @search(board, reader, cursors))
   none
 }
@@ -181,6 +188,6 @@ fn Readers.chase(
 fn Readers.backtrack(edit self, reader: Name, id: RemarkId, edit cursors: Cursors) -> Link {
   link = @trails.get((reader, id)) else panic("the remark that's being chased is on the trail")
   @trails.remove((reader, id))
-  cursors.chasing = link.needed_by
+  cursors.trail.chasing = link.needed_by
   link
 }

@@ -23,14 +23,12 @@ spec fn Readers.is_due_path(self, board: Board, reader: Name, path: [RemarkId]) 
 }
 
 spec fn Cursors.only_glanced_since(self, was: Cursors) -> Bool {
-  (@suspect is none or @suspect == was.suspect)
-    and self == Cursors {
-      ..was,
-      suspect: @suspect,
-      glanced: @glanced,
-      glanced_back: @glanced_back,
-      quiet_steps: @quiet_steps,
-    }
+  (@glances.suspect is none or @glances.suspect == was.glances.suspect)
+    and self == Cursors { ..was, glances: @glances }
+}
+
+spec fn Cursors.only_suspected_since(self, was: Cursors) -> Bool {
+  self == Cursors { ..was, glances: GlanceCursors { ..was.glances, suspect: @glances.suspect } }
 }
 
 proof fn is_due_by(board: Board, groups: [Name], chain: Chain, id: RemarkId) {

@@ -2,7 +2,7 @@
 part of readers
 
 // How many remarks have been looked at for this reader.
-pub spec fn Readers.looked_at(self, reader: Name) -> Arrival { @cursors_of(reader).offered }
+pub spec fn Readers.looked_at(self, reader: Name) -> Arrival { @cursors_of(reader).news.offered }
 
 // A count that each step raises while there are new remarks. Every 10, one more has been looked at.
 // The exception is a step that adds one of the next new remark's own REMOVED markers.
@@ -10,9 +10,9 @@ pub spec fn Readers.turn(self, board: Board, reader: Name) -> Int {
   claim 10 * @looked_at(reader) <= result < 10 * (@looked_at(reader) + 1)
 
   cursors = @cursors_of(reader)
-  is_next_owed = board.arrivals.row(cursors.offered) is some(id) and @owes(reader, id)
-  10 * cursors.offered
-    + min(cursors.steps_ahead, max_steps_ahead)
+  is_next_owed = board.arrivals.row(cursors.news.offered) is some(id) and @owes(reader, id)
+  10 * cursors.news.offered
+    + min(cursors.news.steps_ahead, max_steps_ahead)
     + if is_next_owed { 0 } else { 1 }
 }
 

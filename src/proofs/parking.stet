@@ -14,10 +14,9 @@ spec fn Readers.is_parked(
   board: Board,
   reader: Name,
   id: RemarkId,
-  resume_end: Decision,
+  counted: Decision,
 ) -> Bool {
-  @parked.row((reader, id)) is some(parking)
-    and board.is_undecided_after(parking.pending, resume_end)
+  @parked.row((reader, id)) is some(parking) and board.is_undecided_after(parking.pending, counted)
 }
 
 spec fn Readers.may_search(
@@ -25,11 +24,11 @@ spec fn Readers.may_search(
   board: Board,
   reader: Name,
   id: RemarkId,
-  resume_end: Decision,
+  counted: Decision,
 ) -> Bool {
   @lacks(board, reader, id)
     and not board.awaits_decision(id)
-    and not @is_parked(board, reader, id, resume_end)
+    and not @is_parked(board, reader, id, counted)
 }
 
 spec fn Readers.each_parked_one_waits(self, board: Board, reader: Name) -> Bool {
@@ -39,13 +38,13 @@ spec fn Readers.each_parked_one_waits(self, board: Board, reader: Name) -> Bool 
 }
 
 spec fn Readers.parks_with_reason(self, board: Board, reader: Name, cursors: Cursors) -> Bool {
-  cursors.resume_from <= cursors.resume_end <= board.decided
+  cursors.parking.handled <= cursors.parking.counted <= board.decided
     and @each_parked_one_waits(board, reader)
     and (every id: RemarkId {
       if @spreading.row((reader, id)) is some(parking) {
         board.remarks.row(id) is not none
           and @waits_on(board, reader, id, parking.pending)
-          and board.is_undecided_after(parking.pending, cursors.resume_end)
+          and board.is_undecided_after(parking.pending, cursors.parking.counted)
       }
     })
     and (every id: RemarkId, blocker: RemarkId {
@@ -58,7 +57,7 @@ spec fn Readers.parks_with_reason(self, board: Board, reader: Name, cursors: Cur
         arrival < board.overdue
           and board.arrivals.row(arrival) is some(id)
           and @waits_on(board, reader, id, hold.blocker)
-          and board.is_undecided_after(hold.blocker, cursors.resume_from)
+          and board.is_undecided_after(hold.blocker, cursors.parking.handled)
       }
     }
 }

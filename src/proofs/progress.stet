@@ -67,13 +67,13 @@ spec fn Readers.will_wake(
 
 // Whether some later step will look at each remark that the reader wants.
 spec fn Readers.keeps_track(self, board: Board, reader: Name, cursors: Cursors) -> Bool {
-  @waves.count_in(:under(reader)) <= cursors.woken + cursors.heard
-    and cursors.woken <= @feeds.size(reader)
-    and cursors.heard <= board.decided
-    and cursors.settled <= cursors.offered <= board.size
-    and cursors.settled <= board.overdue
-    and cursors.recheck_end <= board.size
-    and (if cursors.suspect is some(arrival) { arrival < board.size })
+  @waves.count_in(:under(reader)) <= cursors.lanes.woken + cursors.lanes.heard
+    and cursors.lanes.woken <= @feeds.size(reader)
+    and cursors.lanes.heard <= board.decided
+    and cursors.trail.settled <= cursors.news.offered <= board.size
+    and cursors.trail.settled <= board.overdue
+    and cursors.joining.changed_at <= board.size
+    and (if cursors.glances.suspect is some(arrival) { arrival < board.size })
     and (every id: RemarkId {
       @waves.row((reader, id)) is none or @feeds.has_gone_out(reader, id) or board.was_rejected(id)
     })
@@ -87,13 +87,13 @@ spec fn Readers.keeps_track(self, board: Board, reader: Name, cursors: Cursors) 
       if board.arrivals.row(arrival) is some(id)
           and @wants(reader, id, arrival)
           and @needed.row((reader, arrival)) is not some(:queued(_)) {
-        (arrival >= cursors.settled
+        (arrival >= cursors.trail.settled
             or @deferred.row((reader, arrival)) is not none
             or @needed.row((reader, arrival)) is some(:unsettled))
-          and (arrival >= cursors.offered
-            or cursors.recheck_from <= arrival < cursors.recheck_end
+          and (arrival >= cursors.news.offered
+            or cursors.joining.swept <= arrival < cursors.joining.changed_at
             or @trails.row((reader, id))?.skipped == arrival
-            or @will_wake(board, reader, arrival, cursors.woken, cursors.heard))
+            or @will_wake(board, reader, arrival, cursors.lanes.woken, cursors.lanes.heard))
       }
     }
 }
@@ -105,7 +105,7 @@ spec fn Readers.will_bring_the_rest(self, board: Board, reader: Name, cursors: C
         and @owes(reader, id)
         and @leaves_out(reader, id, arrival)
         and arrival >= @start(reader, id.group) {
-      cursors.recheck_from <= arrival < cursors.recheck_end
+      cursors.joining.swept <= arrival < cursors.joining.changed_at
     }
   }
 }
@@ -175,18 +175,20 @@ proof fn a_step_is_saved(was: Readers, stepped: Readers, now: Readers, board: Bo
 
   claim now.work_at(board, reader, cursors) <= stepped.work_at(board, reader, cursors)
 
-  savings_add_up(stepped, now, board, reader, cursors.resume_end, board.size)
+  savings_add_up(stepped, now, board, reader, cursors.parking.counted, board.size)
   others_stay_on_course(was, now, board, reader)
 }
 
 spec fn Readers.has_steps(self, board: Board, reader: Name) -> Bool {
   cursors = @cursors_of(reader)
-  cursors.offered < board.size or cursors.is_sweeping() or @has_older_steps(board, reader, cursors)
+  cursors.news.offered < board.size
+    or cursors.joining.is_sweeping()
+    or @has_older_steps(board, reader, cursors)
 }
 
 spec fn Readers.has_older_steps(self, board: Board, reader: Name, cursors: Cursors) -> Bool {
-  cursors.woken < @feeds.size(reader)
-    or cursors.heard < board.decided
+  cursors.lanes.woken < @feeds.size(reader)
+    or cursors.lanes.heard < board.decided
     or cursors.is_behind(board)
     or (any id: RemarkId { @waves.row((reader, id)) is not none })
     or (any id: RemarkId { @spreading.row((reader, id)) is not none })
@@ -247,7 +249,7 @@ proof fn sending_for_is_safe(
     prove now.keeps_trail_of(was, board, reader)
   }
 
-  savings_add_up(was, now, board, reader, cursors.resume_end, board.size)
+  savings_add_up(was, now, board, reader, cursors.parking.counted, board.size)
 }
 
 // What each kind of step promises, where `found` is the entry that it returns.
@@ -266,7 +268,7 @@ spec fn Readers.took_a_step(
     and if was_valid {
       @is_on_course(board, reader, cursors)
         and @keeps_trail_of(was, board, reader)
-        and @let_through(was, board, reader, was_at.offered, cursors.offered)
+        and @let_through(was, board, reader, was_at.news.offered, cursors.news.offered)
         and @has_less_work(cursors, was, was_at, board, reader, found)
         and (if found is some(entry) { is_called_for(board, @subscription(reader), entry.id()) })
         and if found is some(:gap(id)) {

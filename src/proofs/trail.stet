@@ -11,7 +11,7 @@ spec data Search {
 }
 
 spec fn Readers.search(self, board: Board, reader: Name, cursors: Cursors) -> Search {
-  Search { trails: @trails, board, reader, groups: @groups(reader), chasing: cursors.chasing }
+  Search { trails: @trails, board, reader, groups: @groups(reader), chasing: cursors.trail.chasing }
 }
 
 spec fn Search.link(self, id: RemarkId) -> Link? {
@@ -36,6 +36,10 @@ spec fn Search.follows(self, ids: [RemarkId]) -> Bool {
 spec fn Search.is_valid(self) -> Bool {
   opaque
   any chain: Chain { @follows(chain.ids) }
+}
+
+spec fn Cursors.only_chased_since(self, was: Cursors) -> Bool {
+  self == Cursors { ..was, trail: TrailCursors { ..was.trail, chasing: @trail.chasing } }
 }
 
 proof fn is_valid_by(search: Search, chain: Chain) {

@@ -7,25 +7,25 @@ pub spec fn Readers.work_left(self, board: Board, reader: Name) -> Int {
 }
 
 spec fn Readers.work_at(self, board: Board, reader: Name, cursors: Cursors) -> Int {
-  @work_before(board, reader, cursors.resume_end, board.size)
-    + max(board.size - cursors.offered, 0)
-    + max(board.size - cursors.previewed, 0)
-    + max(board.overdue - cursors.settled, 0)
-    + max(cursors.recheck_end - cursors.recheck_from, 0)
-    + max(cursors.recheck_end - cursors.revisited, 0)
-    + max(cursors.recheck_end - cursors.carried, 0)
-    + 2 * max(@feeds.size(reader) - cursors.woken, 0)
+  @work_before(board, reader, cursors.parking.counted, board.size)
+    + max(board.size - cursors.news.offered, 0)
+    + max(board.size - cursors.news.previewed, 0)
+    + max(board.overdue - cursors.trail.settled, 0)
+    + max(cursors.joining.changed_at - cursors.joining.swept, 0)
+    + max(cursors.joining.changed_at - cursors.joining.holds_updated, 0)
+    + max(cursors.joining.changed_at - cursors.joining.finished, 0)
+    + 2 * max(@feeds.size(reader) - cursors.lanes.woken, 0)
     + @waves.count_in(:under(reader))
-    + 2 * max(board.decided - cursors.heard, 0)
-    + max(board.decided - cursors.resume_from, 0)
-    + if cursors.resume_end < board.decided { 7 * board.size + 1 } else { 0 }
+    + 2 * max(board.decided - cursors.lanes.heard, 0)
+    + max(board.decided - cursors.parking.handled, 0)
+    + if cursors.parking.counted < board.decided { 7 * board.size + 1 } else { 0 }
 }
 
 spec fn Readers.work_before(
   self,
   board: Board,
   reader: Name,
-  resume_end: Decision,
+  counted: Decision,
   end: Arrival,
 ) -> Int {
   claim 0 <= result <= 142 * end
@@ -33,7 +33,7 @@ spec fn Readers.work_before(
   if end == 0 {
     0
   } else {
-    @work_before(board, reader, resume_end, end - 1) + @work_for(board, reader, resume_end, end - 1)
+    @work_before(board, reader, counted, end - 1) + @work_for(board, reader, counted, end - 1)
   }
 }
 
@@ -43,7 +43,7 @@ spec fn Readers.work_for(
   self,
   board: Board,
   reader: Name,
-  resume_end: Decision,
+  counted: Decision,
   arrival: Arrival,
 ) -> Int {
   claim 0 <= result <= 142
@@ -51,7 +51,7 @@ spec fn Readers.work_for(
   id = board.arrivals.row(arrival) else return 0
   remark = board.remarks.row(id) else return 0
   is_due = @deferred.row((reader, arrival)) is some(hold)
-    and not board.is_undecided_after(hold.blocker, resume_end)
+    and not board.is_undecided_after(hold.blocker, counted)
   fetching = match @needed.row((reader, arrival)) {
     none => if @owes(reader, id) { 2 } else { 0 }
     some(:queued(_)) => 2
@@ -59,7 +59,7 @@ spec fn Readers.work_for(
     some(:held) => 0
   }
 
-  own = @search_work(board, reader, resume_end, id)
+  own = @search_work(board, reader, counted, id)
     + fetching
     + (if is_due { 1 } else { 0 })
     + if @owes(reader, id) { 3 } else { 0 }
@@ -75,13 +75,13 @@ spec fn Readers.search_work(
   self,
   board: Board,
   reader: Name,
-  resume_end: Decision,
+  counted: Decision,
   id: RemarkId,
 ) -> Int {
   is_looped = @looped.row((reader, id)) is not none
   searching = if @is_on_trail(reader, id) {
     if is_looped { 3 } else { 5 }
-  } else if @owes(reader, id) and not @is_parked(board, reader, id, resume_end) {
+  } else if @owes(reader, id) and not @is_parked(board, reader, id, counted) {
     if is_looped { 4 } else { 6 }
   } else {
     if is_looped { 2 } else { 0 }
@@ -124,26 +124,25 @@ proof fn savings_add_up(
   now: Readers,
   board: Board,
   reader: Name,
-  resume_end: Decision,
+  counted: Decision,
   end: Arrival,
 ) {
   spec none_grew = every arrival in 0..end {
-    now.work_for(board, reader, resume_end, arrival)
-      <= was.work_for(board, reader, resume_end, arrival)
+    now.work_for(board, reader, counted, arrival) <= was.work_for(board, reader, counted, arrival)
   }
 
-  spec saving = was.work_before(board, reader, resume_end, end)
-    - now.work_before(board, reader, resume_end, end)
+  spec saving =
+    was.work_before(board, reader, counted, end) - now.work_before(board, reader, counted, end)
   claim if none_grew { saving >= 0 }
   claim if none_grew {
     every arrival in 0..end {
       saving
-        >= was.work_for(board, reader, resume_end, arrival)
-          - now.work_for(board, reader, resume_end, arrival)
+        >= was.work_for(board, reader, counted, arrival)
+          - now.work_for(board, reader, counted, arrival)
     }
   }
 
-  if end > 0 { savings_add_up(was, now, board, reader, resume_end, end - 1) }
+  if end > 0 { savings_add_up(was, now, board, reader, counted, end - 1) }
 }
 
 // When more decisions count, each remark may have to be searched and taken up again.
@@ -151,14 +150,14 @@ proof fn decisions_add_little(
   readers: Readers,
   board: Board,
   reader: Name,
-  resume_end: Decision,
+  counted: Decision,
   end: Arrival,
 ) {
   claim readers.work_before(board, reader, board.decided, end)
-    <= readers.work_before(board, reader, resume_end, end) + 7 * end
+    <= readers.work_before(board, reader, counted, end) + 7 * end
 
   if end > 0 {
-    decisions_add_little(readers, board, reader, resume_end, end - 1)
+    decisions_add_little(readers, board, reader, counted, end - 1)
   }
 }
 
@@ -182,7 +181,7 @@ proof fn a_link_is_progress(
   now: Readers,
   board: Board,
   reader: Name,
-  resume_end: Decision,
+  counted: Decision,
   id: RemarkId,
 ) {
   require identical(now, Readers { ..was, trails: now.trails }),
@@ -190,12 +189,12 @@ proof fn a_link_is_progress(
   require now.is_on_trail(reader, id),
     not was.is_on_trail(reader, id),
     board.remarks.row(id) is not none
-  claim if board.is_valid() and was.may_search(board, reader, id, resume_end) {
-    now.work_before(board, reader, resume_end, board.size)
-      < was.work_before(board, reader, resume_end, board.size)
+  claim if board.is_valid() and was.may_search(board, reader, id, counted) {
+    now.work_before(board, reader, counted, board.size)
+      < was.work_before(board, reader, counted, board.size)
   }
 
-  savings_add_up(was, now, board, reader, resume_end, board.size)
+  savings_add_up(was, now, board, reader, counted, board.size)
 }
 
 proof fn a_line_is_progress(was: Readers, now: Readers, board: Board, reader: Name, entry: Entry) {
@@ -212,15 +211,14 @@ proof fn a_line_is_progress(was: Readers, now: Readers, board: Board, reader: Na
 
   claim now.work_left(board, reader) < was.work_left(board, reader)
 
-  resume_end = was.cursors_of(reader).resume_end
+  counted = was.cursors_of(reader).parking.counted
   prove every arrival in 0..board.size {
-    now.work_for(board, reader, resume_end, arrival)
-        <= was.work_for(board, reader, resume_end, arrival)
+    now.work_for(board, reader, counted, arrival) <= was.work_for(board, reader, counted, arrival)
       and if board.arrivals.row(arrival) is some(id)
           and (entry == :remark(id)
             or (entry is :gap(missing) | :removed(missing) and names(board, id, missing))) {
-              now.work_for(board, reader, resume_end, arrival) + 3
-                <= was.work_for(board, reader, resume_end, arrival)
+              now.work_for(board, reader, counted, arrival) + 3
+                <= was.work_for(board, reader, counted, arrival)
             }
   } by {
     if board.arrivals.row(arrival) is some(id) and board.remarks.row(id) is some(remark) {
@@ -228,7 +226,7 @@ proof fn a_line_is_progress(was: Readers, now: Readers, board: Board, reader: Na
     }
   }
 
-  savings_add_up(was, now, board, reader, resume_end, board.size)
+  savings_add_up(was, now, board, reader, counted, board.size)
   if entry is :gap(missing) {
     prove any id: RemarkId { names(board, id, missing) }
   }

@@ -14,18 +14,17 @@ table Lane   | next: Lane {
 // those came before it. Waves take turns, so that a large one doesn't hold up a small one.
 type Wave = Position
 
-// A line that has gone out, or a rejected remark, whose held replies are still to be looked at.
-data Question { wave: Wave, position: Position, is_from_rejection: Bool = false }
+type WaveLane = Lane where it is :questions | :rejections
 
-data QuestionIndexes {
-  queue: store.Index<(Name, Wave, Position)>,
-  rejections: store.Index<(Name, Wave, Position)>,
-}
+// A line that has gone out, or a rejected remark, whose held replies are still to be looked at.
+data Question { lane: WaveLane, wave: Wave, position: Position }
+
+// A key can't hold a Lane, so it has the lane's number. The index is rebuilt at each start.
+data QuestionIndexes { queue: store.Index<(Name, Int, Wave, Position)> }
 
 QuestionIndexes is store.Indexes<(Name, RemarkId), Question> {
   fn add_keys(edit self, key: (Name, RemarkId), question: Question) {
-    place = (key.0, question.wave, question.position)
-    if question.is_from_rejection { @rejections.add(place) } else { @queue.add(place) }
+    @queue.add((key.0, Int(question.lane), question.wave, question.position))
   }
 }
 
@@ -57,7 +56,7 @@ fn Readers.queue_question(edit self, board: Board, reader: Name, edit cursors: C
   id = entry.id()
   if first_held_for(@holds, reader, id) is not none and not @waves.has((reader, id)) {
     cause = @question_that_freed(board, reader, id)
-      else Question { wave: cursors.lanes.new_wave(), position }
+      else Question { lane: :questions, wave: cursors.lanes.new_wave(), position }
     @waves.put((reader, id), Question { ..cause, position })
   }
 
@@ -99,11 +98,7 @@ fn Readers.hear_decision(edit self, board: Board, reader: Name, edit cursors: Cu
     cursors.glances.suspect = board.arrival_of(id)
     if board.is_rejected(id) {
       wave = cursors.lanes.new_wave()
-      @waves.put((reader, id), Question {
-        wave,
-        position: cursors.lanes.woken,
-        is_from_rejection: true,
-      })
+      @waves.put((reader, id), Question { lane: :rejections, wave, position: cursors.lanes.woken })
     }
   }
 
@@ -138,64 +133,39 @@ fn Readers.task_in(self, reader: Name, lane: Lane, cursors: Cursors) -> Task? {
     none => if lane is :backlog {
       every arrival: Arrival { @needed.row((reader, arrival)) is not some(:queued(_)) }
     } else {
-      every id: RemarkId {
-        @waves.row((reader, id))?.is_from_rejection != (lane is :rejections)
-      }
+      every id: RemarkId { @waves.row((reader, id))?.lane != lane }
     }
   }
 
   match lane {
-    :questions => @next_question(reader, false, cursors.lanes.next_wave)
-    :rejections => @next_question(reader, true, cursors.lanes.next_rejection)
+    :questions => @next_question(reader, lane, cursors.lanes.next_wave)
+    :rejections => @next_question(reader, lane, cursors.lanes.next_rejection)
     :backlog => @next_to_fetch(reader, cursors.lanes.next_fetch)
   }
 }
 
-// Finds the earliest question of the wave whose turn it is.
-fn Readers.next_question(self, reader: Name, is_from_rejection: Bool, next_wave: Wave) -> Task? {
+// Finds the earliest question of the wave whose turn it is. After the last wave comes the first.
+fn Readers.next_question(self, reader: Name, lane: Lane, next_wave: Wave) -> Task? {
   claim match result {
     some(task) => @has_task(reader, task)
-    none => every id: RemarkId {
-      @waves.row((reader, id))?.is_from_rejection != is_from_rejection
-    }
+    none => every id: RemarkId { @waves.row((reader, id))?.lane != lane }
   }
 
   if @waves.size() == 0 { return none }
-  rows = if is_from_rejection {
-    @waves.all_by(it => it.rejections).from((reader, next_wave)).limit(1).to_list()
-  } else {
-    @waves.all_by(it => it.queue).from((reader, next_wave)).limit(1).to_list()
-  }
-
-  if rows.first() is some(((owner, id), question)) and owner == reader {
-    return :wake(id, question)
-  }
-
-  if is_from_rejection { @first_rejection(reader) } else { @first_question(reader) }
+  @first_question(reader, lane, start: next_wave) else @first_question(reader, lane)
 }
 
-fn Readers.first_question(self, reader: Name) -> Task? {
+fn Readers.first_question(self, reader: Name, lane: Lane, start: Wave? = none) -> Task? {
   claim match result {
     some(task) => @has_task(reader, task)
-    none => every id: RemarkId {
-      if @waves.row((reader, id)) is some(question) { question.is_from_rejection }
+    none => if start is none {
+      every id: RemarkId { @waves.row((reader, id))?.lane != lane }
     }
   }
 
-  rows = @waves.all_by(it => it.queue).under(reader).limit(1).to_list()
-  ((_, id), question) = try rows.first()
-  :wake(id, question)
-}
-
-fn Readers.first_rejection(self, reader: Name) -> Task? {
-  claim match result {
-    some(task) => @has_task(reader, task)
-    none => every id: RemarkId {
-      if @waves.row((reader, id)) is some(question) { not question.is_from_rejection }
-    }
-  }
-
-  rows = @waves.all_by(it => it.rejections).under(reader).limit(1).to_list()
+  var queue = @waves.all_by(it => it.queue).under((reader, Int(lane)))
+  if start is some(wave) { queue = queue.from((reader, Int(lane), wave)) }
+  rows = queue.limit(1).to_list()
   ((_, id), question) = try rows.first()
   :wake(id, question)
 }
@@ -262,13 +232,9 @@ fn Readers.wake(
 fn LaneCursors.begin_turn(edit self, task: Task) {
   @is_mid_turn = true
   match task {
-    :wake(_, question) if question.is_from_rejection => {
-      @lane = :rejections
-      @next_rejection = question.wave
-    }
     :wake(_, question) => {
-      @lane = :questions
-      @next_wave = question.wave
+      @lane = question.lane
+      if @lane is :questions { @next_wave = question.wave } else { @next_rejection = question.wave }
     }
     :fetch(_, place) => {
       @lane = :backlog

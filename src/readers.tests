@@ -1057,3 +1057,9 @@ test "each of an older build's cursors goes to its own job" {
   expect glances.suspect == 16 and [glances.glanced, glances.quiet_steps] == [17, 18]
   expect glances.glanced_back == Span { start: 19, end: 20 }
 }
+
+test "an older build's question keeps its lane and its place" {
+  (is_from_rejection, lane) = each((false, Lane.questions), (true, Lane.rejections))
+  expect Question.upgrade(QuestionV1 { wave: 1, position: 2, is_from_rejection })
+    == Question { lane, wave: 1, position: 2 }
+}

@@ -64,3 +64,16 @@ Cursors is store.Row {
     }
   }
 }
+
+data QuestionV1 { wave: Wave, position: Position, is_from_rejection: Bool = false }
+
+QuestionV1 is store.Row
+
+Question is store.Row {
+  version = 2
+
+  fn upgrade(take old: QuestionV1) -> Question {
+    lane: WaveLane = if old.is_from_rejection { :rejections } else { :questions }
+    Question { lane, wave: old.wave, position: old.position }
+  }
+}

@@ -10,6 +10,10 @@ part of readers
 // How many holds one step may go through.
 const max_holds_per_step = 8
 
+// The end of a sweep takes turns with new remarks. So few can't delay today's discussion, and a
+// small board is then read in the order that it was written.
+const short_sweep = 8
+
 // Each pass has a cursor, which runs up to `changed_at`.
 data JoiningCursors {
   changed_at: Arrival = 0,  // the board's size when the groups last changed
@@ -21,6 +25,8 @@ data JoiningCursors {
 fn JoiningCursors.is_updating_holds(self) -> Bool { @holds_updated < @changed_at }
 
 fn JoiningCursors.is_sweeping(self) -> Bool { @swept < @changed_at }
+
+fn JoiningCursors.is_nearly_swept(self) -> Bool { 0 < @changed_at - @swept <= short_sweep }
 
 // ## Changing groups
 

@@ -4,6 +4,10 @@ part of readers
 // How many steps of work on other remarks may go ahead of the next new one.
 const max_steps_ahead = 8
 
+// A new remark may be overtaken if it needs more REMOVED markers than this. Up to that, they delay
+// the next one by no more than other work may, so it's better to keep the order.
+const few_markers = 8
+
 data NewsCursors {
   offered: Arrival = 0,    // Each remark before this is released, held, chased or passed over.
   previewed: Arrival = 0,  // Each new remark before this has had its chance to overtake.
@@ -59,14 +63,14 @@ fn Readers.preview(edit self, board: Board, reader: Name, edit cursors: Cursors)
   none
 }
 
-// Whether a remark is ready, but its REMOVED markers would take more than a turn's steps.
+// Whether a remark is ready, but has more than a few REMOVED markers to go out ahead of it.
 fn Readers.needs_many_markers(self, board: Board, reader: Name, arrival: Arrival) -> Bool {
-  if board.decided <= max_steps_ahead { return false }  // This saves reading the disk.
+  if board.decided <= few_markers { return false }  // This saves reading the disk.
   id = board.id_at(arrival)
   dependencies = board.remark(id).dependencies
-  if dependencies.size <= max_steps_ahead { return false }
+  if dependencies.size <= few_markers { return false }
   groups = @groups(reader)
   is_owed(@feeds, reader, groups, id)
-    and dependencies.count(each => is_awaited(@feeds, reader, groups, each)) > max_steps_ahead
+    and dependencies.count(each => is_awaited(@feeds, reader, groups, each)) > few_markers
     and @readiness(board, reader, id) is :ready(_)
 }

@@ -19,6 +19,9 @@ import ./remarks { Arrival, Board, Decision, Name, RemarkId, Version }
 // How many steps in a row one change may spend on setting remarks aside.
 const max_steps_aside = 40
 
+// With no more holds than this, a reader sets them aside too quickly to keep a request waiting.
+const few_holds = 40
+
 // How far each job has got for one reader. Each field is named for the file that does the job.
 data Cursors {
   news: NewsCursors = NewsCursors {},
@@ -34,7 +37,7 @@ fn Cursors.is_behind(self, board: Board) -> Bool {
     or @trail.settled < board.overdue
     or @parking.handled < board.decided
     or @joining.is_updating_holds()
-    or 0 < @joining.changed_at - @joining.swept <= max_steps_ahead
+    or @joining.is_nearly_swept()
 }
 
 pub type Readers {
@@ -84,7 +87,7 @@ fn Readers.has_older_work(self, board: Board, reader: Name, cursors: Cursors) ->
 // Setting aside a lot that's held for a teacher keeps every reader busy at once. Each then gives
 // way sooner, so that no request waits long for its turn.
 pub fn Readers.patience(self, board: Board, reader: Name) -> Size? {
-  is_much_held = board.queue_size() > 0 and @holds.count_under(reader) > max_steps_aside
+  is_much_held = board.queue_size() > 0 and @holds.count_under(reader) > few_holds
   if is_much_held { max_steps_aside } else { none }
 }
 

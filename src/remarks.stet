@@ -259,6 +259,8 @@ pub fn Board.id_decided(self, decision: Decision) -> RemarkId {
 
 pub fn Board.queue_size(self) -> Size { @queue.size() }
 
+pub fn Board.has_ever_queued(self) -> Bool { @last_ticket > 0 }
+
 // This is the only way to the text of a pending remark.
 pub fn Board.queue_after(self, seen: Ticket, max_count: Size) -> List<Queued> {
   claim every queued in result {

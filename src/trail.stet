@@ -171,7 +171,9 @@ fn Readers.chase(
     :held(first) => first
   }
 
-  if board.last_ticket > 0 {
+  // Probing reads the dependencies again and searches each loop twice, which is wasted if nothing
+  // can be parked. An empty queue doesn't show that, since parking outlasts a decision.
+  if board.has_ever_queued() {
     blocker = try @probe(board, reader, id, blocker, edit cursors)
   }
 

@@ -166,47 +166,53 @@ fn Subscription.earlier_in(
   wanted: GroupList,
   now: Arrival,
   passes: JoiningCursors,
-) -> Map<Name, Span> {
+) -> Map<Name, Earlier> {
   claim every group: Name {
-    span = @still_to_bring(group, now, passes)
-    is_kept = wanted.groups.has(group) and span.start < span.end and not wanted.from_now.has(group)
-    result.get(group) == if is_kept { some(span) } else { none }
+    rest = @still_to_bring(group, now, passes)
+    is_kept = wanted.groups.has(group)
+      and rest.arrivals.start < rest.arrivals.end
+      and not wanted.from_now.has(group)
+    result.get(group) == if is_kept { some(rest) } else { none }
   }
 
-  var earlier = Map<Name, Span>()
+  var earlier = Map<Name, Earlier>()
   for index, group in wanted.groups {
     invariant every each: Name {
       its = @still_to_bring(each, now, passes)
-      is_kept =
-        wanted.groups[..index].has(each) and its.start < its.end and not wanted.from_now.has(each)
+      is_kept = wanted.groups[..index].has(each)
+        and its.arrivals.start < its.arrivals.end
+        and not wanted.from_now.has(each)
       earlier.get(each) == if is_kept { some(its) } else { none }
     }
 
-    span = @still_to_bring(group, now, passes)
-    if span.start < span.end and not wanted.from_now.has(group) { earlier[group] = span }
+    rest = @still_to_bring(group, now, passes)
+    if rest.arrivals.start < rest.arrivals.end and not wanted.from_now.has(group) {
+      earlier[group] = rest
+    }
   }
 
   earlier
 }
 
-fn Subscription.still_to_bring(self, group: Name, now: Arrival, passes: JoiningCursors) -> Span {
-  if not @groups.has(group) { return Span { end: now } }
-  if @starts.get(group) is some(end) { return Span { end } }
-  span = @earlier.get(group) else Span {}
-  reached = if span.was_begun() { passes.finished } else { passes.swept }
-  Span { ..span, start: max(span.start, reached) }
+fn Subscription.still_to_bring(self, group: Name, now: Arrival, passes: JoiningCursors) -> Earlier {
+  if not @groups.has(group) { return Earlier { arrivals: Span { end: now } } }
+  if @starts.get(group) is some(end) { return Earlier { arrivals: Span { end } } }
+  earlier = @earlier.get(group) else return Earlier {}
+  reached = if earlier.was_begun { passes.finished } else { passes.swept }
+  if reached <= earlier.arrivals.start { return earlier }
+  Earlier { arrivals: Span { ..earlier.arrivals, start: reached }, was_begun: true }
 }
 
 fn Subscription.first_to_finish(self) -> Arrival? {
-  @earlier.values().filter(span => span.was_begun()).map(span => span.start).min()
+  @earlier.values().filter(each => each.was_begun).map(each => each.arrivals.start).min()
 }
 
 // ## Going back over older remarks
 
 fn Readers.is_earlier(self, board: Board, reader: Name, id: RemarkId) -> Bool {
-  @subscription(reader).earlier.get(id.group) is some(span)
+  @subscription(reader).earlier.get(id.group) is some(earlier)
     and board.arrival_of(id) is some(arrival)
-    and arrival < span.end
+    and arrival < earlier.arrivals.end
 }
 
 fn Readers.holds_from(self, reader: Name, start: Arrival) -> List<((Name, Arrival), Hold)> {
@@ -274,13 +280,17 @@ fn Readers.finish_begun_groups(
   }
 
   id = board.id_at(cursors.joining.finished)
-  if @old_remarks(reader, id.group).was_begun()
-      and @is_to_bring(reader, id, cursors.joining.finished) {
+  if @was_begun(reader, id.group) and @is_to_bring(reader, id, cursors.joining.finished) {
     if @bring(board, reader, id, cursors.joining.finished, cursors) is some(entry) { return entry }
   }
 
   cursors.joining.finished += 1
   none
+}
+
+fn Readers.was_begun(self, reader: Name, group: Name) -> Bool {
+  @subscriptions.read(reader, subscription => subscription.earlier.get(group)?.was_begun == true)
+    else false
 }
 
 // Looks again at the next of all the remarks that had arrived when the groups changed.

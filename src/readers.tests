@@ -1063,3 +1063,9 @@ test "an older build's question keeps its lane and its place" {
   expect Question.upgrade(QuestionV1 { wave: 1, position: 2, is_from_rejection })
     == Question { lane, wave: 1, position: 2 }
 }
+
+test "an older build's earlier remarks were begun unless they start at 0" {
+  (start, was_begun) = each((0, false), (1, true))
+  expect Earlier.upgrade(Span { start, end: 5 })
+    == Earlier { arrivals: Span { start, end: 5 }, was_begun }
+}

@@ -11,8 +11,8 @@ pub data GroupList { version: Version, groups: Groups, from_now: List<Name> = []
 pub data Subscription {
   version: Version = 0,
   groups: Groups = [],
-  starts: Map<Name, Arrival> = Map(),  // Each `+` group's backlog is what arrived before this.
-  earlier: Map<Name, Span> = Map(),    // for each group that was joined without a `+`
+  starts: Map<Name, Arrival> = Map(),   // Each `+` group's backlog is what arrived before this.
+  earlier: Map<Name, Earlier> = Map(),  // for each group that was joined without a `+`
 }
 
 // The arrivals from `start` to just before `end`.
@@ -20,8 +20,11 @@ pub data Span { start: Arrival = 0, end: Arrival = 0 }
 
 fn Span.has(self, arrival: Arrival) -> Bool { @start <= arrival < @end }
 
-// Whether these earlier remarks were already going out when the groups last changed.
-fn Span.was_begun(self) -> Bool { @start > 0 }
+// A joined group's earlier remarks that were still to be brought when the groups last changed.
+pub data Earlier {
+  arrivals: Span = Span {},
+  was_begun: Bool = false,  // A pass had started on them, so they go ahead of a newer group's.
+}
 
 fn Subscription.lists(self, group: Name) -> Bool { @groups.has(group) or @starts.has(group) }
 
@@ -40,7 +43,7 @@ pub fn Readers.start(self, reader: Name, group: Name) -> Arrival {
 fn Readers.old_remarks(self, reader: Name, group: Name) -> Span {
   found = @subscriptions.read(reader, subscription => {
     if subscription.starts.get(group) is some(end) { return Span { end } }
-    subscription.earlier.get(group) else Span {}
+    subscription.earlier.get(group)?.arrivals else Span {}
   })
 
   found else Span {}

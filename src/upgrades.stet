@@ -77,3 +77,14 @@ Question is store.Row {
     Question { lane, wave: old.wave, position: old.position }
   }
 }
+
+pub Span is store.Row
+
+pub Earlier is store.Row {
+  version = 2
+
+  // These were just a span, which started at 0 until a pass had begun on them.
+  fn upgrade(take old: Span) -> Earlier {
+    Earlier { arrivals: Span { start: old.start, end: old.end }, was_begun: old.start > 0 }
+  }
+}

@@ -11,7 +11,7 @@ spec fn Subscription.is_old(self, group: Name, arrival: Arrival) -> Bool {
   opaque
   match @starts.get(group) {
     some(start) => arrival < start
-    none => @earlier.get(group) is some(span) and span.start <= arrival < span.end
+    none => @earlier.get(group) is some(its) and its.arrivals.start <= arrival < its.arrivals.end
   }
 }
 

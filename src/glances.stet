@@ -10,14 +10,40 @@ const max_glance_size = 16
 
 const max_glances_per_end = 4
 
-// Until a reader has waited for this many steps, overdue conversations keep their order.
+// A quiet spell is a run of steps that send nothing, while a remark is pending or the board is
+// being swept. A long one shows that the older work is stalled, so glances and new remarks may stop
+// giving way to it. Until then, overdue conversations keep their order.
 const max_quiet_steps = 16
 
 data GlanceCursors {
-  suspect: Arrival? = none,  // a remark whose hold has just changed, so that it may need a GAP
-  glanced: Arrival = 0,  // Each overdue remark before this has had a glance.
+  suspect: Arrival? = none,      // a remark whose hold has just changed, so that it may need a GAP
+  glanced: Arrival = 0,          // Each overdue remark before this has had a glance.
   glanced_back: Span = Span {},  // So has each of these.
-  quiet_steps: Size = 0,  // since the last line, leaving out a joined group's earlier remarks
+  quiet_steps: Size = 0,         // how long the quiet spell has lasted
+}
+
+fn GlanceCursors.is_long_quiet(self) -> Bool { @quiet_steps >= max_quiet_steps }
+
+fn GlanceCursors.end_quiet_spell(edit self) { @quiet_steps = 0 }
+
+// A line that hasn't been heard yet may end the spell.
+fn Readers.is_older_work_stalled(self, reader: Name, cursors: Cursors) -> Bool {
+  cursors.glances.is_long_quiet() and cursors.lanes.woken == @feeds.size(reader)
+}
+
+// Any line does, except a joined group's earlier remark that a lane or the trail sent. Those go
+// ahead of `settle`, so without glances, a long conversation among them would hold up today's gaps.
+fn Readers.ends_quiet_spell(
+  self,
+  board: Board,
+  reader: Name,
+  entry: Entry,
+  cursors: Cursors,
+) -> Bool {
+  is_ahead_of_gaps = cursors.lanes.is_mid_turn or cursors.trail.chasing is not none
+  not (cursors.joining.is_sweeping()
+    and is_ahead_of_gaps
+    and @is_earlier(board, reader, entry.id()))
 }
 
 // Returns a remark whose GAP is due.
@@ -33,7 +59,7 @@ fn Readers.glance(self, board: Board, reader: Name, edit cursors: Cursors) -> Re
       return id
     }
 
-    if cursors.glances.quiet_steps < max_quiet_steps {
+    if not cursors.glances.is_long_quiet() {
       cursors.glances.quiet_steps += 1
     } else if @glance_ahead(board, reader, edit cursors) is some(id) {
       return id

@@ -46,13 +46,19 @@ data LaneCursors {
 fn LaneCursors.new_wave(self) -> Wave { @woken + @heard }
 
 // Puts the feed's next entry in a wave, if any remark is held for it and its marker isn't in one.
-fn Readers.queue_question(edit self, board: Board, reader: Name, edit cursors: Cursors) {
+fn Readers.queue_question(
+  edit self,
+  board: Board,
+  reader: Name,
+  entry: Entry,
+  edit cursors: Cursors,
+) {
   proved require cursors.lanes.woken < @feeds.size(reader)
+  proved require @feeds.entries.row((reader, cursors.lanes.woken)) == entry
   claim @took_a_step(cursors, none, old self, old cursors, board, reader)
   claim cursors.news == old cursors.news
 
   position = cursors.lanes.woken
-  entry = @feeds.entry(reader, position)
   id = entry.id()
   if first_held_for(@holds, reader, id) is not none and not @waves.has((reader, id)) {
     cause = @question_that_freed(board, reader, id)
@@ -67,11 +73,6 @@ fn Readers.queue_question(edit self, board: Board, reader: Name, edit cursors: C
   prove if was_valid { @will_bring_the_rest(board, reader, cursors) }
   prove if was_valid { @parks_with_reason(board, reader, cursors) }
   prove if was_valid { @fetches_with_reason(board, reader) }
-  prove @took_a_step(cursors, none, old self, old cursors, board, reader)
-  may_block_gaps = cursors.joining.is_sweeping()
-    and (cursors.lanes.is_mid_turn or cursors.trail.chasing is not none)
-  if not (may_block_gaps and @is_earlier(board, reader, id)) { cursors.glances.quiet_steps = 0 }
-  cursors.lanes.note_line(entry)
 }
 
 fn Readers.question_that_freed(self, board: Board, reader: Name, id: RemarkId) -> Question? {
@@ -258,7 +259,7 @@ fn LaneCursors.leave_lane(edit self) {
   @lane = @lane.next
 }
 
-// A remark's turn has one more step, which drops its hold.
+// A marker ends a turn. A remark's turn has one more step, which drops its hold.
 fn LaneCursors.note_line(edit self, entry: Entry) {
   if not @is_mid_turn or entry is :remark(_) { return }
 

@@ -26,9 +26,8 @@ fn Readers.offer_next(edit self, board: Board, reader: Name, edit cursors: Curso
   }
 
   if @offer(board, reader, cursors.news.offered, cursors) is some(entry) { return entry }
-  is_quiet =
-    cursors.glances.quiet_steps >= max_quiet_steps and cursors.lanes.woken == @feeds.size(reader)
-  is_held_quietly = is_quiet and @holds.has((reader, cursors.news.offered))
+  is_held_quietly =
+    @is_older_work_stalled(reader, cursors) and @holds.has((reader, cursors.news.offered))
   cursors.news.offered += 1
 
   // Remarks that aren't for this reader share one turn, so they don't put off the next that is.

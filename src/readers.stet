@@ -276,7 +276,7 @@ fn Readers.do_older_work(edit self, board: Board, reader: Name, edit cursors: Cu
   claim cursors.news.steps_ahead == old cursors.news.steps_ahead
 
   if cursors.lanes.woken < @feeds.size(reader) {
-    @queue_question(board, reader, edit cursors)
+    @hear_line(board, reader, edit cursors)
     none
   } else if @glance(board, reader, edit cursors) is some(id) {
     Entry.gap(id)
@@ -314,4 +314,17 @@ fn Readers.do_older_work(edit self, board: Board, reader: Name, edit cursors: Cu
 
     @sweep_board(board, reader, edit cursors)
   }
+}
+
+// Tells the glances and the lanes of the feed's next line. The step that found it couldn't, since
+// the page might have had no room for it.
+fn Readers.hear_line(edit self, board: Board, reader: Name, edit cursors: Cursors) {
+  proved require cursors.lanes.woken < @feeds.size(reader)
+  claim @took_a_step(cursors, none, old self, old cursors, board, reader)
+  claim cursors.news == old cursors.news
+
+  entry = @feeds.entry(reader, cursors.lanes.woken)
+  @queue_question(board, reader, entry, edit cursors)
+  if @ends_quiet_spell(board, reader, entry, cursors) { cursors.glances.end_quiet_spell() }
+  cursors.lanes.note_line(entry)
 }

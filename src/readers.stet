@@ -3,6 +3,8 @@
 // Posting a remark does nothing here. A feed is extended when its reader asks for more, by small
 // steps that each move one of the reader's cursors. So one path serves live remarks and a long
 // backlog, and a held remark costs nothing until what it's waiting for goes out.
+//
+// This file chooses each step, and its parts take them. A part in proofs/ has only what claims use.
 part backlog, glances, holds, joining, lanes, news, parking, subscriptions, trail, upgrades
 part proofs/backlog, proofs/glances, proofs/news, proofs/parking, proofs/trail
 part proofs/progress, proofs/work
@@ -32,6 +34,7 @@ data Cursors {
   glances: GlanceCursors = GlanceCursors {},
 }
 
+// Whether the trail, parking or joining has work that shares the steps with new remarks.
 fn Cursors.is_behind(self, board: Board) -> Bool {
   @trail.chasing is not none
     or @trail.settled < board.overdue
@@ -269,37 +272,48 @@ fn Readers.step(edit self, board: Board, reader: Name) -> Entry? {
   entry
 }
 
-// What can go out without a search comes first.
+// Does the first kind of work that there is. Each kind can delay all those below it, so they go
+// from short work for today's discussion to long work on old remarks.
 fn Readers.do_older_work(edit self, board: Board, reader: Name, edit cursors: Cursors) -> Entry? {
   proved require @has_older_steps(board, reader, cursors) or cursors.joining.is_sweeping()
   claim @took_a_step(cursors, result, old self, old cursors, board, reader)
   claim cursors.news.steps_ahead == old cursors.news.steps_ahead
 
   if cursors.lanes.woken < @feeds.size(reader) {
+    // The last line may have ended a turn, or freed replies that belong in its wave.
     @hear_line(board, reader, edit cursors)
     none
   } else if @glance(board, reader, edit cursors) is some(id) {
+    // A glance is short, and is there to get a GAP past the long work below.
     Entry.gap(id)
   } else if cursors.lanes.heard < board.decided {
+    // This and the next put conversations in their lanes, so that none misses its turns.
     @hear_decision(board, reader, edit cursors)
     none
   } else if cursors.joining.is_updating_holds() {
     @update_holds(board, reader, edit cursors)
     none
   } else if @next_task(reader, cursors) is some(task) {
+    // What can go out without a search doesn't wait for one.
     @take_turn(board, reader, task, edit cursors)
   } else if cursors.trail.chasing is some(id) {
+    // A reader has one trail, so its search has to end before another starts.
     @chase(board, reader, id, edit cursors)
   } else if @is_spreading(reader) {
+    // Until this is done, a new search could break a loop that depends on a pending remark.
     @spread(board, reader, cursors)
     none
   } else if cursors.trail.settled < board.overdue {
+    // Of the three that start searches, this is the one for waits that have just ended.
     @settle(board, reader, edit cursors)
   } else if cursors.parking.handled < board.decided {
+    // These are often still held, so searching them first would let each decision delay other gaps.
     @settle_deferred(board, reader, edit cursors)
   } else if @first_unsettled(reader) is some(arrival) {
+    // Gaps in old conversations come after today's.
     @settle_fetched(board, reader, arrival, edit cursors)
   } else if cursors.joining.finished < cursors.joining.changed_at {
+    // Joining another group doesn't cut off the earlier remarks that were going out.
     @finish_begun_groups(board, reader, edit cursors)
   } else {
     prove cursors.only_glanced_since(old cursors)
@@ -312,6 +326,7 @@ fn Readers.do_older_work(edit self, board: Board, reader: Name, edit cursors: Cu
       @needed.row((reader, arrival)) is not some(:queued(_) | :unsettled)
     }
 
+    // This is the longest job, and a reply fetches what it needs without waiting for it.
     @sweep_board(board, reader, edit cursors)
   }
 }

@@ -25,7 +25,7 @@ fn Class.follow(edit self, groups: Str) {
 
 fn Class.post(edit self, id: Str, after: Str = "", text: Str = "Text") {
   remark = Remark { dependencies: after.words().map(id_of), text }
-  _ = @board.post(id_of(id), remark, is_exempt: true)
+  expect @board.post(id_of(id), remark, is_exempt: true) is :added | :repeated
 }
 
 fn Class.submit(edit self, id: Str, after: Str = "") {
@@ -35,6 +35,20 @@ fn Class.submit(edit self, id: Str, after: Str = "") {
 
 fn Class.decide(edit self, id: Str, verdict: Verdict) {
   expect @board.decide(id_of(id), verdict) == verdict
+}
+
+// Posts a group's remarks from `first` to `last`. Each names the one before it, if there is one.
+fn Class.post_chain(edit self, group: Str, first: Size, last: Size, is_backward: Bool = false) {
+  for index in first..=last {
+    number = if is_backward { first + last - index } else { index }
+    @post("{group}{number}", after: if number == 1 { "" } else { "{group}{number - 1}" })
+  }
+}
+
+fn Class.submit_chain(edit self, group: Str, first: Size, last: Size) {
+  for number in first..=last {
+    @submit("{group}{number}", after: if number == 1 { "" } else { "{group}{number - 1}" })
+  }
 }
 
 fn Class.end_waits(edit self) { @board.end_waits_before(@board.size) }
@@ -197,17 +211,15 @@ test "two loops that overlap each get a marker" {
 
 test "a chain that's too long for one step still goes out in order" {
   var class = class_following("m")
-  for number in reverse 2..=6_000 { class.post("m{number}", after: "m{number - 1}") }
+  class.post_chain("m", 2, 6_000, is_backward: true)
   class.end_waits()
   expect class.news() == "gap-{List.filled_by(6_000, i => "m{i + 1}").join(" ")}"
 }
 
 test "a long chain is followed a step at a time, and a change of groups starts it again" {
   var class = class_following("m")
-  for number in reverse 1..=10 {
-    class.post("m{number}", after: "m{number - 1}".replace("m0", "a1"))
-  }
-
+  class.post_chain("m", 2, 10, is_backward: true)
+  class.post("m1", after: "a1")
   class.end_waits()
   _ = class.readers.advance(class.board, "bob", max_steps: 5)
   expect class.readers.trails.size() == 5
@@ -220,11 +232,11 @@ test "a long chain is followed a step at a time, and a change of groups starts i
 // Bob is up to date, and is waiting for m1, on which the other 299 depend.
 fn class_with_long_stall(shape: Str) -> Class {
   var class = class_following("m a")
-  for number in 2..=300 {
-    match shape {
-      "chain" => class.post("m{number}", after: "m{number - 1}")
-      "backward chain" => class.post("m{302 - number}", after: "m{301 - number}")
-      else => class.post("m{number}", after: "m1")
+  match shape {
+    "chain" => class.post_chain("m", 2, 300)
+    "backward chain" => class.post_chain("m", 2, 300, is_backward: true)
+    else => {
+      for number in 2..=300 { class.post("m{number}", after: "m1") }
     }
   }
 
@@ -434,7 +446,7 @@ test "a remark that was first looked at in the middle of a search is still freed
   class.submit("m1")
   class.post("m31", after: "m30 m40")
   class.end_waits()
-  for number in reverse 2..=30 { class.post("m{number}", after: "m{number - 1}") }
+  class.post_chain("m", 2, 30, is_backward: true)
   expect class.news() == ""
   class.submit("m40")
   class.decide("m1", :approved)
@@ -469,7 +481,7 @@ test "neither a long queue nor a decision on it puts its replies ahead of an unr
 
 test "a teacher who keeps deciding can't keep a search from ending" {
   var class = class_following("m a")
-  for number in 2..=100 { class.submit("m{number}", after: "m{number - 1}") }
+  class.submit_chain("m", 2, 100)
   for number in reverse 61..=100 { class.decide("m{number}", :approved) }
   class.post("a2", after: "a1")
   class.end_waits()
@@ -563,16 +575,16 @@ test "a reply brings just the backlog that it depends on, without any wait" {
 
 test "a reply brings no backlog while it's pending, or once its group has been left" {
   var class = Class {}
-  for number in 1..=20 { class.post("m{number}", after: "m{number + 1}") }
+  class.post_chain("m", 2, 21, is_backward: true)
   class.follow("+m a")
-  class.submit("a1", after: "m1")
-  class.post("a2", after: "m1")
+  class.submit("a1", after: "m21")
+  class.post("a2", after: "m21")
   expect class.next_page(max_steps: each(25, 100)) == ""
   class.follow("+m")
-  class.post("m21")
-  class.submit("m22", after: "m1")
+  class.post("m1")
+  class.submit("m22", after: "m21")
   class.end_waits()
-  expect class.news() == "m21"
+  expect class.news() == "m1"
 }
 
 test "a fetched remark keeps the wait that it had" {
@@ -772,16 +784,10 @@ test "nor any new reply, whatever sets the markers off and whatever the reply is
 
 // ## Changing groups
 
-// Posts remarks 1 to `size` of a group, each naming the one before.
-fn Class.post_chain(edit self, group: Str, size: Size) {
-  @post("{group}1")
-  for number in 2..=size { @post("{group}{number}", after: "{group}{number - 1}") }
-}
-
 test "adding an empty group doesn't put a short conversation behind an unrelated backlog" {
   var class = Class {}
-  class.post_chain("m", 5_000)
-  class.post_chain("a", 40)
+  class.post_chain("m", 1, 5_000)
+  class.post_chain("a", 1, 40)
   class.follow("+m +a")
   expect class.news() == ""
   class.post("m5001", after: "m5000")
@@ -819,7 +825,8 @@ test "no change of groups puts a short conversation behind a long one" (
   groups = "{listing("m", causes.0)} {listing("a", causes.1)}"
   class.follow("{groups} x")
   expect class.news() == ""
-  for id in ["m1", "a1"] { class.post(id) }
+  if causes.0 is not :leaving_a_group { class.post("m1") }
+  if causes.1 is not :leaving_a_group { class.post("a1") }
   class.post("m201", after: "m200")
   class.post("a9", after: "a8")
 
@@ -859,10 +866,8 @@ test "a new reply to one of them doesn't wait for the others" {
 test "joining doesn't cut off an overdue conversation that's being sent" {
   var class = class_following("m")
   for number in 1..=200 { class.post("a{number}") }
-  for number in 2..=41 {
-    if number != 36 { class.post("m{number}", after: "m{number - 1}") }
-  }
-
+  class.post_chain("m", 2, 35)
+  class.post_chain("m", 37, 41)
   expect class.news() == ""
   class.end_waits()
   expect class.next_page(max_steps: 500).ends_with("m32")
@@ -923,7 +928,7 @@ test "a held chain whose wait ends doesn't delay an unrelated gap" {
   var class = class_following("m a x")
   class.submit("x1")
   class.post("m1", after: "x1")
-  class.post_chain("m", 2_000)
+  class.post_chain("m", 2, 2_000)
   class.post("a2", after: "a1")
   expect class.news() == ""
   class.end_waits()
@@ -940,7 +945,7 @@ test "nor does an approval that leaves the chain held" {
     class.post("m{number}", after: if number == 1 { pending } else { "{pending} m{number - 1}" })
   }
 
-  class.post_chain("m", 2_000)
+  class.post_chain("m", 31, 2_000)
   class.submit("a1")
   class.post("a3", after: "a1 a2")
   class.end_waits()
@@ -954,7 +959,7 @@ test "nor does an approval that leaves the chain held" {
 test "a reader who was away as a held chain arrived passes each of its remarks in one step" {
   var class = class_following("m a")
   class.submit("m1")
-  class.post_chain("m", 500)
+  class.post_chain("m", 2, 500)
   class.post("a2", after: "a1")
   class.end_waits()
   expect class.next_page(max_steps: 600) == "gap-a1 a2"
@@ -962,8 +967,7 @@ test "a reader who was away as a held chain arrived passes each of its remarks i
 
 test "nor does a pending chain that's approved newest first" {
   var class = class_following("m a")
-  class.submit("m1")
-  for number in 2..=400 { class.submit("m{number}", after: "m{number - 1}") }
+  class.submit_chain("m", 1, 400)
   for number in reverse 2..=400 {
     class.decide("m{number}", :approved)
     if number % 50 != 2 { continue }

@@ -653,7 +653,7 @@ test "one conversation's REMOVED markers don't hold up an unrelated new remark" 
   })
 }
 
-test "nor do they if that conversation's remarks are new too" {
+test "a new conversation's REMOVED markers don't hold up an unrelated new remark" {
   with_broker("--teachers tess,tom --wait 1h", () => {
     follow("cat", "1 maths art")
     reject_anns_remarks(62)

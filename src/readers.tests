@@ -263,7 +263,7 @@ test "an unrelated remark doesn't wait for a long stall that's being cleared" {
   expect stalled == if question_turns_up { in_order } else { "gap-{in_order}" }
 }
 
-test "an unrelated reply that's ahead of its question doesn't wait for a long stall either" {
+test "an unrelated reply that's ahead of its question doesn't wait for a long stall" {
   var class = class_with_long_stall(each("chain", "backward chain", "many replies"))
   class.end_waits()
   _ = class.next_page(max_steps: 20)
@@ -645,7 +645,7 @@ test "a long backlog that's being fetched doesn't hold up another conversation" 
   expect class.news().ends_with("m299 m300 m301")
 }
 
-test "nor does a long stall that's being cleared hold up a reply to the backlog" {
+test "a long stall that's being cleared doesn't hold up a reply to the backlog" {
   var class = class_with_long_stall(each("chain", "backward chain", "many replies"))
   class.post("a1")
   class.follow("m +a")
@@ -750,7 +750,7 @@ test "one conversation's REMOVED markers don't hold up a new reply to the backlo
 type Trigger = rejections | its_question | a_reply_to_its_backlog
 type Holdup = nothing | backlog | a_late_question
 
-test "nor any new reply, whatever sets the markers off and whatever the reply is held for" (
+test "REMOVED markers hold up no new reply, whatever sets them off and whatever it's held for" (
   trigger: Trigger,
   holdup: Holdup,
   seed: Int,
@@ -852,7 +852,7 @@ test "a new remark doesn't wait for the earlier remarks of a group that has just
   expect class.news() == "m1 a5001 {List.filled_by(5_000, i => "a{i + 1}").join(" ")}"
 }
 
-test "a new reply to one of them doesn't wait for the others" {
+test "a new reply to one of a joined group's earlier remarks doesn't wait for the others" {
   var class = Class {}
   for number in 1..=5_000 { class.post("a{number}") }
   if each(false, true) { class.end_waits() }
@@ -936,7 +936,7 @@ test "a held chain whose wait ends doesn't delay an unrelated gap" {
   expect class.news() == ""
 }
 
-test "nor does an approval that leaves the chain held" {
+test "an approval that leaves a chain held doesn't delay an unrelated gap" {
   var class = class_following("m a x")
   is_first_freed = each(false, true)
   for number in 1..=30 {
@@ -965,7 +965,7 @@ test "a reader who was away as a held chain arrived passes each of its remarks i
   expect class.next_page(max_steps: 600) == "gap-a1 a2"
 }
 
-test "nor does a pending chain that's approved newest first" {
+test "a pending chain that's approved newest first doesn't delay an unrelated gap" {
   var class = class_following("m a")
   class.submit_chain("m", 1, 400)
   for number in reverse 2..=400 {

@@ -267,12 +267,12 @@ fn tangled_step(edit rng: random.Rng) -> Step {
   }
 }
 
-test "so it is in a long lesson whose remarks are tangled together" (seed: Int) {
+test "each line fits the model, in a long lesson whose remarks are tangled together" (seed: Int) {
   var rng = random.new(seed)
   run_lesson(List.filled_by(150, _ => tangled_step(edit rng)), has_teacher: true)
 }
 
-test "so it is if students join a tangled lesson from now on" (seed: Int) {
+test "each line fits the model, if students join a tangled lesson from now on" (seed: Int) {
   var rng = random.new(seed), steps = List<Step>()
   for version in 1..=4 {
     for _ in 0..rng.below(40) {
@@ -291,7 +291,7 @@ test "so it is if students join a tangled lesson from now on" (seed: Int) {
   for has_teacher in [false, true] { run_lesson(steps, has_teacher) }
 }
 
-test "so it is if long chains hang from a tangled lesson" (seed: Int) {
+test "each line fits the model, if long chains hang from a tangled lesson" (seed: Int) {
   var rng = random.new(seed)
   var steps = List.filled_by(150, _ => tangled_step(edit rng))
   for group in Group.all {

@@ -6,34 +6,14 @@ It fails if holding a chain of up to 2,000 adds more than a second. Longer ones 
 """
 import asyncio
 import pathlib
-import random
 import sys
 import time
 
 sys.path.append(str(pathlib.Path(__file__).parent.parent / "test"))
-from harness import STUDENTS, Broker, Laptop
+from harness import STUDENTS, Broker, Laptop, post_chain
 
 TESS, TOM, ANN = STUDENTS[:3]
 READERS, WRITERS = STUDENTS[3:33], STUDENTS[33:100]
-
-
-async def post_chain(length, order, also_names=(), answer="SAVED"):
-    """Each remark names the one before, and the first few also name one of `also_names`."""
-    laptops = [await Laptop.of(student) for student in WRITERS]
-    chain = [f"maths/{WRITERS[i % len(WRITERS)]}/{i + 1}" for i in range(length)]
-    places = list(range(length))
-    if order == "backward":
-        places.reverse()
-    if order == "shuffled":
-        random.Random(1).shuffle(places)
-
-    def post(i):
-        questions = [*also_names[i : i + 1], *chain[max(i - 1, 0) : i]]
-        return laptops[i % len(laptops)].post("maths", i + 1, questions, answer=answer)
-
-    for start in range(0, length, 50):
-        await asyncio.gather(*map(post, places[start : start + 50]))
-    return chain
 
 
 async def join_class():
@@ -74,7 +54,7 @@ async def gap_after_restart(length, order, is_held):
         question, missing = f"law/{ANN}/1", f"art/{ANN}/1"
         if not is_held:
             await tess.ask("APPROVE", question, f"APPROVED {question}")
-        chain = await post_chain(length, order, [question])
+        chain = await post_chain(WRITERS, length, order, [question])
         await tess.post("art", 1, [missing])
         await catch_up(readers)
 
@@ -96,7 +76,7 @@ async def reply_after_approval(length, order, is_held):
 
         # The 30th names law 1, so that approving it leaves the whole chain held.
         pending = [f"law/{ANN}/{number}" for number in range(30, 0, -1)]
-        await post_chain(length if is_held else 30, order, pending)
+        await post_chain(WRITERS, length if is_held else 30, order, pending)
         await tess.post("art", 1, [f"art/{ANN}/1", f"art/{ANN}/2"])
         await asyncio.sleep(1.5)
         await catch_up(readers)
@@ -116,7 +96,7 @@ async def gaps_during_approvals():
     """Returns the longest time from a post to its GAP, while a chain is approved newest first."""
     with Broker(wait="2s", teachers=[TESS, TOM]):
         tess, tom, readers = await Laptop.of(TESS), await Laptop.of(TOM), await join_class()
-        chain = await post_chain(400, "forward", answer="PENDING")
+        chain = await post_chain(WRITERS, 400, "forward", answer="PENDING")
         posted, delays = {}, []
 
         async def approve():

@@ -5,7 +5,12 @@ import random
 import shutil
 import time
 
-from harness import PORT, STUDENTS, Broker, Laptop, token_of
+from harness import PORT, STUDENTS, Broker, Laptop, post_chain, token_of
+
+# Each writer's 199 remarks fit in one burst. The chain leads back to maths/s0/1, which isn't in it.
+LONG_CHAIN = dict(
+    writers=STUDENTS[2:100], length=98 * 199, order="in stretches", also_names=["maths/s0/1"]
+)
 
 
 async def patchy_lesson():
@@ -89,28 +94,10 @@ async def restored_backup():
         assert await reader.ask("READ", 0, "FEED 0") == ["1 REMARK maths/s0/1 :Why?"]
 
 
-async def post_chain(answer="SAVED"):
-    """Nearly 20,000 remarks each name the one before, back to maths/s0/1, which is missing."""
-    writers, each = STUDENTS[2:100], 199
-    chain = [f"maths/{student}/{n}" for student in writers for n in range(1, each + 1)]
-    question_of = dict(zip(chain, ["maths/s0/1"] + chain))
-
-    async def write(student):
-        laptop = await Laptop.of(student)
-        for number in range(each, 0, -1):
-            question = question_of[f"maths/{student}/{number}"]
-            await laptop.post("maths", number, [question], answer=answer)
-
-    # The last remark arrives first, so that its wait is the first to end.
-    await write(writers[-1])
-    await asyncio.gather(*map(write, writers[:-1]))
-    return chain
-
-
 async def long_stall():
     """The chain is held, while another conversation goes on."""
     with Broker(wait="1h"):
-        chain = await post_chain()
+        chain = await post_chain(**LONG_CHAIN)
         laptop = await Laptop.of("s0", ["maths"])
         unrelated = [f"maths/s0/{number}" for number in range(2, 52)]
         for number in range(2, 52):
@@ -126,7 +113,7 @@ async def long_stall():
 async def long_overdue_chain():
     """The chain's wait ends, and unrelated remarks arrive as it's followed and as it goes out."""
     with Broker(wait="1h") as broker:
-        chain = await post_chain()
+        chain = await post_chain(**LONG_CHAIN)
         laptop = await Laptop.of("s0", ["maths"])
         await laptop.post("maths", 2)
         await laptop.read_until(1)
@@ -150,7 +137,7 @@ async def long_overdue_chain():
 async def long_queue():
     """The whole chain is pending. An unrelated gap is marked, and a teacher reads the queue."""
     with Broker(wait="1s", teachers=["s1"]) as broker:
-        chain = await post_chain(answer="PENDING")
+        chain = await post_chain(**LONG_CHAIN, answer="PENDING")
         broker.crash_and_restart()
         teacher = await Laptop.of("s1", ["maths"])
         await teacher.post("maths", 2, ["maths/s1/1"])
@@ -169,7 +156,7 @@ async def long_chain_behind_a_pending_remark():
     with Broker(wait="1s", teachers=STUDENTS[1:]) as broker:
         student, teacher = await Laptop.of("s0", ["maths"]), await Laptop.of("s1")
         await student.post("maths", 1, answer="PENDING")
-        chain = await post_chain()
+        chain = await post_chain(**LONG_CHAIN)
         await teacher.post("maths", 2, ["maths/s1/1"])
         await student.read_until(2)
         student.check_feed(["maths/s1/2"], gaps=["maths/s1/1"])
@@ -183,7 +170,7 @@ async def long_chain_behind_a_pending_remark():
 async def long_backlog():
     """A student joins after the chain. A reply then brings it, while another conversation goes on."""
     with Broker(wait="1h") as broker:
-        chain = await post_chain()
+        chain = await post_chain(**LONG_CHAIN)
         author = await Laptop.of("s0")
         for number in [1, 2, 3]:
             await author.post("maths", number)
@@ -209,7 +196,7 @@ async def long_chain_in_a_joined_group():
     with Broker(wait="1s") as broker:
         author, joiner = await Laptop.of("s0"), await Laptop.of("s1", ["art"])
         await author.post("maths", 1)
-        chain = await post_chain()
+        chain = await post_chain(**LONG_CHAIN)
         await author.post("maths", 2)
         await joiner.follow(2, ["art", "maths"])
         await author.post("art", 1, ["maths/s0/2"])

@@ -114,3 +114,34 @@ class Laptop(asyncio.DatagramProtocol):
         assert sorted(id for kind, id, *_ in heads if kind == "REMARK") == sorted(remarks)
         assert sorted(id for kind, id, *_ in heads if kind == "GAP") == sorted(gaps)
         assert sorted(id for kind, id, *_ in heads if kind == "REMOVED") == sorted(removed)
+
+
+def places_in(order, length, writer_count):
+    places = list(range(length))
+    if order == "backward":
+        places.reverse()
+    elif order == "shuffled":
+        random.Random(1).shuffle(places)
+    elif order == "in stretches":
+        # Each stretch goes backward. The last goes first, so that the last remark's wait is the
+        # first to end, and then the others go side by side.
+        size = length // writer_count
+        places.sort(key=lambda i: (i < length - size, -(i % size)))
+    else:
+        assert order == "forward"
+    return places
+
+
+async def post_chain(writers, length, order, also_names=(), answer="SAVED"):
+    """Each remark names the one before, and the first few also name one of `also_names`."""
+    laptops = [await Laptop.of(student) for student in writers]
+    chain = [f"maths/{writers[i % len(writers)]}/{i + 1}" for i in range(length)]
+    places = places_in(order, length, len(writers))
+
+    def post(i):
+        questions = [*also_names[i : i + 1], *chain[max(i - 1, 0) : i]]
+        return laptops[i % len(laptops)].post("maths", i + 1, questions, answer=answer)
+
+    for start in range(0, length, 50):
+        await asyncio.gather(*map(post, places[start : start + 50]))
+    return chain

@@ -74,18 +74,14 @@ fn Readers.fetch(
 
   if @offer(board, reader, arrival, cursors) is some(entry) { return entry }
   spec offered = self
-  spec was_valid = board.is_valid()
-    and (old @feeds).is_valid()
-    and (old self).is_on_course(board, reader, old cursors)
+  spec was_valid = (old self).can_step(board, reader, old cursors)
   if @needed.has((reader, arrival)) {
     @needed.put((reader, arrival), if arrival < cursors.trail.settled { :unsettled } else { :held })
     if arrival < board.overdue { cursors.glances.suspect = arrival }
   }
 
   proof savings_add_up(offered, self, board, reader, cursors.parking.counted, board.size)
-  prove if was_valid { @keeps_track(board, reader, cursors) }
-  prove if was_valid { @parks_with_reason(board, reader, cursors) }
-  prove if was_valid { @fetches_with_reason(board, reader) }
+  proof on_course_part_by_part(self, board, reader, cursors, given: was_valid)
   none
 }
 

@@ -75,7 +75,7 @@ pub fn Readers.follow(edit self, board: Board, reader: Name, wanted: GroupList) 
   _ = @spreading.remove_range(:under(reader))
   _ = @needed.remove_range(:under(reader))
 
-  // If every group is new, all that has arrived is left out for now, so there's no need to look.
+  // If every group is new, all that has arrived is left out for now, so only the sweep looks.
   keeps_a_group = wanted.groups.any(group => was.lists(group))
   @cursors.put(reader, Cursors {
     ..cursors,
@@ -256,10 +256,7 @@ fn Readers.update_holds(edit self, board: Board, reader: Name, edit cursors: Cur
   }
 
   spec was_valid = (old self).can_step(board, reader, cursors)
-  prove if was_valid { @keeps_track(board, reader, cursors) }
-  prove if was_valid { @will_bring_the_rest(board, reader, cursors) }
-  prove if was_valid { @parks_with_reason(board, reader, cursors) }
-  prove if was_valid { @fetches_with_reason(board, reader) }
+  proof on_course_part_by_part(self, board, reader, cursors, given: was_valid)
   prove @stayed_on_course(old self, board, reader, cursors)
   cursors.joining.holds_updated = arrival + 1
 }
@@ -312,10 +309,7 @@ fn Readers.sweep_board(edit self, board: Board, reader: Name, edit cursors: Curs
 
   if entry is none { cursors.joining.swept += 1 }
   spec was_valid = (old self).can_step(board, reader, old cursors)
-  prove if was_valid { @keeps_track(board, reader, cursors) }
-  prove if was_valid { @will_bring_the_rest(board, reader, cursors) }
-  prove if was_valid { @parks_with_reason(board, reader, cursors) }
-  prove if was_valid { @fetches_with_reason(board, reader) }
+  proof on_course_part_by_part(self, board, reader, cursors, given: was_valid)
   entry
 }
 
@@ -354,10 +348,7 @@ fn Readers.bring(
   @hold(board, reader, arrival, blocker)
   proof savings_add_up(old self, self, board, reader, cursors.parking.counted, board.size)
   spec was_valid = (old self).can_step(board, reader, cursors)
-  prove if was_valid { @keeps_track(board, reader, cursors) }
-  prove if was_valid { @will_bring_the_rest(board, reader, cursors) }
-  prove if was_valid { @parks_with_reason(board, reader, cursors) }
-  prove if was_valid { @fetches_with_reason(board, reader) }
+  proof on_course_part_by_part(self, board, reader, cursors, given: was_valid)
   spec held = self
   @send_for(reader, arrival, place: arrival)
   proof sending_for_is_safe(held, self, board, reader, arrival, cursors)

@@ -69,10 +69,7 @@ fn Readers.queue_question(
   cursors.lanes.woken += 1
   proof savings_add_up(old self, self, board, reader, cursors.parking.counted, board.size)
   spec was_valid = (old self).can_step(board, reader, old cursors)
-  prove if was_valid { @keeps_track(board, reader, cursors) }
-  prove if was_valid { @will_bring_the_rest(board, reader, cursors) }
-  prove if was_valid { @parks_with_reason(board, reader, cursors) }
-  prove if was_valid { @fetches_with_reason(board, reader) }
+  proof on_course_part_by_part(self, board, reader, cursors, given: was_valid)
 }
 
 fn Readers.question_that_freed(self, board: Board, reader: Name, id: RemarkId) -> Question? {
@@ -104,6 +101,8 @@ fn Readers.hear_decision(edit self, board: Board, reader: Name, edit cursors: Cu
   }
 
   cursors.lanes.heard += 1
+  spec was_valid = (old self).can_step(board, reader, old cursors)
+  proof on_course_part_by_part(self, board, reader, cursors, given: was_valid)
   proof savings_add_up(old self, self, board, reader, cursors.parking.counted, board.size)
 }
 
@@ -205,9 +204,7 @@ fn Readers.wake(
   claim @took_a_step(cursors, result, old self, old cursors, board, reader)
   claim cursors.only_suspected_since(old cursors)
 
-  spec was_valid = board.is_valid()
-    and (old @feeds).is_valid()
-    and (old self).is_on_course(board, reader, old cursors)
+  spec was_valid = (old self).can_step(board, reader, old cursors)
   if first_held_for(@holds, reader, id) is some(arrival) {
     prove if was_valid { @feeds.has_gone_out(reader, id) or board.was_rejected(id) }
     if @offer(board, reader, arrival, cursors) is some(entry) { return entry }

@@ -140,9 +140,7 @@ fn Readers.probe(
     :looped(looped) => @looped.put((reader, id), looped)
   }
 
-  spec was_valid = board.is_valid()
-    and (old @feeds).is_valid()
-    and (old self).is_on_course(board, reader, old cursors)
+  spec was_valid = (old self).can_step(board, reader, old cursors)
   link = @backtrack(reader, id, edit cursors)
   if link.skipped is some(arrival) { @hold(board, reader, arrival, blocker) }
   prove if was_held and was_valid {
@@ -164,9 +162,7 @@ fn Readers.probe(
     }
   }
 
-  prove if was_held and was_valid { @keeps_track(board, reader, cursors) }
-  prove if was_held and was_valid { @parks_with_reason(board, reader, cursors) }
-  prove if was_held and was_valid { @fetches_with_reason(board, reader) }
+  proof on_course_part_by_part(self, board, reader, cursors, given: was_held and was_valid)
   proof savings_add_up(old self, self, board, reader, cursors.parking.counted, board.size)
   proof a_trail_shrinks(was, @search(board, reader, cursors), id)
   none
@@ -222,10 +218,7 @@ fn Readers.spread(edit self, board: Board, reader: Name, cursors: Cursors) {
   }
 
   spec was_valid = (old self).can_step(board, reader, cursors)
-  prove if was_valid { @keeps_track(board, reader, cursors) }
-  prove if was_valid { @will_bring_the_rest(board, reader, cursors) }
-  prove if was_valid { @parks_with_reason(board, reader, cursors) }
-  prove if was_valid { @fetches_with_reason(board, reader) }
+  proof on_course_part_by_part(self, board, reader, cursors, given: was_valid)
   prove if was_valid { board.remarks.row(done) is not none }
   prove if was_valid {
     every arrival in 0..board.size {

@@ -42,9 +42,7 @@ fn Readers.pursue(
   edit cursors: Cursors,
 ) -> Entry? {
   proved require cursors.trail.chasing is none
-  spec was_valid = board.is_valid()
-    and (old @feeds).is_valid()
-    and (old self).is_on_course(board, reader, old cursors)
+  spec was_valid = (old self).can_step(board, reader, old cursors) and arrival < board.overdue
   claim cursors.only_chased_since(old cursors)
   claim @differs_only_for(old self, reader) and identical(@waves, old @waves)
   claim @keeps_needs_of(old self, board, reader, arrival)
@@ -55,7 +53,7 @@ fn Readers.pursue(
       and may_go_out(@feeds, board, reader, @groups(reader), entry)
   }
 
-  claim if was_valid and arrival < board.overdue {
+  claim if was_valid {
     @is_on_course(board, reader, cursors)
       and @keeps_trail_of(old self, board, reader)
       and if result is some(entry) { is_called_for(board, @subscription(reader), entry.id()) }
@@ -110,15 +108,11 @@ fn Readers.pursue(
   if @parked_for(board, reader, id, cursors.parking.counted) is some(pending) {
     @hold(board, reader, arrival, blocker)
     @deferred.put((reader, arrival), Hold { blocker: pending })
-    prove if was_valid and arrival < board.overdue { @keeps_track(board, reader, cursors) }
-    prove if was_valid and arrival < board.overdue { @parks_with_reason(board, reader, cursors) }
-    prove if was_valid and arrival < board.overdue { @fetches_with_reason(board, reader) }
+    proof on_course_part_by_part(self, board, reader, cursors, given: was_valid)
   } else {
     @trails.put((reader, id), Link { needed_by: none })
     cursors.trail.chasing = id
-    prove if was_valid and arrival < board.overdue { @keeps_track(board, reader, cursors) }
-    prove if was_valid and arrival < board.overdue { @parks_with_reason(board, reader, cursors) }
-    prove if was_valid and arrival < board.overdue { @fetches_with_reason(board, reader) }
+    proof on_course_part_by_part(self, board, reader, cursors, given: was_valid)
     prove if was.is_valid() and arrival < board.overdue {
       @search(board, reader, cursors).is_valid()
     } by {

@@ -120,20 +120,6 @@ pub spec fn grew_in_order(
   }
 }
 
-pub proof fn growth_adds_up(
-  first: Feeds,
-  second: Feeds,
-  third: Feeds,
-  board: Board,
-  reader: Name,
-  groups: [Name],
-) {
-  claim if grew_in_order(first, second, board, reader, groups)
-      and grew_in_order(second, third, board, reader, groups) {
-    grew_in_order(first, third, board, reader, groups)
-  }
-}
-
 // **No repeats.** No remark or marker is in a feed twice.
 pub proof fn nothing_is_repeated(all: Feeds, reader: Name, first: Position, second: Position) {
   claim if all.is_valid() and first != second and all.entries.row((reader, first)) is some(entry) {

@@ -118,6 +118,25 @@ spec fn Readers.is_on_course(self, board: Board, reader: Name, cursors: Cursors)
     and @fetches_with_reason(board, reader)
 }
 
+// `is_on_course` is often too much for the prover in one search. Calling this has it prove the
+// parts one at a time. They depend on what the step has just done, so each such step needs its own
+// call.
+proof fn on_course_part_by_part(
+  readers: Readers,
+  board: Board,
+  reader: Name,
+  cursors: Cursors,
+  given: Bool,
+) {
+  require if given { readers.keeps_track(board, reader, cursors) }
+  require if given { readers.will_bring_the_rest(board, reader, cursors) }
+  require if given { readers.parks_with_reason(board, reader, cursors) }
+  require if given { readers.fetches_with_reason(board, reader) }
+  claim if given and readers.search(board, reader, cursors).is_valid() {
+    readers.is_on_course(board, reader, cursors)
+  }
+}
+
 pub spec fn Readers.is_valid(self, board: Board) -> Bool {
   @feeds.is_valid() and every reader: Name { @is_on_course(board, reader, @cursors_of(reader)) }
 }
@@ -242,10 +261,7 @@ proof fn sending_for_is_safe(
       was.overlooks(board, reader, id) or not now.overlooks(board, reader, id)
     }
 
-    prove now.keeps_track(board, reader, cursors)
-    prove now.will_bring_the_rest(board, reader, cursors)
-    prove now.parks_with_reason(board, reader, cursors)
-    prove now.fetches_with_reason(board, reader)
+    on_course_part_by_part(now, board, reader, cursors, given: true)
     prove now.keeps_trail_of(was, board, reader)
   }
 

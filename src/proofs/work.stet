@@ -118,7 +118,8 @@ pub proof fn work_is_bounded(readers: Readers, board: Board, reader: Name) {
     <= 155 * board.size + 4 * board.decided + 2 * readers.feeds.size(reader)
 }
 
-// If no remark's work has grown, the total has fallen by as much as any one's has.
+// If no remark's work has grown, the total has fallen by as much as any one's has. That takes
+// induction, so each step that changes a table has to call this.
 proof fn savings_add_up(
   was: Readers,
   now: Readers,

@@ -26,13 +26,14 @@ fn GlanceCursors.is_long_quiet(self) -> Bool { @quiet_steps >= max_quiet_steps }
 
 fn GlanceCursors.end_quiet_spell(edit self) { @quiet_steps = 0 }
 
-// A line that hasn't been heard yet may end the spell.
+// Whether the quiet spell is a long one, and there's no unheard line that may end it.
 fn Readers.is_older_work_stalled(self, reader: Name, cursors: Cursors) -> Bool {
   cursors.glances.is_long_quiet() and cursors.lanes.woken == @feeds.size(reader)
 }
 
-// Any line does, except a joined group's earlier remark that a lane or the trail sent. Those go
-// ahead of `settle`, so without glances, a long conversation among them would hold up today's gaps.
+// Any line ends a quiet spell, except a joined group's earlier remark that a lane or the trail
+// sent. Those go ahead of `settle`, so without glances, a long conversation among them would hold
+// up today's gaps.
 fn Readers.ends_quiet_spell(
   self,
   board: Board,

@@ -78,7 +78,7 @@ async def second_broker():
 
 
 async def restored_backup():
-    """A copy of a stopped broker's data has just what was there, and a laptop may be ahead of it."""
+    """A copy of a stopped broker's data has just what was there, so a laptop may be ahead."""
     with Broker(wait="1h") as broker:
         author, reader = await Laptop.of("s0"), await Laptop.of("s1", ["maths"])
         await author.post("maths", 1, text="Why?")

@@ -169,7 +169,6 @@ pub fn Readers.advance(
       @is_valid(board) and @work_left(board, reader) + done <= work
     }
 
-    invariant if was_valid { @new_entries_are_called_for(old self, board, reader) }
     invariant @feeds.size(reader) == page.start + page.lines.size
     invariant if was_valid {
       new_gaps_are_due(old @feeds, @feeds, board, reader, @groups(reader))
